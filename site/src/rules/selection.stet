@@ -1,0 +1,142 @@
+// Picks the highest or the lowest few of some quotients. Every decision of the count is such a
+// pick, so this is the one place where a tie can arise. It never breaks one by itself.
+import json { Json }
+import ./quotient { Quotient, order_carries_over }
+
+// Who gets the last seats (§ 15(2) WO), who gives way to the minority gender (§ 15(5) no. 1), and
+// which list receives a seat that moves (§ 15(5) no. 2).
+pub type Question is Json = last_seat | giving_way | receiving
+
+// Equal quotients, of which there's only room to pick some.
+pub data Tie is Json { question: Question, quotients: List<Quotient>, room: Int }
+
+// The committee's drawing of lots. It answers just the tie that it was made for.
+pub data Draw is Json { tie: Tie, drawn: List<Quotient> }
+
+pub type Lots = not_needed | awaited(Tie) | held(Draw)
+
+// While lots are awaited, `chosen` has only the quotients that are ahead of the tie.
+pub data Selection { chosen: List<Quotient>, lots: Lots }
+
+// The lowest quotient is the first to give way. Otherwise the highest comes first.
+pub fn Question.puts_ahead(self, a: Quotient, b: Quotient) -> Bool {
+  if self == :giving_way { b.beats(a) } else { a.beats(b) }
+}
+
+pub fn Draw.winners(self) -> List<Quotient> {
+  @tie.quotients.filter(quotient => @drawn.has(quotient))
+}
+
+pub fn Draw.settles(self, tie: Tie) -> Bool { @tie == tie and @winners().size == tie.room }
+
+pub spec fn has_no_repeats<T: Exact>(items: [T]) -> Bool {
+  every later in 0..items.size {
+    every earlier in 0..later { items[earlier] != items[later] }
+  }
+}
+
+// The committee drew lots between these two, and drew the first.
+pub spec fn was_drawn_over(draws: [Draw], drawn: Quotient, other: Quotient) -> Bool {
+  any draw in draws {
+    draw.tie.quotients.has(drawn)
+      and draw.tie.quotients.has(other)
+      and draw.drawn.has(drawn)
+      and not draw.drawn.has(other)
+  }
+}
+
+// `first` is owed its place before `other`, by its size or else by a recorded drawing of lots.
+pub spec fn goes_before(
+  question: Question,
+  draws: [Draw],
+  first: Quotient,
+  other: Quotient,
+) -> Bool {
+  question.puts_ahead(first, other)
+    or (first.ties_with(other) and was_drawn_over(draws, first, other))
+}
+
+// Splits off the quotients that share first place.
+fn split_leaders(question: Question, pool: [Quotient]) -> (List<Quotient>, List<Quotient>) {
+  proved require not pool.is_empty() and has_no_repeats(pool)
+  claim not result.0.is_empty() and result.0.size + result.1.size == pool.size
+  claim has_no_repeats(result.0) and has_no_repeats(result.1)
+  claim every q: Quotient { pool.has(q) == (result.0.has(q) or result.1.has(q)) }
+  claim every a in result.0 {
+    every b in result.0 { a.ties_with(b) }
+  }
+
+  claim every a in result.0 {
+    every b in result.1 { question.puts_ahead(a, b) }
+  }
+
+  var best = pool[0]
+  for at, quotient in pool {
+    invariant pool.has(best)
+    invariant every seen in pool[..at] { not question.puts_ahead(seen, best) }
+
+    if question.puts_ahead(quotient, best) { best = quotient }
+  }
+
+  (pool.filter(q => q.ties_with(best)), pool.filter(q => not q.ties_with(best)))
+}
+
+pub fn select(question: Question, pool: [Quotient], count: Size, draws: [Draw]) -> Selection {
+  proved require has_no_repeats(pool)
+  claim has_no_repeats(result.chosen) and every chosen in result.chosen { pool.has(chosen) }
+  claim every chosen in result.chosen {
+    every other in pool {
+      result.chosen.has(other) or goes_before(question, draws, chosen, other)
+    }
+  }
+
+  claim match result.lots {
+    // It stops only if equal quotients compete for too few places, and no drawing settles that.
+    :awaited(tie) => tie.question == question
+      and 0 < tie.room < tie.quotients.size
+      and result.chosen.size + tie.room == count
+      and not draws.any(draw => draw.settles(tie))
+      and every a in tie.quotients {
+        pool.has(a) and every b in tie.quotients { a.ties_with(b) }
+      }
+    else => result.chosen.size == min(count, pool.size)
+  }
+
+  claim if result.lots is :held(draw) { draws.has(draw) }
+
+  var chosen = List<Quotient>(), rest = pool.list()
+  while chosen.size < count and not rest.is_empty() {
+    invariant chosen.size <= count and chosen.size + rest.size == pool.size
+    invariant every q in chosen { pool.has(q) and not rest.has(q) }
+    invariant every q in rest { pool.has(q) }
+    invariant every q in pool { chosen.has(q) or rest.has(q) }
+    invariant has_no_repeats(chosen) and has_no_repeats(rest)
+    invariant every a in chosen {
+      every b in rest { question.puts_ahead(a, b) }
+    }
+
+    (front, behind) = split_leaders(question, rest)
+    room = count - chosen.size
+    if front.size > room {
+      tie = Tie { question, quotients: front, room }
+      draw = draws.first_where(draw => draw.settles(tie))
+        else return Selection { chosen, lots: :awaited(tie) }
+      winners = draw.winners()
+      prove every a in winners { tie.quotients.has(a) and draw.drawn.has(a) }
+      prove every a in winners {
+        every b in tie.quotients { winners.has(b) or was_drawn_over(draws, a, b) }
+      }
+
+      prove every a in winners {
+        every b in rest { winners.has(b) or goes_before(question, draws, a, b) }
+      }
+
+      return Selection { chosen: chosen + winners, lots: :held(draw) }
+    }
+
+    chosen.extend(front)
+    rest = behind
+  }
+
+  Selection { chosen, lots: :not_needed }
+}
