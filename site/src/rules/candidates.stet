@@ -1,0 +1,89 @@
+// The people who stand, and the rule that each of them stands only once (§ 6(7) WO).
+import json { Json }
+import unicode
+import ./quotient { Divisor }
+
+pub type Gender is Json = woman | man | diverse
+
+// A ranked list as it was submitted (a Vorschlagsliste).
+pub data Slate { name: Text, people: List<Person> }
+pub data Person { name: Text, gender: Gender }
+
+// `place` counts from 1, so it's also the divisor that would elect this candidate. `identity` is
+// a plain spelling of the name, by which the same person is known on two lists.
+pub data Candidate { list: Size, place: Divisor, name: Text, identity: Text, gender: Gender }
+
+pub spec fn are_in_ballot_order(candidates: [Candidate]) -> Bool {
+  every later, b in candidates {
+    every a in candidates[..later] { a.list < b.list or (a.list == b.list and a.place < b.place) }
+  }
+}
+
+pub spec fn are_different_people(candidates: [Candidate]) -> Bool {
+  every later in 0..candidates.size {
+    every earlier in 0..later { candidates[earlier].identity != candidates[later].identity }
+  }
+}
+
+const spellings = [
+  ("ä", "ae"),
+  ("ö", "oe"),
+  ("ü", "ue"),
+  ("ß", "ss"),
+  (",", " "),
+  ("-", " "),
+  ("\u{a0}", " "),
+]
+
+// "Müller, Jörg" and "Joerg Mueller" are taken for one person. If they're two, the committee adds
+// a year of birth to each, which costs far less than seating someone twice.
+pub fn identity_of(name: Str) -> Text {
+  var spelled = unicode.name_key(name)
+  for (from, to) in spellings { spelled = spelled.replace(from, to) }
+  spelled.words().list().map(word => Text(word)).sorted().join(" ")
+}
+
+// Everyone who stands, list by list and from the top of each.
+pub fn candidates_of(slates: [Slate]) -> List<Candidate> {
+  claim are_in_ballot_order(result)
+  claim every candidate in result {
+    candidate.list < slates.size
+      and slates[candidate.list].people.get(candidate.place - 1) is some(person)
+      and person.name == candidate.name
+      and person.gender == candidate.gender
+  }
+
+  claim result.size == slates.sum(slate => Int(slate.people.size))
+
+  var candidates = List<Candidate>()
+  for list, slate in slates {
+    invariant are_in_ballot_order(candidates) and every c in candidates { c.list < list }
+
+    for at, person in slate.people {
+      invariant are_in_ballot_order(candidates)
+      invariant every c in candidates { c.list < list or (c.list == list and c.place <= at) }
+
+      (name, gender) = (person.name, person.gender)
+      candidates.push(Candidate { list, place: at + 1, name, identity: identity_of(name), gender })
+    }
+  }
+
+  candidates
+}
+
+pub fn has_namesakes(candidates: [Candidate]) -> Bool {
+  claim result == not are_different_people(candidates)
+
+  var seen = Set<Text>()
+  for at, candidate in candidates {
+    invariant are_different_people(candidates[..at])
+    invariant every identity: Text {
+      seen.has(identity) == any c in candidates[..at] { c.identity == identity }
+    }
+
+    if seen.has(candidate.identity) { return true }
+    seen.add(candidate.identity)
+  }
+
+  false
+}
