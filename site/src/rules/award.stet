@@ -1,0 +1,60 @@
+// Awards the seats by the highest quotients, which is d'Hondt's method (§ 15(1) to (4) WO).
+import ./candidates { Candidate }
+import ./contest { Contest }
+import ./quotient { Quotient }
+import ./selection { Draw, Lots, goes_before, has_no_repeats, select }
+
+pub data Seat { quotient: Quotient, holder: Candidate }
+
+// The seats are in the order that they were won, from the highest quotient down.
+pub data Award { seats: List<Seat>, lots: Lots }
+
+pub fn is_seated(seats: [Seat], candidate: Candidate) -> Bool {
+  seats.any(seat => seat.holder == candidate)
+}
+
+// Each seat is held by a different contender, who stands on the list that the seat belongs to.
+pub spec fn are_properly_held(contest: Contest, seats: [Seat]) -> Bool {
+  (every seat in seats {
+    contest.contenders().has(seat.holder)
+      and seat.quotient == contest.quotient(seat.holder.list, seat.quotient.divisor)
+  })
+    and every later in 0..seats.size {
+      every earlier in 0..later { seats[earlier].holder != seats[later].holder }
+    }
+}
+
+// A list has one quotient for each of its candidates. So if it runs out of people, its surplus
+// seats pass to the next quotients of the other lists, as § 15(3) asks.
+pub fn award(contest: Contest, draws: [Draw]) -> Award {
+  claim are_properly_held(contest, result.seats)
+  claim every seat in result.seats { seat.quotient.divisor == seat.holder.place }
+  claim result.lots is :awaited(_)
+    or result.seats.size == min(contest.seats, contest.contenders().size)
+
+  // Whoever is left out had a lower quotient than every seat, or lost a recorded drawing of lots.
+  claim every seat in result.seats {
+    every other in contest.contenders() {
+      is_seated(result.seats, other)
+        or goes_before(:last_seat, draws, seat.quotient, contest.quotient(other.list, other.place))
+    }
+  }
+
+  // Nobody is passed over for someone further down their own list.
+  claim every seat in result.seats {
+    every other in contest.contenders() {
+      if other.list == seat.holder.list and other.place < seat.holder.place {
+        is_seated(result.seats, other)
+      }
+    }
+  }
+
+  contenders = contest.contenders()
+  pool = contenders.map(candidate => contest.quotient(candidate.list, candidate.place))
+  selection = select(:last_seat, pool, contest.seats, draws)
+  seats = selection.chosen.map(quotient => {
+    Seat { quotient, holder: contenders[pool.find(quotient) else panic("it came from the pool")] }
+  })
+
+  Award { seats, lots: selection.lots }
+}
