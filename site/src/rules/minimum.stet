@@ -1,0 +1,153 @@
+// Makes the substitutions that the minimum for the gender in the minority calls for (§ 15(5) WO).
+import ./award { Seat, are_properly_held, is_seated }
+import ./candidates { are_in_ballot_order }
+import ./contest { Contest }
+import ./selection { Draw, Lots, Tie, goes_before, has_no_repeats, select }
+import ./succession { succeed, waiting_for }
+
+// `seat` is the seat's position in the council. `lots` is about which list received it.
+pub data Substitution { seat: Size, leaving: Seat, entering: Seat, lots: Lots }
+
+pub fn Substitution.is_transfer(self) -> Bool { @leaving.holder.list != @entering.holder.list }
+
+// `lots` is about who gives way. `open_tie` is that tie or a later one, if it's still undecided.
+pub data Correction {
+  seats: List<Seat>,
+  substitutions: List<Substitution>,
+  lots: Lots,
+  open_tie: Tie?,
+}
+
+pub fn minority_seats(contest: Contest, seats: [Seat]) -> Int {
+  seats.count(seat => contest.is_minority(seat.holder))
+}
+
+pub fn shortfall(contest: Contest, seats: [Seat]) -> Size {
+  max((contest.minimum?.seats else 0) - minority_seats(contest, seats), 0)
+}
+
+// No seat changes hands off the record, and each one that does passes to the minority.
+pub spec fn is_traced(contest: Contest, won: [Seat], seats: [Seat], steps: [Substitution]) -> Bool {
+  seats.size == won.size
+    and (every at in 0..won.size {
+      seats[at] == won[at] or any step in steps { step.seat == at }
+    })
+    and every step in steps {
+      won.get(step.seat) == step.leaving
+        and seats.get(step.seat) == step.entering
+        and not contest.is_minority(step.leaving.holder)
+        and contest.is_minority(step.entering.holder)
+    }
+}
+
+pub fn correct(contest: Contest, won: [Seat], draws: [Draw]) -> Correction {
+  proved require are_properly_held(contest, won)
+  proved require every seat in won { seat.quotient.divisor == seat.holder.place }
+  claim are_properly_held(contest, result.seats)
+  claim is_traced(contest, won, result.seats, result.substitutions)
+
+  // Each substitution gains the minority one seat, and there are no more than it needs.
+  claim minority_seats(contest, result.seats)
+    == minority_seats(contest, won) + result.substitutions.size
+  claim result.substitutions.size <= shortfall(contest, won)
+
+  // The minimum is met, unless there's nobody left to come in or to give way.
+  claim result.open_tie is not none
+    or shortfall(contest, result.seats) == 0
+    or waiting_for(contest, result.seats).is_empty()
+    or minority_seats(contest, result.seats) == won.size
+
+  // Whoever gives way had a lower quotient than all who might have and didn't, or lost by lots.
+  claim result.open_tie is not none or every step in result.substitutions {
+    every seat in result.seats {
+      contest.is_minority(seat.holder)
+        or goes_before(:giving_way, draws, step.leaving.quotient, seat.quotient)
+    }
+  }
+
+  // If too few are waiting, the other seats stay with their holders (no. 5).
+  needed = min(shortfall(contest, won), waiting_for(contest, won).size)
+  (leavers, lots) = choose_leavers(contest, won, needed, draws)
+  if lots is :awaited(tie) {
+    return Correction { seats: won, substitutions: [], lots, open_tie: tie }
+  }
+
+  Correction { ..substitute(contest, won, leavers, draws), lots }
+}
+
+// The positions of the lowest seats that the minority doesn't hold, from the lowest up.
+fn choose_leavers(contest: Contest, won: [Seat], count: Size, draws: [Draw]) -> (List<Size>, Lots) {
+  proved require are_properly_held(contest, won)
+  proved require every seat in won { seat.quotient.divisor == seat.holder.place }
+  claim has_no_repeats(result.0)
+  claim every at in result.0 { at < won.size and not contest.is_minority(won[at].holder) }
+  claim result.1 is :awaited(_)
+    or result.0.size == min(count, won.size - minority_seats(contest, won))
+  claim every at in result.0 {
+    every other, seat in won {
+      result.0.has(other)
+        or contest.is_minority(seat.holder)
+        or goes_before(:giving_way, draws, won[at].quotient, seat.quotient)
+    }
+  }
+
+  pool = won.filter(seat => not contest.is_minority(seat.holder)).map(seat => seat.quotient)
+  prove every seat in won {
+    pool.has(seat.quotient) == not contest.is_minority(seat.holder)
+  }
+
+  selection = select(:giving_way, pool, count, draws)
+  positions = selection.chosen.map(quotient => {
+    Size(won.find_where(seat => seat.quotient == quotient) else panic("it came from the pool"))
+  })
+
+  prove every i, at in positions { at < won.size and won[at].quotient == selection.chosen[i] }
+  prove every at, seat in won { positions.has(at) == selection.chosen.has(seat.quotient) }
+  (positions, selection.lots)
+}
+
+// Hands over these seats one after another, as far as that's possible without more lots.
+fn substitute(contest: Contest, won: [Seat], leavers: [Size], draws: [Draw]) -> Correction {
+  proved require are_properly_held(contest, won)
+  proved require has_no_repeats(leavers) and leavers.size <= waiting_for(contest, won).size
+  proved require every at in leavers { at < won.size and not contest.is_minority(won[at].holder) }
+  claim are_properly_held(contest, result.seats)
+  claim is_traced(contest, won, result.seats, result.substitutions)
+  claim minority_seats(contest, result.seats)
+    == minority_seats(contest, won) + result.substitutions.size
+  claim result.substitutions.size <= leavers.size
+  claim result.open_tie is not none or result.substitutions.size == leavers.size
+  claim every i, step in result.substitutions { step.seat == leavers[i] }
+  claim result.substitutions.size < waiting_for(contest, won).size
+    or waiting_for(contest, result.seats).is_empty()
+
+  var seats = won.list(), substitutions = List<Substitution>()
+  var waiting = waiting_for(contest, won)
+  for done, at in leavers {
+    invariant substitutions.size == done
+      and every i, step in substitutions { step.seat == leavers[i] }
+    invariant are_properly_held(contest, seats) and is_traced(contest, won, seats, substitutions)
+    invariant minority_seats(contest, seats) == minority_seats(contest, won) + done
+    invariant are_in_ballot_order(waiting) and waiting.size + done == waiting_for(contest, won).size
+    invariant every c in waiting {
+      contest.contenders().has(c) and contest.is_minority(c) and not is_seated(seats, c)
+    }
+
+    invariant every c in contest.contenders() {
+      waiting.has(c) or not contest.is_minority(c) or is_seated(seats, c)
+    }
+
+    prove seats[at] == won[at]
+    succession = succeed(contest, seats, waiting, won[at].quotient, draws)
+    if succession.lots is :awaited(tie) {
+      return Correction { seats, substitutions, lots: :not_needed, open_tie: tie }
+    }
+
+    entering = succession.entering else panic("no lots are awaited")
+    waiting.remove(waiting.find(entering.holder) else panic("they were waiting"))
+    seats[at] = entering
+    substitutions.push(Substitution { seat: at, leaving: won[at], entering, lots: succession.lots })
+  }
+
+  Correction { seats, substitutions, lots: :not_needed, open_tie: none }
+}

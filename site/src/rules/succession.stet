@@ -1,0 +1,82 @@
+// Finds who takes over a seat that has to go to the gender in the minority (§ 15(5) WO).
+import ./award { Seat, is_seated }
+import ./candidates { Candidate, are_in_ballot_order }
+import ./contest { Contest }
+import ./quotient { Quotient }
+import ./selection { Draw, Lots, goes_before, select }
+
+// `entering` is none while the lists that could receive the seat wait for lots.
+pub data Succession { entering: Seat?, lots: Lots }
+
+// The candidates of the minority gender who have no seat, in ballot order.
+pub fn waiting_for(contest: Contest, seats: [Seat]) -> List<Candidate> {
+  claim are_in_ballot_order(result)
+
+  contest.contenders().filter(c => contest.is_minority(c) and not is_seated(seats, c))
+}
+
+// The list's highest quotient that hasn't won a seat. This is only asked of a list that still has
+// someone waiting, and such a list has never had to give a seat away.
+pub fn next_quotient(contest: Contest, seats: [Seat], list: Size) -> Quotient {
+  require list < contest.tally.figures.votes.size
+
+  contest.quotient(list, seats.count(seat => seat.quotient.list == list) + 1)
+}
+
+fn first_on(list: Size, waiting: [Candidate]) -> Candidate? {
+  waiting.first_where(candidate => candidate.list == list)
+}
+
+pub fn succeed(
+  contest: Contest,
+  seats: [Seat],
+  waiting: [Candidate],
+  leaving: Quotient,
+  draws: [Draw],
+) -> Succession {
+  proved require not waiting.is_empty() and are_in_ballot_order(waiting)
+  proved require every c in waiting { c.list < contest.tally.figures.votes.size }
+  claim (result.entering is none) == (result.lots is :awaited(_))
+
+  // The seat goes to whoever has waited highest on the list that it ends up with.
+  claim if result.entering is some(seat) {
+    waiting.has(seat.holder) and seat.holder.list == seat.quotient.list and every other in waiting {
+      other.list != seat.holder.list or other.place >= seat.holder.place
+    }
+  }
+
+  // It stays with its list if it can, and otherwise moves to the highest unused quotient.
+  claim if result.entering is some(seat) {
+    if waiting.any(c => c.list == leaving.list) {
+      seat.quotient == leaving
+    } else {
+      seat.quotient == next_quotient(contest, seats, seat.holder.list) and every other in waiting {
+        other.list == seat.holder.list
+          or goes_before(
+            :receiving,
+            draws,
+            seat.quotient,
+            next_quotient(contest, seats, other.list),
+          )
+      }
+    }
+  }
+
+  if first_on(leaving.list, waiting) is some(holder) {
+    return Succession { entering: Seat { quotient: leaving, holder }, lots: :not_needed }
+  }
+
+  heads = waiting.filter(candidate => first_on(candidate.list, waiting) == candidate)
+  pool = heads.map(head => next_quotient(contest, seats, head.list))
+  prove every other in waiting {
+    first_on(other.list, waiting) is some(head) and heads.has(head) and head.list == other.list
+  }
+
+  prove every other in waiting { pool.has(next_quotient(contest, seats, other.list)) }
+  selection = select(:receiving, pool, 1, draws)
+  entering = selection.chosen.first().map(quotient => {
+    Seat { quotient, holder: heads[pool.find(quotient) else panic("it came from the pool")] }
+  })
+
+  Succession { entering, lots: selection.lots }
+}
