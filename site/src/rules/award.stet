@@ -32,6 +32,11 @@ pub fn award(contest: Contest, draws: [Draw]) -> Award {
   claim result.lots is :awaited(_)
     or result.seats.size == min(contest.seats, contest.contenders().size)
 
+  // No seat stays empty while anyone is left to fill it.
+  claim result.lots is :awaited(_)
+    or result.seats.size == contest.seats
+    or every candidate in contest.contenders() { is_seated(result.seats, candidate) }
+
   // Whoever is left out had a lower quotient than every seat, or lost a recorded drawing of lots.
   claim every seat in result.seats {
     every other in contest.contenders() {

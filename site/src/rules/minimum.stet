@@ -49,7 +49,7 @@ pub fn correct(contest: Contest, won: [Seat], draws: [Draw]) -> Correction {
   // Each substitution gains the minority one seat, and there are no more than it needs.
   claim minority_seats(contest, result.seats)
     == minority_seats(contest, won) + result.substitutions.size
-  claim result.substitutions.size <= shortfall(contest, won)
+  claim result.substitutions.size <= min(shortfall(contest, won), waiting_for(contest, won).size)
 
   // The minimum is met, unless there's nobody left to come in or to give way.
   claim result.open_tie is not none

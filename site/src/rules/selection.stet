@@ -100,6 +100,7 @@ pub fn select(question: Question, pool: [Quotient], count: Size, draws: [Draw]) 
         pool.has(a) and every b in tie.quotients { a.ties_with(b) }
       }
     else => result.chosen.size == min(count, pool.size)
+      and (result.chosen.size == count or every q in pool { result.chosen.has(q) })
   }
 
   claim if result.lots is :held(draw) { draws.has(draw) }

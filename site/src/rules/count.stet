@@ -1,0 +1,95 @@
+// The whole count, from a contest and the lots drawn so far to a council or an open tie.
+import ./award { Award, Seat, are_properly_held, award, is_seated }
+import ./candidates { Candidate, are_in_ballot_order }
+import ./contest { Contest }
+import ./minimum { Correction, correct, minority_seats }
+import ./selection { Draw, Lots, Tie }
+import ./succession { waiting_for }
+
+// `reserves` are in ballot order: list by list, and from the top of each (§ 25(2) BetrVG).
+pub type Council { pub readonly seats: List<Seat>, pub readonly reserves: List<Candidate> }
+  // Nobody holds two seats, or is both a member and a reserve.
+  claim every later in 0..@seats.size {
+    every earlier in 0..later {
+      @seats[earlier].holder.identity != @seats[later].holder.identity
+    }
+  }
+  claim every seat in @seats {
+    every reserve in @reserves { reserve.identity != seat.holder.identity }
+  }
+  claim are_in_ballot_order(@reserves)
+
+pub type Outcome = stopped(Tie) | decided(Council)
+
+// Each stage of the count, for the record to explain. There's no `correction` until the last seat
+// has been awarded.
+pub data Proceedings { contest: Contest, award: Award, correction: Correction?, outcome: Outcome }
+
+pub fn count(contest: Contest, draws: [Draw]) -> Proceedings {
+  // There's a council just when no tie is open, and it's the one that the stages lead to.
+  claim (result.outcome is :decided(_))
+    == (result.award.lots is not :awaited(_) and result.correction?.open_tie is none)
+  claim if result.outcome is :decided(council) { result.correction?.seats == council.seats }
+
+  // Every seat is filled if there are people enough, and everyone else is a reserve.
+  claim if result.outcome is :decided(council) {
+    council.seats.size == min(contest.seats, contest.contenders().size)
+      and every candidate: Candidate {
+        contest.contenders().has(candidate)
+          == (is_seated(council.seats, candidate) or council.reserves.has(candidate))
+      }
+  }
+
+  // The minority is never short of its minimum while one of its own is only a reserve.
+  claim if result.outcome is :decided(council) and contest.minimum is some(minimum) {
+    council.seats.count(seat => seat.holder.gender == minimum.gender) >= minimum.seats
+      or every reserve in council.reserves { reserve.gender != minimum.gender }
+  }
+
+  won = award(contest, draws)
+  if won.lots is :awaited(tie) {
+    return Proceedings { contest, award: won, correction: none, outcome: :stopped(tie) }
+  }
+
+  correction = correct(contest, won.seats, draws)
+  prove if contest.minimum is some(minimum) {
+    minority_seats(contest, correction.seats)
+      == correction.seats.count(seat => seat.holder.gender == minimum.gender)
+  }
+
+  prove won.seats.size == contest.seats or waiting_for(contest, won.seats).is_empty()
+  prove won.seats.size == contest.seats or correction.seats == won.seats
+  outcome: Outcome = match correction.open_tie {
+    some(tie) => :stopped(tie)
+    none => :decided(council_of(contest, correction.seats))
+  }
+
+  Proceedings { contest, award: won, correction, outcome }
+}
+
+fn council_of(contest: Contest, seats: [Seat]) -> Council {
+  proved require are_properly_held(contest, seats)
+
+  Council { seats, reserves: contest.contenders().filter(c => not is_seated(seats, c)) }
+}
+
+pub fn Proceedings.council(self) -> Council? {
+  :decided(council) = @outcome else return none
+  council
+}
+
+pub fn Proceedings.open_tie(self) -> Tie? {
+  :stopped(tie) = @outcome else return none
+  tie
+}
+
+// The drawings of lots that this count relied on, in the order that they were needed.
+pub fn Proceedings.draws(self) -> List<Draw> {
+  var stages: List<Lots> = [@award.lots]
+  if @correction is some(correction) {
+    stages.push(correction.lots)
+    stages.extend(correction.substitutions.map(step => step.lots))
+  }
+
+  stages.filter_map(lots => if lots is :held(draw) { draw } else { none })
+}

@@ -1,0 +1,58 @@
+import random
+import ./ballots { Count }
+import ./fixtures { contest_of, holders }
+import ./quotient { Quotient }
+import ./statute_model { ModelList, distinct, possible_councils }
+
+test "someone who gave way is their list's first reserve" {
+  council = count(contest_of(3, 1, [(100, "mmmw"), (60, "mw")]), []).council() else panic("no tie")
+  expect holders(council.seats) == "A1 B1 A4"
+  expect council.reserves.map(reserve => reserve.name) == ["A2", "A3", "B2"]
+}
+
+test "one count can need lots at each of its three stages" {
+  contest = contest_of(2, 1, [(50, "m"), (50, "m"), (50, "m"), (20, "w"), (20, "w")])
+  var draws = List<Draw>()
+  while count(contest, draws).open_tie() is some(tie) {
+    draws.push(Draw { tie, drawn: tie.quotients.last_items(tie.room) })
+  }
+
+  expect draws.map(draw => draw.tie.question) == [:last_seat, :giving_way, :receiving]
+  expect count(contest, draws).draws() == draws
+  expect count(contest, draws).council().map(council => holders(council.seats)) == "B1 E1"
+}
+
+fn choices(quotients: [Quotient], room: Int) -> List<List<Quotient>> {
+  if room == 0 { return [[]] }
+  first = quotients.first() else return []
+  choices(quotients[1..], room - 1).map(rest => rest + [first]) + choices(quotients[1..], room)
+}
+
+// Every council that the count gives, over all the ways that the lots could fall.
+fn councils(contest: Contest, draws: List<Draw>) -> List<Text> {
+  match count(contest, draws).outcome {
+    :decided(council) => [council.seats.map(seat => seat.holder.name).sorted().join(" ")]
+    :stopped(tie) => choices(tie.quotients, tie.room)
+      .flat_map(drawn => { councils(contest, draws + [Draw { tie, drawn }]) })
+  }
+}
+
+// The votes have many common factors, so ties of every kind are common.
+test "the count can give just the councils that the regulation's own steps can" {
+  var rng = random.new(u64(each(0..1500)))
+  var lists = List<ModelList>()
+  for _ in 0..2 + rng.below(4) {
+    votes = [0, 6, 12, 12, 18, 24, 25, 36, 60, 120][rng.below(10)]
+    lists.push(ModelList { votes, women: List.filled_by(1 + rng.below(6), _ => rng.below(3) == 0) })
+  }
+
+  seats = 1 + rng.below(7)
+  minimum = rng.below(min(seats, 4) + 1)
+  letters = lists.map(list => list.women.map(is_woman => if is_woman { "w" } else { "m" }).join(""))
+  contest = contest_of(
+    seats,
+    minimum,
+    List.filled_by(lists.size, at => (Count(lists[at].votes), letters[at][..])),
+  )
+  expect distinct(councils(contest, [])) == possible_councils(lists, seats, minimum)
+}
