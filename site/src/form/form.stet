@@ -1,0 +1,96 @@
+// What the committee has typed so far. Nothing here is trusted: figures are kept as their text, so
+// that a slip stays in sight until it's mended, and review.stet decides what can be counted.
+import json { Json }
+import time
+import ../rules/candidates { Gender }
+
+pub type Step = election | lists | ballots | seats | record
+
+// The committee has to say that there's no minimum, so that one can't just be forgotten.
+pub table Minority | gender: Gender? {
+  women            | :woman
+  men              | :man
+  diverse          | :diverse
+  no_minimum       | none
+}
+
+pub Minority is Json
+
+pub data Member is Json { key id: Int, name: Text = "" }
+pub data Nominee is Json { key id: Int, name: Text = "", gender: Gender? = none }
+
+pub data ListEntry is Json {
+  key id: Int,
+  name: Text = "",
+  nominees: List<Nominee> = [],
+  votes: Text = "",
+}
+
+pub data Form is Json {
+  workplace: Text = "",
+  counted_on: time.Date? = none,
+  // The first member is the chair.
+  committee: List<Member>,
+  seats: Text = "",
+  minority: Minority? = none,
+  minimum: Text = "",
+  lists: List<ListEntry>,
+  eligible: Text = "",
+  in_person: Text = "",
+  postal: Text = "",
+  cast: Text = "",
+  spoiled: Text = "",
+  incidents: Text = "",
+}
+
+pub fn Form.blank() -> Form {
+  Form {
+    committee: [Member { id: 1 }, Member { id: 2 }, Member { id: 3 }],
+    lists: [ListEntry { id: 4 }, ListEntry { id: 5 }],
+  }
+}
+
+// An id that no member, list or nominee has.
+fn Form.unused_id(self) -> Int {
+  ids = @committee.map(member => member.id)
+    + @lists.flat_map(list => list.nominees.map(nominee => nominee.id) + [list.id])
+  (ids.max() else 0) + 1
+}
+
+pub fn Form.add_member(edit self) -> ignorable Int {
+  id = @unused_id()
+  @committee.push(Member { id })
+  id
+}
+
+pub fn Form.add_list(edit self) -> ignorable Int {
+  id = @unused_id()
+  @lists.push(ListEntry { id })
+  id
+}
+
+// Each of these changes does nothing if its row has gone, as it may have in another tab.
+pub fn Form.change_member(edit self, id: Int, change: fn(edit Member)) {
+  if edit @committee.first_where(member => member.id == id) is some(member) { change(edit member) }
+}
+
+pub fn Form.change_list(edit self, id: Int, change: fn(edit ListEntry)) {
+  if edit @lists.first_where(list => list.id == id) is some(list) { change(edit list) }
+}
+
+pub fn Form.change_nominee(edit self, id: Int, change: fn(edit Nominee)) {
+  for edit list in @lists {
+    if edit list.nominees.first_where(nominee => nominee.id == id) is some(nominee) {
+      change(edit nominee)
+    }
+  }
+}
+
+// `at` is the position on the list, and is the end if it's none or past the end.
+pub fn Form.add_nominee(edit self, list_id: Int, name: Str, gender: Gender?, at: Size? = none) {
+  id = @unused_id()
+  @change_list(list_id, list => {
+    end = list.nominees.size
+    list.nominees.insert(min(at else end, end), Nominee { id, name, gender })
+  })
+}

@@ -1,0 +1,196 @@
+// Reads a form, and says both what can be counted and what still stands in the way.
+import ../rules/ballots { Count, Figures, max_count, reconcile }
+import ../rules/candidates { Person, Slate, identity_of }
+import ../rules/contest { Contest, Minimum }
+import ./form { Form, ListEntry, Step }
+import ./sums { Check }
+import ./typed { is_blank, read_count, tidy }
+
+// The largest council in Germany has fewer than 80 members.
+const max_seats = 199
+
+// `field` is the id of the field to mend. One that's merely empty isn't shown as a mistake.
+pub data Problem { step: Step, field: Text, message: Text, is_empty: Bool = false }
+
+// `figures` is there once all the ballot figures can be read, even if they don't add up.
+pub data Review { problems: List<Problem>, figures: Figures?, contest: Contest? }
+
+type Reader { step: Step = :election, problems: List<Problem> = [] }
+
+fn Reader.wrong(edit self, field: Str, message: Str) {
+  @problems.push(Problem { step: @step, field, message })
+}
+
+fn Reader.missing(edit self, field: Str, message: Str) {
+  @problems.push(Problem { step: @step, field, message, is_empty: true })
+}
+
+pub fn review(form: Form) -> Review {
+  var reader = Reader {}
+  reader.check_heading(form)
+
+  // The heading is needed for signing, but the seats can be counted without it.
+  heading_problems = reader.problems.size
+  seats = reader.seats(form)
+  minimum = reader.minimum(form, seats)
+  reader.step = :lists
+  slates = reader.slates(form.lists)
+  reader.step = :ballots
+  figures = reader.figures(form)
+  if figures is some(counted) { reader.check_sums(counted) }
+
+  is_countable = reader.problems.size == heading_problems
+  contest = if is_countable { contest_from(figures, slates, seats, minimum) } else { none }
+  Review { problems: reader.problems, figures, contest }
+}
+
+fn contest_from(figures: Figures?, slates: [Slate], seats: Count?, minimum: Minimum?) -> Contest? {
+  Contest.of(try reconcile(try figures), slates, try seats, minimum)
+}
+
+fn Reader.count(edit self, field: Str, what: Str, text: Str) -> Count? {
+  count = read_count(text)
+  if is_blank(text) {
+    @missing(field, "Enter {what}.")
+  } else if count is none {
+    @wrong(field, "Enter {what} as a whole number from 0 to {max_count.with_commas()}.")
+  }
+
+  count
+}
+
+fn Reader.check_heading(edit self, form: Form) {
+  if is_blank(form.workplace) { @missing("workplace", "Name the workplace.") }
+  if form.counted_on is none { @missing("counted-on", "Enter the date of the count.") }
+
+  var seen = Set<Text>()
+  for at, member in form.committee {
+    field = "member-{member.id}"
+    if is_blank(member.name) {
+      @missing(
+        field,
+        if at == 0 { "Name the committee’s chair." } else { "Name committee member {at + 1}." },
+      )
+    } else if not seen.add(identity_of(member.name)) {
+      @wrong(field, "{tidy(member.name)} is on the committee twice.")
+    }
+  }
+}
+
+fn Reader.seats(edit self, form: Form) -> Count? {
+  if read_count(form.seats) is some(seats) and 1 <= seats <= max_seats { return seats }
+  if is_blank(form.seats) {
+    @missing("seats", "Enter the number of seats.")
+  } else {
+    @wrong("seats", "A council has from 1 to {max_seats} seats.")
+  }
+
+  none
+}
+
+fn Reader.minimum(edit self, form: Form, seats: Count?) -> Minimum? {
+  if form.minority is none {
+    @missing("minority", "Choose the gender in the minority, or say that no minimum applies.")
+  }
+
+  gender = try form.minority?.gender
+  least = try @count("minimum", "the minimum number of seats", form.minimum)
+  if seats is some(all) and least > all {
+    @wrong(
+      "minimum",
+      "The minimum can’t be more than the council’s {all.with_noun("seat", "seats")}.",
+    )
+  }
+
+  Minimum { gender, seats: least }
+}
+
+fn Reader.slates(edit self, lists: [ListEntry]) -> List<Slate> {
+  if lists.size < 2 {
+    @wrong(
+      "add-list",
+      "A list election needs at least two lists. With one, people vote for individual candidates (§ 20 WO), which this form doesn’t count.",
+    )
+  }
+
+  var slates = List<Slate>(), places = Map<Text, Text>()
+  for at, list in lists {
+    if is_blank(list.name) { @missing("list-{list.id}", "Name list {at + 1}.") }
+    if list.nominees.is_empty() {
+      @missing("add-{list.id}", "Add the candidates of list {at + 1}.")
+    }
+
+    slates.push(Slate { name: tidy(list.name), people: @people(list, at + 1, edit places) })
+  }
+
+  slates
+}
+
+// `places` has where each person was first seen.
+fn Reader.people(
+  edit self,
+  list: ListEntry,
+  number: Int,
+  edit places: Map<Text, Text>,
+) -> List<Person> {
+  var people = List<Person>()
+  for at, nominee in list.nominees {
+    (name, field, place) =
+      (tidy(nominee.name), "nominee-{nominee.id}", "no. {at + 1} on list {number}")
+    identity = identity_of(name)
+    if identity.is_empty() {
+      @missing(field, "Name {place}.")
+    } else if places.get(identity) is some(first) {
+      @wrong(
+        field,
+        "{name} already stands as {first}. Nobody may stand twice. If these are two people, add a year of birth to each name.",
+      )
+    } else {
+      places[identity] = place
+    }
+
+    match nominee.gender {
+      some(gender) => people.push(Person { name, gender })
+      none => @missing(
+        "gender-{nominee.id}",
+        "Choose the gender of {if name.is_empty() { place } else { name }}.",
+      )
+    }
+  }
+
+  people
+}
+
+fn Reader.figures(edit self, form: Form) -> Figures? {
+  eligible = @count("eligible", "the number of eligible voters", form.eligible)
+  in_person = @count("in-person", "how many voted in person", form.in_person)
+  postal = @count("postal", "how many postal ballots were admitted", form.postal)
+  cast = @count("cast", "how many ballots were in the box", form.cast)
+  var votes = List<Count>()
+  for at, list in form.lists {
+    if @count("votes-{list.id}", "the votes for list {at + 1}", list.votes) is some(count) {
+      votes.push(count)
+    }
+  }
+
+  spoiled = @count("spoiled", "the number of spoiled ballots", form.spoiled)
+  if votes.size < form.lists.size { return none }
+  Figures {
+    eligible: try eligible,
+    in_person: try in_person,
+    postal: try postal,
+    cast: try cast,
+    spoiled: try spoiled,
+    votes,
+  }
+}
+
+fn Reader.check_sums(edit self, figures: Figures) {
+  for check in Check.all {
+    if not check.passes(figures) { @wrong(check.field, check.finding(figures)) }
+  }
+
+  if figures.valid() == 0 {
+    @wrong("sum-piles", "There are no valid votes, so nobody can be elected.")
+  }
+}

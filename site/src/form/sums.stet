@@ -1,0 +1,35 @@
+// Puts the reconciliation of the ballots into words.
+import ../rules/ballots { Figures }
+
+// The three sums that have to come out, each with the id of the place where it's shown.
+pub table Check | field: Literal {
+  turnout       | "sum-turnout"
+  voters        | "sum-voters"
+  piles         | "sum-piles"
+}
+
+pub fn Check.passes(self, figures: Figures) -> Bool { @gap(figures) == 0 }
+
+fn Check.gap(self, figures: Figures) -> Int {
+  match self {
+    :turnout => figures.excess()
+    :voters => figures.voter_gap()
+    :piles => figures.pile_gap()
+  }
+}
+
+pub fn Check.finding(self, figures: Figures) -> Text {
+  gap = @gap(figures)
+  ballots = gap.abs().with_noun("ballot", "ballots")
+  match self {
+    :turnout if gap == 0 => "No more ballots were cast than there are eligible voters."
+    :turnout => "The box held {ballots} more than there are eligible voters."
+    :voters if gap == 0 => "There is one ballot for each person who voted."
+    :voters if gap > 0 => "The box held {ballots} fewer than the number of people who voted."
+    :voters => "The box held {ballots} more than the number of people who voted."
+    :piles if gap == 0 => "Valid and spoiled ballots add up to those cast."
+    :piles if gap > 0 =>
+      "Valid and spoiled come to {ballots} more than were cast. Count the piles again."
+    :piles => "Valid and spoiled come to {ballots} fewer than were cast. Count the piles again."
+  }
+}
