@@ -4,8 +4,6 @@ import json { Json }
 import time
 import ../rules/candidates { Gender }
 
-pub type Step = election | lists | ballots | seats | record
-
 // The committee has to say that there's no minimum, so that one can't just be forgotten.
 pub table Minority | gender: Gender? {
   women            | :woman

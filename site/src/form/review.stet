@@ -2,27 +2,28 @@
 import ../rules/ballots { Count, Figures, max_count, reconcile }
 import ../rules/candidates { Person, Slate, identity_of }
 import ../rules/contest { Contest, Minimum }
-import ./form { Form, ListEntry, Step }
+import ./field { Field }
+import ./form { Form, ListEntry }
 import ./sums { Check }
 import ./typed { is_blank, read_count, tidy }
 
 // The largest council in Germany has fewer than 80 members.
 const max_seats = 199
 
-// `field` is the id of the field to mend. One that's merely empty isn't shown as a mistake.
-pub data Problem { step: Step, field: Text, message: Text, is_empty: Bool = false }
+// A field that's merely empty isn't shown as a mistake.
+pub data Problem { field: Field, message: Text, is_empty: Bool = false }
 
 // `figures` is there once all the ballot figures can be read, even if they don't add up.
 pub data Review { problems: List<Problem>, figures: Figures?, contest: Contest? }
 
-type Reader { step: Step = :election, problems: List<Problem> = [] }
+type Reader { problems: List<Problem> = [] }
 
-fn Reader.wrong(edit self, field: Str, message: Str) {
-  @problems.push(Problem { step: @step, field, message })
+fn Reader.wrong(edit self, field: Field, message: Str) {
+  @problems.push(Problem { field, message })
 }
 
-fn Reader.missing(edit self, field: Str, message: Str) {
-  @problems.push(Problem { step: @step, field, message, is_empty: true })
+fn Reader.missing(edit self, field: Field, message: Str) {
+  @problems.push(Problem { field, message, is_empty: true })
 }
 
 pub fn review(form: Form) -> Review {
@@ -33,9 +34,7 @@ pub fn review(form: Form) -> Review {
   heading_problems = reader.problems.size
   seats = reader.seats(form)
   minimum = reader.minimum(form, seats)
-  reader.step = :lists
   slates = reader.slates(form.lists)
-  reader.step = :ballots
   figures = reader.figures(form)
   if figures is some(counted) { reader.check_sums(counted) }
 
@@ -48,7 +47,7 @@ fn contest_from(figures: Figures?, slates: [Slate], seats: Count?, minimum: Mini
   Contest.of(try reconcile(try figures), slates, try seats, minimum)
 }
 
-fn Reader.count(edit self, field: Str, what: Str, text: Str) -> Count? {
+fn Reader.count(edit self, field: Field, what: Str, text: Str) -> Count? {
   count = read_count(text)
   if is_blank(text) {
     @missing(field, "Enter {what}.")
@@ -60,12 +59,12 @@ fn Reader.count(edit self, field: Str, what: Str, text: Str) -> Count? {
 }
 
 fn Reader.check_heading(edit self, form: Form) {
-  if is_blank(form.workplace) { @missing("workplace", "Name the workplace.") }
-  if form.counted_on is none { @missing("counted-on", "Enter the date of the count.") }
+  if is_blank(form.workplace) { @missing(:workplace, "Name the workplace.") }
+  if form.counted_on is none { @missing(:counted_on, "Enter the date of the count.") }
 
   var seen = Set<Text>()
   for at, member in form.committee {
-    field = "member-{member.id}"
+    field = Field.member(member.id)
     if is_blank(member.name) {
       @missing(
         field,
@@ -80,9 +79,9 @@ fn Reader.check_heading(edit self, form: Form) {
 fn Reader.seats(edit self, form: Form) -> Count? {
   if read_count(form.seats) is some(seats) and 1 <= seats <= max_seats { return seats }
   if is_blank(form.seats) {
-    @missing("seats", "Enter the number of seats.")
+    @missing(:seats, "Enter the number of seats.")
   } else {
-    @wrong("seats", "A council has from 1 to {max_seats} seats.")
+    @wrong(:seats, "A council has from 1 to {max_seats} seats.")
   }
 
   none
@@ -90,14 +89,14 @@ fn Reader.seats(edit self, form: Form) -> Count? {
 
 fn Reader.minimum(edit self, form: Form, seats: Count?) -> Minimum? {
   if form.minority is none {
-    @missing("minority", "Choose the gender in the minority, or say that no minimum applies.")
+    @missing(:minority, "Choose the gender in the minority, or say that no minimum applies.")
   }
 
   gender = try form.minority?.gender
-  least = try @count("minimum", "the minimum number of seats", form.minimum)
+  least = try @count(:minimum, "the minimum number of seats", form.minimum)
   if seats is some(all) and least > all {
     @wrong(
-      "minimum",
+      :minimum,
       "The minimum can’t be more than the council’s {all.with_noun("seat", "seats")}.",
     )
   }
@@ -108,16 +107,16 @@ fn Reader.minimum(edit self, form: Form, seats: Count?) -> Minimum? {
 fn Reader.slates(edit self, lists: [ListEntry]) -> List<Slate> {
   if lists.size < 2 {
     @wrong(
-      "add-list",
+      :new_list,
       "A list election needs at least two lists. With one, people vote for individual candidates (§ 20 WO), which this form doesn’t count.",
     )
   }
 
   var slates = List<Slate>(), places = Map<Text, Text>()
   for at, list in lists {
-    if is_blank(list.name) { @missing("list-{list.id}", "Name list {at + 1}.") }
+    if is_blank(list.name) { @missing(:list_name(list.id), "Name list {at + 1}.") }
     if list.nominees.is_empty() {
-      @missing("add-{list.id}", "Add the candidates of list {at + 1}.")
+      @missing(:new_nominee(list.id), "Add the candidates of list {at + 1}.")
     }
 
     slates.push(Slate { name: tidy(list.name), people: @people(list, at + 1, edit places) })
@@ -136,7 +135,7 @@ fn Reader.people(
   var people = List<Person>()
   for at, nominee in list.nominees {
     (name, field, place) =
-      (tidy(nominee.name), "nominee-{nominee.id}", "no. {at + 1} on list {number}")
+      (tidy(nominee.name), Field.nominee(nominee.id), "no. {at + 1} on list {number}")
     identity = identity_of(name)
     if identity.is_empty() {
       @missing(field, "Name {place}.")
@@ -152,7 +151,7 @@ fn Reader.people(
     match nominee.gender {
       some(gender) => people.push(Person { name, gender })
       none => @missing(
-        "gender-{nominee.id}",
+        :gender(nominee.id),
         "Choose the gender of {if name.is_empty() { place } else { name }}.",
       )
     }
@@ -162,18 +161,18 @@ fn Reader.people(
 }
 
 fn Reader.figures(edit self, form: Form) -> Figures? {
-  eligible = @count("eligible", "the number of eligible voters", form.eligible)
-  in_person = @count("in-person", "how many voted in person", form.in_person)
-  postal = @count("postal", "how many postal ballots were admitted", form.postal)
-  cast = @count("cast", "how many ballots were in the box", form.cast)
+  eligible = @count(:eligible, "the number of eligible voters", form.eligible)
+  in_person = @count(:in_person, "how many voted in person", form.in_person)
+  postal = @count(:postal, "how many postal ballots were admitted", form.postal)
+  cast = @count(:cast, "how many ballots were in the box", form.cast)
   var votes = List<Count>()
   for at, list in form.lists {
-    if @count("votes-{list.id}", "the votes for list {at + 1}", list.votes) is some(count) {
+    if @count(:votes(list.id), "the votes for list {at + 1}", list.votes) is some(count) {
       votes.push(count)
     }
   }
 
-  spoiled = @count("spoiled", "the number of spoiled ballots", form.spoiled)
+  spoiled = @count(:spoiled, "the number of spoiled ballots", form.spoiled)
   if votes.size < form.lists.size { return none }
   Figures {
     eligible: try eligible,
@@ -187,10 +186,10 @@ fn Reader.figures(edit self, form: Form) -> Figures? {
 
 fn Reader.check_sums(edit self, figures: Figures) {
   for check in Check.all {
-    if not check.passes(figures) { @wrong(check.field, check.finding(figures)) }
+    if not check.passes(figures) { @wrong(:sum(check), check.finding(figures)) }
   }
 
   if figures.valid() == 0 {
-    @wrong("sum-piles", "There are no valid votes, so nobody can be elected.")
+    @wrong(:sum(:piles), "There are no valid votes, so nobody can be elected.")
   }
 }

@@ -53,7 +53,7 @@ test "someone on two lists stops the count, and both places are named" {
   form.lists[2].nominees[1].name = "Krueger, Sabine"
   expect review(form).contest is none
   expect review(form).problems.map(problem => problem.field)
-    == ["nominee-{form.lists[2].nominees[1].id}"]
+    == [:nominee(form.lists[2].nominees[1].id)]
   expect messages(form)[0].starts_with("Krueger, Sabine already stands as no. 2 on list 1.")
 }
 

@@ -1,12 +1,8 @@
 // Puts the reconciliation of the ballots into words.
 import ../rules/ballots { Figures }
 
-// The three sums that have to come out, each with the id of the place where it's shown.
-pub table Check | field: Literal {
-  turnout       | "sum-turnout"
-  voters        | "sum-voters"
-  piles         | "sum-piles"
-}
+// The three sums that have to come out.
+pub type Check = turnout | voters | piles
 
 pub fn Check.passes(self, figures: Figures) -> Bool { @gap(figures) == 0 }
 
