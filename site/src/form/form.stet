@@ -5,11 +5,11 @@ import time
 import ../rules/candidates { Gender }
 
 // The committee has to say that there's no minimum, so that one can't just be forgotten.
-pub table Minority | gender: Gender? {
-  women            | :woman
-  men              | :man
-  diverse          | :diverse
-  no_minimum       | none
+pub table Minority | gender: Gender? | label: Str {
+  women            | :woman          | "Women"
+  men              | :man            | "Men"
+  diverse          | :diverse        | "Diverse"
+  no_minimum       | none            | "No minimum applies"
 }
 
 pub Minority is Json

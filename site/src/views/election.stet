@@ -1,0 +1,108 @@
+// The first step: the workplace, the rules that the committee was given, and the committee itself.
+import icons { Icon }
+import ../form/field { Field }
+import ../form/form { Member, Minority }
+import ../state { change }
+import ./fields { Mistake, Part, TextField }
+
+pub view ElectionStep() {
+  <Workplace/>
+  <Rules/>
+  <Committee/>
+}
+
+view Workplace() {
+  <Part title="The workplace" source="Betrieb">
+    <div class="fields">
+      <TextField
+        field={:workplace}
+        label="Company and site"
+        text={state.form.workplace}
+        on.enter={change(it => it.workplace = value)}
+      />
+      <div class="field count">
+        <label for={Field.counted_on.id()}>"Date of the count"</label>
+        <input
+          type="date"
+          id={Field.counted_on.id()}
+          value={state.form.counted_on}
+          on.change={change(it => it.counted_on = value)}
+        />
+      </div>
+    </div>
+  </Part>
+}
+
+view Rules() {
+  <Part title="The rules you were given" source="Wahlausschreiben · § 3 WO">
+    <p class="lead">"Copy these from the election notice."</p>
+    <div class="fields">
+      <TextField
+        field={:seats}
+        label="Seats on the council"
+        is_count
+        text={state.form.seats}
+        on.enter={change(it => it.seats = value)}
+      />
+      <div class="field">
+        <label for={Field.minority.id()}>"Gender in the minority"</label>
+        <select
+          id={Field.minority.id()}
+          value={state.form.minority}
+          on.change={change(it => it.minority = value)}
+        >
+          <option value="">"Choose…"</option>
+          for minority in Minority.all { <option value={minority.name}>{minority.label}</option> }
+        </select>
+      </div>
+      if state.form.minority?.gender is not none {
+        <TextField
+          field={:minimum}
+          label="Its minimum of seats"
+          is_count
+          text={state.form.minimum}
+          on.enter={change(it => it.minimum = value)}
+        />
+      }
+    </div>
+  </Part>
+}
+
+view Committee() {
+  fn add_member() {
+    change(it => it.add_member())
+    if state.form.committee.last() is some(member) { Window.focus(Field.member(member.id).id()) }
+  }
+
+  <Part title="The election committee" source="Wahlvorstand · § 16(2) WO">
+    <p class="lead">"The chair and at least one other voting member will sign the record."</p>
+    <div class="members" tabindex="-1">
+      for at, member in state.form.committee { <MemberField member={member} number={at + 1}/> }
+    </div>
+    <button class="ghost add" on.click={add_member()}>
+      <Icon name={icons.plus}/>"Add a member"
+    </button>
+  </Part>
+}
+
+view MemberField(member: Member, number: Int) {
+  id = member.id
+
+  <div class="member">
+    <TextField
+      field={:member(id)}
+      label={if number == 1 { "Chair" } else { "Member {number}" }}
+      text={member.name}
+      on.enter={change(it => it.change_member(id, found => found.name = value))}
+    />
+    if number > 2 {
+      <button
+        class="ghost icon"
+        aria-label="Remove member {number}"
+        on.click={change(it => it.committee.retain(other => other.id != id))}
+      >
+        <Icon name={icons.x}/>
+      </button>
+    }
+  </div>
+}
