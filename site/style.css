@@ -85,7 +85,74 @@ h1, h2, h3 { font-family: var(--font-heading); letter-spacing: 0 }
 .member { display: flex; align-items: start; gap: .25rem }
 .member > button { margin-top: 1.6rem }
 
+/* The steps */
+
+.steps { display: flex; gap: .25rem; margin-bottom: 1.25rem }
+.steps [role=tab] { flex: 1; justify-content: start; gap: .7rem; height: auto; padding: .6rem .75rem }
+.step-title { display: grid; font-size: 1rem; line-height: 1.25; text-align: start }
+.step-title small { color: var(--muted-foreground); font-size: .75rem; font-weight: 400 }
+
+.step-number {
+  display: grid;
+  flex: none;
+  place-items: center;
+  width: 1.8rem;
+  height: 1.8rem;
+  border: 1.5px solid currentColor;
+  border-radius: 50%;
+}
+
+.step-number.done { border-color: transparent; color: var(--sheet); background: var(--good) }
+.intro { margin: 0; color: var(--muted-foreground) }
+.onward { justify-self: end }
+
+/* The lists, each of which has a color of its own */
+
+.tint-0 { --tint: #1c6b7a }
+.tint-1 { --tint: #b5501c }
+.tint-2 { --tint: #6d4aa3 }
+.tint-3 { --tint: #467427 }
+.tint-4 { --tint: #b02f62 }
+.tint-5 { --tint: #2f5cb8 }
+.tint-6 { --tint: #86650a }
+.tint-7 { --tint: #59616b }
+
+.list-mark {
+  display: inline-grid;
+  flex: none;
+  place-items: center;
+  min-width: 1.5em;
+  height: 1.5em;
+  border-radius: .3em;
+  color: #fff;
+  background: var(--tint);
+  font-weight: 700;
+  line-height: 1;
+  print-color-adjust: exact;
+}
+
+.slate { gap: .75rem; border-top: 4px solid var(--tint) }
+.slate-head { display: flex; align-items: center; gap: .75rem; font-size: 1.2rem }
+.slate-head input { flex: 1; min-width: 0; font: 600 1.2rem var(--font-heading) }
+
+.nominee {
+  display: grid;
+  flex: 1;
+  grid-template-columns: 1.4rem minmax(0, 1fr) 7.5rem auto;
+  align-items: center;
+  gap: 0 .5rem;
+}
+
+.nominee .rank { color: var(--muted-foreground); font-variant-numeric: tabular-nums; text-align: end }
+.nominee .mistake { grid-column: 2 / -1; padding-top: .25rem }
+.nominee .unset { border-color: var(--pending); background-color: var(--pending-wash) }
+.pasted { min-height: 10rem; max-height: 50vh }
+
 @media (max-width: 40rem) {
+  .steps [role=tab] { flex-direction: column; gap: .2rem; padding: .4rem 0 }
+  .step-title { font-size: .8rem }
+  .step-title small { display: none }
+  .nominee { grid-template-columns: 1.1rem minmax(0, 1fr) 5.6rem auto; gap: 0 .25rem }
   .part { padding: 1rem }
   .field.count { flex: 1 1 8rem }
 }

@@ -1,9 +1,12 @@
 // The election that's being written up. It's saved in this browser at every change.
 import json { Json }
+import router
 import storage
+import widgets/toasts
 import ./form/dossier { Dossier }
-import ./form/field { Field }
-import ./form/form { Form }
+import ./form/field { Field, Step }
+import ./form/form { Form, Nominee }
+import ./form/typed { is_blank }
 import ./form/review { Problem, review }
 
 // There's no dossier until someone starts one.
@@ -16,7 +19,22 @@ pub live form = @store.value.dossier?.form else Form.blank()
 live reviewed = review(@form)
 pub live problems = @reviewed.problems
 
-pub fn start(form: Form) { @store.set(Saved { dossier: Dossier { form } }) }
+// The open step is kept in the address, so that Back and a reload work as they do elsewhere.
+pub live step = Step.from_name(router.query("step") else "") else :election
+
+pub fn open_step(step: Step) {
+  router.push("?step={step.name}")
+  Window.scroll_to("masthead")
+}
+
+pub fn is_done(step: Step) -> Bool {
+  Int(step) < 3 and not @problems.any(problem => problem.field.step() == step)
+}
+
+pub fn start(form: Form) {
+  @store.set(Saved { dossier: Dossier { form } })
+  open_step(:election)
+}
 
 pub fn change(make_change: pure fn(edit Form)) {
   @store.change(saved => if edit saved.dossier is some(dossier) { make_change(edit dossier.form) })
@@ -25,4 +43,15 @@ pub fn change(make_change: pure fn(edit Form)) {
 // What's wrong with what was typed in a field. Being empty doesn't count.
 pub fn mistake_in(field: Field) -> Text? {
   @problems.first_where(problem => problem.field == field and not problem.is_empty)?.message
+}
+
+pub action remove_nominee(list_id: Int, nominee: Nominee, at: Size) {
+  overlap if running
+
+  id = nominee.id
+  change(it => it.change_list(list_id, list => list.nominees.retain(other => other.id != id)))
+  if is_blank(nominee.name) { return }
+  if await toasts.show_with_button("Removed {nominee.name}.", "Undo") {
+    change(it => it.add_nominee(list_id, nominee.name, nominee.gender, at: at))
+  }
 }

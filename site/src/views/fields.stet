@@ -39,3 +39,8 @@ pub view Part(title: Str, source: Str, children: view()) {
     children()
   </section>
 }
+
+// A list's number on the ballot paper, in the color that the list has everywhere.
+pub view ListMark(position: Size) {
+  <span class="list-mark tint-{position % 8}">"{position + 1}"</span>
+}

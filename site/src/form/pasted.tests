@@ -1,0 +1,23 @@
+test "a gender is read after a comma, a tab, a semicolon or a bracket" {
+  line = each(
+    "Anna Berg, w",
+    "Anna\tBerg\tF",
+    "3. Anna Berg (weiblich)",
+    "3;Anna;Berg;Frau",
+    "3\tAnna Berg\tw\t",
+  )
+  expect read_people(line) == [PastedPerson { name: "Anna Berg", gender: :woman }]
+}
+
+test "a line that doesn't end in a gender is all name" {
+  name = each("Berg, Anna", "Thomas Mann", "Jan Meier (1971)", "Anna Berg, M.")
+  expect read_people(name) == [PastedPerson { name, gender: none }]
+}
+
+test "the lines keep their order, and empty ones are skipped" {
+  people = read_people("2. Öz, MÄNNLICH\r\n\r\n3.\n1. Kim, d\n")
+  expect people
+    == [PastedPerson { name: "Öz", gender: :man }, PastedPerson { name: "Kim", gender: :diverse }]
+}
+
+test "any text can be pasted" (text: Text) { expect read_people(text).size <= text.lines().size }

@@ -1,0 +1,75 @@
+import test_tabs { BrowserTab, css }
+import ./helpers { go_to, open_blank, open_example, paste_list }
+
+with test_tabs
+
+fn names(tab: BrowserTab, list: Int) -> List<Text> {
+  size = tab.count(css("[aria-label='List {list}'] .nominee"))
+  List.filled_by(size, at => tab.value("Name of no. {at + 1} on list {list}"))
+}
+
+test "Enter goes on to a new row, but not from an empty one" {
+  tab = open_blank()
+  tab.click("Next: Lists")
+  tab.click("Add a candidate to list 2")
+  expect tab.is_focused("Name of no. 1 on list 2")
+  tab.type("Name of no. 1 on list 2", "Anna Berg")
+  tab.press("enter")
+  expect tab.is_focused("Name of no. 2 on list 2")
+  tab.press("enter")
+  expect names(tab, 2) == ["Anna Berg", ""] and names(tab, 1).is_empty()
+}
+
+test "pasted names are added in order, and a missing gender isn't guessed" {
+  tab = open_blank()
+  go_to(tab, "Lists")
+  paste_list(tab, 1, "Wir", "1. Anna Berg, w\n2. Maria Kaya")
+  expect names(tab, 1) == ["Anna Berg", "Maria Kaya"]
+  expect tab.value("Gender of no. 1 on list 1") == "woman"
+  expect tab.value("Gender of no. 2 on list 1") == ""
+}
+
+test "someone who's entered on a second list is pointed out" {
+  tab = open_example()
+  go_to(tab, "Lists")
+  tab.type("Name of no. 2 on list 3", "cem yıldız")
+  expect tab.texts(css(".mistake"))[0].starts_with("cem yıldız already stands as no. 3 on list 1.")
+}
+
+test "a candidate can be moved down with the keys" {
+  tab = open_example()
+  go_to(tab, "Lists")
+  tab.focus(css("[aria-label='List 3'] li:first-child > button"))
+  for key in ["space", "down", "space"] { tab.press(key) }
+  expect names(tab, 3) == ["Rafael Costa", "Jonas Weidner", "Miriam Okafor", "Hanna Thiele"]
+}
+
+test "Undo puts a candidate back in their place" {
+  tab = open_example()
+  go_to(tab, "Lists")
+  tab.click("Remove no. 3 on list 3")
+  expect names(tab, 3) == ["Jonas Weidner", "Rafael Costa", "Hanna Thiele"]
+  tab.click("Undo")
+  expect names(tab, 3) == ["Jonas Weidner", "Rafael Costa", "Miriam Okafor", "Hanna Thiele"]
+  expect tab.value("Gender of no. 3 on list 3") == "woman"
+}
+
+test "a list with people on it goes only after a question" {
+  tab = open_example()
+  go_to(tab, "Lists")
+  tab.click("Remove list 2")
+  tab.click("Cancel")
+  expect tab.count(css(".slate")) == 3
+  tab.click("Remove list 2")
+  tab.click("Remove")
+  expect tab.count(css(".slate")) == 2 and tab.value("Name of list 2") == "Frischer Wind"
+}
+
+test "a reload stays on its step, and Back returns to the one before" {
+  tab = open_example()
+  go_to(tab, "Lists")
+  tab.reload()
+  expect tab.count(css(".slate")) == 3
+  tab.back()
+  expect tab.is_visible("The workplace")
+}
