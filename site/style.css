@@ -148,6 +148,47 @@ h1, h2, h3 { font-family: var(--font-heading); letter-spacing: 0 }
 .nominee .unset { border-color: var(--pending); background-color: var(--pending-wash) }
 .pasted { min-height: 10rem; max-height: 50vh }
 
+/* The ballots */
+
+.pile { flex: 0 1 11rem; padding-inline-start: .7rem; border-inline-start: 4px solid var(--tint) }
+.pile small { overflow-wrap: anywhere }
+
+.bars {
+  display: grid;
+  grid-template-columns: auto minmax(0, 1fr) auto;
+  align-items: center;
+  gap: .4rem .75rem;
+  font-size: .85rem;
+}
+
+.bars b { font-variant-numeric: tabular-nums; text-align: end }
+.bar { display: flex; height: 1.7rem }
+
+.bar div {
+  overflow: hidden;
+  color: #fff;
+  background: var(--tint);
+  box-shadow: inset -1px 0 var(--sheet);
+  font-size: .75rem;
+  line-height: 1.7rem;
+  text-indent: .5rem;
+  white-space: nowrap;
+  transition: width .25s;
+}
+
+.bar .pale { --tint: var(--rule); color: var(--foreground) }
+.bar .dark { --tint: #47514f }
+.bar .mid { --tint: #6b7674 }
+.bar .spoiled { --tint: repeating-linear-gradient(135deg, #555 0 3px, #777 3px 6px) }
+
+.checks { display: grid; gap: .5rem; margin: 0; padding: 0; list-style: none }
+.checks li { display: flex; gap: .7rem; margin: 0; padding: .6rem .8rem; border-radius: 8px; background: var(--good-wash) }
+.checks svg { flex: none; margin-top: .2rem; color: var(--good) }
+.checks .failed { background: var(--bad-wash) }
+.checks .failed svg, .checks .failed .finding { color: var(--bad) }
+.finding { font-weight: 600 }
+.equation { font-variant-numeric: tabular-nums }
+
 @media (max-width: 40rem) {
   .steps [role=tab] { flex-direction: column; gap: .2rem; padding: .4rem 0 }
   .step-title { font-size: .8rem }

@@ -17,6 +17,7 @@ live store = storage.slot("election", Saved {})
 pub live is_started = @store.value.dossier is not none
 pub live form = @store.value.dossier?.form else Form.blank()
 live reviewed = review(@form)
+pub live figures = @reviewed.figures
 pub live problems = @reviewed.problems
 
 // The open step is kept in the address, so that Back and a reload work as they do elsewhere.

@@ -29,3 +29,20 @@ pub fn Check.finding(self, figures: Figures) -> Text {
     :piles => "Valid and spoiled come to {ballots} fewer than were cast. Count the piles again."
   }
 }
+
+pub fn Check.equation(self, figures: Figures) -> Text {
+  cast = "{figures.cast} cast"
+  sign = if @passes(figures) { "=" } else { "≠" }
+  match self {
+    :turnout => "{cast} {if @passes(figures) { "≤" } else { ">" }} {figures.eligible} eligible"
+    :voters => "{figures.in_person} in person + {figures.postal} by post {sign} {cast}"
+    :piles => "{figures.valid()} valid + {figures.spoiled} spoiled {sign} {cast}"
+  }
+}
+
+// A share to one decimal place. It's only for showing, and no seat depends on it.
+pub fn percent(part: Int, whole: Int) -> F64 {
+  if whole == 0 { 0.0 } else { F64((part * 2000 + whole) / (whole * 2)) / 10.0 }
+}
+
+expect percent(2, 3) == 66.7 and percent(1, 16) == 6.3 and percent(0, 0) == 0.0

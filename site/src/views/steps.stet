@@ -3,6 +3,7 @@ import icons { Icon }
 import widgets/tabs
 import ../form/field { Step }
 import ../state
+import ./ballots { BallotsStep }
 import ./election { ElectionStep }
 import ./lists { ListsStep }
 
@@ -22,6 +23,7 @@ pub view Steps() {
       match state.step {
         :election => <ElectionStep/>
         :lists => <ListsStep/>
+        :ballots => <BallotsStep/>
         else => {}
       }
       if Step.all.get(Int(state.step) + 1) is some(next) {
