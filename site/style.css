@@ -189,6 +189,42 @@ h1, h2, h3 { font-family: var(--font-heading); letter-spacing: 0 }
 .finding { font-weight: 600 }
 .equation { font-variant-numeric: tabular-nums }
 
+/* What's left to do */
+
+.to-do { display: grid; gap: .1rem; margin: 0; padding: 0; list-style: none }
+.to-do li { margin: 0 }
+.to-do button { display: flex; align-items: start; gap: .5rem; width: 100%; padding: .3rem 0; text-align: start }
+.to-do button:hover span { text-decoration: underline }
+.to-do svg { flex: none; margin-top: .15rem; color: var(--muted-foreground) }
+.to-do .wrong, .to-do .wrong svg { color: var(--bad) }
+.to-do .more { padding-inline-start: 1.5rem; color: var(--muted-foreground) }
+
+/* The tables */
+
+.ledger { font-variant-numeric: tabular-nums }
+.ledger th { white-space: normal }
+.quotients td { padding: .2rem .3rem }
+.quotients td:first-child { width: 4rem; padding-inline-start: .75rem; color: var(--muted-foreground); white-space: nowrap }
+
+.quotient {
+  display: flex;
+  align-items: baseline;
+  justify-content: space-between;
+  gap: .5rem;
+  padding: .25rem .55rem;
+  border: 1.5px solid transparent;
+  border-radius: 6px;
+  white-space: nowrap;
+}
+
+.quotient .value { font-size: 1.1em }
+.quotient .fraction, .quotient .fate { font-size: .8em }
+.quotient.won, .quotient.received { color: #fff; background: var(--tint); font-weight: 600 }
+.quotient.received { outline: 2px dashed var(--tint); outline-offset: 1px }
+.quotient.given-away { border: 1.5px dashed var(--tint); font-weight: 600 }
+.quotient.tied { border-color: var(--pending); color: var(--pending); background: var(--pending-wash); font-weight: 600 }
+.quotient.unusable { color: var(--muted-foreground); font-style: italic }
+
 @media (max-width: 40rem) {
   .steps [role=tab] { flex-direction: column; gap: .2rem; padding: .4rem 0 }
   .step-title { font-size: .8rem }

@@ -8,6 +8,7 @@ import ./form/field { Field, Step }
 import ./form/form { Form, Nominee }
 import ./form/typed { is_blank }
 import ./form/review { Problem, review }
+import ./rules/count { count }
 
 // There's no dossier until someone starts one.
 data Saved is Json { dossier: Dossier? = none }
@@ -19,6 +20,7 @@ pub live form = @store.value.dossier?.form else Form.blank()
 live reviewed = review(@form)
 pub live figures = @reviewed.figures
 pub live problems = @reviewed.problems
+pub live proceedings = @reviewed.contest.map(contest => count(contest, []))
 
 // The open step is kept in the address, so that Back and a reload work as they do elsewhere.
 pub live step = Step.from_name(router.query("step") else "") else :election
@@ -26,6 +28,14 @@ pub live step = Step.from_name(router.query("step") else "") else :election
 pub fn open_step(step: Step) {
   router.push("?step={step.name}")
   Window.scroll_to("masthead")
+}
+
+pub action go_to(field: Field) {
+  restart if running
+
+  if @step != field.step() { open_step(field.step()) }
+  await next_draw()
+  Window.focus(field.id())
 }
 
 pub fn is_done(step: Step) -> Bool {

@@ -61,3 +61,6 @@ pub fn Field.id(self) -> HtmlName {
     :sum(check) => "sum-{check.name}"
   }
 }
+
+// The heading and the committee are needed for signing, but the seats can be counted without them.
+pub fn Field.is_counted(self) -> Bool { self is not :workplace | :counted_on | :member(_) }

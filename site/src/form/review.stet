@@ -30,15 +30,13 @@ pub fn review(form: Form) -> Review {
   var reader = Reader {}
   reader.check_heading(form)
 
-  // The heading is needed for signing, but the seats can be counted without it.
-  heading_problems = reader.problems.size
   seats = reader.seats(form)
   minimum = reader.minimum(form, seats)
   slates = reader.slates(form.lists)
   figures = reader.figures(form)
   if figures is some(counted) { reader.check_sums(counted) }
 
-  is_countable = reader.problems.size == heading_problems
+  is_countable = not reader.problems.any(problem => problem.field.is_counted())
   contest = if is_countable { contest_from(figures, slates, seats, minimum) } else { none }
   Review { problems: reader.problems, figures, contest }
 }

@@ -21,3 +21,13 @@ pub fn paste_list(tab: BrowserTab, number: Int, name: Str, people: Str) {
   tab.type("One person to a line, in order", people)
   tab.click(css("dialog button.primary"))
 }
+
+// The text of each element that a selector finds, with ordinary spaces.
+pub fn read(tab: BrowserTab, selector: Str) -> List<Text> {
+  tab.texts(css(selector)).map(text => text.replace("\u{a0}", " "))
+}
+
+// One column of a table, counting from 1.
+pub fn column(tab: BrowserTab, table: Str, number: Int) -> List<Text> {
+  read(tab, "{table} tbody td:nth-child({number})")
+}

@@ -5,6 +5,7 @@ import widgets/dialog
 import ../form/field { Field }
 import ../form/form { ListEntry, Nominee }
 import ../form/typed { is_blank }
+import ../report/words { gender_label }
 import ../rules/candidates { Gender }
 import ../state { change }
 import ./fields { ListMark, Mistake }
@@ -123,7 +124,9 @@ view NomineeRow(list: ListEntry, number: Int, nominee: Nominee) {
       on.change={change(it => it.change_nominee(id, found => found.gender = value))}
     >
       <option value="">"Gender…"</option>
-      for gender in Gender.all { <option value={gender.name}>{label_of(gender)}</option> }
+      for gender in Gender.all {
+        <option value={gender.name}>{gender_label(gender, :english)}</option>
+      }
     </select>
     <button
       class="ghost icon"
@@ -134,12 +137,6 @@ view NomineeRow(list: ListEntry, number: Int, nominee: Nominee) {
     </button>
     <Mistake field={:nominee(id)}/>
   </div>
-}
-
-pub table label_of(gender: Gender) -> Str {
-  :woman   => "Woman"
-  :man     => "Man"
-  :diverse => "Diverse"
 }
 
 fn add_nominee(list_id: Int) {

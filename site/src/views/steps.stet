@@ -6,6 +6,7 @@ import ../state
 import ./ballots { BallotsStep }
 import ./election { ElectionStep }
 import ./lists { ListsStep }
+import ./seats { SeatsStep }
 
 pub view Steps() {
   <main class="desk">
@@ -24,6 +25,7 @@ pub view Steps() {
         :election => <ElectionStep/>
         :lists => <ListsStep/>
         :ballots => <BallotsStep/>
+        :seats => <SeatsStep/>
         else => {}
       }
       if Step.all.get(Int(state.step) + 1) is some(next) {
