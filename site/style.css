@@ -225,6 +225,26 @@ h1, h2, h3 { font-family: var(--font-heading); letter-spacing: 0 }
 .quotient.tied { border-color: var(--pending); color: var(--pending); background: var(--pending-wash); font-weight: 600 }
 .quotient.unusable { color: var(--muted-foreground); font-style: italic }
 
+.elected td:first-child { width: 3rem }
+.remark { padding: .05rem .4rem; border: 1px solid var(--rule); border-radius: 1rem; font-size: .8em; white-space: nowrap }
+
+/* The substitutions and the reserves */
+
+.minimum-note { font-weight: 600 }
+.substitution { display: grid; gap: .35rem; padding: .9rem 1rem; border: 1px solid var(--rule); border-radius: 8px; break-inside: avoid }
+.swap { display: flex; flex-wrap: wrap; align-items: center; gap: .5rem 1.25rem; margin-bottom: .35rem }
+.which-seat { font: 700 1.15em var(--font-heading) }
+.person { display: flex; align-items: center; gap: .6rem; line-height: 1.3 }
+.person small { display: block; color: var(--muted-foreground) }
+.person.leaving b { font-weight: 400; text-decoration: line-through }
+
+.reserves { display: grid; grid-template-columns: repeat(auto-fit, minmax(12rem, 1fr)); gap: 1rem }
+.reserves > div { padding-inline-start: .8rem; border-inline-start: 3px solid var(--tint) }
+.reserves h4 { margin: 0 0 .25rem; font: inherit; font-weight: 600; break-after: avoid }
+.reserves ol { margin: 0; padding-inline-start: 1.6em }
+.reserves li { margin: .1rem 0 }
+.reserves small { color: var(--muted-foreground) }
+
 @media (max-width: 40rem) {
   .steps [role=tab] { flex-direction: column; gap: .2rem; padding: .4rem 0 }
   .step-title { font-size: .8rem }

@@ -1,19 +1,15 @@
 // The fourth step: how the votes become seats.
+import ../rules/count { Proceedings }
 import ../state
+import ./council { Members, Reserves }
 import ./fields { Part }
 import ./quotients { Quotients }
+import ./substitutions { Substitutions }
 import ./to_do { ToDo }
 
 pub view SeatsStep() {
   match state.proceedings {
-    some(proceedings) => {
-      <Part title="Seats by highest quotient" source="Höchstzahlen · § 15(1)–(4) WO">
-        <p class="lead">
-          "Each list’s votes are divided by 1, 2, 3 and so on, and the highest results win the seats. Nothing is rounded."
-        </p>
-        <Quotients proceedings={proceedings} language={:english}/>
-      </Part>
-    }
+    some(proceedings) => <Stages proceedings={proceedings}/>
     none => {
       <Part title="The seats can’t be counted yet" source="Sitzverteilung">
         <p class="lead">
@@ -22,5 +18,27 @@ pub view SeatsStep() {
         <ToDo problems={state.problems.filter(problem => problem.field.is_counted())}/>
       </Part>
     }
+  }
+}
+
+view Stages(proceedings: Proceedings) {
+  <Part title="Seats by highest quotient" source="Höchstzahlen · § 15(1)–(4) WO">
+    <p class="lead">
+      "Each list’s votes are divided by 1, 2, 3 and so on, and the highest results win the seats. Nothing is rounded."
+    </p>
+    <Quotients proceedings={proceedings} language={:english}/>
+  </Part>
+  if proceedings.correction is not none {
+    <Part title="The minimum for the minority gender" source="Mindestsitze · § 15(5) WO">
+      <Substitutions proceedings={proceedings} language={:english}/>
+    </Part>
+  }
+  if proceedings.council() is some(council) {
+    <Part title="Elected" source="Gewählte Mitglieder">
+      <Members proceedings={proceedings} council={council} language={:english}/>
+    </Part>
+    <Part title="Reserves" source="Ersatzmitglieder · § 25 BetrVG">
+      <Reserves proceedings={proceedings} council={council} language={:english}/>
+    </Part>
   }
 }
