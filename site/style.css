@@ -245,6 +245,31 @@ h1, h2, h3 { font-family: var(--font-heading); letter-spacing: 0 }
 .reserves li { margin: .1rem 0 }
 .reserves small { color: var(--muted-foreground) }
 
+/* Ties and lots */
+
+.open-tie { gap: .8rem; max-width: none; border: 2px solid var(--pending); background: var(--pending-wash) }
+.open-tie h2 { display: flex; align-items: center; gap: .5rem; color: var(--pending) }
+.open-tie fieldset { display: flex; flex-flow: row wrap; gap: .6rem; margin: 0; padding: 0; border: 0 }
+.stakes { font-size: 1.05rem; font-weight: 600 }
+
+.lot {
+  display: flex;
+  flex: 1 1 14rem;
+  align-items: center;
+  gap: .75rem;
+  padding: .75rem 1rem;
+  border: 1.5px solid var(--rule);
+  border-radius: 8px;
+  background: var(--sheet);
+  cursor: pointer;
+}
+
+.lot:has(:checked) { border-color: var(--tint); box-shadow: 0 0 0 1.5px var(--tint) }
+.lot small { display: block; color: var(--muted-foreground) }
+.recorded { display: flex; align-items: start; justify-content: space-between; gap: 1rem }
+.drawing { display: grid; gap: .25rem; break-inside: avoid }
+.lapsed { color: var(--muted-foreground) }
+
 @media (max-width: 40rem) {
   .steps [role=tab] { flex-direction: column; gap: .2rem; padding: .4rem 0 }
   .step-title { font-size: .8rem }

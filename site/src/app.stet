@@ -2,7 +2,7 @@
 import icons { Icon }
 import widgets/dialog
 import widgets/toasts
-import ./form/examples { worked_example }
+import ./form/examples { tied_example, worked_example }
 import ./form/form { Form }
 import ./state
 import ./views/steps { Steps }
@@ -17,6 +17,7 @@ view Page() {
     <main class="welcome">
       <button class="primary" on.click={state.start(Form.blank())}>"Start a new record"</button>
       <button on.click={state.start(worked_example())}>"Explore an example"</button>
+      <button on.click={state.start(tied_example())}>"See a tie"</button>
     </main>
   }
   <dialog.ConfirmDialog/>

@@ -4,11 +4,11 @@ import router
 import storage
 import widgets/toasts
 import ./form/dossier { Dossier }
+import ./form/drawings { proceedings_of }
 import ./form/field { Field, Step }
 import ./form/form { Form, Nominee }
 import ./form/typed { is_blank }
 import ./form/review { Problem, review }
-import ./rules/count { count }
 
 // There's no dossier until someone starts one.
 data Saved is Json { dossier: Dossier? = none }
@@ -20,7 +20,7 @@ pub live form = @store.value.dossier?.form else Form.blank()
 live reviewed = review(@form)
 pub live figures = @reviewed.figures
 pub live problems = @reviewed.problems
-pub live proceedings = @reviewed.contest.map(contest => count(contest, []))
+pub live proceedings = proceedings_of(@form)
 
 // The open step is kept in the address, so that Back and a reload work as they do elsewhere.
 pub live step = Step.from_name(router.query("step") else "") else :election

@@ -1,8 +1,9 @@
-// An invented election to explore, in which each kind of substitution happens once.
+// Invented elections to explore.
 import time
 import ../rules/candidates { Gender }
 import ./form { Form, Member }
 
+// Each kind of substitution happens once.
 pub fn worked_example() -> Form {
   var form = Form {
     workplace: "Lindner Fördertechnik GmbH, Werk Kassel",
@@ -36,6 +37,38 @@ pub fn worked_example() -> Form {
     ("Jonas Weidner", :man), ("Rafael Costa", :man), ("Miriam Okafor", :woman),
     ("Hanna Thiele", :woman),
   ])
+  form
+}
+
+// The seventh seat is tied, at 120 ÷ 4 and 60 ÷ 2.
+pub fn tied_example() -> Form {
+  var form = Form {
+    workplace: "Klinik am Weserbogen gGmbH",
+    counted_on: time.Date.parse("2026-04-23"),
+    committee: [
+      Member { id: 1, name: "Ute Maas" },
+      Member { id: 2, name: "Farid Rahimi" },
+      Member { id: 3, name: "Lena Schubert" },
+    ],
+    seats: "7",
+    minority: :men,
+    minimum: "2",
+    lists: [],
+    eligible: "289",
+    in_person: "191",
+    postal: "57",
+    cast: "248",
+    spoiled: "4",
+  }
+
+  add_list(edit form, "Pflege zuerst", "120", [
+    ("Birgit Hoffmann", :woman), ("Elif Demir", :woman), ("Stefan Roth", :man),
+    ("Petra Lindqvist", :woman), ("Ole Janssen", :man),
+  ])
+  add_list(edit form, "Technik und Küche", "60", [
+    ("Agnieszka Wolny", :woman), ("Nils Baumann", :man), ("Rosa Marino", :woman),
+  ])
+  add_list(edit form, "Offene Liste", "64", [("Samuel Adjei", :man), ("Clara Winter", :woman)])
   form
 }
 

@@ -3,6 +3,7 @@
 import json { Json }
 import time
 import ../rules/candidates { Gender }
+import ../rules/selection { Draw }
 
 // The committee has to say that there's no minimum, so that one can't just be forgotten.
 pub table Minority | gender: Gender? | label: Str {
@@ -24,6 +25,9 @@ pub data ListEntry is Json {
   votes: Text = "",
 }
 
+// `list_ids` are the ids of the tied lists, in the tie's order.
+pub data Drawing is Json { draw: Draw, list_ids: List<Int>, drawn_by: Text, method: Text }
+
 pub data Form is Json {
   workplace: Text = "",
   counted_on: time.Date? = none,
@@ -38,6 +42,7 @@ pub data Form is Json {
   postal: Text = "",
   cast: Text = "",
   spoiled: Text = "",
+  drawings: List<Drawing> = [],
   incidents: Text = "",
 }
 
@@ -48,10 +53,11 @@ pub fn Form.blank() -> Form {
   }
 }
 
-// An id that no member, list or nominee has.
+// An id that no member, list or nominee has, and that no drawing remembers.
 fn Form.unused_id(self) -> Int {
   ids = @committee.map(member => member.id)
     + @lists.flat_map(list => list.nominees.map(nominee => nominee.id) + [list.id])
+    + @drawings.flat_map(drawing => drawing.list_ids)
   (ids.max() else 0) + 1
 }
 

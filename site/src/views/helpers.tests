@@ -31,3 +31,26 @@ pub fn read(tab: BrowserTab, selector: Str) -> List<Text> {
 pub fn column(tab: BrowserTab, table: Str, number: Int) -> List<Text> {
   read(tab, "{table} tbody td:nth-child({number})")
 }
+
+pub fn open_tie() -> BrowserTab {
+  tab = open_tab("/")
+  tab.click("See a tie")
+  go_to(tab, "Seats")
+  tab
+}
+
+// Enters a recount, and goes on to the seats.
+pub fn set_votes(tab: BrowserTab, votes: [Int], spoiled: Int? = none) {
+  go_to(tab, "Ballots")
+  for at, count in votes { tab.type("Votes for list {at + 1}", "{count}") }
+  if spoiled is some(count) { tab.type("Spoiled ballots", "{count}") }
+  go_to(tab, "Seats")
+}
+
+// Records that the lists with these numbers were drawn.
+pub fn draw_lots(tab: BrowserTab, lists: [Int]) {
+  for list in lists { tab.click(css(".lot.tint-{list - 1} input")) }
+  tab.type("Who drew", "Ute Maas")
+  tab.type("How", "Slips")
+  tab.click("Record the drawing")
+}

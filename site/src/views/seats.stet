@@ -3,6 +3,7 @@ import ../rules/count { Proceedings }
 import ../state
 import ./council { Members, Reserves }
 import ./fields { Part }
+import ./lots { Drawings, OpenTie }
 import ./quotients { Quotients }
 import ./substitutions { Substitutions }
 import ./to_do { ToDo }
@@ -22,6 +23,9 @@ pub view SeatsStep() {
 }
 
 view Stages(proceedings: Proceedings) {
+  if proceedings.open_tie() is some(tie) {
+    <OpenTie key={tie} proceedings={proceedings} tie={tie}/>
+  }
   <Part title="Seats by highest quotient" source="Höchstzahlen · § 15(1)–(4) WO">
     <p class="lead">
       "Each list’s votes are divided by 1, 2, 3 and so on, and the highest results win the seats. Nothing is rounded."
@@ -33,6 +37,7 @@ view Stages(proceedings: Proceedings) {
       <Substitutions proceedings={proceedings} language={:english}/>
     </Part>
   }
+  if not state.form.drawings.is_empty() { <Drawings proceedings={proceedings}/> }
   if proceedings.council() is some(council) {
     <Part title="Elected" source="Gewählte Mitglieder">
       <Members proceedings={proceedings} council={council} language={:english}/>

@@ -1,0 +1,42 @@
+import ./examples { tied_example }
+
+fn draw_for(form: Form, list: Size) -> Draw {
+  tie = proceedings_of(form)?.open_tie() else panic("there's no tie")
+  Draw { tie, drawn: tie.quotients.filter(quotient => quotient.list == list) }
+}
+
+fn is_decided(form: Form) -> Bool { proceedings_of(form)?.council() is not none }
+
+test "a tie is drawn once, and only with who drew and how" {
+  var form = tied_example()
+  (first, second) = (draw_for(form, 0), draw_for(form, 1))
+  expect not record_drawing(edit form, first, " ", "slips")
+  expect not record_drawing(edit form, first, "Ute", "")
+  expect not record_drawing(edit form, draw_for(form, 2), "Ute", "slips")
+  expect not is_decided(form)
+  expect record_drawing(edit form, first, "Ute", "slips") and is_decided(form)
+  expect not record_drawing(edit form, second, "Ute", "slips")
+  expect form.drawings.map(drawing => drawing.draw) == [first]
+}
+
+test "a drawing survives a mended name, but not a different tie" {
+  var form = tied_example()
+  record_drawing(edit form, draw_for(form, 0), "Ute", "slips")
+  form.lists[0].name = "Pflege zuerst!"
+  expect is_decided(form)
+
+  // The same two lists now tie at 29 in place of 30.
+  (form.lists[0].votes, form.lists[1].votes, form.lists[2].votes) = ("116", "58", "70")
+  expect proceedings_of(form)?.open_tie() is not none
+}
+
+test "a drawing doesn't pass to a new list that takes a removed one's place" {
+  var form = tied_example()
+  form.lists.swap(1, 2)
+  record_drawing(edit form, draw_for(form, 2), "Ute", "slips")
+  removed = form.lists.remove(2)
+  id = form.add_list()
+  form.change_list(id, list => (list.name, list.votes) = ("Another", removed.votes))
+  for name in ["Ida", "Eva"] { form.add_nominee(id, name, :woman) }
+  expect proceedings_of(form)?.open_tie() is not none
+}

@@ -1,0 +1,133 @@
+// An open tie with the form that settles it, and the drawings that have been recorded.
+import icons { Icon }
+import widgets/dialog
+import ../form/drawings { drawings_used, record_drawing }
+import ../form/form { Drawing }
+import ../form/typed { is_blank }
+import ../report/drawing { contender, describe_method, describe_result, describe_tie, stakes }
+import ../report/words { Language, division }
+import ../rules/count { Proceedings }
+import ../rules/quotient { Quotient }
+import ../rules/selection { Draw, Tie }
+import ../state
+import ./fields { Part }
+
+pub view OpenTie(proceedings: Proceedings, tie: Tie) {
+  var drawn = List<Quotient>()
+  var drawn_by = ""
+  var method = ""
+  live draw = Draw { tie, drawn: @drawn }
+
+  fn choose(quotient: Quotient, is_drawn: Bool) {
+    @drawn.retain(other => other != quotient and tie.room > 1)
+    if is_drawn { @drawn.push(quotient) }
+  }
+
+  fn record() {
+    (result, who, how) = (@draw, @drawn_by, @method)
+    state.change(form => record_drawing(edit form, result, who, how))
+  }
+
+  <form class="part open-tie" aria-label="Drawing of lots" on.submit={record()}>
+    <header>
+      <h2><Icon name={icons.scale}/>"A tie stops the result"</h2>
+      <span class="source" lang="de">"Losentscheid"</span>
+    </header>
+    <p class="stakes">{stakes(tie, :english)}</p>
+    <p>
+      "This page won’t decide it. Draw lots in the room, in public, and then record what happened."
+    </p>
+    <fieldset>
+      <legend>
+        if tie.question == :giving_way {
+          "Who was drawn to give way?"
+        } else {
+          "Who was drawn for a seat?"
+        }
+        if tie.room > 1 { " Tick {tie.room}." }
+      </legend>
+      for quotient in tie.quotients key quotient.list {
+        <label class="lot tint-{quotient.list % 8}">
+          if tie.room == 1 {
+            <input
+              type="radio"
+              name="drawn"
+              checked={@drawn.has(quotient)}
+              on.change={choose(quotient, true)}
+            />
+          } else {
+            <input
+              type="checkbox"
+              checked={@drawn.has(quotient)}
+              on.change={choose(quotient, checked)}
+            />
+          }
+          <span>
+            <b>{contender(proceedings, tie.question, quotient, :english)}</b> " "
+            <small>{division(quotient)}</small>
+          </span>
+        </label>
+      }
+    </fieldset>
+    <div class="fields">
+      <label class="field">"Who drew" <input autocomplete="off" value={edit @drawn_by}/></label>
+      <label class="field">
+        "How"
+        <input
+          autocomplete="off"
+          placeholder="Folded slips from a covered bowl"
+          value={edit @method}
+        />
+      </label>
+    </div>
+    <button
+      class="primary add"
+      disabled={not @draw.settles(tie) or is_blank(@drawn_by) or is_blank(@method)}
+    >
+      "Record the drawing"
+    </button>
+  </form>
+}
+
+pub view DrawingNote(proceedings: Proceedings, drawing: Drawing, language: Language) {
+  <div class="drawing">
+    <p>{describe_tie(proceedings, drawing.draw.tie, language)}</p>
+    <p><b>{describe_result(proceedings, drawing, language)}</b></p>
+    <p>{describe_method(drawing, language)}</p>
+  </div>
+}
+
+pub view Drawings(proceedings: Proceedings) {
+  used = drawings_used(state.form, proceedings)
+
+  <Part title="Lots that were drawn" source="Losentscheid">
+    for at, drawing in state.form.drawings key at {
+      <div class="recorded">
+        if used.has(drawing) {
+          <DrawingNote proceedings={proceedings} drawing={drawing} language={:english}/>
+        } else {
+          <p class="lapsed">
+            "{drawing.drawn_by} drew lots for a tie that the count doesn’t reach as things stand ({drawing.draw.tie.quotients.map(quotient => division(quotient)).join("; ")}). That drawing has no effect, and isn’t in the record."
+          </p>
+        }
+        <button class="small" aria-label="Withdraw drawing {at + 1}" on.click={withdraw(drawing)}>
+          "Withdraw"
+        </button>
+      </div>
+    }
+  </Part>
+}
+
+action withdraw(drawing: Drawing) {
+  skip if running
+
+  detail = "Do this only if it was entered wrongly, or no longer applies. Lots aren’t drawn again because of how they fell."
+  if await dialog.confirm(
+    "Withdraw this drawing?",
+    detail: detail,
+    accept: "Withdraw it",
+    is_destructive: true,
+  ) {
+    state.change(form => form.drawings.retain(other => other != drawing))
+  }
+}

@@ -1,0 +1,86 @@
+import test_tabs { BrowserTab, css, open_tab }
+import ./helpers { column, draw_lots, go_to, open_example, open_tie, read, set_votes }
+
+with test_tabs
+
+test "a tie for the last seat hides the result until a whole drawing is recorded" {
+  tab = open_tie()
+  expect read(tab, ".stakes")
+    == ["2 lists have exactly the same quotient, with only 1 seat left (§ 15(2) WO)."]
+  expect read(tab, ".quotient.tied") == ["30 tied", "30 tied"]
+  expect tab.count(css(".elected")) == 0 and tab.count(css(".lot :checked")) == 0
+
+  tab.click(css(".lot.tint-0 input"))
+  tab.type("Who drew", "Ute Maas")
+  expect tab.is_disabled("Record the drawing")
+  tab.click(css(".lot.tint-1 input"))
+  tab.type("How", "Slips")
+  tab.click("Record the drawing")
+  expect column(tab, ".elected", 2).last() == "Nils Baumann"
+  expect column(tab, ".elected", 5).last() == "60 ÷ 2 = 30 lots"
+  expect read(tab, ".drawing p")[1..]
+    == ["Drawn for a seat: List 2 (Technik und Küche).", "Drawn by Ute Maas. Method: Slips"]
+}
+
+test "withdrawing a drawing opens the tie again, with nothing chosen" {
+  tab = open_tie()
+  draw_lots(tab, [1])
+  expect column(tab, ".elected", 2).last() == "Petra Lindqvist"
+  tab.click("Withdraw drawing 1")
+  tab.click("Withdraw it")
+  expect tab.count(css(".elected")) == 0 and tab.count(css(".lot :checked")) == 0
+  expect tab.is_visible("A tie stops the result")
+}
+
+test "a recount that ends the tie sets its drawing aside" {
+  tab = open_tie()
+  draw_lots(tab, [2])
+  set_votes(tab, [121, 59, 64])
+  expect column(tab, ".elected", 2).last() == "Petra Lindqvist"
+  expect tab.count(css(".lapsed")) == 1 and tab.count(css(".drawing")) == 0
+}
+
+test "three lists for two seats need exactly two ticks" {
+  tab = open_example()
+  tab.type("Seats on the council", "2")
+  tab.type("Gender in the minority", "No minimum applies")
+  set_votes(tab, [100, 100, 100], spoiled: 15)
+  tab.type("Who drew", "Ute")
+  tab.type("How", "Slips")
+  for (list, is_ready) in [(0, false), (1, true), (2, false), (0, true)] {
+    tab.click(css(".lot.tint-{list} input"))
+    expect tab.is_disabled("Record the drawing") != is_ready
+  }
+
+  tab.click("Record the drawing")
+  expect column(tab, ".elected", 2) == ["Dirk Lehmann", "Jonas Weidner"]
+}
+
+test "lots decide who gives way, and then which list receives the seat" {
+  // Each list wins one seat with a man, and the minimum is one woman.
+  tab = open_example()
+  tab.type("Seats on the council", "3")
+  tab.type("Its minimum of seats", "1")
+  set_votes(tab, [100, 100, 100], spoiled: 15)
+  expect read(tab, "legend") == ["Who was drawn to give way?"]
+  expect read(tab, ".lot b")[1] == "Dirk Lehmann, List 2 (Schicht und Werkstatt)"
+  draw_lots(tab, [2])
+  expect read(tab, ".lot small") == ["100 ÷ 2 = 50", "100 ÷ 2 = 50"]
+  expect tab.value("Who drew") == "" and tab.count(css(".elected")) == 0
+  draw_lots(tab, [3])
+  expect column(tab, ".elected", 2) == ["Markus Vogel", "Miriam Okafor", "Jonas Weidner"]
+  expect read(tab, ".reason").all(reason => reason.contains("and lots settled the tie"))
+  expect read(tab, ".drawing b") == [
+    "Drawn to give way: Dirk Lehmann, List 2 (Schicht und Werkstatt).",
+    "Drawn for a seat: List 3 (Frischer Wind).",
+  ]
+}
+
+test "a drawing that's recorded in one tab closes the tie in another" {
+  first = open_tie()
+  second = open_tab("/?step=seats")
+  second.click(css(".lot.tint-1 input"))
+  draw_lots(first, [1])
+  expect second.count(css(".open-tie")) == 0
+  expect column(second, ".elected", 2).last() == "Petra Lindqvist"
+}
