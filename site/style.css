@@ -40,12 +40,16 @@ h1, h2, h3 { font-family: var(--font-heading); letter-spacing: 0 }
 }
 
 .desk {
+  display: grid;
+  grid-template-columns: minmax(0, 1fr) 21rem;
+  align-items: start;
+  gap: 1.25rem;
   max-width: 80rem;
   margin: 0 auto;
   padding: 1.25rem 1rem 4rem;
 }
 
-.step { display: grid; grid-template-columns: minmax(0, 1fr); gap: 1.25rem }
+.step { display: grid; grid-template-columns: minmax(0, 1fr); gap: 1.25rem; margin: 0; padding: 0 }
 
 /* The parts of a step, and their fields */
 
@@ -87,7 +91,7 @@ h1, h2, h3 { font-family: var(--font-heading); letter-spacing: 0 }
 
 /* The steps */
 
-.steps { display: flex; gap: .25rem; margin-bottom: 1.25rem }
+.steps { display: flex; grid-column: 1 / -1; gap: .25rem }
 .steps [role=tab] { flex: 1; justify-content: start; gap: .7rem; height: auto; padding: .6rem .75rem }
 .step-title { display: grid; font-size: 1rem; line-height: 1.25; text-align: start }
 .step-title small { color: var(--muted-foreground); font-size: .75rem; font-weight: 400 }
@@ -269,6 +273,32 @@ h1, h2, h3 { font-family: var(--font-heading); letter-spacing: 0 }
 .recorded { display: flex; align-items: start; justify-content: space-between; gap: 1rem }
 .drawing { display: grid; gap: .25rem; break-inside: avoid }
 .lapsed { color: var(--muted-foreground) }
+
+/* The picture of the council */
+
+.summary { position: sticky; top: 1rem; gap: .75rem; max-height: calc(100dvh - 2rem); overflow-y: auto }
+.summary h3 { margin: .25rem 0 -.4rem; font-size: 1.05rem }
+.tie-notice { border-color: var(--pending); color: var(--pending); background: var(--pending-wash) }
+.chamber { justify-self: center; width: 100%; max-width: 28rem; height: auto }
+.chamber text { dominant-baseline: central; text-anchor: middle; fill: var(--foreground) }
+.chamber .total { font: 700 20px var(--font-heading) }
+.chamber .unit { font-size: 7px; fill: var(--muted-foreground) }
+.vacant { fill: none; stroke: var(--muted-foreground); stroke-width: .6; stroke-dasharray: 2 2 }
+.chair circle { fill: var(--tint); stroke: var(--tint); transition: fill .3s, stroke .3s }
+.chair text { fill: #fff; font-weight: 600; cursor: default }
+.chair.ring circle { fill: #fffefb }
+.chair.ring text { fill: var(--tint) }
+
+.legend { display: grid; gap: .4rem; margin: 0; padding: 0; list-style: none }
+.legend li { display: flex; align-items: center; gap: .6rem; margin: 0; overflow-wrap: anywhere }
+.legend b { flex: none; margin-inline-start: auto; font-variant-numeric: tabular-nums }
+.legend .minority { padding-top: .5rem; border-top: 1px solid var(--rule) }
+.ring-key { flex: none; width: 1.5em; height: 1.5em; border: 2.5px solid #6b7674; border-radius: 50%; background: #fffefb }
+
+@media (max-width: 62rem) {
+  .desk { grid-template-columns: minmax(0, 1fr) }
+  .summary { position: static; max-height: none }
+}
 
 @media (max-width: 40rem) {
   .steps [role=tab] { flex-direction: column; gap: .2rem; padding: .4rem 0 }

@@ -74,8 +74,13 @@ fn Reader.check_heading(edit self, form: Form) {
   }
 }
 
+pub fn read_seats(text: Str) -> Count? {
+  seats = try read_count(text)
+  if 1 <= seats <= max_seats { seats } else { none }
+}
+
 fn Reader.seats(edit self, form: Form) -> Count? {
-  if read_count(form.seats) is some(seats) and 1 <= seats <= max_seats { return seats }
+  if read_seats(form.seats) is some(seats) { return seats }
   if is_blank(form.seats) {
     @missing(:seats, "Enter the number of seats.")
   } else {

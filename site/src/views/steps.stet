@@ -7,6 +7,7 @@ import ./ballots { BallotsStep }
 import ./election { ElectionStep }
 import ./lists { ListsStep }
 import ./seats { SeatsStep }
+import ./summary { Summary }
 
 pub view Steps() {
   <main class="desk">
@@ -34,6 +35,7 @@ pub view Steps() {
         </button>
       }
     </tabs.Panel>
+    <Summary/>
   </main>
 }
 
