@@ -4,6 +4,7 @@
 
 :root {
   --radius: 8px;
+  --font-size: 15px;
   --font-heading: "Iowan Old Style", "Palatino Linotype", Charter, Georgia, "Liberation Serif", serif;
   --desk: light-dark(#f5f2ea, #171716);
   --sheet: light-dark(#fffefb, #212120);
@@ -181,7 +182,7 @@ h1, h2, h3 { font-family: var(--font-heading); letter-spacing: 0 }
 }
 
 .bar .pale { --tint: var(--rule); color: var(--foreground) }
-.bar .dark { --tint: #47514f }
+.bar .deep { --tint: #47514f }
 .bar .mid { --tint: #6b7674 }
 .bar .spoiled { --tint: repeating-linear-gradient(135deg, #555 0 3px, #777 3px 6px) }
 
@@ -207,6 +208,7 @@ h1, h2, h3 { font-family: var(--font-heading); letter-spacing: 0 }
 
 .ledger { font-variant-numeric: tabular-nums }
 .ledger th { white-space: normal }
+.ledger :is(th, td) { min-width: 0; background: transparent }
 .quotients td { padding: .2rem .3rem }
 .quotients td:first-child { width: 4rem; padding-inline-start: .75rem; color: var(--muted-foreground); white-space: nowrap }
 
@@ -307,4 +309,48 @@ h1, h2, h3 { font-family: var(--font-heading); letter-spacing: 0 }
   .nominee { grid-template-columns: 1.1rem minmax(0, 1fr) 5.6rem auto; gap: 0 .25rem }
   .part { padding: 1rem }
   .field.count { flex: 1 1 8rem }
+}
+
+/* The record, which is light on any screen, as it will be on paper */
+
+.paper-tools { display: flex; flex-wrap: wrap; justify-content: space-between; gap: .75rem }
+
+.paper {
+  padding: clamp(1rem, 5vw, 3.5rem);
+  color: #1b1b19;
+  background: #fff;
+  box-shadow: 0 1px 2px #0002, 0 8px 30px #0001;
+  font-size: .92rem;
+  counter-reset: item;
+}
+
+.paper header { padding-bottom: 1rem; border-bottom: 3px double #1b1b19 }
+.paper p { margin: .4rem 0 }
+.kicker { color: var(--primary-text); font-size: .8rem; font-weight: 600; letter-spacing: .08em; text-transform: uppercase }
+.paper h2 { margin: 0; font-size: 2.1rem; line-height: 1.15 }
+.paper .workplace { margin: .1rem 0 .8rem; font: 1.3rem var(--font-heading) }
+.paper h3 { margin: 1.6rem 0 .5rem; font-size: 1.2rem; break-after: avoid; counter-increment: item }
+.paper h3::before { content: counter(item) ". " }
+.paper .substitution { margin: .6rem 0 }
+.paper :is(.substitution, .drawing) p { margin: 0 }
+.paper .drawing + .drawing { margin-top: .8rem }
+.paper .ledger :is(th, td) { height: auto; padding-block: .25rem; font-size: inherit }
+.paper .quotients td { padding-block: .12rem }
+.paper .quotient { padding-block: .05rem }
+.paper .quotient:is(.won, .received) { border-color: var(--tint); color: inherit; background: color-mix(in srgb, var(--tint) 10%, #fff) }
+.incidents { white-space: pre-wrap; overflow-wrap: anywhere }
+
+.figures { display: grid; grid-template-columns: repeat(3, 1fr); gap: .5rem 1rem; margin: 0 0 .6rem; break-inside: avoid }
+.figures div { padding-bottom: .2rem; border-bottom: 1px solid var(--rule) }
+.figures dt { color: var(--muted-foreground); font-weight: 400 }
+.figures dd { margin: 0; font: 700 1.4rem var(--font-heading) }
+
+@page { size: A4; margin: 18mm 18mm 20mm; @bottom-right { content: counter(page) " / " counter(pages); font: 9pt sans-serif } }
+
+@media print {
+  body { background: none }
+  .masthead, .steps, .summary, .onward, .step:has(.paper) > :not(.paper) { display: none }
+  .desk, .step { display: block; padding: 0 }
+  .paper { padding: 0; box-shadow: none; font-size: 9.5pt }
+  .paper tr, .reserves > div { break-inside: avoid }
 }

@@ -1,5 +1,7 @@
 // The small pieces of wording that the page and the record share. The page is in English, and the
-// record can be in German too, since that's what a labour court will read.
+// record can be in German too, since that's what a labor court will read.
+import json { Json }
+import time
 import ../rules/candidates { Candidate, Gender }
 import ../rules/contest { Contest }
 import ../rules/quotient { Quotient }
@@ -8,6 +10,8 @@ pub table Language | label: Str | code: Literal {
   english          | "English"  | "en"
   german           | "Deutsch"  | "de"
 }
+
+pub Language is Json
 
 pub fn Language.pick(self, english: Str, german: Str) -> Text {
   if self == :english { english } else { german }
@@ -46,4 +50,22 @@ pub fn division(quotient: Quotient) -> Text {
   (whole, fraction) = parts_of(quotient)
   value = "{whole} {fraction}".trim()
   "{quotient.votes} ÷ {quotient.divisor} = {value}".replace(" ", "\u{a0}")
+}
+
+const months = [
+  "January", "February", "March", "April", "May", "June", "July", "August", "September", "October",
+  "November", "December",
+]
+
+// Dates and shares follow the record's language, so that it reads the same on every device.
+pub fn date_text(date: time.Date, language: Language) -> Text {
+  language.pick(
+    "{date.day} {months[date.month - 1]} {date.year}",
+    "{date.day.zero_pad(2)}.{date.month.zero_pad(2)}.{date.year}",
+  )
+}
+
+pub fn percent_text(percent: F64, language: Language) -> Text {
+  digits = percent.to_fixed(1)
+  language.pick("{digits}%", "{digits.replace(".", ",")}\u{a0}%")
 }

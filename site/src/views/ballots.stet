@@ -112,11 +112,11 @@ view Bars(figures: Figures) {
       />
     </Bar>
     <Bar label="Voted" total={voted}>
-      <Segment class="dark" count={figures.in_person} scale={scale} text="in person"/>
+      <Segment class="deep" count={figures.in_person} scale={scale} text="in person"/>
       <Segment class="mid" count={figures.postal} scale={scale} text="by post"/>
     </Bar>
     <Bar label="In the box" total={figures.cast}>
-      <Segment class="dark" count={figures.cast} scale={scale} text="cast"/>
+      <Segment class="deep" count={figures.cast} scale={scale} text="cast"/>
     </Bar>
     <Bar label="In the piles" total={sorted}>
       for at, votes in figures.votes key at {

@@ -6,6 +6,7 @@ import ../state
 import ./ballots { BallotsStep }
 import ./election { ElectionStep }
 import ./lists { ListsStep }
+import ./record { RecordStep }
 import ./seats { SeatsStep }
 import ./summary { Summary }
 
@@ -27,7 +28,7 @@ pub view Steps() {
         :lists => <ListsStep/>
         :ballots => <BallotsStep/>
         :seats => <SeatsStep/>
-        else => {}
+        :record => <RecordStep/>
       }
       if Step.all.get(Int(state.step) + 1) is some(next) {
         <button class="primary onward" on.click={state.open_step(next)}>
