@@ -50,7 +50,7 @@ h1, h2, h3 { font-family: var(--font-heading); letter-spacing: 0 }
   padding: 1.25rem 1rem 4rem;
 }
 
-.step { display: grid; grid-template-columns: minmax(0, 1fr); gap: 1.25rem; margin: 0; padding: 0 }
+.step { display: grid; grid-template-columns: minmax(0, 1fr); gap: 1.25rem; min-width: 0; margin: 0; padding: 0; border: 0 }
 
 /* The parts of a step, and their fields */
 
@@ -316,6 +316,7 @@ h1, h2, h3 { font-family: var(--font-heading); letter-spacing: 0 }
 .paper-tools { display: flex; flex-wrap: wrap; justify-content: space-between; gap: .75rem }
 
 .paper {
+  position: relative;
   padding: clamp(1rem, 5vw, 3.5rem);
   color: #1b1b19;
   background: #fff;
@@ -344,6 +345,35 @@ h1, h2, h3 { font-family: var(--font-heading); letter-spacing: 0 }
 .figures div { padding-bottom: .2rem; border-bottom: 1px solid var(--rule) }
 .figures dt { color: var(--muted-foreground); font-weight: 400 }
 .figures dd { margin: 0; font: 700 1.4rem var(--font-heading) }
+
+/* Signing */
+
+.stamp {
+  float: inline-end;
+  padding: .1rem .7rem;
+  border: 2.5px solid;
+  border-radius: 5px;
+  color: #855400;
+  font-weight: 700;
+  letter-spacing: .12em;
+  text-transform: uppercase;
+  rotate: 5deg;
+}
+
+.stamp.final { color: #1d6b41 }
+.paper footer { break-inside: avoid }
+.signatures { display: grid; grid-template-columns: repeat(auto-fill, minmax(11rem, 1fr)); align-items: start; gap: 0 1.5rem }
+.signature { display: grid; margin-top: 2.8rem; padding-top: .3rem; border-top: 1px solid #1b1b19 }
+.signature small { color: #1d6b41 }
+.paper .check-code { margin-top: 1.5rem; color: var(--muted-foreground) }
+
+.sign-status.complete { padding: .6rem .8rem; border-radius: 8px; color: var(--good); background: var(--good-wash) }
+.signers { display: grid; gap: .6rem; margin: 0; padding: 0; list-style: none }
+.signers li { display: flex; align-items: center; justify-content: space-between; gap: .75rem; margin: 0; line-height: 1.3 }
+.signers small { display: block; color: var(--muted-foreground) }
+.has-signed { display: flex; align-items: center; gap: .3rem; color: var(--good); font-weight: 600 }
+.lock-notice { display: flex; align-items: center; gap: .6rem; padding: .6rem 1rem; border: 1px solid var(--rule); border-radius: 8px; background: var(--good-wash) }
+.lock-notice span { flex: 1 }
 
 @page { size: A4; margin: 18mm 18mm 20mm; @bottom-right { content: counter(page) " / " counter(pages); font: 9pt sans-serif } }
 

@@ -2,6 +2,7 @@
 import json { Json }
 import router
 import storage
+import time
 import widgets/toasts
 import ./form/dossier { Dossier }
 import ./form/drawings { proceedings_of }
@@ -16,7 +17,11 @@ data Saved is Json { dossier: Dossier? = none }
 live store = storage.slot("election", Saved {})
 
 pub live is_started = @store.value.dossier is not none
-pub live form = @store.value.dossier?.form else Form.blank()
+pub live dossier = @store.value.dossier else Dossier(Form.blank())
+pub live form = @dossier.form
+pub live is_locked = @dossier.is_locked()
+pub live is_signed = @dossier.is_signed()
+pub live signatures = @dossier.valid_signatures()
 live reviewed = review(@form)
 pub live figures = @reviewed.figures
 pub live problems = @reviewed.problems
@@ -39,16 +44,40 @@ pub action go_to(field: Field) {
 }
 
 pub fn is_done(step: Step) -> Bool {
-  Int(step) < 3 and not @problems.any(problem => problem.field.step() == step)
+  match step {
+    :seats => @proceedings?.council() is not none
+    :record => @is_signed
+    else => not @problems.any(problem => problem.field.step() == step)
+  }
 }
 
 pub fn start(form: Form) {
-  @store.set(Saved { dossier: Dossier { form } })
+  @store.set(Saved { dossier: Dossier(form) })
   open_step(:election)
 }
 
 pub fn change(make_change: pure fn(edit Form)) {
-  @store.change(saved => if edit saved.dossier is some(dossier) { make_change(edit dossier.form) })
+  is_changed = change_dossier(dossier => {
+    var revised = copy dossier.form
+    make_change(edit revised)
+    dossier.revise(revised)
+  })
+
+  if not is_changed {
+    toasts.show("The form is locked, so nothing was changed.", kind: :warning)
+  }
+}
+
+pub fn sign(member: Int, code: Str, today: time.Date) -> Bool {
+  change_dossier(dossier => dossier.sign(member, code, today))
+}
+
+pub fn reopen() {
+  @store.change(saved => if edit saved.dossier is some(dossier) { dossier.reopen() })
+}
+
+fn change_dossier(make_change: pure fn(edit Dossier) -> Bool) -> Bool {
+  @store.change(saved => edit saved.dossier is some(dossier) and make_change(edit dossier))
 }
 
 // What's wrong with what was typed in a field. Being empty doesn't count.

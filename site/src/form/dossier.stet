@@ -1,5 +1,74 @@
-// The form as it's saved.
+// The form with its signatures. Whoever signs, signs one exact form.
+import codec
 import json { Json }
+import sha256
+import time
+import ./drawings { proceedings_of }
 import ./form { Form }
+import ./review { review }
 
-pub data Dossier is Json { form: Form }
+// `member` is a committee member's id, and `code` is the check code of the form that they signed.
+pub data Signature is Json { member: Int, signed_on: time.Date, code: Text }
+
+pub type Dossier { pub readonly form: Form, pub readonly signatures: List<Signature> = [] }
+  // Nothing changes under a signature. The signatures have to be withdrawn first.
+  claim every method { (old @signatures).is_empty() or @form == old @form }
+
+pub Dossier is Json
+
+pub fn Dossier.new(form: Form) -> Dossier { Dossier { form } }
+
+// It's printed on the record, so that a sheet of paper can be matched with a saved file.
+pub fn check_code(form: Form) -> Text {
+  digits = codec.hex(sha256.sha256(json.encode(form))).upper_ascii()
+  List.filled_by(5, at => Text(digits[at * 4..at * 4 + 4])).join("-")
+}
+
+pub fn is_ready_to_sign(form: Form) -> Bool {
+  review(form).problems.is_empty() and proceedings_of(form)?.council() is not none
+}
+
+pub fn Dossier.is_locked(self) -> Bool { not @signatures.is_empty() }
+
+// Returns false, and changes nothing, once anyone has signed.
+pub fn Dossier.revise(edit self, form: Form) -> ignorable Bool {
+  claim result == (old @signatures).is_empty()
+  claim if result { @form == form }
+
+  if @is_locked() { return false }
+  @form = form
+  true
+}
+
+// `code` is that of the form which the member was shown. Another tab may have changed it since.
+pub fn Dossier.sign(edit self, member: Int, code: Str, signed_on: time.Date) -> ignorable Bool {
+  claim if result { is_ready_to_sign(@form) and code == check_code(@form) }
+  claim if result {
+    @signatures == old @signatures + [Signature { member, signed_on, code }]
+  } else {
+    @signatures == old @signatures
+  }
+
+  if not is_ready_to_sign(@form) or code != check_code(@form) { return false }
+  if not @form.committee.any(other => other.id == member) { return false }
+  if @signatures.any(signature => signature.member == member) { return false }
+  @signatures.push(Signature { member, signed_on, code })
+  true
+}
+
+pub fn Dossier.reopen(edit self) { @signatures.clear() }
+
+// A signature stops counting if the saved form has been altered by hand.
+pub fn Dossier.valid_signatures(self) -> List<Signature> {
+  if not @is_locked() { return [] }
+  code = check_code(@form)
+  @signatures.filter(signature => signature.code == code)
+}
+
+// The chair and at least one other member have to sign (§ 16(2) WO).
+pub fn Dossier.is_signed(self) -> Bool {
+  chair = @form.committee.first() else return false
+  signers = @valid_signatures().map(signature => signature.member)
+  signers.has(chair.id)
+    and @form.committee.any(member => member.id != chair.id and signers.has(member.id))
+}

@@ -45,7 +45,7 @@ pub view Members(proceedings: Proceedings, council: Council, language: Language)
 // What it took, besides its quotient, for this seat to end up where it is.
 fn remarks(proceedings: Proceedings, seat: Size, language: Language) -> List<Text> {
   var found = List<Text>()
-  step = substitutions(proceedings).first_where(step => step.seat == seat)
+  step = copy substitutions(proceedings).first_where(step => step.seat == seat)
   if step is not none { found.push(language.pick("minimum", "Mindestsitz")) }
 
   won = proceedings.award.seats.get(seat)?.quotient

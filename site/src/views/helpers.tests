@@ -54,3 +54,8 @@ pub fn draw_lots(tab: BrowserTab, lists: [Int]) {
   tab.type("How", "Slips")
   tab.click("Record the drawing")
 }
+
+pub fn sign(tab: BrowserTab, name: Str) {
+  tab.click("Sign as {name}")
+  tab.click("Sign the record")
+}

@@ -1,4 +1,5 @@
 // The record as it's printed. It has each item that § 16(1) WO asks for.
+import ../form/dossier { Dossier, check_code }
 import ../form/drawings { drawings_used }
 import ../form/form { Form }
 import ../form/sums { percent }
@@ -14,8 +15,17 @@ import ./lots { DrawingNote }
 import ./quotients { Quotients }
 import ./substitutions { Substitutions }
 
-pub view Paper(form: Form, proceedings: Proceedings, council: Council, language: Language) {
+pub view Paper(dossier: Dossier, proceedings: Proceedings, council: Council, language: Language) {
+  form = dossier.form
+
   <article class="paper light" lang={language.code}>
+    <p class="stamp" class.final={dossier.is_signed()}>
+      if dossier.is_signed() {
+        {language.pick("Signed", "Unterzeichnet")}
+      } else {
+        {language.pick("Draft", "Entwurf")}
+      }
+    </p>
     <Title form={form} seats={proceedings.contest.seats} language={language}/>
     <h3>{language.pick("Ballots", "Abgegebene Stimmen")}</h3>
     <Ballots figures={proceedings.contest.tally.figures} language={language}/>
@@ -39,6 +49,7 @@ pub view Paper(form: Form, proceedings: Proceedings, council: Council, language:
         {tidy(form.incidents)}
       }
     </p>
+    <Signatures dossier={dossier} language={language}/>
   </article>
 }
 
@@ -131,4 +142,38 @@ view Lots(form: Form, proceedings: Proceedings, language: Language) {
   for at, drawing in used key at {
     <DrawingNote proceedings={proceedings} drawing={drawing} language={language}/>
   }
+}
+
+// Each member has a line to sign on in ink, whether or not they've signed on the screen.
+view Signatures(dossier: Dossier, language: Language) {
+  given = dossier.valid_signatures()
+
+  <footer>
+    <h3>{language.pick("The election committee", "Der Wahlvorstand")}</h3>
+    <div class="signatures">
+      for at, member in dossier.form.committee {
+        day = given
+          .first_where(it => it.member == member.id)
+          .map(it => date_text(it.signed_on, language))
+        <div class="signature" class.given={day is not none}>
+          <b>{tidy(member.name)}</b>
+          <span>
+            if at == 0 {
+              {language.pick("Chair", "Vorsitz")}
+            } else {
+              {language.pick("Member", "Mitglied")}
+            }
+          </span>
+          if day is some(date) {
+            <small>
+              {language.pick("Signed on screen, {date}", "Am Bildschirm gezeichnet, {date}")}
+            </small>
+          }
+        </div>
+      }
+    </div>
+    <p class="check-code">
+      {language.pick("Check code", "Prüfcode")} " " <code>{check_code(dossier.form)}</code>
+    </p>
+  </footer>
 }

@@ -14,7 +14,7 @@ pub view RecordStep() {
     <Incidents/>
     <Toolbar/>
     <Paper
-      form={state.form}
+      dossier={state.dossier}
       proceedings={proceedings}
       council={council}
       language={@language.value}
@@ -29,6 +29,7 @@ view Incidents() {
     <label>
       "Incidents during the election, if there were any"
       <textarea
+        disabled={state.is_locked}
         placeholder="Late postal ballots, a disputed ballot, an interruption…"
         value={state.form.incidents}
         on.input={state.change(it => it.incidents = value)}

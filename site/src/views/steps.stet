@@ -8,6 +8,7 @@ import ./election { ElectionStep }
 import ./lists { ListsStep }
 import ./record { RecordStep }
 import ./seats { SeatsStep }
+import ./signing { LockNotice, Signing }
 import ./summary { Summary }
 
 pub view Steps() {
@@ -23,11 +24,12 @@ pub view Steps() {
       view label(step) { <StepLabel step={step}/> }
     </tabs.Tabs>
     <tabs.Panel id="steps" class="step">
+      if state.is_locked { <LockNotice/> }
       match state.step {
-        :election => <ElectionStep/>
-        :lists => <ListsStep/>
-        :ballots => <BallotsStep/>
-        :seats => <SeatsStep/>
+        :election => <Lockable><ElectionStep/></Lockable>
+        :lists => <Lockable><ListsStep/></Lockable>
+        :ballots => <Lockable><BallotsStep/></Lockable>
+        :seats => <Lockable><SeatsStep/></Lockable>
         :record => <RecordStep/>
       }
       if Step.all.get(Int(state.step) + 1) is some(next) {
@@ -36,7 +38,7 @@ pub view Steps() {
         </button>
       }
     </tabs.Panel>
-    <Summary/>
+    if state.step == :record and state.is_done(:seats) { <Signing/> } else { <Summary/> }
   </main>
 }
 
@@ -47,4 +49,8 @@ view StepLabel(step: Step) {
   <span class="step-title">
     {step.title}<small lang="de" aria-hidden="true">{step.german}</small>
   </span>
+}
+
+view Lockable(children: view()) {
+  <fieldset class="step" disabled={state.is_locked}>children()</fieldset>
 }

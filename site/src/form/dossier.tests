@@ -1,0 +1,46 @@
+import ./examples { tied_example, worked_example }
+
+fn sign_as(edit dossier: Dossier, member: Int) -> ignorable Bool {
+  dossier.sign(member, check_code(dossier.form), time.Date.parse("2026-03-19") else panic("a date"))
+}
+
+test "it takes the chair and one other member, in either order" {
+  for (members, is_signed) in [
+    ([1, 1], false),
+    ([2, 3], false),
+    ([1, 99], false),
+    ([1, 3], true),
+    ([2, 1], true),
+  ] {
+    var dossier = Dossier(worked_example())
+    for member in members { sign_as(edit dossier, member) }
+    expect dossier.is_signed() == is_signed
+  }
+}
+
+test "an open tie, a gap or a sum that's off can't be signed" {
+  for form in [
+    tied_example(),
+    Form { ..worked_example(), counted_on: none },
+    Form { ..worked_example(), spoiled: "8" },
+  ] {
+    var dossier = Dossier(form)
+    expect not sign_as(edit dossier, 1) and not dossier.is_locked()
+  }
+}
+
+test "one signature locks the form until it's reopened" {
+  var dossier = Dossier(worked_example())
+  sign_as(edit dossier, 2)
+  expect not dossier.revise(tied_example())
+  dossier.reopen()
+  expect dossier.revise(tied_example()) and dossier.signatures.is_empty()
+}
+
+test "signatures don't carry over to a saved form that was altered" {
+  var dossier = Dossier(worked_example())
+  for member in [1, 2] { sign_as(edit dossier, member) }
+  saved = json.encode(dossier)
+  expect json.decode<Dossier>(saved).is_signed()
+  expect not json.decode<Dossier>(saved.replace("Markus Vogel", "Markus Fogel")).is_signed()
+}
