@@ -40,6 +40,9 @@ h1, h2, h3 { font-family: var(--font-heading); letter-spacing: 0 }
   font-size: 1.2rem;
 }
 
+.masthead button { border-color: #fff4; color: #fff; background: transparent }
+.masthead button:hover { background: #fff2 }
+
 .desk {
   display: grid;
   grid-template-columns: minmax(0, 1fr) 21rem;
@@ -302,7 +305,33 @@ h1, h2, h3 { font-family: var(--font-heading); letter-spacing: 0 }
   .summary { position: static; max-height: none }
 }
 
+/* The welcome */
+
+.welcome {
+  display: grid;
+  grid-template-columns: repeat(auto-fit, minmax(min(26rem, 100%), 1fr));
+  align-items: center;
+  gap: 2.5rem 4rem;
+  max-width: 72rem;
+  margin: 0 auto;
+  padding: clamp(1.5rem, 5vh, 4rem) 1rem 3rem;
+}
+
+.pitch { display: grid; gap: 1.1rem }
+.pitch p { margin: 0 }
+.pitch h2 { margin: 0; font-size: clamp(2rem, 4.2vw, 3.2rem); line-height: 1.08; text-wrap: balance }
+.pitch h2 + p { font-size: 1.15rem }
+.pitch button { min-height: 2.8rem; padding-inline: 1.2rem; font-size: 1rem }
+.preview { box-shadow: 0 12px 40px #0001 }
+.preview .swap { margin: 0 }
+.preview .row button { flex: 1 }
+.promises { display: flex; flex-wrap: wrap; grid-column: 1 / -1; gap: 1.5rem 3rem; margin: 0; padding: 0; list-style: none }
+.promises li { flex: 1 1 15rem; margin: 0; padding-top: .8rem; border-top: 2px solid var(--primary) }
+.promises h3 { margin: 0 0 .25rem; font-size: 1.2rem }
+
 @media (max-width: 40rem) {
+  .masthead { gap: .5rem }
+  .masthead h1 { font-size: 1rem }
   .steps [role=tab] { flex-direction: column; gap: .2rem; padding: .4rem 0 }
   .step-title { font-size: .8rem }
   .step-title small { display: none }

@@ -14,9 +14,11 @@ import ./form/review { Problem, review }
 // There's no dossier until someone starts one.
 data Saved is Json { dossier: Dossier? = none }
 
-live store = storage.slot("election", Saved {})
+// An Undo that was on offer may not fit what another tab has saved.
+live store = storage.slot("election", Saved {}, on.outside_change: remove_nominee.stop())
 
 pub live is_started = @store.value.dossier is not none
+pub live is_unreadable = @store.is_unreadable
 pub live dossier = @store.value.dossier else Dossier(Form.blank())
 pub live form = @dossier.form
 pub live is_locked = @dossier.is_locked()
@@ -51,9 +53,14 @@ pub fn is_done(step: Step) -> Bool {
   }
 }
 
-pub fn start(form: Form) {
-  @store.set(Saved { dossier: Dossier(form) })
-  open_step(:election)
+pub fn start(dossier: Dossier, step: Step) {
+  @store.set(Saved { dossier })
+  open_step(step)
+}
+
+pub fn close() {
+  remove_nominee.stop()
+  @store.set(Saved {})
 }
 
 pub fn change(make_change: pure fn(edit Form)) {

@@ -53,12 +53,15 @@ pub fn Form.blank() -> Form {
   }
 }
 
-// An id that no member, list or nominee has, and that no drawing remembers.
-fn Form.unused_id(self) -> Int {
-  ids = @committee.map(member => member.id)
+// The ids of all the members, lists and nominees.
+pub fn Form.ids(self) -> List<Int> {
+  @committee.map(member => member.id)
     + @lists.flat_map(list => list.nominees.map(nominee => nominee.id) + [list.id])
-    + @drawings.flat_map(drawing => drawing.list_ids)
-  (ids.max() else 0) + 1
+}
+
+// A removed list's id isn't given out again while a drawing remembers it.
+fn Form.unused_id(self) -> Int {
+  ((@ids() + @drawings.flat_map(drawing => drawing.list_ids)).max() else 0) + 1
 }
 
 pub fn Form.add_member(edit self) -> ignorable Int {

@@ -1,25 +1,20 @@
 // The table of quotients that § 15(1) WO asks for, with what became of each.
 import ../rules/count { Proceedings }
-import ../rules/minimum { Substitution }
 import ../rules/quotient { Quotient }
 
 // Each number is a seat's, from 1. A quotient is `unusable` if its list has no votes, or too few
 // candidates to take it.
 pub type Fate = unused | unusable | tied | won(Int) | given_away(Int) | received(Int)
 
-pub fn substitutions(proceedings: Proceedings) -> List<Substitution> {
-  proceedings.correction?.substitutions else []
-}
-
 // Enough rows for every quotient that won or received a seat, and for the next of each list.
 pub fn row_count(proceedings: Proceedings) -> Size {
-  seats = proceedings.award.seats + substitutions(proceedings).map(step => step.entering)
+  seats = proceedings.award.seats + proceedings.substitutions().map(step => step.entering)
   (seats.map(seat => Int(seat.quotient.divisor)).max() else 0) + 1
 }
 
 pub fn fate_of(proceedings: Proceedings, quotient: Quotient) -> Fate {
   if proceedings.open_tie() is some(tie) and tie.quotients.has(quotient) { return :tied }
-  for step in substitutions(proceedings) {
+  for step in proceedings.substitutions() {
     if not step.is_transfer() { continue }
     if step.leaving.quotient == quotient { return :given_away(step.seat + 1) }
     if step.entering.quotient == quotient { return :received(step.seat + 1) }

@@ -2,7 +2,7 @@
 import ./award { Award, Seat, are_properly_held, award, is_seated }
 import ./candidates { Candidate, are_in_ballot_order }
 import ./contest { Contest }
-import ./minimum { Correction, correct, minority_seats }
+import ./minimum { Correction, Substitution, correct, minority_seats }
 import ./selection { Draw, Lots, Tie }
 import ./succession { waiting_for }
 
@@ -82,6 +82,8 @@ pub fn Proceedings.open_tie(self) -> Tie? {
   :stopped(tie) = @outcome else return none
   tie
 }
+
+pub fn Proceedings.substitutions(self) -> List<Substitution> { @correction?.substitutions else [] }
 
 // The drawings of lots that this count relied on, in the order that they were needed.
 pub fn Proceedings.draws(self) -> List<Draw> {

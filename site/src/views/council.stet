@@ -1,5 +1,4 @@
 // Draws the members and the reserves, for the page and for the record.
-import ../report/grid { substitutions }
 import ../report/words { Language, division, gender_label, list_title }
 import ../rules/count { Council, Proceedings }
 import ./fields { ListMark }
@@ -45,7 +44,7 @@ pub view Members(proceedings: Proceedings, council: Council, language: Language)
 // What it took, besides its quotient, for this seat to end up where it is.
 fn remarks(proceedings: Proceedings, seat: Size, language: Language) -> List<Text> {
   var found = List<Text>()
-  step = copy substitutions(proceedings).first_where(step => step.seat == seat)
+  step = copy proceedings.substitutions().first_where(step => step.seat == seat)
   if step is not none { found.push(language.pick("minimum", "Mindestsitz")) }
 
   won = proceedings.award.seats.get(seat)?.quotient

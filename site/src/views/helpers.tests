@@ -9,7 +9,8 @@ pub fn open_blank() -> BrowserTab {
 
 pub fn open_example() -> BrowserTab {
   tab = open_tab("/")
-  tab.click("Explore an example")
+  tab.click("Explore this example")
+  go_to(tab, "Election")
   tab
 }
 
@@ -35,7 +36,6 @@ pub fn column(tab: BrowserTab, table: Str, number: Int) -> List<Text> {
 pub fn open_tie() -> BrowserTab {
   tab = open_tab("/")
   tab.click("See a tie")
-  go_to(tab, "Seats")
   tab
 }
 

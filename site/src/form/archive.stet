@@ -1,0 +1,34 @@
+// An election as a file, to keep with its papers or to carry to another computer.
+import json { Json }
+import ./dossier { Dossier }
+import ./form { Form }
+
+const format_name = "works-council-election-record 1"
+
+data Archive is Json { format: Text, dossier: Dossier }
+
+pub fn write_archive(dossier: Dossier) -> Text {
+  json.pretty(json.encode(Archive { format: format_name, dossier }))
+}
+
+pub fn read_archive(text: Str) -> Dossier? {
+  archive = try json.try_decode<Archive>(text)
+  if archive.format != format_name or not is_well_formed(archive.dossier.form) { return none }
+  archive.dossier
+}
+
+// The page always keeps these true, but a file may have been written by anything.
+fn is_well_formed(form: Form) -> Bool {
+  ids = form.ids()
+  remembered = form.drawings.flat_map(drawing => drawing.list_ids)
+  form.committee.size >= 2
+    and Set.of(ids).size == ids.size
+    and (ids + remembered).all(id => 0 < id <= u32.max_value())
+}
+
+pub fn file_name(form: Form) -> Text {
+  match form.counted_on {
+    some(date) => "works-council-election-{date}.json"
+    none => "works-council-election.json"
+  }
+}

@@ -1,0 +1,16 @@
+import ./examples { worked_example }
+
+test "a file that isn't an election of this page is refused" {
+  good = write_archive(Dossier(worked_example()))
+  expect read_archive(good)?.form == worked_example()
+  expect read_archive(each("", "\{}", "[1]", good[..100], good.replace("record 1", "record 2")))
+    is none
+}
+
+test "a file whose rows can't be told apart, or that nobody could sign, is refused" {
+  var repeated = worked_example(), huge = worked_example(), alone = worked_example()
+  repeated.lists[1].id = repeated.lists[0].id
+  huge.lists[0].id = Int.max_value()
+  alone.committee.truncate(1)
+  for form in [repeated, huge, alone] { expect read_archive(write_archive(Dossier(form))) is none }
+}

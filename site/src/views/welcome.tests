@@ -1,0 +1,73 @@
+import test_tabs { BrowserTab, css, open_tab }
+import ./helpers { column, draw_lots, go_to, open_example, open_tie, read, sign }
+
+with test_tabs
+
+// A copy of the tied example, with its lots drawn and its signatures given.
+fn signed_copy() -> Text {
+  tab = open_tie()
+  draw_lots(tab, [2])
+  go_to(tab, "Record")
+  for name in ["Ute Maas", "Lena Schubert"] { sign(tab, name) }
+  tab.click("Save a copy")
+  download = tab.downloads()[0]
+  expect download.name == "works-council-election-2026-04-23.json"
+  download.text()
+}
+
+fn open_elsewhere(text: Str) -> BrowserTab {
+  tab = open_tab("/", browser: "another computer")
+  tab.add_file("copy.json", "application/json", text.bytes)
+  tab.type(css("input[type=file]"), "copy.json")
+  tab
+}
+
+test "a saved copy opens on another computer with its lots and its signatures" {
+  tab = open_elsewhere(signed_copy())
+  expect read(tab, ".stamp") == ["Signed"]
+  expect column(tab, ".elected", 2).last() == "Nils Baumann"
+}
+
+test "a copy that was altered after signing loses its signatures" {
+  tab = open_elsewhere(signed_copy().replace("Nils Baumann", "Nils Neumann"))
+  expect tab.is_visible(
+    "This file was altered after it was signed, so its signatures were withdrawn."
+  )
+  go_to(tab, "Record")
+  expect read(tab, ".stamp") == ["Draft"] and tab.count(css(".lock-notice")) == 0
+}
+
+test "another kind of file is refused" {
+  tab = open_elsewhere("Name;Votes")
+  expect tab.is_visible("copy.json isn’t an election that this page saved.")
+  expect tab.is_visible("Start a new record")
+}
+
+test "closing asks first, but only if there's work to lose" {
+  tab = open_example()
+  tab.click("Close this election")
+  tab.click("Start a new record")
+  tab.type("Chair", "Ute Maas")
+  tab.click("Close this election")
+  tab.click("Cancel")
+  expect tab.value("Chair") == "Ute Maas"
+  tab.click("Close this election")
+  tab.click("Close and erase")
+  expect not (tab.stored(:local, "election") else "").contains("Ute Maas")
+}
+
+test "an Undo doesn't outlive its election" {
+  tab = open_example()
+  go_to(tab, "Lists")
+  tab.click("Remove no. 1 on list 1")
+  expect tab.is_visible("Undo")
+  tab.click("Close this election")
+  tab.click("Close and erase")
+  expect not tab.is_visible("Undo")
+}
+
+test "saved data that can't be read is owned up to" {
+  tab = open_tab("/")
+  tab.store(:local, "election", "\{\"dossier\": 7}")
+  expect tab.has_text(css(".pitch .alert"), "can’t be read")
+}
