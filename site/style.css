@@ -194,6 +194,8 @@ h1, h2, h3 { font-family: var(--font-heading); letter-spacing: 0 }
 .checks svg { flex: none; margin-top: .2rem; color: var(--good) }
 .checks .failed { background: var(--bad-wash) }
 .checks .failed svg, .checks .failed .finding { color: var(--bad) }
+.checks .doubt { background: var(--pending-wash) }
+.checks .doubt svg { color: var(--pending) }
 .finding { font-weight: 600 }
 .equation { font-variant-numeric: tabular-nums }
 

@@ -44,3 +44,8 @@ test "signatures don't carry over to a saved form that was altered" {
   expect json.decode<Dossier>(saved).is_signed()
   expect not json.decode<Dossier>(saved.replace("Markus Vogel", "Markus Fogel")).is_signed()
 }
+
+// If this changes, every record that has been signed loses its signatures.
+test "a form's check code stays the same from one version of the page to the next" {
+  expect check_code(Form.blank()) == "1CCF-DEB0-DCC2-388C-56FD"
+}

@@ -16,6 +16,8 @@ pub fn worked_example() -> Form {
     seats: "9",
     minority: :women,
     minimum: "3",
+    women_employed: "128",
+    men_employed: "250",
     lists: [],
     eligible: "372",
     in_person: "254",

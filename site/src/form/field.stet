@@ -17,6 +17,8 @@ pub type Field =
   | seats
   | minority
   | minimum
+  | women_employed
+  | men_employed
   | new_list
   | list_name(Int)
   | new_nominee(Int)
@@ -33,6 +35,7 @@ pub type Field =
 pub fn Field.step(self) -> Step {
   match self {
     :workplace | :counted_on | :member(_) | :seats | :minority | :minimum => :election
+    :women_employed | :men_employed => :election
     :new_list | :list_name(_) | :new_nominee(_) | :nominee(_) | :gender(_) => :lists
     :eligible | :in_person | :postal | :cast | :spoiled | :votes(_) | :sum(_) => :ballots
   }
@@ -47,6 +50,8 @@ pub fn Field.id(self) -> HtmlName {
     :seats => "seats"
     :minority => "minority"
     :minimum => "minimum"
+    :women_employed => "women-employed"
+    :men_employed => "men-employed"
     :new_list => "new-list"
     :list_name(id) => "list-{id}"
     :new_nominee(id) => "new-nominee-{id}"

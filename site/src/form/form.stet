@@ -28,6 +28,8 @@ pub data ListEntry is Json {
 // `list_ids` are the ids of the tied lists, in the tie's order.
 pub data Drawing is Json { draw: Draw, list_ids: List<Int>, drawn_by: Text, method: Text }
 
+// A signature is tied to this type's JSON. So a field that's added has to be optional, which leaves
+// it out of the JSON of a form that was signed without it.
 pub data Form is Json {
   workplace: Text = "",
   counted_on: time.Date? = none,
@@ -36,6 +38,8 @@ pub data Form is Json {
   seats: Text = "",
   minority: Minority? = none,
   minimum: Text = "",
+  women_employed: Text? = none,
+  men_employed: Text? = none,
   lists: List<ListEntry>,
   eligible: Text = "",
   in_person: Text = "",

@@ -1,5 +1,6 @@
 // The first step: the workplace, the rules that the committee was given, and the committee itself.
 import icons { Icon }
+import ../form/advice { advice_on }
 import ../form/field { Field }
 import ../form/form { Member, Minority }
 import ../state { change }
@@ -8,6 +9,7 @@ import ./fields { Mistake, Part, TextField }
 pub view ElectionStep() {
   <Workplace/>
   <Rules/>
+  <SecondOpinion/>
   <Committee/>
 }
 
@@ -65,6 +67,44 @@ view Rules() {
         />
       }
     </div>
+  </Part>
+}
+
+view SecondOpinion() {
+  live advice = advice_on(state.form)
+
+  <Part title="A second opinion" source="Optional · § 9 BetrVG, § 5 WO">
+    <p class="lead">
+      "Give the workforce on the day of the notice, and the form checks those rules against the law. The count follows your figures either way."
+    </p>
+    <div class="fields">
+      <TextField
+        field={:women_employed}
+        label="Women employed"
+        is_count
+        text={state.form.women_employed else ""}
+        on.enter={change(it => it.women_employed = value)}
+      />
+      <TextField
+        field={:men_employed}
+        label="Men employed"
+        is_count
+        text={state.form.men_employed else ""}
+        on.enter={change(it => it.men_employed = value)}
+      />
+    </div>
+    if not @advice.is_empty() {
+      <ul class="checks advice">
+        for item in @advice key item.text {
+          <li class={if item.agrees { "agrees" } else { "doubt" }}>
+            <Icon name={if item.agrees { icons.circle_check } else { icons.circle_alert }}/>
+            <p>
+              {item.text} if not item.agrees { " Check the election notice." }
+            </p>
+          </li>
+        }
+      </ul>
+    }
   </Part>
 }
 

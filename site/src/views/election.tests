@@ -1,5 +1,5 @@
 import test_tabs { css }
-import ./helpers { open_blank }
+import ./helpers { open_blank, open_example, read }
 
 with test_tabs
 
@@ -35,4 +35,30 @@ test "members can be added and removed, but two always stay to sign" {
   expect tab.value("Member 3") == "Olga Roth"
   tab.click("Remove member 3")
   expect tab.count(css(".member")) == 2 and tab.count(css(".member button")) == 0
+}
+
+test "the headcounts confirm the notice or raise a doubt, and never change the count" {
+  tab = open_example()
+  expect read(tab, ".advice .agrees") == [
+    "For 378 employees, § 9 BetrVG gives 9 seats.",
+    "For this council, § 5 WO gives women at least 3 seats.",
+  ]
+  tab.type("Women employed", "300")
+  expect read(tab, ".advice .doubt") == [
+    "For 550 employees, § 9 BetrVG gives 11 seats. Check the election notice.",
+    "For this council, § 5 WO gives men at least 4 seats. Check the election notice.",
+  ]
+  expect read(tab, ".legend b") == ["5", "2", "2", "3"]
+}
+
+test "an even council and a tied minimum are both pointed out" {
+  tab = open_example()
+  tab.type("Women employed", "100")
+  tab.type("Men employed", "200")
+  tab.type("Seats on the council", "8")
+  expect read(tab, ".advice .doubt")[0]
+    == "Councils have an odd number of seats (§ 9 BetrVG). Check the election notice."
+  expect read(tab, ".advice .agrees") == [
+    "For this council, § 5 WO gives women at least 2 seats, or 3 if they won the drawing of lots.",
+  ]
 }
