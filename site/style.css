@@ -214,6 +214,9 @@ h1, h2, h3 { font-family: var(--font-heading); letter-spacing: 0 }
 .ledger { font-variant-numeric: tabular-nums }
 .ledger th { white-space: normal }
 .ledger :is(th, td) { min-width: 0; background: transparent }
+.quotient-tables { display: grid; grid-template-columns: minmax(0, 1fr); gap: 1rem }
+.quotients th { overflow-wrap: anywhere; hyphens: auto }
+.quotients th:first-child { overflow-wrap: normal }
 .quotients td { padding: .2rem .3rem }
 .quotients td:first-child { width: 4rem; padding-inline-start: .75rem; color: var(--muted-foreground); white-space: nowrap }
 
@@ -221,7 +224,8 @@ h1, h2, h3 { font-family: var(--font-heading); letter-spacing: 0 }
   display: flex;
   align-items: baseline;
   justify-content: space-between;
-  gap: .5rem;
+  flex-wrap: wrap;
+  gap: 0 .5rem;
   padding: .25rem .55rem;
   border: 1.5px solid transparent;
   border-radius: 6px;
@@ -325,7 +329,8 @@ h1, h2, h3 { font-family: var(--font-heading); letter-spacing: 0 }
 .pitch h2 + p { font-size: 1.15rem }
 .pitch button { min-height: 2.8rem; padding-inline: 1.2rem; font-size: 1rem }
 .preview { box-shadow: 0 12px 40px #0001 }
-.preview .swap { margin: 0 }
+.preview .swap { justify-content: space-between; gap: .3rem .75rem; margin: 0 }
+.preview .which-seat { flex-basis: 100% }
 .preview .row button { flex: 1 }
 .promises { display: flex; flex-wrap: wrap; grid-column: 1 / -1; gap: 1.5rem 3rem; margin: 0; padding: 0; list-style: none }
 .promises li { flex: 1 1 15rem; margin: 0; padding-top: .8rem; border-top: 2px solid var(--primary) }
@@ -411,7 +416,7 @@ h1, h2, h3 { font-family: var(--font-heading); letter-spacing: 0 }
 @media print {
   body { background: none }
   .masthead, .steps, .summary, .onward, .step:has(.paper) > :not(.paper) { display: none }
-  .desk, .step { display: block; padding: 0 }
+  .desk, .step, .quotient-tables { display: block; padding: 0 }
   .paper { padding: 0; box-shadow: none; font-size: 9.5pt }
   .paper tr, .reserves > div { break-inside: avoid }
 }

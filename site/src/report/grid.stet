@@ -6,10 +6,11 @@ import ../rules/quotient { Quotient }
 // candidates to take it.
 pub type Fate = unused | unusable | tied | won(Int) | given_away(Int) | received(Int)
 
-// Enough rows for every quotient that won or received a seat, and for the next of each list.
-pub fn row_count(proceedings: Proceedings) -> Size {
+// Enough rows for every quotient of these lists that won or received a seat, and for the next.
+pub fn row_count(proceedings: Proceedings, lists: [Size]) -> Size {
   seats = proceedings.award.seats + proceedings.substitutions().map(step => step.entering)
-  (seats.map(seat => Int(seat.quotient.divisor)).max() else 0) + 1
+  used = seats.filter(seat => lists.has(seat.quotient.list))
+  (used.map(seat => Int(seat.quotient.divisor)).max() else 0) + 1
 }
 
 pub fn fate_of(proceedings: Proceedings, quotient: Quotient) -> Fate {

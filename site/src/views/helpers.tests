@@ -59,3 +59,11 @@ pub fn sign(tab: BrowserTab, name: Str) {
   tab.click("Sign as {name}")
   tab.click("Sign the record")
 }
+
+// Opens a saved copy in a browser that has never seen the page.
+pub fn open_copy(text: Str) -> BrowserTab {
+  tab = open_tab("/", browser: "another computer")
+  tab.add_file("copy.json", "application/json", text.bytes)
+  tab.type(css("input[type=file]"), "copy.json")
+  tab
+}

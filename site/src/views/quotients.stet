@@ -6,33 +6,44 @@ import ../rules/count { Proceedings }
 import ../rules/quotient { Quotient }
 import ./ledger { Heading, Ledger }
 
+// More than this wouldn't fit across a sheet of A4.
+const lists_per_table = 4
+
 pub view Quotients(proceedings: Proceedings, language: Language) {
+  positions = List.filled_by(proceedings.contest.list_names.size, at => Size(at))
+
+  <div class="quotient-tables">
+    for lists in positions.chunks(lists_per_table).list() key lists[0] {
+      <QuotientTable proceedings={proceedings} lists={lists} language={language}/>
+    }
+  </div>
+  for note in award_notes(proceedings, language) { <p class="award-note">{note}</p> }
+}
+
+view QuotientTable(proceedings: Proceedings, lists: List<Size>, language: Language) {
   contest = proceedings.contest
   headings = [Heading { label: language.pick("Divisor", "Teiler") }]
-    + List.filled_by(contest.list_names.size, at => Heading {
-      label: "{at + 1} · {contest.list_names[at]}",
-    })
+    + lists.map(list => Heading { label: "{list + 1} · {contest.list_names[list]}" })
 
   <Ledger
     class="quotients"
     label={language.pick("Quotients", "Höchstzahlen")}
     headings={headings}
-    rows={row_count(proceedings)}
+    rows={row_count(proceedings, lists)}
   >
     view cell(row, column) {
-      if column == 0 {
-        "÷ {row + 1}"
-      } else if column <= contest.list_names.size {
-        quotient = contest.quotient(column - 1, row + 1)
+      if lists.get(column - 1) is some(list) {
+        quotient = contest.quotient(list, row + 1)
         <QuotientCell
           quotient={quotient}
           fate={fate_of(proceedings, quotient)}
           language={language}
         />
+      } else {
+        "÷ {row + 1}"
       }
     }
   </Ledger>
-  for note in award_notes(proceedings, language) { <p class="award-note">{note}</p> }
 }
 
 view QuotientCell(quotient: Quotient, fate: Fate, language: Language) {

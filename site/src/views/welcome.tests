@@ -1,5 +1,5 @@
-import test_tabs { BrowserTab, css, open_tab }
-import ./helpers { column, draw_lots, go_to, open_example, open_tie, read, sign }
+import test_tabs { css, open_tab }
+import ./helpers { column, draw_lots, go_to, open_copy, open_example, open_tie, read, sign }
 
 with test_tabs
 
@@ -15,21 +15,14 @@ fn signed_copy() -> Text {
   download.text()
 }
 
-fn open_elsewhere(text: Str) -> BrowserTab {
-  tab = open_tab("/", browser: "another computer")
-  tab.add_file("copy.json", "application/json", text.bytes)
-  tab.type(css("input[type=file]"), "copy.json")
-  tab
-}
-
 test "a saved copy opens on another computer with its lots and its signatures" {
-  tab = open_elsewhere(signed_copy())
+  tab = open_copy(signed_copy())
   expect read(tab, ".stamp") == ["Signed"]
   expect column(tab, ".elected", 2).last() == "Nils Baumann"
 }
 
 test "a copy that was altered after signing loses its signatures" {
-  tab = open_elsewhere(signed_copy().replace("Nils Baumann", "Nils Neumann"))
+  tab = open_copy(signed_copy().replace("Nils Baumann", "Nils Neumann"))
   expect tab.is_visible(
     "This file was altered after it was signed, so its signatures were withdrawn."
   )
@@ -38,7 +31,7 @@ test "a copy that was altered after signing loses its signatures" {
 }
 
 test "another kind of file is refused" {
-  tab = open_elsewhere("Name;Votes")
+  tab = open_copy("Name;Votes")
   expect tab.is_visible("copy.json isn’t an election that this page saved.")
   expect tab.is_visible("Start a new record")
 }

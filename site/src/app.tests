@@ -1,0 +1,107 @@
+// Whole sessions, from the first screen to the printed record.
+import test_tabs { BrowserTab, css, open_tab }
+import ./form/archive { write_archive }
+import ./form/dossier { Dossier }
+import ./form/examples { worked_example }
+import ./form/field { Step }
+import ./form/form { Form, ListEntry, Nominee }
+import ./views/helpers {
+  column, go_to, open_blank, open_copy, open_example, open_tie, paste_list, read, sign,
+}
+
+with test_tabs
+
+test "a committee goes from a blank form to a signed record" {
+  tab = open_blank()
+  for (field, text) in [
+    ("Company and site", "Bäckerei Sonntag"), ("Date of the count", "2026-05-04"),
+    ("Seats on the council", "5"),
+    ("Gender in the minority", "Men"), ("Its minimum of seats", "2"),
+    ("Chair", "Ina Wolf"), ("Member 2", "Leo Falk"), ("Member 3", "Ida Stern"),
+  ] {
+    tab.type(field, text)
+  }
+
+  tab.click("Next: Lists")
+  paste_list(tab, 1, "Backstube", "Ada, w\nBea, w\nCara, w\nDan, m")
+  paste_list(tab, 2, "Verkauf", "Eva, w\nFay, w\nGus, m")
+  tab.click("Next: Ballots")
+  for (field, text) in [
+    ("Eligible voters", "88"), ("Voted in person", "60"), ("Voted by post", "14"),
+    ("Ballots cast", "74"), ("Spoiled ballots", "1"), ("Votes for list 1", "44"),
+    ("Votes for list 2", "29"),
+  ] {
+    tab.type(field, text)
+  }
+
+  // The quotients are 44, 29, 22, 14 2/3 and 14 1/2, and the last two give way.
+  go_to(tab, "Record")
+  for name in ["Ina Wolf", "Ida Stern"] { sign(tab, name) }
+  expect column(tab, ".elected", 2) == ["Ada", "Eva", "Bea", "Dan", "Gus"]
+  expect read(tab, ".reserves li") == ["Cara Woman", "Fay Woman"]
+  expect read(tab, ".stamp") == ["Signed"] and tab.count(css(".step-number.done")) == 5
+}
+
+// About the size of the largest council in Germany, with 11 lists of 80 candidates.
+fn large_election() -> Form {
+  votes = [24_011, 4507, 3203, 2801, 1511, 1301, 907, 701, 503, 311, 101]
+  lists = List.filled_by(votes.size, list => ListEntry {
+    id: 10 + list,
+    name: "Unabhängige Gewerkschaftsliste {list + 1}",
+    votes: "{votes[list]}",
+    nominees: List.filled_by(80, at => Nominee {
+      id: 100 * (list + 1) + at,
+      name: "Person {list + 1}.{at + 1}",
+      gender: if at % 9 == 8 { :woman } else { :man },
+    }),
+  })
+
+  Form {
+    ..worked_example(),
+    seats: "73",
+    minimum: "14",
+    lists,
+    eligible: "67.000",
+    in_person: "30.000",
+    postal: "10.000",
+    cast: "40.000",
+    spoiled: "143",
+  }
+}
+
+test "a very large record prints every member and every list, within the sheet" {
+  set_time_limit(120s)
+  tab = open_copy(write_archive(Dossier(large_election())))
+  go_to(tab, "Record")
+  tab.resize(658, 900)
+  tab.set_printing(true)
+  expect column(tab, ".elected", 3).size == 73
+    and column(tab, ".elected", 3).count(text => text == "Woman") == 14
+  expect tab.count(css(".reserves li")) == 880 - 73
+  expect tab.count(css(".quotient.won, .quotient.received")) == 73
+  for table in 1..=tab.count(css(".quotients")) {
+    box = tab.bounding_box(css(".quotient-tables > :nth-child({table}) table"))
+    expect box.x + box.width <= 659.0
+  }
+
+  expect not tab.is_visible("Save a copy") and not tab.is_visible("Signatures")
+}
+
+test "every step fits a phone" {
+  set_time_limit(120s)
+  tab = open_tab("/")
+  tab.resize(360, 740)
+  expect not tab.overflows_horizontally(css("html"))
+  tab.click("Explore this example")
+  for step in Step.all {
+    go_to(tab, step.title)
+    expect not tab.overflows_horizontally(css("html"))
+  }
+}
+
+test "clicking and typing at random never breaks the page" {
+  set_time_limit(120s)
+  tab = open_tie()
+  go_to(tab, each("Election", "Lists", "Ballots", "Seats"))
+  tab.run_random_steps(60)
+}
