@@ -203,7 +203,7 @@ h1, h2, h3 { font-family: var(--font-heading); letter-spacing: 0 }
 
 .to-do { display: grid; gap: .1rem; margin: 0; padding: 0; list-style: none }
 .to-do li { margin: 0 }
-.to-do button { display: flex; align-items: start; gap: .5rem; width: 100%; padding: .3rem 0; text-align: start }
+.to-do button { display: flex; align-items: start; justify-content: start; gap: .5rem; width: 100%; padding: .3rem 0; text-align: start }
 .to-do button:hover span { text-decoration: underline }
 .to-do svg { flex: none; margin-top: .15rem; color: var(--muted-foreground) }
 .to-do .wrong, .to-do .wrong svg { color: var(--bad) }
@@ -215,8 +215,6 @@ h1, h2, h3 { font-family: var(--font-heading); letter-spacing: 0 }
 .ledger th { white-space: normal }
 .ledger :is(th, td) { min-width: 0; background: transparent }
 .quotient-tables { display: grid; grid-template-columns: minmax(0, 1fr); gap: 1rem }
-.quotients th { overflow-wrap: anywhere; hyphens: auto }
-.quotients th:first-child { overflow-wrap: normal }
 .quotients td { padding: .2rem .3rem }
 .quotients td:first-child { width: 4rem; padding-inline-start: .75rem; color: var(--muted-foreground); white-space: nowrap }
 
@@ -336,17 +334,6 @@ h1, h2, h3 { font-family: var(--font-heading); letter-spacing: 0 }
 .promises li { flex: 1 1 15rem; margin: 0; padding-top: .8rem; border-top: 2px solid var(--primary) }
 .promises h3 { margin: 0 0 .25rem; font-size: 1.2rem }
 
-@media (max-width: 40rem) {
-  .masthead { gap: .5rem }
-  .masthead h1 { font-size: 1rem }
-  .steps [role=tab] { flex-direction: column; gap: .2rem; padding: .4rem 0 }
-  .step-title { font-size: .8rem }
-  .step-title small { display: none }
-  .nominee { grid-template-columns: 1.1rem minmax(0, 1fr) 5.6rem auto; gap: 0 .25rem }
-  .part { padding: 1rem }
-  .field.count { flex: 1 1 8rem }
-}
-
 /* The record, which is light on any screen, as it will be on paper */
 
 .paper-tools { display: flex; flex-wrap: wrap; justify-content: space-between; gap: .75rem }
@@ -363,6 +350,7 @@ h1, h2, h3 { font-family: var(--font-heading); letter-spacing: 0 }
 
 .paper header { padding-bottom: 1rem; border-bottom: 3px double #1b1b19 }
 .paper p { margin: .4rem 0 }
+.paper :is(small, dt) { font-size: .9em }
 .kicker { color: var(--primary-text); font-size: .8rem; font-weight: 600; letter-spacing: .08em; text-transform: uppercase }
 .paper h2 { margin: 0; font-size: 2.1rem; line-height: 1.15 }
 .paper .workplace { margin: .1rem 0 .8rem; font: 1.3rem var(--font-heading) }
@@ -411,6 +399,35 @@ h1, h2, h3 { font-family: var(--font-heading); letter-spacing: 0 }
 .lock-notice { display: flex; align-items: center; gap: .6rem; padding: .6rem 1rem; border: 1px solid var(--rule); border-radius: 8px; background: var(--good-wash) }
 .lock-notice span { flex: 1 }
 
+/* Phones */
+
+@media screen and (max-width: 40rem) {
+  .masthead { gap: .5rem }
+  .masthead h1 { font-size: 1rem }
+  .desk { padding-inline: .5rem }
+  .steps [role=tab] { flex-direction: column; gap: .2rem; padding: .4rem 0 }
+  .step-title { font-size: .8rem }
+  .step-title small { display: none }
+  .part { padding: 1rem .75rem }
+  .field.count, .pile { flex: 1 1 8rem }
+  .nominee { grid-template-columns: 1.1rem minmax(0, 1fr) auto; gap: .25rem }
+  .nominee input { grid-column: 2 / -1 }
+  .nominee select { grid-column: 2 }
+  .ledger :is(th, td) { padding-inline: .2rem; font-size: .8rem }
+  .paper .ledger :is(th, td) { font-size: .78rem }
+  .quotients td:first-child { width: auto; padding-inline-start: 0 }
+  .quotient { flex-direction: column; padding-inline: .35rem }
+  .swap { flex-direction: column; align-items: start }
+  .swap > svg { margin-inline-start: .2rem; rotate: 90deg }
+  .figures { grid-template-columns: 1fr 1fr }
+  .bar div { text-indent: .2rem; text-overflow: ellipsis }
+  .elected tbody tr { display: grid; grid-template-columns: 1.5rem 1fr auto; align-items: baseline; gap: .1rem }
+  .ledger.elected tbody td { width: auto; padding-block: 0; font-size: .9rem }
+  .elected td:nth-child(n + 4) { grid-column: 2 / -1 }
+}
+
+/* Paper */
+
 @page { size: A4; margin: 18mm 18mm 20mm; @bottom-right { content: counter(page) " / " counter(pages); font: 9pt sans-serif } }
 
 @media print {
@@ -418,5 +435,9 @@ h1, h2, h3 { font-family: var(--font-heading); letter-spacing: 0 }
   .masthead, .steps, .summary, .onward, .step:has(.paper) > :not(.paper) { display: none }
   .desk, .step, .quotient-tables { display: block; padding: 0 }
   .paper { padding: 0; box-shadow: none; font-size: 9.5pt }
+  .paper h3 { margin-top: 1rem; font-size: 12pt }
+  .paper .ledger :is(th, td) { padding-block: .1rem }
+  .quotients th { overflow-wrap: anywhere }
+  .quotients th:first-child { overflow-wrap: normal }
   .paper tr, .reserves > div { break-inside: avoid }
 }

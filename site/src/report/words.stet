@@ -13,8 +13,9 @@ pub table Language | label: Str | code: Literal {
 
 pub Language is Json
 
+// A section sign is kept on the same line as its number.
 pub fn Language.pick(self, english: Str, german: Str) -> Text {
-  if self == :english { english } else { german }
+  (if self == :english { english } else { german }).replace("§ ", "§\u{a0}")
 }
 
 pub fn gender_label(gender: Gender, language: Language) -> Text {
