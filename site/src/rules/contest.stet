@@ -23,7 +23,10 @@ pub type Contest {
 // is for a different number of lists.
 pub fn Contest.of(tally: Tally, slates: [Slate], seats: Size, minimum: Minimum?) -> Contest? {
   claim if result is some(contest) {
-    contest.tally == tally and contest.seats == seats and contest.minimum == minimum
+    contest.tally == tally
+      and contest.seats == seats
+      and contest.minimum == minimum
+      and contest.candidates == candidates_of(slates)
   }
 
   candidates = candidates_of(slates)

@@ -26,6 +26,11 @@ pub type Outcome = stopped(Tie) | decided(Council)
 pub data Proceedings { contest: Contest, award: Award, correction: Correction?, outcome: Outcome }
 
 pub fn count(contest: Contest, draws: [Draw]) -> Proceedings {
+  claim result.contest == contest and result.award == award(contest, draws)
+  claim if result.correction is some(correction) {
+    correction == correct(contest, result.award.seats, draws)
+  }
+
   // There's a council just when no tie is open, and it's the one that the stages lead to.
   claim (result.outcome is :decided(_))
     == (result.award.lots is not :awaited(_) and result.correction?.open_tie is none)

@@ -1,9 +1,9 @@
 // Makes the substitutions that the minimum for the gender in the minority calls for (§ 15(5) WO).
 import ./award { Seat, are_properly_held, is_seated }
-import ./candidates { are_in_ballot_order }
+import ./candidates { Candidate, are_in_ballot_order }
 import ./contest { Contest }
 import ./selection { Draw, Lots, Tie, goes_before, has_no_repeats, select }
-import ./succession { succeed, waiting_for }
+import ./succession { next_quotient, succeed, waiting_for }
 
 // `seat` is the seat's position in the council. `lots` is about which list received it.
 pub data Substitution { seat: Size, leaving: Seat, entering: Seat, lots: Lots }
@@ -40,6 +40,30 @@ pub spec fn is_traced(contest: Contest, won: [Seat], seats: [Seat], steps: [Subs
     }
 }
 
+// Someone who's still waiting had no better right to the seat than whoever got it. They stand lower
+// on the same list, or the seat wasn't their list's and their list had no better claim to it.
+pub spec fn is_fair_to(
+  contest: Contest,
+  seats: [Seat],
+  draws: [Draw],
+  step: Substitution,
+  waiting: Candidate,
+) -> Bool {
+  if waiting.list == step.entering.holder.list {
+    waiting.place > step.entering.holder.place
+  } else {
+    waiting.list != step.leaving.holder.list
+      and (step.entering.quotient == step.leaving.quotient
+        or (waiting.list < contest.tally.figures.votes.size
+          and goes_before(
+            :receiving,
+            draws,
+            step.entering.quotient,
+            next_quotient(contest, seats, waiting.list),
+          )))
+  }
+}
+
 pub fn correct(contest: Contest, won: [Seat], draws: [Draw]) -> Correction {
   proved require are_properly_held(contest, won)
   proved require every seat in won { seat.quotient.divisor == seat.holder.place }
@@ -62,6 +86,12 @@ pub fn correct(contest: Contest, won: [Seat], draws: [Draw]) -> Correction {
     every seat in result.seats {
       contest.is_minority(seat.holder)
         or goes_before(:giving_way, draws, step.leaving.quotient, seat.quotient)
+    }
+  }
+
+  claim every step in result.substitutions {
+    every waiting in waiting_for(contest, result.seats) {
+      is_fair_to(contest, result.seats, draws, step, waiting)
     }
   }
 
@@ -121,6 +151,12 @@ fn substitute(contest: Contest, won: [Seat], leavers: [Size], draws: [Draw]) -> 
   claim result.substitutions.size < waiting_for(contest, won).size
     or waiting_for(contest, result.seats).is_empty()
 
+  claim every step in result.substitutions {
+    every waiting in waiting_for(contest, result.seats) {
+      is_fair_to(contest, result.seats, draws, step, waiting)
+    }
+  }
+
   var seats = won.list(), substitutions = List<Substitution>()
   var waiting = waiting_for(contest, won)
   for done, at in leavers {
@@ -135,6 +171,10 @@ fn substitute(contest: Contest, won: [Seat], leavers: [Size], draws: [Draw]) -> 
 
     invariant every c in contest.contenders() {
       waiting.has(c) or not contest.is_minority(c) or is_seated(seats, c)
+    }
+
+    invariant every step in substitutions {
+      every c in waiting { is_fair_to(contest, seats, draws, step, c) }
     }
 
     prove seats[at] == won[at]

@@ -52,8 +52,9 @@ pub spec fn goes_before(
   first: Quotient,
   other: Quotient,
 ) -> Bool {
-  question.puts_ahead(first, other)
-    or (first.ties_with(other) and was_drawn_over(draws, first, other))
+  if first.beats(other) { return question != :giving_way }
+  if other.beats(first) { return question == :giving_way }
+  was_drawn_over(draws, first, other)
 }
 
 // Splits off the quotients that share first place.
