@@ -213,7 +213,7 @@ h1, h2, h3 { font-family: var(--font-heading); letter-spacing: 0 }
 
 .ledger { font-variant-numeric: tabular-nums }
 .ledger th { white-space: normal }
-.ledger :is(th, td) { min-width: 0; background: transparent }
+.ledger :is(th, td) { min-width: 0; background: transparent; box-shadow: none }
 .quotient-tables { display: grid; grid-template-columns: minmax(0, 1fr); gap: 1rem }
 .quotients td { padding: .2rem .3rem }
 .quotients td:first-child { width: 4rem; padding-inline-start: .75rem; color: var(--muted-foreground); white-space: nowrap }
@@ -421,8 +421,9 @@ h1, h2, h3 { font-family: var(--font-heading); letter-spacing: 0 }
   .swap > svg { margin-inline-start: .2rem; rotate: 90deg }
   .figures { grid-template-columns: 1fr 1fr }
   .bar div { text-indent: .2rem; text-overflow: ellipsis }
-  .elected tbody tr { display: grid; grid-template-columns: 1.5rem 1fr auto; align-items: baseline; gap: .1rem }
-  .ledger.elected tbody td { width: auto; padding-block: 0; font-size: .9rem }
+  .elected thead { display: none }
+  .elected tbody tr { display: grid; grid-template-columns: 1.8rem 1fr auto; gap: .1rem; padding-block: .5rem; border-bottom: 1px solid var(--rule) }
+  .ledger.elected tbody td { width: auto; height: auto; padding-block: 0; border: 0; font-size: .9rem }
   .elected td:nth-child(n + 4) { grid-column: 2 / -1 }
 }
 

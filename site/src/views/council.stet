@@ -15,7 +15,6 @@ pub view Members(proceedings: Proceedings, council: Council, language: Language)
 
   <Ledger
     class="elected"
-    cards
     label={language.pick("Members", "Mitglieder")}
     headings={headings}
     rows={council.seats.size}

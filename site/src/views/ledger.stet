@@ -8,16 +8,8 @@ pub data Heading { label: Text, is_number: Bool = false }
 data Line { at: Size }
 Line is fields.Fields
 
-// `cell` is given the positions of its row and its column. With `cards`, the rows become cards on a
-// phone.
-pub view Ledger(
-  label: Str,
-  headings: [Heading],
-  rows: Size,
-  cell: view(Size, Size),
-  cards: Bool = false,
-  ...div,
-) {
+// `cell` is given the positions of its row and its column.
+pub view Ledger(label: Str, headings: [Heading], rows: Size, cell: view(Size, Size), ...div) {
   live columns = List.filled_by(headings.size, at => {
     heading = headings[at]
     data_table.column(
@@ -37,7 +29,7 @@ pub view Ledger(
   )
 
   <div class="ledger" ...>
-    <data_table.Table table={@table} label={label} cards={cards}>
+    <data_table.Table table={@table} label={label} cards={false}>
       view cell(line, field) {
         if @columns.find_where(column => column.field == field) is some(column) and line.at < rows {
           cell(line.at, column)
