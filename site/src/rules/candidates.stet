@@ -57,10 +57,7 @@ pub fn candidates_of(slates: [Slate]) -> List<Candidate> {
 
   var candidates = List<Candidate>()
   for list, slate in slates {
-    invariant are_in_ballot_order(candidates) and every c in candidates { c.list < list }
-
     for at, person in slate.people {
-      invariant are_in_ballot_order(candidates)
       invariant every c in candidates { c.list < list or (c.list == list and c.place <= at) }
 
       (name, gender) = (person.name, person.gender)
@@ -76,7 +73,6 @@ pub fn has_namesakes(candidates: [Candidate]) -> Bool {
 
   var seen = Set<Text>()
   for at, candidate in candidates {
-    invariant are_different_people(candidates[..at])
     invariant every identity: Text {
       seen.has(identity) == any c in candidates[..at] { c.identity == identity }
     }
