@@ -47,3 +47,11 @@ test "an election in which nobody voted says so" {
   expect tab.texts(css(".failed .finding"))
     == ["There are no valid votes, so nobody can be elected."]
 }
+
+test "a voter with no ballot shows in the bars and in the sum" {
+  tab = open_example()
+  go_to(tab, "Ballots")
+  tab.type("Voted by post", "62")
+  expect tab.texts(css(".bars b")) == ["372", "316", "315", "315"]
+  expect tab.texts(css(".failed .equation")) == ["254 in person + 62 by post ≠ 315 cast"]
+}

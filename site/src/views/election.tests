@@ -62,3 +62,10 @@ test "an even council and a tied minimum are both pointed out" {
     "For this council, § 5 WO gives women at least 2 seats, or 3 if they won the drawing of lots.",
   ]
 }
+
+test "the right minimum for the wrong gender is doubted" {
+  tab = open_example()
+  tab.type("Gender in the minority", "Men")
+  expect read(tab, ".advice .doubt")
+    == ["For this council, § 5 WO gives women at least 3 seats. Check the election notice."]
+}

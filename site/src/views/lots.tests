@@ -62,6 +62,8 @@ test "lots decide who gives way, and then which list receives the seat" {
   tab.type("Seats on the council", "3")
   tab.type("Its minimum of seats", "1")
   set_votes(tab, [100, 100, 100], spoiled: 15)
+  expect read(tab, ".stakes")[0]
+    .starts_with("3 members have exactly the same quotient, and 1 of them must give way")
   expect read(tab, "legend") == ["Who was drawn to give way?"]
   expect read(tab, ".lot b")[1] == "Dirk Lehmann, List 2 (Schicht und Werkstatt)"
   draw_lots(tab, [2])
@@ -69,6 +71,7 @@ test "lots decide who gives way, and then which list receives the seat" {
   expect tab.value("Who drew") == "" and tab.count(css(".elected")) == 0
   draw_lots(tab, [3])
   expect column(tab, ".elected", 2) == ["Markus Vogel", "Miriam Okafor", "Jonas Weidner"]
+  expect read(tab, ".remark") == ["lots", "minimum", "lots", "lots"]
   expect read(tab, ".reason").all(reason => reason.contains("and lots settled the tie"))
   expect read(tab, ".drawing b") == [
     "Drawn to give way: Dirk Lehmann, List 2 (Schicht und Werkstatt).",
@@ -83,4 +86,15 @@ test "a drawing that's recorded in one tab closes the tie in another" {
   draw_lots(first, [1])
   expect second.count(css(".open-tie")) == 0
   expect column(second, ".elected", 2).last() == "Petra Lindqvist"
+}
+
+test "a seat that moved by lots is the only one marked so" {
+  tab = open_example()
+  tab.type("Seats on the council", "3")
+  tab.type("Its minimum of seats", "1")
+  set_votes(tab, [50, 200, 50], spoiled: 15)
+  draw_lots(tab, [1])
+  expect column(tab, ".elected", 2) == ["Dirk Lehmann", "Goran Petrović", "Sabine Krüger"]
+  expect column(tab, ".elected", 5)
+    == ["200 ÷ 1 = 200", "200 ÷ 2 = 100", "50 ÷ 1 = 50 minimum lots"]
 }

@@ -6,6 +6,7 @@ with test_tabs
 test "the record states the ballots, and each list's votes and seats" {
   tab = open_example()
   go_to(tab, "Record")
+  expect read(tab, ".workplace") == ["Lindner Fördertechnik GmbH, Werk Kassel"]
   expect read(tab, ".preamble") == [
     "The election committee counted the votes on 19 March 2026, for a council with 9 seats, and found this result.",
   ]

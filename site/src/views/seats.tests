@@ -50,6 +50,8 @@ test "each substitution names who goes, who comes and why" {
   expect read(tab, ".which-seat") == ["Seat 9", "Seat 8"]
   expect read(tab, ".leaving b") == ["Piotr Nowak", "Uwe Sommer"]
   expect read(tab, ".entering b") == ["Leonie Brandt", "Miriam Okafor"]
+  expect read(tab, ".entering .list-mark") == ["1", "3"]
+  expect read(tab, ".entering small") == ["Woman, no. 6 · comes in", "Woman, no. 3 · comes in"]
   expect read(tab, ".reason") == [
     "Of the members who aren’t of the minority gender, none has a lower quotient than Piotr Nowak (148 ÷ 5 = 29 3/5).",
     "Leonie Brandt is the next candidate of the minority gender on the same list, and takes the seat (§ 15(5) no. 1 WO).",

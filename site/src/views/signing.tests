@@ -11,6 +11,7 @@ test "the record is a draft until the chair and another member have signed" {
     expect read(tab, ".stamp") == ["Draft"]
   }
 
+  expect read(tab, ".signature.given b") == ["Tobias Kranz", "Aylin Sezer"]
   sign(tab, "Renate Albers")
   tab.reload()
   expect read(tab, ".stamp") == ["Signed"]

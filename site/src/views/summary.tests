@@ -6,6 +6,7 @@ with test_tabs
 test "the picture and its legend show the council after the substitutions" {
   tab = open_example()
   expect read(tab, ".legend b") == ["5", "2", "2", "3"]
+  expect read(tab, ".legend .minority")[0].starts_with("Of these, women (minimum 3)")
   expect read(tab, ".chair.tint-0 text") == ["MV", "SK", "CY", "JH", "LB"]
   expect read(tab, ".chair.tint-2 text") == ["JW", "MO"]
   expect read(tab, ".chair.ring text") == ["SK", "LB", "MO"]
