@@ -79,6 +79,16 @@ fn split_leaders(question: Question, pool: [Quotient]) -> (List<Quotient>, List<
     if question.puts_ahead(quotient, best) { best = quotient }
   }
 
+  // Whatever ties with the best is ahead of all that the best is ahead of.
+  prove every a in pool {
+    every b in pool {
+      if a.ties_with(best) and not b.ties_with(best) { question.puts_ahead(a, b) }
+    }
+  } by {
+    order_carries_over(best, a, b)
+    order_carries_over(b, a, best)
+  }
+
   (pool.filter(q => q.ties_with(best)), pool.filter(q => not q.ties_with(best)))
 }
 
