@@ -64,8 +64,8 @@ These are claims in site/src/rules, about any count that finishes.
   tested.
 - **The minimum is met** unless no reserve is of that gender, and with no more substitutions than
   it needs. Each seat that changes hands is in the trace. Whoever gives way had the lowest
-  quotient. The seat goes to the highest waiting candidate on its own list, and moves only if there
-  is none, to the list with the highest unused quotient.
+  quotient outside the minority. The seat goes to the highest waiting candidate on its own list,
+  and moves only if there is none, to the highest unused quotient of a list that has one.
 - **The page never breaks a tie that decides a seat.** In each of those three choices, one of two
   equal quotients is preferred only if a recorded drawing says so, and there's no council while a
   tie is open. A choice stops only if equal quotients compete for too few places.
