@@ -2,7 +2,7 @@
 import ./candidates { Candidate }
 import ./contest { Contest }
 import ./quotient { Quotient }
-import ./selection { Draw, Lots, goes_before, has_no_repeats, select }
+import ./selection { Draw, Lots, are_as_recorded, goes_before, has_no_repeats, select }
 
 pub data Seat { quotient: Quotient, holder: Candidate }
 
@@ -28,6 +28,7 @@ pub spec fn are_properly_held(contest: Contest, seats: [Seat]) -> Bool {
 // seats pass to the next quotients of the other lists, as § 15(3) asks.
 pub fn award(contest: Contest, draws: [Draw]) -> Award {
   claim are_properly_held(contest, result.seats)
+  claim are_as_recorded(result.lots, draws)
   claim every seat in result.seats { seat.quotient.divisor == seat.holder.place }
   claim result.lots is :awaited(_)
     or result.seats.size == min(contest.seats, contest.contenders().size)
@@ -41,7 +42,12 @@ pub fn award(contest: Contest, draws: [Draw]) -> Award {
   claim every seat in result.seats {
     every other in contest.contenders() {
       is_seated(result.seats, other)
-        or goes_before(:last_seat, draws, seat.quotient, contest.quotient(other.list, other.place))
+        or goes_before(
+          :last_seat,
+          result.lots,
+          seat.quotient,
+          contest.quotient(other.list, other.place),
+        )
     }
   }
 

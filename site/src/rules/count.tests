@@ -56,3 +56,12 @@ test "the count can give just the councils that the regulation's own steps can" 
   )
   expect distinct(councils(contest, [])) == possible_councils(lists, seats, minimum)
 }
+
+test "lots for the last seat don't decide who gives way once the council's size is mended" {
+  // A's 100 ÷ 2 ties with B's 50 ÷ 1 both times, and one of them is to be drawn.
+  lists: List<(Count, Str)> = [(100, "mmw"), (50, "mw")]
+  for_seat = count(contest_of(2, 0, lists), []).open_tie() else panic("the last seat is tied")
+  draw = Draw { tie: for_seat, drawn: for_seat.quotients[..1] }
+  expect count(contest_of(3, 1, lists), [draw]).open_tie()
+    == Tie { ..for_seat, question: :giving_way }
+}

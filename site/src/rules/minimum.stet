@@ -2,7 +2,7 @@
 import ./award { Seat, are_properly_held, is_seated }
 import ./candidates { Candidate, are_in_ballot_order }
 import ./contest { Contest }
-import ./selection { Draw, Lots, Tie, goes_before, has_no_repeats, select }
+import ./selection { Draw, Lots, Tie, are_as_recorded, goes_before, has_no_repeats, select }
 import ./succession { next_quotient, succeed, waiting_for }
 
 // `seat` is the seat's position in the council. `lots` is about which list received it.
@@ -45,7 +45,6 @@ pub spec fn is_traced(contest: Contest, won: [Seat], seats: [Seat], steps: [Subs
 pub spec fn is_fair_to(
   contest: Contest,
   seats: [Seat],
-  draws: [Draw],
   step: Substitution,
   waiting: Candidate,
 ) -> Bool {
@@ -57,7 +56,7 @@ pub spec fn is_fair_to(
         or (waiting.list < contest.tally.figures.votes.size
           and goes_before(
             :receiving,
-            draws,
+            step.lots,
             step.entering.quotient,
             next_quotient(contest, seats, waiting.list),
           )))
@@ -69,6 +68,8 @@ pub fn correct(contest: Contest, won: [Seat], draws: [Draw]) -> Correction {
   proved require every seat in won { seat.quotient.divisor == seat.holder.place }
   claim are_properly_held(contest, result.seats)
   claim is_traced(contest, won, result.seats, result.substitutions)
+  claim are_as_recorded(result.lots, draws)
+  claim every step in result.substitutions { are_as_recorded(step.lots, draws) }
 
   // Each substitution gains the minority one seat, and there are no more than it needs.
   claim minority_seats(contest, result.seats)
@@ -85,13 +86,13 @@ pub fn correct(contest: Contest, won: [Seat], draws: [Draw]) -> Correction {
   claim result.open_tie is not none or every step in result.substitutions {
     every seat in result.seats {
       contest.is_minority(seat.holder)
-        or goes_before(:giving_way, draws, step.leaving.quotient, seat.quotient)
+        or goes_before(:giving_way, result.lots, step.leaving.quotient, seat.quotient)
     }
   }
 
   claim every step in result.substitutions {
     every waiting in waiting_for(contest, result.seats) {
-      is_fair_to(contest, result.seats, draws, step, waiting)
+      is_fair_to(contest, result.seats, step, waiting)
     }
   }
 
@@ -109,7 +110,7 @@ pub fn correct(contest: Contest, won: [Seat], draws: [Draw]) -> Correction {
 fn choose_leavers(contest: Contest, won: [Seat], count: Size, draws: [Draw]) -> (List<Size>, Lots) {
   proved require are_properly_held(contest, won)
   proved require every seat in won { seat.quotient.divisor == seat.holder.place }
-  claim has_no_repeats(result.0)
+  claim has_no_repeats(result.0) and are_as_recorded(result.1, draws)
   claim every at in result.0 { at < won.size and not contest.is_minority(won[at].holder) }
   claim result.1 is :awaited(_)
     or result.0.size == min(count, won.size - minority_seats(contest, won))
@@ -117,7 +118,7 @@ fn choose_leavers(contest: Contest, won: [Seat], count: Size, draws: [Draw]) -> 
     every other, seat in won {
       result.0.has(other)
         or contest.is_minority(seat.holder)
-        or goes_before(:giving_way, draws, won[at].quotient, seat.quotient)
+        or goes_before(:giving_way, result.1, won[at].quotient, seat.quotient)
     }
   }
 
@@ -145,6 +146,7 @@ fn substitute(contest: Contest, won: [Seat], leavers: [Size], draws: [Draw]) -> 
   claim is_traced(contest, won, result.seats, result.substitutions)
   claim minority_seats(contest, result.seats)
     == minority_seats(contest, won) + result.substitutions.size
+  claim every step in result.substitutions { are_as_recorded(step.lots, draws) }
   claim result.substitutions.size <= leavers.size
   claim result.open_tie is not none or result.substitutions.size == leavers.size
   claim every i, step in result.substitutions { step.seat == leavers[i] }
@@ -153,7 +155,7 @@ fn substitute(contest: Contest, won: [Seat], leavers: [Size], draws: [Draw]) -> 
 
   claim every step in result.substitutions {
     every waiting in waiting_for(contest, result.seats) {
-      is_fair_to(contest, result.seats, draws, step, waiting)
+      is_fair_to(contest, result.seats, step, waiting)
     }
   }
 
@@ -174,7 +176,7 @@ fn substitute(contest: Contest, won: [Seat], leavers: [Size], draws: [Draw]) -> 
     }
 
     invariant every step in substitutions {
-      every c in waiting { is_fair_to(contest, seats, draws, step, c) }
+      every c in waiting { is_fair_to(contest, seats, step, c) }
     }
 
     prove seats[at] == won[at]

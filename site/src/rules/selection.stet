@@ -27,7 +27,11 @@ pub fn Draw.winners(self) -> List<Quotient> {
   @tie.quotients.filter(quotient => @drawn.has(quotient))
 }
 
-pub fn Draw.settles(self, tie: Tie) -> Bool { @tie == tie and @winners().size == tie.room }
+pub fn Draw.settles(self, tie: Tie) -> Bool {
+  claim result == is_drawing_for(self, tie)
+
+  @tie == tie and @winners().size == tie.room
+}
 
 pub spec fn has_no_repeats<T: Exact>(items: [T]) -> Bool {
   every later in 0..items.size {
@@ -35,26 +39,44 @@ pub spec fn has_no_repeats<T: Exact>(items: [T]) -> Bool {
   }
 }
 
-// The committee drew lots between these two, and drew the first.
-pub spec fn was_drawn_over(draws: [Draw], drawn: Quotient, other: Quotient) -> Bool {
-  any draw in draws {
-    draw.tie.quotients.has(drawn)
-      and draw.tie.quotients.has(other)
-      and draw.drawn.has(drawn)
-      and not draw.drawn.has(other)
+// It was made on the same question, among the same quotients, and filled just the places there are.
+pub spec fn is_drawing_for(draw: Draw, tie: Tie) -> Bool {
+  draw.tie.question == tie.question
+    and draw.tie.quotients == tie.quotients
+    and draw.tie.room == tie.room
+    and tie.quotients.count(quotient => draw.drawn.has(quotient)) == tie.room
+}
+
+// Lots that were held are the committee's own, and lots are only awaited if it hasn't drawn them.
+pub spec fn are_as_recorded(lots: Lots, draws: [Draw]) -> Bool {
+  match lots {
+    :not_needed => true
+    :awaited(tie) => every draw in draws { not is_drawing_for(draw, tie) }
+    :held(draw) => draws.has(draw) and is_drawing_for(draw, draw.tie)
   }
 }
 
-// `first` is owed its place before `other`, by its size or else by a recorded drawing of lots.
-pub spec fn goes_before(
+// These lots were drawn on this question and between these two, and drew the first.
+pub spec fn was_drawn_over(
   question: Question,
-  draws: [Draw],
-  first: Quotient,
+  lots: Lots,
+  drawn: Quotient,
   other: Quotient,
 ) -> Bool {
+  lots is :held(draw)
+    and draw.tie.question == question
+    and draw.tie.quotients.has(drawn)
+    and draw.tie.quotients.has(other)
+    and draw.drawn.has(drawn)
+    and not draw.drawn.has(other)
+}
+
+// `first` is owed its place before `other`, by its size or else by the lots that the record shows
+// for this very choice.
+pub spec fn goes_before(question: Question, lots: Lots, first: Quotient, other: Quotient) -> Bool {
   if first.beats(other) { return question != :giving_way }
   if other.beats(first) { return question == :giving_way }
-  was_drawn_over(draws, first, other)
+  was_drawn_over(question, lots, first, other)
 }
 
 // Splits off the quotients that share first place.
@@ -97,16 +119,15 @@ pub fn select(question: Question, pool: [Quotient], count: Size, draws: [Draw]) 
   claim has_no_repeats(result.chosen) and every chosen in result.chosen { pool.has(chosen) }
   claim every chosen in result.chosen {
     every other in pool {
-      result.chosen.has(other) or goes_before(question, draws, chosen, other)
+      result.chosen.has(other) or goes_before(question, result.lots, chosen, other)
     }
   }
 
   claim match result.lots {
-    // It stops only if equal quotients compete for too few places, and no drawing settles that.
+    // It stops only if equal quotients compete for too few places.
     :awaited(tie) => tie.question == question
       and 0 < tie.room < tie.quotients.size
       and result.chosen.size + tie.room == count
-      and not draws.any(draw => draw.settles(tie))
       and every a in tie.quotients {
         pool.has(a) and every b in tie.quotients { a.ties_with(b) }
       }
@@ -114,7 +135,7 @@ pub fn select(question: Question, pool: [Quotient], count: Size, draws: [Draw]) 
       and (result.chosen.size == count or every q in pool { result.chosen.has(q) })
   }
 
-  claim if result.lots is :held(draw) { draws.has(draw) }
+  claim are_as_recorded(result.lots, draws)
 
   var chosen = List<Quotient>(), rest = pool.list()
   while chosen.size < count and not rest.is_empty() {
@@ -136,11 +157,13 @@ pub fn select(question: Question, pool: [Quotient], count: Size, draws: [Draw]) 
       winners = draw.winners()
       prove every a in winners { tie.quotients.has(a) and draw.drawn.has(a) }
       prove every a in winners {
-        every b in tie.quotients { winners.has(b) or was_drawn_over(draws, a, b) }
+        every b in tie.quotients {
+          winners.has(b) or was_drawn_over(question, :held(draw), a, b)
+        }
       }
 
       prove every a in winners {
-        every b in rest { winners.has(b) or goes_before(question, draws, a, b) }
+        every b in rest { winners.has(b) or goes_before(question, :held(draw), a, b) }
       }
 
       return Selection { chosen: chosen + winners, lots: :held(draw) }

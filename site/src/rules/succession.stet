@@ -3,7 +3,7 @@ import ./award { Seat, is_seated }
 import ./candidates { Candidate, are_in_ballot_order }
 import ./contest { Contest }
 import ./quotient { Quotient }
-import ./selection { Draw, Lots, goes_before, select }
+import ./selection { Draw, Lots, are_as_recorded, goes_before, select }
 
 // `entering` is none while the lists that could receive the seat wait for lots.
 pub data Succession { entering: Seat?, lots: Lots }
@@ -37,6 +37,7 @@ pub fn succeed(
   proved require not waiting.is_empty() and are_in_ballot_order(waiting)
   proved require every c in waiting { c.list < contest.tally.figures.votes.size }
   claim (result.entering is none) == (result.lots is :awaited(_))
+  claim are_as_recorded(result.lots, draws)
 
   // The seat goes to whoever has waited highest on the list that it ends up with.
   claim if result.entering is some(seat) {
@@ -54,7 +55,7 @@ pub fn succeed(
         other.list == seat.holder.list
           or goes_before(
             :receiving,
-            draws,
+            result.lots,
             seat.quotient,
             next_quotient(contest, seats, other.list),
           )
