@@ -33,6 +33,13 @@ pub fn award(contest: Contest, draws: [Draw]) -> Award {
   claim result.lots is :awaited(_)
     or result.seats.size == min(contest.seats, contest.contenders().size)
 
+  // The seats are numbered from the highest quotient down.
+  claim every later in 0..result.seats.size {
+    every earlier in 0..later {
+      not result.seats[later].quotient.beats(result.seats[earlier].quotient)
+    }
+  }
+
   // No seat stays empty while anyone is left to fill it.
   claim result.lots is :awaited(_)
     or result.seats.size == contest.seats

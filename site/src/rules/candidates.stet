@@ -19,6 +19,14 @@ pub spec fn are_in_ballot_order(candidates: [Candidate]) -> Bool {
   }
 }
 
+// Whoever isn't first on their list has someone in the place just above them.
+pub spec fn skip_no_place(candidates: [Candidate]) -> Bool {
+  every lower in candidates {
+    lower.place == 1
+      or any upper in candidates { upper.list == lower.list and upper.place == lower.place - 1 }
+  }
+}
+
 pub spec fn are_different_people(candidates: [Candidate]) -> Bool {
   every later in 0..candidates.size {
     every earlier in 0..later { candidates[earlier].identity != candidates[later].identity }
@@ -45,12 +53,19 @@ pub fn identity_of(name: Str) -> Text {
 
 // Everyone who stands, list by list and from the top of each.
 pub fn candidates_of(slates: [Slate]) -> List<Candidate> {
-  claim are_in_ballot_order(result)
+  claim are_in_ballot_order(result) and skip_no_place(result)
   claim every candidate in result {
     candidate.list < slates.size
       and slates[candidate.list].people.get(candidate.place - 1) is some(person)
       and person.name == candidate.name
       and person.gender == candidate.gender
+      and identity_of(person.name) == candidate.identity
+  }
+
+  claim every list, slate in slates {
+    every at in 0..slate.people.size {
+      any c in result { c.list == list and c.place == at + 1 }
+    }
   }
 
   claim result.size == slates.sum(slate => Int(slate.people.size))

@@ -23,6 +23,12 @@ pub fn minority_seats(contest: Contest, seats: [Seat]) -> Int {
 }
 
 pub fn shortfall(contest: Contest, seats: [Seat]) -> Size {
+  claim match contest.minimum {
+    none => result == 0
+    some(minimum) =>
+      result == max(minimum.seats - seats.count(seat => seat.holder.gender == minimum.gender), 0)
+  }
+
   max((contest.minimum?.seats else 0) - minority_seats(contest, seats), 0)
 }
 
@@ -82,6 +88,13 @@ pub fn correct(contest: Contest, won: [Seat], draws: [Draw]) -> Correction {
     or waiting_for(contest, result.seats).is_empty()
     or minority_seats(contest, result.seats) == won.size
 
+  // They give way from the lowest quotient up, which decides whose seat may stay with its list.
+  claim every later, step in result.substitutions {
+    every earlier in result.substitutions[..later] {
+      not earlier.leaving.quotient.beats(step.leaving.quotient)
+    }
+  }
+
   // Whoever gives way had a lower quotient than all who might have and didn't, or lost by lots.
   claim result.open_tie is not none or every step in result.substitutions {
     every seat in result.seats {
@@ -112,6 +125,12 @@ fn choose_leavers(contest: Contest, won: [Seat], count: Size, draws: [Draw]) -> 
   proved require every seat in won { seat.quotient.divisor == seat.holder.place }
   claim has_no_repeats(result.0) and are_as_recorded(result.1, draws)
   claim every at in result.0 { at < won.size and not contest.is_minority(won[at].holder) }
+  claim every later in 0..result.0.size {
+    every earlier in 0..later {
+      not won[result.0[earlier]].quotient.beats(won[result.0[later]].quotient)
+    }
+  }
+
   claim result.1 is :awaited(_)
     or result.0.size == min(count, won.size - minority_seats(contest, won))
   claim every at in result.0 {

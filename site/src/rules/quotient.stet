@@ -15,6 +15,8 @@ pub fn Quotient.beats(self, other: Quotient) -> Bool {
 }
 
 pub fn Quotient.ties_with(self, other: Quotient) -> Bool {
+  claim result == (@votes * other.divisor == other.votes * @divisor)
+
   not @beats(other) and not other.beats(self)
 }
 

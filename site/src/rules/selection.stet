@@ -79,6 +79,20 @@ pub spec fn goes_before(question: Question, lots: Lots, first: Quotient, other: 
   was_drawn_over(question, lots, first, other)
 }
 
+// `first` is strictly higher, or strictly lower if the question is who gives way.
+pub spec fn is_ahead(question: Question, first: Quotient, other: Quotient) -> Bool {
+  match question {
+    :last_seat | :receiving => first.beats(other)
+    :giving_way => other.beats(first)
+  }
+}
+
+pub spec fn are_in_turn(question: Question, quotients: [Quotient]) -> Bool {
+  every later in 0..quotients.size {
+    every earlier in 0..later { not is_ahead(question, quotients[later], quotients[earlier]) }
+  }
+}
+
 // Splits off the quotients that share first place.
 fn split_leaders(question: Question, pool: [Quotient]) -> (List<Quotient>, List<Quotient>) {
   proved require not pool.is_empty() and has_no_repeats(pool)
@@ -117,6 +131,7 @@ fn split_leaders(question: Question, pool: [Quotient]) -> (List<Quotient>, List<
 pub fn select(question: Question, pool: [Quotient], count: Size, draws: [Draw]) -> Selection {
   proved require has_no_repeats(pool)
   claim has_no_repeats(result.chosen) and every chosen in result.chosen { pool.has(chosen) }
+  claim are_in_turn(question, result.chosen)
   claim every chosen in result.chosen {
     every other in pool {
       result.chosen.has(other) or goes_before(question, result.lots, chosen, other)
@@ -143,7 +158,7 @@ pub fn select(question: Question, pool: [Quotient], count: Size, draws: [Draw]) 
     invariant every q in chosen { pool.has(q) and not rest.has(q) }
     invariant every q in rest { pool.has(q) }
     invariant every q in pool { chosen.has(q) or rest.has(q) }
-    invariant has_no_repeats(chosen) and has_no_repeats(rest)
+    invariant has_no_repeats(chosen) and has_no_repeats(rest) and are_in_turn(question, chosen)
     invariant every a in chosen {
       every b in rest { question.puts_ahead(a, b) }
     }
