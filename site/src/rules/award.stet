@@ -4,6 +4,8 @@ import ./contest { Contest }
 import ./quotient { Quotient }
 import ./selection { Draw, Lots, are_as_recorded, goes_before, has_no_repeats, select }
 
+part proofs/award
+
 pub data Seat { quotient: Quotient, holder: Candidate }
 
 // The seats are in the order that they were won, from the highest quotient down.
@@ -22,6 +24,25 @@ pub spec fn are_properly_held(contest: Contest, seats: [Seat]) -> Bool {
     and every later in 0..seats.size {
       every earlier in 0..later { seats[earlier].holder != seats[later].holder }
     }
+}
+
+pub spec fn share_no_quotient(seats: [Seat]) -> Bool {
+  every later in 0..seats.size {
+    every earlier in 0..later { seats[earlier].quotient != seats[later].quotient }
+  }
+}
+
+pub spec fn has_divisor(seats: [Seat], list: Size, divisor: Int) -> Bool {
+  any seat in seats {
+    seat.quotient.list == list and seat.quotient.divisor == divisor
+  }
+}
+
+// A list that has used a quotient has used all its higher ones.
+pub spec fn skip_no_quotient(seats: [Seat]) -> Bool {
+  every seat in seats {
+    every divisor in 1..seat.quotient.divisor { has_divisor(seats, seat.quotient.list, divisor) }
+  }
 }
 
 // A list has one quotient for each of its candidates. So if it runs out of people, its surplus
@@ -66,6 +87,9 @@ pub fn award(contest: Contest, draws: [Draw]) -> Award {
       }
     }
   }
+
+  claim share_no_quotient(result.seats)
+  claim skip_no_quotient(result.seats) by { places_give_quotients(contest, result.seats) }
 
   contenders = contest.contenders()
   pool = contenders.map(candidate => contest.quotient(candidate.list, candidate.place))

@@ -19,11 +19,12 @@ pub spec fn are_in_ballot_order(candidates: [Candidate]) -> Bool {
   }
 }
 
-// Whoever isn't first on their list has someone in the place just above them.
+// A list has someone in every place above its last.
 pub spec fn skip_no_place(candidates: [Candidate]) -> Bool {
   every lower in candidates {
-    lower.place == 1
-      or any upper in candidates { upper.list == lower.list and upper.place == lower.place - 1 }
+    every place in 1..lower.place {
+      any upper in candidates { upper.list == lower.list and upper.place == place }
+    }
   }
 }
 

@@ -1,8 +1,9 @@
 // The whole count, from a contest and the lots drawn so far to a council or an open tie.
-import ./award { Award, Seat, are_properly_held, award, is_seated }
+import ./award { Award, Seat, are_properly_held, award, is_seated, share_no_quotient }
 import ./candidates { Candidate, are_in_ballot_order }
 import ./contest { Contest }
-import ./minimum { Correction, Substitution, correct, minority_seats }
+import ./entitlement { go_to_the_entitled }
+import ./minimum { Correction, Substitution, correct, is_traced, minority_seats }
 import ./selection { Draw, Lots, Tie }
 import ./succession { waiting_for }
 
@@ -18,6 +19,8 @@ pub type Council { pub readonly seats: List<Seat>, pub readonly reserves: List<C
     every reserve in @reserves { reserve.identity != seat.holder.identity }
   }
   claim are_in_ballot_order(@reserves)
+  // No quotient holds two seats.
+  claim share_no_quotient(@seats)
 
 pub type Outcome = stopped(Tie) | decided(Council)
 
@@ -35,6 +38,14 @@ pub fn count(contest: Contest, draws: [Draw]) -> Proceedings {
   claim (result.outcome is :decided(_))
     == (result.award.lots is not :awaited(_) and result.correction?.open_tie is none)
   claim if result.outcome is :decided(council) { result.correction?.seats == council.seats }
+
+  // A seat is held by whoever won it, or by whoever was entitled to it when it changed hands. One
+  // that moved has the next unused quotient of the list that received it.
+  claim if result.outcome is :decided(council) {
+    are_properly_held(contest, council.seats)
+      and is_traced(contest, result.award.seats, council.seats, result.substitutions())
+      and go_to_the_entitled(contest, result.award.seats, result.substitutions())
+  }
 
   // Every seat is filled if there are people enough, and everyone else is a reserve.
   claim if result.outcome is :decided(council) {
@@ -73,7 +84,7 @@ pub fn count(contest: Contest, draws: [Draw]) -> Proceedings {
 }
 
 fn council_of(contest: Contest, seats: [Seat]) -> Council {
-  proved require are_properly_held(contest, seats)
+  proved require are_properly_held(contest, seats) and share_no_quotient(seats)
 
   Council { seats, reserves: contest.contenders().filter(c => not is_seated(seats, c)) }
 }

@@ -1,9 +1,19 @@
 // Makes the substitutions that the minimum for the gender in the minority calls for (§ 15(5) WO).
-import ./award { Seat, are_properly_held, is_seated }
+import ./award {
+  Seat, are_properly_held, has_divisor, is_seated, seats_count_quotients, share_no_quotient,
+  skip_no_quotient,
+}
 import ./candidates { Candidate, are_in_ballot_order }
 import ./contest { Contest }
+import ./entitlement {
+  can_receive, go_to_the_entitled, goes_to_the_right_list, has_anyone_waiting, is_next_in_line,
+  is_used, is_waiting,
+}
+import ./quotient { Divisor, Quotient }
 import ./selection { Draw, Lots, Tie, are_as_recorded, goes_before, has_no_repeats, select }
-import ./succession { next_quotient, succeed, waiting_for }
+import ./succession { is_successor, next_quotient, succeed, waiting_for }
+
+part proofs/minimum
 
 // `seat` is the seat's position in the council. `lots` is about which list received it.
 pub data Substitution { seat: Size, leaving: Seat, entering: Seat, lots: Lots }
@@ -72,8 +82,10 @@ pub spec fn is_fair_to(
 pub fn correct(contest: Contest, won: [Seat], draws: [Draw]) -> Correction {
   proved require are_properly_held(contest, won)
   proved require every seat in won { seat.quotient.divisor == seat.holder.place }
-  claim are_properly_held(contest, result.seats)
+  proved require share_no_quotient(won) and skip_no_quotient(won)
+  claim are_properly_held(contest, result.seats) and share_no_quotient(result.seats)
   claim is_traced(contest, won, result.seats, result.substitutions)
+  claim go_to_the_entitled(contest, won, result.substitutions)
   claim are_as_recorded(result.lots, draws)
   claim every step in result.substitutions { are_as_recorded(step.lots, draws) }
 
@@ -161,8 +173,10 @@ fn substitute(contest: Contest, won: [Seat], leavers: [Size], draws: [Draw]) -> 
   proved require are_properly_held(contest, won)
   proved require has_no_repeats(leavers) and leavers.size <= waiting_for(contest, won).size
   proved require every at in leavers { at < won.size and not contest.is_minority(won[at].holder) }
-  claim are_properly_held(contest, result.seats)
+  proved require share_no_quotient(won) and skip_no_quotient(won)
+  claim are_properly_held(contest, result.seats) and share_no_quotient(result.seats)
   claim is_traced(contest, won, result.seats, result.substitutions)
+  claim go_to_the_entitled(contest, won, result.substitutions)
   claim minority_seats(contest, result.seats)
     == minority_seats(contest, won) + result.substitutions.size
   claim every step in result.substitutions { are_as_recorded(step.lots, draws) }
@@ -180,7 +194,10 @@ fn substitute(contest: Contest, won: [Seat], leavers: [Size], draws: [Draw]) -> 
 
   var seats = won.list(), substitutions = List<Substitution>()
   var waiting = waiting_for(contest, won)
+  proof agrees_at_first(contest, won, waiting)
   for done, at in leavers {
+    invariant agrees_with_record(contest, won, substitutions, seats, waiting)
+    invariant go_to_the_entitled(contest, won, substitutions) and share_no_quotient(seats)
     invariant substitutions.size == done
       and every i, step in substitutions { step.seat == leavers[i] }
     invariant are_properly_held(contest, seats) and is_traced(contest, won, seats, substitutions)
@@ -205,9 +222,13 @@ fn substitute(contest: Contest, won: [Seat], leavers: [Size], draws: [Draw]) -> 
     }
 
     entering = succession.entering else panic("no lots are awaited")
+    made = Substitution { seat: at, leaving: won[at], entering, lots: succession.lots }
+    spec had_waited = waiting
     waiting.remove(waiting.find(entering.holder) else panic("they were waiting"))
+    proof succeeds_by_right(contest, won, substitutions, seats, had_waited, made)
+    proof still_agrees(contest, won, substitutions, seats, had_waited, made, waiting)
     seats[at] = entering
-    substitutions.push(Substitution { seat: at, leaving: won[at], entering, lots: succession.lots })
+    substitutions.push(made)
   }
 
   Correction { seats, substitutions, lots: :not_needed, open_tie: none }

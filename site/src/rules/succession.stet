@@ -27,6 +27,33 @@ fn first_on(list: Size, waiting: [Candidate]) -> Candidate? {
   waiting.first_where(candidate => candidate.list == list)
 }
 
+// The seat goes to whoever has waited highest on the list that it ends up with. It stays with its
+// list if it can, and otherwise moves to the highest unused quotient.
+pub spec fn is_successor(
+  contest: Contest,
+  seats: [Seat],
+  waiting: [Candidate],
+  leaving: Quotient,
+  seat: Seat,
+  lots: Lots,
+) -> Bool {
+  require every c in waiting { c.list < contest.tally.figures.votes.size }
+
+  waiting.has(seat.holder)
+    and seat.holder.list == seat.quotient.list
+    and (every other in waiting {
+      other.list != seat.holder.list or other.place >= seat.holder.place
+    })
+    and if waiting.any(c => c.list == leaving.list) {
+      seat.quotient == leaving and lots is :not_needed
+    } else {
+      seat.quotient == next_quotient(contest, seats, seat.holder.list) and every other in waiting {
+        other.list == seat.holder.list
+          or goes_before(:receiving, lots, seat.quotient, next_quotient(contest, seats, other.list))
+      }
+    }
+}
+
 pub fn succeed(
   contest: Contest,
   seats: [Seat],
@@ -39,28 +66,8 @@ pub fn succeed(
   claim (result.entering is none) == (result.lots is :awaited(_))
   claim are_as_recorded(result.lots, draws)
 
-  // The seat goes to whoever has waited highest on the list that it ends up with.
   claim if result.entering is some(seat) {
-    waiting.has(seat.holder) and seat.holder.list == seat.quotient.list and every other in waiting {
-      other.list != seat.holder.list or other.place >= seat.holder.place
-    }
-  }
-
-  // It stays with its list if it can, and otherwise moves to the highest unused quotient.
-  claim if result.entering is some(seat) {
-    if waiting.any(c => c.list == leaving.list) {
-      seat.quotient == leaving
-    } else {
-      seat.quotient == next_quotient(contest, seats, seat.holder.list) and every other in waiting {
-        other.list == seat.holder.list
-          or goes_before(
-            :receiving,
-            result.lots,
-            seat.quotient,
-            next_quotient(contest, seats, other.list),
-          )
-      }
-    }
+    is_successor(contest, seats, waiting, leaving, seat, result.lots)
   }
 
   if first_on(leaving.list, waiting) is some(holder) {

@@ -1,0 +1,98 @@
+// Who is entitled to a seat that has to go to the gender in the minority (§ 15(5) WO). These are
+// for claims alone. They judge a substitution just by what the record shows before it: the seats
+// that were `won` by quotients, and the `earlier` substitutions. They don't call the code that
+// finds a successor, so they don't share its mistakes.
+import ./award { Seat, has_divisor }
+import ./candidates { Candidate }
+import ./contest { Contest }
+import ./minimum { Substitution }
+import ./quotient { Quotient }
+import ./selection { goes_before }
+
+// They're of the minority gender, and have neither won a seat nor been given one.
+pub spec fn is_waiting(
+  contest: Contest,
+  won: [Seat],
+  earlier: [Substitution],
+  candidate: Candidate,
+) -> Bool {
+  contest.contenders().has(candidate)
+    and contest.is_minority(candidate)
+    and (every seat in won { seat.holder != candidate })
+    and every step in earlier { step.entering.holder != candidate }
+}
+
+pub spec fn has_anyone_waiting(
+  contest: Contest,
+  won: [Seat],
+  earlier: [Substitution],
+  list: Size,
+) -> Bool {
+  any candidate in contest.contenders() {
+    candidate.list == list and is_waiting(contest, won, earlier, candidate)
+  }
+}
+
+// A quotient is used once it has won a seat or received one, even if that seat has since moved on.
+pub spec fn is_used(won: [Seat], earlier: [Substitution], list: Size, divisor: Int) -> Bool {
+  has_divisor(won, list, divisor) or any step in earlier {
+    step.entering.quotient.list == list and step.entering.quotient.divisor == divisor
+  }
+}
+
+// It's the next unused quotient of a list that has someone to take the seat.
+pub spec fn can_receive(
+  contest: Contest,
+  won: [Seat],
+  earlier: [Substitution],
+  quotient: Quotient,
+) -> Bool {
+  has_anyone_waiting(contest, won, earlier, quotient.list)
+    and contest.tally.figures.votes.get(quotient.list) == quotient.votes
+    and not is_used(won, earlier, quotient.list, quotient.divisor)
+    and every divisor in 1..quotient.divisor { is_used(won, earlier, quotient.list, divisor) }
+}
+
+// Whoever comes in was waiting, and nobody who was waiting stands above them on their list.
+pub spec fn is_next_in_line(
+  contest: Contest,
+  won: [Seat],
+  earlier: [Substitution],
+  candidate: Candidate,
+) -> Bool {
+  is_waiting(contest, won, earlier, candidate) and every other in contest.contenders() {
+    if other.list == candidate.list and other.place < candidate.place {
+      not is_waiting(contest, won, earlier, other)
+    }
+  }
+}
+
+// The seat stays with its list if anyone's waiting there. Otherwise it takes the next unused
+// quotient of the list whose next is highest, or was drawn.
+pub spec fn goes_to_the_right_list(
+  contest: Contest,
+  won: [Seat],
+  earlier: [Substitution],
+  step: Substitution,
+) -> Bool {
+  received = step.entering.quotient
+  if has_anyone_waiting(contest, won, earlier, step.leaving.quotient.list) {
+    return received == step.leaving.quotient and step.lots is :not_needed
+  }
+
+  can_receive(contest, won, earlier, received) and every other: Quotient {
+    if other != received and can_receive(contest, won, earlier, other) {
+      goes_before(:receiving, step.lots, received, other)
+    }
+  }
+}
+
+// Each substitution was the right one when it was made.
+pub spec fn go_to_the_entitled(contest: Contest, won: [Seat], steps: [Substitution]) -> Bool {
+  opaque
+
+  every at, step in steps {
+    is_next_in_line(contest, won, steps[..at], step.entering.holder)
+      and goes_to_the_right_list(contest, won, steps[..at], step)
+  }
+}
