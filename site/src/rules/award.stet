@@ -2,7 +2,9 @@
 import ./candidates { Candidate }
 import ./contest { Contest }
 import ./quotient { Quotient }
-import ./selection { Draw, Lots, are_as_recorded, goes_before, has_no_repeats, select }
+import ./selection {
+  Draw, Lots, Tie, are_as_recorded, goes_before, has_no_repeats, is_tie_in, select, tie_of,
+}
 
 part proofs/award
 
@@ -45,11 +47,21 @@ pub spec fn skip_no_quotient(seats: [Seat]) -> Bool {
   }
 }
 
+// Equal quotients, each with a candidate to take it, compete for what higher ones leave of the
+// seats.
+pub spec fn is_tie_for_last_seats(contest: Contest, tie: Tie) -> Bool {
+  opaque
+
+  quotients = contest.contenders().map(c => contest.quotient(c.list, c.place))
+  is_tie_in(:last_seat, quotients, contest.seats, tie)
+}
+
 // A list has one quotient for each of its candidates. So if it runs out of people, its surplus
 // seats pass to the next quotients of the other lists, as § 15(3) asks.
 pub fn award(contest: Contest, draws: [Draw]) -> Award {
   claim are_properly_held(contest, result.seats)
   claim are_as_recorded(result.lots, draws)
+  claim if tie_of(result.lots) is some(tie) { is_tie_for_last_seats(contest, tie) }
   claim every seat in result.seats { seat.quotient.divisor == seat.holder.place }
   claim result.lots is :awaited(_)
     or result.seats.size == min(contest.seats, contest.contenders().size)

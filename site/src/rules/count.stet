@@ -1,10 +1,14 @@
 // The whole count, from a contest and the lots drawn so far to a council or an open tie.
-import ./award { Award, Seat, are_properly_held, award, is_seated, share_no_quotient }
+import ./award {
+  Award, Seat, are_properly_held, award, is_seated, is_tie_for_last_seats, share_no_quotient,
+}
 import ./candidates { Candidate, are_in_ballot_order }
 import ./contest { Contest }
-import ./entitlement { go_to_the_entitled }
-import ./minimum { Correction, Substitution, correct, is_traced, minority_seats }
-import ./selection { Draw, Lots, Tie }
+import ./entitlement { go_to_the_entitled, has_to_move_a_seat, is_tie_to_receive }
+import ./minimum {
+  Correction, Substitution, correct, is_tie_to_give_way, is_traced, minority_seats,
+}
+import ./selection { Draw, Lots, Tie, can_be_drawn, is_drawing_for }
 import ./succession { waiting_for }
 
 // `reserves` are in ballot order: list by list, and from the top of each (§ 25(2) BetrVG).
@@ -28,6 +32,15 @@ pub type Outcome = stopped(Tie) | decided(Council)
 // has been awarded.
 pub data Proceedings { contest: Contest, award: Award, correction: Correction?, outcome: Outcome }
 
+// Equal quotients compete for too few places, at the point that the count has reached.
+pub spec fn Proceedings.is_held_up_by(self, tie: Tie) -> Bool {
+  won = @award.seats
+  correction = @correction else return is_tie_for_last_seats(@contest, tie)
+  is_tie_to_give_way(@contest, won, tie)
+    or (is_tie_to_receive(@contest, won, correction.substitutions, tie)
+      and has_to_move_a_seat(@contest, won, correction.substitutions, correction.seats))
+}
+
 pub fn count(contest: Contest, draws: [Draw]) -> Proceedings {
   claim result.contest == contest and result.award == award(contest, draws)
   claim if result.correction is some(correction) {
@@ -38,6 +51,13 @@ pub fn count(contest: Contest, draws: [Draw]) -> Proceedings {
   claim (result.outcome is :decided(_))
     == (result.award.lots is not :awaited(_) and result.correction?.open_tie is none)
   claim if result.outcome is :decided(council) { result.correction?.seats == council.seats }
+
+  // It stops only for a tie that decides a seat, which the committee can draw and hasn't yet.
+  claim if result.outcome is :stopped(tie) {
+    result.is_held_up_by(tie)
+      and can_be_drawn(tie)
+      and every draw in draws { not is_drawing_for(draw, tie) }
+  }
 
   // A seat is held by whoever won it, or by whoever was entitled to it when it changed hands. One
   // that moved has the next unused quotient of the list that received it.

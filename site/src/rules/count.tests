@@ -47,7 +47,35 @@ test "the count can give just the councils that the regulation's own steps can" 
   }
 
   seats = 1 + rng.below(7)
-  minimum = rng.below(min(seats, 4) + 1)
+  expect_same_councils(lists, seats, rng.below(min(seats, 4) + 1))
+}
+
+// Women stand low on these lists, so up to a dozen members have to give way.
+test "the count follows the regulation's steps through many substitutions too" {
+  var rng = random.new(u64(each(0..300)))
+  var lists = List<ModelList>()
+  for _ in 0..3 + rng.below(4) {
+    (men, women) = (1 + rng.below(5), rng.below(6))
+    lists.push(ModelList {
+      votes: 20 + rng.below(100),
+      women: List.filled_by(men + women, at => at >= men),
+    })
+  }
+
+  seats = 9 + rng.below(9)
+  expect_same_councils(lists, seats, 5 + rng.below(min(seats, 12) - 4))
+}
+
+test "six substitutions end in a council, in which no quotient is used twice" {
+  // A's men win all seven seats. Its two women take the lowest, and the next four move to B's 100
+  // and 50, C's 45 and B's 33⅓.
+  contest = contest_of(7, 6, [(900, "mmmmmmmww"), (100, "wwww"), (45, "mw")])
+  council = count(contest, []).council() else panic("there's no tie")
+  expect holders(council.seats) == "A1 B3 C2 B2 B1 A9 A8"
+  expect council.seats.map(seat => seat.quotient.divisor) == [1, 3, 1, 2, 1, 6, 7]
+}
+
+fn expect_same_councils(lists: [ModelList], seats: Size, minimum: Size) {
   letters = lists.map(list => list.women.map(is_woman => if is_woman { "w" } else { "m" }).join(""))
   contest = contest_of(
     seats,

@@ -5,9 +5,9 @@
 import ./award { Seat, has_divisor }
 import ./candidates { Candidate }
 import ./contest { Contest }
-import ./minimum { Substitution }
+import ./minimum { Substitution, shortfall }
 import ./quotient { Quotient }
-import ./selection { goes_before }
+import ./selection { Tie, can_be_drawn, goes_before }
 
 // They're of the minority gender, and have neither won a seat nor been given one.
 pub spec fn is_waiting(
@@ -87,12 +87,55 @@ pub spec fn goes_to_the_right_list(
   }
 }
 
-// Each substitution was the right one when it was made.
+// Each substitution was the right one when it was made, and used lots only for a real tie.
 pub spec fn go_to_the_entitled(contest: Contest, won: [Seat], steps: [Substitution]) -> Bool {
   opaque
 
   every at, step in steps {
     is_next_in_line(contest, won, steps[..at], step.entering.holder)
       and goes_to_the_right_list(contest, won, steps[..at], step)
+      and match step.lots {
+        :not_needed => true
+        :awaited(_) => false
+        :held(draw) => is_tie_to_receive(contest, won, steps[..at], draw.tie)
+      }
   }
+}
+
+// The minimum isn't met yet, and a member whose turn it is to give way has nobody waiting on their
+// own list.
+pub spec fn has_to_move_a_seat(
+  contest: Contest,
+  won: [Seat],
+  earlier: [Substitution],
+  seats: [Seat],
+) -> Bool {
+  shortfall(contest, seats) > 0 and any lowest in seats {
+    not contest.is_minority(lowest.holder)
+      and not has_anyone_waiting(contest, won, earlier, lowest.quotient.list)
+      and every other in seats {
+        contest.is_minority(other.holder) or not lowest.quotient.beats(other.quotient)
+      }
+  }
+}
+
+// The tie is among just the highest of the quotients that can receive one seat.
+pub spec fn is_tie_to_receive(
+  contest: Contest,
+  won: [Seat],
+  earlier: [Substitution],
+  tie: Tie,
+) -> Bool {
+  opaque
+
+  tie.question == :receiving
+    and tie.room == 1
+    and can_be_drawn(tie)
+    and every tied in tie.quotients {
+      can_receive(contest, won, earlier, tied) and every other: Quotient {
+        if can_receive(contest, won, earlier, other) {
+          tie.quotients.has(other) or tied.beats(other)
+        }
+      }
+    }
 }

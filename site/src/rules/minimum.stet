@@ -7,11 +7,13 @@ import ./candidates { Candidate, are_in_ballot_order }
 import ./contest { Contest }
 import ./entitlement {
   can_receive, go_to_the_entitled, goes_to_the_right_list, has_anyone_waiting, is_next_in_line,
-  is_used, is_waiting,
+  has_to_move_a_seat, is_tie_to_receive, is_used, is_waiting,
 }
 import ./quotient { Divisor, Quotient }
-import ./selection { Draw, Lots, Tie, are_as_recorded, goes_before, has_no_repeats, select }
-import ./succession { is_successor, next_quotient, succeed, waiting_for }
+import ./selection {
+  Draw, Lots, Tie, are_as_recorded, goes_before, has_no_repeats, is_tie_in, select, tie_of,
+}
+import ./succession { is_successor, is_tie_to_succeed, next_quotient, succeed, waiting_for }
 
 part proofs/minimum
 
@@ -79,6 +81,19 @@ pub spec fn is_fair_to(
   }
 }
 
+// Of the members outside the minority who share a quotient, some have to give way but not all.
+pub spec fn is_tie_to_give_way(contest: Contest, won: [Seat], tie: Tie) -> Bool {
+  opaque
+
+  quotients = won.filter(seat => not contest.is_minority(seat.holder)).map(seat => seat.quotient)
+  is_tie_in(
+    :giving_way,
+    quotients,
+    min(shortfall(contest, won), waiting_for(contest, won).size),
+    tie,
+  )
+}
+
 pub fn correct(contest: Contest, won: [Seat], draws: [Draw]) -> Correction {
   proved require are_properly_held(contest, won)
   proved require every seat in won { seat.quotient.divisor == seat.holder.place }
@@ -88,6 +103,16 @@ pub fn correct(contest: Contest, won: [Seat], draws: [Draw]) -> Correction {
   claim go_to_the_entitled(contest, won, result.substitutions)
   claim are_as_recorded(result.lots, draws)
   claim every step in result.substitutions { are_as_recorded(step.lots, draws) }
+  claim if tie_of(result.lots) is some(tie) { is_tie_to_give_way(contest, won, tie) }
+
+  // It stops for lots on who gives way, or on where a seat moves, and for nothing else.
+  claim if result.lots is :awaited(tie) { result.open_tie == tie }
+  claim if result.open_tie is some(tie) {
+    are_as_recorded(:awaited(tie), draws)
+      and (result.lots == :awaited(tie)
+        or (is_tie_to_receive(contest, won, result.substitutions, tie)
+          and has_to_move_a_seat(contest, won, result.substitutions, result.seats)))
+  }
 
   // Each substitution gains the minority one seat, and there are no more than it needs.
   claim minority_seats(contest, result.seats)
@@ -136,6 +161,15 @@ fn choose_leavers(contest: Contest, won: [Seat], count: Size, draws: [Draw]) -> 
   proved require are_properly_held(contest, won)
   proved require every seat in won { seat.quotient.divisor == seat.holder.place }
   claim has_no_repeats(result.0) and are_as_recorded(result.1, draws)
+  claim if tie_of(result.1) is some(tie) {
+    is_tie_in(
+      :giving_way,
+      won.filter(seat => not contest.is_minority(seat.holder)).map(seat => seat.quotient),
+      count,
+      tie,
+    )
+  }
+
   claim every at in result.0 { at < won.size and not contest.is_minority(won[at].holder) }
   claim every later in 0..result.0.size {
     every earlier in 0..later {
@@ -181,7 +215,14 @@ fn substitute(contest: Contest, won: [Seat], leavers: [Size], draws: [Draw]) -> 
     == minority_seats(contest, won) + result.substitutions.size
   claim every step in result.substitutions { are_as_recorded(step.lots, draws) }
   claim result.substitutions.size <= leavers.size
-  claim result.open_tie is not none or result.substitutions.size == leavers.size
+  claim match result.open_tie {
+    none => result.substitutions.size == leavers.size
+    some(tie) => are_as_recorded(:awaited(tie), draws)
+      and is_tie_to_receive(contest, won, result.substitutions, tie)
+      and leavers.get(result.substitutions.size) is some(at)
+      and not has_anyone_waiting(contest, won, result.substitutions, won[at].quotient.list)
+  }
+
   claim every i, step in result.substitutions { step.seat == leavers[i] }
   claim result.substitutions.size < waiting_for(contest, won).size
     or waiting_for(contest, result.seats).is_empty()
@@ -217,6 +258,15 @@ fn substitute(contest: Contest, won: [Seat], leavers: [Size], draws: [Draw]) -> 
 
     prove seats[at] == won[at]
     succession = succeed(contest, seats, waiting, won[at].quotient, draws)
+    proof ties_by_right(
+      contest,
+      won,
+      substitutions,
+      seats,
+      waiting,
+      won[at].quotient,
+      succession.lots,
+    )
     if succession.lots is :awaited(tie) {
       return Correction { seats, substitutions, lots: :not_needed, open_tie: tie }
     }

@@ -3,6 +3,8 @@
 import json { Json }
 import ./quotient { Quotient, order_carries_over }
 
+part proofs/selection
+
 // Who gets the last seats (§ 15(2) WO), who gives way to the minority gender (§ 15(5) no. 1), and
 // which list receives a seat that moves (§ 15(5) no. 2).
 pub type Question is Json = last_seat | giving_way | receiving
@@ -93,6 +95,43 @@ pub spec fn are_in_turn(question: Question, quotients: [Quotient]) -> Bool {
   }
 }
 
+// The tie that these lots are awaited for, or were held for.
+pub spec fn tie_of(lots: Lots) -> Tie? {
+  match lots {
+    :not_needed => none
+    :awaited(tie) => tie
+    :held(draw) => draw.tie
+  }
+}
+
+// Different quotients of exactly the same size, with room for some of them but not for all.
+pub spec fn can_be_drawn(tie: Tie) -> Bool {
+  0 < tie.room < tie.quotients.size and has_no_repeats(tie.quotients) and every a in tie.quotients {
+    every b in tie.quotients { a.ties_with(b) }
+  }
+}
+
+// No tie leaves the committee stuck. Any of its quotients can be drawn, if they fill its places.
+pub proof fn any_drawing_settles(tie: Tie, drawn: List<Quotient>) {
+  require can_be_drawn(tie) and has_no_repeats(drawn) and drawn.size == tie.room
+  require every quotient in drawn { tie.quotients.has(quotient) }
+  claim Draw { tie, drawn }.settles(tie)
+
+  winners = tie.quotients.filter(quotient => drawn.has(quotient))
+  pigeonhole(winners, q => q, drawn)
+  pigeonhole(drawn, q => q, winners)
+}
+
+// The tie has all of the pool's quotients of its size, and its room is what those ahead of it leave
+// of the places.
+pub spec fn is_tie_in(question: Question, pool: [Quotient], places: Int, tie: Tie) -> Bool {
+  tie.question == question and can_be_drawn(tie) and every tied in tie.quotients {
+    pool.has(tied)
+      and (every other in pool { tie.quotients.has(other) == other.ties_with(tied) })
+      and pool.count(other => is_ahead(question, other, tied)) + tie.room == places
+  }
+}
+
 // Splits off the quotients that share first place.
 fn split_leaders(question: Question, pool: [Quotient]) -> (List<Quotient>, List<Quotient>) {
   proved require not pool.is_empty() and has_no_repeats(pool)
@@ -138,14 +177,10 @@ pub fn select(question: Question, pool: [Quotient], count: Size, draws: [Draw]) 
     }
   }
 
+  // Lots are awaited or used only if equal quotients compete for too few places.
+  claim if tie_of(result.lots) is some(tie) { is_tie_in(question, pool, count, tie) }
   claim match result.lots {
-    // It stops only if equal quotients compete for too few places.
-    :awaited(tie) => tie.question == question
-      and 0 < tie.room < tie.quotients.size
-      and result.chosen.size + tie.room == count
-      and every a in tie.quotients {
-        pool.has(a) and every b in tie.quotients { a.ties_with(b) }
-      }
+    :awaited(tie) => result.chosen.size + tie.room == count
     else => result.chosen.size == min(count, pool.size)
       and (result.chosen.size == count or every q in pool { result.chosen.has(q) })
   }
@@ -167,6 +202,13 @@ pub fn select(question: Question, pool: [Quotient], count: Size, draws: [Draw]) 
     room = count - chosen.size
     if front.size > room {
       tie = Tie { question, quotients: front, room }
+      prove every tied in tie.quotients {
+        pool.count(other => is_ahead(question, other, tied)) == chosen.size
+      } by {
+        chosen_are_those_ahead(question, pool, chosen, tied)
+      }
+
+      prove is_tie_in(question, pool, count, tie)
       draw = draws.first_where(draw => draw.settles(tie))
         else return Selection { chosen, lots: :awaited(tie) }
       winners = draw.winners()

@@ -3,7 +3,7 @@ import ./award { Seat, is_seated }
 import ./candidates { Candidate, are_in_ballot_order }
 import ./contest { Contest }
 import ./quotient { Quotient }
-import ./selection { Draw, Lots, are_as_recorded, goes_before, select }
+import ./selection { Draw, Lots, Tie, are_as_recorded, can_be_drawn, goes_before, select, tie_of }
 
 // `entering` is none while the lists that could receive the seat wait for lots.
 pub data Succession { entering: Seat?, lots: Lots }
@@ -54,6 +54,28 @@ pub spec fn is_successor(
     }
 }
 
+// The seat has to move, and the tie is among just the lists whose next quotients are the highest.
+pub spec fn is_tie_to_succeed(
+  contest: Contest,
+  seats: [Seat],
+  waiting: [Candidate],
+  leaving: Quotient,
+  tie: Tie,
+) -> Bool {
+  require every c in waiting { c.list < contest.tally.figures.votes.size }
+
+  (every c in waiting { c.list != leaving.list })
+    and tie.question == :receiving
+    and tie.room == 1
+    and can_be_drawn(tie)
+    and every tied in tie.quotients {
+      (any c in waiting { tied == next_quotient(contest, seats, c.list) }) and every c in waiting {
+        tie.quotients.has(next_quotient(contest, seats, c.list))
+          or tied.beats(next_quotient(contest, seats, c.list))
+      }
+    }
+}
+
 pub fn succeed(
   contest: Contest,
   seats: [Seat],
@@ -65,6 +87,9 @@ pub fn succeed(
   proved require every c in waiting { c.list < contest.tally.figures.votes.size }
   claim (result.entering is none) == (result.lots is :awaited(_))
   claim are_as_recorded(result.lots, draws)
+  claim if tie_of(result.lots) is some(tie) {
+    is_tie_to_succeed(contest, seats, waiting, leaving, tie)
+  }
 
   claim if result.entering is some(seat) {
     is_successor(contest, seats, waiting, leaving, seat, result.lots)

@@ -79,7 +79,8 @@ proof fn succeeds_by_right(
   require agrees_with_record(contest, won, steps, seats, waiting)
   require every c in waiting { c.list < contest.tally.figures.votes.size }
   require is_successor(contest, seats, waiting, step.leaving.quotient, step.entering, step.lots)
-  require go_to_the_entitled(contest, won, steps)
+  require go_to_the_entitled(contest, won, steps) and step.lots is not :awaited(_)
+  require if step.lots is :held(draw) { is_tie_to_receive(contest, won, steps, draw.tie) }
   claim go_to_the_entitled(contest, won, steps + [step])
 
   compares_the_right_quotients(contest, won, steps, seats, waiting)
@@ -132,4 +133,24 @@ proof fn still_agrees(
   prove every seat in after {
     is_used(won, steps + [step], seat.quotient.list, seat.quotient.divisor)
   }
+}
+
+proof fn ties_by_right(
+  contest: Contest,
+  won: [Seat],
+  steps: [Substitution],
+  seats: [Seat],
+  waiting: [Candidate],
+  leaving: Quotient,
+  lots: Lots,
+) {
+  require agrees_with_record(contest, won, steps, seats, waiting)
+  require every c in waiting { c.list < contest.tally.figures.votes.size }
+  require if tie_of(lots) is some(tie) { is_tie_to_succeed(contest, seats, waiting, leaving, tie) }
+  claim if tie_of(lots) is some(tie) {
+    is_tie_to_receive(contest, won, steps, tie)
+      and not has_anyone_waiting(contest, won, steps, leaving.list)
+  }
+
+  compares_the_right_quotients(contest, won, steps, seats, waiting)
 }
