@@ -42,6 +42,8 @@ pub spec fn Proceedings.is_held_up_by(self, tie: Tie) -> Bool {
 }
 
 pub fn count(contest: Contest, draws: [Draw]) -> Proceedings {
+  claim terminates
+  claim never panics
   claim result.contest == contest and result.award == award(contest, draws)
   claim if result.correction is some(correction) {
     correction == correct(contest, result.award.seats, draws)
@@ -58,6 +60,9 @@ pub fn count(contest: Contest, draws: [Draw]) -> Proceedings {
       and can_be_drawn(tie)
       and every draw in draws { not is_drawing_for(draw, tie) }
   }
+
+  // Every drawing that it relies on is one that the committee recorded.
+  claim every draw in result.draws() { draws.has(draw) and is_drawing_for(draw, draw.tie) }
 
   // A seat is held by whoever won it, or by whoever was entitled to it when it changed hands. One
   // that moved has the next unused quotient of the list that received it.
@@ -110,19 +115,44 @@ fn council_of(contest: Contest, seats: [Seat]) -> Council {
 }
 
 pub fn Proceedings.council(self) -> Council? {
+  claim match @outcome {
+    :decided(council) => result == council
+    :stopped(_) => result is none
+  }
+
   :decided(council) = @outcome else return none
   council
 }
 
 pub fn Proceedings.open_tie(self) -> Tie? {
+  claim match @outcome {
+    :decided(_) => result is none
+    :stopped(tie) => result == tie
+  }
+
   :stopped(tie) = @outcome else return none
   tie
 }
 
-pub fn Proceedings.substitutions(self) -> List<Substitution> { @correction?.substitutions else [] }
+pub fn Proceedings.substitutions(self) -> List<Substitution> {
+  claim match @correction {
+    some(correction) => result == correction.substitutions
+    none => result.is_empty()
+  }
+
+  @correction?.substitutions else []
+}
 
 // The drawings of lots that this count relied on, in the order that they were needed.
 pub fn Proceedings.draws(self) -> List<Draw> {
+  claim every draw: Draw {
+    result.has(draw)
+      == (@award.lots == :held(draw)
+        or (@correction is some(correction)
+          and (correction.lots == :held(draw)
+            or any step in correction.substitutions { step.lots == :held(draw) })))
+  }
+
   var stages: List<Lots> = [@award.lots]
   if @correction is some(correction) {
     stages.push(correction.lots)
