@@ -6,6 +6,7 @@ import time
 import ./drawings { proceedings_of }
 import ./form { Form }
 import ./review { review }
+import ./soundness { has_heading, is_sound }
 
 // `member` is a committee member's id, and `code` is the check code of the form that they signed.
 pub data Signature is Json { member: Int, signed_on: time.Date, code: Text }
@@ -25,6 +26,9 @@ pub fn check_code(form: Form) -> Text {
 }
 
 pub fn is_ready_to_sign(form: Form) -> Bool {
+  claim result
+    == (is_sound(form) and has_heading(form) and proceedings_of(form)?.open_tie() is none)
+
   review(form).problems.is_empty() and proceedings_of(form)?.council() is not none
 }
 
@@ -34,6 +38,7 @@ pub fn Dossier.is_locked(self) -> Bool { not @signatures.is_empty() }
 pub fn Dossier.revise(edit self, form: Form) -> ignorable Bool {
   claim result == (old @signatures).is_empty()
   claim if result { @form == form }
+  claim @signatures == old @signatures
 
   if @is_locked() { return false }
   @form = form
@@ -42,7 +47,12 @@ pub fn Dossier.revise(edit self, form: Form) -> ignorable Bool {
 
 // `code` is that of the form which the member was shown. Another tab may have changed it since.
 pub fn Dossier.sign(edit self, member: Int, code: Str, signed_on: time.Date) -> ignorable Bool {
-  claim if result { is_ready_to_sign(@form) and code == check_code(@form) }
+  claim @form == old @form
+  claim result
+    == (is_ready_to_sign(@form)
+      and code == check_code(@form)
+      and (any other in @form.committee { other.id == member })
+      and every signature in old @signatures { signature.member != member })
   claim if result {
     @signatures == old @signatures + [Signature { member, signed_on, code }]
   } else {
@@ -56,7 +66,11 @@ pub fn Dossier.sign(edit self, member: Int, code: Str, signed_on: time.Date) -> 
   true
 }
 
-pub fn Dossier.reopen(edit self) { @signatures.clear() }
+pub fn Dossier.reopen(edit self) {
+  claim @signatures.is_empty() and @form == old @form
+
+  @signatures.clear()
+}
 
 // A signature stops counting if the saved form has been altered by hand.
 pub fn Dossier.valid_signatures(self) -> List<Signature> {
@@ -65,8 +79,19 @@ pub fn Dossier.valid_signatures(self) -> List<Signature> {
   @signatures.filter(signature => signature.code == code)
 }
 
+spec fn Dossier.has_signed(self, member: Int) -> Bool {
+  any signature in @signatures {
+    signature.member == member and signature.code == check_code(@form)
+  }
+}
+
 // The chair and at least one other member have to sign (§ 16(2) WO).
 pub fn Dossier.is_signed(self) -> Bool {
+  claim result
+    == (@form.committee.first() is some(first)
+      and @has_signed(first.id)
+      and any other in @form.committee { other.id != first.id and @has_signed(other.id) })
+
   chair = @form.committee.first() else return false
   signers = @valid_signatures().map(signature => signature.member)
   signers.has(chair.id)

@@ -1,11 +1,29 @@
 // The committee's drawings of lots. The page never draws lots itself.
-import ../rules/count { Proceedings, count }
-import ../rules/selection { Draw, Tie }
+import ../rules/count { Proceedings, count, fits_the_votes }
+import ../rules/selection { Draw, Tie, is_drawing_for }
 import ./form { Drawing, Form }
 import ./review { review }
+import ./soundness { is_contest_of, is_sound }
 import ./typed { is_blank, tidy }
 
+// The lists that were in the drawing still stand where they stood.
+spec fn has_its_lists(form: Form, drawing: Drawing) -> Bool {
+  drawing.list_ids.size == drawing.draw.tie.quotients.size
+    and every at, quotient in drawing.draw.tie.quotients {
+      form.lists.get(quotient.list)?.id == drawing.list_ids[at]
+    }
+}
+
+spec fn is_recorded(form: Form, draw: Draw) -> Bool {
+  any drawing in form.drawings { drawing.draw == draw and has_its_lists(form, drawing) }
+}
+
 fn ids_of(form: Form, tie: Tie) -> List<Int> {
+  claim if every quotient in tie.quotients { quotient.list < form.lists.size } {
+    result.size == tie.quotients.size
+      and every at, quotient in tie.quotients { result[at] == form.lists[quotient.list].id }
+  }
+
   tie.quotients.filter_map(quotient => form.lists.get(quotient.list)?.id)
 }
 
@@ -16,17 +34,73 @@ fn current_drawings(form: Form) -> List<Drawing> {
 }
 
 pub fn proceedings_of(form: Form) -> Proceedings? {
+  claim terminates
+
+  // A sound form is always counted, and no other is.
+  claim (result is not none) == is_sound(form)
+
+  // It's the count of the form's own votes, people, order, seats and minimum.
+  claim if result is some(proceedings) {
+    is_contest_of(form, proceedings.contest)
+      and proceedings
+        == count(proceedings.contest, current_drawings(form).map(drawing => drawing.draw))
+  }
+
+  // It uses only the form's own drawings, and never asks again for one that's there.
+  claim if result is some(proceedings) {
+    every draw in proceedings.draws() { is_recorded(form, draw) }
+  }
+
+  claim if result is some(proceedings) and proceedings.outcome is :stopped(tie) {
+    fits_the_votes(proceedings.contest, tie) and every drawing in form.drawings {
+      not (is_drawing_for(drawing.draw, tie) and has_its_lists(form, drawing))
+    }
+  }
+
   count(try review(form).contest, current_drawings(form).map(drawing => drawing.draw))
 }
 
 // The drawings that the result rests on, in the order that they were needed.
 pub fn drawings_used(form: Form, proceedings: Proceedings) -> List<Drawing> {
+  claim every drawing in result { form.drawings.has(drawing) }
+  claim if proceedings_of(form) == proceedings {
+    every draw: Draw {
+      proceedings.draws().has(draw) == any drawing in result { drawing.draw == draw }
+    }
+  }
+
   current = current_drawings(form)
+  prove if proceedings_of(form) == proceedings {
+    every draw in proceedings.draws() {
+      current.first_where(drawing => drawing.draw == draw)?.draw == draw
+    }
+  }
+
   proceedings.draws().filter_map(draw => current.first_where(drawing => drawing.draw == draw))
 }
 
 // Returns false unless the drawing settles the tie that's open now, so a tie is never drawn twice.
 pub fn record_drawing(edit form: Form, draw: Draw, drawn_by: Str, method: Str) -> ignorable Bool {
+  claim result
+    == (proceedings_of(old form)?.open_tie() is some(open)
+      and is_drawing_for(draw, open)
+      and not is_blank(drawn_by)
+      and not is_blank(method))
+  claim if result {
+    form.drawings.last() is some(added)
+      and form == Form { ..old form, drawings: (old form).drawings + [added] }
+      and added.draw == draw
+      and added.drawn_by == tidy(drawn_by)
+      and added.method == tidy(method)
+  } else {
+    form == old form
+  }
+
+  // The count then gets past that tie.
+  claim if result {
+    proceedings_of(form) is some(after) and after.open_tie() != draw.tie
+  }
+
   tie = proceedings_of(form)?.open_tie() else return false
   if not draw.settles(tie) or is_blank(drawn_by) or is_blank(method) { return false }
   list_ids = ids_of(form, tie)

@@ -11,6 +11,8 @@ import ./minimum {
 import ./selection { Draw, Lots, Tie, can_be_drawn, is_drawing_for }
 import ./succession { waiting_for }
 
+part proofs/count
+
 // `reserves` are in ballot order: list by list, and from the top of each (§ 25(2) BetrVG).
 pub type Council { pub readonly seats: List<Seat>, pub readonly reserves: List<Candidate> }
   // Nobody holds two seats, or is both a member and a reserve.
@@ -41,6 +43,15 @@ pub spec fn Proceedings.is_held_up_by(self, tie: Tie) -> Bool {
       and has_to_move_a_seat(@contest, won, correction.substitutions, correction.seats))
 }
 
+// Each tied quotient has the votes that its list has now.
+pub spec fn fits_the_votes(contest: Contest, tie: Tie) -> Bool {
+  opaque
+
+  every quotient in tie.quotients {
+    contest.tally.figures.votes.get(quotient.list) == quotient.votes
+  }
+}
+
 pub fn count(contest: Contest, draws: [Draw]) -> Proceedings {
   claim terminates
   claim never panics
@@ -58,11 +69,14 @@ pub fn count(contest: Contest, draws: [Draw]) -> Proceedings {
   claim if result.outcome is :stopped(tie) {
     result.is_held_up_by(tie)
       and can_be_drawn(tie)
+      and fits_the_votes(contest, tie)
       and every draw in draws { not is_drawing_for(draw, tie) }
   }
 
   // Every drawing that it relies on is one that the committee recorded.
-  claim every draw in result.draws() { draws.has(draw) and is_drawing_for(draw, draw.tie) }
+  claim every draw in result.draws() {
+    draws.has(draw) and is_drawing_for(draw, draw.tie) and fits_the_votes(contest, draw.tie)
+  }
 
   // A seat is held by whoever won it, or by whoever was entitled to it when it changed hands. One
   // that moved has the next unused quotient of the list that received it.
@@ -88,11 +102,14 @@ pub fn count(contest: Contest, draws: [Draw]) -> Proceedings {
   }
 
   won = award(contest, draws)
+  proof ties_fit_the_votes(contest, won.seats, [])
   if won.lots is :awaited(tie) {
     return Proceedings { contest, award: won, correction: none, outcome: :stopped(tie) }
   }
 
   correction = correct(contest, won.seats, draws)
+  proof ties_fit_the_votes(contest, won.seats, correction.substitutions)
+  proof steps_fit_the_votes(contest, won.seats, correction.substitutions)
   prove if contest.minimum is some(minimum) {
     minority_seats(contest, correction.seats)
       == correction.seats.count(seat => seat.holder.gender == minimum.gender)
