@@ -33,6 +33,19 @@ fn current_drawings(form: Form) -> List<Drawing> {
   form.drawings.filter(drawing => drawing.list_ids == ids_of(form, drawing.draw.tie))
 }
 
+fn current_draws(form: Form) -> List<Draw> {
+  claim every draw in result {
+    is_recorded(form, draw)
+      or any quotient in draw.tie.quotients { quotient.list >= form.lists.size }
+  }
+
+  claim every drawing in form.drawings {
+    if has_its_lists(form, drawing) { result.has(drawing.draw) }
+  }
+
+  current_drawings(form).map(drawing => drawing.draw)
+}
+
 pub fn proceedings_of(form: Form) -> Proceedings? {
   claim terminates
 
@@ -42,8 +55,7 @@ pub fn proceedings_of(form: Form) -> Proceedings? {
   // It's the count of the form's own votes, people, order, seats and minimum.
   claim if result is some(proceedings) {
     is_contest_of(form, proceedings.contest)
-      and proceedings
-        == count(proceedings.contest, current_drawings(form).map(drawing => drawing.draw))
+      and proceedings == count(proceedings.contest, current_draws(form))
   }
 
   // It uses only the form's own drawings, and never asks again for one that's there.
@@ -57,7 +69,7 @@ pub fn proceedings_of(form: Form) -> Proceedings? {
     }
   }
 
-  count(try review(form).contest, current_drawings(form).map(drawing => drawing.draw))
+  count(try review(form).contest, current_draws(form))
 }
 
 // The drawings that the result rests on, in the order that they were needed.

@@ -34,20 +34,27 @@ pub spec fn are_different_people(candidates: [Candidate]) -> Bool {
   }
 }
 
+// The last two are Turkish, in which I is the capital of ı, and İ that of i.
 const spellings = [
   ("ä", "ae"),
   ("ö", "oe"),
   ("ü", "ue"),
   ("ß", "ss"),
-  (",", " "),
-  ("-", " "),
-  ("\u{a0}", " "),
+  ("ı", "i"),
+  ("i\u{307}", "i"),
 ]
+
+// A word processor has many dashes, and a pasted name may bring any of them.
+fn parts_words(c: Char) -> Bool {
+  c is ',' | '-' | '\u{2010}'..='\u{2015}' | '\u{2212}' or c.is_space()
+}
 
 // "Müller, Jörg" and "Joerg Mueller" are taken for one person. If they're two, the committee adds
 // a year of birth to each, which costs far less than seating someone twice.
 pub fn identity_of(name: Str) -> Text {
-  var spelled = unicode.name_key(name)
+  visible = name.char_list().filter(c => not unicode.is_default_ignorable(c))
+  spaced = Text.from_chars(visible.map(c => if parts_words(c) { ' ' } else { c }))
+  var spelled = unicode.name_key(spaced)
   for (from, to) in spellings { spelled = spelled.replace(from, to) }
   spelled.words().list().map(word => Text(word)).sorted().join(" ")
 }

@@ -14,6 +14,45 @@ test "the same name is noticed with its surname first, or with its umlauts spell
   expect has_a_repeat("Müller-Weiß, Jörg", "Joerg Mueller Weiss")
 }
 
+test "a Turkish name is noticed in capitals too" {
+  expect has_a_repeat("Cem Yıldız", "CEM YILDIZ")
+  expect has_a_repeat("İpek Şahin", "ipek şahin")
+}
+
+test "the same name is noticed with any dash or space that a word processor has" {
+  dash = each(
+    "\u{2010}",
+    "\u{2011}",
+    "\u{2012}",
+    "\u{2013}",
+    "\u{2014}",
+    "\u{2212}",
+    "\u{a0}",
+    "\u{3000}",
+  )
+  expect has_a_repeat("Anna-Lena Berg", "Anna{dash}Lena Berg")
+}
+
+test "the same name is noticed with a pasted character in it that can't be seen" {
+  hidden = each(
+    "\u{ad}",
+    "\u{200b}",
+    "\u{200c}",
+    "\u{200d}",
+    "\u{200e}",
+    "\u{200f}",
+    "\u{2060}",
+    "\u{feff}",
+  )
+  expect has_a_repeat("Jens Hartmann", "Jens Hart{hidden}mann")
+}
+
+test "names that only look alike are different people" {
+  for other in ["Jan Maier", "Jana Meier", "Jan Meier Meier", "Jan", "Nja Meier"] {
+    expect not has_a_repeat("Jan Meier", other)
+  }
+}
+
 test "namesakes can be told apart by a year of birth" {
   expect not has_a_repeat("Jan Meier (1971)", "Jan Meier (1988)")
 }
