@@ -1,3 +1,7 @@
+import ../rules/selection { Question }
+import ./archive { read_archive, write_archive }
+import ./dossier { Dossier, is_ready_to_sign }
+import ./elections { counted, stages_of }
 import ./examples { tied_example }
 
 fn draw_for(form: Form, list: Size) -> Draw {
@@ -39,4 +43,41 @@ test "a drawing doesn't pass to a new list that takes a removed one's place" {
   form.change_list(id, list => (list.name, list.votes) = ("Another", removed.votes))
   for name in ["Ida", "Eva"] { form.add_nominee(id, name, :woman) }
   expect proceedings_of(form)?.open_tie() is not none
+}
+
+test "a drawing lapses once its lists have moved up, and is kept if a later list goes" {
+  var form = tied_example()
+  id = form.add_list()
+  form.change_list(id, list => (list.name, list.votes) = ("Unheard of", "0"))
+  form.add_nominee(id, "Ida", :woman)
+
+  var last = copy form
+  record_drawing(edit last, draw_for(last, 0), "Ute", "slips")
+  _ = last.lists.pop()
+  expect is_decided(last)
+
+  form.lists.insert(0, form.lists.remove(3))
+  record_drawing(edit form, draw_for(form, 1), "Ute", "slips")
+  _ = form.lists.remove(0)
+  expect proceedings_of(form)?.open_tie() is not none
+}
+
+test "however the lots fall, the committee gets to sign a record that has each drawing in turn" {
+  stages = stages_of(each(0..300))
+  finished = stages[stages.size - 1]
+  expect stages.map(form => is_ready_to_sign(form)) == stages.map(form => form == finished)
+  expect drawings_used(finished, counted(finished)) == finished.drawings
+  expect read_archive(write_archive(Dossier(finished)))?.form == finished
+}
+
+test "the generated elections have every kind of tie, and long runs of substitutions" {
+  results = List
+    .filled_by(200, seed => stages_of(seed).last().map(form => counted(form)))
+    .filter_map(it => it)
+  for question in Question.all {
+    expect results.count(it => it.draws().any(draw => draw.tie.question == question)) >= 10
+  }
+
+  expect results.any(it => it.draws().count(draw => draw.tie.question == :receiving) >= 2)
+  expect results.count(it => it.substitutions().size >= 6) >= 5
 }

@@ -1,0 +1,59 @@
+// Generated forms, for the tests of counting, signing and explaining a whole election.
+import random
+import ../rules/candidates { Gender }
+import ../rules/count { Proceedings }
+import ../rules/selection { Draw }
+import ./drawings { proceedings_of, record_drawing }
+import ./examples { worked_example }
+import ./form { Form, ListEntry, Minority, Nominee }
+
+// A complete form for up to 25 seats. The votes have many common factors, so ties are common.
+pub fn tie_heavy_form(seed: Int) -> Form {
+  var rng = random.new(u64(seed))
+  var lists = List<ListEntry>(), valid = 0
+  for number in 1..3 + rng.below(5) {
+    votes = if number == 1 { 120 } else { [0, 12, 20, 24, 30, 40, 60, 60, 120, 240][rng.below(10)] }
+    nominees = List.filled_by(1 + rng.below(12), at => Nominee {
+      id: 100 * number + at,
+      name: "Person {number}.{at + 1}",
+      gender: [Gender.man, :man, :man, :woman, :woman, :diverse][rng.below(6)],
+    })
+
+    lists.push(ListEntry { id: 10 + number, name: "Liste {number}", nominees, votes: "{votes}" })
+    valid += votes
+  }
+
+  seats = 1 + rng.below(25)
+  Form {
+    ..worked_example(),
+    seats: "{seats}",
+    minority: [Minority.women, :women, :women, :men, :diverse, :no_minimum][rng.below(6)],
+    minimum: "{rng.below(seats + 1)}",
+    lists,
+    eligible: "{valid + 40}",
+    in_person: "{valid}",
+    postal: "3",
+    cast: "{valid + 3}",
+    spoiled: "3",
+  }
+}
+
+pub fn counted(form: Form) -> Proceedings { proceedings_of(form) else panic("the form is sound") }
+
+// The form as it stands at each tie, and then with all its lots drawn.
+pub fn stages_of(seed: Int) -> List<Form> {
+  var form = tie_heavy_form(seed), rng = random.new(u64(seed))
+  var stages: List<Form> = [form]
+  while counted(form).open_tie() is some(tie) {
+    var slips = copy tie.quotients
+    rng.shuffle(edit slips)
+    expect record_drawing(edit form, Draw { tie, drawn: slips[..tie.room] }, "Ute", "slips")
+    stages.push(form)
+
+    // There's one drawing for the last seats, one on who gives way, and one for each seat that
+    // moves.
+    expect form.drawings.size <= 2 + counted(form).contest.seats
+  }
+
+  stages
+}
