@@ -1,3 +1,4 @@
+import ./elections { drawn_example }
 import ./examples { worked_example }
 
 test "a file that isn't an election of this page is refused" {
@@ -13,4 +14,10 @@ test "a file whose rows can't be told apart, or that nobody could sign, is refus
   huge.lists[0].id = Int.max_value()
   alone.committee.truncate(1)
   for form in [repeated, huge, alone] { expect read_archive(write_archive(Dossier(form))) is none }
+}
+
+test "a file is refused if a drawing remembers an id that no new row could follow" {
+  var form = drawn_example()
+  form.drawings[0].list_ids[0] = Int.max_value()
+  expect read_archive(write_archive(Dossier(form))) is none
 }

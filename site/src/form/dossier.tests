@@ -1,3 +1,4 @@
+import ./elections { drawn_example }
 import ./examples { tied_example, worked_example }
 
 fn sign_as(edit dossier: Dossier, member: Int) -> ignorable Bool {
@@ -45,7 +46,36 @@ test "signatures don't carry over to a saved form that was altered" {
   expect not json.decode<Dossier>(saved.replace("Markus Vogel", "Markus Fogel")).is_signed()
 }
 
+test "no word or digit of a signed form can be changed in its file and leave it signed" {
+  var dossier = Dossier(Form {
+    ..drawn_example(),
+    women_employed: "200",
+    men_employed: "89",
+    incidents: "None",
+  })
+
+  for member in [1, 2] { sign_as(edit dossier, member) }
+  saved = json.encode(dossier)
+
+  var altered = List<Text>()
+  for (from, to) in [("woman", "man"), ("men", "women"), ("last_seat", "receiving")] {
+    altered.push(saved.replace_first("\"{from}\"", "\"{to}\""))
+  }
+
+  for at, byte in saved.bytes {
+    if byte is '0'..='9' | 'a'..='z' {
+      altered.push("{saved[..at]}{if byte == '1' { 2 } else { 1 }}{saved[at + 1..]}")
+    }
+  }
+
+  forgeries =
+    altered.filter_map(text => json.try_decode<Dossier>(text)).filter(it => it.form != dossier.form)
+  expect dossier.is_signed() and forgeries.size > 200
+  expect forgeries.all(it => it.valid_signatures().is_empty())
+}
+
 // If this changes, every record that has been signed loses its signatures.
 test "a form's check code stays the same from one version of the page to the next" {
   expect check_code(Form.blank()) == "1CCF-DEB0-DCC2-388C-56FD"
+  expect check_code(drawn_example()) == "E8B6-EEAC-A6B2-C678-477E"
 }

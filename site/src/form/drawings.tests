@@ -45,6 +45,18 @@ test "a drawing doesn't pass to a new list that takes a removed one's place" {
   expect proceedings_of(form)?.open_tie() is not none
 }
 
+test "the id of a removed list isn't given to a new one while a drawing remembers it" {
+  // The last list has the highest ids, so its own would be the next to be given out.
+  var form = tied_example()
+  (form.lists[1].votes, form.lists[2].votes) = ("64", "60")
+  record_drawing(edit form, draw_for(form, 2), "Ute", "slips")
+  _ = form.lists.pop()
+  id = form.add_list()
+  form.change_list(id, list => (list.name, list.votes) = ("Another", "60"))
+  for name in ["Ida", "Eva"] { form.add_nominee(id, name, :woman) }
+  expect proceedings_of(form)?.open_tie() is not none
+}
+
 test "a drawing lapses once its lists have moved up, and is kept if a later list goes" {
   var form = tied_example()
   id = form.add_list()

@@ -4,7 +4,7 @@ import ../rules/candidates { Gender }
 import ../rules/count { Proceedings }
 import ../rules/selection { Draw }
 import ./drawings { proceedings_of, record_drawing }
-import ./examples { worked_example }
+import ./examples { tied_example, worked_example }
 import ./form { Form, ListEntry, Minority, Nominee }
 
 // A complete form for up to 25 seats. The votes have many common factors, so ties are common.
@@ -56,4 +56,12 @@ pub fn stages_of(seed: Int) -> List<Form> {
   }
 
   stages
+}
+
+// The example of a tie, once its first list has been drawn.
+pub fn drawn_example() -> Form {
+  var form = tied_example()
+  tie = counted(form).open_tie() else panic("its last seat is tied")
+  expect record_drawing(edit form, Draw { tie, drawn: tie.quotients[..1] }, "Ute", "slips")
+  form
 }

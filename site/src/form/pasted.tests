@@ -21,3 +21,15 @@ test "the lines keep their order, and empty ones are skipped" {
 }
 
 test "any text can be pasted" (text: Text) { expect read_people(text).size <= text.lines().size }
+
+test "each word for a gender is read as that gender" {
+  for (gender, words) in [
+    (Gender.woman, "w f woman female weiblich Frau"),
+    (Gender.man, "m man male männlich Mann Herr"),
+    (Gender.diverse, "d x diverse divers"),
+  ] {
+    for word in words.words() {
+      expect read_people("Kim Berg, {word}") == [PastedPerson { name: "Kim Berg", gender }]
+    }
+  }
+}

@@ -2,10 +2,12 @@
 import unicode
 import ../rules/ballots { Count }
 
-// Accepts "1250", and "1.250", "1,250" or "1 250", since no count has decimals.
+// Accepts "1250", and "1.250", "1,250" or "1 250", since no count has decimals. In "1.250,000" the
+// second mark can only be a decimal one, so two kinds of mark are refused.
 pub fn read_count(text: Str) -> Count? {
-  groups =
-    unicode.trim(text).replace(",", ".").replace(" ", ".").split('.').list().map(it => Text(it))
+  typed = unicode.trim(text)
+  mark: u8 = if typed.has(',') { ',' } else if typed.has(' ') { ' ' } else { '.' }
+  groups = typed.split(mark).list().map(it => Text(it))
   first = try groups.first()
   is_grouped = 1 <= first.size <= 3
     and not first.starts_with("0")

@@ -13,6 +13,10 @@ test "anything else is refused, and never rounded" {
     "0.250",
     "1.25",
     "1250.000",
+    "1.2500",
+    "1.250,000",
+    "1,250.000",
+    "1 250,000",
     "1.",
     ".250",
     "1e3",
@@ -24,3 +28,12 @@ test "anything else is refused, and never rounded" {
 }
 
 test "every count reads back" (count: Count) { expect read_count("{count}") == count }
+
+test "every count reads back with its thousands marked" (count: Count) {
+  expect read_count(count.with_commas().replace(",", each(",", ".", " "))) == count
+}
+
+test "pasted space of any kind is blank, and is trimmed from a name" {
+  space = each(" ", "\t", "\u{a0}", "\u{2009}", "\u{feff}")
+  expect is_blank(space) and not is_blank("{space}A") and tidy("{space}A B{space}") == "A B"
+}

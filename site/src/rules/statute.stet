@@ -34,8 +34,9 @@ pub fn least_seats(minority: Count, majority: Count, seats: Size) -> (Int, Bool)
 
 test "the council grows just above each of the law's limits" {
   for (limit, seats) in [
-    (20, 1), (50, 3), (100, 5), (400, 9), (1000, 13), (5000, 29), (7000, 33), (9000, 35),
-    (12_000, 37),
+    (20, 1), (50, 3), (100, 5), (200, 7), (400, 9), (700, 11), (1000, 13), (1500, 15), (2000, 17),
+    (2500, 19), (3000, 21), (3500, 23), (4000, 25), (4500, 27), (5000, 29), (6000, 31), (7000, 33),
+    (9000, 35), (12_000, 37),
   ] {
     expect council_size(limit) == seats and council_size(limit + 1) == seats + 2
   }
