@@ -2,8 +2,8 @@ import ../rules/count { count }
 import ../rules/contest { Contest }
 import ../rules/fixtures { contest_of }
 
-fn notes(contest: Contest) -> List<Text> {
-  award_notes(count(contest, []), :english).map(note => note.replace("\u{a0}", " "))
+fn notes(contest: Contest, language: Language = :english) -> List<Text> {
+  award_notes(count(contest, []), language).map(note => note.replace("\u{a0}", " "))
 }
 
 test "a list that runs out is named, and isn't called the runner-up" {
@@ -22,4 +22,12 @@ test "a list without votes and unfilled seats are both explained" {
     "List 2 (B) received no votes, so it has no seats and no reserves.",
     "The lists that received votes have too few candidates, which leaves 1 seat unfilled.",
   ]
+}
+
+test "the German notes name the same lists and figures" {
+  expect notes(contest_of(3, 0, [(70, "mmm"), (30, "mm")]), language: :german) == [
+    "Der letzte Sitz entfällt mit 30 ÷ 1 = 30 auf Liste 2 (B). Die folgende Teilzahl ist 70 ÷ 3 = 23 1/3 von Liste 1 (A). Probe: 30 × 3 = 90 > 70 × 1 = 70.",
+  ]
+  expect notes(contest_of(5, 0, [(9, "mm"), (1, "m")]), language: :german).last()
+    == "Die Listen, auf die Stimmen entfielen, enthalten zu wenige Personen. Unbesetzt: 2 Sitze."
 }

@@ -81,3 +81,15 @@ test "a late Undo can't put someone back into a signed record" {
   expect read(tab, ".reserves .tint-2 li") == ["Rafael Costa Man"]
   expect tab.is_visible("The form is locked, so nothing was changed.")
 }
+
+test "a record that was altered in the browser's storage shows no signatures" {
+  tab = open_example()
+  go_to(tab, "Record")
+  for name in ["Renate Albers", "Aylin Sezer"] { sign(tab, name) }
+  expect read(tab, ".stamp") == ["Signed"] and tab.count(css(".signature.given")) == 2
+
+  saved = tab.stored(:local, "election") else panic("it's saved at every change")
+  tab.store(:local, "election", saved.replace("Markus Vogel", "Markus Fogel"))
+  expect read(tab, ".elected b").first() == "Markus Fogel"
+  expect read(tab, ".stamp") == ["Draft"] and tab.count(css(".signature.given")) == 0
+}

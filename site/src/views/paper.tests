@@ -1,0 +1,77 @@
+// Reads back a whole record in which everything happens. The files in golden/ were checked by hand
+// against the working that's given here.
+import test_tabs { BrowserTab, css }
+import ../form/archive { write_archive }
+import ../form/dossier { Dossier }
+import ../form/examples { tied_example }
+import ../form/form { Form, ListEntry, Nominee }
+import ../rules/candidates { Gender }
+import ./helpers { draw_lots, go_to, open_copy, read, set_votes, sign }
+
+with test_tabs
+
+const english: Str = embed "golden/record-en.txt"
+const german: Str = embed "golden/record-de.txt"
+
+fn list_of(number: Int, name: Str, votes: Str, people: [(Str, Gender)]) -> ListEntry {
+  nominees = List.filled_by(people.size, at => {
+    Nominee { id: 10 * number + at + 1, name: people[at].0, gender: people[at].1 }
+  })
+
+  ListEntry { id: 10 * number, name, votes, nominees }
+}
+
+// There are three seats, and men have to hold two. Ada and Bo win with 120. Lists 1, 3 and 4 tie
+// for the last seat at 60, and Cara is drawn. She gives way to Carl, on her own list. Then Ada and
+// Bo tie, and Bo is drawn to give way. List 2 has no man, so lists 1 and 4 tie for its seat at 60,
+// and Dirk is drawn.
+fn open_eventful() -> BrowserTab {
+  form = Form {
+    ..tied_example(),
+    seats: "3",
+    lists: [
+      list_of(1, "Nord", "100", [("Ada", :woman), ("Anke", :woman), ("Arno", :man)]),
+      list_of(2, "Ost", "100", [("Bo", :diverse)]),
+      list_of(3, "Süd", "80", [("Cara", :woman), ("Carl", :man)]),
+      list_of(4, "West", "80", [("Dirk", :man)]),
+      list_of(5, "Mitte", "0", [("Emil", :man)]),
+    ],
+    eligible: "400",
+    in_person: "307",
+    cast: "364",
+  }
+
+  // The first drawing is for a miscount, and lapses.
+  tab = open_copy(write_archive(Dossier(form)))
+  go_to(tab, "Seats")
+  draw_lots(tab, [4])
+  set_votes(tab, [120, 120, 60, 60])
+  for list in [3, 2, 4] { draw_lots(tab, [list]) }
+  tab
+}
+
+// The check code is left out, since it follows from the form.
+fn lines_of_record(tab: BrowserTab) -> List<Text> {
+  parts = ["h2", "h3", "h4", "p:not(.check-code)", "dt", "dd", "tr", "li", ".swap", ".signature"]
+  read(tab, parts.map(part => ".paper {part}").join(", "))
+    .map(line => line.words().list().map(it => Text(it)).join(" "))
+}
+
+test "every line of an eventful record is right, in both languages" {
+  tab = open_eventful()
+  go_to(tab, "Record")
+  tab.click("Deutsch")
+  expect read(tab, ".stamp") == ["Entwurf"]
+  for name in ["Ute Maas", "Lena Schubert"] { sign(tab, name) }
+  expect lines_of_record(tab) == german.lines().map(line => Text(line))
+  tab.click("English")
+  expect lines_of_record(tab) == english.lines().map(line => Text(line))
+}
+
+test "withdrawing one of several drawings opens just its own tie" {
+  tab = open_eventful()
+  tab.click("Withdraw drawing 4")
+  tab.click("Withdraw it")
+  expect read(tab, ".lot b") == ["List 1 (Nord)", "List 4 (West)"]
+  expect tab.count(css(".drawing")) == 2 and tab.count(css(".lapsed")) == 1
+}
