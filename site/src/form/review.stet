@@ -7,9 +7,8 @@ import ../rules/contest { Contest, Minimum }
 import ./field { Field }
 import ./form { Form, ListEntry, Nominee }
 import ./soundness {
-  add_up, are_candidates_of, are_named, are_figures_of, are_nominated, are_submitted, has_figures,
-  has_heading, has_minimum, has_seats, have_votes, is_contest_of, is_minimum_of, is_sound,
-  stands_on, who_is,
+  add_up, are_candidates_of, are_figures_of, are_nominated, are_submitted, has_figures, has_heading,
+  has_minimum, has_seats, have_votes, is_contest_of, is_minimum_of, is_sound, stands_on, who_is,
 }
 import ./sums { Check }
 import ./typed { is_blank, read_count, tidy }
@@ -91,11 +90,6 @@ fn Reader.check_heading(edit self, form: Form) {
 
   var seen = Set<Text>()
   for at, member in form.committee {
-    invariant every problem in @problems { not problem.field.is_counted() }
-    invariant @problems.is_empty()
-      == (not is_blank(form.workplace)
-        and form.counted_on is not none
-        and are_named(form.committee[..at]))
     invariant every identity: Text {
       seen.has(identity) == any other in form.committee[..at] {
         not is_blank(other.name) and identity_of(other.name) == identity
@@ -216,7 +210,6 @@ fn Reader.people(
       are_nominated(list.nominees[..at])
         and every above in list.nominees[..at] { not (old places).has(who_is(above)) },
     )
-    invariant if are_nominated(list.nominees[..at]) { are_people_of(list.nominees[..at], people) }
     invariant every key: Text {
       places.has(key)
         == ((old places).has(key)
@@ -274,7 +267,6 @@ fn Reader.figures(edit self, form: Form) -> Figures? {
     }
   }
 
-  prove (votes.size == form.lists.size) == have_votes(form.lists)
   spoiled = @count(:spoiled, "the number of spoiled ballots", form.spoiled)
   if votes.size < form.lists.size { return none }
   Figures {

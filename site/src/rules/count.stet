@@ -9,7 +9,6 @@ import ./minimum {
   Correction, Substitution, correct, is_tie_to_give_way, is_traced, minority_seats,
 }
 import ./selection { Draw, Lots, Tie, can_be_drawn, is_drawing_for }
-import ./succession { waiting_for }
 
 part proofs/count
 
@@ -115,7 +114,6 @@ pub fn count(contest: Contest, draws: [Draw]) -> Proceedings {
       == correction.seats.count(seat => seat.holder.gender == minimum.gender)
   }
 
-  prove won.seats.size == contest.seats or waiting_for(contest, won.seats).is_empty()
   prove won.seats.size == contest.seats or correction.seats == won.seats
   outcome: Outcome = match correction.open_tie {
     some(tie) => :stopped(tie)

@@ -6,8 +6,8 @@ import ./award {
 import ./candidates { Candidate, are_in_ballot_order }
 import ./contest { Contest }
 import ./entitlement {
-  can_receive, go_to_the_entitled, goes_to_the_right_list, has_anyone_waiting, is_next_in_line,
-  has_to_move_a_seat, is_tie_to_receive, is_used, is_waiting,
+  can_receive, go_to_the_entitled, has_anyone_waiting, has_to_move_a_seat, is_tie_to_receive,
+  is_used, is_waiting,
 }
 import ./quotient { Divisor, Quotient }
 import ./selection {

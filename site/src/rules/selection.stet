@@ -189,6 +189,7 @@ pub fn select(question: Question, pool: [Quotient], count: Size, draws: [Draw]) 
 
   var chosen = List<Quotient>(), rest = pool.list()
   while chosen.size < count and not rest.is_empty() {
+    // Each quotient is either chosen or still to be looked at.
     invariant chosen.size <= count and chosen.size + rest.size == pool.size
     invariant every q in chosen { pool.has(q) and not rest.has(q) }
     invariant every q in rest { pool.has(q) }

@@ -26,18 +26,12 @@ proof fn nobody_stands_twice(form: Form, slates: [Slate], candidates: [Candidate
   claim are_candidates_of(form, candidates)
   claim are_different_people(candidates)
 
-  prove are_candidates_of(form, candidates)
+  // Whoever is on a later list was looked for on all the earlier ones.
   prove every a in candidates {
     every b in candidates {
       if a.list < b.list {
         stands_on(form.lists[..b.list], a.identity) and a.identity != b.identity
       }
-    }
-  }
-
-  prove every a in candidates {
-    every b in candidates {
-      if a.list == b.list and a.place < b.place { a.identity != b.identity }
     }
   }
 }

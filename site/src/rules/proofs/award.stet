@@ -30,11 +30,8 @@ pub proof fn seats_count_quotients(contest: Contest, seats: [Seat], list: Size, 
     == (divisor <= seats.count(seat => seat.quotient.list == list))
 
   own = seats.filter(seat => seat.quotient.list == list)
-  prove share_no_quotient(own)
-  prove own.all_distinct(seat => seat.quotient.divisor)
   if has_divisor(seats, list, divisor) {
     divisors = own.map(seat => Int(seat.quotient.divisor))
-    prove every lower in 1..divisor + 1 { has_divisor(own, list, lower) }
     prove every lower in 1..divisor + 1 { divisors.has(lower) }
     pigeonhole(range_list(1, divisor + 1), lower => lower, divisors)
   } else {

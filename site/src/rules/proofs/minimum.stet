@@ -62,10 +62,6 @@ proof fn compares_the_right_quotients(
       any c in waiting { quotient == next_quotient(contest, seats, c.list) }
     }
   }
-
-  prove every c in waiting {
-    not is_used(won, steps, c.list, next_quotient(contest, seats, c.list).divisor)
-  }
 }
 
 proof fn succeeds_by_right(
@@ -84,9 +80,6 @@ proof fn succeeds_by_right(
   claim go_to_the_entitled(contest, won, steps + [step])
 
   compares_the_right_quotients(contest, won, steps, seats, waiting)
-  prove is_next_in_line(contest, won, steps, step.entering.holder)
-  prove goes_to_the_right_list(contest, won, steps, step)
-  prove every at in 0..steps.size + 1 { (steps + [step])[..at] == steps[..at] }
 }
 
 proof fn still_agrees(
