@@ -50,42 +50,71 @@ be read another way, the page does this:
 
 ### Proved, for every input
 
-These are claims in site/src/rules, about any count that finishes.
+The claims run from the typed form to the council, and on to signing. They're in site/src/rules and
+site/src/form.
 
+- **A sound form is always counted, and no other is.** Sound means 1 to 199 seats, a minimum that
+  fits or the choice of none, two or more named lists with someone on each, a name and a gender for
+  each candidate, no name twice, and figures that can be read, add up and include a valid vote. Any
+  other form has a problem to show.
+- **The count gets just what the form says:** its figures, each list's name and votes, every
+  candidate in their place, the seats and the minimum. From there it always ends, in a council or
+  at a tie, and never panics.
 - **The ballots add up.** Seats are counted only from figures in which valid and spoiled ballots
   add up exactly to those cast. So do the voters in person and by post, and no more were cast than
   there are eligible voters. Figures that meet all three are always reconciled.
 - **Comparisons are exact.** Quotients are compared as fractions, with nothing rounded.
-- **The highest quotients win.** Before substitutions, whoever is left out had a lower quotient
-  than every seat, or lost a recorded drawing of lots. Nobody is passed over for someone further
-  down their own list, and no seat stays empty while a list with votes has someone to fill it.
-- **Nobody holds two seats,** or is both a member and a reserve. Every other candidate on a list
-  with votes is a reserve, in the list's order. Telling that two spellings are one name is only
-  tested.
+- **The highest quotients win,** and the seats are numbered from the highest down. Before
+  substitutions, whoever is left out had a lower quotient than every seat, or lost a recorded
+  drawing of lots. Nobody is passed over for someone further down their own list, and no seat stays
+  empty while a list with votes has someone to fill it.
+- **Nobody holds two seats,** or is both a member and a reserve, and no quotient holds two seats.
+  Every other candidate on a list with votes is a reserve, in the list's order.
 - **The minimum is met** unless no reserve is of that gender, and with no more substitutions than
-  it needs. Each seat that changes hands is in the trace. Whoever gives way had the lowest
-  quotient outside the minority. The seat goes to the highest waiting candidate on its own list,
-  and moves only if there is none, to the highest unused quotient of a list that has one.
-- **The page never breaks a tie that decides a seat.** In each of those three choices, one of two
-  equal quotients is preferred only if a recorded drawing says so, and there's no council while a
-  tie is open. A choice stops only if equal quotients compete for too few places.
-- **A signed form can't be edited** until its signatures are withdrawn (site/src/form/dossier.stet).
+  it needs. Each seat that changes hands is in the trace. Members outside the minority give way from
+  the lowest quotient up. Each seat goes to the highest candidate then waiting on its own list, and
+  moves only if there is none. It then takes the next unused quotient of a list that has someone
+  waiting, and the highest such quotient.
+- **The page never breaks a tie that decides a seat.** There are three choices: the last seats, who
+  gives way, and where a seat moves. In each, one of two equal quotients is preferred only by a
+  drawing in the form that was made on that question, among just those lists and quotients, and for
+  that many places. Each such drawing is handed to the record, and there's no council while a tie
+  is open.
+- **The count stops only for a real tie,** in which equal quotients compete for too few places in
+  the choice that it has reached. Any drawing that fills those places is accepted, if it says who
+  drew and how, and no other is. The count then gets past that tie.
+- **Just a complete form with no open tie can be signed,** by a member of its committee, once each.
+  It counts as signed just when the chair and another member have signed its present check code.
+- **A signed form can't be edited** until its signatures are withdrawn.
+
+### Where the proofs stop
+
+- They take the reading of one figure or one name as given (`read_count`, `tidy`, `is_blank` and
+  `identity_of`), and the check code too. So "nobody" means no two names that are taken for one.
+- That nothing panics is proved from the reconciled figures to the council. The claims about
+  reading, drawing and signing a form are about calls that return.
+- A drawing or a signature in a file that's opened is taken as it stands, if it fits the tie or the
+  check code. The claims about who may record one cover only those made on the page.
+- No claim covers state.stet or the views, which put what's typed into the form and show the result.
 
 ### Only tested
 
-- That the count as a whole follows the regulation. On 1,500 elections that are full of ties, the
-  councils that it can give, over every way the lots could fall, are just those of a separate,
-  literal model of § 15 WO. That also covers the small helpers that the claims share with the code,
-  such as a list's next quotient.
-- Reading what's typed or pasted, and handing it to the count. A figure that can't be read is
-  never taken for zero, and a gender is never guessed.
-- Names are compared without case, order, commas, hyphens or the spelling of umlauts. Two people
-  with one name have to be told apart, as by a year of birth. A misspelling isn't noticed.
-- A drawing needs who drew and how, and is recorded once. It belongs to the tied lists and their
-  exact quotients, so it survives a mended name, and lapses if a recount changes the tie.
-- Only a complete form with no open tie can be signed, and it takes the chair and one other member.
+- That the count as a whole follows the regulation. On 1,500 elections that are full of ties, and
+  300 with a minimum of 5 to 12, the councils that it can give, over every way the lots could fall,
+  are just those of a separate, literal model of § 15 WO.
+- That one drawing after another leads to a form that can be signed, with the drawings in the order
+  that they were needed. That's tried on 300 forms of up to 25 seats.
+- Reading a figure, or a pasted list. A figure that can't be read is never taken for zero, one with
+  two kinds of mark ("1.250,000") is refused, and a gender is never guessed.
+- Names are compared without case, order, commas, dashes, invisible characters, the dots of the
+  Turkish i or the spelling of umlauts. Two people with one name have to be told apart, as by a year
+  of birth. A misspelling isn't noticed.
+- A drawing survives a mended name. It lapses if an earlier list is removed, and doesn't pass to a
+  new list that takes a removed one's place.
+- That changing any word or digit of a signed form changes its check code.
 - Everything that's shown or printed: the tables, the explanations, the picture and the advice.
-  Page tests read them back, and one lays out a record of 73 seats and 880 candidates for printing.
+  Page tests read them back. One compares every line of a record that has each kind of tie, in both
+  languages, and one lays out a record of 73 seats and 880 candidates for printing.
 - Saving, opening, two tabs at once, and fitting a phone.
 
 A signature on the screen is a name and a date, tied to the form's check code (80 bits of its
@@ -99,8 +128,9 @@ Counts go up to 9,999,999, and councils up to 199 seats.
 
 | In site/src | |
 |-|-|
-| rules/ | The count and its claims. Start at count.stet. Every tie arises in selection.stet. |
-| form/ | What's typed, how it's checked, drawings of lots, signatures and files |
+| rules/ | The count and its claims. Start at count.stet. Every tie arises in selection.stet, and entitlement.stet says who is owed a seat that changes hands. |
+| form/ | What's typed, how it's checked, drawings of lots, signatures and files. soundness.stet says what a sound form is. |
+| rules/proofs/, form/proofs/ | Lemmas, which only the prover needs |
 | report/ | The explanations in both languages, and the layout of the quotients and the picture |
 | views/ | The screens and the printed record |
 | state.stet | The saved election, and the only ways to change it |
