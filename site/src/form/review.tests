@@ -82,3 +82,9 @@ test "one list isn't a list election, and no valid votes elect nobody" {
 test "a form that can't be counted always says why" (form: Form) {
   expect review(form).contest is not none or not messages(form).is_empty()
 }
+
+test "someone on two lists stops the count, even if one list leaves off their accent" {
+  var form = worked_example()
+  form.lists[2].nominees[0].name = "Goran Petrovic"
+  expect review(form).contest is none
+}
