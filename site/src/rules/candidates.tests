@@ -1,3 +1,5 @@
+import random
+
 fn has_a_repeat(first: Str, second: Str) -> Bool {
   has_namesakes(candidates_of([
     Slate { name: "A", people: [Person { name: first, gender: :woman }] },
@@ -55,4 +57,44 @@ test "names that only look alike are different people" {
 
 test "namesakes can be told apart by a year of birth" {
   expect not has_a_repeat("Jan Meier (1971)", "Jan Meier (1988)")
+}
+
+// Each row is one word of a name, in the ways that a passport, a payroll or a typist has it.
+const words: List<List<Text>> = [
+  ["Goran", "GORAN"],
+  ["Petrović", "Petrovic", "PETROVIĆ", "Petrovic\u{301}"],
+  ["Özdemir", "Oezdemir", "Ozdemir", "ÖZDEMİR"],
+  ["Güell", "Gueell", "Guell"],
+  ["Bär", "Baer", "Bar"],
+  ["Weiß", "Weiss", "WEIẞ"],
+  ["Ștefan", "Ştefan", "Stefan"],
+  ["Łukasz", "Lukasz"],
+  ["Søren", "Soeren", "Sören", "Soren"],
+  ["Đorđe", "Dorde"],
+  ["Nguyễn", "Nguyen"],
+  ["René", "Rene", "Renè"],
+  ["O’Brien", "O'Brien", "O´Brien", "O`Brien", "OʼBrien"],
+  ["J.", "J"],
+  ["(1971)", "1971", "*1971", "[1971]"],
+]
+
+// Writes the name that has these rows' words, in any order and with any mark between them.
+fn written(rows: [Int], edit rng: random.Rng) -> Text {
+  var spelled = List<Text>()
+  for row in rows { spelled.push(words[row][rng.below(words[row].size)]) }
+  rng.shuffle(edit spelled)
+  spelled.join([" ", ", ", "; ", "-", " / ", "\t"][rng.below(6)])
+}
+
+test "two names are one person's just when they have the same words, however those are written" {
+  var rng = random.new(u64(each(0..400)))
+  var rows = List.filled_by(words.size, row => Int(row))
+  rng.shuffle(edit rows)
+  name = written(rows[..3], edit rng)
+  expect has_a_repeat(name, written(rows[..3], edit rng))
+  expect not has_a_repeat(name, written(rows[1..4], edit rng))
+}
+
+test "namesakes can be told apart by a whole date of birth" {
+  expect not has_a_repeat("Jan Meier, 01.02.1971", "Jan Meier, 02.01.1971")
 }
