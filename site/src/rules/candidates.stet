@@ -1,5 +1,6 @@
 // The people who stand, and the rule that each of them stands only once (§ 6(7) WO).
 import json { Json }
+import text_search
 import unicode
 import ./quotient { Divisor }
 
@@ -34,29 +35,27 @@ pub spec fn are_different_people(candidates: [Candidate]) -> Bool {
   }
 }
 
-// The last two are Turkish, in which I is the capital of ı, and İ that of i.
-const spellings = [
-  ("ä", "ae"),
-  ("ö", "oe"),
-  ("ü", "ue"),
-  ("ß", "ss"),
-  ("ı", "i"),
-  ("i\u{307}", "i"),
-]
+// An umlaut may be written with its dots, with an e, or with neither.
+const umlaut_vowels = ["a", "o", "u"]
 
-// A word processor has many dashes, and a pasted name may bring any of them.
-fn parts_words(c: Char) -> Bool {
-  c is ',' | '-' | '\u{2010}'..='\u{2015}' | '\u{2212}' or c.is_space()
+fn parts_words(c: Char) -> Bool { c.is_space() or unicode.is_punctuation_or_symbol(c) }
+
+// Words may come in any order, but the numbers of a date may not.
+fn sorting_key(word: Str) -> Text {
+  if word.bytes.all(byte => byte.is_digit()) { "" } else { word }
 }
 
-// "Müller, Jörg" and "Joerg Mueller" are taken for one person. If they're two, the committee adds
-// a year of birth to each, which costs far less than seating someone twice.
+// "Müller, Jörg", "Joerg Mueller" and "Jorg Muller" are taken for one person. If they're two, the
+// committee adds a year of birth to each, which costs far less than seating someone twice.
 pub fn identity_of(name: Str) -> Text {
-  visible = name.char_list().filter(c => not unicode.is_default_ignorable(c))
-  spaced = Text.from_chars(visible.map(c => if parts_words(c) { ' ' } else { c }))
-  var spelled = unicode.name_key(spaced)
-  for (from, to) in spellings { spelled = spelled.replace(from, to) }
-  spelled.words().list().map(word => Text(word)).sorted().join(" ")
+  visible = Text.from_chars(name.char_list().filter(c => not unicode.is_default_ignorable(c)))
+  folded = text_search.fold(unicode.name_key(visible))
+  var plain = Text.from_chars(folded.char_list().map(c => if parts_words(c) { ' ' } else { c }))
+  for vowel in umlaut_vowels {
+    plain = plain.replace("{vowel}ee", vowel).replace("{vowel}e", vowel)
+  }
+
+  plain.words().list().map(word => Text(word)).sorted_by(word => sorting_key(word)).join(" ")
 }
 
 // Everyone who stands, list by list and from the top of each.
