@@ -33,3 +33,8 @@ test "each word for a gender is read as that gender" {
     }
   }
 }
+
+test "Erika Mann keeps her surname, and isn't taken for a man" {
+  expect read_people("Anna\tBerg\nErika\tMann")[1]
+    == PastedPerson { name: "Erika Mann", gender: none }
+}
