@@ -1,3 +1,5 @@
+import random
+
 test "a gender is read after a comma, a tab, a semicolon or a bracket" {
   line = each(
     "Anna Berg, w",
@@ -37,4 +39,39 @@ test "each word for a gender is read as that gender" {
 test "Erika Mann keeps her surname, and isn't taken for a man" {
   expect read_people("Anna\tBerg\nErika\tMann")[1]
     == PastedPerson { name: "Erika Mann", gender: none }
+}
+
+// Any word for a gender that someone may have as a name is among these surnames.
+const first_names = ["Erika", "Anna Maria", "Jörg", "Kim"]
+const surnames = ["Berg", "von Kaya", "Mann", "Herr", "Frau", "Man", "Male", "MANN"]
+
+const gender_words = [
+  ["w", "m", "d"],
+  ["Frau", "Herr", "divers"],
+  ["Frau", "Mann", "x"],
+  ["female", "male", "diverse"],
+]
+
+test "a sheet's rows come back with their whole names, and with just the genders that it gives" {
+  var rng = random.new(u64(each(0..400)))
+  (mark, has_genders) = (["\t", ";"][rng.below(2)], rng.below(2) == 0)
+  words = gender_words[rng.below(gender_words.size)]
+
+  // The first row is an ordinary one. The headings, if they're there, are a row to be removed.
+  var lines = List<Text>(), expected = List<PastedPerson>()
+  if rng.below(2) == 0 {
+    lines.push("Vorname{mark}Name")
+    expected.push(PastedPerson { name: "Vorname Name", gender: none })
+  }
+
+  for row in 0..2 + rng.below(5) {
+    (first, last) = (first_names[rng.below(4)], surnames[rng.below(if row == 0 { 2 } else { 8 })])
+    at = rng.below(3)
+    line = "{first}{mark}{last}"
+    lines.push(if has_genders { "{line}{mark}{words[at]}" } else { line })
+    gender = if has_genders { some(Gender.all[at]) } else { none }
+    expected.push(PastedPerson { name: "{first} {last}", gender })
+  }
+
+  expect read_people(lines.join("\n")) == expected
 }
