@@ -12,22 +12,37 @@ table gender_called(word: Str) -> Gender? {
   else                                => none
 }
 
+// These words for a gender are people's names too.
+const also_surnames: List<Text> = ["frau", "herr", "male", "man", "mann"]
+
 // A gender is never guessed from a name. If a line doesn't end in one, it's left to be chosen.
 pub fn read_people(text: Str) -> List<PastedPerson> {
-  text.lines().map(line => read_person(line)).filter(person => not person.name.is_empty())
+  lines = text.lines().map(line => without_number(tidy(line))).filter(line => not line.is_empty())
+  all_have_genders = lines.all(line => gender_called(split_last_column(line).1) is not none)
+  lines
+    .map(line => read_person(line, all_have_genders))
+    .filter(person => not person.name.is_empty())
 }
 
-fn read_person(line: Str) -> PastedPerson {
-  person = without_number(tidy(line))
-  start = person.bytes.find_last_where(byte => byte is '\t' | ';' | ',' | '(')
-  if start is some(at) {
-    word = unicode.lower(tidy(person[at + 1..].replace(")", "")))
-    if gender_called(word) is some(gender) {
-      return PastedPerson { name: spaced(person[..at]), gender }
-    }
+fn read_person(line: Str, all_have_genders: Bool) -> PastedPerson {
+  (name, word) = split_last_column(line)
+
+  // "Erika;Mann" has no gender. "Otto;Berg;Mann" has, and so has "Otto Berg;Mann" among its like.
+  has_two_columns = name.bytes.any(byte => parts_columns(byte))
+  is_whole_name = has_two_columns or (all_have_genders and name.has(' '))
+  if gender_called(word) is some(gender) and (is_whole_name or not also_surnames.has(word)) {
+    return PastedPerson { name: spaced(name), gender }
   }
 
-  PastedPerson { name: spaced(person), gender: none }
+  PastedPerson { name: spaced(line), gender: none }
+}
+
+fn parts_columns(byte: u8) -> Bool { byte is '\t' | ';' | ',' }
+
+// What comes before the last column or bracket, and the word in that, in lower case.
+fn split_last_column(line: Str) -> (Text, Text) {
+  at = line.bytes.find_last_where(byte => parts_columns(byte) or byte == '(') else return (line, "")
+  (tidy(line[..at]), unicode.lower(tidy(line[at + 1..].replace(")", ""))))
 }
 
 // Drops the rank from "3. Anna Berg". The order of the lines is what counts.

@@ -75,3 +75,9 @@ test "a sheet's rows come back with their whole names, and with just the genders
 
   expect read_people(lines.join("\n")) == expected
 }
+
+test "a word that may be a surname is a gender only after a whole name" {
+  expect read_people("Erika;Mann") == [PastedPerson { name: "Erika Mann", gender: none }]
+  expect read_people("Erika Berg;Frau\nOtto Kay;Mann").map(person => person.gender)
+    == [some(:woman), some(:man)]
+}
