@@ -8,6 +8,11 @@ fn names(tab: BrowserTab, list: Int) -> List<Text> {
   List.filled_by(size, at => tab.value("Name of no. {at + 1} on list {list}"))
 }
 
+fn undo_removal(tab: BrowserTab, name: Str) {
+  at = tab.texts(css("[data-kind]")).find_where(toast => toast.contains(name)) else panic("no Undo")
+  tab.click(css("[data-kind]:nth-child({at + 1}) button", showing: "Undo"))
+}
+
 test "Enter goes on to a new row, but not from an empty one" {
   tab = open_blank()
   tab.click("Next: Lists")
@@ -72,4 +77,15 @@ test "a reload stays on its step, and Back returns to the one before" {
   expect tab.count(css(".slate")) == 3
   tab.back()
   expect tab.is_visible("The workplace")
+}
+
+test "two removals that are undone leave the ranking as it was, whichever is undone first" {
+  tab = open_example()
+  go_to(tab, "Lists")
+  for _ in 0..2 { tab.click("Remove no. 1 on list 3") }
+  for name in each(["Jonas Weidner", "Rafael Costa"], ["Rafael Costa", "Jonas Weidner"]) {
+    undo_removal(tab, name)
+  }
+
+  expect names(tab, 3) == ["Jonas Weidner", "Rafael Costa", "Miriam Okafor", "Hanna Thiele"]
 }
