@@ -1,3 +1,4 @@
+import random
 import test_tabs { BrowserTab, css }
 import ./helpers { go_to, open_blank, open_example, paste_list }
 
@@ -88,4 +89,34 @@ test "two removals that are undone leave the ranking as it was, whichever is und
   }
 
   expect names(tab, 3) == ["Jonas Weidner", "Rafael Costa", "Miriam Okafor", "Hanna Thiele"]
+}
+
+test "no run of removals and Undos changes the order of those who are on a list" {
+  set_time_limit(120s)
+  var rng = random.new(u64(each(0..30)))
+  tab = open_example()
+  go_to(tab, "Lists")
+
+  // A row with no name goes without an Undo.
+  tab.type("Name of no. 2 on list 1", "")
+  nominated = [names(tab, 1), names(tab, 2)]
+  var removed = List<Text>()
+  for _ in 0..10 {
+    list = 1 + rng.below(2)
+    undoable = removed.filter(name => not name.is_empty())
+    if rng.below(3) < undoable.size {
+      name = undoable[rng.below(undoable.size)]
+      undo_removal(tab, name)
+      removed.retain(other => other != name)
+    } else {
+      present = names(tab, list)
+      at = rng.below(present.size)
+      tab.click("Remove no. {at + 1} on list {list}")
+      removed.push(present[at])
+    }
+
+    for at, ranking in nominated {
+      expect names(tab, at + 1) == ranking.filter(name => not removed.has(name))
+    }
+  }
 }
