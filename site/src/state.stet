@@ -8,6 +8,7 @@ import ./form/dossier { Dossier }
 import ./form/drawings { proceedings_of }
 import ./form/field { Field, Step }
 import ./form/form { Form, Nominee }
+import ./form/gaps { Gaps }
 import ./form/typed { is_blank }
 import ./form/review { Problem, review }
 
@@ -92,13 +93,18 @@ pub fn mistake_in(field: Field) -> Text? {
   @problems.first_where(problem => problem.field == field and not problem.is_empty)?.message
 }
 
+var gaps = Gaps()
+
 pub action remove_nominee(list_id: Int, nominee: Nominee, at: Size) {
   overlap if running
 
   id = nominee.id
+  gap = @gaps.leave(list_id, at)
   change(it => it.change_list(list_id, list => list.nominees.retain(other => other.id != id)))
   if is_blank(nominee.name) { return }
   if await toasts.show_with_button("Removed {nominee.name}.", "Undo") {
-    change(it => it.add_nominee(list_id, nominee.name, nominee.gender, at: at))
+    position = @gaps.position_of(gap)
+    change(it => it.add_nominee(list_id, nominee.name, nominee.gender, at: position))
+    if not @is_locked { @gaps.fill(gap) }
   }
 }
