@@ -98,3 +98,38 @@ test "a seat that moved by lots is the only one marked so" {
   expect column(tab, ".elected", 5)
     == ["200 ÷ 1 = 200", "200 ÷ 2 = 100", "50 ÷ 1 = 50 minimum lots"]
 }
+
+// Markus Vogel, Dirk Lehmann and Jonas Weidner tie, and Jonas Weidner is drawn to give way.
+fn open_drawn_to_give_way() -> BrowserTab {
+  tab = open_example()
+  tab.type("Seats on the council", "3")
+  tab.type("Its minimum of seats", "1")
+  set_votes(tab, [100, 100, 100], spoiled: 15)
+  draw_lots(tab, [3])
+  tab
+}
+
+test "a lot that fell on one person doesn't pass to whoever takes their place on the list" {
+  tab = open_drawn_to_give_way()
+  go_to(tab, "Lists")
+  tab.click("Remove no. 1 on list 3")
+  go_to(tab, "Seats")
+  expect read(tab, ".drawing b").is_empty() and tab.is_visible("A tie stops the result")
+
+  tab.click("Undo")
+  expect read(tab, ".drawing b") == ["Drawn to give way: Jonas Weidner, List 3 (Frischer Wind)."]
+}
+
+test "lots aren't drawn again because a list that wasn't in the tie is removed" {
+  tab = open_tie()
+  set_votes(tab, [0, 90, 30], spoiled: 128)
+  go_to(tab, "Election")
+  tab.type("Seats on the council", "3")
+  go_to(tab, "Seats")
+  draw_lots(tab, [3])
+  go_to(tab, "Lists")
+  tab.click("Remove list 1")
+  tab.click("Remove")
+  go_to(tab, "Record")
+  expect read(tab, ".drawing b") == ["Drawn for a seat: List 2 (Offene Liste)."]
+}
