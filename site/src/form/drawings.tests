@@ -1,3 +1,4 @@
+import random
 import ../rules/selection { Question }
 import ./archive { read_archive, write_archive }
 import ./dossier { Dossier, is_ready_to_sign }
@@ -92,4 +93,42 @@ test "the generated elections have every kind of tie, and long runs of substitut
 
   expect results.any(it => it.draws().count(draw => draw.tie.question == :receiving) >= 2)
   expect results.count(it => it.substitutions().size >= 6) >= 5
+}
+
+// What was on the slips: the lists' names, or the people's if it was about giving way.
+fn slips_of(form: Form, drawing: Drawing) -> List<Text> {
+  drawing.draw.tie.quotients.map(quotient => {
+    list = form.lists[quotient.list]
+    is_personal = drawing.draw.tie.question == :giving_way
+    if is_personal { list.nominees[quotient.divisor - 1].name } else { list.name }
+  })
+}
+
+test "however a ranking is mended, the record names just those who were in each drawing" {
+  seed = each(0..300)
+  drawn = stages_of(seed).last() else panic("there's a last stage")
+  var rng = random.new(u64(seed))
+  for at, list in drawn.lists {
+    var mended = copy drawn
+    moved = mended.lists[at].nominees.remove(rng.below(list.nominees.size))
+    mended.lists[at].nominees.insert(rng.below(list.nominees.size), moved)
+    for drawing in drawings_used(mended, counted(mended)) {
+      expect slips_of(mended, drawing) == slips_of(drawn, drawing)
+    }
+  }
+}
+
+fn members_of(form: Form) -> List<Text>? {
+  counted(form).council().map(council => council.seats.map(seat => seat.holder.name))
+}
+
+test "removing a list that nobody voted for leaves the members and the drawings as they were" {
+  drawn = stages_of(each(0..300)).last() else panic("there's a last stage")
+  for list in drawn.lists.filter(list => list.votes == "0" and drawn.lists.size > 2) {
+    var mended = copy drawn
+    mended.remove_list(list.id)
+    expect members_of(mended) == members_of(drawn)
+    expect drawings_used(mended, counted(mended)).map(drawing => slips_of(mended, drawing))
+      == drawn.drawings.map(drawing => slips_of(drawn, drawing))
+  }
 }

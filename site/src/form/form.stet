@@ -89,6 +89,8 @@ pub fn Form.change_list(edit self, id: Int, change: fn(edit ListEntry)) {
   if edit @lists.first_where(list => list.id == id) is some(list) { change(edit list) }
 }
 
+pub fn Form.remove_list(edit self, id: Int) { @lists.retain(list => list.id != id) }
+
 pub fn Form.change_nominee(edit self, id: Int, change: fn(edit Nominee)) {
   for edit list in @lists {
     if edit list.nominees.first_where(nominee => nominee.id == id) is some(nominee) {

@@ -162,5 +162,5 @@ action remove_list(list: ListEntry, number: Int) {
   }
 
   id = list.id
-  change(it => it.lists.retain(other => other.id != id))
+  change(it => it.remove_list(id))
 }
