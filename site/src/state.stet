@@ -104,7 +104,7 @@ pub action remove_nominee(list_id: Int, nominee: Nominee, at: Size) {
   if is_blank(nominee.name) { return }
   if await toasts.show_with_button("Removed {nominee.name}.", "Undo") {
     position = @gaps.position_of(gap)
-    change(it => it.add_nominee(list_id, nominee.name, nominee.gender, at: position))
+    change(it => it.put_back(list_id, nominee, position))
     if not @is_locked { @gaps.fill(gap) }
   }
 }

@@ -20,10 +20,9 @@ pub fn read_archive(text: Str) -> Dossier? {
 // The page always keeps these true, but a file may have been written by anything.
 fn is_well_formed(form: Form) -> Bool {
   ids = form.ids()
-  remembered = form.drawings.flat_map(drawing => drawing.list_ids)
   form.committee.size >= 2
     and Set.of(ids).size == ids.size
-    and (ids + remembered).all(id => 0 < id <= u32.max_value())
+    and (ids + form.remembered_ids()).all(id => 0 < id <= u32.max_value())
 }
 
 pub fn file_name(form: Form) -> Text {

@@ -1,5 +1,6 @@
 // The committee's drawings of lots. The page never draws lots itself.
 import ../rules/count { Proceedings, count, fits_the_votes }
+import ../rules/quotient { Quotient }
 import ../rules/selection { Draw, Tie, is_drawing_for }
 import ./form { Drawing, Form }
 import ./review { review }
@@ -14,8 +15,21 @@ spec fn has_its_lists(form: Form, drawing: Drawing) -> Bool {
     }
 }
 
+// So do the people, if it says who they were.
+spec fn has_its_people(form: Form, drawing: Drawing) -> Bool {
+  ids = drawing.nominee_ids else return true
+  ids.size == drawing.draw.tie.quotients.size and every at, quotient in drawing.draw.tie.quotients {
+    form.lists.get(quotient.list) is some(list)
+      and list.nominees.get(quotient.divisor - 1)?.id == ids[at]
+  }
+}
+
+spec fn still_applies(form: Form, drawing: Drawing) -> Bool {
+  has_its_lists(form, drawing) and has_its_people(form, drawing)
+}
+
 spec fn is_recorded(form: Form, draw: Draw) -> Bool {
-  any drawing in form.drawings { drawing.draw == draw and has_its_lists(form, drawing) }
+  any drawing in form.drawings { drawing.draw == draw and still_applies(form, drawing) }
 }
 
 fn ids_of(form: Form, tie: Tie) -> List<Int> {
@@ -27,10 +41,24 @@ fn ids_of(form: Form, tie: Tie) -> List<Int> {
   tie.quotients.filter_map(quotient => form.lists.get(quotient.list)?.id)
 }
 
-// A tie knows its lists only by position. So once a list has been removed, a drawing could seem to
-// fit lists that weren't in it, and those drawings are left out.
+// The id of whoever this quotient elects, before any substitution.
+fn holder_of(form: Form, quotient: Quotient) -> Int? {
+  (try form.lists.get(quotient.list)).nominees.get(quotient.divisor - 1)?.id
+}
+
+fn is_among_holders(form: Form, drawing: Drawing) -> Bool {
+  claim result == has_its_people(form, drawing)
+
+  ids = drawing.nominee_ids else return true
+  ids.map(id => some(id)) == drawing.draw.tie.quotients.map(quotient => holder_of(form, quotient))
+}
+
+// A tie knows lists and people only by position. So once the lists have been edited, a drawing
+// could seem to fit some who weren't in it, and those drawings are left out.
 fn current_drawings(form: Form) -> List<Drawing> {
-  form.drawings.filter(drawing => drawing.list_ids == ids_of(form, drawing.draw.tie))
+  form.drawings.filter(drawing => {
+    drawing.list_ids == ids_of(form, drawing.draw.tie) and is_among_holders(form, drawing)
+  })
 }
 
 fn current_draws(form: Form) -> List<Draw> {
@@ -40,7 +68,7 @@ fn current_draws(form: Form) -> List<Draw> {
   }
 
   claim every drawing in form.drawings {
-    if has_its_lists(form, drawing) { result.has(drawing.draw) }
+    if still_applies(form, drawing) { result.has(drawing.draw) }
   }
 
   current_drawings(form).map(drawing => drawing.draw)
@@ -65,7 +93,7 @@ pub fn proceedings_of(form: Form) -> Proceedings? {
 
   claim if result is some(proceedings) and proceedings.outcome is :stopped(tie) {
     fits_the_votes(proceedings.contest, tie) and every drawing in form.drawings {
-      not (is_drawing_for(drawing.draw, tie) and has_its_lists(form, drawing))
+      not (is_drawing_for(drawing.draw, tie) and still_applies(form, drawing))
     }
   }
 
@@ -108,6 +136,12 @@ pub fn record_drawing(edit form: Form, draw: Draw, drawn_by: Str, method: Str) -
     form == old form
   }
 
+  // It keeps which lists it was among, and which people if it's about giving way.
+  claim if result and form.drawings.last() is some(added) {
+    still_applies(form, added)
+      and (added.nominee_ids is not none) == (draw.tie.question == :giving_way)
+  }
+
   // The count then gets past that tie.
   claim if result {
     proceedings_of(form) is some(after) and after.open_tie() != draw.tie
@@ -115,7 +149,19 @@ pub fn record_drawing(edit form: Form, draw: Draw, drawn_by: Str, method: Str) -
 
   tie = proceedings_of(form)?.open_tie() else return false
   if not draw.settles(tie) or is_blank(drawn_by) or is_blank(method) { return false }
-  list_ids = ids_of(form, tie)
-  form.drawings.push(Drawing { draw, list_ids, drawn_by: tidy(drawn_by), method: tidy(method) })
+  nominee_ids = if tie.question == :giving_way {
+    some(tie.quotients.map(quotient => holder_of(form, quotient) else panic("a member holds it")))
+  } else {
+    none
+  }
+
+  form.drawings.push(Drawing {
+    draw,
+    list_ids: ids_of(form, tie),
+    nominee_ids,
+    drawn_by: tidy(drawn_by),
+    method: tidy(method),
+  })
+
   true
 }

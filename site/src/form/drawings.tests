@@ -3,7 +3,7 @@ import ../rules/selection { Question }
 import ./archive { read_archive, write_archive }
 import ./dossier { Dossier, is_ready_to_sign }
 import ./elections { counted, stages_of }
-import ./examples { tied_example }
+import ./examples { tied_example, worked_example }
 
 fn draw_for(form: Form, list: Size) -> Draw {
   tie = proceedings_of(form)?.open_tie() else panic("there's no tie")
@@ -58,7 +58,7 @@ test "the id of a removed list isn't given to a new one while a drawing remember
   expect proceedings_of(form)?.open_tie() is not none
 }
 
-test "a drawing lapses once its lists have moved up, and is kept if a later list goes" {
+test "a drawing lapses if its lists have moved up without it, and is kept if a later list goes" {
   var form = tied_example()
   id = form.add_list()
   form.change_list(id, list => (list.name, list.votes) = ("Unheard of", "0"))
@@ -131,4 +131,12 @@ test "removing a list that nobody voted for leaves the members and the drawings 
     expect drawings_used(mended, counted(mended)).map(drawing => slips_of(mended, drawing))
       == drawn.drawings.map(drawing => slips_of(drawn, drawing))
   }
+}
+
+test "a drawing that was saved without its people still counts, under the same check code" {
+  var form = Form { ..worked_example(), seats: "3", minimum: "1", spoiled: "15" }
+  for edit list in form.lists { list.votes = "100" }
+  record_drawing(edit form, draw_for(form, 2), "Ute", "slips")
+  form.drawings[0].nominee_ids = none
+  expect is_decided(form) and not write_archive(Dossier(form)).contains("nominee_ids")
 }

@@ -3,6 +3,7 @@
 import json { Json }
 import time
 import ../rules/candidates { Gender }
+import ../rules/quotient { Quotient }
 import ../rules/selection { Draw }
 
 // The committee has to say that there's no minimum, so that one can't just be forgotten.
@@ -25,8 +26,15 @@ pub data ListEntry is Json {
   votes: Text = "",
 }
 
-// `list_ids` are the ids of the tied lists, in the tie's order.
-pub data Drawing is Json { draw: Draw, list_ids: List<Int>, drawn_by: Text, method: Text }
+// `list_ids` are the ids of the tied lists, in the tie's order. Lots on who gives way are drawn
+// among people, who are in `nominee_ids`, unless the drawing was saved before that was kept.
+pub data Drawing is Json {
+  draw: Draw,
+  list_ids: List<Int>,
+  nominee_ids: List<Int>? = none,
+  drawn_by: Text,
+  method: Text,
+}
 
 // A signature is tied to this type's JSON. So a field that's added has to be optional, which leaves
 // it out of the JSON of a form that was signed without it.
@@ -63,10 +71,13 @@ pub fn Form.ids(self) -> List<Int> {
     + @lists.flat_map(list => list.nominees.map(nominee => nominee.id) + [list.id])
 }
 
-// A removed list's id isn't given out again while a drawing remembers it.
-fn Form.unused_id(self) -> Int {
-  ((@ids() + @drawings.flat_map(drawing => drawing.list_ids)).max() else 0) + 1
+// The ids of all who were in a drawing, even if they've since been removed.
+pub fn Form.remembered_ids(self) -> List<Int> {
+  @drawings.flat_map(drawing => drawing.list_ids + (drawing.nominee_ids else []))
 }
+
+// A removed row's id isn't given out again while a drawing remembers it.
+fn Form.unused_id(self) -> Int { ((@ids() + @remembered_ids()).max() else 0) + 1 }
 
 pub fn Form.add_member(edit self) -> ignorable Int {
   id = @unused_id()
@@ -89,7 +100,21 @@ pub fn Form.change_list(edit self, id: Int, change: fn(edit ListEntry)) {
   if edit @lists.first_where(list => list.id == id) is some(list) { change(edit list) }
 }
 
-pub fn Form.remove_list(edit self, id: Int) { @lists.retain(list => list.id != id) }
+// A drawing knows its lists by position, so it moves up with them.
+pub fn Form.remove_list(edit self, id: Int) {
+  removed = @lists.find_where(list => list.id == id) else return
+  @lists.remove(removed)
+  for edit drawing in @drawings {
+    move_up(edit drawing.draw.tie.quotients, removed)
+    move_up(edit drawing.draw.drawn, removed)
+  }
+}
+
+fn move_up(edit quotients: List<Quotient>, removed: Size) {
+  for edit quotient in quotients {
+    if quotient.list > removed { quotient.list -= 1 }
+  }
+}
 
 pub fn Form.change_nominee(edit self, id: Int, change: fn(edit Nominee)) {
   for edit list in @lists {
@@ -99,11 +124,15 @@ pub fn Form.change_nominee(edit self, id: Int, change: fn(edit Nominee)) {
   }
 }
 
-// `at` is the position on the list, and is the end if it's none or past the end.
-pub fn Form.add_nominee(edit self, list_id: Int, name: Str, gender: Gender?, at: Size? = none) {
+pub fn Form.add_nominee(edit self, list_id: Int, name: Str, gender: Gender?) {
   id = @unused_id()
+  @change_list(list_id, list => list.nominees.push(Nominee { id, name, gender }))
+}
+
+// They keep their id, by which a drawing knows them, unless a new row has taken it.
+pub fn Form.put_back(edit self, list_id: Int, nominee: Nominee, at: Size) {
+  id = if @ids().has(nominee.id) { @unused_id() } else { nominee.id }
   @change_list(list_id, list => {
-    end = list.nominees.size
-    list.nominees.insert(min(at else end, end), Nominee { id, name, gender })
+    list.nominees.insert(min(at, list.nominees.size), Nominee { ..nominee, id })
   })
 }
