@@ -79,3 +79,10 @@ test "a form's check code stays the same from one version of the page to the nex
   expect check_code(Form.blank()) == "1CCF-DEB0-DCC2-388C-56FD"
   expect check_code(drawn_example()) == "E8B6-EEAC-A6B2-C678-477E"
 }
+
+test "a form that nobody could sign doesn't count as signed, whatever its file says" {
+  form = each(tied_example(), Form { ..worked_example(), counted_on: none })
+  signed_on = time.Date.parse("2026-03-19") else panic("a date")
+  signatures = [1, 2].map(member => Signature { member, signed_on, code: check_code(form) })
+  expect not json.decode<Dossier>(json.encode(Dossier { form, signatures })).is_signed()
+}
