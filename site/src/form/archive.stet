@@ -1,6 +1,7 @@
 // An election as a file, to keep with its papers or to carry to another computer.
 import json { Json }
 import ./dossier { Dossier }
+import ./drawings { has_credible_drawings }
 import ./form { Form }
 
 const format_name = "works-council-election-record 1"
@@ -12,6 +13,8 @@ pub fn write_archive(dossier: Dossier) -> Text {
 }
 
 pub fn read_archive(text: Str) -> Dossier? {
+  claim if result is some(dossier) { has_credible_drawings(dossier.form) }
+
   archive = try json.try_decode<Archive>(text)
   if archive.format != format_name or not is_well_formed(archive.dossier.form) { return none }
   archive.dossier

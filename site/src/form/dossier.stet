@@ -88,7 +88,8 @@ spec fn Dossier.has_signed(self, member: Int) -> Bool {
 // The chair and at least one other member have to sign (§ 16(2) WO).
 pub fn Dossier.is_signed(self) -> Bool {
   claim result
-    == (@form.committee.first() is some(first)
+    == (is_ready_to_sign(@form)
+      and @form.committee.first() is some(first)
       and @has_signed(first.id)
       and any other in @form.committee { other.id != first.id and @has_signed(other.id) })
 

@@ -32,6 +32,19 @@ spec fn is_recorded(form: Form, draw: Draw) -> Bool {
   any drawing in form.drawings { drawing.draw == draw and still_applies(form, drawing) }
 }
 
+// Each drawing says who drew and how, and no tie has two that could settle it.
+pub spec fn has_credible_drawings(form: Form) -> Bool {
+  every drawing in form.drawings {
+    not is_blank(drawing.drawn_by)
+      and not is_blank(drawing.method)
+      and every other in form.drawings {
+        other == drawing
+          or not (still_applies(form, drawing) and is_drawing_for(drawing.draw, drawing.draw.tie))
+          or not (still_applies(form, other) and is_drawing_for(other.draw, drawing.draw.tie))
+      }
+  }
+}
+
 fn ids_of(form: Form, tie: Tie) -> List<Int> {
   claim if every quotient in tie.quotients { quotient.list < form.lists.size } {
     result.size == tie.quotients.size
