@@ -1,7 +1,7 @@
 // An election as a file, to keep with its papers or to carry to another computer.
 import json { Json }
 import ./dossier { Dossier }
-import ./drawings { has_credible_drawings }
+import ./drawings { can_trust_drawings, has_credible_drawings }
 import ./form { Form }
 
 const format_name = "works-council-election-record 1"
@@ -26,6 +26,7 @@ fn is_well_formed(form: Form) -> Bool {
   form.committee.size >= 2
     and Set.of(ids).size == ids.size
     and (ids + form.remembered_ids()).all(id => 0 < id <= u32.max_value())
+    and can_trust_drawings(form)
 }
 
 pub fn file_name(form: Form) -> Text {

@@ -74,6 +74,10 @@ pub fn Dossier.reopen(edit self) {
 
 // A signature stops counting if the saved form has been altered by hand.
 pub fn Dossier.valid_signatures(self) -> List<Signature> {
+  claim every signature: Signature {
+    result.has(signature) == (@signatures.has(signature) and signature.code == check_code(@form))
+  }
+
   if not @is_locked() { return [] }
   code = check_code(@form)
   @signatures.filter(signature => signature.code == code)
@@ -97,4 +101,5 @@ pub fn Dossier.is_signed(self) -> Bool {
   signers = @valid_signatures().map(signature => signature.member)
   signers.has(chair.id)
     and @form.committee.any(member => member.id != chair.id and signers.has(member.id))
+    and is_ready_to_sign(@form)
 }

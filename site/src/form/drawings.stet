@@ -74,6 +74,15 @@ fn current_drawings(form: Form) -> List<Drawing> {
   })
 }
 
+// The page records no others, but a file may have been written by anything.
+pub fn can_trust_drawings(form: Form) -> Bool {
+  claim if result { has_credible_drawings(form) }
+
+  settling = current_drawings(form).filter(drawing => drawing.draw.settles(drawing.draw.tie))
+  form.drawings.all(drawing => not is_blank(drawing.drawn_by) and not is_blank(drawing.method))
+    and settling.all(a => settling.all(b => a == b or a.draw.tie != b.draw.tie))
+}
+
 fn current_draws(form: Form) -> List<Draw> {
   claim every draw in result {
     is_recorded(form, draw)
