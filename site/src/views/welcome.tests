@@ -1,4 +1,7 @@
 import test_tabs { css, open_tab }
+import ../form/archive { write_archive }
+import ../form/dossier { Dossier }
+import ../form/examples { tied_example }
 import ./helpers { column, draw_lots, go_to, open_copy, open_example, open_tie, read, sign }
 
 with test_tabs
@@ -63,4 +66,34 @@ test "saved data that can't be read is owned up to" {
   tab = open_tab("/")
   tab.store(:local, "election", "\{\"dossier\": 7}")
   expect tab.has_text(css(".pitch .alert"), "can’t be read")
+}
+
+test "a yes to closing one election doesn't erase another that has taken its place" {
+  asked = open_example()
+  asked.type("Chair", "Ute Maas")
+  asked.click("Close this election")
+  other = open_tab("/")
+  for button in ["Close this election", "Close and erase", "Start a new record"] {
+    other.click(button)
+  }
+
+  other.type("Chair", "Ina Wolf")
+  asked.click("Close and erase")
+  expect other.is_visible("Chair") and other.value("Chair") == "Ina Wolf"
+}
+
+// It's the same if the election is started while the file is being read.
+test "neither a file nor a new record replaces an election that this tab hadn't heard of" {
+  saved = open_example().stored(:local, "election")
+  tab = open_tab("/", browser: "another computer")
+  tab.store(:local, "election", saved, is_heard: false)
+  if each(true, false) {
+    tab.add_file("copy.json", "application/json", write_archive(Dossier(tied_example())).bytes)
+    tab.type(css("input[type=file]"), "copy.json")
+  } else {
+    tab.click("Start a new record")
+  }
+
+  tab.reload()
+  expect tab.value("Chair") == "Renate Albers"
 }
