@@ -3,6 +3,7 @@ import json { Json }
 import router
 import storage
 import time
+import widgets/dialog
 import widgets/toasts
 import ./form/dossier { Dossier }
 import ./form/drawings { proceedings_of }
@@ -54,14 +55,41 @@ pub fn is_done(step: Step) -> Bool {
   }
 }
 
-pub fn start(dossier: Dossier, step: Step) {
-  @store.set(Saved { dossier })
-  open_step(step)
+// Returns false if there's an election already, which another tab may have started just now.
+pub fn start(dossier: Dossier, step: Step) -> ignorable Bool {
+  is_free = @store.change(saved => {
+    if saved.dossier is not none { return false }
+    saved.dossier = dossier
+    true
+  })
+
+  if is_free {
+    open_step(step)
+  } else {
+    toasts.show("An election is already open in this browser. Close it first.", kind: :warning)
+  }
+
+  is_free
 }
 
+// Asks before something is lost. A yes counts only for the election as it stood at the question.
+pub fn confirm(question: Str, detail: Str, accept: Str) -> Bool {
+  asked_about = copy @store.value.dossier
+  if not await dialog.confirm(question, detail: detail, accept: accept, is_destructive: true) {
+    return false
+  }
+
+  @store.read_again()
+  if @store.value.dossier == asked_about { return true }
+  toasts.show("The election changed meanwhile, so nothing was done.", kind: :warning)
+  false
+}
+
+// It erases only the election that this tab shows.
 pub fn close() {
   remove_nominee.stop()
-  @store.set(Saved {})
+  shown = copy @store.value.dossier
+  @store.change(saved => if saved.dossier == shown { saved = Saved {} })
 }
 
 pub fn change(make_change: pure fn(edit Form)) {

@@ -1,7 +1,6 @@
 // The second step: the ranked lists of candidates.
 import icons { Icon }
 import extra/sortable { Sortable }
-import widgets/dialog
 import ../form/field { Field }
 import ../form/form { ListEntry, Nominee }
 import ../form/typed { is_blank }
@@ -151,14 +150,7 @@ action remove_list(list: ListEntry, number: Int) {
   if not list.nominees.is_empty() or not is_blank(list.votes) {
     detail =
       "Its {list.nominees.size.with_noun("candidate", "candidates")} and its votes go with it."
-    if not await dialog.confirm(
-      "Remove list {number}?",
-      detail: detail,
-      accept: "Remove",
-      is_destructive: true,
-    ) {
-      return
-    }
+    if not await state.confirm("Remove list {number}?", detail, "Remove") { return }
   }
 
   id = list.id

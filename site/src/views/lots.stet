@@ -1,6 +1,5 @@
 // An open tie with the form that settles it, and the drawings that have been recorded.
 import icons { Icon }
-import widgets/dialog
 import ../form/drawings { drawings_used, record_drawing }
 import ../form/form { Drawing }
 import ../form/typed { is_blank }
@@ -122,12 +121,7 @@ action withdraw(drawing: Drawing) {
   skip if running
 
   detail = "Do this only if it was entered wrongly, or no longer applies. Lots aren’t drawn again because of how they fell."
-  if await dialog.confirm(
-    "Withdraw this drawing?",
-    detail: detail,
-    accept: "Withdraw it",
-    is_destructive: true,
-  ) {
+  if await state.confirm("Withdraw this drawing?", detail, "Withdraw it") {
     state.change(form => form.drawings.retain(other => other != drawing))
   }
 }

@@ -1,7 +1,6 @@
 // The bar along the top, with what can be done to the election as a whole.
 import browser
 import icons { Icon }
-import widgets/dialog
 import ../form/archive { file_name, write_archive }
 import ../form/examples { tied_example, worked_example }
 import ../form/form { Form }
@@ -31,13 +30,7 @@ action ask_to_close() {
   is_untouched =
     not state.is_locked and [Form.blank(), worked_example(), tied_example()].has(state.form)
   detail = "It’s erased from this browser. To come back to it later, save a copy first."
-  if is_untouched
-      or await dialog.confirm(
-        "Close this election?",
-        detail: detail,
-        accept: "Close and erase",
-        is_destructive: true,
-      ) {
+  if is_untouched or await state.confirm("Close this election?", detail, "Close and erase") {
     state.close()
   }
 }

@@ -86,12 +86,5 @@ action ask_to_reopen() {
   skip if running
 
   detail = "Every signature is withdrawn, and the committee has to sign again."
-  if await dialog.confirm(
-    "Reopen the form?",
-    detail: detail,
-    accept: "Withdraw the signatures",
-    is_destructive: true,
-  ) {
-    state.reopen()
-  }
+  if await state.confirm("Reopen the form?", detail, "Withdraw the signatures") { state.reopen() }
 }

@@ -85,16 +85,13 @@ action open_file(file: File) {
     kind: :error,
   )
 
-  // An election may have been started while the file was being read.
-  if state.is_started { return }
-  if dossier.valid_signatures() != dossier.signatures {
-    dossier.reopen()
+  is_altered = dossier.valid_signatures() != dossier.signatures
+  if is_altered { dossier.reopen() }
+  if state.start(dossier, if dossier.is_locked() { :record } else { :election }) and is_altered {
     toasts.show(
       "This file was altered after it was signed, so its signatures were withdrawn.",
       kind: :warning,
       duration: 0s,
     )
   }
-
-  state.start(dossier, if dossier.is_locked() { :record } else { :election })
 }
