@@ -1,5 +1,5 @@
 // Whole sessions, from the first screen to the printed record.
-import test_tabs { BrowserTab, css, open_tab }
+import test_tabs { BrowserTab, TabStorageArea, css, open_tab }
 import ./form/archive { write_archive }
 import ./form/dossier { Dossier }
 import ./form/examples { worked_example }
@@ -104,4 +104,28 @@ test "clicking and typing at random never breaks the page" {
   tab = open_tie()
   go_to(tab, each("Election", "Lists", "Ballots", "Seats"))
   tab.run_random_steps(60)
+}
+
+// A browser that's killed can lose the last minute of all that it stores, except in `:unsent`.
+fn crash(tab: BrowserTab) {
+  for area in [TabStorageArea.local, :session] {
+    for key in tab.stored_keys(area) { tab.store(area, key, none, is_heard: false) }
+  }
+
+  tab.reload()
+}
+
+test "an election outlasts a crash of the browser" {
+  tab = open_blank()
+  tab.type("Chair", "Ute Maas")
+  crash(tab)
+  expect tab.is_visible("Chair") and tab.value("Chair") == "Ute Maas"
+}
+
+test "a drawing that's half entered outlasts a look at another step" {
+  tab = open_tie()
+  tab.click(css(".lot.tint-1 input"))
+  tab.type("Who drew", "Ute Maas")
+  for step in ["Ballots", "Seats"] { go_to(tab, step) }
+  expect tab.value("Who drew") == "Ute Maas" and tab.is_checked(css(".lot.tint-1 input"))
 }
