@@ -129,3 +129,28 @@ test "a drawing that's half entered outlasts a look at another step" {
   for step in ["Ballots", "Seats"] { go_to(tab, step) }
   expect tab.value("Who drew") == "Ute Maas" and tab.is_checked(css(".lot.tint-1 input"))
 }
+
+// Tab goes through the open step, so this also meets fields that are added later.
+fn visit_text_fields(tab: BrowserTab, step: Step, visit: fn(Text)) {
+  go_to(tab, step.title)
+  for _ in 0..tab.count(css("main :is(input, select, textarea, button, [tabindex='0'])")) {
+    tab.press("tab")
+    field = css("main :is(input:not([type]), textarea):focus")
+    if tab.count(field) == 1 { visit(field) }
+  }
+}
+
+test "whatever is typed in any field of any step is still there after a crash" {
+  set_time_limit(120s)
+  step = each(Step.all)
+  tab = if step == :record { open_example() } else { open_tie() }
+  var typed = List<Text>(), found = List<Text>()
+  visit_text_fields(tab, step, field => {
+    typed.push("entry {typed.size}")
+    tab.type(field, typed[typed.size - 1])
+  })
+
+  crash(tab)
+  visit_text_fields(tab, step, field => found.push(tab.value(field)))
+  expect found == typed and typed.size == tab.count(css("main :is(input:not([type]), textarea)"))
+}
