@@ -133,7 +133,7 @@ test "a drawing that's half entered outlasts a look at another step" {
 // Tab goes through the open step, so this also meets fields that are added later.
 fn visit_text_fields(tab: BrowserTab, step: Step, visit: fn(Text)) {
   go_to(tab, step.title)
-  for _ in 0..tab.count(css("main :is(input, select, textarea, button, [tabindex='0'])")) {
+  while tab.count(css(":is(.onward, .signers button):focus")) == 0 {
     tab.press("tab")
     field = css("main :is(input:not([type]), textarea):focus")
     if tab.count(field) == 1 { visit(field) }

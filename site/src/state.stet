@@ -12,12 +12,25 @@ import ./form/form { Form, Nominee }
 import ./form/gaps { Gaps }
 import ./form/typed { is_blank }
 import ./form/review { Problem, review }
+import ./rules/selection { Draw }
+
+// What has been entered about a tie, until the drawing is recorded.
+pub data DrawingDraft is Json { draw: Draw, drawn_by: Text = "", method: Text = "" }
 
 // There's no dossier until someone starts one.
-data Saved is Json { dossier: Dossier? = none }
+data Saved is Json { dossier: Dossier? = none, drawing_draft: DrawingDraft? = none }
 
-// An Undo that was on offer may not fit what another tab has saved.
-live store = storage.slot("election", Saved {}, on.outside_change: remove_nominee.stop())
+// Only `:unsent` outlasts a crash. An Undo that was on offer may not fit what another tab has
+// saved.
+live store =
+  storage.slot("election", Saved {}, area: :unsent, on.outside_change: remove_nominee.stop())
+
+// Earlier versions of the page kept the election in `:local`. It waits there while another is open.
+task take_over_earlier_election {
+  text = Storage.get(:local, "election") else return
+  if @is_started or @is_unreadable { return }
+  if Storage.set(:unsent, "election", text) { _ = Storage.set(:local, "election", none) }
+}
 
 pub live is_started = @store.value.dossier is not none
 pub live is_unreadable = @store.is_unreadable
@@ -26,6 +39,7 @@ pub live form = @dossier.form
 pub live is_locked = @dossier.is_locked()
 pub live is_signed = @dossier.is_signed()
 pub live signatures = @dossier.valid_signatures()
+pub live drawing_draft = @store.value.drawing_draft
 live reviewed = review(@form)
 pub live figures = @reviewed.figures
 pub live problems = @reviewed.problems
@@ -102,6 +116,10 @@ pub fn change(make_change: pure fn(edit Form)) {
   if not is_changed {
     toasts.show("The form is locked, so nothing was changed.", kind: :warning)
   }
+}
+
+pub fn keep_drawing_draft(draft: DrawingDraft?) {
+  @store.change(saved => saved.drawing_draft = draft)
 }
 
 pub fn sign(member: Int, code: Str, today: time.Date) -> Bool {

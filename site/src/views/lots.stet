@@ -8,23 +8,26 @@ import ../report/words { Language, division }
 import ../rules/count { Proceedings }
 import ../rules/quotient { Quotient }
 import ../rules/selection { Draw, Tie }
-import ../state
+import ../state { DrawingDraft, keep_drawing_draft }
 import ./fields { Part }
 
 pub view OpenTie(proceedings: Proceedings, tie: Tie) {
-  var drawn = List<Quotient>()
-  var drawn_by = ""
-  var method = ""
-  live draw = Draw { tie, drawn: @drawn }
+  live draft = if state.drawing_draft is some(kept) and kept.draw.tie == tie {
+    kept
+  } else {
+    DrawingDraft { draw: Draw { tie, drawn: [] } }
+  }
 
   fn choose(quotient: Quotient, is_drawn: Bool) {
-    @drawn.retain(other => other != quotient and tie.room > 1)
-    if is_drawn { @drawn.push(quotient) }
+    var drawn = @draft.draw.drawn.filter(other => other != quotient and tie.room > 1)
+    if is_drawn { drawn.push(quotient) }
+    keep_drawing_draft(DrawingDraft { ..@draft, draw: Draw { tie, drawn } })
   }
 
   fn record() {
-    (result, who, how) = (@draw, @drawn_by, @method)
-    state.change(form => record_drawing(edit form, result, who, how))
+    entered = copy @draft
+    state.change(form => record_drawing(edit form, entered.draw, entered.drawn_by, entered.method))
+    keep_drawing_draft(none)
   }
 
   <form class="part open-tie" aria-label="Drawing of lots" on.submit={record()}>
@@ -51,13 +54,13 @@ pub view OpenTie(proceedings: Proceedings, tie: Tie) {
             <input
               type="radio"
               name="drawn"
-              checked={@drawn.has(quotient)}
+              checked={@draft.draw.drawn.has(quotient)}
               on.change={choose(quotient, true)}
             />
           } else {
             <input
               type="checkbox"
-              checked={@drawn.has(quotient)}
+              checked={@draft.draw.drawn.has(quotient)}
               on.change={choose(quotient, checked)}
             />
           }
@@ -69,19 +72,29 @@ pub view OpenTie(proceedings: Proceedings, tie: Tie) {
       }
     </fieldset>
     <div class="fields">
-      <label class="field">"Who drew" <input autocomplete="off" value={edit @drawn_by}/></label>
+      <label class="field">
+        "Who drew"
+        <input
+          autocomplete="off"
+          value={@draft.drawn_by}
+          on.input={keep_drawing_draft(DrawingDraft { ..@draft, drawn_by: value })}
+        />
+      </label>
       <label class="field">
         "How"
         <input
           autocomplete="off"
           placeholder="Folded slips from a covered bowl"
-          value={edit @method}
+          value={@draft.method}
+          on.input={keep_drawing_draft(DrawingDraft { ..@draft, method: value })}
         />
       </label>
     </div>
     <button
       class="primary add"
-      disabled={not @draw.settles(tie) or is_blank(@drawn_by) or is_blank(@method)}
+      disabled={
+        not @draft.draw.settles(tie) or is_blank(@draft.drawn_by) or is_blank(@draft.method)
+      }
     >
       "Record the drawing"
     </button>

@@ -88,8 +88,8 @@ test "a record that was altered in the browser's storage shows no signatures" {
   for name in ["Renate Albers", "Aylin Sezer"] { sign(tab, name) }
   expect read(tab, ".stamp") == ["Signed"] and tab.count(css(".signature.given")) == 2
 
-  saved = tab.stored(:local, "election") else panic("it's saved at every change")
-  tab.store(:local, "election", saved.replace("Markus Vogel", "Markus Fogel"))
+  saved = tab.stored(:unsent, "election") else panic("it's saved at every change")
+  tab.store(:unsent, "election", saved.replace("Markus Vogel", "Markus Fogel"))
   expect read(tab, ".elected b").first() == "Markus Fogel"
   expect read(tab, ".stamp") == ["Draft"] and tab.count(css(".signature.given")) == 0
 }

@@ -1,3 +1,4 @@
+import json
 import test_tabs { css, open_tab }
 import ../form/archive { write_archive }
 import ../form/dossier { Dossier }
@@ -47,9 +48,10 @@ test "closing asks first, but only if there's work to lose" {
   tab.click("Close this election")
   tab.click("Cancel")
   expect tab.value("Chair") == "Ute Maas"
+  expect (tab.stored(:unsent, "election") else "").contains("Ute Maas")
   tab.click("Close this election")
   tab.click("Close and erase")
-  expect not (tab.stored(:local, "election") else "").contains("Ute Maas")
+  expect not (tab.stored(:unsent, "election") else "").contains("Ute Maas")
 }
 
 test "an Undo doesn't outlive its election" {
@@ -64,7 +66,7 @@ test "an Undo doesn't outlive its election" {
 
 test "saved data that can't be read is owned up to" {
   tab = open_tab("/")
-  tab.store(:local, "election", "\{\"dossier\": 7}")
+  tab.store(:unsent, "election", "\{\"dossier\": 7}")
   expect tab.has_text(css(".pitch .alert"), "can’t be read")
 }
 
@@ -84,9 +86,9 @@ test "a yes to closing one election doesn't erase another that has taken its pla
 
 // It's the same if the election is started while the file is being read.
 test "neither a file nor a new record replaces an election that this tab hadn't heard of" {
-  saved = open_example().stored(:local, "election")
+  saved = open_example().stored(:unsent, "election")
   tab = open_tab("/", browser: "another computer")
-  tab.store(:local, "election", saved, is_heard: false)
+  tab.store(:unsent, "election", saved, is_heard: false)
   if each(true, false) {
     tab.add_file("copy.json", "application/json", write_archive(Dossier(tied_example())).bytes)
     tab.type(css("input[type=file]"), "copy.json")
@@ -96,4 +98,26 @@ test "neither a file nor a new record replaces an election that this tab hadn't 
 
   tab.reload()
   expect tab.value("Chair") == "Renate Albers"
+}
+
+fn as_saved_earlier(dossier: Dossier) -> Text { "\{\"dossier\":{json.encode(dossier)}}" }
+
+test "an election that an earlier version kept is taken over, and can be erased for good" {
+  tab = open_tab("/")
+  tab.store(:local, "election", as_saved_earlier(Dossier(tied_example())))
+  tab.reload()
+  expect tab.value("Chair") == "Ute Maas"
+  tab.click("Close this election")
+  tab.reload()
+  expect tab.is_visible("Start a new record") and tab.stored(:local, "election") is none
+}
+
+test "an earlier version's election waits until the one that's open is closed" {
+  tab = open_example()
+  tab.store(:local, "election", as_saved_earlier(Dossier(tied_example())))
+  tab.reload()
+  expect tab.value("Chair") == "Renate Albers"
+  tab.click("Close this election")
+  tab.reload()
+  expect tab.value("Chair") == "Ute Maas"
 }
