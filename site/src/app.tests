@@ -154,3 +154,19 @@ test "whatever is typed in any field of any step is still there after a crash" {
   visit_text_fields(tab, step, field => found.push(tab.value(field)))
   expect found == typed and typed.size == tab.count(css("main :is(input:not([type]), textarea)"))
 }
+
+fn open_printed(form: Form) -> BrowserTab {
+  tab = open_copy(write_archive(Dossier(form)))
+  go_to(tab, "Record")
+  tab.click("Deutsch")
+  tab.resize(658, 900)
+  tab.set_printing(true)
+  tab
+}
+
+test "a list with a long name isn't printed over the next one" {
+  set_time_limit(120s)
+  var form = worked_example()
+  form.lists[0].name = "Arbeitnehmerinteressenvertretung"
+  expect not open_printed(form).overflows_horizontally(css(".reserves h4"))
+}
