@@ -2,6 +2,7 @@
 import test_tabs { BrowserTab, TabStorageArea, css, open_tab }
 import ./form/archive { write_archive }
 import ./form/dossier { Dossier }
+import ./form/elections { stages_of }
 import ./form/examples { worked_example }
 import ./form/field { Step }
 import ./form/form { Form, ListEntry, Nominee }
@@ -169,4 +170,25 @@ test "a list with a long name isn't printed over the next one" {
   var form = worked_example()
   form.lists[0].name = "Arbeitnehmerinteressenvertretung"
   expect not open_printed(form).overflows_horizontally(css(".reserves h4"))
+}
+
+test "nothing spills out of its place on the printed record, however long the words are" {
+  set_time_limit(120s)
+  word = "Donaudampfschifffahrtsgesellschaft".repeat(4)
+  var form = copy stages_of(15).last() else panic("there's a last stage")
+  (form.workplace, form.incidents) = (word, word)
+  for edit member in form.committee { member.name += word }
+  for edit drawing in form.drawings { (drawing.drawn_by, drawing.method) = (word, word) }
+  for edit list in form.lists {
+    list.name += word
+    for edit nominee in list.nominees { nominee.name += word }
+  }
+
+  tab = open_printed(form)
+  for part in [
+    "header p", "> p", ".ledger", "td", "th", ".substitution", ".drawing", "h4", "li", ".signature",
+  ] {
+    expect tab.count(css(".paper {part}")) > 0
+      and not tab.overflows_horizontally(css(".paper {part}"))
+  }
 }
