@@ -345,6 +345,7 @@ h1, h2, h3 { font-family: var(--font-heading); letter-spacing: 0 }
   background: #fff;
   box-shadow: 0 1px 2px #0002, 0 8px 30px #0001;
   font-size: .92rem;
+  overflow-wrap: anywhere;
   counter-reset: item;
 }
 
@@ -363,7 +364,11 @@ h1, h2, h3 { font-family: var(--font-heading); letter-spacing: 0 }
 .paper .quotients td { padding-block: .12rem }
 .paper .quotient { padding-block: .05rem }
 .paper .quotient:is(.won, .received) { border-color: var(--tint); color: inherit; background: color-mix(in srgb, var(--tint) 10%, #fff) }
-.incidents { white-space: pre-wrap; overflow-wrap: anywhere }
+.incidents { white-space: pre-wrap }
+
+/* In a table only the names may break, so that the figures keep their room. */
+.paper .ledger :is(th, td) { overflow-wrap: normal }
+.paper .ledger:is(.totals, .elected) td:has(.list-mark), .paper .ledger.elected td:nth-child(2) { overflow-wrap: anywhere }
 
 .figures { display: grid; grid-template-columns: repeat(3, 1fr); gap: .5rem 1rem; margin: 0 0 .6rem; break-inside: avoid }
 .figures div { padding-bottom: .2rem; border-bottom: 1px solid var(--rule) }
@@ -438,7 +443,6 @@ h1, h2, h3 { font-family: var(--font-heading); letter-spacing: 0 }
   .paper { padding: 0; box-shadow: none; font-size: 9.5pt }
   .paper h3 { margin-top: 1rem; font-size: 12pt }
   .paper .ledger :is(th, td) { padding-block: .1rem }
-  .quotients th { overflow-wrap: anywhere }
-  .quotients th:first-child { overflow-wrap: normal }
+  .paper .ledger.quotients th:not(:first-child) { overflow-wrap: anywhere }
   .paper tr, .reserves > div { break-inside: avoid }
 }

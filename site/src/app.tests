@@ -185,8 +185,9 @@ test "nothing spills out of its place on the printed record, however long the wo
   }
 
   tab = open_printed(form)
+  expect tab.bounding_boxes(css(".paper table")).all(box => box.x + box.width <= 659.0)
   for part in [
-    "header p", "> p", ".ledger", "td", "th", ".substitution", ".drawing", "h4", "li", ".signature",
+    "header p", "> p", "td", "th", ".substitution", ".drawing", "h4", "li", ".signature",
   ] {
     expect tab.count(css(".paper {part}")) > 0
       and not tab.overflows_horizontally(css(".paper {part}"))
