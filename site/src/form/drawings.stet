@@ -125,6 +125,12 @@ pub fn proceedings_of(form: Form) -> Proceedings? {
 // The drawings that the result rests on, in the order that they were needed.
 pub fn drawings_used(form: Form, proceedings: Proceedings) -> List<Drawing> {
   claim every drawing in result { form.drawings.has(drawing) }
+
+  // A drawing that has lapsed is never printed in place of a later one that fell the same way.
+  claim if proceedings_of(form) == proceedings {
+    every drawing in result { still_applies(form, drawing) }
+  }
+
   claim if proceedings_of(form) == proceedings {
     every draw: Draw {
       proceedings.draws().has(draw) == any drawing in result { drawing.draw == draw }

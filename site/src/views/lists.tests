@@ -1,5 +1,5 @@
 import random
-import test_tabs { BrowserTab, css }
+import test_tabs { BrowserTab, css, open_tab }
 import ./helpers { go_to, open_blank, open_example, paste_list }
 
 with test_tabs
@@ -119,4 +119,16 @@ test "no run of removals and Undos changes the order of those who are on a list"
       expect names(tab, at + 1) == ranking.filter(name => not removed.has(name))
     }
   }
+}
+
+test "a yes to removing a list isn't carried out on an election that this tab hadn't heard of" {
+  other = open_tab("/", browser: "another computer")
+  other.click("See a tie")
+  tab = open_example()
+  go_to(tab, "Lists")
+  tab.click("Remove list 1")
+  tab.store(:unsent, "election", other.stored(:unsent, "election"), is_heard: false)
+  tab.click("Remove")
+  expect tab.is_visible("The election changed meanwhile, so nothing was done.")
+  expect tab.value("Name of list 1") == "Pflege zuerst"
 }
