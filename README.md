@@ -25,8 +25,8 @@ Start a new record, or explore one of the two examples, and go through five step
    seat, draw lots in the room and record the result here.
 5. **Record.** The chair and at least one other member sign. Then print it, and sign it in ink.
 
-The browser keeps one election, and saves it at each change. "Save a copy" downloads it as a file,
-which the first screen opens again.
+The browser keeps one election, and saves it at each change, in a way that outlasts a crash. "Save a
+copy" downloads it as a file, which the first screen opens again.
 
 ## Open questions
 
@@ -40,11 +40,30 @@ be read another way, the page does this:
 - If members share the lowest quotient and only some of them have to give way, lots decide. If all
   of them have to, nothing is drawn.
 - Lots are drawn for the last seats, and for a seat that moves to another list, whenever equal
-  quotients compete for them. That's so even if later substitutions would lead to the same people.
+  quotients compete for them. That's so even if later substitutions would lead to the same people,
+  as when two seats move and two tied lists get one each.
 - There's one minimum, for one gender. A member of any other gender may have to give way to it.
 - Reserves are listed for each list in their nominated order, so whoever gave way keeps their rank.
   The page doesn't work out who steps in for a particular absence.
 - One list alone means a vote for individual candidates, which the page doesn't count.
+
+These could do harm, and the brief doesn't settle them. **They need the owner's decision before a
+release.**
+
+- **Should the record show every drawing that was ever made?** One that's withdrawn leaves no trace,
+  and one that has lapsed isn't printed. So a committee could draw again unseen. A recount that
+  leaves the same lists tied at other figures also asks for a new drawing.
+- **Should a drawing keep the names on its slips?** It follows its rows, so that a misspelling can
+  be mended. If another person or list is typed over a row, the record names them as drawn.
+- **Should each candidate have a date of birth?** A name with a word more or less is taken for
+  another person's: "Dr. Anna Berg", "Anna Maria Berg" and "Anna Berg (1971)" aren't "Anna Berg". So
+  one person who's entered in two such ways can hold two seats.
+- **Should a signature cover the result?** The check code covers what was entered, and the result is
+  counted afresh. If a later version counts differently, it shows its result as signed.
+- **Should the date of the count be checked?** Any year up to 9999 is taken, even one after the
+  signatures. If a fifth digit is typed, the field shows it but the form keeps the first four.
+- **Should the numbers in a pasted list count?** They're dropped, and the lines' order is the
+  ranking. So a sheet that was sorted by name comes in wrongly ranked.
 
 ## The rules that it keeps
 
@@ -78,13 +97,17 @@ site/src/form.
 - **The page never breaks a tie that decides a seat.** There are three choices: the last seats, who
   gives way, and where a seat moves. In each, one of two equal quotients is preferred only by a
   drawing in the form that was made on that question, among just those lists and quotients, and for
-  that many places. Each such drawing is handed to the record, and there's no council while a tie
-  is open.
+  that many places. A drawing on who gives way also keeps which candidates' rows were in it, and
+  counts only while those stand in the same places. Each such drawing is handed to the record, and
+  there's no council while a tie is open.
 - **The count stops only for a real tie,** in which equal quotients compete for too few places in
   the choice that it has reached. Any drawing that fills those places is accepted, if it says who
   drew and how, and no other is. The count then gets past that tie.
 - **Just a complete form with no open tie can be signed,** by a member of its committee, once each.
-  It counts as signed just when the chair and another member have signed its present check code.
+  It counts as signed just when it's such a form, and the chair and another member have signed its
+  present check code.
+- **A file is opened only if** each of its drawings says who drew and how, and no tie has two
+  different drawings that could settle it.
 - **A signed form can't be edited** until its signatures are withdrawn.
 
 ### Where the proofs stop
@@ -93,8 +116,9 @@ site/src/form.
   `identity_of`), and the check code too. So "nobody" means no two names that are taken for one.
 - That nothing panics is proved from the reconciled figures to the council. The claims about
   reading, drawing and signing a form are about calls that return.
-- A drawing or a signature in a file that's opened is taken as it stands, if it fits the tie or the
-  check code. The claims about who may record one cover only those made on the page.
+- Nothing shows that a drawing or a signature in a file was really made.
+- A drawing on who gives way that an earlier version saved doesn't say who was in it, and stays with
+  the places on the lists.
 - No claim covers state.stet or the views, which put what's typed into the form and show the result.
 
 ### Only tested
@@ -105,22 +129,27 @@ site/src/form.
 - That one drawing after another leads to a form that can be signed, with the drawings in the order
   that they were needed. That's tried on 300 forms of up to 25 seats.
 - Reading a figure, or a pasted list. A figure that can't be read is never taken for zero, one with
-  two kinds of mark ("1.250,000") is refused, and a gender is never guessed.
-- Names are compared without case, order, commas, dashes, invisible characters, the dots of the
-  Turkish i or the spelling of umlauts. Two people with one name have to be told apart, as by a year
-  of birth. A misspelling isn't noticed.
-- A drawing survives a mended name. It lapses if an earlier list is removed, and doesn't pass to a
-  new list that takes a removed one's place.
+  two kinds of mark ("1.250,000") is refused, and a gender is never guessed. A word such as Mann or
+  Herr is a gender only after two columns, or after two words where every line ends in a gender.
+- Names are compared without case, order, punctuation, accents, invisible characters or an e after
+  a, o or u, so Müller, Mueller and Muller are one. Two people with one name have to be told apart,
+  as by a year of birth. A misspelling isn't noticed.
+- A drawing survives a mended name, and the removal of a list that wasn't in it. It doesn't pass to
+  a new list that takes a removed one's place.
+- That Undo puts candidates back in their order, whichever removal is undone first.
 - That changing any word or digit of a signed form changes its check code.
 - Everything that's shown or printed: the tables, the explanations, the picture and the advice.
   Page tests read them back. One compares every line of a record that has each kind of tie, in both
   languages, and one lays out a record of 73 seats and 880 candidates for printing.
-- Saving, opening, two tabs at once, and fitting a phone.
+- Saving, opening and fitting a phone. A crash is tested by erasing what a killed browser can lose.
+  Text in the dialog for pasting isn't kept until it's added.
+- Two tabs at once. A yes counts only if the election hasn't changed since the question.
 
 A signature on the screen is a name and a date, tied to the form's check code (80 bits of its
-SHA-256). A saved file that was edited afterward loses its signatures, but that doesn't prove who
-signed, and someone who recomputes the code can forge one. The signed paper is what counts, and its
-check code shows whether a file is the one that it was printed from.
+SHA-256). A saved file whose form was edited afterward loses its signatures, unless the code was
+recomputed too. The code doesn't cover the signatures, so anyone can add one or change its date. The
+signed paper is what counts, and its check code shows whether a file has the form that it was
+printed from.
 
 Counts go up to 9,999,999, and councils up to 199 seats.
 
