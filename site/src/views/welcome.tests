@@ -121,3 +121,14 @@ test "an earlier version's election waits until the one that's open is closed" {
   tab.reload()
   expect tab.value("Chair") == "Ute Maas"
 }
+
+// An earlier version wrote this file. It has a drawing among a list that was then removed, one that
+// has lapsed, and one that counts. It was signed in 2027 for a count in 2062.
+const saved_earlier: Str = embed "golden/saved-earlier.json"
+
+test "a copy that an earlier version saved opens with its result, check code and signatures" {
+  tab = open_copy(saved_earlier)
+  expect read(tab, ".stamp") == ["Signed"] and tab.count(css(".signature.given")) == 2
+  expect read(tab, ".check-code code") == ["FAC9-BBD4-0005-437E-BF3C"]
+  expect column(tab, ".elected", 2) == ["Markus Vogel", "Dirk Lehmann", "Miriam Okafor"]
+}
