@@ -77,7 +77,14 @@ pub fn Form.remembered_ids(self) -> List<Int> {
 }
 
 // A removed row's id isn't given out again while a drawing remembers it.
-fn Form.unused_id(self) -> Int { ((@ids() + @remembered_ids()).max() else 0) + 1 }
+fn Form.unused_id(self) -> Int {
+  claim every drawing in @drawings {
+    not drawing.list_ids.has(result)
+      and if drawing.nominee_ids is some(people) { not people.has(result) }
+  }
+
+  ((@ids() + @remembered_ids()).max() else 0) + 1
+}
 
 pub fn Form.add_member(edit self) -> ignorable Int {
   id = @unused_id()

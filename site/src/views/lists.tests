@@ -1,6 +1,6 @@
 import random
 import test_tabs { BrowserTab, css, open_tab }
-import ./helpers { go_to, open_blank, open_example, paste_list }
+import ./helpers { go_to, open_blank, open_example, open_tie, paste_list }
 
 with test_tabs
 
@@ -131,4 +131,15 @@ test "a yes to removing a list isn't carried out on an election that this tab ha
   tab.click("Remove")
   expect tab.is_visible("The election changed meanwhile, so nothing was done.")
   expect tab.value("Name of list 1") == "Pflege zuerst"
+}
+
+test "typing in a row that was added before an Undo changes no other" {
+  tab = open_tie()
+  go_to(tab, "Lists")
+  tab.click("Remove no. 2 on list 3")
+  tab.click("Add a candidate to list 2")
+  tab.click("Undo")
+  tab.type("Name of no. 4 on list 2", "Nina Falk")
+  expect names(tab, 2) == ["Agnieszka Wolny", "Nils Baumann", "Rosa Marino", "Nina Falk"]
+  expect names(tab, 3) == ["Samuel Adjei", "Clara Winter"]
 }

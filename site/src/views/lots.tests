@@ -133,3 +133,26 @@ test "lots aren't drawn again because a list that wasn't in the tie is removed" 
   go_to(tab, "Record")
   expect read(tab, ".drawing b") == ["Drawn for a seat: List 2 (Offene Liste)."]
 }
+
+test "a lot never passes to a newcomer" {
+  tab = open_tie()
+  go_to(tab, "Election")
+  tab.type("Seats on the council", "8")
+  tab.type("Its minimum of seats", "4")
+  set_votes(tab, [120, 64, 60])
+  expect read(tab, ".lot b")
+    == ["Petra Lindqvist, List 1 (Pflege zuerst)", "Clara Winter, List 3 (Offene Liste)"]
+  draw_lots(tab, [3])
+
+  // Clara Winter's row has the highest id, which would be the next to be given out.
+  go_to(tab, "Lists")
+  tab.click("Remove no. 2 on list 3")
+  tab.click("Add a candidate to list 3")
+  tab.type("Name of no. 2 on list 3", "Nina Falk")
+  tab.type("Gender of no. 2 on list 3", "Woman")
+  go_to(tab, "Seats")
+  expect tab.is_visible("A tie stops the result") and tab.count(css(".elected")) == 0
+  expect read(tab, ".lot b")
+    == ["Petra Lindqvist, List 1 (Pflege zuerst)", "Nina Falk, List 3 (Offene Liste)"]
+  expect read(tab, ".drawing p").all(line => not line.contains("Nina Falk"))
+}
