@@ -143,3 +143,32 @@ test "typing in a row that was added before an Undo changes no other" {
   expect names(tab, 2) == ["Agnieszka Wolny", "Nils Baumann", "Rosa Marino", "Nina Falk"]
   expect names(tab, 3) == ["Samuel Adjei", "Clara Winter"]
 }
+
+fn open_pasted(marks: [Str]) -> BrowserTab {
+  tab = open_blank()
+  go_to(tab, "Lists")
+  tab.click("Paste names into list 1")
+  tab.type(
+    "One person to a line, in order",
+    "{marks[0]}Anna Berg, w\n{marks[1]}Jens Kurz, m\n{marks[2]}Otto Zahn, m",
+  )
+
+  tab
+}
+
+test "a pasted list whose numbers don't rise adds nobody, and its first such line is quoted" {
+  (marks, line) =
+    each((["3. ", "1. ", "2. "], "1. Jens Kurz, m"), (["1. ", "2. ", "2. "], "2. Otto Zahn, m"))
+  tab = open_pasted(marks)
+  expect tab.is_disabled(css("dialog button.primary"))
+  expect tab.texts(css("dialog .mistake")) == [
+    "“{line}” is out of order. Each number has to be higher than the one before. Sort the lines, or leave the numbers out.",
+  ]
+}
+
+test "a pasted list may skip numbers, or have none" {
+  tab = open_pasted(each(["1. ", "2. ", "10. "], ["", "", ""]))
+  expect tab.count(css("dialog .mistake")) == 0
+  tab.click("Add 3 candidates")
+  expect names(tab, 1) == ["Anna Berg", "Jens Kurz", "Otto Zahn"]
+}
