@@ -81,3 +81,31 @@ test "a word that may be a surname is a gender only after a whole name" {
   expect read_people("Erika Berg;Frau\nOtto Kay;Mann").map(person => person.gender)
     == [some(:woman), some(:man)]
 }
+
+// In order of size, which isn't their order as text. The last two are too large for an Int.
+const ranks = [
+  "0", "1", "2", "09", "10", "011", "100", "9999999999999999999", "10000000000000000000",
+]
+
+test "a sheet is read whole if its numbers rise, and otherwise not at all" {
+  var rng = random.new(u64(each(0..400)))
+  var lines = List<Text>(), names = List<Text>(), numbered = List<Int>()
+  for row in 0..1 + rng.below(5) {
+    name = "Anna Berg-{row}"
+    names.push(name)
+    if rng.below(4) == 0 {
+      lines.push(name)
+      continue
+    }
+
+    rank = rng.below(ranks.size)
+    numbered.push(rank)
+    lines.push(
+      "{["", " "][rng.below(2)]}{ranks[rank]}{[". ", ")", "\t", ";", ",", " "][rng.below(6)]}{name}"
+    )
+  }
+
+  do_rise = numbered == numbered.sorted() and Set.of(numbered).size == numbered.size
+  expect read_people(lines.join("\n")).map(person => person.name)
+    == if do_rise { names } else { [] }
+}
