@@ -18,7 +18,10 @@ Start a new record, or explore one of the two examples, and go through five step
 
 1. **Election.** The workplace, the committee, and the seats and the minimum from the election
    notice. Give the headcounts too, and the form checks the notice against the law.
-2. **Lists.** Type or paste each ranked list. Drag a row to move it.
+2. **Lists.** Type or paste each ranked list. Drag a row to move it. In a pasted list, the order of
+   the lines is the ranking, and each numbered line must have a higher number than the numbered line
+   before it. Numbers may be skipped. Otherwise nobody is added, and the page quotes the first line
+   that's out of order. Sort the lines, or leave the numbers out.
 3. **Ballots.** Eligible voters, votes in person and by post, ballots cast, spoiled ballots and
    each list's votes. The form says which sum is off, and by how much.
 4. **Seats.** The quotients, the substitutions, the members and the reserves. If a tie affects a
@@ -62,8 +65,6 @@ release.**
   counted afresh. If a later version counts differently, it shows its result as signed.
 - **Should the date of the count be checked?** Any year up to 9999 is taken, even one after the
   signatures. If a fifth digit is typed, the field shows it but the form keeps the first four.
-- **Should the numbers in a pasted list count?** They're dropped, and the lines' order is the
-  ranking. So a sheet that was sorted by name comes in wrongly ranked.
 
 ## The rules that it keeps
 
@@ -128,9 +129,10 @@ site/src/form.
   are just those of a separate, literal model of § 15 WO.
 - That one drawing after another leads to a form that can be signed, with the drawings in the order
   that they were needed. That's tried on 300 forms of up to 25 seats.
-- Reading a figure, or a pasted list. A figure that can't be read is never taken for zero, one with
-  two kinds of mark ("1.250,000") is refused, and a gender is never guessed. A word such as Mann or
-  Herr is a gender only after two columns, or after two words where every line ends in a gender.
+- Reading a figure, or a pasted list and its numbers. A figure that can't be read is never taken for
+  zero, one with two kinds of mark ("1.250,000") is refused, and a gender is never guessed. A word
+  such as Mann or Herr is a gender only after two columns, or after two words where every line ends
+  in a gender.
 - Names are compared without case, order, punctuation, accents, invisible characters or an e after
   a, o or u, so Müller, Mueller and Muller are one. Two people with one name have to be told apart,
   as by a year of birth. A misspelling isn't noticed.

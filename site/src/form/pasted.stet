@@ -15,9 +15,26 @@ table gender_called(word: Str) -> Gender? {
 // These words for a gender are people's names too.
 const also_surnames: List<Text> = ["frau", "herr", "male", "man", "mann"]
 
+// The first line whose number isn't higher than that of the numbered line before it.
+pub fn line_out_of_order(text: Str) -> Text? {
+  var before: (Size, Text)? = none
+  for line in text.lines() {
+    digits = split_number(tidy(line)).0 else continue
+
+    // They're compared as digits, so that no number is too long.
+    number = (digits.size, digits)
+    if before is some(earlier) and number <= earlier { return tidy(line) }
+    before = number
+  }
+
+  none
+}
+
+// The order of the lines is the ranking, so nobody is read if their numbers give another.
 // A gender is never guessed from a name. If a line doesn't end in one, it's left to be chosen.
 pub fn read_people(text: Str) -> List<PastedPerson> {
-  lines = text.lines().map(line => without_number(tidy(line))).filter(line => not line.is_empty())
+  if line_out_of_order(text) is not none { return [] }
+  lines = text.lines().map(line => split_number(tidy(line)).1).filter(line => not line.is_empty())
   all_have_genders = lines.all(line => gender_called(split_last_column(line).1) is not none)
   lines
     .map(line => read_person(line, all_have_genders))
@@ -45,10 +62,13 @@ fn split_last_column(line: Str) -> (Text, Text) {
   (tidy(line[..at]), unicode.lower(tidy(line[at + 1..].replace(")", ""))))
 }
 
-// Drops the rank from "3. Anna Berg". The order of the lines is what counts.
-fn without_number(line: Str) -> Text {
-  end = line.bytes.find_where(byte => not byte.is_digit()) else return ""
-  if end > 0 and line[end] is '.' | ')' | '\t' | ';' | ',' | ' ' { line[end + 1..] } else { line }
+// The rank in "03. Anna Berg", without its leading zeros, and the rest of the line.
+fn split_number(line: Str) -> (Text?, Text) {
+  end = line.bytes.find_where(byte => not byte.is_digit()) else line.size
+  is_marked = end == line.size or line[end] is '.' | ')' | '\t' | ';' | ',' | ' '
+  if end == 0 or not is_marked { return (none, line) }
+  start = line.bytes.find_where(byte => byte != '0') else end
+  (Text(line[start..end]), line[min(end + 1, line.size)..])
 }
 
 fn spaced(name: Str) -> Text {

@@ -17,9 +17,16 @@ test "a line that doesn't end in a gender is all name" {
 }
 
 test "the lines keep their order, and empty ones are skipped" {
-  people = read_people("2. Öz, MÄNNLICH\r\n\r\n3.\n1. Kim, d\n")
+  people = read_people("2. Öz, MÄNNLICH\r\n\r\n3.\n4. Kim, d\n")
   expect people
     == [PastedPerson { name: "Öz", gender: :man }, PastedPerson { name: "Kim", gender: :diverse }]
+}
+
+test line_out_of_order {
+  "3. Anna\n1. Jens\n2. Otto\n1. Kim" => "1. Jens"
+  "2. Anna\nJens\n 02) Otto\r\n"      => "02) Otto"
+  "3\nAnna\n1\nJens"                  => "1"
+  "Anna\n\n7. Jens\n1st Otto"         => none
 }
 
 test "any text can be pasted" (text: Text) { expect read_people(text).size <= text.lines().size }

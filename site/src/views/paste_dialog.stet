@@ -1,6 +1,6 @@
 // Adds many candidates to a list at once.
 import widgets/dialog
-import ../form/pasted { read_people }
+import ../form/pasted { line_out_of_order, read_people }
 import ../state
 
 pub view PasteDialog(list_id: Int, number: Int, on.close) {
@@ -26,6 +26,11 @@ pub view PasteDialog(list_id: Int, number: Int, on.close) {
           value={edit @text}
         ></textarea>
       </label>
+      if line_out_of_order(@text) is some(line) {
+        <p class="mistake" role="alert">
+          "“{line}” is out of order. Each number has to be higher than the one before. Sort the lines, or leave the numbers out."
+        </p>
+      }
       <p class="muted" role="status">
         if @without_gender > 0 {
           "{@without_gender.with_noun("line doesn’t", "lines don’t")} end in w, m or d. You can choose the gender afterward."
