@@ -93,3 +93,22 @@ test "a record that was altered in the browser's storage shows no signatures" {
   expect read(tab, ".elected b").first() == "Markus Fogel"
   expect read(tab, ".stamp") == ["Draft"] and tab.count(css(".signature.given")) == 0
 }
+
+// A test's clock starts at 09:00 UTC on 1 March 2027.
+const too_early =
+  "The count is dated 2 March 2027, which is after today. Nobody can sign before that day."
+
+test "nobody can sign while the count's date is after today" {
+  tab = open_example()
+  tab.type("Date of the count", "2027-03-02")
+  go_to(tab, "Record")
+  expect tab.count(css(".elected tbody tr")) == 9 and tab.count(css(".signers button")) == 0
+  expect read(tab, ".to-do li") == [too_early]
+
+  tab.click(css(".to-do button"))
+  expect tab.is_focused("Date of the count") and read(tab, ".mistake") == [too_early]
+  tab.type("Date of the count", "2027-03-01")
+  go_to(tab, "Record")
+  for name in ["Renate Albers", "Aylin Sezer"] { sign(tab, name) }
+  expect read(tab, ".stamp") == ["Signed"] and tab.count(css(".to-do li")) == 0
+}
