@@ -14,6 +14,13 @@ pub data Signature is Json { member: Int, signed_on: time.Date, code: Text }
 pub type Dossier { pub readonly form: Form, pub readonly signatures: List<Signature> = [] }
   // Nothing changes under a signature. The signatures have to be withdrawn first.
   claim every method { (old @signatures).is_empty() or @form == old @form }
+  // No signature is ever added with a date before the count's.
+  claim every method {
+    every signature in @signatures {
+      (old @signatures).has(signature)
+        or (@form.counted_on is some(day) and day <= signature.signed_on)
+    }
+  }
 
 pub Dossier is Json
 
