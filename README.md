@@ -27,6 +27,8 @@ Start a new record, or explore one of the two examples, and go through five step
 4. **Seats.** The quotients, the substitutions, the members and the reserves. If a tie affects a
    seat, draw lots in the room and record the result here.
 5. **Record.** The chair and at least one other member sign. Then print it, and sign it in ink.
+   Nobody can sign while the count's date is after today, by the device's own clock and time zone.
+   The seats are still counted, and signatures that were already given stand.
 
 The browser keeps one election, and saves it at each change, in a way that outlasts a crash. "Save a
 copy" downloads it as a file, which the first screen opens again.
@@ -63,8 +65,6 @@ release.**
   one person who's entered in two such ways can hold two seats.
 - **Should a signature cover the result?** The check code covers what was entered, and the result is
   counted afresh. If a later version counts differently, it shows its result as signed.
-- **Should the date of the count be checked?** Any year up to 9999 is taken, even one after the
-  signatures. If a fifth digit is typed, the field shows it but the form keeps the first four.
 
 ## The rules that it keeps
 
@@ -104,9 +104,9 @@ site/src/form.
 - **The count stops only for a real tie,** in which equal quotients compete for too few places in
   the choice that it has reached. Any drawing that fills those places is accepted, if it says who
   drew and how, and no other is. The count then gets past that tie.
-- **Just a complete form with no open tie can be signed,** by a member of its committee, once each.
-  It counts as signed just when it's such a form, and the chair and another member have signed its
-  present check code.
+- **Just a complete form with no open tie can be signed,** by a member of its committee, once each,
+  and with a date that isn't before the count's. It counts as signed just when it's such a form, and
+  the chair and another member have signed its present check code.
 - **A file is opened only if** each of its drawings says who drew and how, and no tie has two
   different drawings that could settle it.
 - **A signed form can't be edited** until its signatures are withdrawn.

@@ -1,17 +1,19 @@
 // The election that's being written up. It's saved in this browser at every change.
 import json { Json }
+import locale
 import router
 import storage
 import time
 import widgets/dialog
 import widgets/toasts
-import ./form/dossier { Dossier }
+import ./form/dossier { Dossier, is_before_count }
 import ./form/drawings { proceedings_of }
 import ./form/field { Field, Step }
 import ./form/form { Form, Nominee }
 import ./form/gaps { Gaps }
 import ./form/typed { is_blank }
 import ./form/review { Problem, review }
+import ./report/words { date_text }
 import ./rules/selection { Draw }
 
 // What has been entered about a tie, until the drawing is recorded.
@@ -32,6 +34,20 @@ task take_over_earlier_election {
   if Storage.set(:unsent, "election", text) { _ = Storage.set(:local, "election", none) }
 }
 
+// It's the date where the committee is, and moves on while the page stays open.
+var today = read_today()
+
+fn read_today() -> time.Date {
+  locale.local_date(Clock.now()) else panic("today has a date")
+}
+
+task follow_the_date {
+  loop {
+    await sleep(1m)
+    @today = read_today()
+  }
+}
+
 pub live is_started = @store.value.dossier is not none
 pub live is_unreadable = @store.is_unreadable
 pub live dossier = @store.value.dossier else Dossier(Form.blank())
@@ -42,8 +58,22 @@ pub live signatures = @dossier.valid_signatures()
 pub live drawing_draft = @store.value.drawing_draft
 live reviewed = review(@form)
 pub live figures = @reviewed.figures
-pub live problems = @reviewed.problems
+pub live is_too_early = is_before_count(@form, @today)
+
+pub live problems = if @is_too_early and @form.counted_on is some(day) {
+  [too_early(day)] + @reviewed.problems
+} else {
+  @reviewed.problems
+}
+
 pub live proceedings = proceedings_of(@form)
+
+fn too_early(day: time.Date) -> Problem {
+  Problem {
+    field: :counted_on,
+    message: "The count is dated {date_text(day, :english)}, which is after today. Nobody can sign before that day.",
+  }
+}
 
 // The open step is kept in the address, so that Back and a reload work as they do elsewhere.
 pub live step = Step.from_name(router.query("step") else "") else :election
@@ -122,8 +152,9 @@ pub fn keep_drawing_draft(draft: DrawingDraft?) {
   @store.change(saved => saved.drawing_draft = draft)
 }
 
-pub fn sign(member: Int, code: Str, today: time.Date) -> Bool {
-  change_dossier(dossier => dossier.sign(member, code, today))
+pub fn sign(member: Int, code: Str) -> Bool {
+  signed_on = read_today()
+  change_dossier(dossier => dossier.sign(member, code, signed_on))
 }
 
 pub fn reopen() {

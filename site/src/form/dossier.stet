@@ -39,6 +39,10 @@ pub fn is_ready_to_sign(form: Form) -> Bool {
   review(form).problems.is_empty() and proceedings_of(form)?.council() is not none
 }
 
+pub fn is_before_count(form: Form, today: time.Date) -> Bool {
+  form.counted_on is some(day) and today < day
+}
+
 pub fn Dossier.is_locked(self) -> Bool { not @signatures.is_empty() }
 
 // Returns false, and changes nothing, once anyone has signed.
@@ -57,6 +61,8 @@ pub fn Dossier.sign(edit self, member: Int, code: Str, signed_on: time.Date) -> 
   claim @form == old @form
   claim result
     == (is_ready_to_sign(@form)
+      and @form.counted_on is some(day)
+      and day <= signed_on
       and code == check_code(@form)
       and (any other in @form.committee { other.id == member })
       and every signature in old @signatures { signature.member != member })
@@ -67,6 +73,7 @@ pub fn Dossier.sign(edit self, member: Int, code: Str, signed_on: time.Date) -> 
   }
 
   if not is_ready_to_sign(@form) or code != check_code(@form) { return false }
+  if is_before_count(@form, signed_on) { return false }
   if not @form.committee.any(other => other.id == member) { return false }
   if @signatures.any(signature => signature.member == member) { return false }
   @signatures.push(Signature { member, signed_on, code })

@@ -2,7 +2,7 @@ import ./elections { drawn_example }
 import ./examples { tied_example, worked_example }
 
 fn sign_as(edit dossier: Dossier, member: Int) -> ignorable Bool {
-  dossier.sign(member, check_code(dossier.form), time.Date.parse("2026-03-19") else panic("a date"))
+  dossier.sign(member, check_code(dossier.form), time.Date.parse("2026-04-23") else panic("a date"))
 }
 
 test "it takes the chair and one other member, in either order" {
@@ -19,11 +19,12 @@ test "it takes the chair and one other member, in either order" {
   }
 }
 
-test "an open tie, a gap or a sum that's off can't be signed" {
+test "an open tie, a gap, a sum that's off or a count that's still to come can't be signed" {
   for form in [
     tied_example(),
     Form { ..worked_example(), counted_on: none },
     Form { ..worked_example(), spoiled: "8" },
+    Form { ..worked_example(), counted_on: time.Date.parse("2026-04-24") },
   ] {
     var dossier = Dossier(form)
     expect not sign_as(edit dossier, 1) and not dossier.is_locked()

@@ -27,9 +27,11 @@ view Workplace() {
         <input
           type="date"
           id={Field.counted_on.id()}
+          aria-invalid={state.mistake_in(:counted_on) is not none}
           value={state.form.counted_on}
           on.change={change(it => it.counted_on = value)}
         />
+        <Mistake field={:counted_on}/>
       </div>
     </div>
   </Part>

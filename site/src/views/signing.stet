@@ -1,6 +1,5 @@
 // The panel in which the committee signs, and the notice that a signed form is locked.
 import icons { Icon }
-import locale
 import widgets/dialog
 import widgets/toasts
 import ../form/dossier { check_code, is_ready_to_sign }
@@ -23,6 +22,7 @@ pub view Signing() {
       <ul class="signers" tabindex="-1">
         for at, member in state.form.committee { <Signer member={member} is_chair={at == 0}/> }
       </ul>
+      if state.is_too_early { <ToDo problems={state.problems}/> }
     } else {
       <p>"Before anyone can sign:"</p>
       <ToDo problems={state.problems}/>
@@ -40,7 +40,7 @@ view Signer(member: Member, is_chair: Bool) {
     </span>
     if state.signatures.any(signature => signature.member == member.id) {
       <span class="has-signed"><Icon name={icons.check}/>"Signed"</span>
-    } else {
+    } else if not state.is_too_early {
       <button
         class="primary"
         aria-label="Sign as {tidy(member.name)}"
@@ -65,8 +65,7 @@ action ask_to_sign(member: Member) {
     return
   }
 
-  today = locale.local_date(Clock.now()) else panic("today has a date")
-  if not state.sign(member.id, code, today) {
+  if not state.sign(member.id, code) {
     toasts.show(
       "The record changed meanwhile, so it wasn’t signed. Please read it again.",
       kind: :error,

@@ -1,4 +1,4 @@
-import test_tabs { css, open_tab }
+import test_tabs { css, open_blank_tab, open_tab, wait }
 import ./helpers { draw_lots, go_to, open_example, open_tie, read, sign }
 
 with test_tabs
@@ -111,4 +111,19 @@ test "nobody can sign while the count's date is after today" {
   go_to(tab, "Record")
   for name in ["Renate Albers", "Aylin Sezer"] { sign(tab, name) }
   expect read(tab, ".stamp") == ["Signed"] and tab.count(css(".to-do li")) == 0
+}
+
+test "the count's day begins at the committee's own midnight, with no reload" {
+  tab = open_blank_tab()
+  tab.set_time_zone("Europe/Berlin")
+  tab.visit("/")
+  tab.click("Explore this example")
+  go_to(tab, "Election")
+  tab.type("Date of the count", "2027-03-02")
+  go_to(tab, "Record")
+  wait(13h + 58m)
+  expect read(tab, ".to-do li") == [too_early]
+  wait(4m)
+  sign(tab, "Renate Albers")
+  expect read(tab, ".signature small") == ["Signed on screen, 2 March 2027"]
 }

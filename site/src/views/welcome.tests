@@ -132,3 +132,10 @@ test "a copy that an earlier version saved opens with its result, check code and
   expect read(tab, ".check-code code") == ["FAC9-BBD4-0005-437E-BF3C"]
   expect column(tab, ".elected", 2) == ["Markus Vogel", "Dirk Lehmann", "Miriam Okafor"]
 }
+
+test "signatures that were given before the count's date stand, but no more are added" {
+  tab = open_copy(saved_earlier)
+  expect tab.count(css(".has-signed")) == 2 and tab.count(css(".signers button")) == 0
+  expect read(tab, ".to-do li")
+    == ["The count is dated 19 March 2062, which is after today. Nobody can sign before that day."]
+}
