@@ -1,4 +1,4 @@
-import test_tabs { css }
+import test_tabs { css, open_tab }
 import ./helpers { open_blank, open_example, read }
 
 with test_tabs
@@ -68,4 +68,17 @@ test "the right minimum for the wrong gender is doubted" {
   tab.type("Gender in the minority", "Men")
   expect read(tab, ".advice .doubt")
     == ["For this council, § 5 WO gives women at least 3 seats. Check the election notice."]
+}
+
+test "a year of five digits is a mistake, and no other year is printed in its place" {
+  tab = open_example()
+  tab.type("Date of the count", "20277-03-19")
+  tab.click("Chair")
+  expect read(open_tab("/?step=record"), ".preamble")[0].contains("counted the votes on …,")
+  expect tab.value("Date of the count") == "20277-03-19"
+  expect read(tab, ".mistake") == ["A year has four digits."]
+
+  tab.type("Date of the count", "2027-02-19")
+  expect tab.count(css(".mistake")) == 0
+  expect read(open_tab("/?step=record"), ".preamble")[0].contains("on 19 February 2027,")
 }
