@@ -1,4 +1,7 @@
+import random
 import test_tabs { css, open_tab }
+import time
+import ../report/words { date_text }
 import ./helpers { open_blank, open_example, read }
 
 with test_tabs
@@ -81,4 +84,22 @@ test "a year of five digits is a mistake, and no other year is printed in its pl
   tab.type("Date of the count", "2027-02-19")
   expect tab.count(css(".mistake")) == 0
   expect read(open_tab("/?step=record"), ".preamble")[0].contains("on 19 February 2027,")
+}
+
+// These are real keys, so Chromium's own field decides what they make of the date.
+test "whatever keys are pressed in the date, the record has the field's date or none" {
+  set_time_limit(120s)
+  seed = each(0..6)
+  var rng = random.new(u64(seed))
+  tab = open_example()
+  record = open_tab("/?step=record")
+  tab.focus("Date of the count")
+  for _ in 0..seed % 3 { tab.press("right") }
+  for _ in 0..14 {
+    tab.press(["0", "1", "2", "2", "3", "3", "7", "7", "up", "backspace"][rng.below(10)])
+    entry = tab.value("Date of the count")
+    day = time.Date.parse(entry).map(date => date_text(date, :english))
+    expect read(record, ".preamble")[0].contains("counted the votes on {day else "…"},")
+    expect entry.is_empty() or day is not none or tab.count(css(".mistake")) == 1
+  }
 }
