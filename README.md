@@ -143,6 +143,8 @@ site/src/form.
 - Everything that's shown or printed: the tables, the explanations, the picture and the advice.
   Page tests read them back. One compares every line of a record that has each kind of tie, in both
   languages, and one lays out a record of 73 seats and 880 candidates for printing.
+- That the record gives the date that's in the field. While that isn't a date, as with the year
+  20277, it gives none, and nobody can sign. Today's date comes from the device's clock.
 - Saving, opening and fitting a phone. A crash is tested by erasing what a killed browser can lose.
   Text in the dialog for pasting isn't kept until it's added.
 - Two tabs at once. A yes counts only if the election hasn't changed since the question.

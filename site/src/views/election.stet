@@ -1,5 +1,6 @@
 // The first step: the workplace, the rules that the committee was given, and the committee itself.
 import icons { Icon }
+import time
 import ../form/advice { advice_on }
 import ../form/field { Field }
 import ../form/form { Member, Minority }
@@ -22,19 +23,36 @@ view Workplace() {
         text={state.form.workplace}
         on.enter={change(it => it.workplace = value)}
       />
-      <div class="field count">
-        <label for={Field.counted_on.id()}>"Date of the count"</label>
-        <input
-          type="date"
-          id={Field.counted_on.id()}
-          aria-invalid={state.mistake_in(:counted_on) is not none}
-          value={state.form.counted_on}
-          on.change={change(it => it.counted_on = value)}
-        />
-        <Mistake field={:counted_on}/>
-      </div>
+      <CountDate/>
     </div>
   </Part>
+}
+
+// The field is read as text. Read as a date, what isn't one would leave the last date in the form.
+view CountDate() {
+  var unread = ""
+  live is_unread = state.form.counted_on is none and not @unread.is_empty()
+
+  fn enter(text: Str) {
+    day = time.Date.parse(text)
+    @unread = if day is none { text } else { "" }
+    change(it => it.counted_on = day)
+  }
+
+  <div class="field count">
+    <label for={Field.counted_on.id()}>"Date of the count"</label>
+    <input
+      type="date"
+      id={Field.counted_on.id()}
+      aria-invalid={@is_unread or state.mistake_in(:counted_on) is not none}
+      value={state.form.counted_on.map(day => "{day}") else @unread}
+      on.input={enter(value)}
+    />
+    if @is_unread {
+      <p class="mistake" role="alert">"A year has four digits."</p>
+    }
+    <Mistake field={:counted_on}/>
+  </div>
 }
 
 view Rules() {
