@@ -156,3 +156,13 @@ test "a lot never passes to a newcomer" {
     == ["Petra Lindqvist, List 1 (Pflege zuerst)", "Nina Falk, List 3 (Offene Liste)"]
   expect read(tab, ".drawing p").all(line => not line.contains("Nina Falk"))
 }
+
+test "a drawing keeps the name that was drawn when another is typed over its row" {
+  tab = open_drawn_to_give_way()
+  go_to(tab, "Lists")
+  tab.type("Name of no. 1 on list 3", "Karl Neu")
+  go_to(tab, each("Seats", "Record"))
+  expect column(tab, ".elected", 2) == ["Markus Vogel", "Dirk Lehmann", "Miriam Okafor"]
+  expect read(tab, ".drawing b")
+    == ["Drawn to give way: Jonas Weidner, now entered as Karl Neu, List 3 (Frischer Wind)."]
+}
