@@ -33,6 +33,15 @@ Start a new record, or explore one of the two examples, and go through five step
 The browser keeps one election, and saves it at each change, in a way that outlasts a crash. "Save a
 copy" downloads it as a file, which the first screen opens again.
 
+## Drawings of lots
+
+- A drawing keeps its lists' and people's names as they stood when it was recorded, and always
+  prints those. It follows its rows, so mending a name needs no new lots. Where a name now differs
+  at all, apart from the space around it, the drawing adds the present one: "Jonas Weidner, now
+  entered as Karl Neu". A list has its present number, or is called "Removed list".
+- A drawing that an earlier version saved has no names, and gets none afterward. It gives the places
+  and the lists' numbers, says "name not kept", and adds what's now entered there.
+
 ## Open questions
 
 The brief doesn't name a regulation. The page follows §§ 15 and 16 of the Wahlordnung (WO) and
@@ -58,8 +67,6 @@ release.**
 - **Should the record show every drawing that was ever made?** One that's withdrawn leaves no trace,
   and one that has lapsed isn't printed. So a committee could draw again unseen. A recount that
   leaves the same lists tied at other figures also asks for a new drawing.
-- **Should a drawing keep the names on its slips?** It follows its rows, so that a misspelling can
-  be mended. If another person or list is typed over a row, the record names them as drawn.
 - **Should each candidate have a date of birth?** A name with a word more or less is taken for
   another person's: "Dr. Anna Berg", "Anna Maria Berg" and "Anna Berg (1971)" aren't "Anna Berg". So
   one person who's entered in two such ways can hold two seats.

@@ -78,7 +78,11 @@ test "no word or digit of a signed form can be changed in its file and leave it 
 // If this changes, every record that has been signed loses its signatures.
 test "a form's check code stays the same from one version of the page to the next" {
   expect check_code(Form.blank()) == "1CCF-DEB0-DCC2-388C-56FD"
-  expect check_code(drawn_example()) == "E8B6-EEAC-A6B2-C678-477E"
+  expect check_code(drawn_example()) == "5623-C41C-763A-4E54-8554"
+
+  var earlier = drawn_example()
+  earlier.drawings[0].slips = none
+  expect check_code(earlier) == "E8B6-EEAC-A6B2-C678-477E"
 }
 
 test "a form that nobody could sign doesn't count as signed, whatever its file says" {

@@ -2,7 +2,7 @@
 import ../rules/count { Proceedings, count, fits_the_votes }
 import ../rules/quotient { Quotient }
 import ../rules/selection { Draw, Tie, is_drawing_for }
-import ./form { Drawing, Form }
+import ./form { Drawing, Form, Slip }
 import ./review { review }
 import ./soundness { is_contest_of, is_sound }
 import ./typed { is_blank, tidy }
@@ -26,6 +26,22 @@ spec fn has_its_people(form: Form, drawing: Drawing) -> Bool {
 
 spec fn still_applies(form: Form, drawing: Drawing) -> Bool {
   has_its_lists(form, drawing) and has_its_people(form, drawing)
+}
+
+// It has the name that each of its lists has now, and each person's if it's about giving way.
+spec fn has_present_names(form: Form, drawing: Drawing) -> Bool {
+  tie = drawing.draw.tie
+  slips = drawing.slips else return false
+  slips.size == tie.quotients.size and every at, quotient in tie.quotients {
+    form.lists.get(quotient.list) is some(list)
+      and slips[at].list == tidy(list.name)
+      and if tie.question == :giving_way {
+        list.nominees.get(quotient.divisor - 1) is some(nominee)
+          and slips[at].person == tidy(nominee.name)
+      } else {
+        slips[at].person is none
+      }
+  }
 }
 
 spec fn is_recorded(form: Form, draw: Draw) -> Bool {
@@ -57,6 +73,12 @@ fn ids_of(form: Form, tie: Tie) -> List<Int> {
 // The id of whoever this quotient elects, before any substitution.
 fn holder_of(form: Form, quotient: Quotient) -> Int? {
   (try form.lists.get(quotient.list)).nominees.get(quotient.divisor - 1)?.id
+}
+
+fn slip_for(form: Form, tie: Tie, quotient: Quotient) -> Slip {
+  list = form.lists[quotient.list]
+  if tie.question != :giving_way { return Slip { list: tidy(list.name) } }
+  Slip { list: tidy(list.name), person: tidy(list.nominees[quotient.divisor - 1].name) }
 }
 
 fn is_among_holders(form: Form, drawing: Drawing) -> Bool {
@@ -164,9 +186,10 @@ pub fn record_drawing(edit form: Form, draw: Draw, drawn_by: Str, method: Str) -
     form == old form
   }
 
-  // It keeps which lists it was among, and which people if it's about giving way.
+  // It keeps which lists it was among, and which people if it's about giving way, and their names.
   claim if result and form.drawings.last() is some(added) {
     still_applies(form, added)
+      and has_present_names(form, added)
       and (added.nominee_ids is not none) == (draw.tie.question == :giving_way)
   }
 
@@ -187,6 +210,7 @@ pub fn record_drawing(edit form: Form, draw: Draw, drawn_by: Str, method: Str) -
     draw,
     list_ids: ids_of(form, tie),
     nominee_ids,
+    slips: tie.quotients.map(quotient => slip_for(form, tie, quotient)),
     drawn_by: tidy(drawn_by),
     method: tidy(method),
   })

@@ -137,6 +137,6 @@ test "a drawing that was saved without its people still counts, under the same c
   var form = Form { ..worked_example(), seats: "3", minimum: "1", spoiled: "15" }
   for edit list in form.lists { list.votes = "100" }
   record_drawing(edit form, draw_for(form, 2), "Ute", "slips")
-  form.drawings[0].nominee_ids = none
+  (form.drawings[0].nominee_ids, form.drawings[0].slips) = (none, none)
   expect is_decided(form) and not write_archive(Dossier(form)).contains("nominee_ids")
 }

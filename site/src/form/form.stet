@@ -26,12 +26,17 @@ pub data ListEntry is Json {
   votes: Text = "",
 }
 
-// `list_ids` are the ids of the tied lists, in the tie's order. Lots on who gives way are drawn
-// among people, who are in `nominee_ids`, unless the drawing was saved before that was kept.
+// One contender's names, as they stood when the drawing was recorded.
+pub data Slip is Json { list: Text, person: Text? = none }
+
+// `list_ids` are the ids of the tied lists, in the tie's order, and `slips` has their names. Lots
+// on who gives way are drawn among people, who are in `nominee_ids`. Earlier versions saved
+// drawings without `slips`, and the earliest without `nominee_ids`.
 pub data Drawing is Json {
   draw: Draw,
   list_ids: List<Int>,
   nominee_ids: List<Int>? = none,
+  slips: List<Slip>? = none,
   drawn_by: Text,
   method: Text,
 }

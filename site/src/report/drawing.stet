@@ -1,5 +1,6 @@
 // Explains a tie, and the drawing of lots that settled it.
-import ../form/form { Drawing }
+import ../form/form { Drawing, Form }
+import ../form/typed { tidy }
 import ../rules/count { Proceedings }
 import ../rules/quotient { Quotient }
 import ../rules/selection { Question, Tie }
@@ -17,13 +18,48 @@ pub fn contender(
   if question == :giving_way and seat is some(held) { "{held.holder.name}, {list}" } else { list }
 }
 
-pub fn describe_tie(proceedings: Proceedings, tie: Tie, language: Language) -> Text {
-  parties = tie.quotients
-    .map(
-      quotient => "{contender(proceedings, tie.question, quotient, language)}: {division(quotient)}"
-    )
-    .join("; ")
-  "{stakes(tie, language)} {parties}."
+// The name that a drawing kept, and the one that its row has now if that's another.
+fn as_recorded(kept: Text?, entered: Text?, language: Language) -> Text {
+  name = kept else language.pick("name not kept", "Name nicht festgehalten")
+  present = entered.map(text => tidy(text)) else return name
+  if kept == present { return name }
+  "{name}, {language.pick("now entered as", "jetzt eingetragen als")} {present}"
+}
+
+// One of a drawing's contenders. Its list and its person may have been removed since.
+fn slip_text(form: Form, drawing: Drawing, at: Size, language: Language) -> Text {
+  slip = drawing.slips?.get(at)
+  position = form.lists.find_where(list => drawing.list_ids.get(at) == list.id)
+  entry = position.map(found => form.lists[found])
+  title = match position {
+    some(found) => "{language.pick("List", "Liste")} {found + 1}"
+    none => language.pick("Removed list", "Entfernte Liste")
+  }
+
+  list = "{title} ({as_recorded(slip?.list, entry?.name, language)})"
+  if drawing.draw.tie.question != :giving_way { return list }
+
+  place = drawing.draw.tie.quotients[at].divisor
+  row = match drawing.nominee_ids {
+    some(ids) => entry?.nominees.first_where(nominee => ids.get(at) == nominee.id)
+    none => entry?.nominees.get(place - 1)
+  }
+
+  person = as_recorded(slip?.person, row?.name, language)
+  if slip is none {
+    "{language.pick("No.", "Nr.")} {place} ({person}), {list}"
+  } else {
+    "{person}, {list}"
+  }
+}
+
+pub fn describe_tie(form: Form, drawing: Drawing, language: Language) -> Text {
+  tie = drawing.draw.tie
+  parties = List.filled_by(tie.quotients.size, at => {
+    "{slip_text(form, drawing, at, language)}: {division(tie.quotients[at])}"
+  })
+
+  "{stakes(tie, language)} {parties.join("; ")}."
 }
 
 pub fn stakes(tie: Tie, language: Language) -> Text {
@@ -44,12 +80,14 @@ pub fn stakes(tie: Tie, language: Language) -> Text {
   }
 }
 
-pub fn describe_result(proceedings: Proceedings, drawing: Drawing, language: Language) -> Text {
-  question = drawing.draw.tie.question
-  drawn = drawing.draw.winners()
-    .map(quotient => contender(proceedings, question, quotient, language))
-    .join("; ")
-  if question == :giving_way {
+pub fn describe_result(form: Form, drawing: Drawing, language: Language) -> Text {
+  var winners = List<Text>()
+  for at, quotient in drawing.draw.tie.quotients {
+    if drawing.draw.drawn.has(quotient) { winners.push(slip_text(form, drawing, at, language)) }
+  }
+
+  drawn = winners.join("; ")
+  if drawing.draw.tie.question == :giving_way {
     language.pick("Drawn to give way: {drawn}.", "Nach dem Los weicht: {drawn}.")
   } else {
     language.pick("Drawn for a seat: {drawn}.", "Einen Sitz erhält nach dem Los: {drawn}.")

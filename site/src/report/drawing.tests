@@ -1,5 +1,8 @@
 import random
+import ../form/drawings { record_drawing }
 import ../form/elections { counted, stages_of }
+import ../form/examples { worked_example }
+import ../rules/selection { Draw }
 
 fn as_printed(recorded: Str, present: Str) -> Text {
   if recorded == present.trim() { recorded } else { "{recorded}, now entered as {present}" }
@@ -33,8 +36,21 @@ test "whatever names are typed afterward, a drawing gives its own, and any that 
       if drawing.draw.drawn.has(quotient) { winners.push(slips[at]) }
     }
 
-    expect describe_tie(counted(mended), tie, :english).ends_with("WO). {parties.join("; ")}.")
-    expect describe_result(counted(mended), drawing, :english).cut(':').1
-      == " {winners.join("; ")}."
+    expect describe_tie(mended, drawing, :english).ends_with("WO). {parties.join("; ")}.")
+    expect describe_result(mended, drawing, :english).cut(':').1 == " {winners.join("; ")}."
   }
+}
+
+test "a drawing that was saved without names gives the place, and says whose name is there now" {
+  var form = Form { ..worked_example(), seats: "3", minimum: "1", spoiled: "15" }
+  for edit list in form.lists { list.votes = "100" }
+  tie = counted(form).open_tie() else panic("three men tie to give way")
+  record_drawing(edit form, Draw { tie, drawn: tie.quotients[2..] }, "Ute", "slips")
+  form.drawings[0].slips = none
+  if each(true, false) { form.drawings[0].nominee_ids = none }
+  form.lists[2].nominees[0].name = "Karl Neu"
+  expect describe_result(form, form.drawings[0], :english)
+    == "Drawn to give way: No. 1 (name not kept, now entered as Karl Neu), List 3 (name not kept, now entered as Frischer Wind)."
+  expect describe_result(form, form.drawings[0], :german)
+    == "Nach dem Los weicht: Nr. 1 (Name nicht festgehalten, jetzt eingetragen als Karl Neu), Liste 3 (Name nicht festgehalten, jetzt eingetragen als Frischer Wind)."
 }

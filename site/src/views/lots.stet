@@ -1,7 +1,7 @@
 // An open tie with the form that settles it, and the drawings that have been recorded.
 import icons { Icon }
 import ../form/drawings { drawings_used, record_drawing }
-import ../form/form { Drawing }
+import ../form/form { Drawing, Form }
 import ../form/typed { is_blank }
 import ../report/drawing { contender, describe_method, describe_result, describe_tie, stakes }
 import ../report/words { Language, division }
@@ -101,10 +101,10 @@ pub view OpenTie(proceedings: Proceedings, tie: Tie) {
   </form>
 }
 
-pub view DrawingNote(proceedings: Proceedings, drawing: Drawing, language: Language) {
+pub view DrawingNote(form: Form, drawing: Drawing, language: Language) {
   <div class="drawing">
-    <p>{describe_tie(proceedings, drawing.draw.tie, language)}</p>
-    <p><b>{describe_result(proceedings, drawing, language)}</b></p>
+    <p>{describe_tie(form, drawing, language)}</p>
+    <p><b>{describe_result(form, drawing, language)}</b></p>
     <p>{describe_method(drawing, language)}</p>
   </div>
 }
@@ -116,7 +116,7 @@ pub view Drawings(proceedings: Proceedings) {
     for at, drawing in state.form.drawings key at {
       <div class="recorded">
         if used.has(drawing) {
-          <DrawingNote proceedings={proceedings} drawing={drawing} language={:english}/>
+          <DrawingNote form={state.form} drawing={drawing} language={:english}/>
         } else {
           <p class="lapsed">
             "{drawing.drawn_by} drew lots for a tie that the count doesn’t reach as things stand ({drawing.draw.tie.quotients.map(quotient => division(quotient)).join("; ")}). That drawing has no effect, and isn’t in the record."

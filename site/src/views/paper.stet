@@ -140,7 +140,7 @@ view Lots(form: Form, proceedings: Proceedings, language: Language) {
     <p>{language.pick("No tie affected a seat.", "Ein Losentscheid war nicht erforderlich.")}</p>
   }
   for at, drawing in used key at {
-    <DrawingNote proceedings={proceedings} drawing={drawing} language={language}/>
+    <DrawingNote form={form} drawing={drawing} language={language}/>
   }
 }
 
