@@ -55,6 +55,13 @@ pub fn draw_lots(tab: BrowserTab, lists: [Int]) {
   tab.click("Record the drawing")
 }
 
+// `number` counts the drawings in the order that they were recorded.
+pub fn withdraw(tab: BrowserTab, number: Int, reason: Str) {
+  tab.click("Withdraw drawing {number}")
+  tab.type("Reason", reason)
+  tab.click("Withdraw it")
+}
+
 pub fn sign(tab: BrowserTab, name: Str) {
   tab.click("Sign as {name}")
   tab.click("Sign the record")
