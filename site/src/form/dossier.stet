@@ -4,7 +4,7 @@ import json { Json }
 import sha256
 import time
 import ./drawings { proceedings_of }
-import ./form { Form }
+import ./form { Form, keeps_drawings }
 import ./review { review }
 import ./soundness { has_heading, is_sound }
 
@@ -14,6 +14,8 @@ pub data Signature is Json { member: Int, signed_on: time.Date, code: Text }
 pub type Dossier { pub readonly form: Form, pub readonly signatures: List<Signature> = [] }
   // Nothing changes under a signature. The signatures have to be withdrawn first.
   claim every method { (old @signatures).is_empty() or @form == old @form }
+  // No change to the form loses a drawing, or alters what one says.
+  claim every method { keeps_drawings(old @form, @form) }
   // No signature is ever added with a date before the count's.
   claim every method {
     every signature in @signatures {

@@ -3,6 +3,7 @@ import ../rules/selection { Question }
 import ./archive { read_archive, write_archive }
 import ./dossier { Dossier, is_ready_to_sign }
 import ./elections { counted, stages_of }
+import ./form { keeps_drawings }
 import ./examples { tied_example, worked_example }
 
 fn draw_for(form: Form, list: Size) -> Draw {
@@ -139,4 +140,14 @@ test "a drawing that was saved without its people still counts, under the same c
   record_drawing(edit form, draw_for(form, 2), "Ute", "slips")
   (form.drawings[0].nominee_ids, form.drawings[0].slips) = (none, none)
   expect is_decided(form) and not write_archive(Dossier(form)).contains("nominee_ids")
+}
+
+test "whichever lists are removed, each drawing still says who was drawn" {
+  seed = each(0..300)
+  drawn = stages_of(seed).last() else panic("there's a last stage")
+  var mended = copy drawn, rng = random.new(u64(seed))
+  while not mended.lists.is_empty() {
+    mended.remove_list(mended.lists[rng.below(mended.lists.size)].id)
+    expect keeps_drawings(drawn, mended)
+  }
 }

@@ -70,6 +70,25 @@ pub fn Form.blank() -> Form {
   }
 }
 
+// Each drawing is still in its place, and says what it said. Only its lists' positions may differ.
+pub fn keeps_drawings(before: Form, after: Form) -> Bool {
+  before.drawings.size <= after.drawings.size and every at, was in before.drawings {
+    now = after.drawings[at]
+    now == Drawing { ..was, draw: now.draw } and fell_alike(was.draw, now.draw)
+  }
+}
+
+fn fell_alike(was: Draw, now: Draw) -> Bool {
+  was.tie.question == now.tie.question
+    and was.tie.room == now.tie.room
+    and was.tie.quotients.size == now.tie.quotients.size
+    and every at, quotient in was.tie.quotients {
+      moved = now.tie.quotients[at]
+      moved == Quotient { ..quotient, list: moved.list }
+        and now.drawn.has(moved) == was.drawn.has(quotient)
+    }
+}
+
 // The ids of all the members, lists and nominees.
 pub fn Form.ids(self) -> List<Int> {
   @committee.map(member => member.id)
@@ -114,6 +133,8 @@ pub fn Form.change_list(edit self, id: Int, change: fn(edit ListEntry)) {
 
 // A drawing knows its lists by position, so it moves up with them.
 pub fn Form.remove_list(edit self, id: Int) {
+  claim keeps_drawings(old self, self)
+
   removed = @lists.find_where(list => list.id == id) else return
   @lists.remove(removed)
   for edit drawing in @drawings {
