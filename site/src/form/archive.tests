@@ -22,10 +22,11 @@ test "a file is refused if a drawing remembers an id that no new row could follo
   expect read_archive(write_archive(Dossier(form))) is none
 }
 
-test "a file is refused if its drawing doesn't say who drew, or has fallen both ways" {
-  var unattested = drawn_example(), doubled = drawn_example()
+test "a file is refused if its drawing doesn't say who drew or why it's withdrawn, or fell both ways" {
+  var unattested = drawn_example(), unexplained = drawn_example(), doubled = drawn_example()
   unattested.drawings[0].drawn_by = ""
+  unexplained.drawings[0].withdrawn_because = " "
   doubled.drawings.push(copy doubled.drawings[0])
   doubled.drawings[1].draw.drawn = doubled.drawings[1].draw.tie.quotients[1..]
-  expect read_archive(write_archive(Dossier(each(unattested, doubled)))) is none
+  expect read_archive(write_archive(Dossier(each(unattested, unexplained, doubled)))) is none
 }

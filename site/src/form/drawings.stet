@@ -1,8 +1,8 @@
 // The committee's drawings of lots. The page never draws lots itself.
 import ../rules/count { Proceedings, count, fits_the_votes }
 import ../rules/quotient { Quotient }
-import ../rules/selection { Draw, Tie, is_drawing_for }
-import ./form { Drawing, Form, Slip }
+import ../rules/selection { Draw, Tie, has_no_repeats, is_drawing_for }
+import ./form { Drawing, Form, Slip, keeps_drawings }
 import ./review { review }
 import ./soundness { is_contest_of, is_sound }
 import ./typed { is_blank, tidy }
@@ -25,7 +25,9 @@ spec fn has_its_people(form: Form, drawing: Drawing) -> Bool {
 }
 
 spec fn still_applies(form: Form, drawing: Drawing) -> Bool {
-  has_its_lists(form, drawing) and has_its_people(form, drawing)
+  drawing.withdrawn_because is none
+    and has_its_lists(form, drawing)
+    and has_its_people(form, drawing)
 }
 
 // It has the name that each of its lists has now, and each person's if it's about giving way.
@@ -48,11 +50,13 @@ spec fn is_recorded(form: Form, draw: Draw) -> Bool {
   any drawing in form.drawings { drawing.draw == draw and still_applies(form, drawing) }
 }
 
-// Each drawing says who drew and how, and no tie has two that could settle it.
+// Each drawing says who drew and how, and why if it's withdrawn, and no tie has two that could
+// settle it.
 pub spec fn has_credible_drawings(form: Form) -> Bool {
   every drawing in form.drawings {
     not is_blank(drawing.drawn_by)
       and not is_blank(drawing.method)
+      and (if drawing.withdrawn_because is some(reason) { not is_blank(reason) })
       and every other in form.drawings {
         other == drawing
           or not (still_applies(form, drawing) and is_drawing_for(drawing.draw, drawing.draw.tie))
@@ -89,10 +93,12 @@ fn is_among_holders(form: Form, drawing: Drawing) -> Bool {
 }
 
 // A tie knows lists and people only by position. So once the lists have been edited, a drawing
-// could seem to fit some who weren't in it, and those drawings are left out.
+// could seem to fit some who weren't in it. Those drawings are left out, with the withdrawn ones.
 fn current_drawings(form: Form) -> List<Drawing> {
   form.drawings.filter(drawing => {
-    drawing.list_ids == ids_of(form, drawing.draw.tie) and is_among_holders(form, drawing)
+    drawing.withdrawn_because is none
+      and drawing.list_ids == ids_of(form, drawing.draw.tie)
+      and is_among_holders(form, drawing)
   })
 }
 
@@ -102,6 +108,7 @@ pub fn can_trust_drawings(form: Form) -> Bool {
 
   settling = current_drawings(form).filter(drawing => drawing.draw.settles(drawing.draw.tie))
   form.drawings.all(drawing => not is_blank(drawing.drawn_by) and not is_blank(drawing.method))
+    and not form.drawings.any(drawing => drawing.withdrawn_because is some(why) and is_blank(why))
     and settling.all(a => settling.all(b => a == b or a.draw.tie != b.draw.tie))
 }
 
@@ -160,6 +167,11 @@ pub fn drawings_used(form: Form, proceedings: Proceedings) -> List<Drawing> {
   }
 
   current = current_drawings(form)
+  prove every drawing in current {
+    still_applies(form, drawing)
+      or any quotient in drawing.draw.tie.quotients { quotient.list >= form.lists.size }
+  }
+
   prove if proceedings_of(form) == proceedings {
     every draw in proceedings.draws() {
       current.first_where(drawing => drawing.draw == draw)?.draw == draw
@@ -167,6 +179,53 @@ pub fn drawings_used(form: Form, proceedings: Proceedings) -> List<Drawing> {
   }
 
   proceedings.draws().filter_map(draw => current.first_where(drawing => drawing.draw == draw))
+}
+
+// The drawings as the record lists them, by their positions in the form, since two can be alike.
+// Those that count are in the order that they were needed, and the others as they were recorded.
+pub data Account { counting: List<Size>, others: List<Size> }
+
+pub fn account_of(form: Form, proceedings: Proceedings) -> Account {
+  // Every drawing is listed exactly once.
+  claim every at in 0..form.drawings.size { result.counting.has(at) != result.others.has(at) }
+  claim every at in result.counting + result.others { at < form.drawings.size }
+  claim has_no_repeats(result.counting)
+  claim every later in 0..result.others.size {
+    every earlier in 0..later { result.others[earlier] < result.others[later] }
+  }
+
+  // Those that count are just the ones that decided a seat, and none of them was withdrawn.
+  claim every at in result.counting { form.drawings[at].withdrawn_because is none }
+  claim if proceedings_of(form) == proceedings {
+    every at in result.counting { still_applies(form, form.drawings[at]) }
+  }
+
+  claim if proceedings_of(form) == proceedings {
+    every draw: Draw {
+      proceedings.draws().has(draw) == any at in result.counting { form.drawings[at].draw == draw }
+    }
+  }
+
+  used = drawings_used(form, proceedings)
+  var counting = List<Size>(), others = List<Size>()
+  for done, drawing in used {
+    invariant every listed in counting {
+      listed < form.drawings.size and used.has(form.drawings[listed])
+    }
+
+    invariant every earlier in used[..done] {
+      any listed in counting { form.drawings[listed] == earlier }
+    }
+
+    at = form.drawings.find(drawing) else panic("it's one of the form's")
+    if not counting.has(at) { counting.push(at) }
+  }
+
+  for at in 0..form.drawings.size {
+    if not counting.has(at) { others.push(at) }
+  }
+
+  Account { counting, others }
 }
 
 // Returns false unless the drawing settles the tie that's open now, so a tie is never drawn twice.
@@ -193,6 +252,8 @@ pub fn record_drawing(edit form: Form, draw: Draw, drawn_by: Str, method: Str) -
       and (added.nominee_ids is not none) == (draw.tie.question == :giving_way)
   }
 
+  claim keeps_drawings(old form, form)
+
   // The count then gets past that tie.
   claim if result {
     proceedings_of(form) is some(after) and after.open_tie() != draw.tie
@@ -215,5 +276,26 @@ pub fn record_drawing(edit form: Form, draw: Draw, drawn_by: Str, method: Str) -
     method: tidy(method),
   })
 
+  true
+}
+
+// Returns false without a reason, or if there's no such drawing that's still to be withdrawn.
+pub fn withdraw_drawing(edit form: Form, at: Size, reason: Str) -> ignorable Bool {
+  claim result
+    == (not is_blank(reason)
+      and (old form).drawings.get(at) is some(was)
+      and was.withdrawn_because is none)
+  claim if result { form.drawings[at].withdrawn_because == tidy(reason) } else { form == old form }
+
+  // Nothing else changes.
+  claim keeps_drawings(old form, form) and form == Form { ..old form, drawings: form.drawings }
+  claim every other, drawing in form.drawings {
+    other == at or (old form).drawings.get(other) == drawing
+  }
+
+  if is_blank(reason) or at >= form.drawings.size { return false }
+  edit drawing = form.drawings[at]
+  if drawing.withdrawn_because is not none { return false }
+  drawing.withdrawn_because = tidy(reason)
   true
 }

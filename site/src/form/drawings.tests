@@ -3,7 +3,6 @@ import ../rules/selection { Question }
 import ./archive { read_archive, write_archive }
 import ./dossier { Dossier, is_ready_to_sign }
 import ./elections { counted, stages_of }
-import ./form { keeps_drawings }
 import ./examples { tied_example, worked_example }
 
 fn draw_for(form: Form, list: Size) -> Draw {
@@ -150,4 +149,20 @@ test "whichever lists are removed, each drawing still says who was drawn" {
     mended.remove_list(mended.lists[rng.below(mended.lists.size)].id)
     expect keeps_drawings(drawn, mended)
   }
+}
+
+test "a drawing is withdrawn once, only with a reason, and then never counts again" {
+  var form = tied_example()
+  draw = draw_for(form, 0)
+  record_drawing(edit form, draw, "Ute", "slips")
+  expect not withdraw_drawing(edit form, 0, " \u{a0}") and not withdraw_drawing(edit form, 1, "Why")
+  expect is_decided(form)
+  expect withdraw_drawing(edit form, 0, " Misread ") and not is_decided(form)
+  expect not withdraw_drawing(edit form, 0, "Another reason")
+
+  // The second drawing is then like the first in every way.
+  expect record_drawing(edit form, draw, "Ute", "slips") and is_decided(form)
+  expect account_of(form, counted(form)) == Account { counting: [1], others: [0] }
+  expect withdraw_drawing(edit form, 1, "Misread") and form.drawings[0] == form.drawings[1]
+  expect account_of(form, counted(form)) == Account { counting: [], others: [0, 1] }
 }

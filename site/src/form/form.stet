@@ -39,6 +39,7 @@ pub data Drawing is Json {
   slips: List<Slip>? = none,
   drawn_by: Text,
   method: Text,
+  withdrawn_because: Text? = none,
 }
 
 // A signature is tied to this type's JSON. So a field that's added has to be optional, which leaves
@@ -70,11 +71,14 @@ pub fn Form.blank() -> Form {
   }
 }
 
-// Each drawing is still in its place, and says what it said. Only its lists' positions may differ.
+// Each drawing is still in its place, and says what it said. Only its lists' positions may differ,
+// and it may have been withdrawn, which is final.
 pub fn keeps_drawings(before: Form, after: Form) -> Bool {
   before.drawings.size <= after.drawings.size and every at, was in before.drawings {
     now = after.drawings[at]
-    now == Drawing { ..was, draw: now.draw } and fell_alike(was.draw, now.draw)
+    now == Drawing { ..copy was, draw: now.draw, withdrawn_because: now.withdrawn_because }
+      and fell_alike(was.draw, now.draw)
+      and (was.withdrawn_because is none or now.withdrawn_because == was.withdrawn_because)
   }
 }
 
