@@ -35,12 +35,19 @@ copy" downloads it as a file, which the first screen opens again.
 
 ## Drawings of lots
 
+- Every drawing that was recorded is in the record exactly once, whatever is edited afterward. Those
+  that count come first. The others follow under their own heading, in the order they were recorded,
+  each with the reason for withdrawing it or a note that the count no longer reaches its tie. The
+  Seats step shows the same, whenever the seats can be counted. The check code covers them all.
+- Withdrawing a drawing needs a reason that isn't blank, and is final: it never decides a seat
+  again. One that has only lapsed counts again if its tie returns.
 - A drawing keeps its lists' and people's names as they stood when it was recorded, and always
   prints those. It follows its rows, so mending a name needs no new lots. Where a name now differs
   at all, apart from the space around it, the drawing adds the present one: "Jonas Weidner, now
   entered as Karl Neu". A list has its present number, or is called "Removed list".
 - A drawing that an earlier version saved has no names, and gets none afterward. It gives the places
-  and the lists' numbers, says "name not kept", and adds what's now entered there.
+  and the lists' numbers, says "name not kept", and adds what's now entered there. If that version
+  lost track of who was drawn when a list was removed, it says so. What it withdrew is gone.
 
 ## Open questions
 
@@ -64,9 +71,6 @@ be read another way, the page does this:
 These could do harm, and the brief doesn't settle them. **They need the owner's decision before a
 release.**
 
-- **Should the record show every drawing that was ever made?** One that's withdrawn leaves no trace,
-  and one that has lapsed isn't printed. So a committee could draw again unseen. A recount that
-  leaves the same lists tied at other figures also asks for a new drawing.
 - **Should each candidate have a date of birth?** A name with a word more or less is taken for
   another person's: "Dr. Anna Berg", "Anna Maria Berg" and "Anna Berg (1971)" aren't "Anna Berg". So
   one person who's entered in two such ways can hold two seats.

@@ -280,8 +280,11 @@ h1, h2, h3 { font-family: var(--font-heading); letter-spacing: 0 }
 .lot:has(:checked) { border-color: var(--tint); box-shadow: 0 0 0 1.5px var(--tint) }
 .lot small { display: block; color: var(--muted-foreground) }
 .recorded { display: flex; align-items: start; justify-content: space-between; gap: 1rem }
-.drawing { display: grid; gap: .25rem; break-inside: avoid }
-.lapsed { color: var(--muted-foreground) }
+.drawing, .set-aside { display: grid; gap: .25rem; break-inside: avoid }
+.set-aside { padding-inline-start: .8rem; border-inline-start: 3px solid var(--rule) }
+.part > .set-aside-title { margin: .5rem 0 0; font-size: 1.15rem }
+.withdrawal p { margin: 0 }
+.recorded .set-aside { color: var(--muted-foreground) }
 
 /* The picture of the council */
 
@@ -358,8 +361,8 @@ h1, h2, h3 { font-family: var(--font-heading); letter-spacing: 0 }
 .paper h3 { margin: 1.6rem 0 .5rem; font-size: 1.2rem; break-after: avoid; counter-increment: item }
 .paper h3::before { content: counter(item) ". " }
 .paper .substitution { margin: .6rem 0 }
-.paper :is(.substitution, .drawing) p { margin: 0 }
-.paper .drawing + .drawing { margin-top: .8rem }
+.paper :is(.substitution, .drawing, .set-aside) p { margin: 0 }
+.paper :is(.drawing + .drawing, .set-aside + .set-aside) { margin-top: .8rem }
 .paper .ledger :is(th, td) { height: auto; padding-block: .25rem; font-size: inherit }
 .paper .quotients td { padding-block: .12rem }
 .paper .quotient { padding-block: .05rem }

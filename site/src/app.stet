@@ -6,6 +6,7 @@ import ./state
 import ./views/masthead { Masthead }
 import ./views/steps { Steps }
 import ./views/welcome { Welcome }
+import ./views/withdrawal { WithdrawalDialog }
 
 // The built page works from any folder of any host.
 const config = site.Config { base: "./" }
@@ -14,5 +15,6 @@ view Page() {
   <Masthead/>
   if state.is_started { <Steps/> } else { <Welcome/> }
   <dialog.ConfirmDialog/>
+  <WithdrawalDialog/>
   <toasts.ToastList/>
 }

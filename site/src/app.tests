@@ -5,7 +5,7 @@ import ./form/dossier { Dossier }
 import ./form/elections { stages_of }
 import ./form/examples { worked_example }
 import ./form/field { Step }
-import ./form/form { Form, ListEntry, Nominee }
+import ./form/form { Drawing, Form, ListEntry, Nominee }
 import ./views/helpers {
   column, go_to, open_blank, open_copy, open_example, open_tie, paste_list, read, sign,
 }
@@ -179,6 +179,7 @@ test "nothing spills out of its place on the printed record, however long the wo
   (form.workplace, form.incidents) = (word, word)
   for edit member in form.committee { member.name += word }
   for edit drawing in form.drawings { (drawing.drawn_by, drawing.method) = (word, word) }
+  form.drawings.push(Drawing { ..form.drawings[0], withdrawn_because: word })
   for edit list in form.lists {
     list.name += word
     for edit nominee in list.nominees { nominee.name += word }
@@ -187,7 +188,8 @@ test "nothing spills out of its place on the printed record, however long the wo
   tab = open_printed(form)
   expect tab.bounding_boxes(css(".paper table")).all(box => box.x + box.width <= 659.0)
   for part in [
-    "header p", "> p", "td", "th", ".substitution", ".drawing", "h4", "li", ".signature",
+    "header p", "> p", "td", "th", ".substitution", ".drawing", ".set-aside", "h4", "li",
+    ".signature",
   ] {
     expect tab.count(css(".paper {part}")) > 0
       and not tab.overflows_horizontally(css(".paper {part}"))

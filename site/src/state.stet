@@ -123,6 +123,11 @@ pub fn confirm(question: Str, detail: Str, accept: Str) -> Bool {
     return false
   }
 
+  is_as_asked(asked_about)
+}
+
+// Says so, and returns false, if the election has changed since a question about it.
+pub fn is_as_asked(asked_about: Dossier?) -> Bool {
   @store.read_again()
   if @store.value.dossier == asked_about { return true }
   toasts.show("The election changed meanwhile, so nothing was done.", kind: :warning)

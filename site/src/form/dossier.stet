@@ -49,6 +49,7 @@ pub fn Dossier.is_locked(self) -> Bool { not @signatures.is_empty() }
 
 // Returns false, and changes nothing, once anyone has signed.
 pub fn Dossier.revise(edit self, form: Form) -> ignorable Bool {
+  require keeps_drawings(@form, form)
   claim result == (old @signatures).is_empty()
   claim if result { @form == form }
   claim @signatures == old @signatures

@@ -152,7 +152,7 @@ pub fn proceedings_of(form: Form) -> Proceedings? {
 }
 
 // The drawings that the result rests on, in the order that they were needed.
-pub fn drawings_used(form: Form, proceedings: Proceedings) -> List<Drawing> {
+fn drawings_used(form: Form, proceedings: Proceedings) -> List<Drawing> {
   claim every drawing in result { form.drawings.has(drawing) }
 
   // A drawing that has lapsed is never printed in place of a later one that fell the same way.

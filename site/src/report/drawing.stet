@@ -81,6 +81,14 @@ pub fn stakes(tie: Tie, language: Language) -> Text {
 }
 
 pub fn describe_result(form: Form, drawing: Drawing, language: Language) -> Text {
+  // When a list was removed, an earlier version could give its position to another in the drawing.
+  if not drawing.draw.settles(drawing.draw.tie) {
+    return language.pick(
+      "Who was drawn is no longer known.",
+      "Auf wen das Los fiel, ist nicht mehr bekannt.",
+    )
+  }
+
   var winners = List<Text>()
   for at, quotient in drawing.draw.tie.quotients {
     if drawing.draw.drawn.has(quotient) { winners.push(slip_text(form, drawing, at, language)) }
@@ -99,4 +107,18 @@ pub fn describe_method(drawing: Drawing, language: Language) -> Text {
     "Drawn by {drawing.drawn_by}. Method: {drawing.method}",
     "Gezogen von {drawing.drawn_by}. Verfahren: {drawing.method}",
   )
+}
+
+pub fn set_aside_title(language: Language) -> Text {
+  language.pick("Drawings that don’t count", "Losentscheide ohne Wirkung")
+}
+
+pub fn why_set_aside(drawing: Drawing, language: Language) -> Text {
+  match drawing.withdrawn_because {
+    some(reason) => "{language.pick("Withdrawn. Reason:", "Zurückgenommen. Grund:")} {reason}"
+    none => language.pick(
+      "The count no longer reaches this tie.",
+      "Zu diesem Gleichstand kommt es bei der Sitzverteilung nicht mehr.",
+    )
+  }
 }

@@ -1,15 +1,18 @@
 // An open tie with the form that settles it, and the drawings that have been recorded.
 import icons { Icon }
-import ../form/drawings { drawings_used, record_drawing }
+import ../form/drawings { account_of, record_drawing }
 import ../form/form { Drawing, Form }
 import ../form/typed { is_blank }
-import ../report/drawing { contender, describe_method, describe_result, describe_tie, stakes }
+import ../report/drawing {
+  contender, describe_method, describe_result, describe_tie, set_aside_title, stakes, why_set_aside,
+}
 import ../report/words { Language, division }
 import ../rules/count { Proceedings }
 import ../rules/quotient { Quotient }
 import ../rules/selection { Draw, Tie }
 import ../state { DrawingDraft, keep_drawing_draft }
 import ./fields { Part }
+import ./withdrawal { WithdrawButton }
 
 pub view OpenTie(proceedings: Proceedings, tie: Tie) {
   live draft = if state.drawing_draft is some(kept) and kept.draw.tie == tie {
@@ -109,32 +112,35 @@ pub view DrawingNote(form: Form, drawing: Drawing, language: Language) {
   </div>
 }
 
+// A drawing that doesn't count, and why.
+pub view SetAsideNote(form: Form, drawing: Drawing, language: Language) {
+  <div class="set-aside" class.lapsed={drawing.withdrawn_because is none}>
+    <p>{describe_tie(form, drawing, language)}</p>
+    <p>{describe_result(form, drawing, language)}</p>
+    <p>{describe_method(drawing, language)}</p>
+    <p><b>{why_set_aside(drawing, language)}</b></p>
+  </div>
+}
+
 pub view Drawings(proceedings: Proceedings) {
-  used = drawings_used(state.form, proceedings)
+  form = state.form
+  account = account_of(form, proceedings)
 
   <Part title="Lots that were drawn" source="Losentscheid">
-    for at, drawing in state.form.drawings key at {
+    for at in account.counting {
       <div class="recorded">
-        if used.has(drawing) {
-          <DrawingNote form={state.form} drawing={drawing} language={:english}/>
-        } else {
-          <p class="lapsed">
-            "{drawing.drawn_by} drew lots for a tie that the count doesn’t reach as things stand ({drawing.draw.tie.quotients.map(quotient => division(quotient)).join("; ")}). That drawing has no effect, and isn’t in the record."
-          </p>
-        }
-        <button class="small" aria-label="Withdraw drawing {at + 1}" on.click={withdraw(drawing)}>
-          "Withdraw"
-        </button>
+        <DrawingNote form={form} drawing={form.drawings[at]} language={:english}/>
+        <WithdrawButton at={at}/>
+      </div>
+    }
+    if not account.others.is_empty() {
+      <h3 class="set-aside-title">{set_aside_title(:english)}</h3>
+    }
+    for at in account.others {
+      <div class="recorded">
+        <SetAsideNote form={form} drawing={form.drawings[at]} language={:english}/>
+        if form.drawings[at].withdrawn_because is none { <WithdrawButton at={at}/> }
       </div>
     }
   </Part>
-}
-
-action withdraw(drawing: Drawing) {
-  skip if running
-
-  detail = "Do this only if it was entered wrongly, or no longer applies. Lots aren’t drawn again because of how they fell."
-  if await state.confirm("Withdraw this drawing?", detail, "Withdraw it") {
-    state.change(form => form.drawings.retain(other => other != drawing))
-  }
 }

@@ -1,5 +1,7 @@
 import test_tabs { BrowserTab, css, open_tab }
-import ./helpers { column, draw_lots, go_to, open_example, open_tie, read, set_votes }
+import ./helpers {
+  column, draw_lots, go_to, open_example, open_tie, read, set_votes, sign, withdraw,
+}
 
 with test_tabs
 
@@ -26,8 +28,7 @@ test "withdrawing a drawing opens the tie again, with nothing chosen" {
   tab = open_tie()
   draw_lots(tab, [1])
   expect column(tab, ".elected", 2).last() == "Petra Lindqvist"
-  tab.click("Withdraw drawing 1")
-  tab.click("Withdraw it")
+  withdraw(tab, 1, "Misread")
   expect tab.count(css(".elected")) == 0 and tab.count(css(".lot :checked")) == 0
   expect tab.is_visible("A tie stops the result")
 }
@@ -154,7 +155,7 @@ test "a lot never passes to a newcomer" {
   expect tab.is_visible("A tie stops the result") and tab.count(css(".elected")) == 0
   expect read(tab, ".lot b")
     == ["Petra Lindqvist, List 1 (Pflege zuerst)", "Nina Falk, List 3 (Offene Liste)"]
-  expect read(tab, ".drawing p").all(line => not line.contains("Nina Falk"))
+  expect read(tab, ".lapsed p")[1] == "Drawn to give way: Clara Winter, List 3 (Offene Liste)."
 }
 
 test "a drawing keeps the name that was drawn when another is typed over its row" {
@@ -165,4 +166,81 @@ test "a drawing keeps the name that was drawn when another is typed over its row
   expect column(tab, ".elected", 2) == ["Markus Vogel", "Dirk Lehmann", "Miriam Okafor"]
   expect read(tab, ".drawing b")
     == ["Drawn to give way: Jonas Weidner, now entered as Karl Neu, List 3 (Frischer Wind)."]
+}
+
+test "a drawing isn't withdrawn without a reason, or twice" {
+  tab = open_tie()
+  draw_lots(tab, [1])
+  tab.click("Withdraw drawing 1")
+  tab.type("Reason", each("", "  "))
+  tab.press_in("Reason", "enter")
+  expect tab.is_disabled("Withdraw it")
+  tab.click("Cancel")
+  expect column(tab, ".elected", 2).last() == "Petra Lindqvist"
+
+  withdraw(tab, 1, "Misread")
+  expect tab.count(css(".set-aside")) == 1 and tab.count(css(".recorded button")) == 0
+}
+
+test "a lapsed drawing that's withdrawn doesn't count when its tie returns" {
+  tab = open_tie()
+  draw_lots(tab, [2])
+  set_votes(tab, [121, 59, 64])
+  withdraw(tab, 1, "Miscounted")
+  set_votes(tab, [120, 60, 64])
+  expect tab.is_visible("A tie stops the result")
+  expect read(tab, ".set-aside b") == ["Withdrawn. Reason: Miscounted"]
+}
+
+test "a withdrawal isn't carried out if another tab has withdrawn or signed meanwhile" {
+  asked = open_tie()
+  draw_lots(asked, [1])
+  asked.click("Withdraw drawing 1")
+  asked.type("Reason", "Too late")
+  other = open_tab("/?step=seats")
+  if each(true, false) {
+    withdraw(other, 1, "Misread")
+    draw_lots(other, [1])
+  } else {
+    go_to(other, "Record")
+    sign(other, "Ute Maas")
+  }
+
+  asked.click("Withdraw it")
+  expect asked.is_visible("The election changed meanwhile, so nothing was done.")
+  expect asked.count(css(".drawing")) == 1 and not asked.screen().contains("Too late")
+}
+
+test "a drawing still names whoever was drawn once their row has gone" {
+  tab = open_drawn_to_give_way()
+  go_to(tab, "Lists")
+  tab.type("Name of no. 1 on list 3", "Karl Neu")
+  tab.click("Remove no. 1 on list 3")
+  go_to(tab, "Seats")
+  draw_lots(tab, [3])
+  go_to(tab, "Record")
+  expect read(tab, ".drawing b") == ["Drawn to give way: Rafael Costa, List 3 (Frischer Wind)."]
+  expect read(tab, ".set-aside p")[1..] == [
+    "Drawn to give way: Jonas Weidner, List 3 (Frischer Wind).",
+    "Drawn by Ute Maas. Method: Slips",
+    "The count no longer reaches this tie.",
+  ]
+}
+
+test "a drawing still names the list that was drawn once it has gone, and no other" {
+  tab = open_tie()
+  go_to(tab, "Election")
+  tab.type("Seats on the council", "1")
+  tab.type("Gender in the minority", "No minimum applies")
+  set_votes(tab, [100, 100, 44])
+  draw_lots(tab, [1])
+  go_to(tab, "Lists")
+  tab.click("Remove list 1")
+  tab.click("Remove")
+  set_votes(tab, [100, 44], spoiled: 104)
+  go_to(tab, "Record")
+  expect read(tab, ".set-aside p")[..2] == [
+    "2 lists have exactly the same quotient, with only 1 seat left (§ 15(2) WO). Removed list (Pflege zuerst): 100 ÷ 1 = 100; List 1 (Technik und Küche): 100 ÷ 1 = 100.",
+    "Drawn for a seat: Removed list (Pflege zuerst).",
+  ]
 }

@@ -1,9 +1,10 @@
 // The record as it's printed. It has each item that § 16(1) WO asks for.
 import ../form/dossier { Dossier, check_code }
-import ../form/drawings { drawings_used }
+import ../form/drawings { account_of }
 import ../form/form { Form }
 import ../form/sums { percent }
 import ../form/typed { is_blank, tidy }
+import ../report/drawing { set_aside_title }
 import ../report/words { Language, date_text, percent_text, seat_count }
 import ../rules/award { Seat }
 import ../rules/ballots { Figures }
@@ -11,7 +12,7 @@ import ../rules/count { Council, Proceedings }
 import ./council { Members, Reserves }
 import ./fields { ListMark }
 import ./ledger { Heading, Ledger }
-import ./lots { DrawingNote }
+import ./lots { DrawingNote, SetAsideNote }
 import ./quotients { Quotients }
 import ./substitutions { Substitutions }
 
@@ -134,13 +135,19 @@ view Totals(proceedings: Proceedings, council: Council, language: Language) {
 }
 
 view Lots(form: Form, proceedings: Proceedings, language: Language) {
-  used = drawings_used(form, proceedings)
+  account = account_of(form, proceedings)
 
-  if used.is_empty() {
+  if account.counting.is_empty() {
     <p>{language.pick("No tie affected a seat.", "Ein Losentscheid war nicht erforderlich.")}</p>
   }
-  for at, drawing in used key at {
-    <DrawingNote form={form} drawing={drawing} language={language}/>
+  for at in account.counting {
+    <DrawingNote form={form} drawing={form.drawings[at]} language={language}/>
+  }
+  if not account.others.is_empty() {
+    <h3 class="set-aside-title">{set_aside_title(language)}</h3>
+  }
+  for at in account.others {
+    <SetAsideNote form={form} drawing={form.drawings[at]} language={language}/>
   }
 }
 

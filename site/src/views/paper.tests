@@ -6,7 +6,7 @@ import ../form/dossier { Dossier }
 import ../form/examples { tied_example }
 import ../form/form { Form, ListEntry, Nominee }
 import ../rules/candidates { Gender }
-import ./helpers { draw_lots, go_to, open_copy, read, set_votes, sign }
+import ./helpers { draw_lots, go_to, open_copy, read, set_votes, sign, withdraw }
 
 with test_tabs
 
@@ -70,8 +70,7 @@ test "every line of an eventful record is right, in both languages" {
 
 test "withdrawing one of several drawings opens just its own tie" {
   tab = open_eventful()
-  tab.click("Withdraw drawing 4")
-  tab.click("Withdraw it")
+  withdraw(tab, 4, "Misread")
   expect read(tab, ".lot b") == ["List 1 (Nord)", "List 4 (West)"]
   expect tab.count(css(".drawing")) == 2 and tab.count(css(".lapsed")) == 1
 }

@@ -139,3 +139,20 @@ test "signatures that were given before the count's date stand, but no more are 
   expect read(tab, ".to-do li")
     == ["The count is dated 19 March 2062, which is after today. Nobody can sign before that day."]
 }
+
+test "an earlier version's drawings are all printed, with what's known of them" {
+  tab = open_copy(saved_earlier)
+  expect read(tab, ".drawing b") == [
+    "Drawn to give way: No. 1 (name not kept, now entered as Jonas Weidner), List 3 (name not kept, now entered as Frischer Wind).",
+  ]
+  lines = read(tab, ".set-aside p")
+  expect lines.size == 8
+    and lines[..4] == [
+      "2 lists have exactly the same quotient, with only 1 seat left (§ 15(2) WO). Removed list (name not kept): 100 ÷ 1 = 100; List 1 (name not kept, now entered as Gemeinsam stark): 100 ÷ 1 = 100.",
+      "Who was drawn is no longer known.",
+      "Drawn by Renate Albers. Method: A coin",
+      "The count no longer reaches this tie.",
+    ]
+  expect lines[5]
+    == "Drawn for a seat: List 1 (name not kept, now entered as Gemeinsam stark); List 2 (name not kept, now entered as Schicht und Werkstatt)."
+}

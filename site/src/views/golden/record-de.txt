@@ -51,6 +51,11 @@ Gezogen von Ute Maas. Verfahren: Slips
 2 Listen haben dieselbe folgende Höchstzahl für einen Sitz, der auf das Geschlecht in der Minderheit übergeht (§ 15 Abs. 5 Nr. 2 WO). Liste 1 (Nord): 120 ÷ 2 = 60; Liste 4 (West): 60 ÷ 1 = 60.
 Einen Sitz erhält nach dem Los: Liste 4 (West).
 Gezogen von Ute Maas. Verfahren: Slips
+Losentscheide ohne Wirkung
+2 Listen haben dieselbe Höchstzahl; zu vergeben: 1 Sitz (§ 15 Abs. 2 WO). Liste 3 (Süd): 80 ÷ 1 = 80; Liste 4 (West): 80 ÷ 1 = 80.
+Einen Sitz erhält nach dem Los: Liste 4 (West).
+Gezogen von Ute Maas. Verfahren: Slips
+Zu diesem Gleichstand kommt es bei der Sitzverteilung nicht mehr.
 Gewählte Mitglieder
 Sitz Name Geschlecht Liste und Platz Höchstzahl
 1 Ada weiblich 1 Nord, Platz 1 120 ÷ 1 = 120 Los

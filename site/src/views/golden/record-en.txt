@@ -51,6 +51,11 @@ Drawn by Ute Maas. Method: Slips
 2 lists have exactly the same quotient for a seat that moves to the minority gender (§ 15(5) no. 2 WO). List 1 (Nord): 120 ÷ 2 = 60; List 4 (West): 60 ÷ 1 = 60.
 Drawn for a seat: List 4 (West).
 Drawn by Ute Maas. Method: Slips
+Drawings that don’t count
+2 lists have exactly the same quotient, with only 1 seat left (§ 15(2) WO). List 3 (Süd): 80 ÷ 1 = 80; List 4 (West): 80 ÷ 1 = 80.
+Drawn for a seat: List 4 (West).
+Drawn by Ute Maas. Method: Slips
+The count no longer reaches this tie.
 Elected members
 Seat Name Gender List and place Quotient
 1 Ada Woman 1 Nord, no. 1 120 ÷ 1 = 120 lots
