@@ -23,6 +23,11 @@ pub fn paste_list(tab: BrowserTab, number: Int, name: Str, people: Str) {
   tab.click(css("dialog button.primary"))
 }
 
+pub fn undo_removal(tab: BrowserTab, name: Str) {
+  at = tab.texts(css("[data-kind]")).find_where(toast => toast.contains(name)) else panic("no Undo")
+  tab.click(css("[data-kind]:nth-child({at + 1}) button", showing: "Undo"))
+}
+
 // The text of each element that a selector finds, with ordinary spaces.
 pub fn read(tab: BrowserTab, selector: Str) -> List<Text> {
   tab.texts(css(selector)).map(text => text.replace("\u{a0}", " "))

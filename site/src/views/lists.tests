@@ -1,17 +1,12 @@
 import random
 import test_tabs { BrowserTab, css, open_tab }
-import ./helpers { go_to, open_blank, open_example, open_tie, paste_list }
+import ./helpers { go_to, open_blank, open_example, open_tie, paste_list, undo_removal }
 
 with test_tabs
 
 fn names(tab: BrowserTab, list: Int) -> List<Text> {
   size = tab.count(css("[aria-label='List {list}'] .nominee"))
   List.filled_by(size, at => tab.value("Name of no. {at + 1} on list {list}"))
-}
-
-fn undo_removal(tab: BrowserTab, name: Str) {
-  at = tab.texts(css("[data-kind]")).find_where(toast => toast.contains(name)) else panic("no Undo")
-  tab.click(css("[data-kind]:nth-child({at + 1}) button", showing: "Undo"))
 }
 
 test "Enter goes on to a new row, but not from an empty one" {

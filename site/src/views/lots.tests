@@ -1,6 +1,6 @@
 import test_tabs { BrowserTab, css, open_tab }
 import ./helpers {
-  column, draw_lots, go_to, open_example, open_tie, read, set_votes, sign, withdraw,
+  column, draw_lots, go_to, open_example, open_tie, read, set_votes, sign, undo_removal, withdraw,
 }
 
 with test_tabs
@@ -135,23 +135,32 @@ test "lots aren't drawn again because a list that wasn't in the tie is removed" 
   expect read(tab, ".drawing b") == ["Drawn for a seat: List 2 (Offene Liste)."]
 }
 
-test "a lot never passes to a newcomer" {
+// Petra Lindqvist and Clara Winter tie to give way.
+fn open_tie_with_last_row() -> BrowserTab {
   tab = open_tie()
   go_to(tab, "Election")
   tab.type("Seats on the council", "8")
   tab.type("Its minimum of seats", "4")
   set_votes(tab, [120, 64, 60])
-  expect read(tab, ".lot b")
-    == ["Petra Lindqvist, List 1 (Pflege zuerst)", "Clara Winter, List 3 (Offene Liste)"]
-  draw_lots(tab, [3])
+  tab
+}
 
-  // Clara Winter's row has the highest id, which would be the next to be given out.
+// Clara Winter's row has the highest id, which would be the next to be given out.
+fn replace_last_row(tab: BrowserTab) {
   go_to(tab, "Lists")
   tab.click("Remove no. 2 on list 3")
   tab.click("Add a candidate to list 3")
   tab.type("Name of no. 2 on list 3", "Nina Falk")
   tab.type("Gender of no. 2 on list 3", "Woman")
   go_to(tab, "Seats")
+}
+
+test "a lot never passes to a newcomer" {
+  tab = open_tie_with_last_row()
+  expect read(tab, ".lot b")
+    == ["Petra Lindqvist, List 1 (Pflege zuerst)", "Clara Winter, List 3 (Offene Liste)"]
+  draw_lots(tab, [3])
+  replace_last_row(tab)
   expect tab.is_visible("A tie stops the result") and tab.count(css(".elected")) == 0
   expect read(tab, ".lot b")
     == ["Petra Lindqvist, List 1 (Pflege zuerst)", "Nina Falk, List 3 (Offene Liste)"]
@@ -166,6 +175,18 @@ test "a drawing keeps the name that was drawn when another is typed over its row
   expect column(tab, ".elected", 2) == ["Markus Vogel", "Dirk Lehmann", "Miriam Okafor"]
   expect read(tab, ".drawing b")
     == ["Drawn to give way: Jonas Weidner, now entered as Karl Neu, List 3 (Frischer Wind)."]
+}
+
+test "a lot doesn't pass to someone who was off the list at the drawing, and is put back" {
+  tab = open_tie_with_last_row()
+  replace_last_row(tab)
+  draw_lots(tab, [3])
+  go_to(tab, "Lists")
+  tab.click("Remove no. 2 on list 3")
+  undo_removal(tab, "Clara Winter")
+  go_to(tab, "Seats")
+  expect read(tab, ".lot b").last() == "Clara Winter, List 3 (Offene Liste)"
+  expect read(tab, ".lapsed p")[1] == "Drawn to give way: Nina Falk, List 3 (Offene Liste)."
 }
 
 test "a drawing isn't withdrawn without a reason, or twice" {
