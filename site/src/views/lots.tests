@@ -1,3 +1,4 @@
+import random
 import test_tabs { BrowserTab, css, open_tab }
 import ./helpers {
   column, draw_lots, go_to, open_example, open_tie, read, set_votes, sign, undo_removal, withdraw,
@@ -264,4 +265,31 @@ test "a drawing still names the list that was drawn once it has gone, and no oth
     "2 lists have exactly the same quotient, with only 1 seat left (§ 15(2) WO). Removed list (Pflege zuerst): 100 ÷ 1 = 100; List 1 (Technik und Küche): 100 ÷ 1 = 100.",
     "Drawn for a seat: Removed list (Pflege zuerst).",
   ]
+}
+
+test "however people come, go and are put back, each has a drawing of their own, and only one" {
+  set_time_limit(120s)
+  var rng = random.new(u64(each(0..6)))
+  tab = open_tie_with_last_row()
+  var present = "Clara Winter", removed = List<Text>(), drawn = Set<Text>()
+  for step in 0..6 {
+    if rng.below(3) > 0 and drawn.add(present) { draw_lots(tab, [3]) }
+    go_to(tab, "Lists")
+    tab.click("Remove no. 2 on list 3")
+    removed.push(present)
+    if step > 0 and rng.below(2) == 0 {
+      present = removed.remove(rng.below(removed.size))
+      undo_removal(tab, present)
+    } else {
+      present = "Nina Falk {step}"
+      tab.click("Add a candidate to list 3")
+      tab.type("Name of no. 2 on list 3", present)
+      tab.type("Gender of no. 2 on list 3", "Woman")
+    }
+
+    go_to(tab, "Seats")
+    own = "Drawn to give way: {present}, List 3 (Offene Liste)."
+    expect read(tab, ".drawing b") == if drawn.has(present) { [own] } else { [] }
+    expect tab.count(css(".drawing, .lapsed")) == drawn.size
+  }
 }
