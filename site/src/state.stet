@@ -180,13 +180,13 @@ var gaps = Gaps()
 pub action remove_nominee(list_id: Int, nominee: Nominee, at: Size) {
   overlap if running
 
-  id = nominee.id
+  (id, drawings_then) = (nominee.id, @form.drawings.size)
   gap = @gaps.leave(list_id, at)
   change(it => it.change_list(list_id, list => list.nominees.retain(other => other.id != id)))
   if is_blank(nominee.name) { return }
   if await toasts.show_with_button("Removed {nominee.name}.", "Undo") {
     position = @gaps.position_of(gap)
-    change(it => it.put_back(list_id, nominee, position))
+    change(it => it.put_back(list_id, nominee, position, drawings_then))
     if not @is_locked { @gaps.fill(gap) }
   }
 }

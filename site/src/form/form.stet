@@ -169,9 +169,12 @@ pub fn Form.add_nominee(edit self, list_id: Int, name: Str, gender: Gender?) {
   @change_list(list_id, list => list.nominees.push(Nominee { id, name, gender }))
 }
 
-// They keep their id, by which a drawing knows them, unless a new row has taken it.
-pub fn Form.put_back(edit self, list_id: Int, nominee: Nominee, at: Size) {
-  id = if @ids().has(nominee.id) { @unused_id() } else { nominee.id }
+// They keep their id, by which a drawing knows them, unless a new row has taken it, even one that's
+// now only in a drawing. `drawings_then` is how many drawings there were when they were removed.
+pub fn Form.put_back(edit self, list_id: Int, nominee: Nominee, at: Size, drawings_then: Size) {
+  last_drawn = @drawings.find_last_where(drawing => (drawing.nominee_ids else []).has(nominee.id))
+  is_taken = @ids().has(nominee.id) or (last_drawn is some(last) and last >= drawings_then)
+  id = if is_taken { @unused_id() } else { nominee.id }
   @change_list(list_id, list => {
     list.nominees.insert(min(at, list.nominees.size), Nominee { ..nominee, id })
   })

@@ -14,7 +14,7 @@ test "however rows are added, removed and put back, typing in one changes no oth
     match rng.below(3) {
       0 => form.add_nominee(list_id, "New", none)
       1 => if form.lists[at].nominees.pop() is some(last) { removed.push((list_id, last)) }
-      else => if removed.pop() is some((home, nominee)) { form.put_back(home, nominee, 0) }
+      else => if removed.pop() is some((home, nominee)) { form.put_back(home, nominee, 0, 0) }
     }
 
     for row, nominee in form.lists.flat_map(list => list.nominees) {
