@@ -1,3 +1,4 @@
+import ./drawings { withdraw_drawing }
 import ./elections { drawn_example }
 import ./examples { tied_example, worked_example }
 
@@ -90,4 +91,23 @@ test "a form that nobody could sign doesn't count as signed, whatever its file s
   signed_on = time.Date.parse("2026-03-19") else panic("a date")
   signatures = [1, 2].map(member => Signature { member, signed_on, code: check_code(form) })
   expect not json.decode<Dossier>(json.encode(Dossier { form, signatures })).is_signed()
+}
+
+// The claim on Dossier rests on this check.
+test "a drawing isn't kept if it's dropped, reworded, made to fall otherwise or revived" {
+  var before = drawn_example()
+  expect withdraw_drawing(edit before, 0, "Misread") and keeps_drawings(drawn_example(), before)
+
+  var after = copy before
+  match each(0..7) {
+    0 => after.drawings.clear()
+    1 => after.drawings[0].withdrawn_because = none
+    2 => after.drawings[0].withdrawn_because = "Another reason"
+    3 => after.drawings[0].slips = none
+    4 => after.drawings[0].drawn_by = "Someone else"
+    5 => after.drawings[0].draw.tie.quotients[1].votes = 61
+    else => after.drawings[0].draw.drawn = before.drawings[0].draw.tie.quotients[1..]
+  }
+
+  expect keeps_drawings(before, before) and not keeps_drawings(before, after)
 }
