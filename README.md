@@ -48,13 +48,17 @@ copy" downloads it as a file, which the first screen opens again.
 - A drawing that an earlier version saved has no names, and gets none afterward. It gives the places
   and the lists' numbers, says "name not kept", and adds what's now entered there. If that version
   lost track of who was drawn when a list was removed, it says so. What it withdrew is gone.
+- The page knows only the election that's open. It can't see a drawing that was never recorded, or
+  one that's left behind by starting again or by opening an older copy.
+- An earlier build drops the names and the reasons, and could count a withdrawn drawing. So don't
+  open an election in one once it has a drawing from this version.
 
-## Open questions
+## What has been decided
 
 The brief doesn't name a regulation. The page follows §§ 15 and 16 of the Wahlordnung (WO) and
 §§ 9, 15 and 25 of the Betriebsverfassungsgesetz (BetrVG), written from memory of them. **No lawyer
 has checked the procedure, the citations or the German wording.** Where the law is silent or could
-be read another way, the page does this:
+be read another way, these six readings stand:
 
 - A list with no votes gets no seats and no reserves, even if that leaves a seat empty or the
   minimum unmet.
@@ -68,14 +72,15 @@ be read another way, the page does this:
   The page doesn't work out who steps in for a particular absence.
 - One list alone means a vote for individual candidates, which the page doesn't count.
 
-These could do harm, and the brief doesn't settle them. **They need the owner's decision before a
-release.**
+These are decided too, and each has its limit:
 
-- **Should each candidate have a date of birth?** A name with a word more or less is taken for
-  another person's: "Dr. Anna Berg", "Anna Maria Berg" and "Anna Berg (1971)" aren't "Anna Berg". So
-  one person who's entered in two such ways can hold two seats.
-- **Should a signature cover the result?** The check code covers what was entered, and the result is
-  counted afresh. If a later version counts differently, it shows its result as signed.
+- **No dates of birth are required,** and the comparison of names is close enough. A name with a
+  word more or less is taken for another person's: "Dr. Anna Berg", "Anna Maria Berg" and "Anna Berg
+  (1971)" aren't "Anna Berg". So one person who's entered in two such ways can hold two seats.
+- **A signature covers the entries.** The result is counted afresh, so a later version that counted
+  differently would show its own result as signed. The paper signed in ink is what fixes the result.
+- **A recount that leaves lists tied at other figures needs new lots,** even if they're the same
+  lists. The new lots may fall the other way, and the record has both drawings.
 
 ## The rules that it keeps
 
@@ -110,17 +115,28 @@ site/src/form.
   gives way, and where a seat moves. In each, one of two equal quotients is preferred only by a
   drawing in the form that was made on that question, among just those lists and quotients, and for
   that many places. A drawing on who gives way also keeps which candidates' rows were in it, and
-  counts only while those stand in the same places. Each such drawing is handed to the record, and
-  there's no council while a tie is open.
+  counts only while those stand in the same places. There's no council while a tie is open.
+- **A withdrawn drawing never decides a seat.** A drawing can be withdrawn once, and only with a
+  reason, and that changes nothing else in the form.
+- **Each of the form's drawings is handed to the record exactly once:** among those that count if
+  the count used it, and otherwise among the others, in the order they were recorded.
+- **A drawing is recorded with the names that its lists and people have then.** A new row never gets
+  an id that a drawing remembers.
 - **The count stops only for a real tie,** in which equal quotients compete for too few places in
   the choice that it has reached. Any drawing that fills those places is accepted, if it says who
   drew and how, and no other is. The count then gets past that tie.
 - **Just a complete form with no open tie can be signed,** by a member of its committee, once each,
   and with a date that isn't before the count's. It counts as signed just when it's such a form, and
   the chair and another member have signed its present check code.
-- **A file is opened only if** each of its drawings says who drew and how, and no tie has two
-  different drawings that could settle it.
+- **A file is opened only if** each of its drawings says who drew and how, and why if it's
+  withdrawn, and no tie has two different drawings that could settle it.
 - **A signed form can't be edited** until its signatures are withdrawn.
+
+### Checked at every change
+
+No change to the form drops a drawing, alters its names or how it fell, or takes back a withdrawal.
+One that did would be stopped before it was saved. It's proved that recording a drawing, withdrawing
+one and removing a list always pass this check.
 
 ### Where the proofs stop
 
@@ -148,8 +164,11 @@ site/src/form.
   a, o or u, so Müller, Mueller and Muller are one. Two people with one name have to be told apart,
   as by a year of birth. A misspelling isn't noticed.
 - A drawing survives a mended name, and the removal of a list that wasn't in it. It doesn't pass to
-  a new list that takes a removed one's place.
-- That Undo puts candidates back in their order, whichever removal is undone first.
+  a new list that takes a removed one's place, or to someone else who's put back by Undo.
+- That a drawing is printed with the names that it kept, and with any that have replaced them. That's
+  tried on 200 elections whose names are typed over.
+- That Undo puts candidates back in their order, whichever removal is undone first, and that typing
+  in one row then changes no other.
 - That changing any word or digit of a signed form changes its check code.
 - Everything that's shown or printed: the tables, the explanations, the picture and the advice.
   Page tests read them back. One compares every line of a record that has each kind of tie, in both
@@ -157,7 +176,8 @@ site/src/form.
 - That the record gives the date that's in the field. While that isn't a date, as with the year
   20277, it gives none, and nobody can sign. Today's date comes from the device's clock.
 - Saving, opening and fitting a phone. A crash is tested by erasing what a killed browser can lose.
-  Text in the dialog for pasting isn't kept until it's added.
+  Text in the dialogs for pasting and withdrawing isn't kept until it's used. A signed file from an
+  earlier version is opened and read back.
 - Two tabs at once. A yes counts only if the election hasn't changed since the question.
 
 A signature on the screen is a name and a date, tied to the form's check code (80 bits of its
@@ -181,6 +201,6 @@ Counts go up to 9,999,999, and councils up to 199 seats.
 
 The page uses Stet's look, data_table, sortable, tabs, dialog, toasts, icons and the file button of
 uploads. It leaves out extra/undo, since only removing a candidate needs an Undo, and going back
-through whole forms would also take back a drawing of lots without asking. It leaves out the
+through whole forms would also take back a drawing of lots. It leaves out the
 translated `messages`, since the record's language is chosen apart from the page's. Choices of three
 or four plain words are the browser's own select, so it needs no menus or combobox.
