@@ -120,8 +120,7 @@ site/src/form.
   reason, and that changes nothing else in the form.
 - **Each of the form's drawings is handed to the record exactly once:** among those that count if
   the count used it, and otherwise among the others, in the order they were recorded.
-- **A drawing is recorded with the names that its lists and people have then.** A new row never gets
-  an id that a drawing remembers.
+- **A drawing is recorded with the names that its lists and people have then.**
 - **The count stops only for a real tie,** in which equal quotients compete for too few places in
   the choice that it has reached. Any drawing that fills those places is accepted, if it says who
   drew and how, and no other is. The count then gets past that tie.
@@ -164,9 +163,10 @@ one and removing a list always pass this check.
   a, o or u, so Müller, Mueller and Muller are one. Two people with one name have to be told apart,
   as by a year of birth. A misspelling isn't noticed.
 - A drawing survives a mended name, and the removal of a list that wasn't in it. It doesn't pass to
-  a new list that takes a removed one's place, or to someone else who's put back by Undo.
-- That a drawing is printed with the names that it kept, and with any that have replaced them. That's
-  tried on 200 elections whose names are typed over.
+  a new list or person who takes a removed one's place, or to someone else who's put back by Undo.
+  Only the picking of a new id, which is never one that a drawing remembers, is proved.
+- That a drawing is printed with the names that it kept, and with any that have replaced them.
+  That's tried on 200 elections whose names are typed over.
 - That Undo puts candidates back in their order, whichever removal is undone first, and that typing
   in one row then changes no other.
 - That changing any word or digit of a signed form changes its check code.
