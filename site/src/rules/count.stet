@@ -107,6 +107,8 @@ pub fn count(contest: Contest, draws: [Draw]) -> Proceedings {
   }
 
   correction = correct(contest, won.seats, draws)
+
+  // A tie that follows the substitutions is among the lists' present votes too.
   proof ties_fit_the_votes(contest, won.seats, correction.substitutions)
   proof steps_fit_the_votes(contest, won.seats, correction.substitutions)
   prove if contest.minimum is some(minimum) {
