@@ -2,8 +2,9 @@
 
 A form for the committee that counts a German works council election by lists. It reconciles the
 ballots, awards the seats by the highest quotients (d'Hondt), explains each substitution for the
-gender in the minority, and writes the record to sign and print, in English or German. It runs in
-the browser, has no server, and sends nothing anywhere.
+gender in the minority, and writes the record to sign and print, in English or German. Then it
+fills the seats of those who decline, and writes the notice of the final council. It runs in the
+browser, has no server, and sends nothing anywhere.
 
 It's written in Stet, whose pages are experimental. It has been tried only in Chromium.
 
@@ -14,7 +15,7 @@ It's written in Stet, whose pages are experimental. It has been tried only in Ch
 
 ## Using it
 
-Start a new record, or explore one of the two examples, and go through five steps:
+Start a new record, or explore one of the two examples, and go through six steps:
 
 1. **Election.** The workplace, the committee, and the seats and the minimum from the election
    notice. Give the headcounts too, and the form checks the notice against the law.
@@ -29,6 +30,8 @@ Start a new record, or explore one of the two examples, and go through five step
 5. **Record.** The chair and at least one other member sign. Then print it, and sign it in ink.
    Nobody can sign while the count's date is after today, by the device's own clock and time zone.
    The seats are still counted, and signatures that were already given stand.
+6. **Council.** Once the record is signed, enter who declines, and print the addendum and the notice
+   of the final council. Until then, the step only asks for the signatures.
 
 The browser keeps one election, and saves it at each change, in a way that outlasts a crash. "Save a
 copy" downloads it as a file, which the first screen opens again.
@@ -52,6 +55,54 @@ copy" downloads it as a file, which the first screen opens again.
   one that's left behind by starting again or by opening an older copy.
 - An earlier build drops the names and the reasons, and could count a withdrawn drawing. So don't
   open an election in one once it has a drawing from this version.
+
+## Declines
+
+People may decline (§ 17 WO) before the final council is posted (§ 18 WO). **These rules are a
+reading that no lawyer has checked.** Temporary absences are left out, and deadlines aren't checked.
+
+Any member or reserve may decline, on a date that's neither before the count nor after today.
+Declines apply in the order that they were entered, whatever their dates. A reserve who declines
+just leaves the reserves. A member's seat keeps its number, and is filled like this:
+
+1. Each seat belongs to the list whose quotient won it, before any substitution.
+2. If the remaining members are short of the minimum, and any reserve is of the minority gender,
+   only such reserves qualify. The first on the declining member's list comes in. If it has none,
+   the seat moves, but still belongs where it did.
+3. Otherwise the first reserve of the list that the seat belongs to comes in, even one who gave way
+   earlier. If that list has none, the seat moves, and belongs to its new list from then on.
+4. A seat that moves goes to the first qualifying reserve of the list with the highest next
+   quotient, among lists that have one. That quotient is its votes divided by one more than its
+   remaining members, who are the members that stood on it.
+5. With no reserves left, the seat stays empty.
+
+No other seat changes hands, even if an earlier substitution is no longer needed. Nothing done in
+this step changes the signed record, its check code or its signatures.
+
+- **Equal highest quotients need lots.** Until they're recorded, no council is shown and neither
+  paper can be printed. Later declines can be entered, and wait. Such a drawing counts only for its
+  own decline. It's kept, named and withdrawn like any other, but is in the addendum and not in the
+  record.
+- **A decline can't be edited or erased.** It can be withdrawn, for good, with a reason that isn't
+  blank. The others are then applied afresh, and that person may decline again.
+- **Reopening the form keeps the declines and their drawings,** which apply again once it's signed.
+  A decline follows its row and keeps its name, as a drawing does. If that person is by then neither
+  member nor reserve, it's listed as having no effect. Someone who's removed and typed in again has
+  a new row, and has to decline again. A decline's date is checked only when it's entered, so it
+  stands if the count's date is changed later.
+- **The addendum** gives every decline in order, with its date and its drawings. It says who came in
+  and why, who was passed over and which quotients were compared, or else why it was withdrawn.
+- **Passed over** are the reserves who didn't qualify under rule 2, and have nobody above them on
+  their list who did. They're named for the successor's list, the declining member's, and the one
+  that the seat belongs to. If that one has no reserves, they're also named for each list whose next
+  quotient is at least that of the successor's list.
+- **The notice** gives the members with their seats and the lists that they stood on, and the
+  reserves in order. It mentions any empty seat or unmet minimum, but no declines.
+- **Both papers** have the workplace, the count's date, lines to sign in ink, the record's check
+  code, and a second code that also covers the declines and their drawings. The signatures on the
+  screen are for the record alone, so these papers don't show them.
+- All this is saved, also in copies, and an election that was saved earlier has no declines. An
+  earlier build drops them, so don't open an election in one once it has a decline.
 
 ## What has been decided
 
