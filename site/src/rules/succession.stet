@@ -1,12 +1,14 @@
-// Finds who takes over a seat that has to go to the gender in the minority (§ 15(5) WO).
+// Finds who takes over a seat that has to go to the gender in the minority (§ 15(5) WO), or that a
+// member has declined (§ 17 WO).
 import ./award { Seat, is_seated }
 import ./candidates { Candidate, are_in_ballot_order }
 import ./contest { Contest }
 import ./quotient { Quotient }
 import ./selection { Draw, Lots, Tie, are_as_recorded, can_be_drawn, goes_before, select, tie_of }
 
-// `entering` is none while the lists that could receive the seat wait for lots.
-pub data Succession { entering: Seat?, lots: Lots }
+// `entering` is none while the lists that could receive the seat wait for lots. `compared` has
+// those lists' next quotients, and is empty if the seat stays with its list.
+pub data Succession { entering: Seat?, lots: Lots, compared: List<Quotient> = [] }
 
 // The candidates of the minority gender who have no seat, in ballot order.
 pub fn waiting_for(contest: Contest, seats: [Seat]) -> List<Candidate> {
@@ -15,8 +17,8 @@ pub fn waiting_for(contest: Contest, seats: [Seat]) -> List<Candidate> {
   contest.contenders().filter(c => contest.is_minority(c) and not is_seated(seats, c))
 }
 
-// The list's highest quotient that hasn't won a seat. This is only asked of a list that still has
-// someone waiting, and such a list has never had to give a seat away.
+// The list's votes divided by one more than its seats. In the count, that's its highest quotient
+// that hasn't won a seat, since a list that has someone waiting has never had to give a seat away.
 pub fn next_quotient(contest: Contest, seats: [Seat], list: Size) -> Quotient {
   require list < contest.tally.figures.votes.size
 
@@ -111,5 +113,5 @@ pub fn succeed(
     Seat { quotient, holder: heads[pool.find(quotient) else panic("it came from the pool")] }
   })
 
-  Succession { entering, lots: selection.lots }
+  Succession { entering, lots: selection.lots, compared: pool }
 }

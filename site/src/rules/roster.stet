@@ -1,0 +1,131 @@
+// The council after the count, from which people may decline (§ 17 WO).
+import ./award { Seat }
+import ./candidates { Candidate, are_in_ballot_order }
+import ./contest { Contest }
+import ./count { Council, Proceedings }
+import ./minimum { shortfall }
+import ./quotient { Quotient }
+import ./selection { Draw, Lots, Tie }
+import ./succession { next_quotient, succeed }
+
+// `number` is the seat's position in the record, from 0. It belongs to the list of the quotient
+// `belongs_to`, which needn't be its holder's.
+pub data Mandate { number: Size, belongs_to: Quotient, seat: Seat }
+
+// How a vacated seat was filled. `compared` has the lists' next quotients, if it had to move.
+pub data Refill {
+  vacated: Mandate,
+  entering: Seat,
+  is_for_minimum: Bool,
+  passed_over: List<Candidate>,
+  compared: List<Quotient>,
+  lots: Lots,
+}
+
+// What comes of one decline.
+pub type Effect =
+  | no_effect
+  | left_reserves(Candidate)
+  | left_empty(Mandate)
+  | refilled(Refill)
+  | tied(Tie)
+
+// An empty seat isn't among the `members`.
+pub type Roster {
+  pub readonly contest: Contest,
+  pub readonly members: List<Mandate>,
+  pub readonly reserves: List<Candidate>,
+}
+
+pub fn Roster.of(proceedings: Proceedings, council: Council) -> Roster {
+  members = List.filled_by(council.seats.size, number => {
+    Mandate {
+      number,
+      belongs_to: proceedings.award.seats[number].quotient,
+      seat: council.seats[number],
+    }
+  })
+
+  Roster { contest: proceedings.contest, members, reserves: council.reserves }
+}
+
+pub fn Roster.seats(self) -> List<Seat> { @members.map(member => member.seat) }
+
+// The seats that nobody holds, with any that the count itself couldn't fill.
+pub fn Roster.empty_seats(self) -> List<Size> {
+  List
+    .filled_by(@contest.seats, number => Size(number))
+    .filter(number => not @members.any(member => member.number == number))
+}
+
+// Takes someone off the council or the reserves. It changes nothing while lots are awaited.
+pub fn Roster.strike(edit self, person: Candidate, draws: [Draw]) -> Effect {
+  if @reserves.find(person) is some(rank) {
+    @reserves.remove(rank)
+    return :left_reserves(person)
+  }
+
+  at = @members.find_where(member => member.seat.holder == person) else return :no_effect
+  if @reserves.is_empty() { return :left_empty(@members.remove(at)) }
+
+  effect = @fill(@members[at], draws)
+  if effect is :refilled(refill) {
+    (vacated, entering) = (refill.vacated, refill.entering)
+    belongs_to = if refill.is_for_minimum { vacated.belongs_to } else { entering.quotient }
+    @members[at] = Mandate { number: vacated.number, belongs_to, seat: entering }
+    @reserves.remove(@reserves.find(entering.holder) else panic("they were a reserve"))
+  }
+
+  effect
+}
+
+// A successor is found just as for a substitution, but among other people and from another list.
+fn Roster.fill(self, vacated: Mandate, draws: [Draw]) -> Effect {
+  remaining = @members.filter(member => member != vacated).map(member => member.seat)
+  of_minority = @reserves.filter(reserve => @contest.is_minority(reserve))
+  is_for_minimum = shortfall(@contest, remaining) > 0 and not of_minority.is_empty()
+  succession = if is_for_minimum {
+    succeed(@contest, remaining, of_minority, vacated.seat.quotient, draws)
+  } else {
+    succeed(@contest, remaining, @reserves, vacated.belongs_to, draws)
+  }
+
+  if succession.lots is :awaited(tie) { return :tied(tie) }
+  entering = succession.entering else panic("no lots are awaited")
+  :refilled(Refill {
+    vacated,
+    entering,
+    is_for_minimum,
+    passed_over: if is_for_minimum {
+      @passed_over(vacated, remaining, entering.holder)
+    } else {
+      []
+    },
+    compared: succession.compared,
+    lots: succession.lots,
+  })
+}
+
+// The reserves who stand above all of the minority gender on a list that had a claim to the seat.
+fn Roster.passed_over(
+  self,
+  vacated: Mandate,
+  remaining: [Seat],
+  successor: Candidate,
+) -> List<Candidate> {
+  would_move = not @reserves.any(reserve => reserve.list == vacated.belongs_to.list)
+  to_match = next_quotient(@contest, remaining, successor.list)
+  var passed = List<Candidate>()
+  for list in 0..@contest.tally.figures.votes.size {
+    has_claim = [successor.list, vacated.seat.holder.list, vacated.belongs_to.list].has(list)
+      or (would_move and not to_match.beats(next_quotient(@contest, remaining, list)))
+    if not has_claim { continue }
+    for reserve in @reserves {
+      if reserve.list != list { continue }
+      if @contest.is_minority(reserve) { break }
+      passed.push(reserve)
+    }
+  }
+
+  passed
+}
