@@ -1,22 +1,16 @@
 import random
 import ./ballots { Count }
-import ./count { count }
 import ./fixtures { contest_of, holders }
 import ./roster_model { ModelCouncil, ModelSeat, after_decline }
 
 // Any tie in the count itself goes to the first lists.
-fn proceedings_for(contest: Contest) -> Proceedings {
+fn roster_for(contest: Contest) -> Roster {
   var draws = List<Draw>()
   while count(contest, draws).open_tie() is some(tie) {
     draws.push(Draw { tie, drawn: tie.quotients[..tie.room] })
   }
 
-  count(contest, draws)
-}
-
-fn roster_for(contest: Contest) -> Roster {
-  proceedings = proceedings_for(contest)
-  Roster.of(proceedings, proceedings.council() else panic("its lots are drawn"))
+  Roster.of(contest, draws) else panic("its lots are drawn")
 }
 
 fn strike(edit roster: Roster, name: Str) -> ignorable Effect {
@@ -99,13 +93,12 @@ test "until everyone has declined, each decline does just what the five rules sa
   seats = 1 + rng.below(8)
   contest = contest_of(seats, rng.below(seats + 1), lists)
   var roster = roster_for(contest)
-  won = proceedings_for(contest).award.seats
   var model = ModelCouncil {
     votes: lists.map(list => Int(list.0)),
     women: contest.candidates.filter(it => it.gender == :woman).map(it => it.name),
     minimum: contest.minimum?.seats else 0,
-    seats: List.filled_by(won.size, at => {
-      ModelSeat { belongs_to: won[at].holder.list, holder: roster.members[at].seat.holder.name }
+    seats: roster.members.map(member => {
+      ModelSeat { belongs_to: member.belongs_to.list, holder: member.seat.holder.name }
     }),
     reserves: roster.reserves.map(reserve => reserve.name),
   }

@@ -97,6 +97,15 @@ pub fn succeed(
     is_successor(contest, seats, waiting, leaving, seat, result.lots)
   }
 
+  claim if waiting.any(c => c.list == leaving.list) {
+    result.compared.is_empty()
+  } else {
+    every quotient: Quotient {
+      result.compared.has(quotient)
+        == any c in waiting { quotient == next_quotient(contest, seats, c.list) }
+    }
+  }
+
   if first_on(leaving.list, waiting) is some(holder) {
     return Succession { entering: Seat { quotient: leaving, holder }, lots: :not_needed }
   }
