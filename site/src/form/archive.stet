@@ -1,5 +1,6 @@
 // An election as a file, to keep with its papers or to carry to another computer.
 import json { Json }
+import ./declines { can_trust_declines }
 import ./dossier { Dossier }
 import ./drawings { can_trust_drawings, has_credible_drawings }
 import ./form { Form }
@@ -16,17 +17,19 @@ pub fn read_archive(text: Str) -> Dossier? {
   claim if result is some(dossier) { has_credible_drawings(dossier.form) }
 
   archive = try json.try_decode<Archive>(text)
-  if archive.format != format_name or not is_well_formed(archive.dossier.form) { return none }
+  if archive.format != format_name or not is_well_formed(archive.dossier) { return none }
   archive.dossier
 }
 
 // The page always keeps these true, but a file may have been written by anything.
-fn is_well_formed(form: Form) -> Bool {
+fn is_well_formed(dossier: Dossier) -> Bool {
+  form = dossier.form
   ids = form.ids()
   form.committee.size >= 2
     and Set.of(ids).size == ids.size
     and (ids + form.remembered_ids()).all(id => 0 < id <= u32.max_value())
     and can_trust_drawings(form)
+    and can_trust_declines(dossier.declines)
 }
 
 pub fn file_name(form: Form) -> Text {

@@ -1,17 +1,24 @@
-// The form with its signatures. Whoever signs, signs one exact form.
+// The form with its signatures, and the declines that follow them. Whoever signs, signs one exact form.
 import codec
 import json { Json }
 import sha256
 import time
+import ../rules/candidates { Candidate }
+import ./declines { Decline, keeps_declines, row_of, who_may_decline }
 import ./drawings { proceedings_of }
 import ./form { Form, keeps_drawings }
 import ./review { review }
 import ./soundness { has_heading, is_sound }
+import ./typed { is_blank, tidy }
 
 // `member` is a committee member's id, and `code` is the check code of the form that they signed.
 pub data Signature is Json { member: Int, signed_on: time.Date, code: Text }
 
-pub type Dossier { pub readonly form: Form, pub readonly signatures: List<Signature> = [] }
+pub type Dossier {
+  pub readonly form: Form,
+  pub readonly signatures: List<Signature> = [],
+  pub readonly declines: List<Decline> = [],
+}
   // Nothing changes under a signature. The signatures have to be withdrawn first.
   claim every method { (old @signatures).is_empty() or @form == old @form }
   // No change to the form loses a drawing, or alters what one says.
@@ -23,14 +30,28 @@ pub type Dossier { pub readonly form: Form, pub readonly signatures: List<Signat
         or (@form.counted_on is some(day) and day <= signature.signed_on)
     }
   }
+  // No decline is ever edited or erased.
+  claim every method { keeps_declines(old @declines, @declines) }
+  // The declines change only under a signed record, which then stays just as it is.
+  claim every method {
+    @declines == old @declines
+      or ((old self).is_signed() and @form == old @form and @signatures == old @signatures)
+  }
 
 pub Dossier is Json
 
 pub fn Dossier.new(form: Form) -> Dossier { Dossier { form } }
 
 // It's printed on the record, so that a sheet of paper can be matched with a saved file.
-pub fn check_code(form: Form) -> Text {
-  digits = codec.hex(sha256.sha256(json.encode(form))).upper_ascii()
+pub fn check_code(form: Form) -> Text { code_of(json.encode(form)) }
+
+// It's printed on the addendum and the notice, and covers the declines as well as the form.
+pub fn Dossier.second_code(self) -> Text {
+  code_of(json.encode(@form) + json.encode(@declines))
+}
+
+fn code_of(text: Str) -> Text {
+  digits = codec.hex(sha256.sha256(text)).upper_ascii()
   List.filled_by(5, at => Text(digits[at * 4..at * 4 + 4])).join("-")
 }
 
@@ -119,4 +140,49 @@ pub fn Dossier.is_signed(self) -> Bool {
   signers.has(chair.id)
     and @form.committee.any(member => member.id != chair.id and signers.has(member.id))
     and is_ready_to_sign(@form)
+}
+
+pub fn Dossier.decline(
+  edit self,
+  person: Candidate,
+  declined_on: time.Date,
+  today: time.Date,
+) -> ignorable Bool {
+  claim result
+    == ((old self).is_signed()
+      and @form.counted_on is some(day)
+      and day <= declined_on <= today
+      and proceedings_of(@form) is some(proceedings)
+      and who_may_decline(@form, proceedings.contest, old @declines).has(person))
+  claim if result {
+    row_of(@form, person) is some(nominee_id)
+      and @declines == old @declines + [Decline { nominee_id, name: person.name, declined_on }]
+  } else {
+    @declines == old @declines
+  }
+
+  if not @is_signed() or is_before_count(@form, declined_on) or declined_on > today { return false }
+  proceedings = proceedings_of(@form) else panic("a signed form is counted")
+  if not who_may_decline(@form, proceedings.contest, @declines).has(person) { return false }
+  nominee_id = row_of(@form, person) else panic("each candidate has a row")
+  @declines.push(Decline { nominee_id, name: person.name, declined_on })
+  true
+}
+
+pub fn Dossier.withdraw_decline(edit self, at: Size, reason: Str) -> ignorable Bool {
+  claim result
+    == ((old self).is_signed()
+      and not is_blank(reason)
+      and (old @declines).get(at) is some(was)
+      and was.withdrawn_because is none)
+  claim if result { @declines[at].withdrawn_because == tidy(reason) }
+  claim every other, decline in @declines {
+    (result and other == at) or (old @declines).get(other) == decline
+  }
+
+  if not @is_signed() or is_blank(reason) or at >= @declines.size { return false }
+  edit decline = @declines[at]
+  if decline.withdrawn_because is not none { return false }
+  decline.withdrawn_because = tidy(reason)
+  true
 }

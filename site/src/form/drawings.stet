@@ -1,7 +1,9 @@
 // The committee's drawings of lots. The page never draws lots itself.
 import ../rules/count { Proceedings, count, fits_the_votes }
 import ../rules/quotient { Quotient }
+import ../rules/roster { Roster }
 import ../rules/selection { Draw, Tie, has_no_repeats, is_drawing_for }
+import ../rules/vacancy { is_as_elected }
 import ./form { Drawing, Form, Slip, keeps_drawings }
 import ./review { review }
 import ./soundness { is_contest_of, is_sound }
@@ -149,6 +151,16 @@ pub fn proceedings_of(form: Form) -> Proceedings? {
   }
 
   count(try review(form).contest, current_draws(form))
+}
+
+// The council that the form elects, before anyone declines.
+pub fn roster_of(form: Form) -> Roster? {
+  claim (result is none) == (proceedings_of(form)?.council() is none)
+  claim if result is some(roster) {
+    proceedings_of(form) is some(proceedings) and is_as_elected(roster, proceedings)
+  }
+
+  Roster.of(try review(form).contest, current_draws(form))
 }
 
 // The drawings that the result rests on, in the order that they were needed.

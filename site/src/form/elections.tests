@@ -1,8 +1,10 @@
 // Generated forms, for the tests of counting, signing and explaining a whole election.
 import random
-import ../rules/candidates { Gender }
+import time
+import ../rules/candidates { Candidate, Gender }
 import ../rules/count { Proceedings }
 import ../rules/selection { Draw }
+import ./dossier { Dossier, check_code }
 import ./drawings { proceedings_of, record_drawing }
 import ./examples { tied_example, worked_example }
 import ./form { Form, ListEntry, Minority, Nominee }
@@ -64,4 +66,28 @@ pub fn drawn_example() -> Form {
   tie = counted(form).open_tie() else panic("its last seat is tied")
   expect record_drawing(edit form, Draw { tie, drawn: tie.quotients[..1] }, "Ute", "slips")
   form
+}
+
+pub fn date_of(text: Str) -> time.Date { time.Date.parse(text) else panic("it's a date") }
+
+pub fn sign_all(edit dossier: Dossier) {
+  for member in [1, 2] {
+    expect dossier.sign(member, check_code(dossier.form), date_of("2026-05-01"))
+  }
+}
+
+pub fn signed(form: Form) -> Dossier {
+  var dossier = Dossier(form)
+  sign_all(edit dossier)
+  dossier
+}
+
+pub fn candidate_named(form: Form, name: Str) -> Candidate {
+  counted(form).contest.candidates.first_where(it => it.name == name) else panic("nobody is {name}")
+}
+
+// Each of them declines on 4 May 2026.
+pub fn decline_all(edit dossier: Dossier, names: [Str]) {
+  day = date_of("2026-05-04")
+  for name in names { expect dossier.decline(candidate_named(dossier.form, name), day, day) }
 }
