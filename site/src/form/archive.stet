@@ -29,7 +29,7 @@ fn is_well_formed(dossier: Dossier) -> Bool {
     and Set.of(ids).size == ids.size
     and (ids + form.remembered_ids()).all(id => 0 < id <= u32.max_value())
     and can_trust_drawings(form)
-    and can_trust_declines(dossier.declines)
+    and can_trust_declines(form, dossier.declines)
 }
 
 pub fn file_name(form: Form) -> Text {

@@ -4,22 +4,25 @@ import json { Json }
 import time
 import ../rules/candidates { Candidate }
 import ../rules/contest { Contest }
-import ../rules/roster { Effect, Roster }
-import ../rules/selection { Tie }
-import ./drawings { roster_of }
-import ./form { Form }
+import ../rules/quotient { Quotient }
+import ../rules/roster { Effect, Refill, Roster }
+import ../rules/selection { Draw, Tie }
+import ./drawings { is_attested, roster_of }
+import ./form { Drawing, Form }
 import ./typed { is_blank }
 
-// It follows the row with this id, and keeps the name that the row had when it was entered.
+// It follows the row with this id, and keeps the name that the row had when it was entered. Its
+// `drawings` count for no other decline.
 pub data Decline is Json {
   nominee_id: Int,
   name: Text,
   declined_on: time.Date,
+  drawings: List<Drawing> = [],
   withdrawn_because: Text? = none,
 }
 
-// Each decline is still in its place, and says what it said. It may have been withdrawn, which is
-// final.
+// Each decline, and each of its drawings, is still in its place and says what it said. It may have
+// been withdrawn, which is final.
 pub spec fn keeps_declines(before: [Decline], after: [Decline]) -> Bool {
   before.size <= after.size and every at, was in before {
     now = after[at]
@@ -27,6 +30,12 @@ pub spec fn keeps_declines(before: [Decline], after: [Decline]) -> Bool {
       and now.name == was.name
       and now.declined_on == was.declined_on
       and (was.withdrawn_because is none or now.withdrawn_because == was.withdrawn_because)
+      and was.drawings.size <= now.drawings.size
+      and every number, drawing in was.drawings {
+        kept = now.drawings[number]
+        kept == Drawing { ..drawing, withdrawn_because: kept.withdrawn_because }
+          and (drawing.withdrawn_because is none or kept == drawing)
+      }
   }
 }
 
@@ -36,6 +45,30 @@ pub fn row_of(form: Form, candidate: Candidate) -> Int? {
 
 fn Decline.stands_for(self, form: Form, candidate: Candidate) -> Bool {
   @withdrawn_because is none and row_of(form, candidate) == @nominee_id
+}
+
+// A decline's drawing isn't changed when a list is removed. This gives it with the positions that
+// its lists have now, unless one of them has gone or it's withdrawn.
+fn present_draw(form: Form, drawing: Drawing) -> Draw? {
+  if drawing.withdrawn_because is not none { return none }
+  var quotients = List<Quotient>(), drawn = List<Quotient>()
+  for at, quotient in drawing.draw.tie.quotients {
+    list = try form.lists.find_where(entry => drawing.list_ids.get(at) == entry.id)
+    quotients.push(Quotient { ..quotient, list })
+    if drawing.draw.drawn.has(quotient) { drawn.push(Quotient { ..quotient, list }) }
+  }
+
+  Draw { tie: Tie { ..drawing.draw.tie, quotients }, drawn }
+}
+
+fn Decline.draws(self, form: Form) -> List<Draw> {
+  @drawings.filter_map(drawing => present_draw(form, drawing))
+}
+
+// The position of the one drawing that counts, if lots decided this decline's `effect`.
+pub fn Decline.counting_drawing(self, form: Form, effect: Effect) -> Size? {
+  :refilled(Refill { lots: :held(draw), .. }) = effect else return none
+  try @drawings.find_where(drawing => present_draw(form, drawing) == draw)
 }
 
 // The members and the reserves. However the seats change hands, and even while a tie is open,
@@ -62,7 +95,7 @@ pub fn Aftermath.council(self) -> Roster? {
 fn Aftermath.then(take self, form: Form, decline: Decline) -> Aftermath {
   if @open_tie() is not none { return self }
   match copy @roster.contest.candidates.first_where(it => decline.stands_for(form, it)) {
-    some(person) => @effects.push(@roster.strike(person, []))
+    some(person) => @effects.push(@roster.strike(person, decline.draws(form)))
     none => @effects.push(:no_effect)
   }
 
@@ -77,8 +110,12 @@ pub fn aftermath_of(form: Form, declines: [Decline]) -> Aftermath? {
 }
 
 // The page records no others, but a file may have been written by anything.
-pub fn can_trust_declines(declines: [Decline]) -> Bool {
+pub fn can_trust_declines(form: Form, declines: [Decline]) -> Bool {
   declines.all(decline => {
-    not is_blank(decline.name) and not (decline.withdrawn_because is some(why) and is_blank(why))
+    ties = decline.draws(form).map(draw => draw.tie)
+    not is_blank(decline.name)
+      and not (decline.withdrawn_because is some(why) and is_blank(why))
+      and decline.drawings.all(is_attested)
+      and ties.all(tie => ties.count(other => other == tie) == 1)
   })
 }

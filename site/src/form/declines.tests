@@ -1,7 +1,10 @@
+import random
 import ./archive { read_archive, write_archive }
 import ./dossier { Dossier, check_code }
-import ./elections { candidate_named, date_of, decline_all, sign_all, signed }
-import ./examples { worked_example }
+import ./elections {
+  candidate_named, date_of, decline_all, draw_successor, sign_all, signed, stages_of,
+}
+import ./examples { tied_example, worked_example }
 
 fn council_of(dossier: Dossier) -> Roster {
   aftermath_of(dossier.form, dossier.declines)?.council() else panic("no tie is open")
@@ -76,4 +79,119 @@ test "a file keeps its declines, and is refused if one has no name or a blank re
   file = write_archive(dossier)
   expect read_archive(file) == dossier
   expect read_archive(file.replace(each("Misheard", "Cem Yıldız"), " ")) is none
+}
+
+// A man is needed for Samuel Adjei's seat, and the first two lists tie for it.
+fn tied_decline() -> Dossier {
+  var dossier = signed(Form { ..tied_example(), seats: "5" })
+  decline_all(edit dossier, ["Samuel Adjei"])
+  dossier
+}
+
+fn open_tie_of(dossier: Dossier) -> Tie? {
+  aftermath_of(dossier.form, dossier.declines)?.open_tie()
+}
+
+test "a later decline waits for the lots, which are drawn once and only with who drew and how" {
+  var dossier = tied_decline()
+  decline_all(edit dossier, ["Nils Baumann"])
+  expect aftermath_of(dossier.form, dossier.declines)?.council() is none
+  tie = open_tie_of(dossier) else panic("it's tied")
+  draw = Draw { tie, drawn: tie.quotients[1..] }
+  expect not dossier.draw_for_decline(draw, " ", "slips")
+  expect not dossier.draw_for_decline(draw, "Ute", "")
+  expect not dossier.draw_for_decline(Draw { tie, drawn: tie.quotients }, "Ute", "slips")
+  expect dossier.draw_for_decline(draw, "Ute", "slips") and holder(dossier, 2) == "Ole Janssen"
+  expect not dossier.draw_for_decline(draw, "Ute", "slips")
+  expect dossier.declines.map(decline => decline.drawings.size) == [1, 0]
+}
+
+test "a decline's drawing is withdrawn once, with a reason, and the second code covers it" {
+  var dossier = tied_decline(), codes = Set<Text>()
+  expect codes.add(dossier.second_code())
+  draw_successor(edit dossier, 1)
+  expect codes.add(dossier.second_code())
+  for (at, number, reason) in [(0, 0, " "), (0, 1, "Why"), (1, 0, "Why")] {
+    expect not dossier.withdraw_decline_drawing(at, number, reason)
+  }
+
+  expect dossier.withdraw_decline_drawing(0, 0, "Misread") and open_tie_of(dossier) is not none
+  expect codes.add(dossier.second_code()) and not dossier.withdraw_decline_drawing(0, 0, "Again")
+}
+
+test "a drawing doesn't pass to a later decline that has the same tie" {
+  var dossier = tied_decline()
+  tie = open_tie_of(dossier)
+  draw_successor(edit dossier, 1)
+  dossier.withdraw_decline(0, "Misheard")
+  decline_all(edit dossier, ["Samuel Adjei"])
+  expect tie is not none and open_tie_of(dossier) == tie
+}
+
+test "a decline's drawing outlasts a mended name and another list's removal, but not a recount" {
+  var form = Form { ..tied_example(), seats: "5" }
+  id = form.add_list()
+  form.change_list(id, list => (list.name, list.votes) = ("Unheard of", "0"))
+  form.add_nominee(id, "Ida", :woman)
+  form.lists.insert(0, form.lists.remove(3))
+  var dossier = signed(form)
+  decline_all(edit dossier, ["Samuel Adjei"])
+  draw_successor(edit dossier, 2)
+
+  form.remove_list(id)
+  form.lists[1].name = "Technik"
+  var recounted = copy form
+  for at, votes in ["116", "58", "70"] { recounted.lists[at].votes = votes }
+  for (revised, is_tied) in [(form, false), (recounted, true), (form, false)] {
+    dossier.reopen()
+    dossier.revise(revised)
+    sign_all(edit dossier)
+    expect (open_tie_of(dossier) is not none) == is_tied
+  }
+
+  expect holder(dossier, 2) == "Nils Baumann"
+}
+
+test "a file is refused if a decline's drawing doesn't say who drew, or its tie has two" {
+  var dossier = tied_decline()
+  draw_successor(edit dossier, 1)
+  dossier.withdraw_decline_drawing(0, 0, "Misread")
+  draw_successor(edit dossier, 0)
+  file = write_archive(dossier)
+  expect read_archive(file) == dossier
+  expect read_archive(file.replace(each("\"Ute\"", "\"Misread\""), "\" \"")) is none
+  expect read_archive(file.replace("withdrawn_because", "remark")) is none
+}
+
+fn names_in(roster: Roster) -> List<Text> {
+  roster.seats().map(seat => seat.holder.name) + roster.reserves.map(reserve => reserve.name)
+}
+
+test "however people decline and withdraw, the lots lead to a council of just the others" {
+  set_time_limit(120s)
+  seed = each(0..100)
+  form = stages_of(seed).last() else panic("there's a last stage")
+  var dossier = signed(form), rng = random.new(u64(seed))
+  everyone = names_in(council_of(dossier))
+  for _ in 0..15 {
+    before = council_of(dossier)
+    if not dossier.declines.is_empty() and (before.members.is_empty() or rng.below(4) == 0) {
+      dossier.withdraw_decline(rng.below(dossier.declines.size), "Misheard")
+    } else {
+      decline_all(edit dossier, [before.members[rng.below(before.members.size)].seat.holder.name])
+    }
+
+    while open_tie_of(dossier) is some(tie) {
+      draw_successor(edit dossier, tie.quotients[rng.below(tie.quotients.size)].list)
+      expect dossier.declines.all(decline => decline.drawings.size < 15)
+    }
+
+    gone = dossier.declines.filter(it => it.withdrawn_because is none).map(it => it.name)
+    left = names_in(council_of(dossier)).sorted()
+    expect left == everyone.filter(name => not gone.has(name)).sorted()
+    expect left
+      == who_may_decline(form, before.contest, dossier.declines).map(it => it.name).sorted()
+  }
+
+  expect read_archive(write_archive(dossier)) == dossier
 }

@@ -4,9 +4,10 @@ import json { Json }
 import sha256
 import time
 import ../rules/candidates { Candidate }
-import ./declines { Decline, keeps_declines, row_of, who_may_decline }
-import ./drawings { proceedings_of }
-import ./form { Form, keeps_drawings }
+import ../rules/selection { Draw, is_drawing_for }
+import ./declines { Decline, aftermath_of, keeps_declines, row_of, who_may_decline }
+import ./drawings { has_present_names, ids_of, proceedings_of, slip_for }
+import ./form { Drawing, Form, keeps_drawings }
 import ./review { review }
 import ./soundness { has_heading, is_sound }
 import ./typed { is_blank, tidy }
@@ -30,7 +31,7 @@ pub type Dossier {
         or (@form.counted_on is some(day) and day <= signature.signed_on)
     }
   }
-  // No decline is ever edited or erased.
+  // No decline is ever edited or erased, and neither is any of its drawings.
   claim every method { keeps_declines(old @declines, @declines) }
   // The declines change only under a signed record, which then stays just as it is.
   claim every method {
@@ -184,5 +185,70 @@ pub fn Dossier.withdraw_decline(edit self, at: Size, reason: Str) -> ignorable B
   edit decline = @declines[at]
   if decline.withdrawn_because is not none { return false }
   decline.withdrawn_because = tidy(reason)
+  true
+}
+
+// Returns false unless the drawing settles the tie that holds up the declines now.
+pub fn Dossier.draw_for_decline(edit self, draw: Draw, drawn_by: Str, method: Str) -> ignorable Bool {
+  claim result
+    == ((old self).is_signed()
+      and aftermath_of(@form, old @declines)?.open_tie() is some(open)
+      and is_drawing_for(draw, open)
+      and not is_blank(drawn_by)
+      and not is_blank(method))
+  claim result or @declines == old @declines
+
+  // It's added to the decline that's tied, with the names that its lists have then.
+  claim if result and aftermath_of(@form, old @declines) is some(before) {
+    @declines.size == (old @declines).size and every at, was in old @declines {
+      if at + 1 == before.effects.size {
+        @declines[at].drawings.last() is some(added)
+          and @declines[at] == Decline { ..was, drawings: was.drawings + [added] }
+          and added.draw == draw
+          and has_present_names(@form, added)
+      } else {
+        @declines[at] == was
+      }
+    }
+  }
+
+  if not @is_signed() or is_blank(drawn_by) or is_blank(method) { return false }
+  aftermath = aftermath_of(@form, @declines) else return false
+  tie = aftermath.open_tie() else return false
+  if not draw.settles(tie) { return false }
+  @declines[aftermath.effects.size - 1].drawings.push(Drawing {
+    draw,
+    list_ids: ids_of(@form, tie),
+    slips: tie.quotients.map(quotient => slip_for(@form, tie, quotient)),
+    drawn_by: tidy(drawn_by),
+    method: tidy(method),
+  })
+
+  true
+}
+
+// `at` is the decline's position, and `number` is the drawing's among its own.
+pub fn Dossier.withdraw_decline_drawing(
+  edit self,
+  at: Size,
+  number: Size,
+  reason: Str,
+) -> ignorable Bool {
+  claim result
+    == ((old self).is_signed()
+      and not is_blank(reason)
+      and (old @declines).get(at)?.drawings.get(number) is some(was)
+      and was.withdrawn_because is none)
+  claim if result {
+    @declines[at].drawings[number].withdrawn_because == tidy(reason)
+  } else {
+    @declines == old @declines
+  }
+
+  if not @is_signed() or is_blank(reason) { return false }
+  if at >= @declines.size or number >= @declines[at].drawings.size { return false }
+  edit drawing = @declines[at].drawings[number]
+  if drawing.withdrawn_because is not none { return false }
+  drawing.withdrawn_because = tidy(reason)
   true
 }

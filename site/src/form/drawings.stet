@@ -33,7 +33,7 @@ spec fn still_applies(form: Form, drawing: Drawing) -> Bool {
 }
 
 // It has the name that each of its lists has now, and each person's if it's about giving way.
-spec fn has_present_names(form: Form, drawing: Drawing) -> Bool {
+pub spec fn has_present_names(form: Form, drawing: Drawing) -> Bool {
   tie = drawing.draw.tie
   slips = drawing.slips else return false
   slips.size == tie.quotients.size and every at, quotient in tie.quotients {
@@ -67,7 +67,7 @@ pub spec fn has_credible_drawings(form: Form) -> Bool {
   }
 }
 
-fn ids_of(form: Form, tie: Tie) -> List<Int> {
+pub fn ids_of(form: Form, tie: Tie) -> List<Int> {
   claim if every quotient in tie.quotients { quotient.list < form.lists.size } {
     result.size == tie.quotients.size
       and every at, quotient in tie.quotients { result[at] == form.lists[quotient.list].id }
@@ -81,7 +81,7 @@ fn holder_of(form: Form, quotient: Quotient) -> Int? {
   (try form.lists.get(quotient.list)).nominees.get(quotient.divisor - 1)?.id
 }
 
-fn slip_for(form: Form, tie: Tie, quotient: Quotient) -> Slip {
+pub fn slip_for(form: Form, tie: Tie, quotient: Quotient) -> Slip {
   list = form.lists[quotient.list]
   if tie.question != :giving_way { return Slip { list: tidy(list.name) } }
   Slip { list: tidy(list.name), person: tidy(list.nominees[quotient.divisor - 1].name) }
@@ -109,9 +109,15 @@ pub fn can_trust_drawings(form: Form) -> Bool {
   claim if result { has_credible_drawings(form) }
 
   settling = current_drawings(form).filter(drawing => drawing.draw.settles(drawing.draw.tie))
-  form.drawings.all(drawing => not is_blank(drawing.drawn_by) and not is_blank(drawing.method))
-    and not form.drawings.any(drawing => drawing.withdrawn_because is some(why) and is_blank(why))
+  form.drawings.all(is_attested)
     and settling.all(a => settling.all(b => a == b or a.draw.tie != b.draw.tie))
+}
+
+// It says who drew and how, and why if it's withdrawn.
+pub fn is_attested(drawing: Drawing) -> Bool {
+  not is_blank(drawing.drawn_by)
+    and not is_blank(drawing.method)
+    and not (drawing.withdrawn_because is some(why) and is_blank(why))
 }
 
 fn current_draws(form: Form) -> List<Draw> {

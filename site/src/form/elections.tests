@@ -4,6 +4,7 @@ import time
 import ../rules/candidates { Candidate, Gender }
 import ../rules/count { Proceedings }
 import ../rules/selection { Draw }
+import ./declines { aftermath_of }
 import ./dossier { Dossier, check_code }
 import ./drawings { proceedings_of, record_drawing }
 import ./examples { tied_example, worked_example }
@@ -90,4 +91,11 @@ pub fn candidate_named(form: Form, name: Str) -> Candidate {
 pub fn decline_all(edit dossier: Dossier, names: [Str]) {
   day = date_of("2026-05-04")
   for name in names { expect dossier.decline(candidate_named(dossier.form, name), day, day) }
+}
+
+// Records that the list in this position was drawn for the decline that's tied.
+pub fn draw_successor(edit dossier: Dossier, list: Size) {
+  tie = aftermath_of(dossier.form, dossier.declines)?.open_tie() else panic("there's no tie")
+  drawn = tie.quotients.filter(quotient => quotient.list == list)
+  expect dossier.draw_for_decline(Draw { tie, drawn }, "Ute", "slips")
 }
