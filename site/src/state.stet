@@ -6,6 +6,7 @@ import storage
 import time
 import widgets/dialog
 import widgets/toasts
+import ./form/declines { Decline }
 import ./form/dossier { Dossier, is_before_count }
 import ./form/drawings { proceedings_of }
 import ./form/field { Field, Step }
@@ -141,10 +142,13 @@ pub fn close() {
   @store.change(saved => if saved.dossier == shown { saved = Saved {} })
 }
 
-pub fn change(make_change: pure fn(edit Form)) {
+pub fn change(make_change: pure fn(edit Form)) { add_rows((form, _) => make_change(edit form)) }
+
+// A change that adds rows is given the declines, so that no new row takes the id of one of theirs.
+pub fn add_rows(make_change: pure fn(edit Form, [Decline])) {
   is_changed = change_dossier(dossier => {
     var revised = copy dossier.form
-    make_change(edit revised)
+    make_change(edit revised, dossier.declines)
     dossier.revise(revised)
   })
 
@@ -180,13 +184,16 @@ var gaps = Gaps()
 pub action remove_nominee(list_id: Int, nominee: Nominee, at: Size) {
   overlap if running
 
-  (id, drawings_then) = (nominee.id, @form.drawings.size)
+  (id, drawings_then, declines_then) = (nominee.id, @form.drawings.size, @dossier.declines.size)
   gap = @gaps.leave(list_id, at)
   change(it => it.change_list(list_id, list => list.nominees.retain(other => other.id != id)))
   if is_blank(nominee.name) { return }
   if await toasts.show_with_button("Removed {nominee.name}.", "Undo") {
     position = @gaps.position_of(gap)
-    change(it => it.put_back(list_id, nominee, position, drawings_then))
+    add_rows((it, declines) => {
+      it.put_back(list_id, nominee, position, drawings_then, declines, declines_then)
+    })
+
     if not @is_locked { @gaps.fill(gap) }
   }
 }

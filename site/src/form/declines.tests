@@ -195,3 +195,22 @@ test "however people decline and withdraw, the lots lead to a council of just th
 
   expect read_archive(write_archive(dossier)) == dossier
 }
+
+test "a new list doesn't take the id of one that a decline's drawing remembers" {
+  // Once list 99 has gone, its id would be the next to be given out.
+  var form = Form { ..tied_example(), seats: "5" }
+  (form.lists[0].id, form.lists[1].id) = (98, 99)
+  var dossier = signed(form)
+  decline_all(edit dossier, ["Samuel Adjei"])
+  draw_successor(edit dossier, 1)
+  form.remove_list(99)
+  expect form.add_list(dossier.declines) == 100
+}
+
+test "a file is refused if a decline remembers an id that no new row could follow" {
+  var dossier = signed(worked_example())
+  decline_all(edit dossier, ["Markus Vogel"])
+  huge = "\"nominee_id\": {Int.max_value()}"
+  file = write_archive(dossier).replace("\"nominee_id\": {dossier.declines[0].nominee_id}", huge)
+  expect file.contains(huge) and read_archive(file) is none
+}

@@ -1,4 +1,5 @@
-// The form with its signatures, and the declines that follow them. Whoever signs, signs one exact form.
+// The form with its signatures, and the declines that follow them. Whoever signs, signs one exact
+// form.
 import codec
 import json { Json }
 import sha256
@@ -47,9 +48,7 @@ pub fn Dossier.new(form: Form) -> Dossier { Dossier { form } }
 pub fn check_code(form: Form) -> Text { code_of(json.encode(form)) }
 
 // It's printed on the addendum and the notice, and covers the declines as well as the form.
-pub fn Dossier.second_code(self) -> Text {
-  code_of(json.encode(@form) + json.encode(@declines))
-}
+pub fn Dossier.second_code(self) -> Text { code_of(json.encode(@form) + json.encode(@declines)) }
 
 fn code_of(text: Str) -> Text {
   digits = codec.hex(sha256.sha256(text)).upper_ascii()
@@ -189,7 +188,12 @@ pub fn Dossier.withdraw_decline(edit self, at: Size, reason: Str) -> ignorable B
 }
 
 // Returns false unless the drawing settles the tie that holds up the declines now.
-pub fn Dossier.draw_for_decline(edit self, draw: Draw, drawn_by: Str, method: Str) -> ignorable Bool {
+pub fn Dossier.draw_for_decline(
+  edit self,
+  draw: Draw,
+  drawn_by: Str,
+  method: Str,
+) -> ignorable Bool {
   claim result
     == ((old self).is_signed()
       and aftermath_of(@form, old @declines)?.open_tie() is some(open)

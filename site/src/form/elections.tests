@@ -90,7 +90,9 @@ pub fn candidate_named(form: Form, name: Str) -> Candidate {
 // Each of them declines on 4 May 2026.
 pub fn decline_all(edit dossier: Dossier, names: [Str]) {
   day = date_of("2026-05-04")
-  for name in names { expect dossier.decline(candidate_named(dossier.form, name), day, day) }
+  for name in names {
+    expect dossier.decline(candidate_named(dossier.form, name), day, day)
+  }
 }
 
 // Records that the list in this position was drawn for the decline that's tied.

@@ -5,6 +5,7 @@ import time
 import ../rules/candidates { Gender }
 import ../rules/quotient { Quotient }
 import ../rules/selection { Draw }
+import ./declines { Decline }
 
 // The committee has to say that there's no minimum, so that one can't just be forgotten.
 pub table Minority | gender: Gender? | label: Str {
@@ -99,29 +100,37 @@ pub fn Form.ids(self) -> List<Int> {
     + @lists.flat_map(list => list.nominees.map(nominee => nominee.id) + [list.id])
 }
 
-// The ids of all who were in a drawing, even if they've since been removed.
-pub fn Form.remembered_ids(self) -> List<Int> {
+// The ids of all who were in a drawing or have declined, even if they've since been removed.
+pub fn Form.remembered_ids(self, declines: [Decline]) -> List<Int> {
   @drawings.flat_map(drawing => drawing.list_ids + (drawing.nominee_ids else []))
+    + declines.map(decline => decline.nominee_id)
+    + declines.flat_map(decline => decline.drawings.flat_map(drawing => drawing.list_ids))
 }
 
-// A removed row's id isn't given out again while a drawing remembers it.
-fn Form.unused_id(self) -> Int {
+// A removed row's id isn't given out again while a drawing or a decline remembers it. So whatever
+// adds a row has to be given the election's declines, if it has any.
+fn Form.unused_id(self, declines: [Decline]) -> Int {
   claim every drawing in @drawings {
     not drawing.list_ids.has(result)
       and if drawing.nominee_ids is some(people) { not people.has(result) }
   }
 
-  ((@ids() + @remembered_ids()).max() else 0) + 1
+  claim every decline in declines {
+    decline.nominee_id != result
+      and every drawing in decline.drawings { not drawing.list_ids.has(result) }
+  }
+
+  ((@ids() + @remembered_ids(declines)).max() else 0) + 1
 }
 
-pub fn Form.add_member(edit self) -> ignorable Int {
-  id = @unused_id()
+pub fn Form.add_member(edit self, declines: [Decline] = []) -> ignorable Int {
+  id = @unused_id(declines)
   @committee.push(Member { id })
   id
 }
 
-pub fn Form.add_list(edit self) -> ignorable Int {
-  id = @unused_id()
+pub fn Form.add_list(edit self, declines: [Decline] = []) -> ignorable Int {
+  id = @unused_id(declines)
   @lists.push(ListEntry { id })
   id
 }
@@ -164,17 +173,35 @@ pub fn Form.change_nominee(edit self, id: Int, change: fn(edit Nominee)) {
   }
 }
 
-pub fn Form.add_nominee(edit self, list_id: Int, name: Str, gender: Gender?) {
-  id = @unused_id()
+pub fn Form.add_nominee(
+  edit self,
+  list_id: Int,
+  name: Str,
+  gender: Gender?,
+  declines: [Decline] = [],
+) {
+  id = @unused_id(declines)
   @change_list(list_id, list => list.nominees.push(Nominee { id, name, gender }))
 }
 
-// They keep their id, by which a drawing knows them, unless a new row has taken it, even one that's
-// now only in a drawing. `drawings_then` is how many drawings there were when they were removed.
-pub fn Form.put_back(edit self, list_id: Int, nominee: Nominee, at: Size, drawings_then: Size) {
+// They keep their id, by which a drawing or a decline knows them, unless a new row has taken it,
+// even one that's now only remembered. `drawings_then` and `declines_then` are how many of each
+// there were when they were removed.
+pub fn Form.put_back(
+  edit self,
+  list_id: Int,
+  nominee: Nominee,
+  at: Size,
+  drawings_then: Size,
+  declines: [Decline] = [],
+  declines_then: Size = 0,
+) {
   last_drawn = @drawings.find_last_where(drawing => (drawing.nominee_ids else []).has(nominee.id))
-  is_taken = @ids().has(nominee.id) or (last_drawn is some(last) and last >= drawings_then)
-  id = if is_taken { @unused_id() } else { nominee.id }
+  last_declined = declines.find_last_where(decline => decline.nominee_id == nominee.id)
+  is_taken = @ids().has(nominee.id)
+    or (last_drawn is some(drawn) and drawn >= drawings_then)
+    or (last_declined is some(declined) and declined >= declines_then)
+  id = if is_taken { @unused_id(declines) } else { nominee.id }
   @change_list(list_id, list => {
     list.nominees.insert(min(at, list.nominees.size), Nominee { ..nominee, id })
   })

@@ -23,7 +23,7 @@ pub spec fn is_as_elected(roster: Roster, proceedings: Proceedings) -> Bool {
 pub spec fn needs_minority(before: Roster, vacated: Mandate) -> Bool {
   minimum = before.contest.minimum else return false
   before.members.count(member => member != vacated and member.seat.holder.gender == minimum.gender)
-    < minimum.seats
+      < minimum.seats
     and any reserve in before.reserves { reserve.gender == minimum.gender }
 }
 
@@ -50,8 +50,7 @@ pub spec fn competes(before: Roster, vacated: Mandate, quotient: Quotient) -> Bo
   })
     and before.contest.tally.figures.votes.get(quotient.list) == quotient.votes
     and quotient.divisor
-      == 1
-        + before.members.count(it => it != vacated and it.seat.holder.list == quotient.list)
+      == 1 + before.members.count(it => it != vacated and it.seat.holder.list == quotient.list)
 }
 
 // The seat goes to the first qualifying reserve of its list. If it has to move, that's the list

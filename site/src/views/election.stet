@@ -4,7 +4,7 @@ import time
 import ../form/advice { advice_on }
 import ../form/field { Field }
 import ../form/form { Member, Minority }
-import ../state { change }
+import ../state { add_rows, change }
 import ./fields { Mistake, Part, TextField }
 
 pub view ElectionStep() {
@@ -130,7 +130,7 @@ view SecondOpinion() {
 
 view Committee() {
   fn add_member() {
-    change(it => it.add_member())
+    add_rows((it, declines) => it.add_member(declines))
     if state.form.committee.last() is some(member) { Window.focus(Field.member(member.id).id()) }
   }
 

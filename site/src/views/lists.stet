@@ -6,13 +6,13 @@ import ../form/form { ListEntry, Nominee }
 import ../form/typed { is_blank }
 import ../report/words { gender_label }
 import ../rules/candidates { Gender }
-import ../state { change }
+import ../state { add_rows, change }
 import ./fields { ListMark, Mistake }
 import ./paste_dialog { PasteDialog }
 
 pub view ListsStep() {
   fn add_list() {
-    change(it => it.add_list())
+    add_rows((it, declines) => it.add_list(declines))
     if state.form.lists.last() is some(list) { Window.focus(Field.list_name(list.id).id()) }
   }
 
@@ -139,7 +139,7 @@ view NomineeRow(list: ListEntry, number: Int, nominee: Nominee) {
 }
 
 fn add_nominee(list_id: Int) {
-  change(it => it.add_nominee(list_id, "", none))
+  add_rows((it, declines) => it.add_nominee(list_id, "", none, declines))
   list = state.form.lists.first_where(list => list.id == list_id) else return
   if list.nominees.last() is some(added) { Window.focus(Field.nominee(added.id).id()) }
 }

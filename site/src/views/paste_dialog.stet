@@ -10,7 +10,10 @@ pub view PasteDialog(list_id: Int, number: Int, on.close) {
 
   fn add_them() {
     (id, pasted) = (list_id, @people)
-    state.change(form => for person in pasted { form.add_nominee(id, person.name, person.gender) })
+    state.add_rows((form, declines) => {
+      for person in pasted { form.add_nominee(id, person.name, person.gender, declines) }
+    })
+
     on.close()
   }
 

@@ -2,7 +2,8 @@ import json
 import test_tabs { css, open_tab }
 import ../form/archive { write_archive }
 import ../form/dossier { Dossier }
-import ../form/examples { tied_example }
+import ../form/elections { decline_all, signed }
+import ../form/examples { tied_example, worked_example }
 import ./helpers { column, draw_lots, go_to, open_copy, open_example, open_tie, read, sign }
 
 with test_tabs
@@ -52,6 +53,15 @@ test "closing asks first, but only if there's work to lose" {
   tab.click("Close this election")
   tab.click("Close and erase")
   expect not (tab.stored(:unsent, "election") else "").contains("Ute Maas")
+}
+
+test "closing asks first if an example has been reopened, and has a decline" {
+  var dossier = signed(worked_example())
+  decline_all(edit dossier, ["Markus Vogel"])
+  dossier.reopen()
+  tab = open_copy(write_archive(dossier))
+  tab.click("Close this election")
+  expect tab.is_visible("Close and erase")
 }
 
 test "an Undo doesn't outlive its election" {
