@@ -18,8 +18,8 @@ pub fn contender(
   if question == :giving_way and seat is some(held) { "{held.holder.name}, {list}" } else { list }
 }
 
-// The name that a drawing kept, and the one that its row has now if that's another.
-fn as_recorded(kept: Text?, entered: Text?, language: Language) -> Text {
+// The name that a drawing or a decline kept, and the one that its row has now if that's another.
+pub fn as_recorded(kept: Text?, entered: Text?, language: Language) -> Text {
   name = kept else language.pick("name not kept", "Name nicht festgehalten")
   present = entered.map(text => tidy(text)) else return name
   if kept == present { return name }
@@ -113,9 +113,13 @@ pub fn set_aside_title(language: Language) -> Text {
   language.pick("Drawings that don’t count", "Losentscheide ohne Wirkung")
 }
 
+pub fn why_withdrawn(reason: Str, language: Language) -> Text {
+  "{language.pick("Withdrawn. Reason:", "Zurückgenommen. Grund:")} {reason}"
+}
+
 pub fn why_set_aside(drawing: Drawing, language: Language) -> Text {
   match drawing.withdrawn_because {
-    some(reason) => "{language.pick("Withdrawn. Reason:", "Zurückgenommen. Grund:")} {reason}"
+    some(reason) => why_withdrawn(reason, language)
     none => language.pick(
       "The count no longer reaches this tie.",
       "Zu diesem Gleichstand kommt es bei der Sitzverteilung nicht mehr.",

@@ -66,7 +66,7 @@ fn why_entering(proceedings: Proceedings, step: Substitution, language: Language
   )
 }
 
-fn by_lots(is_by_lots: Bool, language: Language) -> Text {
+pub fn by_lots(is_by_lots: Bool, language: Language) -> Text {
   if not is_by_lots { return "" }
   language.pick(", and lots settled the tie", "; bei Gleichstand entschied das Los")
 }

@@ -18,10 +18,12 @@ part proofs/roster
 // `belongs_to`, which needn't be its holder's.
 pub data Mandate { number: Size, belongs_to: Quotient, seat: Seat }
 
-// How a vacated seat was filled. `compared` has the lists' next quotients, if it had to move.
+// How a vacated seat was filled. If the remaining members left the minimum short, it's filled for
+// the minimum wherever it can be. `compared` has the lists' next quotients, if it had to move.
 pub data Refill {
   vacated: Mandate,
   entering: Seat,
+  is_short: Bool,
   is_for_minimum: Bool,
   passed_over: List<Candidate>,
   compared: List<Quotient>,
@@ -145,7 +147,8 @@ fn Roster.fill(self, vacated: Mandate, draws: [Draw]) -> Effect {
 
   remaining = @members.filter(member => member != vacated).map(member => member.seat)
   of_minority = @reserves.filter(reserve => @contest.is_minority(reserve))
-  is_for_minimum = shortfall(@contest, remaining) > 0 and not of_minority.is_empty()
+  is_short = shortfall(@contest, remaining) > 0
+  is_for_minimum = is_short and not of_minority.is_empty()
   qualifying = if is_for_minimum { of_minority } else { @reserves }
   home = if is_for_minimum { vacated.seat.quotient } else { vacated.belongs_to }
   succession = succeed(@contest, remaining, qualifying, home, draws)
@@ -157,6 +160,7 @@ fn Roster.fill(self, vacated: Mandate, draws: [Draw]) -> Effect {
   :refilled(Refill {
     vacated,
     entering,
+    is_short,
     is_for_minimum,
     passed_over: if is_for_minimum {
       @passed_over(vacated, remaining, entering.holder)
