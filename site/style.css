@@ -286,6 +286,16 @@ h1, h2, h3 { font-family: var(--font-heading); letter-spacing: 0 }
 .withdrawal p { margin: 0 }
 .recorded .set-aside { color: var(--muted-foreground) }
 
+/* Declines */
+
+.decline-form { gap: .4rem; max-width: none }
+.decline-form .fields { align-items: end }
+.decline { display: grid; gap: .35rem; padding: .9rem 1rem; border: 1px solid var(--rule); border-radius: 8px; overflow-wrap: anywhere }
+.decline h3 { margin: 0; font-size: 1.15rem }
+.decline.withdrawn, .dated { color: var(--muted-foreground) }
+.decline button { flex: none }
+.shortcoming { font-weight: 600 }
+
 /* The picture of the council */
 
 .summary { position: sticky; top: 1rem; gap: .75rem; max-height: calc(100dvh - 2rem); overflow-y: auto }

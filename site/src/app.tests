@@ -7,7 +7,7 @@ import ./form/examples { worked_example }
 import ./form/field { Step }
 import ./form/form { Drawing, Form, ListEntry, Nominee }
 import ./views/helpers {
-  column, go_to, open_blank, open_copy, open_example, open_tie, paste_list, read, sign,
+  column, go_to, open_blank, open_copy, open_example, open_signed, open_tie, paste_list, read, sign,
 }
 
 with test_tabs
@@ -40,7 +40,7 @@ test "a committee goes from a blank form to a signed record" {
   for name in ["Ina Wolf", "Ida Stern"] { sign(tab, name) }
   expect column(tab, ".elected", 2) == ["Ada", "Eva", "Bea", "Dan", "Gus"]
   expect read(tab, ".reserves li") == ["Cara Woman", "Fay Woman"]
-  expect read(tab, ".stamp") == ["Signed"] and tab.count(css(".step-number.done")) == 5
+  expect read(tab, ".stamp") == ["Signed"] and tab.count(css(".step-number.done")) == 6
 }
 
 // About the size of the largest council in Germany, with 11 lists of 80 candidates.
@@ -134,7 +134,7 @@ test "a drawing that's half entered outlasts a look at another step" {
 // Tab goes through the open step, so this also meets fields that are added later.
 fn visit_text_fields(tab: BrowserTab, step: Step, visit: fn(Text)) {
   go_to(tab, step.title)
-  while tab.count(css(":is(.onward, .signers button):focus")) == 0 {
+  while tab.count(css(":is(.onward, .signers button, #declined-on):focus")) == 0 {
     tab.press("tab")
     field = css("main :is(input:not([type]), textarea):focus")
     if tab.count(field) == 1 { visit(field) }
@@ -144,7 +144,12 @@ fn visit_text_fields(tab: BrowserTab, step: Step, visit: fn(Text)) {
 test "whatever is typed in any field of any step is still there after a crash" {
   set_time_limit(120s)
   step = each(Step.all)
-  tab = if step == :record { open_example() } else { open_tie() }
+  tab = match step {
+    :record => open_example()
+    :council => open_signed()
+    else => open_tie()
+  }
+
   var typed = List<Text>(), found = List<Text>()
   visit_text_fields(tab, step, field => {
     typed.push("entry {typed.size}")

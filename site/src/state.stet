@@ -6,7 +6,7 @@ import storage
 import time
 import widgets/dialog
 import widgets/toasts
-import ./form/declines { Decline }
+import ./form/declines { Decline, aftermath_of }
 import ./form/dossier { Dossier, is_before_count }
 import ./form/drawings { proceedings_of }
 import ./form/field { Field, Step }
@@ -15,13 +15,21 @@ import ./form/gaps { Gaps }
 import ./form/typed { is_blank }
 import ./form/review { Problem, review }
 import ./report/words { date_text }
+import ./rules/candidates { Candidate }
 import ./rules/selection { Draw }
 
 // What has been entered about a tie, until the drawing is recorded.
 pub data DrawingDraft is Json { draw: Draw, drawn_by: Text = "", method: Text = "" }
 
+// What has been typed about a decline, until it's entered. Its date is today's until one is given.
+pub data DeclineDraft is Json { name: Text = "", date: Text? = none }
+
 // There's no dossier until someone starts one.
-data Saved is Json { dossier: Dossier? = none, drawing_draft: DrawingDraft? = none }
+data Saved is Json {
+  dossier: Dossier? = none,
+  drawing_draft: DrawingDraft? = none,
+  decline_draft: DeclineDraft = DeclineDraft {},
+}
 
 // Only `:unsent` outlasts a crash. An Undo that was on offer may not fit what another tab has
 // saved.
@@ -36,7 +44,7 @@ task take_over_earlier_election {
 }
 
 // It's the date where the committee is, and moves on while the page stays open.
-var today = read_today()
+pub var today = read_today()
 
 fn read_today() -> time.Date {
   locale.local_date(Clock.now()) else panic("today has a date")
@@ -57,6 +65,7 @@ pub live is_locked = @dossier.is_locked()
 pub live is_signed = @dossier.is_signed()
 pub live signatures = @dossier.valid_signatures()
 pub live drawing_draft = @store.value.drawing_draft
+pub live decline_draft = @store.value.decline_draft
 live reviewed = review(@form)
 pub live figures = @reviewed.figures
 pub live is_too_early = is_before_count(@form, @today)
@@ -68,6 +77,9 @@ pub live problems = if @is_too_early and @form.counted_on is some(day) {
 }
 
 pub live proceedings = proceedings_of(@form)
+
+// Declines apply only while the record is signed.
+pub live aftermath = if @is_signed { aftermath_of(@form, @dossier.declines) } else { none }
 
 fn too_early(day: time.Date) -> Problem {
   Problem {
@@ -96,6 +108,7 @@ pub fn is_done(step: Step) -> Bool {
   match step {
     :seats => @proceedings?.council() is not none
     :record => @is_signed
+    :council => @aftermath is some(aftermath) and aftermath.open_tie() is none
     else => not @problems.any(problem => problem.field.step() == step)
   }
 }
@@ -131,8 +144,12 @@ pub fn confirm(question: Str, detail: Str, accept: Str) -> Bool {
 pub fn is_as_asked(asked_about: Dossier?) -> Bool {
   @store.read_again()
   if @store.value.dossier == asked_about { return true }
-  toasts.show("The election changed meanwhile, so nothing was done.", kind: :warning)
+  say_it_changed()
   false
+}
+
+fn say_it_changed() {
+  toasts.show("The election changed meanwhile, so nothing was done.", kind: :warning)
 }
 
 // It erases only the election that this tab shows.
@@ -164,6 +181,24 @@ pub fn keep_drawing_draft(draft: DrawingDraft?) {
 pub fn sign(member: Int, code: Str) -> Bool {
   signed_on = read_today()
   change_dossier(dossier => dossier.sign(member, code, signed_on))
+}
+
+pub fn keep_decline_draft(draft: DeclineDraft) {
+  @store.change(saved => saved.decline_draft = draft)
+}
+
+pub fn decline(person: Candidate, declined_on: time.Date) -> Bool {
+  entered_on = read_today()
+  change_declines(dossier => dossier.decline(person, declined_on, entered_on))
+}
+
+// It changes only the election that this tab shows, since people and declines are known by
+// position.
+pub fn change_declines(make_change: pure fn(edit Dossier) -> Bool) -> ignorable Bool {
+  shown = copy @dossier
+  is_changed = change_dossier(dossier => dossier == shown and make_change(edit dossier))
+  if not is_changed { say_it_changed() }
+  is_changed
 }
 
 pub fn reopen() {

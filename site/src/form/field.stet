@@ -7,6 +7,7 @@ pub table Step | title: Str | german: Str {
   ballots      | "Ballots"  | "Stimmen"
   seats        | "Seats"    | "Sitzverteilung"
   record       | "Record"   | "Niederschrift"
+  council      | "Council"  | "Betriebsrat"
 }
 
 // Each number is the id of a member, a list or a nominee.

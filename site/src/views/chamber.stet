@@ -1,15 +1,15 @@
 // A picture of the council, with each member in their list's color.
 import ../report/arc { Spot, arc_of }
 import ../report/words { seat_count }
+import ../rules/award { Seat }
 import ../rules/candidates { Candidate }
 import ../rules/contest { Contest }
-import ../rules/count { Council }
 import ../rules/minimum { minority_seats }
 import ../report/substituting { group_name }
 import ./fields { ListMark }
 
-pub view Chamber(contest: Contest, council: Council) {
-  members = council.seats.map(seat => seat.holder).sorted_by(holder => (holder.list, holder.place))
+pub view Chamber(contest: Contest, seats: List<Seat>) {
+  members = seats.map(seat => seat.holder).sorted_by(holder => (holder.list, holder.place))
   arc = arc_of(contest.seats)
 
   <svg class="chamber" viewBox="0 0 200 104" role="img" aria-label="The council’s seats, by list">
@@ -38,7 +38,7 @@ pub view Chamber(contest: Contest, council: Council) {
       <li class="minority">
         <span class="ring-key"></span>
         <span>"Of these, {group_name(minimum.gender, :english)} (minimum {minimum.seats})"</span>
-        <b>"{minority_seats(contest, council.seats)}"</b>
+        <b>"{minority_seats(contest, seats)}"</b>
       </li>
     }
   </ul>

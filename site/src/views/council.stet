@@ -1,6 +1,10 @@
-// Draws the members and the reserves, for the page and for the record.
+// Draws the members and the reserves, for the page and for the papers.
+import ../report/declining { shortcomings }
 import ../report/words { Language, division, gender_label, list_title }
+import ../rules/candidates { Candidate }
+import ../rules/contest { Contest }
 import ../rules/count { Council, Proceedings }
+import ../rules/roster { Roster }
 import ./fields { ListMark }
 import ./ledger { Heading, Ledger }
 
@@ -55,15 +59,48 @@ fn remarks(proceedings: Proceedings, seat: Size, language: Language) -> List<Tex
   found
 }
 
-pub view Reserves(proceedings: Proceedings, council: Council, language: Language) {
+// The members after any declines, with nothing on how they came by their seats.
+pub view PresentMembers(council: Roster, language: Language) {
+  headings = [
+    Heading { label: language.pick("Seat", "Sitz") },
+    Heading { label: "Name" },
+    Heading { label: language.pick("Gender", "Geschlecht") },
+    Heading { label: language.pick("List", "Liste") },
+  ]
+
+  if not council.members.is_empty() {
+    <Ledger
+      class="elected"
+      label={language.pick("Members", "Mitglieder")}
+      headings={headings}
+      rows={council.members.size}
+    >
+      view cell(row, column) {
+        member = council.members.get(row) else return
+        holder = member.seat.holder
+        match column {
+          0 => "{member.number + 1}"
+          1 => <b>{holder.name}</b>
+          2 => "{gender_label(holder.gender, language)}"
+          else => {
+            <ListMark position={holder.list}/> " {council.contest.list_names[holder.list]}"
+          }
+        }
+      }
+    </Ledger>
+  }
+  for note in shortcomings(council, language) { <p class="shortcoming">{note}</p> }
+}
+
+pub view Reserves(contest: Contest, reserves: List<Candidate>, language: Language) {
   <div class="reserves">
-    for list in 0..proceedings.contest.list_names.size {
-      reserves = council.reserves.filter(reserve => reserve.list == list)
+    for list in 0..contest.list_names.size {
+      on_list = reserves.filter(reserve => reserve.list == list)
       <div class="tint-{list % 8}">
-        <h4>{list_title(proceedings.contest, list, language)}</h4>
-        if reserves.is_empty() { <p class="muted">{language.pick("None", "Keine")}</p> }
+        <h4>{list_title(contest, list, language)}</h4>
+        if on_list.is_empty() { <p class="muted">{language.pick("None", "Keine")}</p> }
         <ol>
-          for reserve in reserves key reserve.place {
+          for reserve in on_list key reserve.place {
             <li>{reserve.name} " " <small>{gender_label(reserve.gender, language)}</small></li>
           }
         </ol>

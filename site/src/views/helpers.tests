@@ -79,3 +79,45 @@ pub fn open_copy(text: Str) -> BrowserTab {
   tab.type(css("input[type=file]"), "copy.json")
   tab
 }
+
+// Signs either example from any step, and goes on to the council.
+pub fn sign_record(tab: BrowserTab) {
+  go_to(tab, "Record")
+  for name in read(tab, ".signature b")[..2] { sign(tab, name) }
+  go_to(tab, "Council")
+}
+
+pub fn open_signed() -> BrowserTab {
+  tab = open_example()
+  sign_record(tab)
+  tab
+}
+
+pub fn reopen(tab: BrowserTab) {
+  tab.click("Reopen")
+  tab.click("Withdraw the signatures")
+}
+
+pub fn pick(tab: BrowserTab, name: Str) {
+  tab.type("Who declines", name)
+  tab.click(css("[role=option]", showing: name))
+}
+
+// Each of them declines today.
+pub fn decline(tab: BrowserTab, names: [Str]) {
+  for name in names {
+    pick(tab, name)
+    tab.click("Enter the decline")
+  }
+}
+
+pub fn withdraw_decline(tab: BrowserTab, number: Int, reason: Str) {
+  tab.click("Withdraw decline {number}")
+  tab.type("Reason", reason)
+  tab.click("Withdraw it")
+}
+
+// Whoever has this seat in the present council.
+pub fn holder(tab: BrowserTab, seat: Int) -> Text? {
+  column(tab, ".present", 2).get(try column(tab, ".present", 1).find("{seat}"))
+}

@@ -130,7 +130,7 @@ pub view Drawings(proceedings: Proceedings) {
     for at in account.counting {
       <div class="recorded">
         <DrawingNote form={form} drawing={form.drawings[at]} language={:english}/>
-        <WithdrawButton at={at}/>
+        <WithdrawButton subject={:drawing(at)}/>
       </div>
     }
     if not account.others.is_empty() {
@@ -139,7 +139,7 @@ pub view Drawings(proceedings: Proceedings) {
     for at in account.others {
       <div class="recorded">
         <SetAsideNote form={form} drawing={form.drawings[at]} language={:english}/>
-        if form.drawings[at].withdrawn_because is none { <WithdrawButton at={at}/> }
+        if form.drawings[at].withdrawn_because is none { <WithdrawButton subject={:drawing(at)}/> }
       </div>
     }
   </Part>

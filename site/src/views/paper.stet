@@ -41,7 +41,7 @@ pub view Paper(dossier: Dossier, proceedings: Proceedings, council: Council, lan
     <h3>{language.pick("Elected members", "Gewählte Mitglieder")}</h3>
     <Members proceedings={proceedings} council={council} language={language}/>
     <h3>{language.pick("Reserves", "Ersatzmitglieder")}</h3>
-    <Reserves proceedings={proceedings} council={council} language={language}/>
+    <Reserves contest={proceedings.contest} reserves={council.reserves} language={language}/>
     <h3>{language.pick("Incidents", "Zwischenfälle und sonstige Ereignisse")}</h3>
     <p class="incidents">
       if is_blank(form.incidents) {

@@ -1,4 +1,4 @@
-// The last step: the record to read through and print.
+// The fifth step: the record to read through and print.
 import icons { Icon }
 import storage
 import ../report/words { Language }

@@ -43,7 +43,7 @@ view Stages(proceedings: Proceedings) {
       <Members proceedings={proceedings} council={council} language={:english}/>
     </Part>
     <Part title="Reserves" source="Ersatzmitglieder · § 25 BetrVG">
-      <Reserves proceedings={proceedings} council={council} language={:english}/>
+      <Reserves contest={proceedings.contest} reserves={council.reserves} language={:english}/>
     </Part>
   }
 }

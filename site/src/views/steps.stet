@@ -5,6 +5,7 @@ import ../form/field { Step }
 import ../state
 import ./ballots { BallotsStep }
 import ./election { ElectionStep }
+import ./final_council { CouncilStep, PresentSummary }
 import ./lists { ListsStep }
 import ./record { RecordStep }
 import ./seats { SeatsStep }
@@ -31,6 +32,7 @@ pub view Steps() {
         :ballots => <Lockable><BallotsStep/></Lockable>
         :seats => <Lockable><SeatsStep/></Lockable>
         :record => <RecordStep/>
+        :council => <CouncilStep/>
       }
       if Step.all.get(Int(state.step) + 1) is some(next) {
         <button class="primary onward" on.click={state.open_step(next)}>
@@ -38,7 +40,11 @@ pub view Steps() {
         </button>
       }
     </tabs.Panel>
-    if state.step == :record and state.is_done(:seats) { <Signing/> } else { <Summary/> }
+    match state.step {
+      :record if state.is_done(:seats) => <Signing/>
+      :council => <PresentSummary/>
+      else => <Summary/>
+    }
   </main>
 }
 

@@ -8,7 +8,7 @@ pub view Summary() {
   <aside class="part summary" aria-label="The result so far">
     <h2>"The council"</h2>
     if state.proceedings is some(proceedings) and proceedings.council() is some(council) {
-      <Chamber contest={proceedings.contest} council={council}/>
+      <Chamber contest={proceedings.contest} seats={council.seats}/>
     } else if read_seats(state.form.seats) is some(seats) {
       <EmptyChamber seats={seats}/>
     } else {

@@ -63,7 +63,7 @@ view Preview() {
   council = proceedings.council() else return
 
   <section class="part preview" aria-label="An example">
-    <Chamber contest={proceedings.contest} council={council}/>
+    <Chamber contest={proceedings.contest} seats={council.seats}/>
     if proceedings.substitutions().last() is some(step) {
       <div class="substitution"><Swap step={step} language={:english}/></div>
     }

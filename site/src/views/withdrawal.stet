@@ -1,21 +1,51 @@
-// Asks why a drawing of lots is withdrawn.
+// Asks why a drawing of lots, or a decline, is withdrawn.
 import widgets/dialog
 import ../form/dossier { Dossier }
 import ../form/drawings { withdraw_drawing }
 import ../form/typed { is_blank }
+import ../report/declining { who_declined }
 import ../report/drawing { describe_result }
 import ../state
 
-// `at` is the drawing's position in the election that was `asked_about`.
-data Withdrawal { at: Size, asked_about: Dossier }
+// Each number is a position in the election that was `asked_about`.
+pub type Subject = drawing(Size) | decline(Size)
+
+data Withdrawal { subject: Subject, asked_about: Dossier }
 
 var pending: Withdrawal? = none
 
-pub view WithdrawButton(at: Size) {
+fn Subject.label(self) -> Text {
+  match self {
+    :drawing(at) => "drawing {at + 1}"
+    :decline(at) => "decline {at + 1}"
+  }
+}
+
+fn Subject.summary(self, dossier: Dossier) -> Text {
+  form = dossier.form
+  match self {
+    :drawing(at) => describe_result(form, form.drawings[at], :english)
+    :decline(at) => who_declined(form, dossier.declines[at], :english)
+  }
+}
+
+table advice_on(subject: Subject) -> Str {
+  :drawing(_) => "Do this only if it was entered wrongly, or no longer applies. Lots aren’t drawn again because of how they fell. It will never count again, and stays in the record with your reason."
+  :decline(_) => "It will never count again, and stays in the addendum with your reason. The other declines are then applied afresh, so other seats may change."
+}
+
+fn withdraw(subject: Subject, reason: Str) {
+  match subject {
+    :drawing(at) => state.change(it => withdraw_drawing(edit it, at, reason))
+    :decline(at) => state.change_declines(it => it.withdraw_decline(at, reason))
+  }
+}
+
+pub view WithdrawButton(subject: Subject) {
   <button
     class="small"
-    aria-label="Withdraw drawing {at + 1}"
-    on.click={@pending = Withdrawal { at, asked_about: state.dossier }}
+    aria-label="Withdraw {subject.label()}"
+    on.click={@pending = Withdrawal { subject, asked_about: state.dossier }}
   >
     "Withdraw"
   </button>
@@ -28,24 +58,24 @@ pub view WithdrawalDialog() {
 
 view ReasonForm(withdrawal: Withdrawal) {
   var reason = ""
-  form = withdrawal.asked_about.form
+  subject = withdrawal.subject
+  question = if subject is :decline(_) {
+    "Withdraw this decline?"
+  } else {
+    "Withdraw this drawing?"
+  }
 
-  fn withdraw() {
-    (at, given) = (withdrawal.at, @reason)
-    if state.is_as_asked(withdrawal.asked_about) {
-      state.change(it => withdraw_drawing(edit it, at, given))
-    }
-
+  fn submit() {
+    given = copy @reason
+    if state.is_as_asked(withdrawal.asked_about) { withdraw(withdrawal.subject, given) }
     @pending = none
   }
 
-  <dialog.AlertDialog aria-label="Withdraw this drawing?" on.close={@pending = none}>
-    <form class="withdrawal" on.submit={withdraw()}>
-      <h2>"Withdraw this drawing?"</h2>
-      <p><b>{describe_result(form, form.drawings[withdrawal.at], :english)}</b></p>
-      <p>
-        "Do this only if it was entered wrongly, or no longer applies. Lots aren’t drawn again because of how they fell. It will never count again, and stays in the record with your reason."
-      </p>
+  <dialog.AlertDialog aria-label={question} on.close={@pending = none}>
+    <form class="withdrawal" on.submit={submit()}>
+      <h2>{question}</h2>
+      <p><b>{subject.summary(withdrawal.asked_about)}</b></p>
+      <p>{advice_on(subject)}</p>
       <label>"Reason" <input autofocus autocomplete="off" value={edit @reason}/></label>
       <footer>
         <button type="button" on.click={@pending = none}>"Cancel"</button>

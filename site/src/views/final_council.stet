@@ -1,0 +1,52 @@
+// The last step: who declines, and the council that's left.
+import ../form/declines { Aftermath }
+import ../state
+import ./chamber { Chamber }
+import ./council { PresentMembers, Reserves }
+import ./decline_form { DeclineForm }
+import ./decline_list { DeclineList }
+import ./fields { Part }
+
+pub view CouncilStep() {
+  match state.aftermath {
+    some(aftermath) => <Stages aftermath={aftermath}/>
+    none => {
+      <Part title="Sign the record first" source="Wahlniederschrift · § 16 WO">
+        <p>
+          "This step opens once the chair and at least one other member have signed the record."
+        </p>
+        <button class="primary add" on.click={state.open_step(:record)}>"Go to the record"</button>
+      </Part>
+    }
+  }
+}
+
+view Stages(aftermath: Aftermath) {
+  <Part title="Declines" source="Ablehnung der Wahl · § 17 WO">
+    <p class="lead">
+      "Any member or reserve may decline. Declines apply in the order entered, and can be withdrawn but not edited or erased. Deadlines aren’t checked."
+    </p>
+    <DeclineForm contest={aftermath.contest()}/>
+    <DeclineList aftermath={aftermath}/>
+  </Part>
+  if aftermath.council() is some(council) {
+    <div class="step present">
+      <Part title="The present council" source="Mitglieder">
+        <PresentMembers council={council} language={:english}/>
+      </Part>
+      <Part title="Reserves" source="Ersatzmitglieder · § 25 BetrVG">
+        <Reserves contest={council.contest} reserves={council.reserves} language={:english}/>
+      </Part>
+    </div>
+  }
+}
+
+// It takes the place of the panel that shows the record's council.
+pub view PresentSummary() {
+  council = state.aftermath?.council() else return
+
+  <aside class="part summary" aria-label="The council after the declines">
+    <h2>"The council"</h2>
+    <Chamber contest={council.contest} seats={council.seats()}/>
+  </aside>
+}
