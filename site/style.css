@@ -294,6 +294,7 @@ h1, h2, h3 { font-family: var(--font-heading); letter-spacing: 0 }
 .decline h3 { margin: 0; font-size: 1.15rem }
 .decline.withdrawn, .dated { color: var(--muted-foreground) }
 .decline button { flex: none }
+.decline :is(.drawing, .set-aside) { margin-top: .5rem }
 .shortcoming { font-weight: 600 }
 
 /* The picture of the council */

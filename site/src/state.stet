@@ -18,8 +18,14 @@ import ./report/words { date_text }
 import ./rules/candidates { Candidate }
 import ./rules/selection { Draw }
 
-// What has been entered about a tie, until the drawing is recorded.
-pub data DrawingDraft is Json { draw: Draw, drawn_by: Text = "", method: Text = "" }
+// What has been entered about a tie, until the drawing is recorded. `decline` is the position of
+// the decline that it's for, if it isn't for the record.
+pub data DrawingDraft is Json {
+  draw: Draw,
+  decline: Size? = none,
+  drawn_by: Text = "",
+  method: Text = "",
+}
 
 // What has been typed about a decline, until it's entered. Its date is today's until one is given.
 pub data DeclineDraft is Json { name: Text = "", date: Text? = none }

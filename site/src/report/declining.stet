@@ -1,6 +1,6 @@
 // Explains what came of each decline, and what the council that's left is lacking.
 import ../form/declines { Decline }
-import ../form/form { Form }
+import ../form/form { Drawing, Form }
 import ../rules/contest { Contest }
 import ../rules/minimum { minority_seats, shortfall }
 import ../rules/roster { Effect, Refill, Roster }
@@ -123,6 +123,26 @@ fn about_quotients(contest: Contest, refill: Refill, language: Language) -> Text
   language.pick(
     "Next quotients of the lists that have a qualifying reserve: {quotients}. {name} is the first such reserve on the list with the highest{lots}.",
     "Folgende Teilzahlen der Listen mit einem in Betracht kommenden Ersatzmitglied: {quotients}. {name} ist das erste solche Ersatzmitglied der Liste mit der höchsten{lots}.",
+  )
+}
+
+// Why one of a decline's drawings doesn't count.
+pub fn why_unused(decline: Decline, drawing: Drawing, effect: Effect?, language: Language) -> Text {
+  if drawing.withdrawn_because is some(reason) { return why_withdrawn(reason, language) }
+  if decline.withdrawn_because is not none {
+    return language.pick(
+      "It doesn’t count, since its decline was withdrawn.",
+      "Ohne Wirkung, da die Ablehnung zurückgenommen wurde.",
+    )
+  }
+
+  if effect is none {
+    return language.pick("It waits with its decline.", "Er wartet mit der Ablehnung.")
+  }
+
+  language.pick(
+    "It doesn’t count, since its decline no longer leads to this tie.",
+    "Ohne Wirkung, da die Ablehnung nicht mehr zu diesem Gleichstand führt.",
   )
 }
 

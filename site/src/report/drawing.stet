@@ -53,16 +53,21 @@ fn slip_text(form: Form, drawing: Drawing, at: Size, language: Language) -> Text
   }
 }
 
-pub fn describe_tie(form: Form, drawing: Drawing, language: Language) -> Text {
+pub fn describe_tie(
+  form: Form,
+  drawing: Drawing,
+  language: Language,
+  is_for_decline: Bool = false,
+) -> Text {
   tie = drawing.draw.tie
   parties = List.filled_by(tie.quotients.size, at => {
     "{slip_text(form, drawing, at, language)}: {division(tie.quotients[at])}"
   })
 
-  "{stakes(tie, language)} {parties.join("; ")}."
+  "{stakes(tie, language, is_for_decline)} {parties.join("; ")}."
 }
 
-pub fn stakes(tie: Tie, language: Language) -> Text {
+pub fn stakes(tie: Tie, language: Language, is_for_decline: Bool = false) -> Text {
   (size, room) = (tie.quotients.size, tie.room)
   match tie.question {
     :last_seat => language.pick(
@@ -72,6 +77,10 @@ pub fn stakes(tie: Tie, language: Language) -> Text {
     :giving_way => language.pick(
       "{size} members have exactly the same quotient, and {room} of them must give way to the minority gender (§ 15(5) no. 1 WO).",
       "{size} Gewählte haben dieselbe Höchstzahl; an das Geschlecht in der Minderheit abzugeben: {seat_count(room, language)} (§ 15 Abs. 5 Nr. 1 WO).",
+    )
+    :receiving if is_for_decline => language.pick(
+      "{size} lists have exactly the same next quotient for a seat that was declined (§ 17 WO).",
+      "{size} Listen haben dieselbe folgende Teilzahl für einen abgelehnten Sitz (§ 17 WO).",
     )
     :receiving => language.pick(
       "{size} lists have exactly the same quotient for a seat that moves to the minority gender (§ 15(5) no. 2 WO).",

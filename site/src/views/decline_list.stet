@@ -1,17 +1,19 @@
 // Draws each decline with what came of it, for the page and for the addendum.
 import ../form/declines { Aftermath, Decline }
-import ../report/declining { outcome, reasons, who_declined }
+import ../form/form { Form }
+import ../report/declining { outcome, reasons, who_declined, why_unused }
 import ../report/words { Language, date_text }
 import ../rules/contest { Contest }
 import ../rules/roster { Effect }
 import ../state
+import ./lots { DrawingNote, SetAsideNote }
 import ./withdrawal { WithdrawButton }
 
 pub view DeclineList(aftermath: Aftermath) {
   form = state.form
 
   for at, decline in state.dossier.declines key at {
-    effect: read Effect? = aftermath.effects.get(at)
+    effect = copy aftermath.effects.get(at)
     <section class="decline" class.withdrawn={decline.withdrawn_because is not none}>
       <div class="recorded">
         <h3>"{at + 1}. {who_declined(form, decline, :english)}"</h3>
@@ -23,6 +25,20 @@ pub view DeclineList(aftermath: Aftermath) {
         effect={effect}
         language={:english}
       />
+      for number, drawing in decline.drawings key number {
+        <div class="recorded">
+          <DeclineDrawing
+            form={form}
+            decline={decline}
+            number={number}
+            effect={effect}
+            language={:english}
+          />
+          if drawing.withdrawn_because is none {
+            <WithdrawButton subject={:decline_drawing(at, number)}/>
+          }
+        </div>
+      }
     </section>
   }
 }
@@ -34,5 +50,23 @@ pub view DeclineNote(contest: Contest, decline: Decline, effect: Effect?, langua
   <p class="outcome"><b>{outcome(contest, decline, effect, language)}</b></p>
   if effect is some(:refilled(refill)) {
     for reason in reasons(contest, refill, language) { <p class="reason">{reason}</p> }
+  }
+}
+
+// `number` is the drawing's position among the decline's.
+pub view DeclineDrawing(
+  form: Form,
+  decline: Decline,
+  number: Size,
+  effect: Effect?,
+  language: Language,
+) {
+  drawing = decline.drawings.get(number) else return
+
+  if effect is some(applied) and decline.counting_drawing(form, applied) == number {
+    <DrawingNote form={form} drawing={drawing} language={language} is_for_decline/>
+  } else {
+    reason = why_unused(decline, drawing, effect, language)
+    <SetAsideNote form={form} drawing={drawing} language={language} reason={reason} is_for_decline/>
   }
 }

@@ -6,6 +6,7 @@ import ./council { PresentMembers, Reserves }
 import ./decline_form { DeclineForm }
 import ./decline_list { DeclineList }
 import ./fields { Part }
+import ./lots { OpenTie }
 
 pub view CouncilStep() {
   match state.aftermath {
@@ -22,6 +23,10 @@ pub view CouncilStep() {
 }
 
 view Stages(aftermath: Aftermath) {
+  if aftermath.open_tie() is some(tie) and state.proceedings is some(proceedings) {
+    at = Size(aftermath.effects.size - 1)
+    <OpenTie key={at} proceedings={proceedings} tie={tie} decline={at}/>
+  }
   <Part title="Declines" source="Ablehnung der Wahl · § 17 WO">
     <p class="lead">
       "Any member or reserve may decline. Declines apply in the order entered, and can be withdrawn but not edited or erased. Deadlines aren’t checked."

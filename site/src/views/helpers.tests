@@ -121,3 +121,20 @@ pub fn withdraw_decline(tab: BrowserTab, number: Int, reason: Str) {
 pub fn holder(tab: BrowserTab, seat: Int) -> Text? {
   column(tab, ".present", 2).get(try column(tab, ".present", 1).find("{seat}"))
 }
+
+// A man is needed for Samuel Adjei's seat, and the first two lists tie for it.
+pub fn open_tied_decline() -> BrowserTab {
+  tab = open_tie()
+  go_to(tab, "Election")
+  tab.type("Seats on the council", "5")
+  sign_record(tab)
+  decline(tab, ["Samuel Adjei"])
+  tab
+}
+
+// `number` counts the drawings of that decline alone.
+pub fn withdraw_decline_drawing(tab: BrowserTab, of_decline: Int, number: Int, reason: Str) {
+  tab.click("Withdraw drawing {number} of decline {of_decline}")
+  tab.type("Reason", reason)
+  tab.click("Withdraw it")
+}

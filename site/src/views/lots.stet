@@ -3,6 +3,7 @@ import icons { Icon }
 import ../form/drawings { account_of, record_drawing }
 import ../form/form { Drawing, Form }
 import ../form/typed { is_blank }
+import ../report/declining { who_declined }
 import ../report/drawing {
   contender, describe_method, describe_result, describe_tie, set_aside_title, stakes, why_set_aside,
 }
@@ -14,11 +15,14 @@ import ../state { DrawingDraft, keep_drawing_draft }
 import ./fields { Part }
 import ./withdrawal { WithdrawButton }
 
-pub view OpenTie(proceedings: Proceedings, tie: Tie) {
-  live draft = if state.drawing_draft is some(kept) and kept.draw.tie == tie {
+// `decline` is the position of the decline that's tied, if it isn't the count.
+pub view OpenTie(proceedings: Proceedings, tie: Tie, decline: Size? = none) {
+  live draft = if state.drawing_draft is some(kept)
+      and kept.draw.tie == tie
+      and kept.decline == decline {
     kept
   } else {
-    DrawingDraft { draw: Draw { tie, drawn: [] } }
+    DrawingDraft { draw: Draw { tie, drawn: [] }, decline }
   }
 
   fn choose(quotient: Quotient, is_drawn: Bool) {
@@ -29,7 +33,13 @@ pub view OpenTie(proceedings: Proceedings, tie: Tie) {
 
   fn record() {
     entered = copy @draft
-    state.change(form => record_drawing(edit form, entered.draw, entered.drawn_by, entered.method))
+    (draw, drawn_by, method) = (entered.draw, entered.drawn_by, entered.method)
+    if decline is none {
+      state.change(form => record_drawing(edit form, draw, drawn_by, method))
+    } else {
+      state.change_declines(dossier => dossier.draw_for_decline(draw, drawn_by, method))
+    }
+
     keep_drawing_draft(none)
   }
 
@@ -38,7 +48,12 @@ pub view OpenTie(proceedings: Proceedings, tie: Tie) {
       <h2><Icon name={icons.scale}/>"A tie stops the result"</h2>
       <span class="source" lang="de">"Losentscheid"</span>
     </header>
-    <p class="stakes">{stakes(tie, :english)}</p>
+    <p class="stakes">{stakes(tie, :english, is_for_decline: decline is not none)}</p>
+    if decline is some(at) and state.dossier.declines.get(at) is some(tied) {
+      <p class="held-up">
+        "It’s for decline {at + 1} ({who_declined(state.form, tied, :english)}). Until it’s settled, later declines wait, and neither paper can be printed."
+      </p>
+    }
     <p>
       "This page won’t decide it. Draw lots in the room, in public, and then record what happened."
     </p>
@@ -104,21 +119,32 @@ pub view OpenTie(proceedings: Proceedings, tie: Tie) {
   </form>
 }
 
-pub view DrawingNote(form: Form, drawing: Drawing, language: Language) {
+pub view DrawingNote(
+  form: Form,
+  drawing: Drawing,
+  language: Language,
+  is_for_decline: Bool = false,
+) {
   <div class="drawing">
-    <p>{describe_tie(form, drawing, language)}</p>
+    <p>{describe_tie(form, drawing, language, is_for_decline)}</p>
     <p><b>{describe_result(form, drawing, language)}</b></p>
     <p>{describe_method(drawing, language)}</p>
   </div>
 }
 
-// A drawing that doesn't count, and why.
-pub view SetAsideNote(form: Form, drawing: Drawing, language: Language) {
+// A drawing that doesn't count, and why. A decline's has its own `reason`.
+pub view SetAsideNote(
+  form: Form,
+  drawing: Drawing,
+  language: Language,
+  reason: Text? = none,
+  is_for_decline: Bool = false,
+) {
   <div class="set-aside" class.lapsed={drawing.withdrawn_because is none}>
-    <p>{describe_tie(form, drawing, language)}</p>
+    <p>{describe_tie(form, drawing, language, is_for_decline)}</p>
     <p>{describe_result(form, drawing, language)}</p>
     <p>{describe_method(drawing, language)}</p>
-    <p><b>{why_set_aside(drawing, language)}</b></p>
+    <p><b>{reason else why_set_aside(drawing, language)}</b></p>
   </div>
 }
 

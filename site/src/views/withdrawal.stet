@@ -8,7 +8,7 @@ import ../report/drawing { describe_result }
 import ../state
 
 // Each number is a position in the election that was `asked_about`.
-pub type Subject = drawing(Size) | decline(Size)
+pub type Subject = drawing(Size) | decline(Size) | decline_drawing(decline: Size, drawing: Size)
 
 data Withdrawal { subject: Subject, asked_about: Dossier }
 
@@ -18,6 +18,7 @@ fn Subject.label(self) -> Text {
   match self {
     :drawing(at) => "drawing {at + 1}"
     :decline(at) => "decline {at + 1}"
+    :decline_drawing(at, number) => "drawing {number + 1} of decline {at + 1}"
   }
 }
 
@@ -26,18 +27,27 @@ fn Subject.summary(self, dossier: Dossier) -> Text {
   match self {
     :drawing(at) => describe_result(form, form.drawings[at], :english)
     :decline(at) => who_declined(form, dossier.declines[at], :english)
+    :decline_drawing(at, number) =>
+      describe_result(form, dossier.declines[at].drawings[number], :english)
   }
 }
 
-table advice_on(subject: Subject) -> Str {
-  :drawing(_) => "Do this only if it was entered wrongly, or no longer applies. Lots aren’t drawn again because of how they fell. It will never count again, and stays in the record with your reason."
-  :decline(_) => "It will never count again, and stays in the addendum with your reason. The other declines are then applied afresh, so other seats may change."
+fn Subject.advice(self) -> Text {
+  paper = if self is :drawing(_) { "record" } else { "addendum" }
+  finality = "It will never count again, and stays in the {paper} with your reason."
+  if self is :decline(_) {
+    "{finality} The other declines are then applied afresh, so other seats may change."
+  } else {
+    "Do this only if it was entered wrongly, or no longer applies. Lots aren’t drawn again because of how they fell. {finality}"
+  }
 }
 
 fn withdraw(subject: Subject, reason: Str) {
   match subject {
     :drawing(at) => state.change(it => withdraw_drawing(edit it, at, reason))
     :decline(at) => state.change_declines(it => it.withdraw_decline(at, reason))
+    :decline_drawing(at, number) =>
+      state.change_declines(it => it.withdraw_decline_drawing(at, number, reason))
   }
 }
 
@@ -75,7 +85,7 @@ view ReasonForm(withdrawal: Withdrawal) {
     <form class="withdrawal" on.submit={submit()}>
       <h2>{question}</h2>
       <p><b>{subject.summary(withdrawal.asked_about)}</b></p>
-      <p>{advice_on(subject)}</p>
+      <p>{subject.advice()}</p>
       <label>"Reason" <input autofocus autocomplete="off" value={edit @reason}/></label>
       <footer>
         <button type="button" on.click={@pending = none}>"Cancel"</button>
