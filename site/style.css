@@ -373,7 +373,7 @@ h1, h2, h3 { font-family: var(--font-heading); letter-spacing: 0 }
 .paper h3::before { content: counter(item) ". " }
 .paper .substitution { margin: .6rem 0 }
 .paper :is(.substitution, .drawing, .set-aside) p { margin: 0 }
-.paper :is(.drawing + .drawing, .set-aside + .set-aside) { margin-top: .8rem }
+.paper :is(.reason, .drawing, .set-aside) + :is(.drawing, .set-aside) { margin-top: .8rem }
 .paper .ledger :is(th, td) { height: auto; padding-block: .25rem; font-size: inherit }
 .paper .quotients td { padding-block: .12rem }
 .paper .quotient { padding-block: .05rem }
@@ -408,7 +408,8 @@ h1, h2, h3 { font-family: var(--font-heading); letter-spacing: 0 }
 .signatures { display: grid; grid-template-columns: repeat(auto-fill, minmax(11rem, 1fr)); align-items: start; gap: 0 1.5rem }
 .signature { display: grid; margin-top: 2.8rem; padding-top: .3rem; border-top: 1px solid #1b1b19 }
 .signature small { color: #1d6b41 }
-.paper .check-code { margin-top: 1.5rem; color: var(--muted-foreground) }
+.paper .check-code { margin-top: 1.5rem }
+.check-code, .second-code { color: var(--muted-foreground) }
 
 .sign-status.complete { padding: .6rem .8rem; border-radius: 8px; color: var(--good); background: var(--good-wash) }
 .signers { display: grid; gap: .6rem; margin: 0; padding: 0; list-style: none }

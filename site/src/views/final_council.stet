@@ -1,12 +1,22 @@
-// The last step: who declines, and the council that's left.
+// The last step: who declines, the council that's left, and its papers.
 import ../form/declines { Aftermath }
+import ../rules/roster { Roster }
 import ../state
 import ./chamber { Chamber }
 import ./council { PresentMembers, Reserves }
 import ./decline_form { DeclineForm }
 import ./decline_list { DeclineList }
 import ./fields { Part }
+import ./final_papers { Addendum, Notice }
 import ./lots { OpenTie }
+import ./record { Toolbar }
+
+table Printout | label: Str {
+  notice       | "Notice"
+  addendum     | "Addendum"
+}
+
+var printout = Printout.notice
 
 pub view CouncilStep() {
   match state.aftermath {
@@ -43,6 +53,31 @@ view Stages(aftermath: Aftermath) {
         <Reserves contest={council.contest} reserves={council.reserves} language={:english}/>
       </Part>
     </div>
+    <Papers aftermath={aftermath} council={council}/>
+  }
+}
+
+// Only one is drawn at a time, so that the declines are never printed with the notice.
+view Papers(aftermath: Aftermath, council: Roster) {
+  language = record.language.value
+
+  <Toolbar label="Language of the papers">
+    <div class="segmented" role="group" aria-label="Paper">
+      for choice in Printout.all {
+        <button aria-pressed={@printout == choice} on.click={@printout = choice}>
+          {choice.label}
+        </button>
+      }
+    </div>
+  </Toolbar>
+  match @printout {
+    :notice => <Notice dossier={state.dossier} council={council} language={language}/>
+    :addendum => <Addendum
+      dossier={state.dossier}
+      contest={council.contest}
+      effects={aftermath.effects}
+      language={language}
+    />
   }
 }
 

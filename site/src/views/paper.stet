@@ -1,7 +1,7 @@
 // The record as it's printed. It has each item that § 16(1) WO asks for.
-import ../form/dossier { Dossier, check_code }
+import ../form/dossier { Dossier, Signature, check_code }
 import ../form/drawings { account_of }
-import ../form/form { Form }
+import ../form/form { Form, Member }
 import ../form/sums { percent }
 import ../form/typed { is_blank, tidy }
 import ../report/drawing { set_aside_title }
@@ -151,36 +151,42 @@ view Lots(form: Form, proceedings: Proceedings, language: Language) {
   }
 }
 
-// Each member has a line to sign on in ink, whether or not they've signed on the screen.
 view Signatures(dossier: Dossier, language: Language) {
-  given = dossier.valid_signatures()
-
   <footer>
-    <h3>{language.pick("The election committee", "Der Wahlvorstand")}</h3>
-    <div class="signatures">
-      for at, member in dossier.form.committee {
-        day = given
-          .first_where(it => it.member == member.id)
-          .map(it => date_text(it.signed_on, language))
-        <div class="signature" class.given={day is not none}>
-          <b>{tidy(member.name)}</b>
-          <span>
-            if at == 0 {
-              {language.pick("Chair", "Vorsitz")}
-            } else {
-              {language.pick("Member", "Mitglied")}
-            }
-          </span>
-          if day is some(date) {
-            <small>
-              {language.pick("Signed on screen, {date}", "Am Bildschirm gezeichnet, {date}")}
-            </small>
-          }
-        </div>
-      }
-    </div>
+    <SignatureLines
+      committee={dossier.form.committee}
+      given={dossier.valid_signatures()}
+      language={language}
+    />
     <p class="check-code">
       {language.pick("Check code", "Prüfcode")} " " <code>{check_code(dossier.form)}</code>
     </p>
   </footer>
+}
+
+// Each member has a line to sign on in ink, whether or not they've signed on the screen.
+pub view SignatureLines(committee: List<Member>, given: List<Signature>, language: Language) {
+  <h3>{language.pick("The election committee", "Der Wahlvorstand")}</h3>
+  <div class="signatures">
+    for at, member in committee {
+      day = given
+        .first_where(it => it.member == member.id)
+        .map(it => date_text(it.signed_on, language))
+      <div class="signature" class.given={day is not none}>
+        <b>{tidy(member.name)}</b>
+        <span>
+          if at == 0 {
+            {language.pick("Chair", "Vorsitz")}
+          } else {
+            {language.pick("Member", "Mitglied")}
+          }
+        </span>
+        if day is some(date) {
+          <small>
+            {language.pick("Signed on screen, {date}", "Am Bildschirm gezeichnet, {date}")}
+          </small>
+        }
+      </div>
+    }
+  </div>
 }

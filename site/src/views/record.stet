@@ -7,12 +7,13 @@ import ./fields { Part }
 import ./paper { Paper }
 import ./to_do { ToDo }
 
-live language = storage.slot("record-language", Language.english)
+// The record, the addendum and the notice are all in this language.
+pub live language = storage.slot("record-language", Language.english)
 
 pub view RecordStep() {
   if state.proceedings is some(proceedings) and proceedings.council() is some(council) {
     <Incidents/>
-    <Toolbar/>
+    <Toolbar label="Language of the record"/>
     <Paper
       dossier={state.dossier}
       proceedings={proceedings}
@@ -38,9 +39,10 @@ view Incidents() {
   </Part>
 }
 
-view Toolbar() {
+pub view Toolbar(label: Str, children: view()) {
   <div class="paper-tools">
-    <div class="segmented" role="group" aria-label="Language of the record">
+    children()
+    <div class="segmented" role="group" aria-label={label}>
       for choice in Language.all {
         <button
           lang={choice.code}

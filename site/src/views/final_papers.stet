@@ -1,0 +1,97 @@
+// The two papers that follow the record: the addendum, to keep with it, and the notice, to post.
+import ../form/dossier { Dossier, check_code }
+import ../form/typed { tidy }
+import ../report/declining { who_declined }
+import ../report/words { Language, date_text, seat_count }
+import ../rules/contest { Contest }
+import ../rules/roster { Effect, Roster }
+import ./council { PresentMembers, Reserves }
+import ./decline_list { DeclineDrawing, DeclineNote }
+import ./paper { SignatureLines }
+
+pub view Addendum(dossier: Dossier, contest: Contest, effects: List<Effect>, language: Language) {
+  form = dossier.form
+
+  <Sheet
+    dossier={dossier}
+    kicker={language.pick(
+      "Addendum to the record · § 17 WO",
+      "Nachtrag zur Wahlniederschrift · § 17 WO",
+    )}
+    title={language.pick("Declines and successors", "Ablehnungen und Nachrücken")}
+    seats={contest.seats}
+    language={language}
+  >
+    if dossier.declines.is_empty() {
+      <p>{language.pick("Nobody has declined.", "Niemand hat die Wahl abgelehnt.")}</p>
+    }
+    for at, decline in dossier.declines key at {
+      effect = copy effects.get(at)
+      <h3>{who_declined(form, decline, language)}</h3>
+      <DeclineNote contest={contest} decline={decline} effect={effect} language={language}/>
+      for number in 0..decline.drawings.size {
+        <DeclineDrawing
+          form={form}
+          decline={decline}
+          number={number}
+          effect={effect}
+          language={language}
+        />
+      }
+    }
+  </Sheet>
+}
+
+// Everyone in the workplace reads this, so it says nothing about declines.
+pub view Notice(dossier: Dossier, council: Roster, language: Language) {
+  <Sheet
+    dossier={dossier}
+    kicker={language.pick("Notice · § 18 WO", "Bekanntmachung · § 18 WO")}
+    title={language.pick("The elected works council", "Der gewählte Betriebsrat")}
+    seats={council.contest.seats}
+    language={language}
+  >
+    <h3>{language.pick("Members", "Mitglieder")}</h3>
+    <PresentMembers council={council} language={language}/>
+    <h3>{language.pick("Reserves", "Ersatzmitglieder")}</h3>
+    <Reserves contest={council.contest} reserves={council.reserves} language={language}/>
+  </Sheet>
+}
+
+// What both papers have. The signatures on the screen are for the record, and aren't shown here.
+view Sheet(
+  dossier: Dossier,
+  kicker: Str,
+  title: Str,
+  seats: Size,
+  language: Language,
+  children: view(),
+) {
+  form = dossier.form
+  day = form.counted_on.map(date => date_text(date, language)) else "…"
+
+  <article class="paper light" lang={language.code}>
+    <header>
+      <p class="kicker">{kicker}</p>
+      <h2>{title}</h2>
+      <p class="workplace">{tidy(form.workplace)}</p>
+      <p class="preamble">
+        {language.pick(
+          "The election committee counted the votes on {day}, for a council with {seat_count(seats, language)}.",
+          "Der Wahlvorstand hat die Stimmen am {day} ausgezählt. Größe des Betriebsrats: {seat_count(seats, language)}.",
+        )}
+      </p>
+    </header>
+    children()
+    <footer>
+      <SignatureLines committee={form.committee} given={[]} language={language}/>
+      <p class="check-code">
+        {language.pick("The record’s check code", "Prüfcode der Wahlniederschrift")} " "
+        <code>{check_code(form)}</code>
+      </p>
+      <p class="second-code">
+        {language.pick("Second code", "Zweiter Prüfcode")} " " <code>{dossier.second_code()}</code>
+      </p>
+    </footer>
+  </article>
+}
