@@ -290,11 +290,14 @@ h1, h2, h3 { font-family: var(--font-heading); letter-spacing: 0 }
 
 .decline-form { gap: .4rem; max-width: none }
 .decline-form .fields { align-items: end }
+.decline-form .field { gap: 0 }
+.decline-form label { margin-bottom: .3rem }
 .decline { display: grid; gap: .35rem; padding: .9rem 1rem; border: 1px solid var(--rule); border-radius: 8px; overflow-wrap: anywhere }
 .decline h3 { margin: 0; font-size: 1.15rem }
 .decline.withdrawn, .dated { color: var(--muted-foreground) }
 .decline button { flex: none }
 .decline :is(.drawing, .set-aside) { margin-top: .5rem }
+.held-up, .present .reserves, .present .ledger td:is(:nth-child(2), :last-child) { overflow-wrap: anywhere }
 .shortcoming { font-weight: 600 }
 
 /* The picture of the council */
@@ -405,6 +408,7 @@ h1, h2, h3 { font-family: var(--font-heading); letter-spacing: 0 }
 
 .stamp.final { color: #1d6b41 }
 .paper footer { break-inside: avoid }
+.paper footer.unnumbered h3::before { content: none }
 .signatures { display: grid; grid-template-columns: repeat(auto-fill, minmax(11rem, 1fr)); align-items: start; gap: 0 1.5rem }
 .signature { display: grid; margin-top: 2.8rem; padding-top: .3rem; border-top: 1px solid #1b1b19 }
 .signature small { color: #1d6b41 }
@@ -421,13 +425,17 @@ h1, h2, h3 { font-family: var(--font-heading); letter-spacing: 0 }
 
 /* Phones */
 
+/* Six steps don't fit side by side on a small tablet either. */
+@media screen and (max-width: 54rem) {
+  .steps [role=tab] { flex-direction: column; gap: .2rem; padding: .4rem 0 }
+  .step-title { font-size: .8rem }
+  .step-title small { display: none }
+}
+
 @media screen and (max-width: 40rem) {
   .masthead { gap: .5rem }
   .masthead h1 { font-size: 1rem }
   .desk { padding-inline: .5rem }
-  .steps [role=tab] { flex-direction: column; gap: .2rem; padding: .4rem 0 }
-  .step-title { font-size: .8rem }
-  .step-title small { display: none }
   .part { padding: 1rem .75rem }
   .field.count, .pile { flex: 1 1 8rem }
   .nominee { grid-template-columns: 1.1rem minmax(0, 1fr) auto; gap: .25rem }

@@ -2,8 +2,8 @@
 import test_tabs { BrowserTab, TabStorageArea, css, open_tab }
 import ./form/archive { write_archive }
 import ./form/dossier { Dossier }
-import ./form/elections { stages_of }
-import ./form/examples { worked_example }
+import ./form/elections { decline_all, draw_successor, signed, stages_of }
+import ./form/examples { tied_example, worked_example }
 import ./form/field { Step }
 import ./form/form { Drawing, Form, ListEntry, Nominee }
 import ./views/helpers {
@@ -98,6 +98,48 @@ test "every step fits a phone" {
     go_to(tab, step.title)
     expect not tab.overflows_horizontally(css("html"))
   }
+}
+
+// Samuel Adjei's seat has moved by lots, and every name has this at its end.
+fn declined_with(word: Str) -> Dossier {
+  var form = Form { ..tied_example(), seats: "5" }
+  for edit list in form.lists {
+    list.name += word
+    for edit nominee in list.nominees { nominee.name += word }
+  }
+
+  var dossier = signed(form)
+  decline_all(edit dossier, ["Samuel Adjei{word}", "Elif Demir{word}"])
+  draw_successor(edit dossier, 1)
+  dossier.withdraw_decline(1, "Misheard{word}")
+  dossier
+}
+
+test "the council and its papers fit a phone, a tablet and the sheet, however long the words are" {
+  set_time_limit(120s)
+  tab = open_copy(write_archive(declined_with("Donaudampfschifffahrtsgesellschaft".repeat(4))))
+  go_to(tab, "Council")
+  for paper in ["Notice", "Addendum"] {
+    tab.click(paper)
+    for width in [360, 658, 880] {
+      tab.resize(width, 900)
+      expect not tab.overflows_horizontally(css("html"))
+      expect not tab.overflows_horizontally(css("[role=tablist]"))
+    }
+
+    tab.resize(658, 900)
+    tab.set_printing(true)
+    expect tab.bounding_boxes(css(".paper, .paper table")).all(box => box.x + box.width <= 659.0)
+    expect not tab.overflows_horizontally(css(".paper :is(p, td, h3, h4, li)"))
+    tab.set_printing(false)
+  }
+}
+
+test "clicking and typing at random never breaks the council step" {
+  set_time_limit(120s)
+  tab = open_copy(write_archive(declined_with("")))
+  go_to(tab, "Council")
+  tab.run_random_steps(60)
 }
 
 test "clicking and typing at random never breaks the page" {

@@ -46,7 +46,7 @@ pub view DeclineList(aftermath: Aftermath) {
 pub view DeclineNote(contest: Contest, decline: Decline, effect: Effect?, language: Language) {
   day = date_text(decline.declined_on, language)
 
-  <p class="dated">{language.pick("Declined on {day}.", "Abgelehnt am {day}.")}</p>
+  <p class="dated">{language.pick("Declined on {day}.", "Hat die Wahl am {day} abgelehnt.")}</p>
   <p class="outcome"><b>{outcome(contest, decline, effect, language)}</b></p>
   if effect is some(:refilled(refill)) {
     for reason in reasons(contest, refill, language) { <p class="reason">{reason}</p> }

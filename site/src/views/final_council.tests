@@ -43,6 +43,20 @@ test "a decline is refused if it's dated before the count or after today, or not
   expect tab.value("Who declines") == "" and tab.value("Date of the decline") == "2027-03-01"
 }
 
+// These are real keys, so Chromium's own field decides what they make of the date.
+test "a decline gets the date that's in the field, and none while that's half erased" {
+  set_time_limit(120s)
+  tab = open_signed()
+  pick(tab, "Markus Vogel")
+  tab.focus("Date of the decline")
+  tab.press("backspace")
+  expect tab.is_disabled("Enter the decline")
+  for key in ["1", "2", "2", "4", "2", "0", "2", "6"] { tab.press(key) }
+  expect tab.value("Date of the decline") == "2026-12-24"
+  tab.click("Enter the decline")
+  expect read(tab, ".dated") == ["Declined on 24 December 2026."]
+}
+
 test "just the members and reserves can be picked, by any part of their names" {
   tab = open_signed()
   tab.type("Who declines", "krug")

@@ -83,7 +83,7 @@ view Sheet(
       </p>
     </header>
     children()
-    <footer>
+    <footer class="unnumbered">
       <SignatureLines committee={form.committee} given={[]} language={language}/>
       <p class="check-code">
         {language.pick("The record’s check code", "Prüfcode der Wahlniederschrift")} " "
