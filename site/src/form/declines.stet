@@ -7,6 +7,7 @@ import ../rules/contest { Contest }
 import ../rules/quotient { Quotient }
 import ../rules/roster { Effect, Refill, Roster }
 import ../rules/selection { Draw, Tie }
+import ../rules/vacancy { follows_the_rules }
 import ./drawings { is_attested, roster_of }
 import ./form { Drawing, Form }
 import ./typed { is_blank }
@@ -47,9 +48,40 @@ fn Decline.stands_for(self, form: Form, candidate: Candidate) -> Bool {
   @withdrawn_because is none and row_of(form, candidate) == @nominee_id
 }
 
+// Whoever is in its row, unless it's withdrawn.
+fn Decline.person(self, form: Form, contest: Contest) -> Candidate? {
+  claim match result {
+    some(person) => @withdrawn_because is none
+      and form.lists.get(person.list)?.nominees.get(person.place - 1)?.id == @nominee_id
+    none => @withdrawn_because is not none
+      or every other in contest.candidates { row_of(form, other) != @nominee_id }
+  }
+
+  contest.candidates.first_where(candidate => @stands_for(form, candidate))
+}
+
+// The drawing hasn't been withdrawn, was among these very lists and quotients, and fell this way.
+spec fn is_recorded_as(form: Form, draw: Draw, drawing: Drawing) -> Bool {
+  was = drawing.draw
+  drawing.withdrawn_because is none
+    and draw.tie.quotients.size == was.tie.quotients.size
+    and (every at, quotient in draw.tie.quotients {
+      form.lists.get(quotient.list) is some(list)
+        and drawing.list_ids.get(at) == list.id
+        and quotient == Quotient { ..was.tie.quotients[at], list: quotient.list }
+    })
+    and every winner in draw.drawn {
+      any at, quotient in draw.tie.quotients {
+        quotient == winner and was.drawn.has(was.tie.quotients[at])
+      }
+    }
+}
+
 // A decline's drawing isn't changed when a list is removed. This gives it with the positions that
 // its lists have now, unless one of them has gone or it's withdrawn.
 fn present_draw(form: Form, drawing: Drawing) -> Draw? {
+  claim if result is some(draw) { is_recorded_as(form, draw, drawing) }
+
   if drawing.withdrawn_because is not none { return none }
   var quotients = List<Quotient>(), drawn = List<Quotient>()
   for at, quotient in drawing.draw.tie.quotients {
@@ -62,6 +94,10 @@ fn present_draw(form: Form, drawing: Drawing) -> Draw? {
 }
 
 fn Decline.draws(self, form: Form) -> List<Draw> {
+  claim every draw in result {
+    any drawing in @drawings { is_recorded_as(form, draw, drawing) }
+  }
+
   @drawings.filter_map(drawing => present_draw(form, drawing))
 }
 
@@ -74,6 +110,13 @@ pub fn Decline.counting_drawing(self, form: Form, effect: Effect) -> Size? {
 // The members and the reserves. However the seats change hands, and even while a tie is open,
 // they're everyone who could be elected and has no decline that stands.
 pub fn who_may_decline(form: Form, contest: Contest, declines: [Decline]) -> List<Candidate> {
+  claim every person: Candidate {
+    result.has(person)
+      == (contest.contenders().has(person) and every decline in declines {
+        decline.withdrawn_because is not none or row_of(form, person) != decline.nominee_id
+      })
+  }
+
   contest.contenders().filter(person => not declines.any(it => it.stands_for(form, person)))
 }
 
@@ -89,12 +132,30 @@ pub fn Aftermath.open_tie(self) -> Tie? {
 
 // There's none while a tie is open.
 pub fn Aftermath.council(self) -> Roster? {
+  claim if @effects.last() is some(:tied(_)) { result is none } else { result == @roster }
+
   if @open_tie() is none { @roster } else { none }
 }
 
+// Behind a tie, a decline waits. Otherwise it's applied by the rules, with its own drawings alone.
+spec fn is_next(form: Form, before: Aftermath, decline: Decline, after: Aftermath) -> Bool {
+  if before.open_tie() is not none { return after == before }
+  effect = after.effects.last() else return false
+  after.effects == before.effects + [effect] and match decline.person(form, before.roster.contest) {
+    some(person) =>
+      follows_the_rules(before.roster, person, decline.draws(form), effect, after.roster)
+    none => effect is :no_effect and after.roster == before.roster
+  }
+}
+
 fn Aftermath.then(take self, form: Form, decline: Decline) -> Aftermath {
+  claim is_next(form, old self, decline, result)
+  claim every member in old @roster.members {
+    result.roster.members.has(member) or row_of(form, member.seat.holder) == decline.nominee_id
+  }
+
   if @open_tie() is not none { return self }
-  match copy @roster.contest.candidates.first_where(it => decline.stands_for(form, it)) {
+  match decline.person(form, @roster.contest) {
     some(person) => @effects.push(@roster.strike(person, decline.draws(form)))
     none => @effects.push(:no_effect)
   }
@@ -102,10 +163,66 @@ fn Aftermath.then(take self, form: Form, decline: Decline) -> Aftermath {
   self
 }
 
+spec fn in_turn(form: Form, elected: Roster, declines: [Decline]) -> Aftermath {
+  last = declines.last() else return Aftermath { roster: elected, effects: [] }
+  in_turn(form, elected, declines[..declines.size - 1]).then(form, last)
+}
+
+spec fn last_changes_no_other_seat(
+  form: Form,
+  elected: Roster,
+  declines: [Decline],
+  left: Roster,
+) -> Bool {
+  last = declines.last() else return true
+  every member in in_turn(form, elected, declines[..declines.size - 1]).roster.members {
+    left.members.has(member) or row_of(form, member.seat.holder) == last.nominee_id
+  }
+}
+
+spec fn are_just_the_others(
+  form: Form,
+  elected: Roster,
+  declines: [Decline],
+  left: Roster,
+) -> Bool {
+  every person: Candidate {
+    left.has(person)
+      == (elected.has(person)
+        and every decline in declines { decline.person(form, elected.contest) != person })
+  }
+}
+
 // There's none unless the form has a council.
 pub fn aftermath_of(form: Form, declines: [Decline]) -> Aftermath? {
+  claim (result is none) == (roster_of(form) is none)
+
+  // They're applied one by one to the record's council, in the order that they were entered.
+  claim if roster_of(form) is some(elected) { result == in_turn(form, elected, declines) }
+
+  // Entering a decline changes no other seat.
+  claim if roster_of(form) is some(elected) and result is some(aftermath) {
+    last_changes_no_other_seat(form, elected, declines, aftermath.roster)
+  }
+
+  // Just those whose declines stand are then neither member nor reserve.
+  claim if roster_of(form) is some(elected) and result is some(aftermath) {
+    aftermath.open_tie() is not none
+      or are_just_the_others(form, elected, declines, aftermath.roster)
+  }
+
   var aftermath = Aftermath { roster: try roster_of(form), effects: [] }
-  for decline in declines { aftermath = aftermath.then(form, decline) }
+  spec elected = aftermath.roster
+  for at, decline in declines {
+    invariant aftermath == in_turn(form, elected, declines[..at])
+    invariant last_changes_no_other_seat(form, elected, declines[..at], aftermath.roster)
+    invariant aftermath.roster.contest == elected.contest
+    invariant aftermath.open_tie() is not none
+      or are_just_the_others(form, elected, declines[..at], aftermath.roster)
+
+    aftermath = aftermath.then(form, decline)
+  }
+
   aftermath
 }
 
