@@ -2,7 +2,7 @@
 import test_tabs { BrowserTab, TabStorageArea, css, open_tab }
 import ./form/archive { write_archive }
 import ./form/dossier { Dossier }
-import ./form/elections { decline_all, draw_successor, signed, stages_of }
+import ./form/elections { counted, decline_all, draw_successor, signed, stages_of }
 import ./form/examples { tied_example, worked_example }
 import ./form/field { Step }
 import ./form/form { Drawing, Form, ListEntry, Nominee }
@@ -86,6 +86,20 @@ test "a very large record prints every member and every list, within the sheet" 
   }
 
   expect not tab.is_visible("Save a copy") and not tab.is_visible("Signatures")
+}
+
+test "a very large council whose members all decline is announced in full" {
+  set_time_limit(120s)
+  var dossier = signed(large_election())
+  elected = counted(dossier.form).council() else panic("there's no tie")
+  decline_all(edit dossier, elected.seats.map(seat => seat.holder.name[..]))
+  tab = open_copy(write_archive(dossier))
+  go_to(tab, "Council")
+  expect column(tab, ".paper .elected", 3).size == 73
+    and column(tab, ".paper .elected", 3).count(text => text == "Woman") >= 14
+  expect tab.count(css(".paper .reserves li")) == 880 - 2 * 73
+  tab.click("Addendum")
+  expect read(tab, ".paper > h3") == elected.seats.map(seat => seat.holder.name)
 }
 
 test "every step fits a phone" {
