@@ -38,10 +38,11 @@ copy" downloads it as a file, which the first screen opens again.
 
 ## Drawings of lots
 
-- Every drawing that was recorded is in the record exactly once, whatever is edited afterward. Those
-  that count come first. The others follow under their own heading, in the order they were recorded,
-  each with the reason for withdrawing it or a note that the count no longer reaches its tie. The
-  Seats step shows the same, whenever the seats can be counted. The check code covers them all.
+- Every drawing that was recorded for the count is in the record exactly once, whatever is edited
+  afterward. Those that count come first. The others follow under their own heading, in the order
+  they were recorded, each with the reason for withdrawing it or a note that the count no longer
+  reaches its tie. The Seats step shows the same, whenever the seats can be counted. The check code
+  covers them all.
 - Withdrawing a drawing needs a reason that isn't blank, and is final: it never decides a seat
   again. One that has only lapsed counts again if its tie returns.
 - A drawing keeps its lists' and people's names as they stood when it was recorded, and always
@@ -61,9 +62,10 @@ copy" downloads it as a file, which the first screen opens again.
 People may decline (§ 17 WO) before the final council is posted (§ 18 WO). **These rules are a
 reading that no lawyer has checked.** Temporary absences are left out, and deadlines aren't checked.
 
-Any member or reserve may decline, on a date that's neither before the count nor after today.
-Declines apply in the order that they were entered, whatever their dates. A reserve who declines
-just leaves the reserves. A member's seat keeps its number, and is filled like this:
+Any member or reserve may decline, on a date that's neither before the count nor after today. The
+page offers today's. Declines apply in the order that they were entered, whatever their dates. A
+reserve who declines just leaves the reserves. A member's seat keeps its number, and is filled like
+this:
 
 1. Each seat belongs to the list whose quotient won it, before any substitution.
 2. If the remaining members are short of the minimum, and any reserve is of the minority gender,
@@ -97,7 +99,8 @@ this step changes the signed record, its check code or its signatures.
   that the seat belongs to. If that one has no reserves, they're also named for each list whose next
   quotient is at least that of the successor's list.
 - **The notice** gives the members with their seats and the lists that they stood on, and the
-  reserves in order. It mentions any empty seat or unmet minimum, but no declines.
+  reserves in order. It mentions any empty seat or unmet minimum, even one that the count itself
+  left, but no declines.
 - **Both papers** have the workplace, the count's date, lines to sign in ink, the record's check
   code, and a second code that also covers the declines and their drawings. The signatures on the
   screen are for the record alone, so these papers don't show them.
@@ -120,7 +123,7 @@ be read another way, these six readings stand:
   as when two seats move and two tied lists get one each.
 - There's one minimum, for one gender. A member of any other gender may have to give way to it.
 - Reserves are listed for each list in their nominated order, so whoever gave way keeps their rank.
-  The page doesn't work out who steps in for a particular absence.
+  The page doesn't work out who steps in for a temporary absence.
 - One list alone means a vote for individual candidates, which the page doesn't count.
 
 These are decided too, and each has its limit:
@@ -137,8 +140,8 @@ These are decided too, and each has its limit:
 
 ### Proved, for every input
 
-The claims run from the typed form to the council, and on to signing. They're in site/src/rules and
-site/src/form.
+The claims run from the typed form to the council, and on to signing and the declines. They're in
+site/src/rules and site/src/form.
 
 - **A sound form is always counted, and no other is.** Sound means 1 to 199 seats, a minimum that
   fits or the choice of none, two or more named lists with someone on each, a name and a gender for
@@ -178,9 +181,30 @@ site/src/form.
 - **Just a complete form with no open tie can be signed,** by a member of its committee, once each,
   and with a date that isn't before the count's. It counts as signed just when it's such a form, and
   the chair and another member have signed its present check code.
-- **A file is opened only if** each of its drawings says who drew and how, and why if it's
+- **A file is opened only if** each of its record's drawings says who drew and how, and why if it's
   withdrawn, and no tie has two different drawings that could settle it.
 - **A signed form can't be edited** until its signatures are withdrawn.
+
+And of declines:
+
+- **A decline is entered just when** the record is signed, its date lies from the count's to today,
+  and that person stands on a list with votes and has no decline that stands. It keeps their row and
+  their name.
+- **They apply one by one, in the order entered,** to the record's own council, and each does just
+  what the five rules say. One that's withdrawn, or whose person is neither member nor reserve,
+  changes nothing. The quotients that it reports are just those of the lists that could compete.
+- **Entering a decline changes no other seat.** Once no tie is open, just those whose declines stand
+  have left the members and the reserves, and nobody has been added.
+- **After any declines, nobody holds two seats,** or is both a member and a reserve, and the minimum
+  is met unless no reserve is of that gender.
+- **Only recorded lots break a tie.** One of two equal quotients is preferred only by a drawing of
+  that same decline, which isn't withdrawn and was among just those lists and quotients. Lots are
+  asked for only if the highest quotients are equal. Later declines then wait, and there's no
+  council.
+- **No decline, and none of its drawings, is ever edited or erased,** even by reopening. Each can be
+  withdrawn once, and only with a reason.
+- **The declines change only while the record is signed,** and then the form and its signatures stay
+  just as they are. The record's check code is made from the form alone.
 
 ### Checked at every change
 
@@ -193,8 +217,10 @@ one and removing a list always pass this check.
 - They take the reading of one figure or one name as given (`read_count`, `tidy`, `is_blank` and
   `identity_of`), and the check code too. So "nobody" means no two names that are taken for one.
 - That nothing panics is proved from the reconciled figures to the council. The claims about
-  reading, drawing and signing a form are about calls that return.
-- Nothing shows that a drawing or a signature in a file was really made.
+  reading, drawing and signing a form, and about declines, are about calls that return.
+- Nothing shows that a drawing, a decline or a signature in a file was really made.
+- A decline's person is the first candidate whose row has its id. That no two rows share an id is
+  only tested.
 - A drawing on who gives way that an earlier version saved doesn't say who was in it, and stays with
   the places on the lists.
 - No claim covers state.stet or the views, which put what's typed into the form and show the result.
@@ -206,6 +232,13 @@ one and removing a list always pass this check.
   are just those of a separate, literal model of § 15 WO.
 - That one drawing after another leads to a form that can be signed, with the drawings in the order
   that they were needed. That's tried on 300 forms of up to 25 seats.
+- That the declines follow a separate model of the five rules, over every way the lots could fall.
+  That's tried on 1,000 councils, until no member is left. On 100 more, people decline and withdraw
+  at random, and the lots always lead to a council.
+- Who was passed over, which of a decline's drawings is printed as counting, what the second code
+  covers, and that a file with a damaged decline is refused.
+- That a decline follows its row, and never passes to a newcomer or to someone who's put back by
+  Undo. That its drawing survives a mended name, and the removal of a list that wasn't in it.
 - Reading a figure, or a pasted list and its numbers. A figure that can't be read is never taken for
   zero, one with two kinds of mark ("1.250,000") is refused, and a gender is never guessed. A word
   such as Mann or Herr is a gender only after two columns, or after two words where every line ends
@@ -215,7 +248,7 @@ one and removing a list always pass this check.
   as by a year of birth. A misspelling isn't noticed.
 - A drawing survives a mended name, and the removal of a list that wasn't in it. It doesn't pass to
   a new list or person who takes a removed one's place, or to someone else who's put back by Undo.
-  Only the picking of a new id, which is never one that a drawing remembers, is proved.
+  Only the picking of a new id, which is never one that a drawing or a decline remembers, is proved.
 - That a drawing is printed with the names that it kept, and with any that have replaced them.
   That's tried on 200 elections whose names are typed over.
 - That Undo puts candidates back in their order, whichever removal is undone first, and that typing
@@ -223,7 +256,8 @@ one and removing a list always pass this check.
 - That changing any word or digit of a signed form changes its check code.
 - Everything that's shown or printed: the tables, the explanations, the picture and the advice.
   Page tests read them back. One compares every line of a record that has each kind of tie, in both
-  languages, and one lays out a record of 73 seats and 880 candidates for printing.
+  languages, and one lays out a record of 73 seats and 880 candidates for printing. Others read the
+  addendum and the notice, and see that the notice is printed alone and names nobody who declined.
 - That the record gives the date that's in the field. While that isn't a date, as with the year
   20277, it gives none, and nobody can sign. Today's date comes from the device's clock.
 - Saving, opening and fitting a phone. A crash is tested by erasing what a killed browser can lose.
@@ -235,7 +269,8 @@ A signature on the screen is a name and a date, tied to the form's check code (8
 SHA-256). A saved file whose form was edited afterward loses its signatures, unless the code was
 recomputed too. The code doesn't cover the signatures, so anyone can add one or change its date. The
 signed paper is what counts, and its check code shows whether a file has the form that it was
-printed from.
+printed from. The signatures don't cover the declines, so only the second code on the signed
+addendum or notice shows whether a file has the declines that it had then.
 
 Counts go up to 9,999,999, and councils up to 199 seats.
 
@@ -243,15 +278,15 @@ Counts go up to 9,999,999, and councils up to 199 seats.
 
 | In site/src | |
 |-|-|
-| rules/ | The count and its claims. Start at count.stet. Every tie arises in selection.stet, and entitlement.stet says who is owed a seat that changes hands. |
-| form/ | What's typed, how it's checked, drawings of lots, signatures and files. soundness.stet says what a sound form is. |
+| rules/ | The count and its claims. Start at count.stet. Every tie arises in selection.stet, and entitlement.stet says who is owed a seat that changes hands. roster.stet applies a decline, and vacancy.stet says what that has to do. |
+| form/ | What's typed, how it's checked, drawings of lots, signatures, declines and files. soundness.stet says what a sound form is. |
 | rules/proofs/, form/proofs/ | Lemmas, which only the prover needs |
 | report/ | The explanations in both languages, and the layout of the quotients and the picture |
-| views/ | The screens and the printed record |
+| views/ | The screens and the printed papers |
 | state.stet | The saved election, and the only ways to change it |
 
-The page uses Stet's look, data_table, sortable, tabs, dialog, toasts, icons and the file button of
-uploads. It leaves out extra/undo, since only removing a candidate needs an Undo, and going back
-through whole forms would also take back a drawing of lots. It leaves out the
-translated `messages`, since the record's language is chosen apart from the page's. Choices of three
-or four plain words are the browser's own select, so it needs no menus or combobox.
+The page uses Stet's look, data_table, sortable, tabs, dialog, toasts, combobox, icons and the file
+button of uploads. It leaves out extra/undo, since only removing a candidate needs an Undo, and
+going back through whole forms would also take back a drawing of lots. It leaves out the translated
+`messages`, since the record's language is chosen apart from the page's. Choices of three or four
+plain words are the browser's own select, so it needs no menus.
