@@ -143,6 +143,15 @@ test "a copy that an earlier version saved opens with its result, check code and
   expect column(tab, ".elected", 2) == ["Markus Vogel", "Dirk Lehmann", "Miriam Okafor"]
 }
 
+test "a copy that an earlier version saved has no declines, and announces its record's council" {
+  tab = open_copy(saved_earlier)
+  go_to(tab, "Council")
+  expect column(tab, ".paper .elected", 2) == ["Markus Vogel", "Dirk Lehmann", "Miriam Okafor"]
+  expect read(tab, ".check-code code") == ["FAC9-BBD4-0005-437E-BF3C"]
+  tab.click("Addendum")
+  expect read(tab, ".paper > p") == ["Nobody has declined."]
+}
+
 test "signatures that were given before the count's date stand, but no more are added" {
   tab = open_copy(saved_earlier)
   expect tab.count(css(".has-signed")) == 2 and tab.count(css(".signers button")) == 0
