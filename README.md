@@ -30,8 +30,9 @@ Start a new record, or explore one of the two examples, and go through six steps
 5. **Record.** The chair and at least one other member sign. Then print it, and sign it in ink.
    Nobody can sign while the count's date is after today, by the device's own clock and time zone.
    The seats are still counted, and signatures that were already given stand.
-6. **Council.** Once the record is signed, enter who declines, and print the addendum and the notice
-   of the final council. Until then, the step only asks for the signatures.
+6. **Council.** Once the record is signed, enter who declines, correct any misspelt name, and print
+   the addendum and the notice of the final council. Until then, the step only asks for the
+   signatures.
 
 The browser keeps one election, and saves it at each change, in a way that outlasts a crash. "Save a
 copy" downloads it as a file, which the first screen opens again.
@@ -100,12 +101,42 @@ this step changes the signed record, its check code or its signatures.
   quotient is at least that of the successor's list.
 - **The notice** gives the members with their seats and the lists that they stood on, and the
   reserves in order. It mentions any empty seat or unmet minimum, even one that the count itself
-  left, but no declines.
+  left, but no declines or corrections. It gives nobody's gender, which the step and the record do.
 - **Both papers** have the workplace, the count's date, lines to sign in ink, the record's check
-  code, and a second code that also covers the declines and their drawings. The signatures on the
-  screen are for the record alone, so these papers don't show them.
+  code, and a second code that also covers the declines, their drawings and any corrections. The
+  signatures on the screen are for the record alone, so these papers don't show them.
 - All this is saved, also in copies, and an election that was saved earlier has no declines. An
   earlier build drops them, so don't open an election in one once it has a decline.
+
+## Corrected names
+
+Once the record is signed, the committee can pick any member or reserve and type the right name,
+even while a decline's tie is open. Someone whose decline stands can't be picked. A correction moves
+nobody, and the record keeps its old spelling, its check code and its signatures.
+
+**The page doesn't judge how far the new name is from the old,** since people also marry. So it
+can't tell a correction from putting another person in that place. Only the addendum shows it.
+
+- **Space around the name is dropped, and a blank or unchanged name is refused.** A changed accent
+  or capital is enough. As in the form, a name of only punctuation or invisible characters is blank.
+- **A name that's taken for another candidate's is refused too,** since one person could then hold
+  two seats. Names are compared as in the form, as they stand after any corrections. Those who have
+  declined count, and so do lists with no votes. Tell two people apart by a year of birth.
+- **The step and both papers use the new name,** also in what they say of earlier declines. A
+  decline keeps the name that its person had when it was entered, and adds the present one if that's
+  another: "Cem Yıldız, now entered as Cem Yıldırım".
+- **A correction can't be edited or erased,** but the name can be corrected again. The addendum lists
+  each one once, in the order entered, with the old name and the new.
+- **Reopening the form keeps the corrections.** Each follows its row. It's listed as having no effect
+  if that row has been removed, or if its name in the form is no longer what it was then, apart from
+  the space around it. It applies again if that name returns. Someone who's removed and typed in
+  again has a new row.
+- **A correction also has no effect if the reopened form gives its new name to someone else.**
+  Corrections apply in the order entered, and each is compared with the names as they stand at its
+  turn. So once the other name has been corrected too, it has to be entered again.
+- The second code covers the corrections, and is as it was before while there are none. They're
+  saved, also in copies. An earlier build drops them, so don't open an election in one once it has a
+  correction.
 
 ## What has been decided
 
