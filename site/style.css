@@ -452,7 +452,7 @@ h1, h2, h3 { font-family: var(--font-heading); letter-spacing: 0 }
   .elected thead { display: none }
   .elected tbody tr { display: grid; grid-template-columns: 1.8rem 1fr auto; gap: .1rem; padding-block: .5rem; border-bottom: 1px solid var(--rule) }
   .ledger.elected tbody td { width: auto; height: auto; padding-block: 0; border: 0; font-size: .9rem }
-  .elected td:nth-child(n + 4) { grid-column: 2 / -1 }
+  .elected td:is(:nth-child(n + 4), :last-child) { grid-column: 2 / -1 }
 }
 
 /* Paper */

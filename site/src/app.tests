@@ -95,8 +95,9 @@ test "a very large council whose members all decline is announced in full" {
   decline_all(edit dossier, elected.seats.map(seat => seat.holder.name[..]))
   tab = open_copy(write_archive(dossier))
   go_to(tab, "Council")
-  expect column(tab, ".paper .elected", 3).size == 73
-    and column(tab, ".paper .elected", 3).count(text => text == "Woman") >= 14
+  expect column(tab, ".paper .elected", 2) == column(tab, ".present", 2)
+  expect column(tab, ".present", 3).size == 73
+    and column(tab, ".present", 3).count(text => text == "Woman") >= 14
   expect tab.count(css(".paper .reserves li")) == 880 - 2 * 73
   tab.click("Addendum")
   expect read(tab, ".paper > h3") == elected.seats.map(seat => seat.holder.name)

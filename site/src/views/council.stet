@@ -60,13 +60,14 @@ fn remarks(proceedings: Proceedings, seat: Size, language: Language) -> List<Tex
 }
 
 // The members after any declines, with nothing on how they came by their seats.
-pub view PresentMembers(council: Roster, language: Language) {
+pub view PresentMembers(council: Roster, language: Language, shows_gender: Bool = true) {
+  gender = Heading { label: language.pick("Gender", "Geschlecht") }
   headings = [
     Heading { label: language.pick("Seat", "Sitz") },
     Heading { label: "Name" },
-    Heading { label: language.pick("Gender", "Geschlecht") },
+    gender,
     Heading { label: language.pick("List", "Liste") },
-  ]
+  ].filter(heading => shows_gender or heading != gender)
 
   if not council.members.is_empty() {
     <Ledger
@@ -81,7 +82,7 @@ pub view PresentMembers(council: Roster, language: Language) {
         match column {
           0 => "{member.number + 1}"
           1 => <b>{holder.name}</b>
-          2 => "{gender_label(holder.gender, language)}"
+          2 if shows_gender => "{gender_label(holder.gender, language)}"
           else => {
             <ListMark position={holder.list}/> " {council.contest.list_names[holder.list]}"
           }
@@ -92,7 +93,7 @@ pub view PresentMembers(council: Roster, language: Language) {
   for note in shortcomings(council, language) { <p class="shortcoming">{note}</p> }
 }
 
-pub view Reserves(contest: Contest, reserves: List<Candidate>, language: Language) {
+pub view Reserves(contest: Contest, reserves: List<Candidate>, language: Language, shows_gender: Bool = true) {
   <div class="reserves">
     for list in 0..contest.list_names.size {
       on_list = reserves.filter(reserve => reserve.list == list)
@@ -101,7 +102,10 @@ pub view Reserves(contest: Contest, reserves: List<Candidate>, language: Languag
         if on_list.is_empty() { <p class="muted">{language.pick("None", "Keine")}</p> }
         <ol>
           for reserve in on_list key reserve.place {
-            <li>{reserve.name} " " <small>{gender_label(reserve.gender, language)}</small></li>
+            <li>
+              {reserve.name}
+              if shows_gender { " " <small>{gender_label(reserve.gender, language)}</small> }
+            </li>
           }
         </ol>
       </div>

@@ -42,7 +42,7 @@ pub view Addendum(dossier: Dossier, contest: Contest, effects: List<Effect>, lan
   </Sheet>
 }
 
-// Everyone in the workplace reads this, so it says nothing about declines.
+// Everyone in the workplace reads this, so it says nothing about declines or anyone's gender.
 pub view Notice(dossier: Dossier, council: Roster, language: Language) {
   <Sheet
     dossier={dossier}
@@ -52,9 +52,14 @@ pub view Notice(dossier: Dossier, council: Roster, language: Language) {
     language={language}
   >
     <h3>{language.pick("Members", "Mitglieder")}</h3>
-    <PresentMembers council={council} language={language}/>
+    <PresentMembers council={council} language={language} shows_gender={false}/>
     <h3>{language.pick("Reserves", "Ersatzmitglieder")}</h3>
-    <Reserves contest={council.contest} reserves={council.reserves} language={language}/>
+    <Reserves
+      contest={council.contest}
+      reserves={council.reserves}
+      language={language}
+      shows_gender={false}
+    />
   </Sheet>
 }
 

@@ -1,7 +1,7 @@
 import test_tabs { BrowserTab, css }
 import ./helpers {
-  column, decline, draw_lots, go_to, open_copy, open_signed, open_tie, open_tied_decline, read,
-  reopen, sign_record, withdraw_decline, withdraw_decline_drawing,
+  column, decline, draw_lots, go_to, open_copy, open_signed, open_tie, open_tied_decline, pick,
+  read, reopen, sign_record, withdraw_decline, withdraw_decline_drawing,
 }
 
 with test_tabs
@@ -32,13 +32,14 @@ test "a decline changes the notice and its second code, but not the record, and 
   (record, elected, waiting) = (paper(tab), members(tab), reserves(tab))
   code = read(tab, ".check-code code")
   go_to(tab, "Council")
-  expect members(tab) == elected and reserves(tab) == waiting
+  expect members(tab) == elected and read(tab, ".present .reserves li") == waiting
+  expect reserves(tab) == waiting.map(line => Text(line.cut_last(' ').0))
   expect elected.size == 9 and waiting.size == 6 and paper(tab).contains("Markus Vogel")
   second_code = read(tab, ".second-code code")
 
   decline(tab, ["Markus Vogel"])
   expect members(tab) == ["Piotr Nowak"] + elected[1..]
-  expect read(tab, ".paper .reserves .tint-0 li") == ["Fatma Aksoy Woman"]
+  expect read(tab, ".paper .reserves .tint-0 li") == ["Fatma Aksoy"]
   expect read(tab, ".check-code code") == code and read(tab, ".second-code code") != second_code
   papers = all_papers(tab)
   expect papers.map(it => it.contains("Markus Vogel")) == [false, true, false, true]
@@ -106,6 +107,42 @@ test "a seat follows the minimum until no woman is left, and the notice then say
   ]
 }
 
+test "the notice gives nobody's gender, but still an unmet minimum, and the codes are as they were" {
+  tab = open_signed()
+  pick(tab, "Sabine Krüger")
+  tab.type("Date of the decline", "2026-03-19")
+  tab.click("Enter the decline")
+  expect read(tab, ".paper code") == ["3660-3C52-FD5B-94D1-77BB", "CD34-B8DC-1130-1C27-32FC"]
+
+  decline(tab, ["Fatma Aksoy", "Hanna Thiele"])
+  (language, headings, genders, unmet) = each(
+    (
+      "English",
+      "Seat Name List",
+      ["Woman", "Man", "Diverse"],
+      "women hold 2 seats of their minimum of 3.",
+    ),
+    (
+      "Deutsch",
+      "Sitz Name Liste",
+      ["weiblich", "männlich", "divers"],
+      "Frauen haben 2 Sitze bei einer Mindestzahl von 3.",
+    ),
+  )
+  tab.click(language)
+  expect read(tab, ".paper th").join(" ") == headings
+    and not genders.any(it => paper(tab).contains(it))
+  expect read(tab, ".paper tbody tr:first-child td") == ["1", "Markus Vogel", "1 Gemeinsam stark"]
+  expect reserves(tab) == ["Uwe Sommer", "Kim Neubauer", "Rafael Costa"]
+  expect read(tab, ".paper .shortcoming")[0].ends_with(unmet)
+  expect column(tab, ".present", 3).count(text => text == "Woman") == 2
+
+  go_to(tab, "Record")
+  [woman, man, diverse] = genders
+  expect column(tab, ".paper .elected", 3) == [man, man, woman, man, man, man, man, woman, woman]
+  expect read(tab, ".paper .reserves small") == [man, woman, man, diverse, man, woman]
+}
+
 test "no paper is printed during a tie, and the addendum alone has every drawing for a decline" {
   tab = open_tied_decline()
   expect tab.count(css(".paper")) == 0 and not tab.is_visible("Print or save as PDF")
@@ -169,7 +206,7 @@ test "a decline applies again to whatever is signed after a reopening" {
   tab.type("Seats on the council", "7")
   sign_record(tab)
   announced = members(tab)
-  expect read(tab, ".paper .reserves .tint-0 li") == ["Jens Hartmann Man", "Piotr Nowak Man"]
+  expect read(tab, ".paper .reserves .tint-0 li") == ["Jens Hartmann", "Piotr Nowak"]
   go_to(tab, "Record")
   expect members(tab) == announced and announced.size == 7 and reserves(tab).has("Cem Yıldız Man")
 
@@ -180,7 +217,7 @@ test "a decline applies again to whatever is signed after a reopening" {
   tab.type("Name of no. 7 on list 1", "Emil Roth")
   tab.type("Gender of no. 7 on list 1", "Man")
   sign_record(tab)
-  expect reserves(tab).has("Emil Roth Man")
+  expect reserves(tab).has("Emil Roth")
   tab.click("Addendum")
   expect read(tab, ".paper > :is(h3, .outcome)")
     == ["Cem Yıldız", "It has no effect, since this person is neither a member nor a reserve."]
@@ -196,7 +233,7 @@ test "a seat stays empty once no reserve is left, and the notice says so" {
     "Ole Janssen", "Rosa Marino", "Agnieszka Wolny", "Stefan Roth", "Petra Lindqvist",
     "Nils Baumann",
   ]
-  expect column(tab, ".paper .elected", 4)[..2] == ["1 Pflege zuerst", "2 Technik und Küche"]
+  expect column(tab, ".paper .elected", 3)[..2] == ["1 Pflege zuerst", "2 Technik und Küche"]
   expect reserves(tab).is_empty() and read(tab, ".paper .shortcoming") == ["Seat 2 is empty."]
 
   tab.click("Addendum")
