@@ -1,5 +1,6 @@
 // An election as a file, to keep with its papers or to carry to another computer.
 import json { Json }
+import ./corrections { can_trust_corrections }
 import ./declines { can_trust_declines }
 import ./dossier { Dossier }
 import ./drawings { can_trust_drawings, has_credible_drawings }
@@ -30,6 +31,7 @@ fn is_well_formed(dossier: Dossier) -> Bool {
     and (ids + form.remembered_ids(dossier.declines)).all(id => 0 < id <= u32.max_value())
     and can_trust_drawings(form)
     and can_trust_declines(form, dossier.declines)
+    and can_trust_corrections(dossier.corrections)
 }
 
 pub fn file_name(form: Form) -> Text {

@@ -1,11 +1,12 @@
-// The form with its signatures, and the declines that follow them. Whoever signs, signs one exact
-// form.
+// The form with its signatures, and the declines and corrections that follow them. Whoever signs,
+// signs one exact form.
 import codec
 import json { Json }
 import sha256
 import time
 import ../rules/candidates { Candidate }
 import ../rules/selection { Draw, is_drawing_for }
+import ./corrections { Correction, names_of }
 import ./declines { Decline, aftermath_of, keeps_declines, row_of, who_may_decline }
 import ./drawings { has_present_names, ids_of, proceedings_of, slip_for }
 import ./form { Drawing, Form, keeps_drawings }
@@ -20,6 +21,7 @@ pub type Dossier {
   pub readonly form: Form,
   pub readonly signatures: List<Signature> = [],
   pub readonly declines: List<Decline> = [],
+  pub readonly corrections: List<Correction> = [],
 }
   // Nothing changes under a signature. The signatures have to be withdrawn first.
   claim every method { (old @signatures).is_empty() or @form == old @form }
@@ -47,8 +49,12 @@ pub fn Dossier.new(form: Form) -> Dossier { Dossier { form } }
 // It's printed on the record, so that a sheet of paper can be matched with a saved file.
 pub fn check_code(form: Form) -> Text { code_of(json.encode(form)) }
 
-// It's printed on the addendum and the notice, and covers the declines as well as the form.
-pub fn Dossier.second_code(self) -> Text { code_of(json.encode(@form) + json.encode(@declines)) }
+// It's printed on the addendum and the notice, and covers the declines and the corrections as well
+// as the form. Without corrections, it has to match papers that were printed before there were any.
+pub fn Dossier.second_code(self) -> Text {
+  corrections = if @corrections.is_empty() { "" } else { json.encode(@corrections) }
+  code_of(json.encode(@form) + json.encode(@declines) + corrections)
+}
 
 fn code_of(text: Str) -> Text {
   digits = codec.hex(sha256.sha256(text)).upper_ascii()
@@ -156,7 +162,8 @@ pub fn Dossier.decline(
       and who_may_decline(@form, proceedings.contest, old @declines).has(person))
   claim if result {
     row_of(@form, person) is some(nominee_id)
-      and @declines == old @declines + [Decline { nominee_id, name: person.name, declined_on }]
+      and names_of(@form, @corrections)?.row_for(person).name is some(name)
+      and @declines == old @declines + [Decline { nominee_id, name, declined_on }]
   } else {
     @declines == old @declines
   }
@@ -164,8 +171,9 @@ pub fn Dossier.decline(
   if not @is_signed() or is_before_count(@form, declined_on) or declined_on > today { return false }
   proceedings = proceedings_of(@form) else panic("a signed form is counted")
   if not who_may_decline(@form, proceedings.contest, @declines).has(person) { return false }
-  nominee_id = row_of(@form, person) else panic("each candidate has a row")
-  @declines.push(Decline { nominee_id, name: person.name, declined_on })
+  names = names_of(@form, @corrections) else panic("a signed form is counted")
+  row = names.row_for(person)
+  @declines.push(Decline { nominee_id: row.id, name: row.name, declined_on })
   true
 }
 
@@ -254,5 +262,23 @@ pub fn Dossier.withdraw_decline_drawing(
   edit drawing = @declines[at].drawings[number]
   if drawing.withdrawn_because is not none { return false }
   drawing.withdrawn_because = tidy(reason)
+  true
+}
+
+// `person` is a member or a reserve, as the record has them.
+pub fn Dossier.correct(edit self, person: Candidate, typed: Str) -> ignorable Bool {
+  if not @is_signed() { return false }
+  proceedings = proceedings_of(@form) else panic("a signed form is counted")
+  if not who_may_decline(@form, proceedings.contest, @declines).has(person) { return false }
+  names = names_of(@form, @corrections) else panic("a signed form is counted")
+  if names.objection(person, typed) is not none { return false }
+  row = names.row_for(person)
+  @corrections.push(Correction {
+    nominee_id: row.id,
+    in_form: person.name,
+    old_name: row.name,
+    new_name: tidy(typed),
+  })
+
   true
 }

@@ -101,3 +101,8 @@ pub fn draw_successor(edit dossier: Dossier, list: Size) {
   drawn = tie.quotients.filter(quotient => quotient.list == list)
   expect dossier.draw_for_decline(Draw { tie, drawn }, "Ute", "slips")
 }
+
+// `name` is the one that they have in the form.
+pub fn correct(edit dossier: Dossier, name: Str, typed: Str) -> Bool {
+  dossier.correct(candidate_named(dossier.form, name), typed)
+}
