@@ -6,11 +6,11 @@ import storage
 import time
 import widgets/dialog
 import widgets/toasts
-import ./form/declines { Decline, aftermath_of }
+import ./form/declines { aftermath_of }
 import ./form/dossier { Dossier, is_before_count }
 import ./form/drawings { proceedings_of }
 import ./form/field { Field, Step }
-import ./form/form { Form, Nominee }
+import ./form/form { Addenda, Form, Nominee }
 import ./form/gaps { Gaps }
 import ./form/typed { is_blank }
 import ./form/review { Problem, review }
@@ -167,11 +167,11 @@ pub fn close() {
 
 pub fn change(make_change: pure fn(edit Form)) { add_rows((form, _) => make_change(edit form)) }
 
-// A change that adds rows is given the declines, so that no new row takes the id of one of theirs.
-pub fn add_rows(make_change: pure fn(edit Form, [Decline])) {
+// A change that adds rows is given the addenda, so that no new row takes the id of one of theirs.
+pub fn add_rows(make_change: pure fn(edit Form, Addenda)) {
   is_changed = change_dossier(dossier => {
     var revised = copy dossier.form
-    make_change(edit revised, dossier.declines)
+    make_change(edit revised, dossier.addenda())
     dossier.revise(revised)
   })
 
@@ -225,14 +225,14 @@ var gaps = Gaps()
 pub action remove_nominee(list_id: Int, nominee: Nominee, at: Size) {
   overlap if running
 
-  (id, drawings_then, declines_then) = (nominee.id, @form.drawings.size, @dossier.declines.size)
+  (id, drawings_then, addenda_then) = (nominee.id, @form.drawings.size, @dossier.addenda())
   gap = @gaps.leave(list_id, at)
   change(it => it.change_list(list_id, list => list.nominees.retain(other => other.id != id)))
   if is_blank(nominee.name) { return }
   if await toasts.show_with_button("Removed {nominee.name}.", "Undo") {
     position = @gaps.position_of(gap)
-    add_rows((it, declines) => {
-      it.put_back(list_id, nominee, position, drawings_then, declines, declines_then)
+    add_rows((it, addenda) => {
+      it.put_back(list_id, nominee, position, drawings_then, addenda, addenda_then)
     })
 
     if not @is_locked { @gaps.fill(gap) }

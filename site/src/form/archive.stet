@@ -28,7 +28,7 @@ fn is_well_formed(dossier: Dossier) -> Bool {
   ids = form.ids()
   form.committee.size >= 2
     and Set.of(ids).size == ids.size
-    and (ids + form.remembered_ids(dossier.declines)).all(id => 0 < id <= u32.max_value())
+    and (ids + form.remembered_ids(dossier.addenda())).all(id => 0 < id <= u32.max_value())
     and can_trust_drawings(form)
     and can_trust_declines(form, dossier.declines)
     and can_trust_corrections(dossier.corrections)

@@ -134,3 +134,51 @@ test "a file keeps its corrections, and is refused if one has a blank or unchang
   expect read_archive(file) == dossier
   expect read_archive(file.replace("Marcus Vogel", each(" ", "?", "Markus Vogel"))) is none
 }
+
+// Hanna Thiele's row has the highest id, which would be the next to be given out.
+test "a correction doesn't pass to someone who's typed in again, but comes back with an Undo" {
+  var dossier = signed(worked_example())
+  expect correct(edit dossier, "Hanna Thiele", "Hanna Thiel")
+  (list, addenda) = (copy dossier.form.lists[2], dossier.addenda())
+  sign_again(edit dossier, form => {
+    form.lists[2].nominees.truncate(3)
+    form.add_nominee(list.id, "Hanna Thiele", :woman, addenda)
+  })
+
+  expect called(dossier, "Hanna Thiele") == "Hanna Thiele" and fates(dossier) == [:row_removed]
+
+  sign_again(edit dossier, form => {
+    form.lists[2].nominees.truncate(3)
+    form.put_back(list.id, list.nominees[3], 3, 0, addenda, addenda)
+  })
+
+  expect called(dossier, "Hanna Thiele") == "Hanna Thiel"
+}
+
+test "a newcomer's correction doesn't pass to someone who's put back by Undo" {
+  var dossier = signed(worked_example())
+  (list, addenda_then) = (copy dossier.form.lists[2], dossier.addenda())
+  sign_again(edit dossier, form => {
+    form.lists[2].nominees.truncate(3)
+    form.add_nominee(list.id, "Hanna Thiele", :woman, addenda_then)
+  })
+
+  expect correct(edit dossier, "Hanna Thiele", "Hanna Thiel")
+  expect dossier.corrections[0].nominee_id == list.nominees[3].id
+
+  addenda = dossier.addenda()
+  sign_again(edit dossier, form => {
+    form.lists[2].nominees.truncate(3)
+    form.put_back(list.id, list.nominees[3], 3, 0, addenda, addenda_then)
+  })
+
+  expect called(dossier, "Hanna Thiele") == "Hanna Thiele" and fates(dossier) == [:row_removed]
+}
+
+test "a file is refused if a correction remembers an id that no new row could follow" {
+  var dossier = signed(worked_example())
+  expect correct(edit dossier, "Markus Vogel", "Marcus Vogel")
+  (id, huge) = (dossier.corrections[0].nominee_id, "\"nominee_id\": {Int.max_value()}")
+  file = write_archive(dossier).replace("\"nominee_id\": {id}", huge)
+  expect file.contains(huge) and read_archive(file) is none
+}

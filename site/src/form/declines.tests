@@ -204,7 +204,7 @@ test "a new list doesn't take the id of one that a decline's drawing remembers" 
   decline_all(edit dossier, ["Samuel Adjei"])
   draw_successor(edit dossier, 1)
   form.remove_list(99)
-  expect form.add_list(dossier.declines) == 100
+  expect form.add_list(dossier.addenda()) == 100
 }
 
 test "a file is refused if a decline remembers an id that no new row could follow" {

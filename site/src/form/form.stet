@@ -5,6 +5,7 @@ import time
 import ../rules/candidates { Gender }
 import ../rules/quotient { Quotient }
 import ../rules/selection { Draw }
+import ./corrections { Correction }
 import ./declines { Decline }
 
 // The committee has to say that there's no minimum, so that one can't just be forgotten.
@@ -65,6 +66,14 @@ pub data Form is Json {
   incidents: Text = "",
 }
 
+// What was entered after the form was signed, and knows its rows by their ids.
+pub data Addenda { declines: List<Decline> = [], corrections: List<Correction> = [] }
+
+fn Addenda.mentions(self, nominee_id: Int) -> Int {
+  @declines.count(decline => decline.nominee_id == nominee_id)
+    + @corrections.count(correction => correction.nominee_id == nominee_id)
+}
+
 pub fn Form.blank() -> Form {
   Form {
     committee: [Member { id: 1 }, Member { id: 2 }, Member { id: 3 }],
@@ -100,37 +109,41 @@ pub fn Form.ids(self) -> List<Int> {
     + @lists.flat_map(list => list.nominees.map(nominee => nominee.id) + [list.id])
 }
 
-// The ids of all who were in a drawing or have declined, even if they've since been removed.
-pub fn Form.remembered_ids(self, declines: [Decline]) -> List<Int> {
+// The ids of all who were in a drawing, a decline or a correction, even if they've since been
+// removed.
+pub fn Form.remembered_ids(self, addenda: Addenda) -> List<Int> {
   @drawings.flat_map(drawing => drawing.list_ids + (drawing.nominee_ids else []))
-    + declines.map(decline => decline.nominee_id)
-    + declines.flat_map(decline => decline.drawings.flat_map(drawing => drawing.list_ids))
+    + addenda.declines.map(decline => decline.nominee_id)
+    + addenda.declines.flat_map(decline => decline.drawings.flat_map(drawing => drawing.list_ids))
+    + addenda.corrections.map(correction => correction.nominee_id)
 }
 
-// A removed row's id isn't given out again while a drawing or a decline remembers it. So whatever
-// adds a row has to be given the election's declines, if it has any.
-fn Form.unused_id(self, declines: [Decline]) -> Int {
+// A removed row's id isn't given out again while it's remembered. So whatever adds a row has to be
+// given the election's addenda, if it has any.
+fn Form.unused_id(self, addenda: Addenda) -> Int {
   claim every drawing in @drawings {
     not drawing.list_ids.has(result)
       and if drawing.nominee_ids is some(people) { not people.has(result) }
   }
 
-  claim every decline in declines {
+  claim every decline in addenda.declines {
     decline.nominee_id != result
       and every drawing in decline.drawings { not drawing.list_ids.has(result) }
   }
 
-  ((@ids() + @remembered_ids(declines)).max() else 0) + 1
+  claim every correction in addenda.corrections { correction.nominee_id != result }
+
+  ((@ids() + @remembered_ids(addenda)).max() else 0) + 1
 }
 
-pub fn Form.add_member(edit self, declines: [Decline] = []) -> ignorable Int {
-  id = @unused_id(declines)
+pub fn Form.add_member(edit self, addenda: Addenda = Addenda {}) -> ignorable Int {
+  id = @unused_id(addenda)
   @committee.push(Member { id })
   id
 }
 
-pub fn Form.add_list(edit self, declines: [Decline] = []) -> ignorable Int {
-  id = @unused_id(declines)
+pub fn Form.add_list(edit self, addenda: Addenda = Addenda {}) -> ignorable Int {
+  id = @unused_id(addenda)
   @lists.push(ListEntry { id })
   id
 }
@@ -178,30 +191,29 @@ pub fn Form.add_nominee(
   list_id: Int,
   name: Str,
   gender: Gender?,
-  declines: [Decline] = [],
+  addenda: Addenda = Addenda {},
 ) {
-  id = @unused_id(declines)
+  id = @unused_id(addenda)
   @change_list(list_id, list => list.nominees.push(Nominee { id, name, gender }))
 }
 
-// They keep their id, by which a drawing or a decline knows them, unless a new row has taken it,
-// even one that's now only remembered. `drawings_then` and `declines_then` are how many of each
-// there were when they were removed.
+// They keep their id, by which they're remembered, unless a new row has taken it, even one that's
+// now only remembered too. When they were removed, there were `drawings_then` drawings, and the
+// addenda were `addenda_then`.
 pub fn Form.put_back(
   edit self,
   list_id: Int,
   nominee: Nominee,
   at: Size,
   drawings_then: Size,
-  declines: [Decline] = [],
-  declines_then: Size = 0,
+  addenda: Addenda = Addenda {},
+  addenda_then: Addenda = Addenda {},
 ) {
   last_drawn = @drawings.find_last_where(drawing => (drawing.nominee_ids else []).has(nominee.id))
-  last_declined = declines.find_last_where(decline => decline.nominee_id == nominee.id)
   is_taken = @ids().has(nominee.id)
     or (last_drawn is some(drawn) and drawn >= drawings_then)
-    or (last_declined is some(declined) and declined >= declines_then)
-  id = if is_taken { @unused_id(declines) } else { nominee.id }
+    or addenda.mentions(nominee.id) > addenda_then.mentions(nominee.id)
+  id = if is_taken { @unused_id(addenda) } else { nominee.id }
   @change_list(list_id, list => {
     list.nominees.insert(min(at, list.nominees.size), Nominee { ..nominee, id })
   })

@@ -93,7 +93,12 @@ pub view PresentMembers(council: Roster, language: Language, shows_gender: Bool 
   for note in shortcomings(council, language) { <p class="shortcoming">{note}</p> }
 }
 
-pub view Reserves(contest: Contest, reserves: List<Candidate>, language: Language, shows_gender: Bool = true) {
+pub view Reserves(
+  contest: Contest,
+  reserves: List<Candidate>,
+  language: Language,
+  shows_gender: Bool = true,
+) {
   <div class="reserves">
     for list in 0..contest.list_names.size {
       on_list = reserves.filter(reserve => reserve.list == list)
@@ -104,7 +109,9 @@ pub view Reserves(contest: Contest, reserves: List<Candidate>, language: Languag
           for reserve in on_list key reserve.place {
             <li>
               {reserve.name}
-              if shows_gender { " " <small>{gender_label(reserve.gender, language)}</small> }
+              if shows_gender {
+                " " <small>{gender_label(reserve.gender, language)}</small>
+              }
             </li>
           }
         </ol>

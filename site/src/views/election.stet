@@ -130,7 +130,7 @@ view SecondOpinion() {
 
 view Committee() {
   fn add_member() {
-    add_rows((it, declines) => it.add_member(declines))
+    add_rows((it, addenda) => it.add_member(addenda))
     if state.form.committee.last() is some(member) { Window.focus(Field.member(member.id).id()) }
   }
 

@@ -12,7 +12,7 @@ import ./paste_dialog { PasteDialog }
 
 pub view ListsStep() {
   fn add_list() {
-    add_rows((it, declines) => it.add_list(declines))
+    add_rows((it, addenda) => it.add_list(addenda))
     if state.form.lists.last() is some(list) { Window.focus(Field.list_name(list.id).id()) }
   }
 
@@ -139,7 +139,7 @@ view NomineeRow(list: ListEntry, number: Int, nominee: Nominee) {
 }
 
 fn add_nominee(list_id: Int) {
-  add_rows((it, declines) => it.add_nominee(list_id, "", none, declines))
+  add_rows((it, addenda) => it.add_nominee(list_id, "", none, addenda))
   list = state.form.lists.first_where(list => list.id == list_id) else return
   if list.nominees.last() is some(added) { Window.focus(Field.nominee(added.id).id()) }
 }

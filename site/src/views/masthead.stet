@@ -29,6 +29,7 @@ action ask_to_close() {
 
   is_untouched = not state.is_locked
     and state.dossier.declines.is_empty()
+    and state.dossier.corrections.is_empty()
     and [Form.blank(), worked_example(), tied_example()].has(state.form)
   detail = "It’s erased from this browser. To come back to it later, save a copy first."
   if is_untouched or await state.confirm("Close this election?", detail, "Close and erase") {

@@ -10,8 +10,8 @@ pub view PasteDialog(list_id: Int, number: Int, on.close) {
 
   fn add_them() {
     (id, pasted) = (list_id, @people)
-    state.add_rows((form, declines) => {
-      for person in pasted { form.add_nominee(id, person.name, person.gender, declines) }
+    state.add_rows((form, addenda) => {
+      for person in pasted { form.add_nominee(id, person.name, person.gender, addenda) }
     })
 
     on.close()

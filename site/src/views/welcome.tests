@@ -2,7 +2,7 @@ import json
 import test_tabs { css, open_tab }
 import ../form/archive { write_archive }
 import ../form/dossier { Dossier }
-import ../form/elections { decline_all, signed }
+import ../form/elections { correct, decline_all, signed }
 import ../form/examples { tied_example, worked_example }
 import ./helpers { column, draw_lots, go_to, open_copy, open_example, open_tie, read, sign }
 
@@ -58,6 +58,15 @@ test "closing asks first, but only if there's work to lose" {
 test "closing asks first if an example has been reopened, and has a decline" {
   var dossier = signed(worked_example())
   decline_all(edit dossier, ["Markus Vogel"])
+  dossier.reopen()
+  tab = open_copy(write_archive(dossier))
+  tab.click("Close this election")
+  expect tab.is_visible("Close and erase")
+}
+
+test "closing asks first if an example has been reopened, and has a correction" {
+  var dossier = signed(worked_example())
+  expect correct(edit dossier, "Markus Vogel", "Marcus Vogel")
   dossier.reopen()
   tab = open_copy(write_archive(dossier))
   tab.click("Close this election")
