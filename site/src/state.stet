@@ -6,6 +6,7 @@ import storage
 import time
 import widgets/dialog
 import widgets/toasts
+import ./form/corrections { names_of }
 import ./form/declines { aftermath_of }
 import ./form/dossier { Dossier, is_before_count }
 import ./form/drawings { proceedings_of }
@@ -84,8 +85,10 @@ pub live problems = if @is_too_early and @form.counted_on is some(day) {
 
 pub live proceedings = proceedings_of(@form)
 
-// Declines apply only while the record is signed.
+// Declines and corrections apply only while the record is signed.
 pub live aftermath = if @is_signed { aftermath_of(@form, @dossier.declines) } else { none }
+live corrections = @dossier.corrections
+pub live names = if @is_signed { names_of(@form, @corrections) } else { none }
 
 fn too_early(day: time.Date) -> Problem {
   Problem {

@@ -29,6 +29,12 @@ pub fn Names.row_for(self, person: Candidate) -> read Row {
   @rows.first_where(row => row.person == person) else panic("each candidate has a row")
 }
 
+// The same candidate in the same place, under their present name. It's only for showing.
+pub fn Names.corrected(self, person: Candidate) -> Candidate {
+  row = @row_for(person)
+  Candidate { ..person, name: row.name, identity: row.identity }
+}
+
 fn Names.namesake(self, person: Candidate, identity: Str) -> read Row? {
   @rows.first_where(row => row.person != person and row.identity == identity)
 }

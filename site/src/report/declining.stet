@@ -1,6 +1,7 @@
 // Explains what came of each decline, and what the council that's left is lacking.
+import ../form/corrections { Names }
 import ../form/declines { Decline }
-import ../form/form { Drawing, Form }
+import ../form/form { Drawing }
 import ../rules/contest { Contest }
 import ../rules/minimum { minority_seats, shortfall }
 import ../rules/roster { Effect, Refill, Roster }
@@ -9,13 +10,19 @@ import ./substituting { by_lots, group_name }
 import ./words { Language, division, list_title, seat_count }
 
 // Their row may have another name by now, or have been removed.
-pub fn who_declined(form: Form, decline: Decline, language: Language) -> Text {
-  rows = form.lists.filter_map(list => list.nominees.first_where(it => it.id == decline.nominee_id))
-  as_recorded(decline.name, rows.first()?.name, language)
+pub fn who_declined(names: Names, decline: Decline, language: Language) -> Text {
+  row = names.rows.first_where(it => it.id == decline.nominee_id)
+  as_recorded(decline.name, row?.name, language)
 }
 
 // There's no `effect` while the decline waits behind a tie.
-pub fn outcome(contest: Contest, decline: Decline, effect: Effect?, language: Language) -> Text {
+pub fn outcome(
+  contest: Contest,
+  names: Names,
+  decline: Decline,
+  effect: Effect?,
+  language: Language,
+) -> Text {
   if decline.withdrawn_because is some(reason) { return why_withdrawn(reason, language) }
   match effect {
     none => language.pick(
@@ -30,16 +37,19 @@ pub fn outcome(contest: Contest, decline: Decline, effect: Effect?, language: La
       "It has no effect, since this person is neither a member nor a reserve.",
       "Ohne Wirkung, da diese Person weder Mitglied noch Ersatzmitglied ist.",
     )
-    some(:left_reserves(person)) => language.pick(
-      "{person.name} leaves the reserves of {list_title(contest, person.list, language)}. No seat changes.",
-      "{person.name} ist nicht mehr Ersatzmitglied der {list_title(contest, person.list, language)}. Kein Sitz ändert sich.",
-    )
+    some(:left_reserves(person)) => {
+      (name, list) = (names.corrected(person).name, list_title(contest, person.list, language))
+      language.pick(
+        "{name} leaves the reserves of {list}. No seat changes.",
+        "{name} ist nicht mehr Ersatzmitglied der {list}. Kein Sitz ändert sich.",
+      )
+    }
     some(:left_empty(vacated)) => language.pick(
       "No reserve is left, so seat {vacated.number + 1} stays empty.",
       "Es gibt kein Ersatzmitglied mehr; Sitz {vacated.number + 1} bleibt unbesetzt.",
     )
     some(:refilled(refill)) => {
-      (seat, successor) = (refill.vacated.number + 1, refill.entering.holder)
+      (seat, successor) = (refill.vacated.number + 1, names.corrected(refill.entering.holder))
       list = list_title(contest, successor.list, language)
       language.pick(
         "Seat {seat} goes to {successor.name}, {list}.",
@@ -50,16 +60,17 @@ pub fn outcome(contest: Contest, decline: Decline, effect: Effect?, language: La
 }
 
 // Why this reserve comes in, and no other.
-pub fn reasons(contest: Contest, refill: Refill, language: Language) -> List<Text> {
+pub fn reasons(contest: Contest, names: Names, refill: Refill, language: Language) -> List<Text> {
   var found = List<Text>()
   if refill.is_short and contest.minimum is some(minimum) {
     found.push(about_minimum(group_name(minimum.gender, language), refill, language))
   }
 
-  found.push(about_list(contest, refill, language))
-  if not refill.compared.is_empty() { found.push(about_quotients(contest, refill, language)) }
+  name = names.corrected(refill.entering.holder).name
+  found.push(about_list(contest, refill, name, language))
+  if not refill.compared.is_empty() { found.push(about_quotients(contest, refill, name, language)) }
   if not refill.passed_over.is_empty() {
-    names = in_words(refill.passed_over.map(reserve => reserve.name), language)
+    passed = in_words(refill.passed_over.map(reserve => names.corrected(reserve).name), language)
     (were, wurden) = if refill.passed_over.size == 1 {
       ("was", "wurde")
     } else {
@@ -68,8 +79,8 @@ pub fn reasons(contest: Contest, refill: Refill, language: Language) -> List<Tex
 
     found.push(
       language.pick(
-        "{names} {were} passed over for the minimum.",
-        "{names} {wurden} wegen der Mindestzahl übergangen.",
+        "{passed} {were} passed over for the minimum.",
+        "{passed} {wurden} wegen der Mindestzahl übergangen.",
       )
     )
   }
@@ -91,8 +102,7 @@ fn about_minimum(group: Str, refill: Refill, language: Language) -> Text {
   )
 }
 
-fn about_list(contest: Contest, refill: Refill, language: Language) -> Text {
-  name = refill.entering.holder.name
+fn about_list(contest: Contest, refill: Refill, name: Str, language: Language) -> Text {
   owner = list_title(contest, refill.vacated.belongs_to.list, language)
   receiver = list_title(contest, refill.entering.holder.list, language)
   match (refill.is_for_minimum, refill.compared.is_empty()) {
@@ -115,11 +125,11 @@ fn about_list(contest: Contest, refill: Refill, language: Language) -> Text {
   }
 }
 
-fn about_quotients(contest: Contest, refill: Refill, language: Language) -> Text {
+fn about_quotients(contest: Contest, refill: Refill, name: Str, language: Language) -> Text {
   quotients = refill.compared
     .map(quotient => "{list_title(contest, quotient.list, language)}: {division(quotient)}")
     .join("; ")
-  (name, lots) = (refill.entering.holder.name, by_lots(refill.lots is :held(_), language))
+  lots = by_lots(refill.lots is :held(_), language)
   language.pick(
     "Next quotients of the lists that have a qualifying reserve: {quotients}. {name} is the first such reserve on the list with the highest{lots}.",
     "Folgende Teilzahlen der Listen mit einem in Betracht kommenden Ersatzmitglied: {quotients}. {name} ist das erste solche Ersatzmitglied der Liste mit der höchsten{lots}.",

@@ -1,6 +1,8 @@
+import ../form/corrections { names_of }
 import ../form/declines { aftermath_of }
 import ../form/elections { decline_all, signed }
 import ../form/examples { worked_example }
+import ../form/form { Form }
 
 // What's said about the last of these declines in the worked example, with ordinary spaces.
 fn explained(names: [Str], language: Language) -> List<Text> {
@@ -8,8 +10,11 @@ fn explained(names: [Str], language: Language) -> List<Text> {
   decline_all(edit dossier, names)
   aftermath = aftermath_of(dossier.form, dossier.declines) else panic("it's signed")
   (contest, effect) = (aftermath.contest(), aftermath.effects[names.size - 1])
-  var lines: List<Text> = [outcome(contest, dossier.declines[names.size - 1], effect, language)]
-  if effect is :refilled(refill) { lines.extend(reasons(contest, refill, language)) }
+  present = names_of(dossier.form, []) else panic("it's signed")
+  var lines: List<Text> = [
+    outcome(contest, present, dossier.declines[names.size - 1], effect, language),
+  ]
+  if effect is :refilled(refill) { lines.extend(reasons(contest, present, refill, language)) }
   lines.map(line => line.replace("\u{a0}", " "))
 }
 

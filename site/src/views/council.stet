@@ -1,4 +1,5 @@
 // Draws the members and the reserves, for the page and for the papers.
+import ../form/corrections { Names }
 import ../report/declining { shortcomings }
 import ../report/words { Language, division, gender_label, list_title }
 import ../rules/candidates { Candidate }
@@ -60,7 +61,12 @@ fn remarks(proceedings: Proceedings, seat: Size, language: Language) -> List<Tex
 }
 
 // The members after any declines, with nothing on how they came by their seats.
-pub view PresentMembers(council: Roster, language: Language, shows_gender: Bool = true) {
+pub view PresentMembers(
+  council: Roster,
+  names: Names,
+  language: Language,
+  shows_gender: Bool = true,
+) {
   gender = Heading { label: language.pick("Gender", "Geschlecht") }
   headings = [
     Heading { label: language.pick("Seat", "Sitz") },
@@ -78,7 +84,7 @@ pub view PresentMembers(council: Roster, language: Language, shows_gender: Bool 
     >
       view cell(row, column) {
         member = council.members.get(row) else return
-        holder = member.seat.holder
+        holder = names.corrected(member.seat.holder)
         match column {
           0 => "{member.number + 1}"
           1 => <b>{holder.name}</b>
@@ -91,6 +97,22 @@ pub view PresentMembers(council: Roster, language: Language, shows_gender: Bool 
     </Ledger>
   }
   for note in shortcomings(council, language) { <p class="shortcoming">{note}</p> }
+}
+
+pub view PresentReserves(
+  council: Roster,
+  names: Names,
+  language: Language,
+  shows_gender: Bool = true,
+) {
+  reserves = council.reserves.map(reserve => names.corrected(reserve))
+
+  <Reserves
+    contest={council.contest}
+    reserves={reserves}
+    language={language}
+    shows_gender={shows_gender}
+  />
 }
 
 pub view Reserves(

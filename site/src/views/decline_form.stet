@@ -1,20 +1,15 @@
 // Picks who declines, and on what date.
 import time
-import widgets/combobox
-import ../form/declines { who_may_decline }
+import ../form/corrections { Names }
 import ../report/words { date_text }
-import ../rules/candidates { identity_of }
 import ../rules/contest { Contest }
 import ../state { DeclineDraft, keep_decline_draft }
-import ./fields { ListMark }
+import ./person_field { PersonField, named, who_can_be_picked }
 
-pub view DeclineForm(contest: Contest) {
+pub view DeclineForm(contest: Contest, names: Names) {
   live draft = state.decline_draft
-  live people = who_may_decline(state.form, contest, state.dossier.declines)
-  live typed = identity_of(@draft.name)
-  live words = @typed.words().list().map(word => Text(word))
-  live matches = @people.filter(it => @words.all(word => it.identity.contains(word)))
-  live person = @people.first_where(it => it.identity == @typed)
+  live people = who_can_be_picked(state.dossier, contest, names)
+  live person = named(@people, @draft.name)?.person
   live date = @draft.date else "{state.today}"
   live mistake = mistake_in(time.Date.parse(@date), state.form.counted_on, state.today)
 
@@ -25,21 +20,13 @@ pub view DeclineForm(contest: Contest) {
 
   <form class="decline-form" aria-label="A new decline" on.submit={enter()}>
     <div class="fields">
-      <div class="field">
-        <label for="who-declines">"Who declines"</label>
-        <combobox.Combobox
-          id="who-declines"
-          placeholder="Type a name, or pick one"
-          mode={:auto_highlight}
-          text={@draft.name}
-          options={@matches}
-          no_options="No member or reserve has that name."
-          on.input={keep_decline_draft(DeclineDraft { ..@draft, name: value })}
-          on.pick={keep_decline_draft(DeclineDraft { ..@draft, name: value.name })}
-        >
-          view row(option) { <ListMark position={option.list}/> " {option.name}" }
-        </combobox.Combobox>
-      </div>
+      <PersonField
+        id="who-declines"
+        label="Who declines"
+        people={@people}
+        text={@draft.name}
+        on.enter={keep_decline_draft(DeclineDraft { ..@draft, name: value })}
+      />
       <div class="field count">
         <label for="declined-on">"Date of the decline"</label>
         <input

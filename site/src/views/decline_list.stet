@@ -1,4 +1,5 @@
 // Draws each decline with what came of it, for the page and for the addendum.
+import ../form/corrections { Names }
 import ../form/declines { Aftermath, Decline }
 import ../form/form { Form }
 import ../report/declining { outcome, reasons, who_declined, why_unused }
@@ -9,18 +10,19 @@ import ../state
 import ./lots { DrawingNote, SetAsideNote }
 import ./withdrawal { WithdrawButton }
 
-pub view DeclineList(aftermath: Aftermath) {
+pub view DeclineList(aftermath: Aftermath, names: Names) {
   form = state.form
 
   for at, decline in state.dossier.declines key at {
     effect = copy aftermath.effects.get(at)
     <section class="decline" class.withdrawn={decline.withdrawn_because is not none}>
       <div class="recorded">
-        <h3>"{at + 1}. {who_declined(form, decline, :english)}"</h3>
+        <h3>"{at + 1}. {who_declined(names, decline, :english)}"</h3>
         if decline.withdrawn_because is none { <WithdrawButton subject={:decline(at)}/> }
       </div>
       <DeclineNote
         contest={aftermath.contest()}
+        names={names}
         decline={decline}
         effect={effect}
         language={:english}
@@ -43,13 +45,19 @@ pub view DeclineList(aftermath: Aftermath) {
   }
 }
 
-pub view DeclineNote(contest: Contest, decline: Decline, effect: Effect?, language: Language) {
+pub view DeclineNote(
+  contest: Contest,
+  names: Names,
+  decline: Decline,
+  effect: Effect?,
+  language: Language,
+) {
   day = date_text(decline.declined_on, language)
 
   <p class="dated">{language.pick("Declined on {day}.", "Hat die Wahl am {day} abgelehnt.")}</p>
-  <p class="outcome"><b>{outcome(contest, decline, effect, language)}</b></p>
+  <p class="outcome"><b>{outcome(contest, names, decline, effect, language)}</b></p>
   if effect is some(:refilled(refill)) {
-    for reason in reasons(contest, refill, language) { <p class="reason">{reason}</p> }
+    for reason in reasons(contest, names, refill, language) { <p class="reason">{reason}</p> }
   }
 }
 

@@ -1,9 +1,11 @@
 // The last step: who declines, the council that's left, and its papers.
+import ../form/corrections { Names }
 import ../form/declines { Aftermath }
+import ../rules/award { Seat }
 import ../rules/roster { Roster }
 import ../state
 import ./chamber { Chamber }
-import ./council { PresentMembers, Reserves }
+import ./council { PresentMembers, PresentReserves }
 import ./decline_form { DeclineForm }
 import ./decline_list { DeclineList }
 import ./fields { Part }
@@ -19,20 +21,17 @@ table Printout | label: Str {
 var printout = Printout.notice
 
 pub view CouncilStep() {
-  match state.aftermath {
-    some(aftermath) => <Stages aftermath={aftermath}/>
-    none => {
-      <Part title="Sign the record first" source="Wahlniederschrift · § 16 WO">
-        <p>
-          "This step opens once the chair and at least one other member have signed the record."
-        </p>
-        <button class="primary add" on.click={state.open_step(:record)}>"Go to the record"</button>
-      </Part>
-    }
+  if state.aftermath is some(aftermath) and state.names is some(names) {
+    <Stages aftermath={aftermath} names={names}/>
+  } else {
+    <Part title="Sign the record first" source="Wahlniederschrift · § 16 WO">
+      <p>"This step opens once the chair and at least one other member have signed the record."</p>
+      <button class="primary add" on.click={state.open_step(:record)}>"Go to the record"</button>
+    </Part>
   }
 }
 
-view Stages(aftermath: Aftermath) {
+view Stages(aftermath: Aftermath, names: Names) {
   if aftermath.open_tie() is some(tie) and state.proceedings is some(proceedings) {
     at = Size(aftermath.effects.size - 1)
     <OpenTie key={at} proceedings={proceedings} tie={tie} decline={at}/>
@@ -41,24 +40,24 @@ view Stages(aftermath: Aftermath) {
     <p class="lead">
       "Any member or reserve may decline. Declines apply in the order entered, and can be withdrawn but not edited or erased. Deadlines aren’t checked."
     </p>
-    <DeclineForm contest={aftermath.contest()}/>
-    <DeclineList aftermath={aftermath}/>
+    <DeclineForm contest={aftermath.contest()} names={names}/>
+    <DeclineList aftermath={aftermath} names={names}/>
   </Part>
   if aftermath.council() is some(council) {
     <div class="step present">
       <Part title="The present council" source="Mitglieder">
-        <PresentMembers council={council} language={:english}/>
+        <PresentMembers council={council} names={names} language={:english}/>
       </Part>
       <Part title="Reserves" source="Ersatzmitglieder · § 25 BetrVG">
-        <Reserves contest={council.contest} reserves={council.reserves} language={:english}/>
+        <PresentReserves council={council} names={names} language={:english}/>
       </Part>
     </div>
-    <Papers aftermath={aftermath} council={council}/>
+    <Papers aftermath={aftermath} council={council} names={names}/>
   }
 }
 
 // Only one is drawn at a time, so that the declines are never printed with the notice.
-view Papers(aftermath: Aftermath, council: Roster) {
+view Papers(aftermath: Aftermath, council: Roster, names: Names) {
   language = record.language.value
 
   <Toolbar label="Language of the papers">
@@ -71,10 +70,11 @@ view Papers(aftermath: Aftermath, council: Roster) {
     </div>
   </Toolbar>
   match @printout {
-    :notice => <Notice dossier={state.dossier} council={council} language={language}/>
+    :notice => <Notice dossier={state.dossier} council={council} names={names} language={language}/>
     :addendum => <Addendum
       dossier={state.dossier}
       contest={council.contest}
+      names={names}
       effects={aftermath.effects}
       language={language}
     />
@@ -84,9 +84,11 @@ view Papers(aftermath: Aftermath, council: Roster) {
 // It takes the place of the panel that shows the record's council.
 pub view PresentSummary() {
   council = state.aftermath?.council() else return
+  names = state.names else return
+  seats = council.seats().map(seat => Seat { ..seat, holder: names.corrected(seat.holder) })
 
   <aside class="part summary" aria-label="The council after the declines">
     <h2>"The council"</h2>
-    <Chamber contest={council.contest} seats={council.seats()}/>
+    <Chamber contest={council.contest} seats={seats}/>
   </aside>
 }

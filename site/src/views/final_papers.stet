@@ -1,15 +1,22 @@
 // The two papers that follow the record: the addendum, to keep with it, and the notice, to post.
+import ../form/corrections { Names }
 import ../form/dossier { Dossier, check_code }
 import ../form/typed { tidy }
 import ../report/declining { who_declined }
 import ../report/words { Language, date_text, seat_count }
 import ../rules/contest { Contest }
 import ../rules/roster { Effect, Roster }
-import ./council { PresentMembers, Reserves }
+import ./council { PresentMembers, PresentReserves }
 import ./decline_list { DeclineDrawing, DeclineNote }
 import ./paper { SignatureLines }
 
-pub view Addendum(dossier: Dossier, contest: Contest, effects: List<Effect>, language: Language) {
+pub view Addendum(
+  dossier: Dossier,
+  contest: Contest,
+  names: Names,
+  effects: List<Effect>,
+  language: Language,
+) {
   form = dossier.form
 
   <Sheet
@@ -27,8 +34,14 @@ pub view Addendum(dossier: Dossier, contest: Contest, effects: List<Effect>, lan
     }
     for at, decline in dossier.declines key at {
       effect = copy effects.get(at)
-      <h3>{who_declined(form, decline, language)}</h3>
-      <DeclineNote contest={contest} decline={decline} effect={effect} language={language}/>
+      <h3>{who_declined(names, decline, language)}</h3>
+      <DeclineNote
+        contest={contest}
+        names={names}
+        decline={decline}
+        effect={effect}
+        language={language}
+      />
       for number in 0..decline.drawings.size {
         <DeclineDrawing
           form={form}
@@ -42,8 +55,9 @@ pub view Addendum(dossier: Dossier, contest: Contest, effects: List<Effect>, lan
   </Sheet>
 }
 
-// Everyone in the workplace reads this, so it says nothing about declines or anyone's gender.
-pub view Notice(dossier: Dossier, council: Roster, language: Language) {
+// Everyone in the workplace reads this, so it says nothing about declines, corrections or anyone's
+// gender.
+pub view Notice(dossier: Dossier, council: Roster, names: Names, language: Language) {
   <Sheet
     dossier={dossier}
     kicker={language.pick("Notice · § 18 WO", "Bekanntmachung · § 18 WO")}
@@ -52,14 +66,9 @@ pub view Notice(dossier: Dossier, council: Roster, language: Language) {
     language={language}
   >
     <h3>{language.pick("Members", "Mitglieder")}</h3>
-    <PresentMembers council={council} language={language} shows_gender={false}/>
+    <PresentMembers council={council} names={names} language={language} shows_gender={false}/>
     <h3>{language.pick("Reserves", "Ersatzmitglieder")}</h3>
-    <Reserves
-      contest={council.contest}
-      reserves={council.reserves}
-      language={language}
-      shows_gender={false}
-    />
+    <PresentReserves council={council} names={names} language={language} shows_gender={false}/>
   </Sheet>
 }
 

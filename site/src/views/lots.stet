@@ -49,9 +49,11 @@ pub view OpenTie(proceedings: Proceedings, tie: Tie, decline: Size? = none) {
       <span class="source" lang="de">"Losentscheid"</span>
     </header>
     <p class="stakes">{stakes(tie, :english, is_for_decline: decline is not none)}</p>
-    if decline is some(at) and state.dossier.declines.get(at) is some(tied) {
+    if decline is some(at)
+        and state.dossier.declines.get(at) is some(tied)
+        and state.names is some(names) {
       <p class="held-up">
-        "It’s for decline {at + 1} ({who_declined(state.form, tied, :english)}). Until it’s settled, later declines wait, and neither paper can be printed."
+        "It’s for decline {at + 1} ({who_declined(names, tied, :english)}). Until it’s settled, later declines wait, and neither paper can be printed."
       </p>
     }
     <p>

@@ -1,5 +1,6 @@
 // Asks why a drawing of lots, or a decline, is withdrawn.
 import widgets/dialog
+import ../form/corrections { names_of }
 import ../form/dossier { Dossier }
 import ../form/drawings { withdraw_drawing }
 import ../form/typed { is_blank }
@@ -26,7 +27,10 @@ fn Subject.summary(self, dossier: Dossier) -> Text {
   form = dossier.form
   match self {
     :drawing(at) => describe_result(form, form.drawings[at], :english)
-    :decline(at) => who_declined(form, dossier.declines[at], :english)
+    :decline(at) => {
+      names = names_of(form, dossier.corrections) else panic("it was asked under a signed record")
+      who_declined(names, dossier.declines[at], :english)
+    }
     :decline_drawing(at, number) =>
       describe_result(form, dossier.declines[at].drawings[number], :english)
   }
