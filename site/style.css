@@ -286,18 +286,21 @@ h1, h2, h3 { font-family: var(--font-heading); letter-spacing: 0 }
 .withdrawal p { margin: 0 }
 .recorded .set-aside { color: var(--muted-foreground) }
 
-/* Declines */
+/* Declines and corrections */
 
-.decline-form { gap: .4rem; max-width: none }
-.decline-form .fields { align-items: end }
-.decline-form .field { gap: 0 }
-.decline-form label { margin-bottom: .3rem }
+.entry-form { gap: .4rem; max-width: none }
+.entry-form .fields { align-items: end }
+.entry-form .mistake { overflow-wrap: anywhere }
+.entry-form .field { gap: 0 }
+.entry-form label { margin-bottom: .3rem }
 .decline { display: grid; gap: .35rem; padding: .9rem 1rem; border: 1px solid var(--rule); border-radius: 8px; overflow-wrap: anywhere }
 .decline h3 { margin: 0; font-size: 1.15rem }
 .decline.withdrawn, .dated { color: var(--muted-foreground) }
 .decline button { flex: none }
 .decline :is(.drawing, .set-aside) { margin-top: .5rem }
 .held-up, .present .reserves, .present .ledger td:is(:nth-child(2), :last-child) { overflow-wrap: anywhere }
+.corrections { margin: 0; overflow-wrap: anywhere }
+.corrections li { break-inside: avoid }
 .shortcoming { font-weight: 600 }
 
 /* The picture of the council */
@@ -408,7 +411,7 @@ h1, h2, h3 { font-family: var(--font-heading); letter-spacing: 0 }
 
 .stamp.final { color: #1d6b41 }
 .paper footer { break-inside: avoid }
-.paper footer.unnumbered h3::before { content: none }
+.paper .unnumbered h3::before { content: none }
 .signatures { display: grid; grid-template-columns: repeat(auto-fill, minmax(11rem, 1fr)); align-items: start; gap: 0 1.5rem }
 .signature { display: grid; margin-top: 2.8rem; padding-top: .3rem; border-top: 1px solid #1b1b19 }
 .signature small { color: #1d6b41 }

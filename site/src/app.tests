@@ -2,7 +2,7 @@
 import test_tabs { BrowserTab, TabStorageArea, css, open_tab }
 import ./form/archive { write_archive }
 import ./form/dossier { Dossier }
-import ./form/elections { counted, decline_all, draw_successor, signed, stages_of }
+import ./form/elections { correct, counted, decline_all, draw_successor, signed, stages_of }
 import ./form/examples { tied_example, worked_example }
 import ./form/field { Step }
 import ./form/form { Drawing, Form, ListEntry, Nominee }
@@ -115,7 +115,7 @@ test "every step fits a phone" {
   }
 }
 
-// Samuel Adjei's seat has moved by lots, and every name has this at its end.
+// Samuel Adjei's seat has moved by lots, one name is corrected, and every name has this at its end.
 fn declined_with(word: Str) -> Dossier {
   var form = Form { ..tied_example(), seats: "5" }
   for edit list in form.lists {
@@ -124,6 +124,7 @@ fn declined_with(word: Str) -> Dossier {
   }
 
   var dossier = signed(form)
+  expect correct(edit dossier, "Nils Baumann{word}", "Niels Baumann{word}")
   decline_all(edit dossier, ["Samuel Adjei{word}", "Elif Demir{word}"])
   draw_successor(edit dossier, 1)
   dossier.withdraw_decline(1, "Misheard{word}")
@@ -191,7 +192,7 @@ test "a drawing that's half entered outlasts a look at another step" {
 // Tab goes through the open step, so this also meets fields that are added later.
 fn visit_text_fields(tab: BrowserTab, step: Step, visit: fn(Text)) {
   go_to(tab, step.title)
-  while tab.count(css(":is(.onward, .signers button, #declined-on):focus")) == 0 {
+  while tab.count(css(":is(.onward, .signers button, .present + * button):focus")) == 0 {
     tab.press("tab")
     field = css("main :is(input:not([type]), textarea):focus")
     if tab.count(field) == 1 { visit(field) }

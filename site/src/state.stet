@@ -31,11 +31,15 @@ pub data DrawingDraft is Json {
 // What has been typed about a decline, until it's entered. Its date is today's until one is given.
 pub data DeclineDraft is Json { name: Text = "", date: Text? = none }
 
+// What has been typed about a correction, until it's entered.
+pub data CorrectionDraft is Json { name: Text = "", new_name: Text = "" }
+
 // There's no dossier until someone starts one.
 data Saved is Json {
   dossier: Dossier? = none,
   drawing_draft: DrawingDraft? = none,
   decline_draft: DeclineDraft = DeclineDraft {},
+  correction_draft: CorrectionDraft = CorrectionDraft {},
 }
 
 // Only `:unsent` outlasts a crash. An Undo that was on offer may not fit what another tab has
@@ -73,6 +77,7 @@ pub live is_signed = @dossier.is_signed()
 pub live signatures = @dossier.valid_signatures()
 pub live drawing_draft = @store.value.drawing_draft
 pub live decline_draft = @store.value.decline_draft
+pub live correction_draft = @store.value.correction_draft
 live reviewed = review(@form)
 pub live figures = @reviewed.figures
 pub live is_too_early = is_before_count(@form, @today)
@@ -198,12 +203,16 @@ pub fn keep_decline_draft(draft: DeclineDraft) {
 
 pub fn decline(person: Candidate, declined_on: time.Date) -> Bool {
   entered_on = read_today()
-  change_declines(dossier => dossier.decline(person, declined_on, entered_on))
+  change_addenda(dossier => dossier.decline(person, declined_on, entered_on))
+}
+
+pub fn keep_correction_draft(draft: CorrectionDraft) {
+  @store.change(saved => saved.correction_draft = draft)
 }
 
 // It changes only the election that this tab shows, since people and declines are known by
 // position.
-pub fn change_declines(make_change: pure fn(edit Dossier) -> Bool) -> ignorable Bool {
+pub fn change_addenda(make_change: pure fn(edit Dossier) -> Bool) -> ignorable Bool {
   shown = copy @dossier
   is_changed = change_dossier(dossier => dossier == shown and make_change(edit dossier))
   if not is_changed { say_it_changed() }

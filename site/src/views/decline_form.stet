@@ -18,7 +18,7 @@ pub view DeclineForm(contest: Contest, names: Names) {
     if state.decline(chosen, day) { keep_decline_draft(DeclineDraft {}) }
   }
 
-  <form class="decline-form" aria-label="A new decline" on.submit={enter()}>
+  <form class="entry-form" aria-label="A new decline" on.submit={enter()}>
     <div class="fields">
       <PersonField
         id="who-declines"

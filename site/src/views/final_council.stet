@@ -1,10 +1,11 @@
-// The last step: who declines, the council that's left, and its papers.
+// The last step: who declines, whose name is corrected, the council that's left, and its papers.
 import ../form/corrections { Names }
 import ../form/declines { Aftermath }
 import ../rules/award { Seat }
 import ../rules/roster { Roster }
 import ../state
 import ./chamber { Chamber }
+import ./correction_form { CorrectionForm, CorrectionList }
 import ./council { PresentMembers, PresentReserves }
 import ./decline_form { DeclineForm }
 import ./decline_list { DeclineList }
@@ -42,6 +43,13 @@ view Stages(aftermath: Aftermath, names: Names) {
     </p>
     <DeclineForm contest={aftermath.contest()} names={names}/>
     <DeclineList aftermath={aftermath} names={names}/>
+  </Part>
+  <Part title="Corrected names" source="Berichtigung von Namen">
+    <p class="lead">
+      "A correction moves nobody, and the record keeps its spelling. It’s listed in the addendum and can’t be erased, but the name can be corrected again."
+    </p>
+    <CorrectionForm contest={aftermath.contest()} names={names}/>
+    <CorrectionList names={names} language={:english}/>
   </Part>
   if aftermath.council() is some(council) {
     <div class="step present">

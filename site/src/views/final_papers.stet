@@ -6,6 +6,7 @@ import ../report/declining { who_declined }
 import ../report/words { Language, date_text, seat_count }
 import ../rules/contest { Contest }
 import ../rules/roster { Effect, Roster }
+import ./correction_form { CorrectionList }
 import ./council { PresentMembers, PresentReserves }
 import ./decline_list { DeclineDrawing, DeclineNote }
 import ./paper { SignatureLines }
@@ -51,6 +52,12 @@ pub view Addendum(
           language={language}
         />
       }
+    }
+    if not names.listed.is_empty() {
+      <section class="unnumbered">
+        <h3>{language.pick("Corrected names", "Berichtigte Namen")}</h3>
+        <CorrectionList names={names} language={language}/>
+      </section>
     }
   </Sheet>
 }

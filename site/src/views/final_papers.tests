@@ -1,30 +1,11 @@
-import test_tabs { BrowserTab, css }
+import test_tabs { css }
 import ./helpers {
-  column, decline, draw_lots, go_to, open_copy, open_signed, open_tie, open_tied_decline, pick,
-  read, reopen, sign_record, withdraw_decline, withdraw_decline_drawing,
+  all_papers, column, decline, draw_lots, go_to, members, open_copy, open_signed, open_tie,
+  open_tied_decline, paper, pick, read, reopen, reserves, sign_record, withdraw_decline,
+  withdraw_decline_drawing,
 }
 
 with test_tabs
-
-fn paper(tab: BrowserTab) -> Text { read(tab, ".paper").join("") }
-
-fn members(tab: BrowserTab) -> List<Text> { column(tab, ".paper .elected", 2) }
-
-fn reserves(tab: BrowserTab) -> List<Text> { read(tab, ".paper .reserves li") }
-
-// The notice and the addendum in German, and then in English.
-fn all_papers(tab: BrowserTab) -> List<Text> {
-  var papers = List<Text>()
-  for language in ["Deutsch", "English"] {
-    for button in [language, "Notice"] { tab.click(button) }
-    papers.push(paper(tab))
-    tab.click("Addendum")
-    papers.push(paper(tab))
-  }
-
-  tab.click("Notice")
-  papers
-}
 
 test "a decline changes the notice and its second code, but not the record, and a copy has it all" {
   tab = open_signed()

@@ -138,3 +138,34 @@ pub fn withdraw_decline_drawing(tab: BrowserTab, of_decline: Int, number: Int, r
   tab.type("Reason", reason)
   tab.click("Withdraw it")
 }
+
+pub fn type_correction(tab: BrowserTab, name: Str, typed: Str) {
+  tab.type("Whose name", name)
+  tab.click(css("[role=option]", showing: name))
+  tab.type("The right name", typed)
+}
+
+pub fn correct_name(tab: BrowserTab, name: Str, typed: Str) {
+  type_correction(tab, name, typed)
+  tab.click("Correct the name")
+}
+
+pub fn paper(tab: BrowserTab) -> Text { read(tab, ".paper").join("") }
+
+pub fn members(tab: BrowserTab) -> List<Text> { column(tab, ".paper .elected", 2) }
+
+pub fn reserves(tab: BrowserTab) -> List<Text> { read(tab, ".paper .reserves li") }
+
+// The notice and the addendum in German, and then in English.
+pub fn all_papers(tab: BrowserTab) -> List<Text> {
+  var papers = List<Text>()
+  for language in ["Deutsch", "English"] {
+    for button in [language, "Notice"] { tab.click(button) }
+    papers.push(paper(tab))
+    tab.click("Addendum")
+    papers.push(paper(tab))
+  }
+
+  tab.click("Notice")
+  papers
+}

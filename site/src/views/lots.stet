@@ -37,7 +37,7 @@ pub view OpenTie(proceedings: Proceedings, tie: Tie, decline: Size? = none) {
     if decline is none {
       state.change(form => record_drawing(edit form, draw, drawn_by, method))
     } else {
-      state.change_declines(dossier => dossier.draw_for_decline(draw, drawn_by, method))
+      state.change_addenda(dossier => dossier.draw_for_decline(draw, drawn_by, method))
     }
 
     keep_drawing_draft(none)

@@ -49,9 +49,9 @@ fn Subject.advice(self) -> Text {
 fn withdraw(subject: Subject, reason: Str) {
   match subject {
     :drawing(at) => state.change(it => withdraw_drawing(edit it, at, reason))
-    :decline(at) => state.change_declines(it => it.withdraw_decline(at, reason))
+    :decline(at) => state.change_addenda(it => it.withdraw_decline(at, reason))
     :decline_drawing(at, number) =>
-      state.change_declines(it => it.withdraw_decline_drawing(at, number, reason))
+      state.change_addenda(it => it.withdraw_decline_drawing(at, number, reason))
   }
 }
 
