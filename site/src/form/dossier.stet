@@ -41,6 +41,16 @@ pub type Dossier {
     @declines == old @declines
       or ((old self).is_signed() and @form == old @form and @signatures == old @signatures)
   }
+  // No correction is ever edited or erased.
+  claim every method {
+    (old @corrections).size <= @corrections.size
+      and @corrections[..(old @corrections).size] == old @corrections
+  }
+  // One is added only under a signed record, and then nothing else changes.
+  claim every method {
+    @corrections == old @corrections
+      or ((old self).is_signed() and self == Dossier { ..old self, corrections: @corrections })
+  }
 
 pub Dossier is Json
 
@@ -271,6 +281,35 @@ pub fn Dossier.withdraw_decline_drawing(
 
 // `person` is a member or a reserve, as the record has them.
 pub fn Dossier.correct(edit self, person: Candidate, typed: Str) -> ignorable Bool {
+  claim result
+    == ((old self).is_signed()
+      and proceedings_of(@form) is some(proceedings)
+      and who_may_decline(@form, proceedings.contest, @declines).has(person)
+      and names_of(@form, old @corrections) is some(names)
+      and names.objection(person, typed) is none)
+  claim if result {
+    row_of(@form, person) is some(nominee_id)
+      and names_of(@form, old @corrections)?.row_for(person).name is some(old_name)
+      and @corrections
+        == old @corrections
+          + [Correction { nominee_id, in_form: person.name, old_name, new_name: tidy(typed) }]
+  } else {
+    @corrections == old @corrections
+  }
+
+  // It moves nobody: the members, the reserves and any open tie are as they were.
+  claim aftermath_of(@form, @declines) == aftermath_of(old @form, old @declines)
+
+  // That person then has the new name, and nobody else's changes.
+  claim if result
+      and names_of(@form, old @corrections) is some(before)
+      and names_of(@form, @corrections) is some(after) {
+    (any row in before.rows { row.person != person and row_of(@form, person) == row.id })
+      or every at, was in before.rows {
+        after.rows[at].name == if was.person == person { tidy(typed) } else { was.name }
+      }
+  }
+
   if not @is_signed() { return false }
   proceedings = proceedings_of(@form) else panic("a signed form is counted")
   if not who_may_decline(@form, proceedings.contest, @declines).has(person) { return false }
@@ -284,5 +323,6 @@ pub fn Dossier.correct(edit self, person: Candidate, typed: Str) -> ignorable Bo
     new_name: tidy(typed),
   })
 
+  prove @corrections[..@corrections.size - 1] == old @corrections
   true
 }
