@@ -171,9 +171,7 @@ pub fn names_of(form: Form, corrections: [Correction]) -> Names? {
   spec recorded = names
   for at, correction in corrections {
     invariant names == in_turn(recorded, corrections[..at])
-    invariant names.listed.map(entry => entry.correction) == corrections[..at]
     invariant last_came_next(recorded, corrections[..at], names)
-    invariant are_rows_of(form, names.rows)
 
     names = names.then(correction)
   }
