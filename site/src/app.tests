@@ -103,6 +103,21 @@ test "a very large council whose members all decline is announced in full" {
   expect read(tab, ".paper > h3") == elected.seats.map(seat => seat.holder.name)
 }
 
+test "a very large council whose members are all corrected has each in the same seat" {
+  set_time_limit(120s)
+  var dossier = signed(large_election())
+  elected = counted(dossier.form).council() else panic("there's no tie")
+  names = elected.seats.map(seat => seat.holder.name)
+  for name in names { expect correct(edit dossier, name, "Dr. {name}") }
+  tab = open_copy(write_archive(dossier))
+  go_to(tab, "Council")
+  expect column(tab, ".paper .elected", 2) == names.map(name => "Dr. {name}")
+  expect read(tab, ".paper .reserves li") == elected.reserves.map(reserve => reserve.name)
+  tab.click("Addendum")
+  expect read(tab, ".paper .corrections li")
+    == names.map(name => "“{name}” is corrected to “Dr. {name}”.")
+}
+
 test "every step fits a phone" {
   set_time_limit(120s)
   tab = open_tab("/")
