@@ -171,8 +171,8 @@ These are decided too, and each has its limit:
 
 ### Proved, for every input
 
-The claims run from the typed form to the council, and on to signing and the declines. They're in
-site/src/rules and site/src/form.
+The claims run from the typed form to the council, and on to signing, the declines and the
+corrections. They're in site/src/rules and site/src/form.
 
 - **A sound form is always counted, and no other is.** Sound means 1 to 199 seats, a minimum that
   fits or the choice of none, two or more named lists with someone on each, a name and a gender for
@@ -220,7 +220,7 @@ And of declines:
 
 - **A decline is entered just when** the record is signed, its date lies from the count's to today,
   and that person stands on a list with votes and has no decline that stands. It keeps their row and
-  their name.
+  their name, as it stands after any corrections.
 - **They apply one by one, in the order entered,** to the record's own council, and each does just
   what the five rules say. One that's withdrawn, or whose person is neither member nor reserve,
   changes nothing. The quotients that it reports are just those of the lists that could compete.
@@ -237,6 +237,21 @@ And of declines:
 - **The declines change only while the record is signed,** and then the form and its signatures stay
   just as they are. The record's check code is made from the form alone.
 
+And of corrections:
+
+- **A correction is entered just when** the record is signed, that person could decline, and the name
+  isn't blank, unchanged or taken for another candidate's. It keeps their row, their name in the form,
+  the name that it replaces and the new one. They then have that name, and nobody else's changes.
+- **A correction moves nobody.** The members, the reserves and any open tie are as they were, and so
+  are the form, its signatures and the declines. Giving someone their present name changes neither
+  their list nor their place on it. Drawing each name in its seat is only tested.
+- **They apply one by one, in the order entered.** Each changes the name in its own row, unless that
+  row is gone, has another name in the form, or would get someone else's. It's listed with which of
+  these it was.
+- **No correction is ever edited or erased,** even by reopening, and each is handed to the addendum
+  exactly once, in order.
+- **No two candidates have names that are taken for one,** whatever is corrected or reopened.
+
 ### Checked at every change
 
 No change to the form drops a drawing, alters its names or how it fell, or takes back a withdrawal.
@@ -248,10 +263,11 @@ one and removing a list always pass this check.
 - They take the reading of one figure or one name as given (`read_count`, `tidy`, `is_blank` and
   `identity_of`), and the check code too. So "nobody" means no two names that are taken for one.
 - That nothing panics is proved from the reconciled figures to the council. The claims about
-  reading, drawing and signing a form, and about declines, are about calls that return.
-- Nothing shows that a drawing, a decline or a signature in a file was really made.
-- A decline's person is the first candidate whose row has its id. That no two rows share an id is
-  only tested.
+  reading, drawing and signing a form, and about declines and corrections, are about calls that
+  return.
+- Nothing shows that a drawing, a decline, a correction or a signature in a file was really made.
+- A decline's person, or a correction's, is the first candidate whose row has its id. That no two
+  rows share an id is only tested.
 - A drawing on who gives way that an earlier version saved doesn't say who was in it, and stays with
   the places on the lists.
 - No claim covers state.stet or the views, which put what's typed into the form and show the result.
@@ -267,9 +283,13 @@ one and removing a list always pass this check.
   That's tried on 1,000 councils, until no member is left. On 100 more, people decline and withdraw
   at random, and the lots always lead to a council.
 - Who was passed over, which of a decline's drawings is printed as counting, what the second code
-  covers, and that a file with a damaged decline is refused.
+  covers, and that a file with a damaged decline or correction is refused.
 - That a decline follows its row, and never passes to a newcomer or to someone who's put back by
   Undo. That its drawing survives a mended name, and the removal of a list that wasn't in it.
+- That a correction never passes to a newcomer or to someone who's put back by Undo, and that the
+  second code is as it was while there are none.
+- That the step and its papers use the new names. One test corrects every name, and compares what
+  they then say of the members, the reserves and the declines with what they said before.
 - Reading a figure, or a pasted list and its numbers. A figure that can't be read is never taken for
   zero, one with two kinds of mark ("1.250,000") is refused, and a gender is never guessed. A word
   such as Mann or Herr is a gender only after two columns, or after two words where every line ends
@@ -279,7 +299,8 @@ one and removing a list always pass this check.
   as by a year of birth. A misspelling isn't noticed.
 - A drawing survives a mended name, and the removal of a list that wasn't in it. It doesn't pass to
   a new list or person who takes a removed one's place, or to someone else who's put back by Undo.
-  Only the picking of a new id, which is never one that a drawing or a decline remembers, is proved.
+  Only the picking of a new id, which is never one that a drawing, a decline or a correction
+  remembers, is proved.
 - That a drawing is printed with the names that it kept, and with any that have replaced them.
   That's tried on 200 elections whose names are typed over.
 - That Undo puts candidates back in their order, whichever removal is undone first, and that typing
@@ -288,7 +309,8 @@ one and removing a list always pass this check.
 - Everything that's shown or printed: the tables, the explanations, the picture and the advice.
   Page tests read them back. One compares every line of a record that has each kind of tie, in both
   languages, and one lays out a record of 73 seats and 880 candidates for printing. Others read the
-  addendum and the notice, and see that the notice is printed alone and names nobody who declined.
+  addendum and the notice, and see that the notice is printed alone, names nobody who declined, and
+  gives no gender or old spelling.
 - That the record gives the date that's in the field. While that isn't a date, as with the year
   20277, it gives none, and nobody can sign. Today's date comes from the device's clock.
 - Saving, opening and fitting a phone. A crash is tested by erasing what a killed browser can lose.
@@ -300,8 +322,8 @@ A signature on the screen is a name and a date, tied to the form's check code (8
 SHA-256). A saved file whose form was edited afterward loses its signatures, unless the code was
 recomputed too. The code doesn't cover the signatures, so anyone can add one or change its date. The
 signed paper is what counts, and its check code shows whether a file has the form that it was
-printed from. The signatures don't cover the declines, so only the second code on the signed
-addendum or notice shows whether a file has the declines that it had then.
+printed from. The signatures don't cover the declines or the corrections, so only the second code on
+the signed addendum or notice shows whether a file has those that it had then.
 
 Counts go up to 9,999,999, and councils up to 199 seats.
 
@@ -310,7 +332,7 @@ Counts go up to 9,999,999, and councils up to 199 seats.
 | In site/src | |
 |-|-|
 | rules/ | The count and its claims. Start at count.stet. Every tie arises in selection.stet, and entitlement.stet says who is owed a seat that changes hands. roster.stet applies a decline, and vacancy.stet says what that has to do. |
-| form/ | What's typed, how it's checked, drawings of lots, signatures, declines and files. soundness.stet says what a sound form is. |
+| form/ | What's typed, how it's checked, drawings of lots, signatures, declines, corrections and files. soundness.stet says what a sound form is. |
 | rules/proofs/, form/proofs/ | Lemmas, which only the prover needs |
 | report/ | The explanations in both languages, and the layout of the quotients and the picture |
 | views/ | The screens and the printed papers |
