@@ -239,9 +239,10 @@ And of declines:
 
 And of corrections:
 
-- **A correction is entered just when** the record is signed, that person could decline, and the name
-  isn't blank, unchanged or taken for another candidate's. It keeps their row, their name in the form,
-  the name that it replaces and the new one. They then have that name, and nobody else's changes.
+- **A correction is entered just when** the record is signed, that person could decline, and the
+  name isn't blank, unchanged or taken for another candidate's. It keeps their row, their name in
+  the form, the name that it replaces and the new one. They then have that name, and nobody else's
+  changes.
 - **A correction moves nobody.** The members, the reserves and any open tie are as they were, and so
   are the form, its signatures and the declines. Giving someone their present name changes neither
   their list nor their place on it. Drawing each name in its seat is only tested.
