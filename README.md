@@ -172,7 +172,8 @@ These are decided too, and each has its limit:
 ### Proved, for every input
 
 The claims run from the typed form to the council, and on to signing, the declines and the
-corrections. They're in site/src/rules and site/src/form.
+corrections. They're in site/src/rules and site/src/form. "Where the proofs stop", below, has the
+limits that these rules share.
 
 - **A sound form is always counted, and no other is.** Sound means 1 to 199 seats, a minimum that
   fits or the choice of none, two or more named lists with someone on each, a name and a gender for
@@ -196,11 +197,10 @@ corrections. They're in site/src/rules and site/src/form.
   the lowest quotient up. Each seat goes to the highest candidate then waiting on its own list, and
   moves only if there is none. It then takes the next unused quotient of a list that has someone
   waiting, and the highest such quotient.
-- **The page never breaks a tie that decides a seat.** There are three choices: the last seats, who
-  gives way, and where a seat moves. In each, one of two equal quotients is preferred only by a
-  drawing in the form that was made on that question, among just those lists and quotients, and for
-  that many places. A drawing on who gives way also keeps which candidates' rows were in it, and
-  counts only while those stand in the same places. There's no council while a tie is open.
+- **Only recorded lots break a tie over who gets the last seats, who gives way, or where a seat
+  moves.** The drawing has to be for that very tie: the same question, lists, quotients and number
+  of places. A drawing on who gives way counts only while its candidates' rows stand where they
+  stood. There's no council while such a tie is open.
 - **A withdrawn drawing never decides a seat.** A drawing can be withdrawn once, and only with a
   reason, and that changes nothing else in the form.
 - **Each of the form's drawings is handed to the record exactly once:** among those that count if
@@ -228,10 +228,9 @@ And of declines:
   have left the members and the reserves, and nobody has been added.
 - **After any declines, nobody holds two seats,** or is both a member and a reserve, and the minimum
   is met unless no reserve is of that gender.
-- **Only recorded lots break a tie.** One of two equal quotients is preferred only by a drawing of
-  that same decline, which isn't withdrawn and was among just those lists and quotients. Lots are
-  asked for only if the highest quotients are equal. Later declines then wait, and there's no
-  council.
+- **Only recorded lots break a tie over where a declined seat moves.** The drawing has to be that
+  decline's own, among just those lists and quotients, and not withdrawn. Lots are asked for only if
+  the highest quotients are equal. Later declines then wait, and there's no council.
 - **No decline, and none of its drawings, is ever edited or erased,** even by reopening. Each can be
   withdrawn once, and only with a reason.
 - **The declines change only while the record is signed,** and then the form and its signatures stay
@@ -239,19 +238,19 @@ And of declines:
 
 And of corrections:
 
-- **A correction is entered just when** the record is signed, that person could decline, and the
-  name isn't blank, unchanged or taken for another candidate's. It keeps their row, their name in
-  the form, the name that it replaces and the new one. They then have that name, and nobody else's
-  changes.
-- **A correction moves nobody.** The members, the reserves and any open tie are as they were, and so
-  are the form, its signatures and the declines. Giving someone their present name changes neither
-  their list nor their place on it. Drawing each name in its seat is only tested.
-- **They apply one by one, in the order entered.** Each changes the name in its own row, unless that
-  row is gone, has another name in the form, or would get someone else's. It's listed with which of
-  these it was.
+- **A correction is entered just when** the record is signed, that person is a member or a reserve,
+  and the new name isn't blank, unchanged or another candidate's. Any different character in the name
+  counts as a change, even one that can't be seen. That person then has the new name, and nobody
+  else's changes.
+- **A correction moves nobody.** Each seat, and each place among the reserves, stays with its row.
+  The form, its signatures, the declines and any open tie are as they were. Showing each name in its
+  seat is only tested.
+- **They apply one by one, in the order entered.** Each changes the name in its own row. It has no
+  effect if that row is gone or has another name in the form, or if someone else has the new name,
+  and it's then listed with that reason.
 - **No correction is ever edited or erased,** even by reopening, and each is handed to the addendum
   exactly once, in order.
-- **No two candidates have names that are taken for one,** whatever is corrected or reopened.
+- **No two candidates have the same name in the Council step,** whatever is corrected or reopened.
 
 ### Checked at every change
 
@@ -261,17 +260,27 @@ one and removing a list always pass this check.
 
 ### Where the proofs stop
 
-- They take the reading of one figure or one name as given (`read_count`, `tidy`, `is_blank` and
-  `identity_of`), and the check code too. So "nobody" means no two names that are taken for one.
+- **One kind of tie isn't covered.** Members with equal quotients who all give way do so in the
+  order of their lists on the ballot paper, with no lots. That the count elects the same people in
+  any order is only tested. If a successor then declines, the order can decide who comes back
+  (REVIEWS.md, bug 1).
+- **"Nobody holds two seats" compares names.** One person can hold two under names that the page
+  takes for different, such as "O'Brien" and "OBrien". Reading a figure, comparing two names and
+  making the check code are only tested.
+- **In a decline or a correction, a "person" is a row of the form.** If the form is reopened and a
+  name is typed into another row, the decline stays with the old row. So someone who declined can be
+  back on the council, and someone who didn't can be off it. That two rows are never confused with
+  each other is only tested.
+- **"Never erased" holds within the election that's open.** An older or edited copy can lack a
+  decline or a correction, and still open as signed. Nothing shows that a drawing, a decline, a
+  correction or a signature in a file was really made.
 - That nothing panics is proved from the reconciled figures to the council. The claims about
   reading, drawing and signing a form, and about declines and corrections, are about calls that
   return.
-- Nothing shows that a drawing, a decline, a correction or a signature in a file was really made.
-- A decline's person, or a correction's, is the first candidate whose row has its id. That no two
-  rows share an id is only tested.
 - A drawing on who gives way that an earlier version saved doesn't say who was in it, and stays with
   the places on the lists.
-- No claim covers state.stet or the views, which put what's typed into the form and show the result.
+- Nothing is proved about saving, pasting a list or the screens (state.stet and the views). That
+  includes picking who declines, or whose name is corrected.
 
 ### Only tested
 
