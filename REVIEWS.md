@@ -96,3 +96,85 @@ README.md names or allows each of these, and each could hurt. All start from the
 - **Do two tabs at the same instant matter?** When a script entered a decline in one tab and a
   correction in another at once, one was lost with no message. At 30 ms apart both were kept, so I
   doubt that a person could do it.
+
+## 9 January 2027, a second review, at 3227655
+
+I drove the built page in Chromium, where the first review didn't look. The code is the same, so
+bugs 1 to 5 are still open, and the numbers go on from there.
+
+These held: printed records in German, in dark mode and with a toast showing; 199 seats with 1,592
+candidates, where signing took 3 seconds; five removals and five Undos; dragging on a signed form;
+dead keys; one name written with and without ı, ß, ł, ø or Vietnamese accents; a frozen tab, and one
+restored by Back; blocked storage, which gives a warning; plain HTTP in a subfolder; and erasing an
+election. I only read the explanations' and the advice's code. Nothing panicked.
+
+### Bugs, worst first
+
+**6. A ticked column in a pasted sheet makes everyone diverse, and changes who's elected.**
+
+Enter 3 seats and a minimum of 1 woman. Süd has 35 votes, and the men Jens Roth and Karl Wolf. Nord
+has 60 votes, and a sheet with one column to tick for women and one for men. Paste its rows, where ⇥
+is a tab: `Otto Kurz⇥⇥x`, `Uwe Lang⇥⇥x` and `Anna Berg⇥x⇥`. Make the ballots add up, and sign.
+
+- Right: the genders are left to be chosen, and Anna Berg then has seat 3. README.md says that a
+  gender is never guessed. The dialog names only w, m and d, and nothing tells a user that x is one.
+- Seen: all three are added as **Diverse**, with no warning. **Uwe Lang** has seat 3, and the signed
+  record says "No list with votes has another candidate of the minority gender".
+- A tick for consent does it too, even after a gender: `1⇥Anna Berg⇥w⇥x` is added as "Anna Berg w",
+  diverse. A test reads "Kim Berg, x" as diverse on purpose, but doesn't try ticks.
+
+**7. Undo after a drag swaps two candidates whom nobody moved, and changes who's elected.**
+
+In the worked example, remove Jens Hartmann, no. 4 on list 1. Drag Fatma Aksoy up to place 2, and
+press Undo while it's still offered.
+
+- Right: he's back below Cem Yıldız, who has seat 7. That's the result if Undo is pressed before the
+  drag. README.md says that Undo puts candidates back in their order.
+- Seen: he's back above Cem Yıldız, with no message. **Jens Hartmann** has seat 7, and Cem Yıldız is
+  off the council.
+
+**8. A name in Arabic script turns the record's arithmetic round.**
+
+Enter 3 seats and a minimum of 1 woman. Nord has 61 votes, with Arne Abel (m), محمد علي (m) and Nina
+Nolte (w). Süd has 50, with Bernd Bach (m). Sign, and read the substitution in the record.
+
+- Right: the name, and then "(61 ÷ 2 = 30 1/2)", as with any other name.
+- Seen: "none has a lower quotient than **(30 1/2 = 2 ÷ 61)**", and then the name. The seats are
+  right, and so is the text underneath, so only a picture of the page shows it.
+
+**9. Undo can put a candidate on another list.**
+
+In the worked example, remove Rafael Costa, and then his list 3. Press "Add a list", and then Undo.
+
+- Right: he isn't put on a list that he never stood on.
+- Seen: he's no. 1 on the new list. If no list is added, Undo does nothing, and doesn't say so.
+
+### For the owner to decide
+
+README.md or one of Stet's widgets allows each of these, and each could hurt. They start from the
+worked example, unless they say otherwise.
+
+- **Should mending a decline's date change who sits?** Markus Vogel, Cem Yıldız and Miriam Okafor
+  decline, in that order, and Uwe Sommer has seat 8. The first date was left at today's by mistake.
+  The only way to mend it is to withdraw that decline and enter it again, which puts it last. Hanna
+  Thiele then has seat 8, and Uwe Sommer has none, though that decline has the earliest date.
+- **Should retyping a candidate allow new lots, with no reason given?** Enter 3 seats and a minimum
+  of 1 woman. Nord (Arne Abel, Nina Nolte) and Süd (Bernd Bach, Sara Senn) have 60 votes each, and
+  West (Carl Cohn) has 70. Abel is drawn to give way. Remove him, type him in again at place 1, and
+  draw Bach. The record prints the same tie twice, word for word, and says of the first drawing "The
+  count no longer reaches this tie". A reader would take that for false.
+- **Should a click in a name field move a candidate?** Click Markus Vogel's handle without dragging,
+  and 15 seconds later click in Piotr Nowak's name to mend it. Vogel drops to place 5 and loses his
+  seat, with no Undo. That's the widget's way to move by tapping, but README.md names only dragging.
+- **Should a sheet's other columns become part of the name?** Paste
+  `1⇥Berg⇥Anna⇥12.03.1971⇥Schlosserin⇥w`. Her date of birth and her job are then on the posted
+  notice. With "12.3.1971" on a second list, she holds two seats. An initial goes the other way:
+  `Berg, M` is added as "Berg", a man.
+- **Should Enter pick someone when nothing was typed?** Sign, click in the empty "Who declines", and
+  press Enter twice. Markus Vogel has declined, and that can't be erased.
+- **Should the papers warn of impossible dates?** A count's year typed as 26 is taken for the year
+  26 and can be signed, and a decline on 1 January 2020 is then accepted. Moving the count to April
+  after a decline in March prints both dates on the addendum, with no remark.
+- **Should a file's signatures be checked against the count's date?** Add two signatures dated
+  1 January 2020 to an unsigned copy, with the code from its draft. It opens as signed, six years
+  before the count.
