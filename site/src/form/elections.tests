@@ -9,6 +9,7 @@ import ./dossier { Dossier, check_code }
 import ./drawings { proceedings_of, record_drawing }
 import ./examples { tied_example, worked_example }
 import ./form { Form, ListEntry, Minority, Nominee }
+import ./pasted { read_people }
 
 // A complete form for up to 25 seats. The votes have many common factors, so ties are common.
 pub fn tie_heavy_form(seed: Int) -> Form {
@@ -39,6 +40,33 @@ pub fn tie_heavy_form(seed: Int) -> Form {
     cast: "{valid + 3}",
     spoiled: "3",
   }
+}
+
+// Each list is its name, its votes and its people, as they'd be pasted. The minimum is for women,
+// and everyone casts a valid vote in person.
+pub fn form_of(seats: Int, minimum: Int, lists: [(Str, Int, Str)]) -> Form {
+  voters = "{lists.sum(list => list.1)}"
+  var form = Form {
+    ..worked_example(),
+    seats: "{seats}",
+    minimum: "{minimum}",
+    women_employed: none,
+    men_employed: none,
+    lists: [],
+    eligible: voters,
+    in_person: voters,
+    postal: "0",
+    cast: voters,
+    spoiled: "0",
+  }
+
+  for (name, votes, people) in lists {
+    id = form.add_list()
+    form.change_list(id, list => (list.name, list.votes) = (name, "{votes}"))
+    for person in read_people(people) { form.add_nominee(id, person.name, person.gender) }
+  }
+
+  form
 }
 
 pub fn counted(form: Form) -> Proceedings { proceedings_of(form) else panic("the form is sound") }
