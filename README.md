@@ -56,7 +56,10 @@ copy" downloads it as a file, which the first screen opens again.
 - The page knows only the election that's open. It can't see a drawing that was never recorded, or
   one that's left behind by starting again or by opening an older copy.
 - An earlier build drops the names and the reasons, and could count a withdrawn drawing. So don't
-  open an election in one once it has a drawing from this version.
+  open an election in one once it has a drawing from this version. One that doesn't draw the order of
+  giving way can't read an election that has such a drawing.
+- An election that was saved without lots on that order stops for them, even if it was signed. Reopen
+  it, draw and sign again. Its drawings, declines and corrections are kept, and its codes change.
 
 ## Declines
 
@@ -147,8 +150,10 @@ be read another way, these six readings stand:
 
 - A list with no votes gets no seats and no reserves, even if that leaves a seat empty or the
   minimum unmet.
-- If members share the lowest quotient and only some of them have to give way, lots decide. If all
-  of them have to, nothing is drawn.
+- If members share the lowest quotient and only some of them have to give way, lots decide who. If
+  two or more with equal quotients give way, and any of their seats has to move to another list, lots
+  fix their whole order too: one drawing for who's first, then one among the rest, and so on. If each
+  is replaced from their own list, no order is drawn.
 - Lots are drawn for the last seats, and for a seat that moves to another list, whenever equal
   quotients compete for them. That's so even if later substitutions would lead to the same people,
   as when two seats move and two tied lists get one each.
@@ -260,10 +265,6 @@ one and removing a list always pass this check.
 
 ### Where the proofs stop
 
-- **One kind of tie isn't covered.** Members with equal quotients who all give way do so in the
-  order of their lists on the ballot paper, with no lots. That the count elects the same people in
-  any order is only tested. If a successor then declines, the order can decide who comes back
-  (REVIEWS.md, bug 1).
 - **"Nobody holds two seats" compares names.** One person can hold two under names that the page
   takes for different, such as "O'Brien" and "OBrien". Reading a figure, comparing two names and
   making the check code are only tested.
@@ -287,6 +288,9 @@ one and removing a list always pass this check.
 - That the count as a whole follows the regulation. On 1,500 elections that are full of ties, and
   300 with a minimum of 5 to 12, the councils that it can give, over every way the lots could fall,
   are just those of a separate, literal model of § 15 WO.
+- That with the same lots, the same people sit in whatever order the lists were entered. That's tried
+  on 500 elections, through declines until no member is left. Seats that were won by equal quotients
+  are still numbered in the order of the lists.
 - That one drawing after another leads to a form that can be signed, with the drawings in the order
   that they were needed. That's tried on 300 forms of up to 25 seats.
 - That the declines follow a separate model of the five rules, over every way the lots could fall.

@@ -39,7 +39,7 @@ pub spec fn has_present_names(form: Form, drawing: Drawing) -> Bool {
   slips.size == tie.quotients.size and every at, quotient in tie.quotients {
     form.lists.get(quotient.list) is some(list)
       and slips[at].list == tidy(list.name)
-      and if tie.question == :giving_way {
+      and if tie.question is :giving_way | :going_first {
         list.nominees.get(quotient.divisor - 1) is some(nominee)
           and slips[at].person == tidy(nominee.name)
       } else {
@@ -83,7 +83,7 @@ fn holder_of(form: Form, quotient: Quotient) -> Int? {
 
 pub fn slip_for(form: Form, tie: Tie, quotient: Quotient) -> Slip {
   list = form.lists[quotient.list]
-  if tie.question != :giving_way { return Slip { list: tidy(list.name) } }
+  if not tie.question.is_about_giving_way() { return Slip { list: tidy(list.name) } }
   Slip { list: tidy(list.name), person: tidy(list.nominees[quotient.divisor - 1].name) }
 }
 
@@ -267,7 +267,7 @@ pub fn record_drawing(edit form: Form, draw: Draw, drawn_by: Str, method: Str) -
   claim if result and form.drawings.last() is some(added) {
     still_applies(form, added)
       and has_present_names(form, added)
-      and (added.nominee_ids is not none) == (draw.tie.question == :giving_way)
+      and (added.nominee_ids is not none) == (draw.tie.question is :giving_way | :going_first)
   }
 
   claim keeps_drawings(old form, form)
@@ -279,7 +279,7 @@ pub fn record_drawing(edit form: Form, draw: Draw, drawn_by: Str, method: Str) -
 
   tie = proceedings_of(form)?.open_tie() else return false
   if not draw.settles(tie) or is_blank(drawn_by) or is_blank(method) { return false }
-  nominee_ids = if tie.question == :giving_way {
+  nominee_ids = if tie.question.is_about_giving_way() {
     some(tie.quotients.map(quotient => holder_of(form, quotient) else panic("a member holds it")))
   } else {
     none

@@ -99,7 +99,7 @@ test "the generated elections have every kind of tie, and long runs of substitut
 fn slips_of(form: Form, drawing: Drawing) -> List<Text> {
   drawing.draw.tie.quotients.map(quotient => {
     list = form.lists[quotient.list]
-    is_personal = drawing.draw.tie.question == :giving_way
+    is_personal = drawing.draw.tie.question is :giving_way | :going_first
     if is_personal { list.nominees[quotient.divisor - 1].name } else { list.name }
   })
 }

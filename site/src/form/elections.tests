@@ -81,9 +81,11 @@ pub fn stages_of(seed: Int) -> List<Form> {
     expect record_drawing(edit form, Draw { tie, drawn: slips[..tie.room] }, "Ute", "slips")
     stages.push(form)
 
-    // There's one drawing for the last seats, one on who gives way, and one for each seat that
-    // moves.
-    expect form.drawings.size <= 2 + counted(form).contest.seats
+    // There's one drawing for the last seats and one on who gives way. Each seat that changes hands
+    // can need one for its turn, and one for where it moves.
+    (turns, seats) =
+      (form.drawings.count(it => it.draw.tie.question == :going_first), counted(form).contest.seats)
+    expect turns < seats and form.drawings.size - turns <= 2 + seats
   }
 
   stages

@@ -32,7 +32,7 @@ pub data ListEntry is Json {
 pub data Slip is Json { list: Text, person: Text? = none }
 
 // `list_ids` are the ids of the tied lists, in the tie's order, and `slips` has their names. Lots
-// on who gives way are drawn among people, who are in `nominee_ids`. Earlier versions saved
+// about giving way are drawn among people, who are in `nominee_ids`. Earlier versions saved
 // drawings without `slips`, and the earliest without `nominee_ids`.
 pub data Drawing is Json {
   draw: Draw,

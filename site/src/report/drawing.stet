@@ -15,7 +15,11 @@ pub fn contender(
 ) -> Text {
   list = list_title(proceedings.contest, quotient.list, language)
   seat = proceedings.award.seats.first_where(seat => seat.quotient == quotient)
-  if question == :giving_way and seat is some(held) { "{held.holder.name}, {list}" } else { list }
+  if question.is_about_giving_way() and seat is some(held) {
+    "{held.holder.name}, {list}"
+  } else {
+    list
+  }
 }
 
 // The name that a drawing or a decline kept, and the one that its row has now if that's another.
@@ -37,7 +41,7 @@ fn slip_text(form: Form, drawing: Drawing, at: Size, language: Language) -> Text
   }
 
   list = "{title} ({as_recorded(slip?.list, entry?.name, language)})"
-  if drawing.draw.tie.question != :giving_way { return list }
+  if not drawing.draw.tie.question.is_about_giving_way() { return list }
 
   place = drawing.draw.tie.quotients[at].divisor
   row = match drawing.nominee_ids {
@@ -78,6 +82,10 @@ pub fn stakes(tie: Tie, language: Language, is_for_decline: Bool = false) -> Tex
       "{size} members have exactly the same quotient, and {room} of them must give way to the minority gender (§ 15(5) no. 1 WO).",
       "{size} Gewählte haben dieselbe Höchstzahl; an das Geschlecht in der Minderheit abzugeben: {seat_count(room, language)} (§ 15 Abs. 5 Nr. 1 WO).",
     )
+    :going_first => language.pick(
+      "{size} members who give way have exactly the same quotient. A seat with that quotient moves to another list, so it matters who gives way first (§ 15(5) nos. 1 and 2 WO).",
+      "{size} weichende Gewählte haben dieselbe Höchstzahl. Ein Sitz mit dieser Höchstzahl geht auf eine andere Liste über; daher kommt es darauf an, wer zuerst weicht (§ 15 Abs. 5 Nr. 1 und 2 WO).",
+    )
     :receiving if is_for_decline => language.pick(
       "{size} lists have exactly the same next quotient for a seat that was declined (§ 17 WO).",
       "{size} Listen haben dieselbe folgende Teilzahl für einen abgelehnten Sitz (§ 17 WO).",
@@ -104,10 +112,12 @@ pub fn describe_result(form: Form, drawing: Drawing, language: Language) -> Text
   }
 
   drawn = winners.join("; ")
-  if drawing.draw.tie.question == :giving_way {
-    language.pick("Drawn to give way: {drawn}.", "Nach dem Los weicht: {drawn}.")
-  } else {
-    language.pick("Drawn for a seat: {drawn}.", "Einen Sitz erhält nach dem Los: {drawn}.")
+  match drawing.draw.tie.question {
+    :giving_way => language.pick("Drawn to give way: {drawn}.", "Nach dem Los weicht: {drawn}.")
+    :going_first =>
+      language.pick("Drawn to give way first: {drawn}.", "Nach dem Los weicht zuerst: {drawn}.")
+    :last_seat | :receiving =>
+      language.pick("Drawn for a seat: {drawn}.", "Einen Sitz erhält nach dem Los: {drawn}.")
   }
 }
 

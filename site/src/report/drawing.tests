@@ -25,7 +25,7 @@ test "whatever names are typed afterward, a drawing gives its own, and any that 
     slips = tie.quotients.map(quotient => {
       (before, after) = (drawn.lists[quotient.list], mended.lists[quotient.list])
       list = "List {quotient.list + 1} ({as_printed(before.name, after.name)})"
-      if tie.question != :giving_way { return list }
+      if tie.question is :last_seat | :receiving { return list }
       row = quotient.divisor - 1
       "{as_printed(before.nominees[row].name, after.nominees[row].name)}, {list}"
     })

@@ -41,7 +41,8 @@ pub fn reasons(proceedings: Proceedings, step: Substitution, language: Language)
 
 fn why_leaving(proceedings: Proceedings, step: Substitution, language: Language) -> Text {
   (name, quotient) = (step.leaving.holder.name, step.leaving.quotient)
-  is_by_lots = proceedings.correction?.lots is some(:held(draw)) and draw.drawn.has(quotient)
+  is_by_lots = step.turn is :held(_)
+    or (proceedings.correction?.lots is some(:held(draw)) and draw.drawn.has(quotient))
   language.pick(
     "Of the members who aren’t of the minority gender, none has a lower quotient than {name} ({division(quotient)}){by_lots(is_by_lots, language)}.",
     "Unter den Gewählten, die nicht dem Geschlecht in der Minderheit angehören, hat niemand eine niedrigere Höchstzahl als {name} ({division(quotient)}){by_lots(is_by_lots, language)}.",

@@ -167,13 +167,17 @@ pub fn Proceedings.draws(self) -> List<Draw> {
       == (@award.lots == :held(draw)
         or (@correction is some(correction)
           and (correction.lots == :held(draw)
-            or any step in correction.substitutions { step.lots == :held(draw) })))
+            or correction.next_turn == :held(draw)
+            or any step in correction.substitutions {
+              step.turn == :held(draw) or step.lots == :held(draw)
+            })))
   }
 
   var stages: List<Lots> = [@award.lots]
   if @correction is some(correction) {
     stages.push(correction.lots)
-    stages.extend(correction.substitutions.map(step => step.lots))
+    for step in correction.substitutions { stages.extend([step.turn, step.lots]) }
+    stages.push(correction.next_turn)
   }
 
   stages.filter_map(lots => if lots is :held(draw) { draw } else { none })

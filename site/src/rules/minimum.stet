@@ -17,17 +17,21 @@ import ./succession { is_successor, is_tie_to_succeed, next_quotient, succeed, w
 
 part proofs/minimum
 
-// `seat` is the seat's position in the council. `lots` is about which list received it.
-pub data Substitution { seat: Size, leaving: Seat, entering: Seat, lots: Lots }
+// `seat` is the seat's position in the council. `turn` is about its holder giving way before others
+// with the same quotient, and `lots` is about which list received it.
+pub data Substitution { seat: Size, leaving: Seat, entering: Seat, turn: Lots, lots: Lots }
 
 pub fn Substitution.is_transfer(self) -> Bool { @leaving.holder.list != @entering.holder.list }
 
 // `lots` is about who gives way. `open_tie` is that tie or a later one, if it's still undecided.
+// `next_turn` is the `turn` of the substitution that it holds up, which may have been drawn
+// already.
 pub data Correction {
   seats: List<Seat>,
   substitutions: List<Substitution>,
   lots: Lots,
   open_tie: Tie?,
+  next_turn: Lots = :not_needed,
 }
 
 pub fn minority_seats(contest: Contest, seats: [Seat]) -> Int {
@@ -234,16 +238,16 @@ fn substitute(contest: Contest, won: [Seat], leavers: [Size], draws: [Draw]) -> 
   }
 
   var seats = won.list(), substitutions = List<Substitution>()
-  var waiting = waiting_for(contest, won)
+  var waiting = waiting_for(contest, won), pending = leavers.list()
   proof agrees_at_first(contest, won, waiting)
-  for done, at in leavers {
+  while not pending.is_empty() {
     invariant agrees_with_record(contest, won, substitutions, seats, waiting)
     invariant go_to_the_entitled(contest, won, substitutions) and share_no_quotient(seats)
-    invariant substitutions.size == done
-      and every i, step in substitutions { step.seat == leavers[i] }
+    invariant substitutions.size + pending.size == leavers.size
     invariant are_properly_held(contest, seats) and is_traced(contest, won, seats, substitutions)
-    invariant minority_seats(contest, seats) == minority_seats(contest, won) + done
-    invariant are_in_ballot_order(waiting) and waiting.size + done == waiting_for(contest, won).size
+    invariant minority_seats(contest, seats) == minority_seats(contest, won) + substitutions.size
+    invariant are_in_ballot_order(waiting)
+      and waiting.size + substitutions.size == waiting_for(contest, won).size
     invariant every c in waiting {
       contest.contenders().has(c) and contest.is_minority(c) and not is_seated(seats, c)
     }
@@ -256,6 +260,12 @@ fn substitute(contest: Contest, won: [Seat], leavers: [Size], draws: [Draw]) -> 
       every c in waiting { is_fair_to(contest, seats, step, c) }
     }
 
+    (next, turn) = whose_turn(won, pending, substitutions, waiting, draws)
+    if turn is :awaited(tie) {
+      return Correction { seats, substitutions, lots: :not_needed, open_tie: tie, next_turn: turn }
+    }
+
+    at = pending.remove(next else panic("no lots are awaited"))
     prove seats[at] == won[at]
     succession = succeed(contest, seats, waiting, won[at].quotient, draws)
     proof ties_by_right(
@@ -268,11 +278,11 @@ fn substitute(contest: Contest, won: [Seat], leavers: [Size], draws: [Draw]) -> 
       succession.lots,
     )
     if succession.lots is :awaited(tie) {
-      return Correction { seats, substitutions, lots: :not_needed, open_tie: tie }
+      return Correction { seats, substitutions, lots: :not_needed, open_tie: tie, next_turn: turn }
     }
 
     entering = succession.entering else panic("no lots are awaited")
-    made = Substitution { seat: at, leaving: won[at], entering, lots: succession.lots }
+    made = Substitution { seat: at, leaving: won[at], entering, turn, lots: succession.lots }
     spec had_waited = waiting
     waiting.remove(waiting.find(entering.holder) else panic("they were waiting"))
     proof succeeds_by_right(contest, won, substitutions, seats, had_waited, made)
@@ -282,4 +292,24 @@ fn substitute(contest: Contest, won: [Seat], leavers: [Size], draws: [Draw]) -> 
   }
 
   Correction { seats, substitutions, lots: :not_needed, open_tie: none }
+}
+
+// Which of the `pending` seats is handed over next. Among equal quotients that's up to lots, unless
+// all of those seats stay with their lists. There's none while the lots are awaited.
+fn whose_turn(
+  won: [Seat],
+  pending: [Size],
+  earlier: [Substitution],
+  waiting: [Candidate],
+  draws: [Draw],
+) -> (Size?, Lots) {
+  quotients = pending.map(at => won[at].quotient)
+  lowest = quotients[0]
+  has_moved = earlier.any(step => step.is_transfer() and step.leaving.quotient.ties_with(lowest))
+  will_move = quotients.any(it => it.ties_with(lowest) and not waiting.any(c => c.list == it.list))
+  if not has_moved and not will_move { return (0, :not_needed) }
+
+  selection = select(:going_first, quotients, 1, draws)
+  first = selection.chosen.first() else return (none, selection.lots)
+  (quotients.find(first), selection.lots)
 }

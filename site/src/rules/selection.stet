@@ -5,9 +5,12 @@ import ./quotient { Quotient, order_carries_over }
 
 part proofs/selection
 
-// Who gets the last seats (§ 15(2) WO), who gives way to the minority gender (§ 15(5) no. 1), and
-// which list receives a seat that moves (§ 15(5) no. 2).
-pub type Question is Json = last_seat | giving_way | receiving
+// Who gets the last seats (§ 15(2) WO), who gives way to the minority gender (§ 15(5) no. 1), which
+// of those does so first, and which list receives a seat that moves (§ 15(5) no. 2).
+pub type Question is Json = last_seat | giving_way | going_first | receiving
+
+// Such lots are drawn among members, and any others among lists.
+pub fn Question.is_about_giving_way(self) -> Bool { self is :giving_way | :going_first }
 
 // Equal quotients, of which there's only room to pick some.
 pub data Tie is Json { question: Question, quotients: List<Quotient>, room: Int }
@@ -22,7 +25,7 @@ pub data Selection { chosen: List<Quotient>, lots: Lots }
 
 // The lowest quotient is the first to give way. Otherwise the highest comes first.
 pub fn Question.puts_ahead(self, a: Quotient, b: Quotient) -> Bool {
-  if self == :giving_way { b.beats(a) } else { a.beats(b) }
+  if @is_about_giving_way() { b.beats(a) } else { a.beats(b) }
 }
 
 pub fn Draw.winners(self) -> List<Quotient> {
@@ -76,16 +79,16 @@ pub spec fn was_drawn_over(
 // `first` is owed its place before `other`, by its size or else by the lots that the record shows
 // for this very choice.
 pub spec fn goes_before(question: Question, lots: Lots, first: Quotient, other: Quotient) -> Bool {
-  if first.beats(other) { return question != :giving_way }
-  if other.beats(first) { return question == :giving_way }
+  if first.beats(other) { return question is :last_seat | :receiving }
+  if other.beats(first) { return question is :giving_way | :going_first }
   was_drawn_over(question, lots, first, other)
 }
 
-// `first` is strictly higher, or strictly lower if the question is who gives way.
+// `first` is strictly higher, or strictly lower if the question is about giving way.
 pub spec fn is_ahead(question: Question, first: Quotient, other: Quotient) -> Bool {
   match question {
     :last_seat | :receiving => first.beats(other)
-    :giving_way => other.beats(first)
+    :giving_way | :going_first => other.beats(first)
   }
 }
 

@@ -61,10 +61,10 @@ pub view OpenTie(proceedings: Proceedings, tie: Tie, decline: Size? = none) {
     </p>
     <fieldset>
       <legend>
-        if tie.question == :giving_way {
-          "Who was drawn to give way?"
-        } else {
-          "Who was drawn for a seat?"
+        match tie.question {
+          :giving_way => "Who was drawn to give way?"
+          :going_first => "Who was drawn to give way first?"
+          :last_seat | :receiving => "Who was drawn for a seat?"
         }
         if tie.room > 1 { " Tick {tie.room}." }
       </legend>
