@@ -204,8 +204,11 @@ limits that these rules share.
   waiting, and the highest such quotient.
 - **Only recorded lots break a tie over who gets the last seats, who gives way, or where a seat
   moves.** The drawing has to be for that very tie: the same question, lists, quotients and number
-  of places. A drawing on who gives way counts only while its candidates' rows stand where they
+  of places. A drawing about giving way counts only while its candidates' rows stand where they
   stood. There's no council while such a tie is open.
+- **Members with equal quotients give way in the order of recorded lots,** if any of their seats
+  moves to another list. Lots on an order are asked for only where a seat with that quotient has
+  moved, or its list has nobody waiting. That everyone in such a drawing does give way is only tested.
 - **A withdrawn drawing never decides a seat.** A drawing can be withdrawn once, and only with a
   reason, and that changes nothing else in the form.
 - **Each of the form's drawings is handed to the record exactly once:** among those that count if

@@ -37,12 +37,16 @@ fn lots_for(seed: Int, form: Form, tie: Tie) -> Draw {
   Draw { tie, drawn: slips[..tie.room] }
 }
 
-fn elect(seed: Int, take form: Form) -> Roster {
+fn with_lots(seed: Int, take form: Form) -> Form {
   while counted(form).open_tie() is some(tie) {
     expect record_drawing(edit form, lots_for(seed, form, tie), "Ute", "slips")
   }
 
-  roster_of(form) else panic("its lots are drawn")
+  form
+}
+
+fn elect(seed: Int, form: Form) -> Roster {
+  roster_of(with_lots(seed, form)) else panic("its lots are drawn")
 }
 
 fn strike(seed: Int, form: Form, edit roster: Roster, name: Str) {
@@ -73,4 +77,21 @@ test "with the same lots, the same people sit in any order of the lists, whoever
   }
 
   expect second.members.is_empty()
+}
+
+test "an order is drawn among just the equals who give way, and just if one of their seats moves" {
+  seed = each(0..500)
+  steps = counted(with_lots(seed, crowded_form(seed))).substitutions()
+  for at, step in steps {
+    own = step.leaving.quotient
+    does_one_move = steps.any(it => it.leaving.quotient.ties_with(own) and it.is_transfer())
+    left = steps[at..].map(it => it.leaving.quotient).filter(it => it.ties_with(own))
+    tie = Tie { question: :going_first, quotients: left.sorted_by(it => it.list), room: 1 }
+    expect step.turn
+      == if does_one_move and left.size > 1 {
+        :held(Draw { tie, drawn: [own] })
+      } else {
+        :not_needed
+      }
+  }
 }

@@ -4,7 +4,10 @@ import ./award {
 }
 import ./candidates { Candidate, are_in_ballot_order }
 import ./contest { Contest }
-import ./entitlement { go_to_the_entitled, has_to_move_a_seat, is_tie_to_receive }
+import ./entitlement {
+  draw_only_tied_turns, go_to_the_entitled, has_to_move_a_seat, is_tie_to_go_first,
+  is_tie_to_receive, take_turns_by_lots,
+}
 import ./minimum {
   Correction, Substitution, correct, is_tie_to_give_way, is_traced, minority_seats,
 }
@@ -38,6 +41,7 @@ pub spec fn Proceedings.is_held_up_by(self, tie: Tie) -> Bool {
   won = @award.seats
   correction = @correction else return is_tie_for_last_seats(@contest, tie)
   is_tie_to_give_way(@contest, won, tie)
+    or is_tie_to_go_first(@contest, won, correction.substitutions, tie)
     or (is_tie_to_receive(@contest, won, correction.substitutions, tie)
       and has_to_move_a_seat(@contest, won, correction.substitutions, correction.seats))
 }
@@ -84,6 +88,11 @@ pub fn count(contest: Contest, draws: [Draw]) -> Proceedings {
       and is_traced(contest, result.award.seats, council.seats, result.substitutions())
       and go_to_the_entitled(contest, result.award.seats, result.substitutions())
   }
+
+  // Only lots put members with equal quotients in an order, wherever one of their seats moves. If
+  // none does, no order is drawn.
+  claim take_turns_by_lots(result.substitutions())
+    and draw_only_tied_turns(contest, result.award.seats, result.substitutions())
 
   // Every seat is filled if there are people enough, and everyone else is a reserve.
   claim if result.outcome is :decided(council) {
@@ -176,7 +185,7 @@ pub fn Proceedings.draws(self) -> List<Draw> {
   var stages: List<Lots> = [@award.lots]
   if @correction is some(correction) {
     stages.push(correction.lots)
-    for step in correction.substitutions { stages.extend([step.turn, step.lots]) }
+    stages.extend(correction.substitutions.flat_map(step => [step.turn, step.lots]))
     stages.push(correction.next_turn)
   }
 

@@ -7,7 +7,7 @@ import ./candidates { Candidate }
 import ./contest { Contest }
 import ./minimum { Substitution, shortfall }
 import ./quotient { Quotient }
-import ./selection { Tie, can_be_drawn, goes_before }
+import ./selection { Tie, can_be_drawn, goes_before, was_drawn_over }
 
 // They're of the minority gender, and have neither won a seat nor been given one.
 pub spec fn is_waiting(
@@ -138,4 +138,64 @@ pub spec fn is_tie_to_receive(
         }
       }
     }
+}
+
+// One of the seats that were won by a quotient of this size has gone to another list.
+pub spec fn has_one_moved(steps: [Substitution], quotient: Quotient) -> Bool {
+  any step in steps {
+    step.leaving.quotient.ties_with(quotient)
+      and step.entering.holder.list != step.leaving.holder.list
+  }
+}
+
+// Members with equal quotients gave way in the order that was drawn, unless each of them was
+// replaced from their own list.
+pub spec fn take_turns_by_lots(steps: [Substitution]) -> Bool {
+  opaque
+
+  every later, step in steps {
+    every earlier in steps[..later] {
+      (first, second) = (earlier.leaving.quotient, step.leaving.quotient)
+      if first.ties_with(second) and has_one_moved(steps, first) {
+        was_drawn_over(:going_first, earlier.turn, first, second)
+      }
+    }
+  }
+}
+
+// The tie is among members who aren't of the minority gender and haven't given way yet, and a seat
+// with their quotient has moved or has to.
+pub spec fn is_tie_to_go_first(
+  contest: Contest,
+  won: [Seat],
+  earlier: [Substitution],
+  tie: Tie,
+) -> Bool {
+  opaque
+
+  tie.question == :going_first
+    and tie.room == 1
+    and can_be_drawn(tie)
+    and earlier.size + tie.quotients.size <= shortfall(contest, won)
+    and (every tied in tie.quotients {
+      (any seat in won {
+        seat.quotient == tied and not contest.is_minority(seat.holder)
+      }) and every step in earlier { step.leaving.quotient != tied }
+    })
+    and any tied in tie.quotients {
+      has_one_moved(earlier, tied) or not has_anyone_waiting(contest, won, earlier, tied.list)
+    }
+}
+
+// Each turn that took lots was in a real tie.
+pub spec fn draw_only_tied_turns(contest: Contest, won: [Seat], steps: [Substitution]) -> Bool {
+  opaque
+
+  every at, step in steps {
+    match step.turn {
+      :not_needed => true
+      :awaited(_) => false
+      :held(draw) => is_tie_to_go_first(contest, won, steps[..at], draw.tie)
+    }
+  }
 }

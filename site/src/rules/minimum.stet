@@ -6,16 +6,19 @@ import ./award {
 import ./candidates { Candidate, are_in_ballot_order }
 import ./contest { Contest }
 import ./entitlement {
-  can_receive, go_to_the_entitled, has_anyone_waiting, has_to_move_a_seat, is_tie_to_receive,
-  is_used, is_waiting,
+  can_receive, draw_only_tied_turns, go_to_the_entitled, has_anyone_waiting, has_one_moved,
+  has_to_move_a_seat, is_tie_to_go_first, is_tie_to_receive, is_used, is_waiting,
+  take_turns_by_lots,
 }
-import ./quotient { Divisor, Quotient }
+import ./quotient { Divisor, Quotient, order_carries_over }
 import ./selection {
-  Draw, Lots, Tie, are_as_recorded, goes_before, has_no_repeats, is_tie_in, select, tie_of,
+  Draw, Lots, Tie, are_as_recorded, can_be_drawn, goes_before, has_no_repeats, is_tie_in, select,
+  tie_of, was_drawn_over,
 }
 import ./succession { is_successor, is_tie_to_succeed, next_quotient, succeed, waiting_for }
 
 part proofs/minimum
+part proofs/turns
 
 // `seat` is the seat's position in the council. `turn` is about its holder giving way before others
 // with the same quotient, and `lots` is about which list received it.
@@ -98,6 +101,23 @@ pub spec fn is_tie_to_give_way(contest: Contest, won: [Seat], tie: Tie) -> Bool 
   )
 }
 
+// The order of giving way is by the committee's own lots wherever it matters, and nowhere else.
+pub spec fn are_turns_drawn(
+  contest: Contest,
+  won: [Seat],
+  correction: Correction,
+  draws: [Draw],
+) -> Bool {
+  steps = correction.substitutions
+  take_turns_by_lots(steps)
+    and draw_only_tied_turns(contest, won, steps)
+    and (every step in steps { are_as_recorded(step.turn, draws) })
+    and are_as_recorded(correction.next_turn, draws)
+    and if tie_of(correction.next_turn) is some(tie) {
+      is_tie_to_go_first(contest, won, steps, tie)
+    }
+}
+
 pub fn correct(contest: Contest, won: [Seat], draws: [Draw]) -> Correction {
   proved require are_properly_held(contest, won)
   proved require every seat in won { seat.quotient.divisor == seat.holder.place }
@@ -108,12 +128,14 @@ pub fn correct(contest: Contest, won: [Seat], draws: [Draw]) -> Correction {
   claim are_as_recorded(result.lots, draws)
   claim every step in result.substitutions { are_as_recorded(step.lots, draws) }
   claim if tie_of(result.lots) is some(tie) { is_tie_to_give_way(contest, won, tie) }
+  claim are_turns_drawn(contest, won, result, draws)
 
-  // It stops for lots on who gives way, or on where a seat moves, and for nothing else.
+  // It stops for lots on who gives way, in what order, or where a seat moves, and for nothing else.
   claim if result.lots is :awaited(tie) { result.open_tie == tie }
   claim if result.open_tie is some(tie) {
     are_as_recorded(:awaited(tie), draws)
       and (result.lots == :awaited(tie)
+        or result.next_turn == :awaited(tie)
         or (is_tie_to_receive(contest, won, result.substitutions, tie)
           and has_to_move_a_seat(contest, won, result.substitutions, result.seats)))
   }
@@ -154,6 +176,7 @@ pub fn correct(contest: Contest, won: [Seat], draws: [Draw]) -> Correction {
   needed = min(shortfall(contest, won), waiting_for(contest, won).size)
   (leavers, lots) = choose_leavers(contest, won, needed, draws)
   if lots is :awaited(tie) {
+    proof no_turns_at_first(contest, won)
     return Correction { seats: won, substitutions: [], lots, open_tie: tie }
   }
 
@@ -206,28 +229,36 @@ fn choose_leavers(contest: Contest, won: [Seat], count: Size, draws: [Draw]) -> 
   (positions, selection.lots)
 }
 
-// Hands over these seats one after another, as far as that's possible without more lots.
+// Hands over these seats from the lowest up, as far as that's possible without more lots.
 fn substitute(contest: Contest, won: [Seat], leavers: [Size], draws: [Draw]) -> Correction {
   proved require are_properly_held(contest, won)
   proved require has_no_repeats(leavers) and leavers.size <= waiting_for(contest, won).size
   proved require every at in leavers { at < won.size and not contest.is_minority(won[at].holder) }
   proved require share_no_quotient(won) and skip_no_quotient(won)
+  proved require are_from_lowest_up(won, leavers) and leavers.size <= shortfall(contest, won)
   claim are_properly_held(contest, result.seats) and share_no_quotient(result.seats)
   claim is_traced(contest, won, result.seats, result.substitutions)
   claim go_to_the_entitled(contest, won, result.substitutions)
+  claim are_turns_drawn(contest, won, result, draws)
   claim minority_seats(contest, result.seats)
     == minority_seats(contest, won) + result.substitutions.size
   claim every step in result.substitutions { are_as_recorded(step.lots, draws) }
   claim result.substitutions.size <= leavers.size
   claim match result.open_tie {
     none => result.substitutions.size == leavers.size
-    some(tie) => are_as_recorded(:awaited(tie), draws)
-      and is_tie_to_receive(contest, won, result.substitutions, tie)
-      and leavers.get(result.substitutions.size) is some(at)
-      and not has_anyone_waiting(contest, won, result.substitutions, won[at].quotient.list)
+      and every at in leavers { contest.is_minority(result.seats[at].holder) }
+    some(tie) => result.next_turn == :awaited(tie)
+      or (are_as_recorded(:awaited(tie), draws)
+        and result.substitutions.size < leavers.size
+        and is_tie_to_receive(contest, won, result.substitutions, tie)
+        and any at in leavers {
+          is_lowest_left(contest, won, leavers, result.seats, at)
+            and not has_anyone_waiting(contest, won, result.substitutions, won[at].quotient.list)
+        })
   }
 
-  claim every i, step in result.substitutions { step.seat == leavers[i] }
+  claim every step in result.substitutions { leavers.has(step.seat) }
+  claim gave_way_from_lowest_up(result.substitutions)
   claim result.substitutions.size < waiting_for(contest, won).size
     or waiting_for(contest, result.seats).is_empty()
 
@@ -240,10 +271,15 @@ fn substitute(contest: Contest, won: [Seat], leavers: [Size], draws: [Draw]) -> 
   var seats = won.list(), substitutions = List<Substitution>()
   var waiting = waiting_for(contest, won), pending = leavers.list()
   proof agrees_at_first(contest, won, waiting)
+  proof turns_at_first(contest, won, leavers, waiting)
   while not pending.is_empty() {
     invariant agrees_with_record(contest, won, substitutions, seats, waiting)
     invariant go_to_the_entitled(contest, won, substitutions) and share_no_quotient(seats)
     invariant substitutions.size + pending.size == leavers.size
+    invariant are_pending(won, leavers, substitutions, pending)
+    invariant turns_agree(won, substitutions, pending, waiting)
+    invariant draw_only_tied_turns(contest, won, substitutions)
+    invariant every step in substitutions { are_as_recorded(step.turn, draws) }
     invariant are_properly_held(contest, seats) and is_traced(contest, won, seats, substitutions)
     invariant minority_seats(contest, seats) == minority_seats(contest, won) + substitutions.size
     invariant are_in_ballot_order(waiting)
@@ -260,11 +296,14 @@ fn substitute(contest: Contest, won: [Seat], leavers: [Size], draws: [Draw]) -> 
       every c in waiting { is_fair_to(contest, seats, step, c) }
     }
 
+    proof turns_are_by_lots(won, substitutions, pending, waiting)
     (next, turn) = whose_turn(won, pending, substitutions, waiting, draws)
+    proof turn_ties_by_right(contest, won, leavers, substitutions, seats, pending, waiting, turn)
     if turn is :awaited(tie) {
       return Correction { seats, substitutions, lots: :not_needed, open_tie: tie, next_turn: turn }
     }
 
+    spec was_pending = pending
     at = pending.remove(next else panic("no lots are awaited"))
     prove seats[at] == won[at]
     succession = succeed(contest, seats, waiting, won[at].quotient, draws)
@@ -287,10 +326,16 @@ fn substitute(contest: Contest, won: [Seat], leavers: [Size], draws: [Draw]) -> 
     waiting.remove(waiting.find(entering.holder) else panic("they were waiting"))
     proof succeeds_by_right(contest, won, substitutions, seats, had_waited, made)
     proof still_agrees(contest, won, substitutions, seats, had_waited, made, waiting)
+    proof still_pending(won, leavers, substitutions, was_pending, made, pending)
+    proof turns_still_agree(
+      contest, won, substitutions, was_pending, had_waited, made, pending, waiting,
+    )
+    proof turns_are_still_tied(contest, won, substitutions, made)
     seats[at] = entering
     substitutions.push(made)
   }
 
+  proof turns_are_by_lots(won, substitutions, pending, waiting)
   Correction { seats, substitutions, lots: :not_needed, open_tie: none }
 }
 
@@ -303,6 +348,15 @@ fn whose_turn(
   waiting: [Candidate],
   draws: [Draw],
 ) -> (Size?, Lots) {
+  proved require not pending.is_empty() and has_no_repeats(pending) and share_no_quotient(won)
+  proved require (every at in pending { at < won.size }) and are_from_lowest_up(won, pending)
+  claim are_as_recorded(result.1, draws) and (result.0 is none) == (result.1 is :awaited(_))
+  claim if result.0 is some(next) {
+    next < pending.size and is_in_turn(won, earlier, pending, waiting, pending[next], result.1)
+  }
+
+  claim if tie_of(result.1) is some(tie) { is_tie_for_turn(won, earlier, pending, waiting, tie) }
+
   quotients = pending.map(at => won[at].quotient)
   lowest = quotients[0]
   has_moved = earlier.any(step => step.is_transfer() and step.leaving.quotient.ties_with(lowest))
@@ -310,6 +364,7 @@ fn whose_turn(
   if not has_moved and not will_move { return (0, :not_needed) }
 
   selection = select(:going_first, quotients, 1, draws)
+  proof if tie_of(selection.lots) is some(tie) { lowest_are_tied(quotients, tie) }
   first = selection.chosen.first() else return (none, selection.lots)
   (quotients.find(first), selection.lots)
 }

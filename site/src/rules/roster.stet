@@ -86,6 +86,11 @@ pub fn Roster.of(contest: Contest, draws: [Draw]) -> Roster? {
     }
   })
 
+  prove if contest.minimum is some(minimum) {
+    members.count(member => member.seat.holder.gender == minimum.gender)
+      == council.seats.count(seat => seat.holder.gender == minimum.gender)
+  }
+
   roster = Roster { contest, members, reserves: council.reserves }
   prove is_as_elected(roster, proceedings)
   roster
