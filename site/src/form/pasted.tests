@@ -116,3 +116,14 @@ test "a sheet is read whole if its numbers rise, and otherwise not at all" {
   expect read_people(lines.join("\n")).map(person => person.name)
     == if do_rise { names } else { [] }
 }
+
+test "an x alone in a column isn't a gender, and doesn't hide one" {
+  (line, name, gender): (Str, Str, Gender?) = each(
+    ("1\tAnna Berg\tw\tx", "Anna Berg", some(Gender.woman)),
+    ("Kim Berg, x", "Kim Berg", none),
+    ("Kim Berg (x)", "Kim Berg", none),
+    ("Kim Berg, d", "Kim Berg", some(Gender.diverse)),
+    ("Malcolm X, m", "Malcolm X", some(Gender.man)),
+  )
+  expect read_people(line) == [PastedPerson { name, gender }]
+}

@@ -1,6 +1,11 @@
 import random
 import test_tabs { BrowserTab, css, open_tab }
-import ./helpers { go_to, open_blank, open_example, open_tie, paste_list, undo_removal }
+import ../form/archive { write_archive }
+import ../form/dossier { Dossier }
+import ../form/elections { form_of }
+import ./helpers {
+  column, go_to, open_blank, open_copy, open_example, open_tie, paste_list, undo_removal,
+}
 
 with test_tabs
 
@@ -166,4 +171,19 @@ test "a pasted list may skip numbers, or have none" {
   expect tab.count(css("dialog .mistake")) == 0
   tab.click("Add 3 candidates")
   expect names(tab, 1) == ["Anna Berg", "Jens Kurz", "Otto Zahn"]
+}
+
+test "a sheet with a column to tick for each gender leaves the genders to be chosen" {
+  form = form_of(3, 1, [("Süd", 35, "Jens Roth, m\nKarl Wolf, m"), ("Nord", 60, "")])
+  tab = open_copy(write_archive(Dossier(form)))
+  go_to(tab, "Lists")
+  paste_list(tab, 2, "Nord", "Otto Kurz\t\tx\nUwe Lang\t\tX\nAnna Berg\tx\t")
+  expect names(tab, 2) == ["Otto Kurz", "Uwe Lang", "Anna Berg"]
+  for at, gender in ["Man", "Man", "Woman"] {
+    expect tab.value("Gender of no. {at + 1} on list 2") == ""
+    tab.type("Gender of no. {at + 1} on list 2", gender)
+  }
+
+  go_to(tab, "Seats")
+  expect column(tab, ".elected", 2) == ["Otto Kurz", "Jens Roth", "Anna Berg"]
 }
