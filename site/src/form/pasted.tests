@@ -127,3 +127,26 @@ test "an x alone in a column isn't a gender, and doesn't hide one" {
   )
   expect read_people(line) == [PastedPerson { name, gender }]
 }
+
+test "ticks in any columns change nothing about how a sheet is read, or whether it's in order" {
+  var rng = random.new(u64(each(0..600)))
+  mark = ["\t", ";", ",", ", "][rng.below(4)]
+  var plain = List<Text>(), ticked = List<Text>()
+  for row in 0..1 + rng.below(4) {
+    (first, last) = (first_names[rng.below(4)], surnames[rng.below(8)])
+    var columns: List<Text> = if rng.below(2) == 0 { [first, last] } else { ["{first} {last}"] }
+    if rng.below(2) == 0 { columns.insert(0, "{2 * row + rng.below(4)}") }
+    if rng.below(3) > 0 { columns.push(gender_words[rng.below(4)][rng.below(3)]) }
+    if rng.below(4) == 0 { columns.insert(rng.below(columns.size + 1), "") }
+    plain.push(columns.join(mark))
+    for _ in 0..rng.below(3) {
+      columns.insert(rng.below(columns.size + 1), ["x", "X", " x\u{a0}"][rng.below(3)])
+    }
+
+    ticked.push(columns.join(mark))
+  }
+
+  expect read_people(ticked.join("\n")) == read_people(plain.join("\n"))
+  expect (line_out_of_order(ticked.join("\n")) is none)
+    == (line_out_of_order(plain.join("\n")) is none)
+}
