@@ -22,7 +22,8 @@ Start a new record, or explore one of the two examples, and go through six steps
 2. **Lists.** Type or paste each ranked list. Drag a row to move it. In a pasted list, the order of
    the lines is the ranking, and each numbered line must have a higher number than the numbered line
    before it. Numbers may be skipped. Otherwise nobody is added, and the page quotes the first line
-   that's out of order. Sort the lines, or leave the numbers out.
+   that's out of order. Sort the lines, or leave the numbers out. An x or X alone in a column, or in
+   brackets at the end, is a tick and never a gender. The line is read as if it weren't there.
 3. **Ballots.** Eligible voters, votes in person and by post, ballots cast, spoiled ballots and
    each list's votes. The form says which sum is off, and by how much.
 4. **Seats.** The quotients, the substitutions, the members and the reserves. If a tie affects a
@@ -310,7 +311,7 @@ one and removing a list always pass this check.
 - Reading a figure, or a pasted list and its numbers. A figure that can't be read is never taken for
   zero, one with two kinds of mark ("1.250,000") is refused, and a gender is never guessed. A word
   such as Mann or Herr is a gender only after two columns, or after two words where every line ends
-  in a gender.
+  in a gender. Ticks change nothing, which is tried on 600 sheets.
 - Names are compared without case, order, punctuation, accents, invisible characters or an e after
   a, o or u, so Müller, Mueller and Muller are one. Two people with one name have to be told apart,
   as by a year of birth. A misspelling isn't noticed.

@@ -8,8 +8,8 @@ pub data PastedPerson { name: Text, gender: Gender? }
 table gender_called(word: Str) -> Gender? {
   "w" or "f" or "woman" or "female" or "weiblich" or "frau" => :woman
   "m" or "man" or "male" or "männlich" or "mann" or "herr" => :man
-  "d" or "x" or "diverse" or "divers" => :diverse
-  else                                => none
+  "d" or "diverse" or "divers" => :diverse
+  else                         => none
 }
 
 // These words for a gender are people's names too.
@@ -19,7 +19,7 @@ const also_surnames: List<Text> = ["frau", "herr", "male", "man", "mann"]
 pub fn line_out_of_order(text: Str) -> Text? {
   var before: (Size, Text)? = none
   for line in text.lines() {
-    digits = split_number(tidy(line)).0 else continue
+    digits = split_number(without_ticks(line)).0 else continue
 
     // They're compared as digits, so that no number is too long.
     number = (digits.size, digits)
@@ -34,7 +34,9 @@ pub fn line_out_of_order(text: Str) -> Text? {
 // A gender is never guessed from a name. If a line doesn't end in one, it's left to be chosen.
 pub fn read_people(text: Str) -> List<PastedPerson> {
   if line_out_of_order(text) is not none { return [] }
-  lines = text.lines().map(line => split_number(tidy(line)).1).filter(line => not line.is_empty())
+  lines = text.lines()
+    .map(line => split_number(without_ticks(line)).1)
+    .filter(line => not line.is_empty())
   all_have_genders = lines.all(line => gender_called(split_last_column(line).1) is not none)
   lines
     .map(line => read_person(line, all_have_genders))
@@ -55,6 +57,26 @@ fn read_person(line: Str, all_have_genders: Bool) -> PastedPerson {
 }
 
 fn parts_columns(byte: u8) -> Bool { byte is '\t' | ';' | ',' }
+
+// An x alone in a column, or in a last bracket, is a tick whose heading isn't known. So the line is
+// read as if that column weren't there.
+fn without_ticks(line: Str) -> Text {
+  var kept = List<Text>(), start = 0
+  for end in 0..=line.size {
+    if end < line.size and not parts_columns(line[end]) { continue }
+
+    // Each column but the first is kept with the mark before it.
+    if tidy(line[start..end]) is not "x" | "X" {
+      kept.push(line[if kept.is_empty() { start } else { start - 1 }..end])
+    }
+
+    start = end + 1
+  }
+
+  rest = tidy(kept.join(""))
+  (before, last) = split_last_column(rest)
+  if last == "x" { before } else { rest }
+}
 
 // What comes before the last column or bracket, and the word in that, in lower case.
 fn split_last_column(line: Str) -> (Text, Text) {

@@ -35,7 +35,7 @@ test "each word for a gender is read as that gender" {
   for (gender, words) in [
     (Gender.woman, "w f woman female weiblich Frau"),
     (Gender.man, "m man male männlich Mann Herr"),
-    (Gender.diverse, "d x diverse divers"),
+    (Gender.diverse, "d diverse divers"),
   ] {
     for word in words.words() {
       expect read_people("Kim Berg, {word}") == [PastedPerson { name: "Kim Berg", gender }]
@@ -55,7 +55,7 @@ const surnames = ["Berg", "von Kaya", "Mann", "Herr", "Frau", "Man", "Male", "MA
 const gender_words = [
   ["w", "m", "d"],
   ["Frau", "Herr", "divers"],
-  ["Frau", "Mann", "x"],
+  ["Frau", "Mann", "D"],
   ["female", "male", "diverse"],
 ]
 
