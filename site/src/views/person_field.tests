@@ -1,6 +1,8 @@
 // Whom the keys pick in "Who declines" and "Whose name".
 import test_tabs { BrowserTab, css }
-import ./helpers { go_to, holder, members, open_example, read, reserves, sign_record }
+import ../form/archive { write_archive }
+import ../form/elections { form_of, signed }
+import ./helpers { go_to, holder, members, open_copy, open_example, read, reserves, sign_record }
 
 with test_tabs
 
@@ -41,5 +43,66 @@ test "Enter declines for the person whose whole name was typed, and then for nob
     for _ in 0..2 { tab.press("enter") }
     expect read(tab, ".decline h3") == ["1. Hanna Thiele"] and members(tab) == elected
     expect not reserves(tab).has("Hanna Thiele")
+  }
+}
+
+// Most of these names are within another, which stands above or below it.
+const similar_names = [
+  "Johanna Müller", "Hanna Müller", "Anna Müller", "Anna Müller-Roth", "Anna Müller (1971)",
+  "Jo Roth",
+]
+
+// Each way to type a name, and whether the form would take it for that name.
+fn spellings(name: Str) -> List<(Text, Bool)> {
+  (first, rest) = (name.cut(' ').0, name.cut(' ').1 else "")
+  [
+    (name, true),
+    (" {rest}, {first.lower_ascii()} ", true),
+    (name.replace("ü", "ue"), true),
+    (first, false),
+    (name[..name.size - 2], false),
+    ("{name} jun.", false),
+    ("", false),
+  ]
+}
+
+fn open_with_similar_names() -> BrowserTab {
+  people = similar_names.map(name => "{name}, w")
+  form = form_of(2, 0, [("Nord", 60, people[..3].join("\n")), ("Süd", 50, people[3..].join("\n"))])
+  tab = open_copy(write_archive(signed(form)))
+  go_to(tab, "Council")
+  tab
+}
+
+test "whatever is typed, Enter takes just the person whose whole name it is, and enters nothing" {
+  tab = open_with_similar_names()
+  field = each("Who declines", "Whose name")
+  tab.type("The right name", "Ida Stern")
+  name = each(similar_names)
+  for (typed, is_whole) in spellings(name) {
+    tab.type(field, typed)
+    if is_whole { expect tab.count(css("[role=option]")) > 0 }
+    tab.press("enter")
+    expect tab.value(field) == if is_whole { name } else { typed }
+    expect tab.count(css(".decline, .corrections")) == 0
+  }
+}
+
+test "Enter takes whoever the arrow keys chose, but not someone whom the pointer rests on" {
+  set_time_limit(120s)
+  tab = open_with_similar_names()
+  field = each("Who declines", "Whose name")
+  for (typed, named) in [("Müller", "Müller"), ("müller anna", "Anna Müller")] {
+    tab.type(field, typed)
+    for x in [5.0, 15.0, 25.0] { tab.point_at(css("[role=option]:last-child"), x, 5.0) }
+    tab.press("enter")
+    expect tab.value(field) == named
+
+    tab.type(field, typed)
+    for key in ["down", "down", "down", "up"] { tab.press(key) }
+    active = tab.attribute(field, "aria-activedescendant") else panic("the keys chose one")
+    chosen = read(tab, "[id='{active}']")[0]
+    tab.press("enter")
+    expect "{chosen[..2]}{tab.value(field)}" == chosen and tab.value(field) != named
   }
 }
