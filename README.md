@@ -33,7 +33,8 @@ Start a new record, or explore one of the two examples, and go through six steps
    The seats are still counted, and signatures that were already given stand.
 6. **Council.** Once the record is signed, enter who declines, correct any misspelt name, and print
    the addendum and the notice of the final council. Until then, the step only asks for the
-   signatures.
+   signatures. To pick someone, click their name, or press Enter after typing their whole name or
+   choosing it with the arrow keys. Otherwise Enter picks nobody. Names are compared as in the form.
 
 The browser keeps one election, and saves it at each change, in a way that outlasts a crash. "Save a
 copy" downloads it as a file, which the first screen opens again.
@@ -306,6 +307,7 @@ one and removing a list always pass this check.
   Undo. That its drawing survives a mended name, and the removal of a list that wasn't in it.
 - That a correction never passes to a newcomer or to someone who's put back by Undo, and that the
   second code is as it was while there are none.
+- Whom Enter picks in "Who declines" and "Whose name", among names that contain one another.
 - That the step and its papers use the new names. One test corrects every name, and compares what
   they then say of the members, the reserves and the declines with what they said before.
 - Reading a figure, or a pasted list and its numbers. A figure that can't be read is never taken for

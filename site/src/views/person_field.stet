@@ -18,14 +18,20 @@ pub fn named(people: [Row], text: Str) -> Row? {
 
 pub view PersonField(id: HtmlName, label: Str, people: [Row], text: Str, on.enter: Text) {
   live words = identity_of(text).words().list().map(word => Text(word))
-  live matches = people.filter(it => @words.all(word => it.identity.contains(word)))
+  live whole = named(people, text)
+
+  // Enter takes the highlighted option. So none starts out that way, unless its whole name is
+  // typed.
+  live matches = people
+    .filter(it => @words.all(word => it.identity.contains(word)))
+    .sorted_by(it => it != @whole)
 
   <div class="field">
     <label for={id}>{label}</label>
     <combobox.Combobox
       id={id}
       placeholder="Type a name, or pick one"
-      mode={:auto_highlight}
+      mode={if @whole is none { :suggest } else { :auto_highlight }}
       text={text}
       options={@matches}
       no_options="No member or reserve has that name."

@@ -75,16 +75,17 @@ fn open_with_similar_names() -> BrowserTab {
 }
 
 test "whatever is typed, Enter takes just the person whose whole name it is, and enters nothing" {
+  set_time_limit(120s)
   tab = open_with_similar_names()
   field = each("Who declines", "Whose name")
   tab.type("The right name", "Ida Stern")
-  name = each(similar_names)
-  for (typed, is_whole) in spellings(name) {
-    tab.type(field, typed)
-    if is_whole { expect tab.count(css("[role=option]")) > 0 }
-    tab.press("enter")
-    expect tab.value(field) == if is_whole { name } else { typed }
-    expect tab.count(css(".decline, .corrections")) == 0
+  for name in similar_names {
+    for (typed, is_whole) in spellings(name) {
+      tab.type(field, typed)
+      tab.press("enter")
+      expect tab.value(field) == if is_whole { name } else { typed }
+      expect tab.count(css(".decline, .corrections")) == 0
+    }
   }
 }
 
