@@ -11,6 +11,7 @@ import ./form/declines { aftermath_of }
 import ./form/dossier { Dossier, is_before_count }
 import ./form/drawings { proceedings_of }
 import ./form/field { Field, Step }
+import ./form/final { final_council }
 import ./form/form { Addenda, Form, Nominee }
 import ./form/gaps { Gaps }
 import ./form/typed { is_blank }
@@ -95,6 +96,13 @@ pub live aftermath = if @is_signed { aftermath_of(@form, @dossier.declines) } el
 live corrections = @dossier.corrections
 pub live names = if @is_signed { names_of(@form, @corrections) } else { none }
 
+// The last step and its papers show this council, or none.
+pub live council = if @aftermath is some(aftermath) and @names is some(names) {
+  final_council(@form, @dossier.declines, aftermath, names)
+} else {
+  none
+}
+
 fn too_early(day: time.Date) -> Problem {
   Problem {
     field: :counted_on,
@@ -122,7 +130,7 @@ pub fn is_done(step: Step) -> Bool {
   match step {
     :seats => @proceedings?.council() is not none
     :record => @is_signed
-    :council => @aftermath is some(aftermath) and aftermath.open_tie() is none
+    :council => @council is not none
     else => not @problems.any(problem => problem.field.step() == step)
   }
 }

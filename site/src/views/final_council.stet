@@ -51,7 +51,7 @@ view Stages(aftermath: Aftermath, names: Names) {
     <CorrectionForm contest={aftermath.contest()} names={names}/>
     <CorrectionList names={names} language={:english}/>
   </Part>
-  if aftermath.council() is some(council) {
+  if state.council is some(council) {
     <div class="step present">
       <Part title="The present council" source="Mitglieder">
         <PresentMembers council={council} names={names} language={:english}/>
@@ -91,7 +91,7 @@ view Papers(aftermath: Aftermath, council: Roster, names: Names) {
 
 // It takes the place of the panel that shows the record's council.
 pub view PresentSummary() {
-  council = state.aftermath?.council() else return
+  council = state.council else return
   names = state.names else return
   seats = council.seats().map(seat => Seat { ..seat, holder: names.corrected(seat.holder) })
 
