@@ -95,9 +95,16 @@ this step changes the signed record, its check code or its signatures.
   blank. The others are then applied afresh, and that person may decline again.
 - **Reopening the form keeps the declines and their drawings,** which apply again once it's signed.
   A decline follows its row and keeps its name, as a drawing does. If that person is by then neither
-  member nor reserve, it's listed as having no effect. Someone who's removed and typed in again has
-  a new row, and has to decline again. A decline's date is checked only when it's entered, so it
-  stands if the count's date is changed later.
+  member nor reserve, it's listed as having no effect. A decline's date is checked only when it's
+  entered, so it stands if the count's date is changed later.
+- **A mix-up of names stops the step.** While the name that a standing decline kept belongs to a
+  candidate in another row, no council is shown and neither paper can be printed. Names are compared
+  as in the form, as they stand after any corrections. The step names that decline, which waits with
+  the later ones until it's withdrawn or the name is mended. So someone who's removed and typed in
+  again has to have their decline withdrawn, and decline again.
+- **A name that's new to the form counts as a mended spelling,** and the decline stays with its row.
+  So another person who's typed over that row inherits it, and whoever declined can sit again if
+  they're in another row under a different spelling than the decline kept.
 - **The addendum** gives every decline in order, with its date and its drawings. It says who came in
   and why, who was passed over and which quotients were compared, or else why it was withdrawn.
 - **Passed over** are the reserves who didn't qualify under rule 2, and have nobody above them on
@@ -238,6 +245,8 @@ And of declines:
   have left the members and the reserves, and nobody has been added.
 - **After any declines, nobody holds two seats,** or is both a member and a reserve, and the minimum
   is met unless no reserve is of that gender.
+- **The final council and its reserves never include a name that a standing decline kept.** The
+  council is withheld just while such a name belongs to another row, or a tie is open.
 - **Only recorded lots break a tie over where a declined seat moves.** The drawing has to be that
   decline's own, among just those lists and quotients, and not withdrawn. Lots are asked for only if
   the highest quotients are equal. Later declines then wait, and there's no council.
@@ -273,10 +282,9 @@ one and removing a list always pass this check.
 - **"Nobody holds two seats" compares names.** One person can hold two under names that the page
   takes for different, such as "O'Brien" and "OBrien". Reading a figure, comparing two names and
   making the check code are only tested.
-- **In a decline or a correction, a "person" is a row of the form.** If the form is reopened and a
-  name is typed into another row, the decline stays with the old row. So someone who declined can be
-  back on the council, and someone who didn't can be off it. That two rows are never confused with
-  each other is only tested.
+- **In a decline or a correction, a "person" is a row of the form.** Only a mix-up of names is
+  noticed, so a new name in a declined row inherits the decline. That two rows are never confused
+  with each other is only tested.
 - **"Never erased" holds within the election that's open.** An older or edited copy can lack a
   decline or a correction, and still open as signed. Nothing shows that a drawing, a decline, a
   correction or a signature in a file was really made.

@@ -260,8 +260,8 @@ h1, h2, h3 { font-family: var(--font-heading); letter-spacing: 0 }
 
 /* Ties and lots */
 
-.open-tie { gap: .8rem; max-width: none; border: 2px solid var(--pending); background: var(--pending-wash) }
-.open-tie h2 { display: flex; align-items: center; gap: .5rem; color: var(--pending) }
+.open-tie, .mix-ups { gap: .8rem; max-width: none; border: 2px solid var(--pending); background: var(--pending-wash) }
+:is(.open-tie, .mix-ups) h2 { display: flex; align-items: center; gap: .5rem; color: var(--pending) }
 .open-tie fieldset { display: flex; flex-flow: row wrap; gap: .6rem; margin: 0; padding: 0; border: 0 }
 .stakes { font-size: 1.05rem; font-weight: 600 }
 
@@ -298,7 +298,7 @@ h1, h2, h3 { font-family: var(--font-heading); letter-spacing: 0 }
 .decline.withdrawn, .dated { color: var(--muted-foreground) }
 .decline button { flex: none }
 .decline :is(.drawing, .set-aside) { margin-top: .5rem }
-.held-up, .present .reserves, .present .ledger td:is(:nth-child(2), :last-child) { overflow-wrap: anywhere }
+.held-up, .mix-ups p, .present .reserves, .present .ledger td:is(:nth-child(2), :last-child) { overflow-wrap: anywhere }
 .corrections { margin: 0; overflow-wrap: anywhere }
 .corrections li { break-inside: avoid }
 .shortcoming { font-weight: 600 }

@@ -49,7 +49,7 @@ fn Decline.stands_for(self, form: Form, candidate: Candidate) -> Bool {
 }
 
 // Whoever is in its row, unless it's withdrawn.
-fn Decline.person(self, form: Form, contest: Contest) -> Candidate? {
+pub fn Decline.person(self, form: Form, contest: Contest) -> Candidate? {
   claim match result {
     some(person) => @withdrawn_because is none
       and form.lists.get(person.list)?.nominees.get(person.place - 1)?.id == @nominee_id
@@ -196,6 +196,7 @@ spec fn are_just_the_others(
 // There's none unless the form has a council.
 pub fn aftermath_of(form: Form, declines: [Decline]) -> Aftermath? {
   claim (result is none) == (roster_of(form) is none)
+  claim if result is some(aftermath) { roster_of(form)?.contest == aftermath.contest() }
 
   // They're applied one by one to the record's council, in the order that they were entered.
   claim if roster_of(form) is some(elected) { result == in_turn(form, elected, declines) }

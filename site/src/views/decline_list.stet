@@ -10,11 +10,13 @@ import ../state
 import ./lots { DrawingNote, SetAsideNote }
 import ./withdrawal { WithdrawButton }
 
-pub view DeclineList(aftermath: Aftermath, names: Names) {
+// The declines from `first_mix_up` on are shown as waiting, since they may be for the wrong person.
+pub view DeclineList(aftermath: Aftermath, names: Names, first_mix_up: Size?) {
   form = state.form
 
   for at, decline in state.dossier.declines key at {
-    effect = copy aftermath.effects.get(at)
+    is_held = first_mix_up is some(first) and first <= at
+    effect = if is_held { none } else { copy aftermath.effects.get(at) }
     <section class="decline" class.withdrawn={decline.withdrawn_because is not none}>
       <div class="recorded">
         <h3>"{at + 1}. {who_declined(names, decline, :english)}"</h3>
@@ -26,6 +28,7 @@ pub view DeclineList(aftermath: Aftermath, names: Names) {
         decline={decline}
         effect={effect}
         language={:english}
+        is_held={is_held and decline.withdrawn_because is none}
       />
       for number, drawing in decline.drawings key number {
         <div class="recorded">
@@ -51,11 +54,20 @@ pub view DeclineNote(
   decline: Decline,
   effect: Effect?,
   language: Language,
+  is_held: Bool = false,
 ) {
   day = date_text(decline.declined_on, language)
 
   <p class="dated">{language.pick("Declined on {day}.", "Hat die Wahl am {day} abgelehnt.")}</p>
-  <p class="outcome"><b>{outcome(contest, names, decline, effect, language)}</b></p>
+  <p class="outcome">
+    <b>
+      if is_held {
+        "It waits until the mix-up of names is cleared up."
+      } else {
+        {outcome(contest, names, decline, effect, language)}
+      }
+    </b>
+  </p>
   if effect is some(:refilled(refill)) {
     for reason in reasons(contest, names, refill, language) { <p class="reason">{reason}</p> }
   }

@@ -1,6 +1,8 @@
 // The last step: who declines, whose name is corrected, the council that's left, and its papers.
+import icons { Icon }
 import ../form/corrections { Names }
 import ../form/declines { Aftermath }
+import ../form/final { MixUp, mix_ups }
 import ../rules/award { Seat }
 import ../rules/roster { Roster }
 import ../state
@@ -33,16 +35,22 @@ pub view CouncilStep() {
 }
 
 view Stages(aftermath: Aftermath, names: Names) {
+  live mixed_up = mix_ups(state.form, aftermath.contest(), state.dossier.declines, names)
+  live first_mix_up = @mixed_up.first()?.decline
+
+  if not @mixed_up.is_empty() { <MixUps mixed_up={@mixed_up}/> }
   if aftermath.open_tie() is some(tie) and state.proceedings is some(proceedings) {
     at = Size(aftermath.effects.size - 1)
-    <OpenTie key={at} proceedings={proceedings} tie={tie} decline={at}/>
+    if @mixed_up.all(it => it.decline > at) {
+      <OpenTie key={at} proceedings={proceedings} tie={tie} decline={at}/>
+    }
   }
   <Part title="Declines" source="Ablehnung der Wahl · § 17 WO">
     <p class="lead">
       "Any member or reserve may decline. Declines apply in the order entered, and can be withdrawn but not edited or erased. Deadlines aren’t checked."
     </p>
     <DeclineForm contest={aftermath.contest()} names={names}/>
-    <DeclineList aftermath={aftermath} names={names}/>
+    <DeclineList aftermath={aftermath} names={names} first_mix_up={@first_mix_up}/>
   </Part>
   <Part title="Corrected names" source="Berichtigung von Namen">
     <p class="lead">
@@ -62,6 +70,24 @@ view Stages(aftermath: Aftermath, names: Names) {
     </div>
     <Papers aftermath={aftermath} council={council} names={names}/>
   }
+}
+
+view MixUps(mixed_up: List<MixUp>) {
+  <section class="part mix-ups" aria-label="A mix-up of names">
+    <header>
+      <h2><Icon name={icons.triangle_alert}/>"A mix-up of names stops the result"</h2>
+    </header>
+    for found in mixed_up key found.decline {
+      decline = state.dossier.declines.get(found.decline) else continue
+      person = found.row.person
+      <p class="stakes">
+        "Decline {found.decline + 1} was entered for {decline.name}. That name now belongs to a candidate in another row: no. {person.place} on list {person.list + 1}."
+      </p>
+    }
+    <p>
+      "Withdraw the decline, and enter it again if that person does decline. Or reopen the form and mend it. Until then, no council is shown, and neither paper can be printed."
+    </p>
+  </section>
 }
 
 // Only one is drawn at a time, so that the declines are never printed with the notice.

@@ -1,7 +1,8 @@
 // A decline whose name has come to stand in another row.
 import test_tabs { BrowserTab, css }
 import ./helpers {
-  decline, go_to, holder, open_signed, read, reopen, reserves, sign_record, withdraw_decline,
+  correct_name, decline, go_to, holder, open_signed, open_tied_decline, read, reopen, sign_record,
+  withdraw_decline,
 }
 
 with test_tabs
@@ -35,6 +36,10 @@ test "a decline doesn't pass to someone else when two names are swapped by typin
   tab = open_after(["Markus Vogel"])
   swap_vogel_and_yildiz(tab)
   expect not has_council(tab)
+  expect read(tab, ".mix-ups p") == [
+    "Decline 1 was entered for Markus Vogel. That name now belongs to a candidate in another row: no. 3 on list 1.",
+    "Withdraw the decline, and enter it again if that person does decline. Or reopen the form and mend it. Until then, no council is shown, and neither paper can be printed.",
+  ]
 
   withdraw_decline(tab, 1, "The rows were swapped")
   decline(tab, ["Markus Vogel"])
@@ -49,6 +54,7 @@ test "someone who declined isn't a reserve again once they're removed and typed 
   tab.type("Gender of no. 4 on list 3", "Woman")
   sign_record(tab)
   expect not has_council(tab)
+  expect read(tab, ".stakes")[0].starts_with("Decline 1 was entered for Hanna Thiele.")
 }
 
 test "a name that's new to the form is a mended spelling, and stops nothing" {
@@ -56,4 +62,46 @@ test "a name that's new to the form is a mended spelling, and stops nothing" {
   tab.type("Name of no. 1 on list 1", "Marcus Vogel")
   sign_record(tab)
   expect has_council(tab) and holder(tab, 1) == "Piotr Nowak"
+}
+
+test "a mix-up holds up its own decline and the later ones, until the form is mended" {
+  tab = open_after(["Rafael Costa", "Markus Vogel", "Dirk Lehmann", "Uwe Sommer"])
+  swap_vogel_and_yildiz(tab)
+  withdraw_decline(tab, 4, "Misheard")
+  waits = "It waits until the mix-up of names is cleared up."
+  expect read(tab, ".outcome") == [
+    "Rafael Costa leaves the reserves of List 3 (Frischer Wind). No seat changes.",
+    waits,
+    waits,
+    "Withdrawn. Reason: Misheard",
+  ]
+  expect tab.count(css(".reason")) == 0 and read(tab, ".stakes")[0].starts_with("Decline 2 ")
+
+  reopen(tab)
+  go_to(tab, "Lists")
+  tab.type("Name of no. 1 on list 1", "Markus Vogel")
+  tab.type("Name of no. 3 on list 1", "Cem Yıldız")
+  sign_record(tab)
+  expect has_council(tab) and holder(tab, 1) == "Piotr Nowak" and holder(tab, 2) == "Uwe Sommer"
+}
+
+test "names are compared as in the form, and as they stand after any corrections" {
+  tab = open_after(["Sabine Krüger"])
+  tab.type("Name of no. 2 on list 1", "Sabine Krug")
+  sign_record(tab)
+  correct_name(tab, "Hanna Thiele", "krueger, sabine")
+  expect not has_council(tab) and read(tab, ".stakes")[0].ends_with("no. 4 on list 3.")
+  correct_name(tab, "krueger, sabine", "Hanna Thiele")
+  expect has_council(tab) and tab.count(css(".mix-ups")) == 0
+}
+
+test "no lots are asked for a decline that's mixed up" {
+  tab = open_tied_decline()
+  reopen(tab)
+  go_to(tab, "Lists")
+  tab.type("Name of no. 1 on list 3", "Ole Janssen")
+  tab.type("Name of no. 5 on list 1", "Samuel Adjei")
+  sign_record(tab)
+  expect not has_council(tab) and tab.count(css(".open-tie")) == 0
+  expect tab.count(css(".mix-ups")) == 1
 }
