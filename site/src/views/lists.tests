@@ -187,3 +187,36 @@ test "a sheet with a column to tick for each gender leaves the genders to be cho
   go_to(tab, "Seats")
   expect column(tab, ".elected", 2) == ["Otto Kurz", "Jens Roth", "Anna Berg"]
 }
+
+fn handle(list: Int, place: Int) -> Text {
+  css("[aria-label='List {list}'] li:nth-child({place}) > button")
+}
+
+fn why_not_put_back(name: Str) -> Text {
+  "{name} can’t be put back, since the list has been reordered meanwhile."
+}
+
+test "Undo changes nothing once its own list has been reordered, and says why" {
+  set_time_limit(120s)
+  tab = open_example()
+  go_to(tab, "Lists")
+  nominated = names(tab, 1)
+  tab.click("Remove no. 4 on list 1")
+  is_own_list = each(true, false)
+  if is_own_list {
+    tab.drag(handle(1, 6), handle(1, 2))
+  } else {
+    tab.drag(handle(3, 1), handle(3, 3))
+  }
+
+  expect is_own_list or names(tab, 3)[0] == "Rafael Costa"
+  tab.click("Undo")
+  expect names(tab, 1)
+    == if is_own_list {
+      ["Markus Vogel", "Fatma Aksoy", "Sabine Krüger", "Cem Yıldız", "Piotr Nowak", "Leonie Brandt"]
+    } else {
+      nominated
+    }
+
+  expect tab.is_visible(why_not_put_back("Jens Hartmann")) == is_own_list
+}
