@@ -220,3 +220,87 @@ test "Undo changes nothing once its own list has been reordered, and says why" {
 
   expect tab.is_visible(why_not_put_back("Jens Hartmann")) == is_own_list
 }
+
+// Who stood above and below someone when they were removed.
+data Removal { name: Text, list: Int, above: List<Text>, below: List<Text>, is_stale: Bool = false }
+
+fn remove_from(tab: BrowserTab, list: Int, at: Size) -> Removal {
+  present = names(tab, list)
+  tab.click("Remove no. {at + 1} on list {list}")
+  Removal { name: present[at], list, above: present[..at], below: present[at + 1..] }
+}
+
+// Returns whether they're back. If so they're in their old order, and otherwise nothing has
+// changed.
+fn undo(tab: BrowserTab, removal: Removal) -> Bool {
+  before = names(tab, removal.list)
+  undo_removal(tab, removal.name)
+  after = names(tab, removal.list)
+  expect after.filter(name => name != removal.name) == before
+  at = after.find(removal.name) else return false
+  expect not after[..at].any(name => removal.below.has(name))
+  expect not after[at..].any(name => removal.above.has(name))
+  true
+}
+
+test "however rows are removed and moved, Undo keeps the order, or else says that it can't" {
+  set_time_limit(120s)
+  var rng = random.new(u64(each(0..8)))
+  tab = open_example()
+  go_to(tab, "Lists")
+  var removals = List<Removal>()
+  for _ in 0..4 {
+    list = [1, 1, 2][rng.below(3)]
+    removals.push(remove_from(tab, list, rng.below(names(tab, list).size)))
+
+    // A row may be lifted and put down where it was, or moved and then moved back.
+    (moved, keys) = (1 + rng.below(2), rng.below(5))
+    if keys < 3 and names(tab, moved).size >= 2 {
+      tab.focus(handle(moved, 1))
+      for key in [
+        "space space",
+        "space down space",
+        "space down space space up space",
+      ][keys].words() {
+        tab.press(key)
+      }
+
+      for edit removal in removals {
+        removal.is_stale = removal.is_stale or (keys > 0 and removal.list == moved)
+      }
+    }
+
+    while rng.below(3) < removals.size {
+      removal = removals.remove(rng.below(removals.size))
+      expect undo(tab, removal) != removal.is_stale
+      expect tab.is_visible(why_not_put_back(removal.name)) == removal.is_stale
+    }
+  }
+}
+
+test "Undo puts nobody on another list once their own has been removed, and says why" {
+  tab = open_example()
+  go_to(tab, "Lists")
+  removals = [remove_from(tab, 3, 3), remove_from(tab, 3, 2)]
+  for button in ["Remove list 3", "Remove"] { tab.click(button) }
+  if each(true, false) { tab.click("Add a list") }
+  for removal in removals {
+    expect not undo(tab, removal)
+    expect tab.is_visible("{removal.name} can’t be put back, since the list has been removed.")
+  }
+}
+
+test "Undo isn't carried out on a list that another tab reordered, and this one hadn't heard of" {
+  tab = open_example()
+  go_to(tab, "Lists")
+  tab.click("Remove no. 4 on list 1")
+  saved = tab.stored(:unsent, "election") else panic("it's saved at every change")
+  swapped = saved
+    .replace("Cem Yıldız", "§")
+    .replace("Piotr Nowak", "Cem Yıldız")
+    .replace("§", "Piotr Nowak")
+  tab.store(:unsent, "election", swapped, is_heard: false)
+  tab.click("Undo")
+  expect names(tab, 1)[2..4] == ["Piotr Nowak", "Cem Yıldız"] and names(tab, 1).size == 6
+  expect tab.is_visible("The election changed meanwhile, so nothing was done.")
+}
