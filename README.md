@@ -24,6 +24,8 @@ Start a new record, or explore one of the two examples, and go through six steps
    before it. Numbers may be skipped. Otherwise nobody is added, and the page quotes the first line
    that's out of order. Sort the lines, or leave the numbers out. An x or X alone in a column, or in
    brackets at the end, is a tick and never a gender. The line is read as if it weren't there.
+   Removing a candidate offers an Undo. Once their list has been reordered or removed, it changes
+   nothing, and says why.
 3. **Ballots.** Eligible voters, votes in person and by post, ballots cast, spoiled ballots and
    each list's votes. The form says which sum is off, and by how much.
 4. **Seats.** The quotients, the substitutions, the members and the reserves. If a tie affects a
@@ -331,8 +333,8 @@ one and removing a list always pass this check.
   remembers, is proved.
 - That a drawing is printed with the names that it kept, and with any that have replaced them.
   That's tried on 200 elections whose names are typed over.
-- That Undo puts candidates back in their order, whichever removal is undone first, and that typing
-  in one row then changes no other.
+- That Undo never puts someone back above a candidate who stood above them, or below one who stood
+  below, whatever is removed, moved or undone first. That typing in one row then changes no other.
 - That changing any word or digit of a signed form changes its check code.
 - Everything that's shown or printed: the tables, the explanations, the picture and the advice.
   Page tests read them back. One compares every line of a record that has each kind of tie, in both

@@ -13,7 +13,7 @@ import ./form/drawings { proceedings_of }
 import ./form/field { Field, Step }
 import ./form/final { final_council }
 import ./form/form { Addenda, Form, Nominee }
-import ./form/gaps { Gaps }
+import ./form/gaps { Gaps, Upset }
 import ./form/typed { is_blank }
 import ./form/review { Problem, review }
 import ./report/words { date_text }
@@ -242,6 +242,21 @@ pub fn mistake_in(field: Field) -> Text? {
 
 var gaps = Gaps()
 
+fn ranking_of(list_id: Int) -> List<Nominee>? {
+  @form.lists.first_where(list => list.id == list_id)?.nominees
+}
+
+pub fn reorder(list_id: Int, move: pure fn(edit List<Nominee>)) {
+  before = ranking_of(list_id)
+  change(it => it.change_list(list_id, list => move(edit list.nominees)))
+  if ranking_of(list_id) != before { @gaps.upset(list_id, :reordered) }
+}
+
+pub fn remove_list(list_id: Int) {
+  change(it => it.remove_list(list_id))
+  if ranking_of(list_id) is none { @gaps.upset(list_id, :list_removed) }
+}
+
 pub action remove_nominee(list_id: Int, nominee: Nominee, at: Size) {
   overlap if running
 
@@ -249,12 +264,23 @@ pub action remove_nominee(list_id: Int, nominee: Nominee, at: Size) {
   gap = @gaps.leave(list_id, at)
   change(it => it.change_list(list_id, list => list.nominees.retain(other => other.id != id)))
   if is_blank(nominee.name) { return }
-  if await toasts.show_with_button("Removed {nominee.name}.", "Undo") {
-    position = @gaps.position_of(gap)
-    add_rows((it, addenda) => {
-      it.put_back(list_id, nominee, position, drawings_then, addenda, addenda_then)
-    })
-
-    if not @is_locked { @gaps.fill(gap) }
+  if not await toasts.show_with_button("Removed {nominee.name}.", "Undo") { return }
+  if @gaps.upset_of(gap) is some(upset) {
+    toasts.show("{nominee.name} can’t be put back, since {why_not(upset)}.", kind: :warning)
+    return
   }
+
+  // The gaps know nothing of what another tab has done to the list.
+  if not is_as_asked(copy @store.value.dossier) { return }
+  position = @gaps.position_of(gap)
+  add_rows((it, addenda) => {
+    it.put_back(list_id, nominee, position, drawings_then, addenda, addenda_then)
+  })
+
+  if not @is_locked { @gaps.fill(gap) }
+}
+
+table why_not(upset: Upset) -> Str {
+  :reordered => "the list has been reordered meanwhile"
+  :list_removed => "the list has been removed"
 }

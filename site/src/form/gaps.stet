@@ -3,7 +3,10 @@
 // `place` is the position that the row would have if nobody had been removed from its list.
 pub data Gap { list_id: Int, place: Size }
 
-pub type Gaps { open: List<Gap> = [] }
+// Why a gap no longer says where its row belongs.
+pub type Upset = reordered | list_removed
+
+pub type Gaps { open: List<Gap> = [], upsets: Map<Gap, Upset> = Map() }
 
 pub fn Gaps.new() -> Gaps { Gaps {} }
 
@@ -24,6 +27,15 @@ pub fn Gaps.position_of(self, gap: Gap) -> Size {
 }
 
 pub fn Gaps.fill(edit self, gap: Gap) { @open.retain(other => other != gap) }
+
+// The list's gaps stay open, so that no later one is taken for one of them.
+pub fn Gaps.upset(edit self, list_id: Int, upset: Upset) {
+  for gap in @open {
+    if gap.list_id == list_id { @upsets[gap] = upset }
+  }
+}
+
+pub fn Gaps.upset_of(self, gap: Gap) -> Upset? { @upsets.get(gap) }
 
 fn Gaps.places_on(self, list_id: Int) -> List<Size> {
   @open.filter(gap => gap.list_id == list_id).map(gap => gap.place)

@@ -58,9 +58,7 @@ view ListCard(list: ListEntry, position: Size) {
         name={nominee => nominee.name}
         label="Candidates of list {number}"
         by_handle_only
-        on.move={change(
-          it => it.change_list(id, found => value.apply(edit found.nominees, nominee => nominee.id))
-        )}
+        on.move={state.reorder(id, rows => value.apply(edit rows, nominee => nominee.id))}
       >
         view row(nominee) {
           <NomineeRow list={list} number={number} nominee={nominee}/>
@@ -153,6 +151,5 @@ action remove_list(list: ListEntry, number: Int) {
     if not await state.confirm("Remove list {number}?", detail, "Remove") { return }
   }
 
-  id = list.id
-  change(it => it.remove_list(id))
+  state.remove_list(list.id)
 }
