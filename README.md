@@ -182,6 +182,33 @@ These are decided too, and each has its limit:
   differently would show its own result as signed. The paper signed in ink is what fixes the result.
 - **A recount that leaves lists tied at other figures needs new lots,** even if they're the same
   lists. The new lots may fall the other way, and the record has both drawings.
+- **So does a tied candidate who's removed and typed in again,** and no reason is asked for. The
+  record then has the same tie twice, and says of the first that the count no longer reaches it.
+- **Declines apply in the order entered.** A wrong date can be mended only by withdrawing the decline
+  and entering it again. That puts it last, which can change who sits.
+- **The printed rule for reserves stays:** they "step in from the list of the member they replace".
+  By rule 3 above, a declined seat can go to another list's reserve.
+- **Corrections can swap two candidates,** by way of a third name. And a reopened form accepts a
+  correction's new name in another row with no warning, so both spellings can hold seats.
+- **A pasted sheet's other columns become part of the name,** such as a date of birth or a job, and
+  are then on the notice. An initial at the end can be taken for a gender, as in "Berg, M".
+- **A click on a row's handle lifts it,** and the next click on that list puts it there, even one in
+  a name field. A move has no Undo.
+- **Dates that can't be right get no warning,** such as a count in the year 26, a count that's moved
+  past a decline, or a signature in a file that's dated before the count.
+- **If two tabs save at the very same instant,** one change can be lost with no message.
+
+## Known bugs
+
+REVIEWS.md has the inputs, under these numbers. Its other bugs are fixed.
+
+- **3.** A pasted surname such as Mann is read as a gender if a title has a column of its own.
+- **4.** A pasted number that's written "(3)", "3:" or "Nr. 3" stays in the name, and its order isn't
+  checked. "1.)" leaves its bracket in the name.
+- **5.** A correction is accepted even if it reads just as before, and differs only in its spaces, in
+  invisible characters or in how an accent is encoded.
+- **8.** A name in Arabic script turns the arithmetic after it round, as in "30 1/2 = 2 ÷ 61". The
+  seats are right.
 
 ## The rules that it keeps
 
@@ -361,8 +388,8 @@ Counts go up to 9,999,999, and councils up to 199 seats.
 
 | In site/src | |
 |-|-|
-| rules/ | The count and its claims. Start at count.stet. Every tie arises in selection.stet, and entitlement.stet says who is owed a seat that changes hands. roster.stet applies a decline, and vacancy.stet says what that has to do. |
-| form/ | What's typed, how it's checked, drawings of lots, signatures, declines, corrections and files. soundness.stet says what a sound form is. |
+| rules/ | The count and its claims. Start at count.stet. Every tie arises in selection.stet, and entitlement.stet says who is owed a seat that changes hands, and in what order. roster.stet applies a decline, and vacancy.stet says what that has to do. |
+| form/ | What's typed, how it's checked, drawings of lots, signatures, declines, corrections and files. soundness.stet says what a sound form is, and final.stet which council is announced. |
 | rules/proofs/, form/proofs/ | Lemmas, which only the prover needs |
 | report/ | The explanations in both languages, and the layout of the quotients and the picture |
 | views/ | The screens and the printed papers |

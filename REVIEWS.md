@@ -1,5 +1,8 @@
 # Reviews
 
+These say what was found at the time. README.md lists the bugs that are left, and how the questions
+were settled.
+
 ## 9 January 2027, at 434b6df
 
 I drove the built page in Chromium. On 210 random elections, with 117 drawings, 1,086 declines and
