@@ -281,6 +281,6 @@ pub action remove_nominee(list_id: Int, nominee: Nominee, at: Size) {
 }
 
 table why_not(upset: Upset) -> Str {
-  :reordered => "the list has been reordered meanwhile"
+  :reordered    => "the list has been reordered meanwhile"
   :list_removed => "the list has been removed"
 }

@@ -65,11 +65,5 @@ pub fn final_council(
   claim if is_mixed_up { result is none } else { result == aftermath.council() }
 
   if not mix_ups(form, aftermath.contest(), declines, names).is_empty() { return none }
-  prove if aftermath_of(form, declines) == aftermath and aftermath.council() is some(council) {
-    every decline in declines {
-      if decline.person(form, aftermath.contest()) is some(person) { not council.has(person) }
-    }
-  }
-
   aftermath.council()
 }

@@ -10,7 +10,7 @@ import ./entitlement {
   has_to_move_a_seat, is_tie_to_go_first, is_tie_to_receive, is_used, is_waiting,
   take_turns_by_lots,
 }
-import ./quotient { Divisor, Quotient, order_carries_over }
+import ./quotient { Divisor, Quotient }
 import ./selection {
   Draw, Lots, Tie, are_as_recorded, can_be_drawn, goes_before, has_no_repeats, is_tie_in, select,
   tie_of, was_drawn_over,

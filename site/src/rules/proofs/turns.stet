@@ -149,9 +149,6 @@ proof fn lowest_are_tied(quotients: [Quotient], tie: Tie) {
   }
 
   pigeonhole(tie.quotients, q => q, quotients)
-  tied = tie.quotients[0]
-  prove not tied.beats(quotients[0])
-  prove tie.quotients.has(quotients[0])
 }
 
 proof fn turn_ties_by_right(
@@ -170,8 +167,6 @@ proof fn turn_ties_by_right(
   require every at in leavers { at < won.size and not contest.is_minority(won[at].holder) }
   require if tie_of(turn) is some(tie) { is_tie_for_turn(won, steps, pending, waiting, tie) }
   claim if tie_of(turn) is some(tie) { is_tie_to_go_first(contest, won, steps, tie) }
-
-  compares_the_right_quotients(contest, won, steps, seats, waiting)
 }
 
 // Taking the lowest out of those that are pending leaves the others in order.
@@ -190,21 +185,11 @@ proof fn still_pending(
   claim are_pending(won, leavers, steps + [step], left)
 }
 
-proof fn ties_carry_over(a: Quotient, b: Quotient, c: Quotient) {
-  require a.ties_with(b) and b.ties_with(c)
-  claim a.ties_with(c)
-
-  order_carries_over(a, b, c)
-  order_carries_over(c, b, a)
-}
-
 // A list's own quotients all differ, so equal ones belong to different lists.
 proof fn equals_are_on_different_lists(contest: Contest, won: [Seat], a: Size, b: Size) {
   require are_properly_held(contest, won) and share_no_quotient(won)
   require a < won.size and b < won.size and a != b and won[a].quotient.ties_with(won[b].quotient)
   claim won[a].quotient.list != won[b].quotient.list
-
-  prove won[a].quotient.votes > 0 and won[a].quotient != won[b].quotient
 }
 
 // This step hands over a pending seat, and leaves the others pending and waiting. The seat stays
@@ -244,20 +229,11 @@ proof fn all_still_stay(
   require all_stay(won, steps, pending, waiting, quotient)
   claim all_stay(won, steps + [step], left, still_waiting, quotient)
 
-  if not step.leaving.quotient.ties_with(quotient) {
-    prove every at in left { not won[at].quotient.ties_with(quotient) } by {
-      order_carries_over(step.leaving.quotient, won[at].quotient, quotient)
-    }
+  if not step.leaving.quotient.ties_with(quotient) { return }
 
-    return
-  }
-
-  prove step.entering.holder.list == step.leaving.holder.list
-  prove step.leaving.holder.list == step.leaving.quotient.list
   prove every at in left {
     if won[at].quotient.ties_with(quotient) { won[at].quotient.list != step.entering.holder.list }
   } by {
-    ties_carry_over(step.leaving.quotient, quotient, won[at].quotient)
     equals_are_on_different_lists(contest, won, step.seat, at)
   }
 }
@@ -289,13 +265,6 @@ proof fn turns_still_agree(
       contest, won, steps, pending, waiting, step, left, still_waiting, done.leaving.quotient,
     )
   }
-
-  prove every at in 0..steps.size {
-    if is_drawn_over_equals(won, steps, pending, at) { is_drawn_over_equals(won, after, left, at) }
-  }
-
-  prove all_stay(won, steps, pending, waiting, step.leaving.quotient)
-    or is_drawn_over_equals(won, after, left, steps.size)
 }
 
 proof fn turns_are_by_lots(
