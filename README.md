@@ -36,7 +36,8 @@ Start a new record, or explore one of the two examples, and go through six steps
 6. **Council.** Once the record is signed, enter who declines, correct any misspelt name, and print
    the addendum and the notice of the final council. Until then, the step only asks for the
    signatures. To pick someone, click their name, or press Enter after typing their whole name or
-   choosing it with the arrow keys. Otherwise Enter picks nobody. Names are compared as in the form.
+   choosing it with the arrow keys, or Page Up and Page Down. Otherwise Enter picks nobody. Names
+   are compared as in the form.
 
 The browser keeps one election, and saves it at each change, in a way that outlasts a crash. "Save a
 copy" downloads it as a file, which the first screen opens again.
@@ -60,10 +61,11 @@ copy" downloads it as a file, which the first screen opens again.
 - The page knows only the election that's open. It can't see a drawing that was never recorded, or
   one that's left behind by starting again or by opening an older copy.
 - An earlier build drops the names and the reasons, and could count a withdrawn drawing. So don't
-  open an election in one once it has a drawing from this version. One that doesn't draw the order of
-  giving way can't read an election that has such a drawing.
-- An election that was saved without lots on that order stops for them, even if it was signed. Reopen
-  it, draw and sign again. Its drawings, declines and corrections are kept, and its codes change.
+  open an election in one once it has a drawing from this version. One that doesn't draw the order
+  of giving way can't read an election that has such a drawing.
+- An election that was saved without lots on that order stops for them, even if it was signed.
+  Reopen it, draw and sign again. Its drawings, declines and corrections are kept, and its codes
+  change.
 
 ## Declines
 
@@ -162,9 +164,9 @@ be read another way, these six readings stand:
 - A list with no votes gets no seats and no reserves, even if that leaves a seat empty or the
   minimum unmet.
 - If members share the lowest quotient and only some of them have to give way, lots decide who. If
-  two or more with equal quotients give way, and any of their seats has to move to another list, lots
-  fix their whole order too: one drawing for who's first, then one among the rest, and so on. If each
-  is replaced from their own list, no order is drawn.
+  two or more with equal quotients give way, and any of their seats has to move to another list,
+  lots fix their whole order too: one drawing for who's first, then one among the rest, and so on.
+  If each is replaced from their own list, no order is drawn.
 - Lots are drawn for the last seats, and for a seat that moves to another list, whenever equal
   quotients compete for them. That's so even if later substitutions would lead to the same people,
   as when two seats move and two tied lists get one each.
@@ -182,10 +184,11 @@ These are decided too, and each has its limit:
   differently would show its own result as signed. The paper signed in ink is what fixes the result.
 - **A recount that leaves lists tied at other figures needs new lots,** even if they're the same
   lists. The new lots may fall the other way, and the record has both drawings.
-- **So does a tied candidate who's removed and typed in again,** and no reason is asked for. The
-  record then has the same tie twice, and says of the first that the count no longer reaches it.
-- **Declines apply in the order entered.** A wrong date can be mended only by withdrawing the decline
-  and entering it again. That puts it last, which can change who sits.
+- **So does removing someone who's tied to give way, and typing them in again.** No reason is asked
+  for. The record then has the same tie twice, and says of the first that the count no longer
+  reaches it.
+- **Declines apply in the order entered.** A wrong date can be mended only by withdrawing the
+  decline and entering it again. That puts it last, which can change who sits.
 - **The printed rule for reserves stays:** they "step in from the list of the member they replace".
   By rule 3 above, a declined seat can go to another list's reserve.
 - **Corrections can swap two candidates,** by way of a third name. And a reopened form accepts a
@@ -203,10 +206,10 @@ These are decided too, and each has its limit:
 REVIEWS.md has the inputs, under these numbers. Its other bugs are fixed.
 
 - **3.** A pasted surname such as Mann is read as a gender if a title has a column of its own.
-- **4.** A pasted number that's written "(3)", "3:" or "Nr. 3" stays in the name, and its order isn't
-  checked. "1.)" leaves its bracket in the name.
-- **5.** A correction is accepted even if it reads just as before, and differs only in its spaces, in
-  invisible characters or in how an accent is encoded.
+- **4.** A pasted number that's written "(3)", "3:" or "Nr. 3" stays in the name, and its order
+  isn't checked. "1.)" leaves its bracket in the name.
+- **5.** A correction is accepted even if it reads just as before, and differs only in its spaces,
+  in invisible characters or in how an accent is encoded.
 - **8.** A name in Arabic script turns the arithmetic after it round, as in "30 1/2 = 2 ÷ 61". The
   seats are right.
 
@@ -246,7 +249,8 @@ limits that these rules share.
   stood. There's no council while such a tie is open.
 - **Members with equal quotients give way in the order of recorded lots,** if any of their seats
   moves to another list. Lots on an order are asked for only where a seat with that quotient has
-  moved, or its list has nobody waiting. That everyone in such a drawing does give way is only tested.
+  moved, or its list has nobody waiting. That everyone in such a drawing does give way is only
+  tested.
 - **A withdrawn drawing never decides a seat.** A drawing can be withdrawn once, and only with a
   reason, and that changes nothing else in the form.
 - **Each of the form's drawings is handed to the record exactly once:** among those that count if
@@ -330,9 +334,9 @@ one and removing a list always pass this check.
 - That the count as a whole follows the regulation. On 1,500 elections that are full of ties, and
   300 with a minimum of 5 to 12, the councils that it can give, over every way the lots could fall,
   are just those of a separate, literal model of § 15 WO.
-- That with the same lots, the same people sit in whatever order the lists were entered. That's tried
-  on 500 elections, through declines until no member is left. Seats that were won by equal quotients
-  are still numbered in the order of the lists.
+- That with the same lots, the same people sit in whatever order the lists were entered. That's
+  tried on 500 elections, through declines until no member is left. Seats that were won by equal
+  quotients are still numbered in the order of the lists.
 - That one drawing after another leads to a form that can be signed, with the drawings in the order
   that they were needed. That's tried on 300 forms of up to 25 seats.
 - That the declines follow a separate model of the five rules, over every way the lots could fall.
@@ -363,8 +367,8 @@ one and removing a list always pass this check.
 - That Undo never puts someone back above a candidate who stood above them, or below one who stood
   below, whatever is removed, moved or undone first. That typing in one row then changes no other.
 - That changing any word or digit of a signed form changes its check code.
-- Everything that's shown or printed: the tables, the explanations, the picture and the advice.
-  Page tests read them back. One compares every line of a record that has each kind of tie, in both
+- Everything that's shown or printed: the tables, the explanations, the picture and the advice. Page
+  tests read them back. One compares every line of a record that has three kinds of tie, in both
   languages, and one lays out a record of 73 seats and 880 candidates for printing. Others read the
   addendum and the notice, and see that the notice is printed alone, names nobody who declined, and
   gives no gender or old spelling.
