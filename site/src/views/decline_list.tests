@@ -1,8 +1,8 @@
 // The lots that a decline can need.
 import test_tabs { css, open_tab }
 import ./helpers {
-  decline, draw_lots, go_to, holder, open_tied_decline, read, reopen, set_votes, sign_record,
-  withdraw_decline, withdraw_decline_drawing,
+  correct_name, decline, draw_lots, go_to, holder, open_tied_decline, read, reopen, set_votes,
+  sign_record, withdraw_decline, withdraw_decline_drawing,
 }
 
 with test_tabs
@@ -65,4 +65,21 @@ test "a decline's drawing that's recorded in one tab closes the tie in another" 
   second.click(css(".lot.tint-1 input"))
   draw_lots(first, [1])
   expect second.count(css(".open-tie")) == 0 and holder(second, 2) == "Ole Janssen"
+}
+
+// If these change, no addendum or notice that has been printed matches its file any more.
+test "the codes of a decline's drawings and a correction stay the same from version to version" {
+  tab = open_tied_decline()
+  check_code = "CF74-41AE-179F-3F6C-553E"
+  draw_lots(tab, [2])
+  expect holder(tab, 2) == "Nils Baumann"
+  expect read(tab, ".paper code") == [check_code, "54D2-AEF4-3896-B8DF-9FD2"]
+
+  withdraw_decline_drawing(tab, 1, 1, "Misread")
+  draw_lots(tab, [1])
+  expect holder(tab, 2) == "Ole Janssen"
+  expect read(tab, ".paper code") == [check_code, "E26A-E368-0542-5484-77D0"]
+
+  correct_name(tab, "Birgit Hoffmann", "Birgit Hofmann")
+  expect read(tab, ".paper code") == [check_code, "C51B-E640-96F4-C209-B9ED"]
 }

@@ -135,6 +135,23 @@ test "a decline follows its row when the name is typed over, or the row is remov
   expect reserves(tab).last() == "Rafael Costa Man"
 }
 
+test "a decline applies to someone who's put back by Undo after the committee has grown" {
+  tab = open_signed()
+  decline(tab, ["Hanna Thiele"])
+  reopen(tab)
+  go_to(tab, "Lists")
+  tab.click("Remove no. 4 on list 3")
+  go_to(tab, "Election")
+  tab.click("Add a member")
+  tab.type("Member 4", "Ida Berg")
+  undo_removal(tab, "Hanna Thiele")
+  sign_record(tab)
+  expect tab.count(css(".mix-ups")) == 0
+  expect read(tab, ".outcome")
+    == ["Hanna Thiele leaves the reserves of List 3 (Frischer Wind). No seat changes."]
+  expect read(tab, ".present .reserves .tint-2 li") == ["Rafael Costa Man"]
+}
+
 // Hanna Thiele's row has the highest id, which would be the next to be given out.
 fn replace_last_row(tab: BrowserTab) {
   go_to(tab, "Lists")

@@ -122,12 +122,14 @@ pub fn holder(tab: BrowserTab, seat: Int) -> Text? {
   column(tab, ".present", 2).get(try column(tab, ".present", 1).find("{seat}"))
 }
 
-// A man is needed for Samuel Adjei's seat, and the first two lists tie for it.
+// A man is needed for Samuel Adjei's seat, and the first two lists tie for it. He declines on
+// 1 December 2026.
 pub fn open_tied_decline() -> BrowserTab {
   tab = open_tie()
   go_to(tab, "Election")
   tab.type("Seats on the council", "5")
   sign_record(tab)
+  tab.type("Date of the decline", "2026-12-01")
   decline(tab, ["Samuel Adjei"])
   tab
 }

@@ -1,7 +1,8 @@
 import random
 import test_tabs { BrowserTab, css, open_tab }
 import ./helpers {
-  column, draw_lots, go_to, open_example, open_tie, read, set_votes, sign, undo_removal, withdraw,
+  column, draw_lots, go_to, members, open_example, open_tie, read, set_votes, sign, undo_removal,
+  withdraw,
 }
 
 with test_tabs
@@ -129,11 +130,17 @@ test "lots aren't drawn again because a list that wasn't in the tie is removed" 
   tab.type("Seats on the council", "3")
   go_to(tab, "Seats")
   draw_lots(tab, [3])
+  go_to(tab, "Record")
+  elected = members(tab)
+  expect elected == ["Agnieszka Wolny", "Nils Baumann", "Samuel Adjei"]
+  expect read(tab, ".check-code code") == ["7976-6803-EDAD-F365-AB33"]
+
   go_to(tab, "Lists")
   tab.click("Remove list 1")
   tab.click("Remove")
   go_to(tab, "Record")
   expect read(tab, ".drawing b") == ["Drawn for a seat: List 2 (Offene Liste)."]
+  expect members(tab) == elected and read(tab, ".check-code code") == ["5D66-484A-7563-86E0-61F8"]
 }
 
 // Petra Lindqvist and Clara Winter tie to give way.

@@ -1,26 +1,33 @@
 // A decline whose name has come to stand in another row.
 import test_tabs { BrowserTab, css }
 import ./helpers {
-  correct_name, decline, go_to, holder, open_signed, open_tied_decline, read, reopen, sign_record,
-  withdraw_decline,
+  correct_name, decline, draw_lots, go_to, holder, open_signed, open_tied_decline, read, reopen,
+  sign_record, withdraw_decline,
 }
 
 with test_tabs
 
-// They decline, and the form is then reopened at its lists.
-fn open_after(names: [Str]) -> BrowserTab {
+fn open_after(declines: [Str]) -> BrowserTab {
   tab = open_signed()
-  decline(tab, names)
-  reopen(tab)
-  go_to(tab, "Lists")
+  decline(tab, declines)
   tab
 }
 
-fn swap_vogel_and_yildiz(tab: BrowserTab) {
-  tab.type("Name of no. 1 on list 1", "Cem Yıldız")
-  tab.type("Name of no. 3 on list 1", "Markus Vogel")
+// Reopens the form, types each of these rows' names in the other row, and signs again.
+fn swap_names(tab: BrowserTab, first: Str, second: Str) {
+  reopen(tab)
+  go_to(tab, "Lists")
+  names = (tab.value("Name of {first}"), tab.value("Name of {second}"))
+  tab.type("Name of {first}", names.1)
+  tab.type("Name of {second}", names.0)
   sign_record(tab)
 }
+
+fn swap_vogel_and_yildiz(tab: BrowserTab) { swap_names(tab, "no. 1 on list 1", "no. 3 on list 1") }
+
+fn swap_adjei_and_janssen(tab: BrowserTab) { swap_names(tab, "no. 1 on list 3", "no. 5 on list 1") }
+
+const waits = "It waits until the mix-up of names is cleared up."
 
 // The step shows a council, a picture of it and a paper to print, and is done. Or else none of
 // that.
@@ -48,6 +55,8 @@ test "a decline doesn't pass to someone else when two names are swapped by typin
 
 test "someone who declined isn't a reserve again once they're removed and typed in anew" {
   tab = open_after(["Hanna Thiele"])
+  reopen(tab)
+  go_to(tab, "Lists")
   tab.click("Remove no. 4 on list 3")
   tab.click("Add a candidate to list 3")
   tab.type("Name of no. 4 on list 3", "Hanna Thiele")
@@ -59,6 +68,8 @@ test "someone who declined isn't a reserve again once they're removed and typed 
 
 test "a name that's new to the form is a mended spelling, and stops nothing" {
   tab = open_after(["Markus Vogel"])
+  reopen(tab)
+  go_to(tab, "Lists")
   tab.type("Name of no. 1 on list 1", "Marcus Vogel")
   sign_record(tab)
   expect has_council(tab) and holder(tab, 1) == "Piotr Nowak"
@@ -68,7 +79,6 @@ test "a mix-up holds up its own decline and the later ones, until the form is me
   tab = open_after(["Rafael Costa", "Markus Vogel", "Dirk Lehmann", "Uwe Sommer"])
   swap_vogel_and_yildiz(tab)
   withdraw_decline(tab, 4, "Misheard")
-  waits = "It waits until the mix-up of names is cleared up."
   expect read(tab, ".outcome") == [
     "Rafael Costa leaves the reserves of List 3 (Frischer Wind). No seat changes.",
     waits,
@@ -77,16 +87,14 @@ test "a mix-up holds up its own decline and the later ones, until the form is me
   ]
   expect tab.count(css(".reason")) == 0 and read(tab, ".stakes")[0].starts_with("Decline 2 ")
 
-  reopen(tab)
-  go_to(tab, "Lists")
-  tab.type("Name of no. 1 on list 1", "Markus Vogel")
-  tab.type("Name of no. 3 on list 1", "Cem Yıldız")
-  sign_record(tab)
+  swap_vogel_and_yildiz(tab)
   expect has_council(tab) and holder(tab, 1) == "Piotr Nowak" and holder(tab, 2) == "Uwe Sommer"
 }
 
 test "names are compared as in the form, and as they stand after any corrections" {
   tab = open_after(["Sabine Krüger"])
+  reopen(tab)
+  go_to(tab, "Lists")
   tab.type("Name of no. 2 on list 1", "Sabine Krug")
   sign_record(tab)
   correct_name(tab, "Hanna Thiele", "krueger, sabine")
@@ -97,11 +105,44 @@ test "names are compared as in the form, and as they stand after any corrections
 
 test "no lots are asked for a decline that's mixed up" {
   tab = open_tied_decline()
-  reopen(tab)
-  go_to(tab, "Lists")
-  tab.type("Name of no. 1 on list 3", "Ole Janssen")
-  tab.type("Name of no. 5 on list 1", "Samuel Adjei")
-  sign_record(tab)
+  swap_adjei_and_janssen(tab)
   expect not has_council(tab) and tab.count(css(".open-tie")) == 0
   expect tab.count(css(".mix-ups")) == 1
+}
+
+test "a drawing waits with its decline during a mix-up, and counts again afterward" {
+  tab = open_tied_decline()
+  draw_lots(tab, [2])
+  swap_adjei_and_janssen(tab)
+  expect not has_council(tab) and read(tab, ".set-aside b") == ["It waits with its decline."]
+
+  swap_adjei_and_janssen(tab)
+  expect tab.count(css(".open-tie, .set-aside")) == 0 and holder(tab, 2) == "Nils Baumann"
+}
+
+test "lots are still drawn for a decline that comes before the mix-up" {
+  tab = open_tied_decline()
+  decline(tab, ["Birgit Hoffmann"])
+  swap_names(tab, "no. 1 on list 1", "no. 2 on list 1")
+  expect read(tab, ".mix-ups .stakes")[0].starts_with("Decline 2 was entered for Birgit Hoffmann.")
+  expect read(tab, ".held-up")[0].starts_with("It’s for decline 1 (Samuel Adjei).")
+  expect read(tab, ".outcome") == ["The seat is filled once lots are drawn.", waits]
+
+  draw_lots(tab, [2])
+  expect read(tab, ".outcome")
+    == ["Seat 2 goes to Nils Baumann, List 2 (Technik und Küche).", waits]
+  expect not has_council(tab)
+}
+
+test "each decline that's mixed up is named, and stops the step until it's withdrawn" {
+  tab = open_after(["Markus Vogel", "Cem Yıldız"])
+  swap_vogel_and_yildiz(tab)
+  mix_ups = read(tab, ".mix-ups .stakes")
+  expect mix_ups == [
+    "Decline 1 was entered for Markus Vogel. That name now belongs to a candidate in another row: no. 3 on list 1.",
+    "Decline 2 was entered for Cem Yıldız. That name now belongs to a candidate in another row: no. 1 on list 1.",
+  ]
+
+  withdraw_decline(tab, 1, "The rows were swapped")
+  expect read(tab, ".mix-ups .stakes") == mix_ups[1..] and not has_council(tab)
 }

@@ -4,7 +4,10 @@ import ../form/archive { write_archive }
 import ../form/dossier { Dossier }
 import ../form/elections { correct, decline_all, signed }
 import ../form/examples { tied_example, worked_example }
-import ./helpers { column, draw_lots, go_to, open_copy, open_example, open_tie, read, sign }
+import ./helpers {
+  column, draw_lots, go_to, open_copy, open_example, open_signed, open_tie, pick, read, sign,
+  sign_record, type_correction,
+}
 
 with test_tabs
 
@@ -81,6 +84,29 @@ test "an Undo doesn't outlive its election" {
   tab.click("Close this election")
   tab.click("Close and erase")
   expect not tab.is_visible("Undo")
+}
+
+test "a decline or a correction that's half entered doesn't outlive its election" {
+  tab = open_signed()
+  pick(tab, "Markus Vogel")
+  type_correction(tab, "Dirk Lehmann", "Dirk Lehman")
+  fields = ["Who declines", "Whose name", "The right name"]
+  expect fields.map(field => tab.value(field)) == ["Markus Vogel", "Dirk Lehmann", "Dirk Lehman"]
+  for button in ["Close this election", "Close and erase", "Explore this example"] {
+    tab.click(button)
+  }
+
+  sign_record(tab)
+  expect fields.map(field => tab.value(field)) == ["", "", ""]
+}
+
+test "a drawing that's half entered doesn't outlive its election" {
+  tab = open_tie()
+  tab.click(css(".lot.tint-0 input"))
+  tab.type("Who drew", "Ute Maas")
+  expect tab.count(css(".lot :checked")) == 1
+  for button in ["Close this election", "See a tie"] { tab.click(button) }
+  expect tab.count(css(".lot :checked")) == 0 and tab.value("Who drew") == ""
 }
 
 test "saved data that can't be read is owned up to" {
