@@ -11,7 +11,7 @@ import ./form/declines { aftermath_of }
 import ./form/dossier { Dossier, is_before_count }
 import ./form/drawings { proceedings_of }
 import ./form/field { Field, Step }
-import ./form/final { final_council }
+import ./form/final { standing_of }
 import ./form/form { Addenda, Form, Nominee }
 import ./form/gaps { Gaps, Upset }
 import ./form/typed { is_blank }
@@ -92,13 +92,13 @@ pub live problems = if @is_too_early and @form.counted_on is some(day) {
 pub live proceedings = proceedings_of(@form)
 
 // Declines and corrections apply only while the record is signed.
-pub live aftermath = if @is_signed { aftermath_of(@form, @dossier.declines) } else { none }
+live aftermath = if @is_signed { aftermath_of(@form, @dossier.declines) } else { none }
 live corrections = @dossier.corrections
 pub live names = if @is_signed { names_of(@form, @corrections) } else { none }
 
-// The last step and its papers show this council, or none.
-pub live council = if @aftermath is some(aftermath) and @names is some(names) {
-  final_council(@form, @dossier.declines, aftermath, names)
+// The last step and its papers are drawn from this.
+pub live standing = if @aftermath is some(aftermath) and @names is some(names) {
+  standing_of(@form, @dossier.declines, aftermath, names)
 } else {
   none
 }
@@ -130,7 +130,7 @@ pub fn is_done(step: Step) -> Bool {
   match step {
     :seats => @proceedings?.council() is not none
     :record => @is_signed
-    :council => @council is not none
+    :council => @standing?.council is not none
     else => not @problems.any(problem => problem.field.step() == step)
   }
 }

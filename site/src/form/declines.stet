@@ -125,10 +125,15 @@ pub type Aftermath { roster: Roster, pub readonly effects: List<Effect> }
 
 pub fn Aftermath.contest(self) -> read Contest { @roster.contest }
 
-pub fn Aftermath.open_tie(self) -> Tie? {
+// The decline in this position is the one that's waiting for lots.
+pub data TiedDecline { at: Size, tie: Tie }
+
+pub fn Aftermath.tied_decline(self) -> TiedDecline? {
   :tied(tie) = try @effects.last() else return none
-  tie
+  TiedDecline { at: @effects.size - 1, tie }
 }
+
+pub fn Aftermath.open_tie(self) -> Tie? { @tied_decline()?.tie }
 
 // There's none while a tie is open.
 pub fn Aftermath.council(self) -> Roster? {

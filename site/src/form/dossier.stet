@@ -7,7 +7,7 @@ import time
 import ../rules/candidates { Candidate }
 import ../rules/selection { Draw, is_drawing_for }
 import ./corrections { Correction, names_of }
-import ./declines { Decline, aftermath_of, keeps_declines, row_of, who_may_decline }
+import ./declines { Decline, TiedDecline, aftermath_of, keeps_declines, row_of, who_may_decline }
 import ./drawings { has_present_names, ids_of, proceedings_of, slip_for }
 import ./form { Addenda, Drawing, Form, keeps_drawings }
 import ./review { review }
@@ -239,10 +239,9 @@ pub fn Dossier.draw_for_decline(
   }
 
   if not @is_signed() or is_blank(drawn_by) or is_blank(method) { return false }
-  aftermath = aftermath_of(@form, @declines) else return false
-  tie = aftermath.open_tie() else return false
+  TiedDecline { at, tie } = aftermath_of(@form, @declines)?.tied_decline() else return false
   if not draw.settles(tie) { return false }
-  @declines[aftermath.effects.size - 1].drawings.push(Drawing {
+  @declines[at].drawings.push(Drawing {
     draw,
     list_ids: ids_of(@form, tie),
     slips: tie.quotients.map(quotient => slip_for(@form, tie, quotient)),

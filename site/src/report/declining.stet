@@ -1,10 +1,11 @@
 // Explains what came of each decline, and what the council that's left is lacking.
 import ../form/corrections { Names }
 import ../form/declines { Decline }
+import ../form/final { DeclineStatus }
 import ../form/form { Drawing }
 import ../rules/contest { Contest }
 import ../rules/minimum { minority_seats, shortfall }
-import ../rules/roster { Effect, Refill, Roster }
+import ../rules/roster { Refill, Roster }
 import ./drawing { as_recorded, why_withdrawn }
 import ./substituting { by_lots, group_name }
 import ./words { Language, division, list_title, seat_count }
@@ -15,40 +16,37 @@ pub fn who_declined(names: Names, decline: Decline, language: Language) -> Text 
   as_recorded(decline.name, row?.name, language)
 }
 
-// There's no `effect` while the decline waits behind a tie.
-pub fn outcome(
-  contest: Contest,
-  names: Names,
-  decline: Decline,
-  effect: Effect?,
-  language: Language,
-) -> Text {
-  if decline.withdrawn_because is some(reason) { return why_withdrawn(reason, language) }
-  match effect {
-    none => language.pick(
+pub fn outcome(contest: Contest, names: Names, status: DeclineStatus, language: Language) -> Text {
+  match status {
+    :withdrawn(reason) => why_withdrawn(reason, language)
+    :waits_for_lots => language.pick(
       "It waits until lots are drawn for an earlier decline.",
       "Sie wartet auf den Losentscheid zu einer früheren Ablehnung.",
     )
-    some(:tied(_)) => language.pick(
+    :waits_for_mix_up => language.pick(
+      "It waits until the mix-up of names is cleared up.",
+      "Sie wartet, bis die Namensverwechslung geklärt ist.",
+    )
+    :applied(:tied(_)) => language.pick(
       "The seat is filled once lots are drawn.",
       "Der Sitz wird nach dem Losentscheid besetzt.",
     )
-    some(:no_effect) => language.pick(
+    :applied(:no_effect) => language.pick(
       "It has no effect, since this person is neither a member nor a reserve.",
       "Ohne Wirkung, da diese Person weder Mitglied noch Ersatzmitglied ist.",
     )
-    some(:left_reserves(person)) => {
+    :applied(:left_reserves(person)) => {
       (name, list) = (names.corrected(person).name, list_title(contest, person.list, language))
       language.pick(
         "{name} leaves the reserves of {list}. No seat changes.",
         "{name} ist nicht mehr Ersatzmitglied der {list}. Kein Sitz ändert sich.",
       )
     }
-    some(:left_empty(vacated)) => language.pick(
+    :applied(:left_empty(vacated)) => language.pick(
       "No reserve is left, so seat {vacated.number + 1} stays empty.",
       "Es gibt kein Ersatzmitglied mehr; Sitz {vacated.number + 1} bleibt unbesetzt.",
     )
-    some(:refilled(refill)) => {
+    :applied(:refilled(refill)) => {
       (seat, successor) = (refill.vacated.number + 1, names.corrected(refill.entering.holder))
       list = list_title(contest, successor.list, language)
       language.pick(
@@ -137,16 +135,16 @@ fn about_quotients(contest: Contest, refill: Refill, name: Str, language: Langua
 }
 
 // Why one of a decline's drawings doesn't count.
-pub fn why_unused(decline: Decline, drawing: Drawing, effect: Effect?, language: Language) -> Text {
+pub fn why_unused(drawing: Drawing, status: DeclineStatus, language: Language) -> Text {
   if drawing.withdrawn_because is some(reason) { return why_withdrawn(reason, language) }
-  if decline.withdrawn_because is not none {
+  if status is :withdrawn(_) {
     return language.pick(
       "It doesn’t count, since its decline was withdrawn.",
       "Ohne Wirkung, da die Ablehnung zurückgenommen wurde.",
     )
   }
 
-  if effect is none {
+  if status is :waits_for_lots | :waits_for_mix_up {
     return language.pick("It waits with its decline.", "Er wartet mit der Ablehnung.")
   }
 

@@ -11,9 +11,7 @@ fn explained(names: [Str], language: Language) -> List<Text> {
   aftermath = aftermath_of(dossier.form, dossier.declines) else panic("it's signed")
   (contest, effect) = (aftermath.contest(), aftermath.effects[names.size - 1])
   present = names_of(dossier.form, []) else panic("it's signed")
-  var lines: List<Text> = [
-    outcome(contest, present, dossier.declines[names.size - 1], effect, language),
-  ]
+  var lines: List<Text> = [outcome(contest, present, :applied(effect), language)]
   if effect is :refilled(refill) { lines.extend(reasons(contest, present, refill, language)) }
   lines.map(line => line.replace("\u{a0}", " "))
 }

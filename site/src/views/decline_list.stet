@@ -1,44 +1,28 @@
 // Draws each decline with what came of it, for the page and for the addendum.
 import ../form/corrections { Names }
-import ../form/declines { Aftermath, Decline }
+import ../form/final { ListedDecline, Standing }
 import ../form/form { Form }
 import ../report/declining { outcome, reasons, who_declined, why_unused }
 import ../report/words { Language, date_text }
 import ../rules/contest { Contest }
-import ../rules/roster { Effect }
 import ../state
 import ./lots { DrawingNote, SetAsideNote }
 import ./withdrawal { WithdrawButton }
 
-// The declines from `first_mix_up` on are shown as waiting, since they may be for the wrong person.
-pub view DeclineList(aftermath: Aftermath, names: Names, first_mix_up: Size?) {
+pub view DeclineList(standing: Standing, names: Names) {
   form = state.form
 
-  for at, decline in state.dossier.declines key at {
-    is_held = first_mix_up is some(first) and first <= at
-    effect = if is_held { none } else { copy aftermath.effects.get(at) }
+  for listed in standing.declines {
+    (at, decline) = (listed.at, listed.decline)
     <section class="decline" class.withdrawn={decline.withdrawn_because is not none}>
       <div class="recorded">
         <h3>"{at + 1}. {who_declined(names, decline, :english)}"</h3>
         if decline.withdrawn_because is none { <WithdrawButton subject={:decline(at)}/> }
       </div>
-      <DeclineNote
-        contest={aftermath.contest()}
-        names={names}
-        decline={decline}
-        effect={effect}
-        language={:english}
-        is_held={is_held and decline.withdrawn_because is none}
-      />
+      <DeclineNote contest={standing.contest} names={names} listed={listed} language={:english}/>
       for number, drawing in decline.drawings key number {
         <div class="recorded">
-          <DeclineDrawing
-            form={form}
-            decline={decline}
-            number={number}
-            effect={effect}
-            language={:english}
-          />
+          <DeclineDrawing form={form} listed={listed} number={number} language={:english}/>
           if drawing.withdrawn_because is none {
             <WithdrawButton subject={:decline_drawing(at, number)}/>
           }
@@ -48,45 +32,24 @@ pub view DeclineList(aftermath: Aftermath, names: Names, first_mix_up: Size?) {
   }
 }
 
-pub view DeclineNote(
-  contest: Contest,
-  names: Names,
-  decline: Decline,
-  effect: Effect?,
-  language: Language,
-  is_held: Bool = false,
-) {
-  day = date_text(decline.declined_on, language)
+pub view DeclineNote(contest: Contest, names: Names, listed: ListedDecline, language: Language) {
+  day = date_text(listed.decline.declined_on, language)
 
   <p class="dated">{language.pick("Declined on {day}.", "Hat die Wahl am {day} abgelehnt.")}</p>
-  <p class="outcome">
-    <b>
-      if is_held {
-        "It waits until the mix-up of names is cleared up."
-      } else {
-        {outcome(contest, names, decline, effect, language)}
-      }
-    </b>
-  </p>
-  if effect is some(:refilled(refill)) {
+  <p class="outcome"><b>{outcome(contest, names, listed.status, language)}</b></p>
+  if listed.status is :applied(:refilled(refill)) {
     for reason in reasons(contest, names, refill, language) { <p class="reason">{reason}</p> }
   }
 }
 
 // `number` is the drawing's position among the decline's.
-pub view DeclineDrawing(
-  form: Form,
-  decline: Decline,
-  number: Size,
-  effect: Effect?,
-  language: Language,
-) {
-  drawing = decline.drawings.get(number) else return
+pub view DeclineDrawing(form: Form, listed: ListedDecline, number: Size, language: Language) {
+  drawing = listed.decline.drawings.get(number) else return
 
-  if effect is some(applied) and decline.counting_drawing(form, applied) == number {
+  if listed.status is :applied(effect) and listed.decline.counting_drawing(form, effect) == number {
     <DrawingNote form={form} drawing={drawing} language={language} is_for_decline/>
   } else {
-    reason = why_unused(decline, drawing, effect, language)
+    reason = why_unused(drawing, listed.status, language)
     <SetAsideNote form={form} drawing={drawing} language={language} reason={reason} is_for_decline/>
   }
 }

@@ -1,8 +1,7 @@
 // The last step: who declines, whose name is corrected, the council that's left, and its papers.
 import icons { Icon }
 import ../form/corrections { Names }
-import ../form/declines { Aftermath }
-import ../form/final { MixUp, mix_ups }
+import ../form/final { Standing }
 import ../rules/award { Seat }
 import ../rules/roster { Roster }
 import ../state
@@ -24,8 +23,8 @@ table Printout | label: Str {
 var printout = Printout.notice
 
 pub view CouncilStep() {
-  if state.aftermath is some(aftermath) and state.names is some(names) {
-    <Stages aftermath={aftermath} names={names}/>
+  if state.standing is some(standing) and state.names is some(names) {
+    <Stages standing={standing} names={names}/>
   } else {
     <Part title="Sign the record first" source="Wahlniederschrift · § 16 WO">
       <p>"This step opens once the chair and at least one other member have signed the record."</p>
@@ -34,32 +33,26 @@ pub view CouncilStep() {
   }
 }
 
-view Stages(aftermath: Aftermath, names: Names) {
-  live mixed_up = mix_ups(state.form, aftermath.contest(), state.dossier.declines, names)
-  live first_mix_up = @mixed_up.first()?.decline
-
-  if not @mixed_up.is_empty() { <MixUps mixed_up={@mixed_up}/> }
-  if aftermath.open_tie() is some(tie) and state.proceedings is some(proceedings) {
-    at = Size(aftermath.effects.size - 1)
-    if @mixed_up.all(it => it.decline > at) {
-      <OpenTie key={at} proceedings={proceedings} tie={tie} decline={at}/>
-    }
+view Stages(standing: Standing, names: Names) {
+  if not standing.mix_ups.is_empty() { <MixUps standing={standing}/> }
+  if standing.to_draw is some(tied) and state.proceedings is some(proceedings) {
+    <OpenTie key={tied.at} proceedings={proceedings} tie={tied.tie} decline={tied.at}/>
   }
   <Part title="Declines" source="Ablehnung der Wahl · § 17 WO">
     <p class="lead">
       "Any member or reserve may decline. Declines apply in the order entered, and can be withdrawn but not edited or erased. Deadlines aren’t checked."
     </p>
-    <DeclineForm contest={aftermath.contest()} names={names}/>
-    <DeclineList aftermath={aftermath} names={names} first_mix_up={@first_mix_up}/>
+    <DeclineForm contest={standing.contest} names={names}/>
+    <DeclineList standing={standing} names={names}/>
   </Part>
   <Part title="Corrected names" source="Berichtigung von Namen">
     <p class="lead">
       "A correction moves nobody, and the record keeps its spelling. It’s listed in the addendum and can’t be erased, but the name can be corrected again."
     </p>
-    <CorrectionForm contest={aftermath.contest()} names={names}/>
+    <CorrectionForm contest={standing.contest} names={names}/>
     <CorrectionList names={names} language={:english}/>
   </Part>
-  if state.council is some(council) {
+  if standing.council is some(council) {
     <div class="step present">
       <Part title="The present council" source="Mitglieder">
         <PresentMembers council={council} names={names} language={:english}/>
@@ -68,17 +61,17 @@ view Stages(aftermath: Aftermath, names: Names) {
         <PresentReserves council={council} names={names} language={:english}/>
       </Part>
     </div>
-    <Papers aftermath={aftermath} council={council} names={names}/>
+    <Papers standing={standing} council={council} names={names}/>
   }
 }
 
-view MixUps(mixed_up: List<MixUp>) {
+view MixUps(standing: Standing) {
   <section class="part mix-ups" aria-label="A mix-up of names">
     <header>
       <h2><Icon name={icons.triangle_alert}/>"A mix-up of names stops the result"</h2>
     </header>
-    for found in mixed_up key found.decline {
-      decline = state.dossier.declines.get(found.decline) else continue
+    for found in standing.mix_ups key found.decline {
+      decline = standing.declines[found.decline].decline
       person = found.row.person
       <p class="stakes">
         "Decline {found.decline + 1} was entered for {decline.name}. That name now belongs to a candidate in another row: no. {person.place} on list {person.list + 1}."
@@ -91,7 +84,7 @@ view MixUps(mixed_up: List<MixUp>) {
 }
 
 // Only one is drawn at a time, so that the declines are never printed with the notice.
-view Papers(aftermath: Aftermath, council: Roster, names: Names) {
+view Papers(standing: Standing, council: Roster, names: Names) {
   language = record.language.value
 
   <Toolbar label="Language of the papers">
@@ -107,9 +100,8 @@ view Papers(aftermath: Aftermath, council: Roster, names: Names) {
     :notice => <Notice dossier={state.dossier} council={council} names={names} language={language}/>
     :addendum => <Addendum
       dossier={state.dossier}
-      contest={council.contest}
+      standing={standing}
       names={names}
-      effects={aftermath.effects}
       language={language}
     />
   }
@@ -117,7 +109,7 @@ view Papers(aftermath: Aftermath, council: Roster, names: Names) {
 
 // It takes the place of the panel that shows the record's council.
 pub view PresentSummary() {
-  council = state.council else return
+  council = state.standing?.council else return
   names = state.names else return
   seats = council.seats().map(seat => Seat { ..seat, holder: names.corrected(seat.holder) })
 

@@ -1,24 +1,18 @@
 // The two papers that follow the record: the addendum, to keep with it, and the notice, to post.
 import ../form/corrections { Names }
 import ../form/dossier { Dossier, check_code }
+import ../form/final { Standing }
 import ../form/typed { tidy }
 import ../report/declining { who_declined }
 import ../report/words { Language, date_text, seat_count }
-import ../rules/contest { Contest }
-import ../rules/roster { Effect, Roster }
+import ../rules/roster { Roster }
 import ./correction_form { CorrectionList }
 import ./council { PresentMembers, PresentReserves }
 import ./decline_list { DeclineDrawing, DeclineNote }
 import ./paper { SignatureLines }
 
-pub view Addendum(
-  dossier: Dossier,
-  contest: Contest,
-  names: Names,
-  effects: List<Effect>,
-  language: Language,
-) {
-  form = dossier.form
+pub view Addendum(dossier: Dossier, standing: Standing, names: Names, language: Language) {
+  (form, contest) = (dossier.form, standing.contest)
 
   <Sheet
     dossier={dossier}
@@ -30,27 +24,14 @@ pub view Addendum(
     seats={contest.seats}
     language={language}
   >
-    if dossier.declines.is_empty() {
+    if standing.declines.is_empty() {
       <p>{language.pick("Nobody has declined.", "Niemand hat die Wahl abgelehnt.")}</p>
     }
-    for at, decline in dossier.declines key at {
-      effect = copy effects.get(at)
-      <h3>{who_declined(names, decline, language)}</h3>
-      <DeclineNote
-        contest={contest}
-        names={names}
-        decline={decline}
-        effect={effect}
-        language={language}
-      />
-      for number in 0..decline.drawings.size {
-        <DeclineDrawing
-          form={form}
-          decline={decline}
-          number={number}
-          effect={effect}
-          language={language}
-        />
+    for listed in standing.declines {
+      <h3>{who_declined(names, listed.decline, language)}</h3>
+      <DeclineNote contest={contest} names={names} listed={listed} language={language}/>
+      for number in 0..listed.decline.drawings.size {
+        <DeclineDrawing form={form} listed={listed} number={number} language={language}/>
       }
     }
     if not names.listed.is_empty() {
