@@ -4,12 +4,12 @@ import json { Json }
 import time
 import ../rules/candidates { Candidate }
 import ../rules/contest { Contest }
-import ../rules/quotient { Quotient }
 import ../rules/roster { Effect, Refill, Roster }
 import ../rules/selection { Draw, Tie }
 import ../rules/vacancy { follows_the_rules }
 import ./drawings { is_attested, roster_of }
 import ./form { Drawing, Form }
+import ./list_positions { is_recorded_as, present_draw }
 import ./typed { is_blank }
 
 // It follows the row with this id, and keeps the name that the row had when it was entered. Its
@@ -58,39 +58,6 @@ pub fn Decline.person(self, form: Form, contest: Contest) -> Candidate? {
   }
 
   contest.candidates.first_where(candidate => @stands_for(form, candidate))
-}
-
-// The drawing hasn't been withdrawn, was among these very lists and quotients, and fell this way.
-spec fn is_recorded_as(form: Form, draw: Draw, drawing: Drawing) -> Bool {
-  was = drawing.draw
-  drawing.withdrawn_because is none
-    and draw.tie.quotients.size == was.tie.quotients.size
-    and (every at, quotient in draw.tie.quotients {
-      form.lists.get(quotient.list) is some(list)
-        and drawing.list_ids.get(at) == list.id
-        and quotient == Quotient { ..was.tie.quotients[at], list: quotient.list }
-    })
-    and every winner in draw.drawn {
-      any at, quotient in draw.tie.quotients {
-        quotient == winner and was.drawn.has(was.tie.quotients[at])
-      }
-    }
-}
-
-// A decline's drawing isn't changed when a list is removed. This gives it with the positions that
-// its lists have now, unless one of them has gone or it's withdrawn.
-fn present_draw(form: Form, drawing: Drawing) -> Draw? {
-  claim if result is some(draw) { is_recorded_as(form, draw, drawing) }
-
-  if drawing.withdrawn_because is not none { return none }
-  var quotients = List<Quotient>(), drawn = List<Quotient>()
-  for at, quotient in drawing.draw.tie.quotients {
-    list = try form.lists.find_where(entry => drawing.list_ids.get(at) == entry.id)
-    quotients.push(Quotient { ..quotient, list })
-    if drawing.draw.drawn.has(quotient) { drawn.push(Quotient { ..quotient, list }) }
-  }
-
-  Draw { tie: Tie { ..drawing.draw.tie, quotients }, drawn }
 }
 
 fn Decline.draws(self, form: Form) -> List<Draw> {

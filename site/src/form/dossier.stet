@@ -8,8 +8,8 @@ import ../rules/candidates { Candidate }
 import ../rules/selection { Draw, is_drawing_for }
 import ./corrections { Correction, names_of }
 import ./declines { Decline, TiedDecline, aftermath_of, keeps_declines, row_of, who_may_decline }
-import ./drawings { has_present_names, ids_of, proceedings_of, slip_for }
-import ./form { Addenda, Drawing, Form, keeps_drawings }
+import ./drawings { can_record, has_present_names, new_drawing, proceedings_of, withdraw }
+import ./form { Addenda, Form, keeps_drawings }
 import ./review { review }
 import ./soundness { has_heading, is_sound }
 import ./typed { is_blank, tidy }
@@ -202,11 +202,8 @@ pub fn Dossier.withdraw_decline(edit self, at: Size, reason: Str) -> ignorable B
     (result and other == at) or (old @declines).get(other) == decline
   }
 
-  if not @is_signed() or is_blank(reason) or at >= @declines.size { return false }
-  edit decline = @declines[at]
-  if decline.withdrawn_because is not none { return false }
-  decline.withdrawn_because = tidy(reason)
-  true
+  if not @is_signed() or at >= @declines.size { return false }
+  withdraw(edit @declines[at].withdrawn_because, reason)
 }
 
 // Returns false unless the drawing settles the tie that holds up the declines now.
@@ -238,17 +235,10 @@ pub fn Dossier.draw_for_decline(
     }
   }
 
-  if not @is_signed() or is_blank(drawn_by) or is_blank(method) { return false }
+  if not @is_signed() { return false }
   TiedDecline { at, tie } = aftermath_of(@form, @declines)?.tied_decline() else return false
-  if not draw.settles(tie) { return false }
-  @declines[at].drawings.push(Drawing {
-    draw,
-    list_ids: ids_of(@form, tie),
-    slips: tie.quotients.map(quotient => slip_for(@form, tie, quotient)),
-    drawn_by: tidy(drawn_by),
-    method: tidy(method),
-  })
-
+  if not can_record(tie, draw, drawn_by, method) { return false }
+  @declines[at].drawings.push(new_drawing(@form, draw, drawn_by, method))
   true
 }
 
@@ -270,12 +260,8 @@ pub fn Dossier.withdraw_decline_drawing(
     @declines == old @declines
   }
 
-  if not @is_signed() or is_blank(reason) { return false }
-  if at >= @declines.size or number >= @declines[at].drawings.size { return false }
-  edit drawing = @declines[at].drawings[number]
-  if drawing.withdrawn_because is not none { return false }
-  drawing.withdrawn_because = tidy(reason)
-  true
+  if not @is_signed() or @declines.get(at)?.drawings.get(number) is none { return false }
+  withdraw(edit @declines[at].drawings[number].withdrawn_because, reason)
 }
 
 // `person` is a member or a reserve, as the record has them.

@@ -67,7 +67,7 @@ pub spec fn has_credible_drawings(form: Form) -> Bool {
   }
 }
 
-pub fn ids_of(form: Form, tie: Tie) -> List<Int> {
+fn ids_of(form: Form, tie: Tie) -> List<Int> {
   claim if every quotient in tie.quotients { quotient.list < form.lists.size } {
     result.size == tie.quotients.size
       and every at, quotient in tie.quotients { result[at] == form.lists[quotient.list].id }
@@ -81,7 +81,7 @@ fn holder_of(form: Form, quotient: Quotient) -> Int? {
   (try form.lists.get(quotient.list)).nominees.get(quotient.divisor - 1)?.id
 }
 
-pub fn slip_for(form: Form, tie: Tie, quotient: Quotient) -> Slip {
+fn slip_for(form: Form, tie: Tie, quotient: Quotient) -> Slip {
   list = form.lists[quotient.list]
   if not tie.question.is_about_giving_way() { return Slip { list: tidy(list.name) } }
   Slip { list: tidy(list.name), person: tidy(list.nominees[quotient.divisor - 1].name) }
@@ -246,6 +246,30 @@ pub fn account_of(form: Form, proceedings: Proceedings) -> Account {
   Account { counting, others }
 }
 
+// It settles this tie, and says who drew and how.
+pub fn can_record(tie: Tie, draw: Draw, drawn_by: Str, method: Str) -> Bool {
+  draw.settles(tie) and not is_blank(drawn_by) and not is_blank(method)
+}
+
+// The drawing as it's kept, for the count or for a decline, with its contenders as they stand now.
+pub fn new_drawing(form: Form, draw: Draw, drawn_by: Str, method: Str) -> Drawing {
+  tie = draw.tie
+  nominee_ids = if tie.question.is_about_giving_way() {
+    some(tie.quotients.map(quotient => holder_of(form, quotient) else panic("a member holds it")))
+  } else {
+    none
+  }
+
+  Drawing {
+    draw,
+    list_ids: ids_of(form, tie),
+    nominee_ids,
+    slips: tie.quotients.map(quotient => slip_for(form, tie, quotient)),
+    drawn_by: tidy(drawn_by),
+    method: tidy(method),
+  }
+}
+
 // Returns false unless the drawing settles the tie that's open now, so a tie is never drawn twice.
 pub fn record_drawing(edit form: Form, draw: Draw, drawn_by: Str, method: Str) -> ignorable Bool {
   claim result
@@ -278,22 +302,15 @@ pub fn record_drawing(edit form: Form, draw: Draw, drawn_by: Str, method: Str) -
   }
 
   tie = proceedings_of(form)?.open_tie() else return false
-  if not draw.settles(tie) or is_blank(drawn_by) or is_blank(method) { return false }
-  nominee_ids = if tie.question.is_about_giving_way() {
-    some(tie.quotients.map(quotient => holder_of(form, quotient) else panic("a member holds it")))
-  } else {
-    none
-  }
+  if not can_record(tie, draw, drawn_by, method) { return false }
+  form.drawings.push(new_drawing(form, draw, drawn_by, method))
+  true
+}
 
-  form.drawings.push(Drawing {
-    draw,
-    list_ids: ids_of(form, tie),
-    nominee_ids,
-    slips: tie.quotients.map(quotient => slip_for(form, tie, quotient)),
-    drawn_by: tidy(drawn_by),
-    method: tidy(method),
-  })
-
+// A drawing or a decline is withdrawn once, and only with a reason.
+pub fn withdraw(edit withdrawn_because: Text?, reason: Str) -> Bool {
+  if is_blank(reason) or withdrawn_because is not none { return false }
+  withdrawn_because = tidy(reason)
   true
 }
 
@@ -311,9 +328,5 @@ pub fn withdraw_drawing(edit form: Form, at: Size, reason: Str) -> ignorable Boo
     other == at or (old form).drawings.get(other) == drawing
   }
 
-  if is_blank(reason) or at >= form.drawings.size { return false }
-  edit drawing = form.drawings[at]
-  if drawing.withdrawn_because is not none { return false }
-  drawing.withdrawn_because = tidy(reason)
-  true
+  at < form.drawings.size and withdraw(edit form.drawings[at].withdrawn_because, reason)
 }

@@ -7,6 +7,7 @@ import ../rules/quotient { Quotient }
 import ../rules/selection { Draw }
 import ./corrections { Correction }
 import ./declines { Decline }
+import ./list_positions { follow_removal }
 
 // The committee has to say that there's no minimum, so that one can't just be forgotten.
 pub table Minority | gender: Gender? | label: Str {
@@ -157,25 +158,12 @@ pub fn Form.change_list(edit self, id: Int, change: fn(edit ListEntry)) {
   if edit @lists.first_where(list => list.id == id) is some(list) { change(edit list) }
 }
 
-// A drawing knows its lists by position, so it moves up with them. One that loses a list has lapsed
-// for good, and stays as it is, since two of its lists could otherwise get the same position.
 pub fn Form.remove_list(edit self, id: Int) {
   claim keeps_drawings(old self, self)
 
   removed = @lists.find_where(list => list.id == id) else return
   @lists.remove(removed)
-  for edit drawing in @drawings {
-    quotients = drawing.draw.tie.quotients + drawing.draw.drawn
-    if quotients.any(quotient => quotient.list == removed) { continue }
-    move_up(edit drawing.draw.tie.quotients, removed)
-    move_up(edit drawing.draw.drawn, removed)
-  }
-}
-
-fn move_up(edit quotients: List<Quotient>, removed: Size) {
-  for edit quotient in quotients {
-    if quotient.list > removed { quotient.list -= 1 }
-  }
+  for edit drawing in @drawings { follow_removal(edit drawing.draw, removed) }
 }
 
 pub fn Form.change_nominee(edit self, id: Int, change: fn(edit Nominee)) {

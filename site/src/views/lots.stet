@@ -1,8 +1,7 @@
 // An open tie with the form that settles it, and the drawings that have been recorded.
 import icons { Icon }
-import ../form/drawings { account_of, record_drawing }
+import ../form/drawings { account_of, can_record, record_drawing }
 import ../form/form { Drawing, Form }
-import ../form/typed { is_blank }
 import ../report/declining { who_declined }
 import ../report/drawing {
   contender, describe_method, describe_result, describe_tie, set_aside_title, stakes, why_set_aside,
@@ -112,9 +111,7 @@ pub view OpenTie(proceedings: Proceedings, tie: Tie, decline: Size? = none) {
     </div>
     <button
       class="primary add"
-      disabled={
-        not @draft.draw.settles(tie) or is_blank(@draft.drawn_by) or is_blank(@draft.method)
-      }
+      disabled={not can_record(tie, @draft.draw, @draft.drawn_by, @draft.method)}
     >
       "Record the drawing"
     </button>
