@@ -2,7 +2,6 @@
 import ../form/corrections { Names }
 import ../form/declines { Decline }
 import ../form/final { DeclineStatus }
-import ../form/form { Drawing }
 import ../rules/contest { Contest }
 import ../rules/minimum { minority_seats, shortfall }
 import ../rules/roster { Refill, Roster }
@@ -131,26 +130,6 @@ fn about_quotients(contest: Contest, refill: Refill, name: Str, language: Langua
   language.pick(
     "Next quotients of the lists that have a qualifying reserve: {quotients}. {name} is the first such reserve on the list with the highest{lots}.",
     "Folgende Teilzahlen der Listen mit einem in Betracht kommenden Ersatzmitglied: {quotients}. {name} ist das erste solche Ersatzmitglied der Liste mit der höchsten{lots}.",
-  )
-}
-
-// Why one of a decline's drawings doesn't count.
-pub fn why_unused(drawing: Drawing, status: DeclineStatus, language: Language) -> Text {
-  if drawing.withdrawn_because is some(reason) { return why_withdrawn(reason, language) }
-  if status is :withdrawn(_) {
-    return language.pick(
-      "It doesn’t count, since its decline was withdrawn.",
-      "Ohne Wirkung, da die Ablehnung zurückgenommen wurde.",
-    )
-  }
-
-  if status is :waits_for_lots | :waits_for_mix_up {
-    return language.pick("It waits with its decline.", "Er wartet mit der Ablehnung.")
-  }
-
-  language.pick(
-    "It doesn’t count, since its decline no longer leads to this tie.",
-    "Ohne Wirkung, da die Ablehnung nicht mehr zu diesem Gleichstand führt.",
   )
 }
 

@@ -1,5 +1,6 @@
 // Explains a tie, and the drawing of lots that settled it.
 import ../form/form { Drawing, Form }
+import ../form/listed_drawings { Occasion, SetAside }
 import ../form/typed { tidy }
 import ../rules/count { Proceedings }
 import ../rules/quotient { Quotient }
@@ -57,21 +58,17 @@ fn slip_text(form: Form, drawing: Drawing, at: Size, language: Language) -> Text
   }
 }
 
-pub fn describe_tie(
-  form: Form,
-  drawing: Drawing,
-  language: Language,
-  is_for_decline: Bool = false,
-) -> Text {
-  tie = drawing.draw.tie
-  parties = List.filled_by(tie.quotients.size, at => {
-    "{slip_text(form, drawing, at, language)}: {division(tie.quotients[at])}"
+// All who were in the drawing, each with their quotient.
+pub fn describe_contenders(form: Form, drawing: Drawing, language: Language) -> Text {
+  quotients = drawing.draw.tie.quotients
+  parties = List.filled_by(quotients.size, at => {
+    "{slip_text(form, drawing, at, language)}: {division(quotients[at])}"
   })
 
-  "{stakes(tie, language, is_for_decline)} {parties.join("; ")}."
+  "{parties.join("; ")}."
 }
 
-pub fn stakes(tie: Tie, language: Language, is_for_decline: Bool = false) -> Text {
+pub fn stakes(tie: Tie, occasion: Occasion, language: Language) -> Text {
   (size, room) = (tie.quotients.size, tie.room)
   match tie.question {
     :last_seat => language.pick(
@@ -86,7 +83,7 @@ pub fn stakes(tie: Tie, language: Language, is_for_decline: Bool = false) -> Tex
       "{size} members who give way have exactly the same quotient. A seat with that quotient moves to another list, so it matters who gives way first (§ 15(5) nos. 1 and 2 WO).",
       "{size} weichende Gewählte haben dieselbe Höchstzahl. Ein Sitz mit dieser Höchstzahl geht auf eine andere Liste über; daher kommt es darauf an, wer zuerst weicht (§ 15 Abs. 5 Nr. 1 und 2 WO).",
     )
-    :receiving if is_for_decline => language.pick(
+    :receiving if occasion is :decline(_) => language.pick(
       "{size} lists have exactly the same next quotient for a seat that was declined (§ 17 WO).",
       "{size} Listen haben dieselbe folgende Teilzahl für einen abgelehnten Sitz (§ 17 WO).",
     )
@@ -136,12 +133,21 @@ pub fn why_withdrawn(reason: Str, language: Language) -> Text {
   "{language.pick("Withdrawn. Reason:", "Zurückgenommen. Grund:")} {reason}"
 }
 
-pub fn why_set_aside(drawing: Drawing, language: Language) -> Text {
-  match drawing.withdrawn_because {
-    some(reason) => why_withdrawn(reason, language)
-    none => language.pick(
+pub fn why_set_aside(reason: SetAside, occasion: Occasion, language: Language) -> Text {
+  match reason {
+    :withdrawn(given) => why_withdrawn(given, language)
+    :tie_gone if occasion is :count => language.pick(
       "The count no longer reaches this tie.",
       "Zu diesem Gleichstand kommt es bei der Sitzverteilung nicht mehr.",
     )
+    :tie_gone => language.pick(
+      "It doesn’t count, since its decline no longer leads to this tie.",
+      "Ohne Wirkung, da die Ablehnung nicht mehr zu diesem Gleichstand führt.",
+    )
+    :decline_withdrawn => language.pick(
+      "It doesn’t count, since its decline was withdrawn.",
+      "Ohne Wirkung, da die Ablehnung zurückgenommen wurde.",
+    )
+    :decline_waits => language.pick("It waits with its decline.", "Er wartet mit der Ablehnung.")
   }
 }

@@ -36,7 +36,7 @@ test "whatever names are typed afterward, a drawing gives its own, and any that 
       if drawing.draw.drawn.has(quotient) { winners.push(slips[at]) }
     }
 
-    expect describe_tie(mended, drawing, :english).ends_with("WO). {parties.join("; ")}.")
+    expect describe_contenders(mended, drawing, :english) == "{parties.join("; ")}."
     expect describe_result(mended, drawing, :english).cut(':').1 == " {winners.join("; ")}."
   }
 }

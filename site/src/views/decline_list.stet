@@ -1,17 +1,15 @@
 // Draws each decline with what came of it, for the page and for the addendum.
 import ../form/corrections { Names }
 import ../form/final { ListedDecline, Standing }
-import ../form/form { Form }
-import ../report/declining { outcome, reasons, who_declined, why_unused }
+import ../form/listed_drawings { drawings_of_decline }
+import ../report/declining { outcome, reasons, who_declined }
 import ../report/words { Language, date_text }
 import ../rules/contest { Contest }
 import ../state
-import ./lots { DrawingNote, SetAsideNote }
+import ./drawing_list { RecordedDrawing }
 import ./withdrawal { WithdrawButton }
 
 pub view DeclineList(standing: Standing, names: Names) {
-  form = state.form
-
   for listed in standing.declines {
     (at, decline) = (listed.at, listed.decline)
     <section class="decline" class.withdrawn={decline.withdrawn_because is not none}>
@@ -20,14 +18,7 @@ pub view DeclineList(standing: Standing, names: Names) {
         if decline.withdrawn_because is none { <WithdrawButton subject={:decline(at)}/> }
       </div>
       <DeclineNote contest={standing.contest} names={names} listed={listed} language={:english}/>
-      for number, drawing in decline.drawings key number {
-        <div class="recorded">
-          <DeclineDrawing form={form} listed={listed} number={number} language={:english}/>
-          if drawing.withdrawn_because is none {
-            <WithdrawButton subject={:decline_drawing(at, number)}/>
-          }
-        </div>
-      }
+      for drawing in drawings_of_decline(state.form, listed) { <RecordedDrawing listed={drawing}/> }
     </section>
   }
 }
@@ -39,17 +30,5 @@ pub view DeclineNote(contest: Contest, names: Names, listed: ListedDecline, lang
   <p class="outcome"><b>{outcome(contest, names, listed.status, language)}</b></p>
   if listed.status is :applied(:refilled(refill)) {
     for reason in reasons(contest, names, refill, language) { <p class="reason">{reason}</p> }
-  }
-}
-
-// `number` is the drawing's position among the decline's.
-pub view DeclineDrawing(form: Form, listed: ListedDecline, number: Size, language: Language) {
-  drawing = listed.decline.drawings.get(number) else return
-
-  if listed.status is :applied(effect) and listed.decline.counting_drawing(form, effect) == number {
-    <DrawingNote form={form} drawing={drawing} language={language} is_for_decline/>
-  } else {
-    reason = why_unused(drawing, listed.status, language)
-    <SetAsideNote form={form} drawing={drawing} language={language} reason={reason} is_for_decline/>
   }
 }

@@ -36,7 +36,7 @@ pub view CouncilStep() {
 view Stages(standing: Standing, names: Names) {
   if not standing.mix_ups.is_empty() { <MixUps standing={standing}/> }
   if standing.to_draw is some(tied) and state.proceedings is some(proceedings) {
-    <OpenTie key={tied.at} proceedings={proceedings} tie={tied.tie} decline={tied.at}/>
+    <OpenTie key={tied.at} proceedings={proceedings} tie={tied.tie} occasion={:decline(tied.at)}/>
   }
   <Part title="Declines" source="Ablehnung der Wahl · § 17 WO">
     <p class="lead">

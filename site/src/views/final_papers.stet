@@ -2,13 +2,15 @@
 import ../form/corrections { Names }
 import ../form/dossier { Dossier, check_code }
 import ../form/final { Standing }
+import ../form/listed_drawings { drawings_of_decline }
 import ../form/typed { tidy }
 import ../report/declining { who_declined }
 import ../report/words { Language, date_text, seat_count }
 import ../rules/roster { Roster }
 import ./correction_form { CorrectionList }
 import ./council { PresentMembers, PresentReserves }
-import ./decline_list { DeclineDrawing, DeclineNote }
+import ./decline_list { DeclineNote }
+import ./drawing_list { DrawingNote }
 import ./paper { SignatureLines }
 
 pub view Addendum(dossier: Dossier, standing: Standing, names: Names, language: Language) {
@@ -30,8 +32,8 @@ pub view Addendum(dossier: Dossier, standing: Standing, names: Names, language: 
     for listed in standing.declines {
       <h3>{who_declined(names, listed.decline, language)}</h3>
       <DeclineNote contest={contest} names={names} listed={listed} language={language}/>
-      for number in 0..listed.decline.drawings.size {
-        <DeclineDrawing form={form} listed={listed} number={number} language={language}/>
+      for drawing in drawings_of_decline(form, listed) {
+        <DrawingNote form={form} listed={drawing} language={language}/>
       }
     }
     if not names.listed.is_empty() {

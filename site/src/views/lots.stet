@@ -1,27 +1,23 @@
-// An open tie with the form that settles it, and the drawings that have been recorded.
+// An open tie with the form that settles it.
 import icons { Icon }
-import ../form/drawings { account_of, can_record, record_drawing }
-import ../form/form { Drawing, Form }
+import ../form/drawings { can_record, record_drawing }
+import ../form/listed_drawings { Occasion }
 import ../report/declining { who_declined }
-import ../report/drawing {
-  contender, describe_method, describe_result, describe_tie, set_aside_title, stakes, why_set_aside,
-}
-import ../report/words { Language, division }
+import ../report/drawing { contender, stakes }
+import ../report/words { division }
 import ../rules/count { Proceedings }
 import ../rules/quotient { Quotient }
 import ../rules/selection { Draw, Tie }
 import ../state { DrawingDraft, keep_drawing_draft }
-import ./fields { Part }
-import ./withdrawal { WithdrawButton }
 
-// `decline` is the position of the decline that's tied, if it isn't the count.
-pub view OpenTie(proceedings: Proceedings, tie: Tie, decline: Size? = none) {
+pub view OpenTie(proceedings: Proceedings, tie: Tie, occasion: Occasion) {
+  live decline = if occasion is :decline(at) { some(at) } else { none }
   live draft = if state.drawing_draft is some(kept)
       and kept.draw.tie == tie
-      and kept.decline == decline {
+      and kept.decline == @decline {
     kept
   } else {
-    DrawingDraft { draw: Draw { tie, drawn: [] }, decline }
+    DrawingDraft { draw: Draw { tie, drawn: [] }, decline: @decline }
   }
 
   fn choose(quotient: Quotient, is_drawn: Bool) {
@@ -33,7 +29,7 @@ pub view OpenTie(proceedings: Proceedings, tie: Tie, decline: Size? = none) {
   fn record() {
     entered = copy @draft
     (draw, drawn_by, method) = (entered.draw, entered.drawn_by, entered.method)
-    if decline is none {
+    if occasion is :count {
       state.change(form => record_drawing(edit form, draw, drawn_by, method))
     } else {
       state.change_addenda(dossier => dossier.draw_for_decline(draw, drawn_by, method))
@@ -47,8 +43,8 @@ pub view OpenTie(proceedings: Proceedings, tie: Tie, decline: Size? = none) {
       <h2><Icon name={icons.scale}/>"A tie stops the result"</h2>
       <span class="source" lang="de">"Losentscheid"</span>
     </header>
-    <p class="stakes">{stakes(tie, :english, is_for_decline: decline is not none)}</p>
-    if decline is some(at)
+    <p class="stakes">{stakes(tie, occasion, :english)}</p>
+    if occasion is :decline(at)
         and state.dossier.declines.get(at) is some(tied)
         and state.names is some(names) {
       <p class="held-up">
@@ -116,56 +112,4 @@ pub view OpenTie(proceedings: Proceedings, tie: Tie, decline: Size? = none) {
       "Record the drawing"
     </button>
   </form>
-}
-
-pub view DrawingNote(
-  form: Form,
-  drawing: Drawing,
-  language: Language,
-  is_for_decline: Bool = false,
-) {
-  <div class="drawing">
-    <p>{describe_tie(form, drawing, language, is_for_decline)}</p>
-    <p><b>{describe_result(form, drawing, language)}</b></p>
-    <p>{describe_method(drawing, language)}</p>
-  </div>
-}
-
-// A drawing that doesn't count, and why. A decline's has its own `reason`.
-pub view SetAsideNote(
-  form: Form,
-  drawing: Drawing,
-  language: Language,
-  reason: Text? = none,
-  is_for_decline: Bool = false,
-) {
-  <div class="set-aside" class.lapsed={drawing.withdrawn_because is none}>
-    <p>{describe_tie(form, drawing, language, is_for_decline)}</p>
-    <p>{describe_result(form, drawing, language)}</p>
-    <p>{describe_method(drawing, language)}</p>
-    <p><b>{reason else why_set_aside(drawing, language)}</b></p>
-  </div>
-}
-
-pub view Drawings(proceedings: Proceedings) {
-  form = state.form
-  account = account_of(form, proceedings)
-
-  <Part title="Lots that were drawn" source="Losentscheid">
-    for at in account.counting {
-      <div class="recorded">
-        <DrawingNote form={form} drawing={form.drawings[at]} language={:english}/>
-        <WithdrawButton subject={:drawing(at)}/>
-      </div>
-    }
-    if not account.others.is_empty() {
-      <h3 class="set-aside-title">{set_aside_title(:english)}</h3>
-    }
-    for at in account.others {
-      <div class="recorded">
-        <SetAsideNote form={form} drawing={form.drawings[at]} language={:english}/>
-        if form.drawings[at].withdrawn_because is none { <WithdrawButton subject={:drawing(at)}/> }
-      </div>
-    }
-  </Part>
 }

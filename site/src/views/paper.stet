@@ -1,18 +1,17 @@
 // The record as it's printed. It has each item that § 16(1) WO asks for.
 import ../form/dossier { Dossier, Signature, check_code }
-import ../form/drawings { account_of }
 import ../form/form { Form, Member }
+import ../form/listed_drawings { drawings_of_count }
 import ../form/sums { percent }
 import ../form/typed { is_blank, tidy }
-import ../report/drawing { set_aside_title }
 import ../report/words { Language, date_text, percent_text, seat_count }
 import ../rules/award { Seat }
 import ../rules/ballots { Figures }
 import ../rules/count { Council, Proceedings }
 import ./council { Members, Reserves }
+import ./drawing_list { CountDrawings, DrawingNote }
 import ./fields { ListMark }
 import ./ledger { Heading, Ledger }
-import ./lots { DrawingNote, SetAsideNote }
 import ./quotients { Quotients }
 import ./substitutions { Substitutions }
 
@@ -135,20 +134,16 @@ view Totals(proceedings: Proceedings, council: Council, language: Language) {
 }
 
 view Lots(form: Form, proceedings: Proceedings, language: Language) {
-  account = account_of(form, proceedings)
+  drawings = drawings_of_count(form, proceedings)
 
-  if account.counting.is_empty() {
+  if drawings.all(listed => listed.set_aside is not none) {
     <p>{language.pick("No tie affected a seat.", "Ein Losentscheid war nicht erforderlich.")}</p>
   }
-  for at in account.counting {
-    <DrawingNote form={form} drawing={form.drawings[at]} language={language}/>
-  }
-  if not account.others.is_empty() {
-    <h3 class="set-aside-title">{set_aside_title(language)}</h3>
-  }
-  for at in account.others {
-    <SetAsideNote form={form} drawing={form.drawings[at]} language={language}/>
-  }
+  <CountDrawings drawings={drawings} language={language}>
+    view row(listed) {
+      <DrawingNote form={form} listed={listed} language={language}/>
+    }
+  </CountDrawings>
 }
 
 view Signatures(dossier: Dossier, language: Language) {

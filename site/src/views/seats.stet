@@ -1,9 +1,11 @@
 // The fourth step: how the votes become seats.
+import ../form/listed_drawings { drawings_of_count }
 import ../rules/count { Proceedings }
 import ../state
 import ./council { Members, Reserves }
+import ./drawing_list { CountDrawings, RecordedDrawing }
 import ./fields { Part }
-import ./lots { Drawings, OpenTie }
+import ./lots { OpenTie }
 import ./quotients { Quotients }
 import ./substitutions { Substitutions }
 import ./to_do { ToDo }
@@ -24,7 +26,7 @@ pub view SeatsStep() {
 
 view Stages(proceedings: Proceedings) {
   if proceedings.open_tie() is some(tie) {
-    <OpenTie key={tie} proceedings={proceedings} tie={tie}/>
+    <OpenTie key={tie} proceedings={proceedings} tie={tie} occasion={:count}/>
   }
   <Part title="Seats by highest quotient" source="Höchstzahlen · § 15(1)–(4) WO">
     <p class="lead">
@@ -37,7 +39,13 @@ view Stages(proceedings: Proceedings) {
       <Substitutions proceedings={proceedings} language={:english}/>
     </Part>
   }
-  if not state.form.drawings.is_empty() { <Drawings proceedings={proceedings}/> }
+  if not state.form.drawings.is_empty() {
+    <Part title="Lots that were drawn" source="Losentscheid">
+      <CountDrawings drawings={drawings_of_count(state.form, proceedings)} language={:english}>
+        view row(listed) { <RecordedDrawing listed={listed}/> }
+      </CountDrawings>
+    </Part>
+  }
   if proceedings.council() is some(council) {
     <Part title="Elected" source="Gewählte Mitglieder">
       <Members proceedings={proceedings} council={council} language={:english}/>

@@ -3,13 +3,14 @@ import widgets/dialog
 import ../form/corrections { names_of }
 import ../form/dossier { Dossier }
 import ../form/drawings { withdraw_drawing }
+import ../form/listed_drawings { Occasion }
 import ../form/typed { is_blank }
 import ../report/declining { who_declined }
 import ../report/drawing { describe_result }
 import ../state
 
 // Each number is a position in the election that was `asked_about`.
-pub type Subject = drawing(Size) | decline(Size) | decline_drawing(decline: Size, drawing: Size)
+pub type Subject = drawing(Occasion, Size) | decline(Size)
 
 data Withdrawal { subject: Subject, asked_about: Dossier }
 
@@ -17,27 +18,27 @@ var pending: Withdrawal? = none
 
 fn Subject.label(self) -> Text {
   match self {
-    :drawing(at) => "drawing {at + 1}"
+    :drawing(:count, at) => "drawing {at + 1}"
+    :drawing(:decline(decline), at) => "drawing {at + 1} of decline {decline + 1}"
     :decline(at) => "decline {at + 1}"
-    :decline_drawing(at, number) => "drawing {number + 1} of decline {at + 1}"
   }
 }
 
 fn Subject.summary(self, dossier: Dossier) -> Text {
   form = dossier.form
   match self {
-    :drawing(at) => describe_result(form, form.drawings[at], :english)
+    :drawing(:count, at) => describe_result(form, form.drawings[at], :english)
+    :drawing(:decline(decline), at) =>
+      describe_result(form, dossier.declines[decline].drawings[at], :english)
     :decline(at) => {
       names = names_of(form, dossier.corrections) else panic("it was asked under a signed record")
       who_declined(names, dossier.declines[at], :english)
     }
-    :decline_drawing(at, number) =>
-      describe_result(form, dossier.declines[at].drawings[number], :english)
   }
 }
 
 fn Subject.advice(self) -> Text {
-  paper = if self is :drawing(_) { "record" } else { "addendum" }
+  paper = if self is :drawing(:count, _) { "record" } else { "addendum" }
   finality = "It will never count again, and stays in the {paper} with your reason."
   if self is :decline(_) {
     "{finality} The other declines are then applied afresh, so other seats may change."
@@ -48,10 +49,10 @@ fn Subject.advice(self) -> Text {
 
 fn withdraw(subject: Subject, reason: Str) {
   match subject {
-    :drawing(at) => state.change(it => withdraw_drawing(edit it, at, reason))
+    :drawing(:count, at) => state.change(it => withdraw_drawing(edit it, at, reason))
+    :drawing(:decline(decline), at) =>
+      state.change_addenda(it => it.withdraw_decline_drawing(decline, at, reason))
     :decline(at) => state.change_addenda(it => it.withdraw_decline(at, reason))
-    :decline_drawing(at, number) =>
-      state.change_addenda(it => it.withdraw_decline_drawing(at, number, reason))
   }
 }
 
