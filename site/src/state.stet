@@ -12,10 +12,11 @@ import ./form/dossier { Dossier, is_before_count }
 import ./form/drawings { proceedings_of }
 import ./form/field { Field, Step }
 import ./form/final { standing_of }
-import ./form/form { Addenda, Form, Nominee }
+import ./form/form { Form, Nominee }
 import ./form/gaps { Gaps, Upset }
 import ./form/typed { is_blank }
 import ./form/review { Problem, review }
+import ./form/rows { NewRows, add_rows, mentions_of }
 import ./report/words { date_text }
 import ./rules/candidates { Candidate }
 import ./rules/selection { Draw }
@@ -181,19 +182,24 @@ pub fn close() {
   @store.change(saved => if saved.dossier == shown { saved = Saved {} })
 }
 
-pub fn change(make_change: pure fn(edit Form)) { add_rows((form, _) => make_change(edit form)) }
-
-// A change that adds rows is given the addenda, so that no new row takes the id of one of theirs.
-pub fn add_rows(make_change: pure fn(edit Form, Addenda)) {
-  is_changed = change_dossier(dossier => {
+pub fn change(make_change: pure fn(edit Form)) {
+  revise(dossier => {
     var revised = copy dossier.form
-    make_change(edit revised, dossier.addenda())
+    make_change(edit revised)
     dossier.revise(revised)
   })
+}
 
+pub fn add(rows: NewRows) -> ignorable Bool { revise(dossier => add_rows(edit dossier, rows)) }
+
+// Says so, and returns false, if the form is locked.
+fn revise(make_change: pure fn(edit Dossier) -> Bool) -> ignorable Bool {
+  is_changed = change_dossier(make_change)
   if not is_changed {
     toasts.show("The form is locked, so nothing was changed.", kind: :warning)
   }
+
+  is_changed
 }
 
 pub fn keep_drawing_draft(draft: DrawingDraft?) {
@@ -260,7 +266,7 @@ pub fn remove_list(list_id: Int) {
 pub action remove_nominee(list_id: Int, nominee: Nominee, at: Size) {
   overlap if running
 
-  (id, drawings_then, addenda_then) = (nominee.id, @form.drawings.size, @dossier.addenda())
+  (id, mentions) = (nominee.id, mentions_of(@dossier, nominee.id))
   gap = @gaps.leave(list_id, at)
   change(it => it.change_list(list_id, list => list.nominees.retain(other => other.id != id)))
   if is_blank(nominee.name) { return }
@@ -272,12 +278,7 @@ pub action remove_nominee(list_id: Int, nominee: Nominee, at: Size) {
 
   // The gaps know nothing of what another tab has done to the list.
   if not is_as_asked(copy @store.value.dossier) { return }
-  position = @gaps.position_of(gap)
-  add_rows((it, addenda) => {
-    it.put_back(list_id, nominee, position, drawings_then, addenda, addenda_then)
-  })
-
-  if not @is_locked { @gaps.fill(gap) }
+  if add(:put_back(list_id, @gaps.position_of(gap), nominee, mentions)) { @gaps.fill(gap) }
 }
 
 table why_not(upset: Upset) -> Str {

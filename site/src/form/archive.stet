@@ -5,6 +5,7 @@ import ./declines { can_trust_declines }
 import ./dossier { Dossier }
 import ./drawings { can_trust_drawings, has_credible_drawings }
 import ./form { Form }
+import ./rows { remembered_ids }
 
 const format_name = "works-council-election-record 1"
 
@@ -28,7 +29,7 @@ fn is_well_formed(dossier: Dossier) -> Bool {
   ids = form.ids()
   form.committee.size >= 2
     and Set.of(ids).size == ids.size
-    and (ids + form.remembered_ids(dossier.addenda())).all(id => 0 < id <= u32.max_value())
+    and (ids + remembered_ids(dossier)).all(id => 0 < id <= u32.max_value())
     and can_trust_drawings(form)
     and can_trust_declines(form, dossier.declines)
     and can_trust_corrections(dossier.corrections)

@@ -1,7 +1,8 @@
 import ./archive { read_archive, write_archive }
 import ./dossier { Dossier, check_code }
-import ./elections { candidate_named, correct, date_of, decline_all, sign_all, signed }
+import ./elections { candidate_named, correct, date_of, decline_all, revise, sign_all, signed }
 import ./examples { worked_example }
+import ./rows { NewRows, Newcomer, add_rows, mentions_of }
 
 fn names_in(dossier: Dossier) -> Names {
   names_of(dossier.form, dossier.corrections) else panic("the form is sound")
@@ -15,10 +16,7 @@ fn called(dossier: Dossier, name: Str) -> Text {
 fn fates(dossier: Dossier) -> List<Fate> { names_in(dossier).listed.map(it => it.fate) }
 
 fn sign_again(edit dossier: Dossier, change: fn(edit Form)) {
-  var form = copy dossier.form
-  change(edit form)
-  dossier.reopen()
-  expect dossier.revise(form)
+  revise(edit dossier, change)
   sign_all(edit dossier)
 }
 
@@ -135,43 +133,42 @@ test "a file keeps its corrections, and is refused if one has a blank or unchang
   expect read_archive(file.replace("Marcus Vogel", each(" ", "?", "Markus Vogel"))) is none
 }
 
-// Hanna Thiele's row has the highest id, which would be the next to be given out.
+// Hanna Thiele's row has the highest id, which would be the next to be given out. This gives the
+// two ways for her to return once it's removed: typed in again, and put back by Undo.
+fn ways_back(dossier: Dossier) -> (NewRows, NewRows) {
+  list = dossier.form.lists[2]
+  hanna = list.nominees[3]
+  (
+    :nominees(list.id, [Newcomer { name: hanna.name, gender: hanna.gender }]),
+    :put_back(list.id, 3, hanna, mentions_of(dossier, hanna.id)),
+  )
+}
+
+fn sign_with_last_row(edit dossier: Dossier, row: NewRows) {
+  revise(edit dossier, form => form.lists[2].nominees.truncate(3))
+  expect add_rows(edit dossier, row)
+  sign_all(edit dossier)
+}
+
 test "a correction doesn't pass to someone who's typed in again, but comes back with an Undo" {
   var dossier = signed(worked_example())
   expect correct(edit dossier, "Hanna Thiele", "Hanna Thiel")
-  (list, addenda) = (copy dossier.form.lists[2], dossier.addenda())
-  sign_again(edit dossier, form => {
-    form.lists[2].nominees.truncate(3)
-    form.add_nominee(list.id, "Hanna Thiele", :woman, addenda)
-  })
-
+  (typed_again, put_back) = ways_back(dossier)
+  sign_with_last_row(edit dossier, typed_again)
   expect called(dossier, "Hanna Thiele") == "Hanna Thiele" and fates(dossier) == [:row_removed]
 
-  sign_again(edit dossier, form => {
-    form.lists[2].nominees.truncate(3)
-    form.put_back(list.id, list.nominees[3], 3, 0, addenda, addenda)
-  })
-
+  sign_with_last_row(edit dossier, put_back)
   expect called(dossier, "Hanna Thiele") == "Hanna Thiel"
 }
 
 test "a newcomer's correction doesn't pass to someone who's put back by Undo" {
   var dossier = signed(worked_example())
-  (list, addenda_then) = (copy dossier.form.lists[2], dossier.addenda())
-  sign_again(edit dossier, form => {
-    form.lists[2].nominees.truncate(3)
-    form.add_nominee(list.id, "Hanna Thiele", :woman, addenda_then)
-  })
-
+  (typed_again, put_back) = ways_back(dossier)
+  sign_with_last_row(edit dossier, typed_again)
   expect correct(edit dossier, "Hanna Thiele", "Hanna Thiel")
-  expect dossier.corrections[0].nominee_id == list.nominees[3].id
+  expect dossier.corrections[0].nominee_id == worked_example().lists[2].nominees[3].id
 
-  addenda = dossier.addenda()
-  sign_again(edit dossier, form => {
-    form.lists[2].nominees.truncate(3)
-    form.put_back(list.id, list.nominees[3], 3, 0, addenda, addenda_then)
-  })
-
+  sign_with_last_row(edit dossier, put_back)
   expect called(dossier, "Hanna Thiele") == "Hanna Thiele" and fates(dossier) == [:row_removed]
 }
 

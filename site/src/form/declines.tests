@@ -2,9 +2,11 @@ import random
 import ./archive { read_archive, write_archive }
 import ./dossier { Dossier, check_code }
 import ./elections {
-  candidate_named, date_of, decline_all, draw_successor, sign_all, signed, stages_of,
+  add_list, candidate_named, date_of, decline_all, draw_successor, revise, sign_all, signed,
+  stages_of,
 }
 import ./examples { tied_example, worked_example }
+import ./rows { add_rows }
 
 fn council_of(dossier: Dossier) -> Roster {
   aftermath_of(dossier.form, dossier.declines)?.council() else panic("no tie is open")
@@ -130,9 +132,7 @@ test "a drawing doesn't pass to a later decline that has the same tie" {
 
 test "a decline's drawing outlasts a mended name and another list's removal, but not a recount" {
   var form = Form { ..tied_example(), seats: "5" }
-  id = form.add_list()
-  form.change_list(id, list => (list.name, list.votes) = ("Unheard of", "0"))
-  form.add_nominee(id, "Ida", :woman)
+  id = add_list(edit form, "Unheard of", 0, "Ida, w")
   form.lists.insert(0, form.lists.remove(3))
   var dossier = signed(form)
   decline_all(edit dossier, ["Samuel Adjei"])
@@ -203,8 +203,8 @@ test "a new list doesn't take the id of one that a decline's drawing remembers" 
   var dossier = signed(form)
   decline_all(edit dossier, ["Samuel Adjei"])
   draw_successor(edit dossier, 1)
-  form.remove_list(99)
-  expect form.add_list(dossier.addenda()) == 100
+  revise(edit dossier, it => it.remove_list(99))
+  expect add_rows(edit dossier, :list) and dossier.form.lists.last()?.id == 100
 }
 
 test "a file is refused if a decline remembers an id that no new row could follow" {

@@ -9,7 +9,7 @@ import ../rules/selection { Draw, is_drawing_for }
 import ./corrections { Correction, names_of }
 import ./declines { Decline, TiedDecline, aftermath_of, keeps_declines, row_of, who_may_decline }
 import ./drawings { can_record, has_present_names, new_drawing, proceedings_of, withdraw }
-import ./form { Addenda, Form, keeps_drawings }
+import ./form { Form, keeps_drawings }
 import ./review { review }
 import ./soundness { has_heading, is_sound }
 import ./typed { is_blank, tidy }
@@ -55,10 +55,6 @@ pub type Dossier {
 pub Dossier is Json
 
 pub fn Dossier.new(form: Form) -> Dossier { Dossier { form } }
-
-pub fn Dossier.addenda(self) -> Addenda {
-  Addenda { declines: @declines, corrections: @corrections }
-}
 
 // It's printed on the record, so that a sheet of paper can be matched with a saved file.
 pub fn check_code(form: Form) -> Text { code_of(json.encode(form)) }

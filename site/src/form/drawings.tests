@@ -2,7 +2,7 @@ import random
 import ../rules/selection { Question }
 import ./archive { read_archive, write_archive }
 import ./dossier { Dossier, is_ready_to_sign }
-import ./elections { counted, stages_of }
+import ./elections { add_list, counted, stages_of }
 import ./examples { tied_example, worked_example }
 
 fn draw_for(form: Form, list: Size) -> Draw {
@@ -39,10 +39,8 @@ test "a drawing doesn't pass to a new list that takes a removed one's place" {
   var form = tied_example()
   form.lists.swap(1, 2)
   record_drawing(edit form, draw_for(form, 2), "Ute", "slips")
-  removed = form.lists.remove(2)
-  id = form.add_list()
-  form.change_list(id, list => (list.name, list.votes) = ("Another", removed.votes))
-  for name in ["Ida", "Eva"] { form.add_nominee(id, name, :woman) }
+  expect form.lists.remove(2).votes == "60"
+  add_list(edit form, "Another", 60, "Ida, w\nEva, w")
   expect proceedings_of(form)?.open_tie() is not none
 }
 
@@ -52,17 +50,13 @@ test "the id of a removed list isn't given to a new one while a drawing remember
   (form.lists[1].votes, form.lists[2].votes) = ("64", "60")
   record_drawing(edit form, draw_for(form, 2), "Ute", "slips")
   _ = form.lists.pop()
-  id = form.add_list()
-  form.change_list(id, list => (list.name, list.votes) = ("Another", "60"))
-  for name in ["Ida", "Eva"] { form.add_nominee(id, name, :woman) }
+  add_list(edit form, "Another", 60, "Ida, w\nEva, w")
   expect proceedings_of(form)?.open_tie() is not none
 }
 
 test "a drawing lapses if its lists have moved up without it, and is kept if a later list goes" {
   var form = tied_example()
-  id = form.add_list()
-  form.change_list(id, list => (list.name, list.votes) = ("Unheard of", "0"))
-  form.add_nominee(id, "Ida", :woman)
+  add_list(edit form, "Unheard of", 0, "Ida, w")
 
   var last = copy form
   record_drawing(edit last, draw_for(last, 0), "Ute", "slips")

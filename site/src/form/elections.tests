@@ -10,6 +10,7 @@ import ./drawings { proceedings_of, record_drawing }
 import ./examples { tied_example, worked_example }
 import ./form { Form, ListEntry, Minority, Nominee }
 import ./pasted { read_people }
+import ./rows { add_rows }
 
 // A complete form for up to 25 seats. The votes have many common factors, so ties are common.
 pub fn tie_heavy_form(seed: Int) -> Form {
@@ -42,6 +43,17 @@ pub fn tie_heavy_form(seed: Int) -> Form {
   }
 }
 
+// Adds a list as the page does, with its people as they'd be pasted, and returns its id.
+pub fn add_list(edit form: Form, name: Str, votes: Int, people: Str) -> ignorable Int {
+  var dossier = Dossier(form)
+  expect add_rows(edit dossier, :list)
+  id = dossier.form.lists[form.lists.size].id
+  expect add_rows(edit dossier, :nominees(id, read_people(people)))
+  form = dossier.form
+  form.change_list(id, list => (list.name, list.votes) = (name, "{votes}"))
+  id
+}
+
 // Each list is its name, its votes and its people, as they'd be pasted. The minimum is for women,
 // and everyone casts a valid vote in person.
 pub fn form_of(seats: Int, minimum: Int, lists: [(Str, Int, Str)]) -> Form {
@@ -60,12 +72,7 @@ pub fn form_of(seats: Int, minimum: Int, lists: [(Str, Int, Str)]) -> Form {
     spoiled: "0",
   }
 
-  for (name, votes, people) in lists {
-    id = form.add_list()
-    form.change_list(id, list => (list.name, list.votes) = (name, "{votes}"))
-    for person in read_people(people) { form.add_nominee(id, person.name, person.gender) }
-  }
-
+  for (name, votes, people) in lists { add_list(edit form, name, votes, people) }
   form
 }
 
@@ -111,6 +118,14 @@ pub fn signed(form: Form) -> Dossier {
   var dossier = Dossier(form)
   sign_all(edit dossier)
   dossier
+}
+
+// Withdraws any signatures, and changes the form.
+pub fn revise(edit dossier: Dossier, change: fn(edit Form)) {
+  var form = copy dossier.form
+  change(edit form)
+  dossier.reopen()
+  expect dossier.revise(form)
 }
 
 pub fn candidate_named(form: Form, name: Str) -> Candidate {

@@ -1,7 +1,7 @@
 // Invented elections to explore.
 import time
 import ../rules/candidates { Gender }
-import ./form { Form, Member }
+import ./form { Form, ListEntry, Member, Nominee }
 
 // Each kind of substitution happens once.
 pub fn worked_example() -> Form {
@@ -74,8 +74,12 @@ pub fn tied_example() -> Form {
   form
 }
 
+// An example's rows are numbered in turn, from 1.
 fn add_list(edit form: Form, name: Str, votes: Str, people: [(Str, Gender)]) {
-  id = form.add_list()
-  form.change_list(id, list => (list.name, list.votes) = (name, votes))
-  for (person, gender) in people { form.add_nominee(id, person, gender) }
+  id = form.ids().size + 1
+  nominees = List.filled_by(people.size, at => {
+    Nominee { id: id + 1 + at, name: people[at].0, gender: people[at].1 }
+  })
+
+  form.lists.push(ListEntry { id, name, votes, nominees })
 }

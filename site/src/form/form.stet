@@ -5,8 +5,6 @@ import time
 import ../rules/candidates { Gender }
 import ../rules/quotient { Quotient }
 import ../rules/selection { Draw }
-import ./corrections { Correction }
-import ./declines { Decline }
 import ./list_positions { follow_removal }
 
 // The committee has to say that there's no minimum, so that one can't just be forgotten.
@@ -67,14 +65,6 @@ pub data Form is Json {
   incidents: Text = "",
 }
 
-// What was entered after the form was signed, and knows its rows by their ids.
-pub data Addenda { declines: List<Decline> = [], corrections: List<Correction> = [] }
-
-fn Addenda.mentions(self, nominee_id: Int) -> Int {
-  @declines.count(decline => decline.nominee_id == nominee_id)
-    + @corrections.count(correction => correction.nominee_id == nominee_id)
-}
-
 pub fn Form.blank() -> Form {
   Form {
     committee: [Member { id: 1 }, Member { id: 2 }, Member { id: 3 }],
@@ -110,45 +100,6 @@ pub fn Form.ids(self) -> List<Int> {
     + @lists.flat_map(list => list.nominees.map(nominee => nominee.id) + [list.id])
 }
 
-// The ids of all who were in a drawing, a decline or a correction, even if they've since been
-// removed.
-pub fn Form.remembered_ids(self, addenda: Addenda) -> List<Int> {
-  @drawings.flat_map(drawing => drawing.list_ids + (drawing.nominee_ids else []))
-    + addenda.declines.map(decline => decline.nominee_id)
-    + addenda.declines.flat_map(decline => decline.drawings.flat_map(drawing => drawing.list_ids))
-    + addenda.corrections.map(correction => correction.nominee_id)
-}
-
-// A removed row's id isn't given out again while it's remembered. So whatever adds a row has to be
-// given the election's addenda, if it has any.
-fn Form.unused_id(self, addenda: Addenda) -> Int {
-  claim every drawing in @drawings {
-    not drawing.list_ids.has(result)
-      and if drawing.nominee_ids is some(people) { not people.has(result) }
-  }
-
-  claim every decline in addenda.declines {
-    decline.nominee_id != result
-      and every drawing in decline.drawings { not drawing.list_ids.has(result) }
-  }
-
-  claim every correction in addenda.corrections { correction.nominee_id != result }
-
-  ((@ids() + @remembered_ids(addenda)).max() else 0) + 1
-}
-
-pub fn Form.add_member(edit self, addenda: Addenda = Addenda {}) -> ignorable Int {
-  id = @unused_id(addenda)
-  @committee.push(Member { id })
-  id
-}
-
-pub fn Form.add_list(edit self, addenda: Addenda = Addenda {}) -> ignorable Int {
-  id = @unused_id(addenda)
-  @lists.push(ListEntry { id })
-  id
-}
-
 // Each of these changes does nothing if its row has gone, as it may have in another tab.
 pub fn Form.change_member(edit self, id: Int, change: fn(edit Member)) {
   if edit @committee.first_where(member => member.id == id) is some(member) { change(edit member) }
@@ -172,37 +123,4 @@ pub fn Form.change_nominee(edit self, id: Int, change: fn(edit Nominee)) {
       change(edit nominee)
     }
   }
-}
-
-pub fn Form.add_nominee(
-  edit self,
-  list_id: Int,
-  name: Str,
-  gender: Gender?,
-  addenda: Addenda = Addenda {},
-) {
-  id = @unused_id(addenda)
-  @change_list(list_id, list => list.nominees.push(Nominee { id, name, gender }))
-}
-
-// They keep their id, by which they're remembered, unless a new row has taken it, even one that's
-// now only remembered too. When they were removed, there were `drawings_then` drawings, and the
-// addenda were `addenda_then`.
-pub fn Form.put_back(
-  edit self,
-  list_id: Int,
-  nominee: Nominee,
-  at: Size,
-  drawings_then: Size,
-  addenda: Addenda = Addenda {},
-  addenda_then: Addenda = Addenda {},
-) {
-  last_drawn = @drawings.find_last_where(drawing => (drawing.nominee_ids else []).has(nominee.id))
-  is_taken = @ids().has(nominee.id)
-    or (last_drawn is some(drawn) and drawn >= drawings_then)
-    or addenda.mentions(nominee.id) > addenda_then.mentions(nominee.id)
-  id = if is_taken { @unused_id(addenda) } else { nominee.id }
-  @change_list(list_id, list => {
-    list.nominees.insert(min(at, list.nominees.size), Nominee { ..nominee, id })
-  })
 }

@@ -1,9 +1,8 @@
 // Reads a ranked list that was copied from a spreadsheet or a document, one person to a line.
 import unicode
 import ../rules/candidates { Gender }
+import ./rows { Newcomer }
 import ./typed { tidy }
-
-pub data PastedPerson { name: Text, gender: Gender? }
 
 table gender_called(word: Str) -> Gender? {
   "w" or "f" or "woman" or "female" or "weiblich" or "frau" => :woman
@@ -32,7 +31,7 @@ pub fn line_out_of_order(text: Str) -> Text? {
 
 // The order of the lines is the ranking, so nobody is read if their numbers give another.
 // A gender is never guessed from a name. If a line doesn't end in one, it's left to be chosen.
-pub fn read_people(text: Str) -> List<PastedPerson> {
+pub fn read_people(text: Str) -> List<Newcomer> {
   if line_out_of_order(text) is not none { return [] }
   lines = text.lines()
     .map(line => split_number(without_ticks(line)).1)
@@ -43,17 +42,17 @@ pub fn read_people(text: Str) -> List<PastedPerson> {
     .filter(person => not person.name.is_empty())
 }
 
-fn read_person(line: Str, all_have_genders: Bool) -> PastedPerson {
+fn read_person(line: Str, all_have_genders: Bool) -> Newcomer {
   (name, word) = split_last_column(line)
 
   // "Erika;Mann" has no gender. "Otto;Berg;Mann" has, and so has "Otto Berg;Mann" among its like.
   has_two_columns = name.bytes.any(byte => parts_columns(byte))
   is_whole_name = has_two_columns or (all_have_genders and name.has(' '))
   if gender_called(word) is some(gender) and (is_whole_name or not also_surnames.has(word)) {
-    return PastedPerson { name: spaced(name), gender }
+    return Newcomer { name: spaced(name), gender }
   }
 
-  PastedPerson { name: spaced(line), gender: none }
+  Newcomer { name: spaced(line), gender: none }
 }
 
 fn parts_columns(byte: u8) -> Bool { byte is '\t' | ';' | ',' }

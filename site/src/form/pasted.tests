@@ -8,18 +8,18 @@ test "a gender is read after a comma, a tab, a semicolon or a bracket" {
     "3;Anna;Berg;Frau",
     "3\tAnna Berg\tw\t",
   )
-  expect read_people(line) == [PastedPerson { name: "Anna Berg", gender: :woman }]
+  expect read_people(line) == [Newcomer { name: "Anna Berg", gender: :woman }]
 }
 
 test "a line that doesn't end in a gender is all name" {
   name = each("Berg, Anna", "Thomas Mann", "Jan Meier (1971)", "Anna Berg, M.")
-  expect read_people(name) == [PastedPerson { name, gender: none }]
+  expect read_people(name) == [Newcomer { name, gender: none }]
 }
 
 test "the lines keep their order, and empty ones are skipped" {
   people = read_people("2. Öz, MÄNNLICH\r\n\r\n3.\n4. Kim, d\n")
   expect people
-    == [PastedPerson { name: "Öz", gender: :man }, PastedPerson { name: "Kim", gender: :diverse }]
+    == [Newcomer { name: "Öz", gender: :man }, Newcomer { name: "Kim", gender: :diverse }]
 }
 
 test line_out_of_order {
@@ -38,14 +38,13 @@ test "each word for a gender is read as that gender" {
     (Gender.diverse, "d diverse divers"),
   ] {
     for word in words.words() {
-      expect read_people("Kim Berg, {word}") == [PastedPerson { name: "Kim Berg", gender }]
+      expect read_people("Kim Berg, {word}") == [Newcomer { name: "Kim Berg", gender }]
     }
   }
 }
 
 test "Erika Mann keeps her surname, and isn't taken for a man" {
-  expect read_people("Anna\tBerg\nErika\tMann")[1]
-    == PastedPerson { name: "Erika Mann", gender: none }
+  expect read_people("Anna\tBerg\nErika\tMann")[1] == Newcomer { name: "Erika Mann", gender: none }
 }
 
 // Any word for a gender that someone may have as a name is among these surnames.
@@ -65,10 +64,10 @@ test "a sheet's rows come back with their whole names, and with just the genders
   words = gender_words[rng.below(gender_words.size)]
 
   // The first row is an ordinary one. The headings, if they're there, are a row to be removed.
-  var lines = List<Text>(), expected = List<PastedPerson>()
+  var lines = List<Text>(), expected = List<Newcomer>()
   if rng.below(2) == 0 {
     lines.push("Vorname{mark}Name")
-    expected.push(PastedPerson { name: "Vorname Name", gender: none })
+    expected.push(Newcomer { name: "Vorname Name", gender: none })
   }
 
   for row in 0..2 + rng.below(5) {
@@ -77,14 +76,14 @@ test "a sheet's rows come back with their whole names, and with just the genders
     line = "{first}{mark}{last}"
     lines.push(if has_genders { "{line}{mark}{words[at]}" } else { line })
     gender = if has_genders { some(Gender.all[at]) } else { none }
-    expected.push(PastedPerson { name: "{first} {last}", gender })
+    expected.push(Newcomer { name: "{first} {last}", gender })
   }
 
   expect read_people(lines.join("\n")) == expected
 }
 
 test "a word that may be a surname is a gender only after a whole name" {
-  expect read_people("Erika;Mann") == [PastedPerson { name: "Erika Mann", gender: none }]
+  expect read_people("Erika;Mann") == [Newcomer { name: "Erika Mann", gender: none }]
   expect read_people("Erika Berg;Frau\nOtto Kay;Mann").map(person => person.gender)
     == [some(:woman), some(:man)]
 }
@@ -125,7 +124,7 @@ test "an x alone in a column isn't a gender, and doesn't hide one" {
     ("Kim Berg, d", "Kim Berg", some(Gender.diverse)),
     ("Malcolm X, m", "Malcolm X", some(Gender.man)),
   )
-  expect read_people(line) == [PastedPerson { name, gender }]
+  expect read_people(line) == [Newcomer { name, gender }]
 }
 
 test "ticks in any columns change nothing about how a sheet is read, or whether it's in order" {

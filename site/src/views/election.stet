@@ -4,7 +4,7 @@ import time
 import ../form/advice { advice_on }
 import ../form/field { Field }
 import ../form/form { Member, Minority }
-import ../state { add_rows, change }
+import ../state { change }
 import ./fields { Mistake, Part, TextField }
 
 pub view ElectionStep() {
@@ -130,7 +130,7 @@ view SecondOpinion() {
 
 view Committee() {
   fn add_member() {
-    add_rows((it, addenda) => it.add_member(addenda))
+    state.add(:member)
     if state.form.committee.last() is some(member) { Window.focus(Field.member(member.id).id()) }
   }
 

@@ -3,16 +3,17 @@ import icons { Icon }
 import extra/sortable { Sortable }
 import ../form/field { Field }
 import ../form/form { ListEntry, Nominee }
+import ../form/rows { Newcomer }
 import ../form/typed { is_blank }
 import ../report/words { gender_label }
 import ../rules/candidates { Gender }
-import ../state { add_rows, change }
+import ../state { change }
 import ./fields { ListMark, Mistake }
 import ./paste_dialog { PasteDialog }
 
 pub view ListsStep() {
   fn add_list() {
-    add_rows((it, addenda) => it.add_list(addenda))
+    state.add(:list)
     if state.form.lists.last() is some(list) { Window.focus(Field.list_name(list.id).id()) }
   }
 
@@ -137,7 +138,7 @@ view NomineeRow(list: ListEntry, number: Int, nominee: Nominee) {
 }
 
 fn add_nominee(list_id: Int) {
-  add_rows((it, addenda) => it.add_nominee(list_id, "", none, addenda))
+  state.add(:nominees(list_id, [Newcomer { name: "", gender: none }]))
   list = state.form.lists.first_where(list => list.id == list_id) else return
   if list.nominees.last() is some(added) { Window.focus(Field.nominee(added.id).id()) }
 }

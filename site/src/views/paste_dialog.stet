@@ -9,11 +9,7 @@ pub view PasteDialog(list_id: Int, number: Int, on.close) {
   live without_gender = @people.count(person => person.gender is none)
 
   fn add_them() {
-    (id, pasted) = (list_id, @people)
-    state.add_rows((form, addenda) => {
-      for person in pasted { form.add_nominee(id, person.name, person.gender, addenda) }
-    })
-
+    state.add(:nominees(list_id, @people))
     on.close()
   }
 
