@@ -12,14 +12,13 @@ import ./form/dossier { Dossier, is_before_count }
 import ./form/drawings { proceedings_of }
 import ./form/field { Field, Step }
 import ./form/final { standing_of }
-import ./form/form { Form, Nominee }
-import ./form/gaps { Gaps, Upset }
-import ./form/typed { is_blank }
+import ./form/form { Form }
 import ./form/review { Problem, review }
-import ./form/rows { NewRows, add_rows, mentions_of }
+import ./form/rows { NewRows, add_rows }
 import ./report/words { date_text }
 import ./rules/candidates { Candidate }
 import ./rules/selection { Draw }
+import ./undo
 
 // What has been entered about a tie, until the drawing is recorded. `decline` is the position of
 // the decline that it's for, if it isn't for the record.
@@ -47,7 +46,7 @@ data Saved is Json {
 // Only `:unsent` outlasts a crash. An Undo that was on offer may not fit what another tab has
 // saved.
 live store =
-  storage.slot("election", Saved {}, area: :unsent, on.outside_change: remove_nominee.stop())
+  storage.slot("election", Saved {}, area: :unsent, on.outside_change: undo.cancel_offers())
 
 // Earlier versions of the page kept the election in `:local`. It waits there while another is open.
 task take_over_earlier_election {
@@ -171,13 +170,16 @@ pub fn is_as_asked(asked_about: Dossier?) -> Bool {
   false
 }
 
+// The same, for a change that this tab hasn't heard of.
+pub fn is_up_to_date() -> Bool { is_as_asked(copy @store.value.dossier) }
+
 fn say_it_changed() {
   toasts.show("The election changed meanwhile, so nothing was done.", kind: :warning)
 }
 
 // It erases only the election that this tab shows.
 pub fn close() {
-  remove_nominee.stop()
+  undo.cancel_offers()
   shown = copy @store.value.dossier
   @store.change(saved => if saved.dossier == shown { saved = Saved {} })
 }
@@ -244,44 +246,4 @@ fn change_dossier(make_change: pure fn(edit Dossier) -> Bool) -> Bool {
 // What's wrong with what was typed in a field. Being empty doesn't count.
 pub fn mistake_in(field: Field) -> Text? {
   @problems.first_where(problem => problem.field == field and not problem.is_empty)?.message
-}
-
-var gaps = Gaps()
-
-fn ranking_of(list_id: Int) -> List<Nominee>? {
-  @form.lists.first_where(list => list.id == list_id)?.nominees
-}
-
-pub fn reorder(list_id: Int, move: pure fn(edit List<Nominee>)) {
-  before = ranking_of(list_id)
-  change(it => it.change_list(list_id, list => move(edit list.nominees)))
-  if ranking_of(list_id) != before { @gaps.upset(list_id, :reordered) }
-}
-
-pub fn remove_list(list_id: Int) {
-  change(it => it.remove_list(list_id))
-  if ranking_of(list_id) is none { @gaps.upset(list_id, :list_removed) }
-}
-
-pub action remove_nominee(list_id: Int, nominee: Nominee, at: Size) {
-  overlap if running
-
-  (id, mentions) = (nominee.id, mentions_of(@dossier, nominee.id))
-  gap = @gaps.leave(list_id, at)
-  change(it => it.change_list(list_id, list => list.nominees.retain(other => other.id != id)))
-  if is_blank(nominee.name) { return }
-  if not await toasts.show_with_button("Removed {nominee.name}.", "Undo") { return }
-  if @gaps.upset_of(gap) is some(upset) {
-    toasts.show("{nominee.name} can’t be put back, since {why_not(upset)}.", kind: :warning)
-    return
-  }
-
-  // The gaps know nothing of what another tab has done to the list.
-  if not is_as_asked(copy @store.value.dossier) { return }
-  if add(:put_back(list_id, @gaps.position_of(gap), nominee, mentions)) { @gaps.fill(gap) }
-}
-
-table why_not(upset: Upset) -> Str {
-  :reordered    => "the list has been reordered meanwhile"
-  :list_removed => "the list has been removed"
 }

@@ -8,6 +8,7 @@ import ../form/typed { is_blank }
 import ../report/words { gender_label }
 import ../rules/candidates { Gender }
 import ../state { change }
+import ../undo
 import ./fields { ListMark, Mistake }
 import ./paste_dialog { PasteDialog }
 
@@ -59,7 +60,7 @@ view ListCard(list: ListEntry, position: Size) {
         name={nominee => nominee.name}
         label="Candidates of list {number}"
         by_handle_only
-        on.move={state.reorder(id, rows => value.apply(edit rows, nominee => nominee.id))}
+        on.move={undo.reorder(id, rows => value.apply(edit rows, nominee => nominee.id))}
       >
         view row(nominee) {
           <NomineeRow list={list} number={number} nominee={nominee}/>
@@ -129,7 +130,7 @@ view NomineeRow(list: ListEntry, number: Int, nominee: Nominee) {
     <button
       class="ghost icon"
       aria-label="Remove {@place}"
-      on.click={state.remove_nominee(list.id, nominee, @at)}
+      on.click={undo.remove_nominee(list.id, nominee, @at)}
     >
       <Icon name={icons.x}/>
     </button>
@@ -152,5 +153,5 @@ action remove_list(list: ListEntry, number: Int) {
     if not await state.confirm("Remove list {number}?", detail, "Remove") { return }
   }
 
-  state.remove_list(list.id)
+  undo.remove_list(list.id)
 }
