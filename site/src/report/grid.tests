@@ -12,7 +12,7 @@ test "the table marks each seat once, at its own quotient, and shows every tied 
   for form in stages_of(each(0..200)) {
     proceedings = counted(form)
     cells = List.filled_by(form.lists.size, list => column_of(proceedings, list)).flat_map(it => it)
-    seats = proceedings.correction?.seats else proceedings.award.seats
+    seats = proceedings.adjustment?.seats else proceedings.award.seats
     tied = proceedings.open_tie()?.quotients else []
     expect cells.filter(cell => cell.1 == :tied).map(cell => cell.0) == tied
 

@@ -1,7 +1,7 @@
 // Explains what the minimum for the gender in the minority required, one substitution at a time.
 import ../rules/candidates { Gender }
 import ../rules/count { Proceedings }
-import ../rules/minimum { Correction, Substitution, minority_seats, shortfall }
+import ../rules/minimum { Substitution, minority_seats, shortfall }
 import ./words { Language, division, list_title, seat_count }
 
 pub fn group_name(gender: Gender, language: Language) -> Text {
@@ -42,7 +42,7 @@ pub fn reasons(proceedings: Proceedings, step: Substitution, language: Language)
 fn why_leaving(proceedings: Proceedings, step: Substitution, language: Language) -> Text {
   (name, quotient) = (step.leaving.holder.name, step.leaving.quotient)
   is_by_lots = step.turn is :held(_)
-    or (proceedings.correction?.lots is some(:held(draw)) and draw.drawn.has(quotient))
+    or (proceedings.adjustment?.lots is some(:held(draw)) and draw.drawn.has(quotient))
   language.pick(
     "Of the members who aren’t of the minority gender, none has a lower quotient than {name} ({division(quotient)}){by_lots(is_by_lots, language)}.",
     "Unter den Gewählten, die nicht dem Geschlecht in der Minderheit angehören, hat niemand eine niedrigere Höchstzahl als {name} ({division(quotient)}){by_lots(is_by_lots, language)}.",

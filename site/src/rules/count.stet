@@ -8,9 +8,7 @@ import ./entitlement {
   draw_only_tied_turns, go_to_the_entitled, has_to_move_a_seat, is_tie_to_go_first,
   is_tie_to_receive, take_turns_by_lots,
 }
-import ./minimum {
-  Correction, Substitution, correct, is_tie_to_give_way, is_traced, minority_seats,
-}
+import ./minimum { Adjustment, Substitution, adjust, is_tie_to_give_way, is_traced, minority_seats }
 import ./selection { Draw, Lots, Tie, can_be_drawn, is_drawing_for }
 
 part proofs/count
@@ -32,18 +30,18 @@ pub type Council { pub readonly seats: List<Seat>, pub readonly reserves: List<C
 
 pub type Outcome = stopped(Tie) | decided(Council)
 
-// Each stage of the count, for the record to explain. There's no `correction` until the last seat
+// Each stage of the count, for the record to explain. There's no `adjustment` until the last seat
 // has been awarded.
-pub data Proceedings { contest: Contest, award: Award, correction: Correction?, outcome: Outcome }
+pub data Proceedings { contest: Contest, award: Award, adjustment: Adjustment?, outcome: Outcome }
 
 // Equal quotients compete for too few places, at the point that the count has reached.
 pub spec fn Proceedings.is_held_up_by(self, tie: Tie) -> Bool {
   won = @award.seats
-  correction = @correction else return is_tie_for_last_seats(@contest, tie)
+  adjustment = @adjustment else return is_tie_for_last_seats(@contest, tie)
   is_tie_to_give_way(@contest, won, tie)
-    or is_tie_to_go_first(@contest, won, correction.substitutions, tie)
-    or (is_tie_to_receive(@contest, won, correction.substitutions, tie)
-      and has_to_move_a_seat(@contest, won, correction.substitutions, correction.seats))
+    or is_tie_to_go_first(@contest, won, adjustment.substitutions, tie)
+    or (is_tie_to_receive(@contest, won, adjustment.substitutions, tie)
+      and has_to_move_a_seat(@contest, won, adjustment.substitutions, adjustment.seats))
 }
 
 // Each tied quotient has the votes that its list has now.
@@ -59,14 +57,14 @@ pub fn count(contest: Contest, draws: [Draw]) -> Proceedings {
   claim terminates
   claim never panics
   claim result.contest == contest and result.award == award(contest, draws)
-  claim if result.correction is some(correction) {
-    correction == correct(contest, result.award.seats, draws)
+  claim if result.adjustment is some(adjustment) {
+    adjustment == adjust(contest, result.award.seats, draws)
   }
 
   // There's a council just when no tie is open, and it's the one that the stages lead to.
   claim (result.outcome is :decided(_))
-    == (result.award.lots is not :awaited(_) and result.correction?.open_tie is none)
-  claim if result.outcome is :decided(council) { result.correction?.seats == council.seats }
+    == (result.award.lots is not :awaited(_) and result.adjustment?.open_tie is none)
+  claim if result.outcome is :decided(council) { result.adjustment?.seats == council.seats }
 
   // It stops only for a tie that decides a seat, which the committee can draw and hasn't yet.
   claim if result.outcome is :stopped(tie) {
@@ -112,26 +110,26 @@ pub fn count(contest: Contest, draws: [Draw]) -> Proceedings {
   won = award(contest, draws)
   proof ties_fit_the_votes(contest, won.seats, [])
   if won.lots is :awaited(tie) {
-    return Proceedings { contest, award: won, correction: none, outcome: :stopped(tie) }
+    return Proceedings { contest, award: won, adjustment: none, outcome: :stopped(tie) }
   }
 
-  correction = correct(contest, won.seats, draws)
+  adjustment = adjust(contest, won.seats, draws)
 
   // A tie that follows the substitutions is among the lists' present votes too.
-  proof ties_fit_the_votes(contest, won.seats, correction.substitutions)
-  proof steps_fit_the_votes(contest, won.seats, correction.substitutions)
+  proof ties_fit_the_votes(contest, won.seats, adjustment.substitutions)
+  proof steps_fit_the_votes(contest, won.seats, adjustment.substitutions)
   prove if contest.minimum is some(minimum) {
-    minority_seats(contest, correction.seats)
-      == correction.seats.count(seat => seat.holder.gender == minimum.gender)
+    minority_seats(contest, adjustment.seats)
+      == adjustment.seats.count(seat => seat.holder.gender == minimum.gender)
   }
 
-  prove won.seats.size == contest.seats or correction.seats == won.seats
-  outcome: Outcome = match correction.open_tie {
+  prove won.seats.size == contest.seats or adjustment.seats == won.seats
+  outcome: Outcome = match adjustment.open_tie {
     some(tie) => :stopped(tie)
-    none => :decided(council_of(contest, correction.seats))
+    none => :decided(council_of(contest, adjustment.seats))
   }
 
-  Proceedings { contest, award: won, correction, outcome }
+  Proceedings { contest, award: won, adjustment, outcome }
 }
 
 fn council_of(contest: Contest, seats: [Seat]) -> Council {
@@ -161,12 +159,12 @@ pub fn Proceedings.open_tie(self) -> Tie? {
 }
 
 pub fn Proceedings.substitutions(self) -> List<Substitution> {
-  claim match @correction {
-    some(correction) => result == correction.substitutions
+  claim match @adjustment {
+    some(adjustment) => result == adjustment.substitutions
     none => result.is_empty()
   }
 
-  @correction?.substitutions else []
+  @adjustment?.substitutions else []
 }
 
 // The drawings of lots that this count relied on, in the order that they were needed.
@@ -174,19 +172,19 @@ pub fn Proceedings.draws(self) -> List<Draw> {
   claim every draw: Draw {
     result.has(draw)
       == (@award.lots == :held(draw)
-        or (@correction is some(correction)
-          and (correction.lots == :held(draw)
-            or correction.next_turn == :held(draw)
-            or any step in correction.substitutions {
+        or (@adjustment is some(adjustment)
+          and (adjustment.lots == :held(draw)
+            or adjustment.next_turn == :held(draw)
+            or any step in adjustment.substitutions {
               step.turn == :held(draw) or step.lots == :held(draw)
             })))
   }
 
   var stages: List<Lots> = [@award.lots]
-  if @correction is some(correction) {
-    stages.push(correction.lots)
-    stages.extend(correction.substitutions.flat_map(step => [step.turn, step.lots]))
-    stages.push(correction.next_turn)
+  if @adjustment is some(adjustment) {
+    stages.push(adjustment.lots)
+    stages.extend(adjustment.substitutions.flat_map(step => [step.turn, step.lots]))
+    stages.push(adjustment.next_turn)
   }
 
   stages.filter_map(lots => if lots is :held(draw) { draw } else { none })

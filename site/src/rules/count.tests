@@ -10,7 +10,7 @@ test "someone who gave way is their list's first reserve" {
   expect council.reserves.map(reserve => reserve.name) == ["A2", "A3", "B2"]
 }
 
-test "one count can need lots at each of its three stages" {
+test "one count can need lots for the last seat, for who gives way and for where a seat moves" {
   contest = contest_of(2, 1, [(50, "m"), (50, "m"), (50, "m"), (20, "w"), (20, "w")])
   var draws = List<Draw>()
   while count(contest, draws).open_tie() is some(tie) {

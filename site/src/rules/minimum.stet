@@ -29,7 +29,7 @@ pub fn Substitution.is_transfer(self) -> Bool { @leaving.holder.list != @enterin
 // `lots` is about who gives way. `open_tie` is that tie or a later one, if it's still undecided.
 // `next_turn` is the `turn` of the substitution that it holds up, which may have been drawn
 // already.
-pub data Correction {
+pub data Adjustment {
   seats: List<Seat>,
   substitutions: List<Substitution>,
   lots: Lots,
@@ -105,20 +105,20 @@ pub spec fn is_tie_to_give_way(contest: Contest, won: [Seat], tie: Tie) -> Bool 
 pub spec fn are_turns_drawn(
   contest: Contest,
   won: [Seat],
-  correction: Correction,
+  adjustment: Adjustment,
   draws: [Draw],
 ) -> Bool {
-  steps = correction.substitutions
+  steps = adjustment.substitutions
   take_turns_by_lots(steps)
     and draw_only_tied_turns(contest, won, steps)
     and (every step in steps { are_as_recorded(step.turn, draws) })
-    and are_as_recorded(correction.next_turn, draws)
-    and if tie_of(correction.next_turn) is some(tie) {
+    and are_as_recorded(adjustment.next_turn, draws)
+    and if tie_of(adjustment.next_turn) is some(tie) {
       is_tie_to_go_first(contest, won, steps, tie)
     }
 }
 
-pub fn correct(contest: Contest, won: [Seat], draws: [Draw]) -> Correction {
+pub fn adjust(contest: Contest, won: [Seat], draws: [Draw]) -> Adjustment {
   proved require are_properly_held(contest, won)
   proved require every seat in won { seat.quotient.divisor == seat.holder.place }
   proved require share_no_quotient(won) and skip_no_quotient(won)
@@ -177,10 +177,10 @@ pub fn correct(contest: Contest, won: [Seat], draws: [Draw]) -> Correction {
   (leavers, lots) = choose_leavers(contest, won, needed, draws)
   if lots is :awaited(tie) {
     proof no_turns_at_first(contest, won)
-    return Correction { seats: won, substitutions: [], lots, open_tie: tie }
+    return Adjustment { seats: won, substitutions: [], lots, open_tie: tie }
   }
 
-  Correction { ..substitute(contest, won, leavers, draws), lots }
+  substitute(contest, won, leavers, lots, draws)
 }
 
 // The positions of the lowest seats that the minority doesn't hold, from the lowest up.
@@ -229,8 +229,15 @@ fn choose_leavers(contest: Contest, won: [Seat], count: Size, draws: [Draw]) -> 
   (positions, selection.lots)
 }
 
-// Hands over these seats from the lowest up, as far as that's possible without more lots.
-fn substitute(contest: Contest, won: [Seat], leavers: [Size], draws: [Draw]) -> Correction {
+// Hands over these seats from the lowest up, as far as that's possible without more lots. `lots`
+// are those by which the `leavers` were chosen.
+fn substitute(
+  contest: Contest,
+  won: [Seat],
+  leavers: [Size],
+  lots: Lots,
+  draws: [Draw],
+) -> Adjustment {
   proved require are_properly_held(contest, won)
   proved require has_no_repeats(leavers) and leavers.size <= waiting_for(contest, won).size
   proved require every at in leavers { at < won.size and not contest.is_minority(won[at].holder) }
@@ -239,7 +246,7 @@ fn substitute(contest: Contest, won: [Seat], leavers: [Size], draws: [Draw]) -> 
   claim are_properly_held(contest, result.seats) and share_no_quotient(result.seats)
   claim is_traced(contest, won, result.seats, result.substitutions)
   claim go_to_the_entitled(contest, won, result.substitutions)
-  claim are_turns_drawn(contest, won, result, draws)
+  claim are_turns_drawn(contest, won, result, draws) and result.lots == lots
   claim minority_seats(contest, result.seats)
     == minority_seats(contest, won) + result.substitutions.size
   claim every step in result.substitutions { are_as_recorded(step.lots, draws) }
@@ -300,7 +307,7 @@ fn substitute(contest: Contest, won: [Seat], leavers: [Size], draws: [Draw]) -> 
     (next, turn) = whose_turn(won, pending, substitutions, waiting, draws)
     proof turn_ties_by_right(contest, won, leavers, substitutions, seats, pending, waiting, turn)
     if turn is :awaited(tie) {
-      return Correction { seats, substitutions, lots: :not_needed, open_tie: tie, next_turn: turn }
+      return Adjustment { seats, substitutions, lots, open_tie: tie, next_turn: turn }
     }
 
     spec was_pending = pending
@@ -317,7 +324,7 @@ fn substitute(contest: Contest, won: [Seat], leavers: [Size], draws: [Draw]) -> 
       succession.lots,
     )
     if succession.lots is :awaited(tie) {
-      return Correction { seats, substitutions, lots: :not_needed, open_tie: tie, next_turn: turn }
+      return Adjustment { seats, substitutions, lots, open_tie: tie, next_turn: turn }
     }
 
     entering = succession.entering else panic("no lots are awaited")
@@ -336,7 +343,7 @@ fn substitute(contest: Contest, won: [Seat], leavers: [Size], draws: [Draw]) -> 
   }
 
   proof turns_are_by_lots(won, substitutions, pending, waiting)
-  Correction { seats, substitutions, lots: :not_needed, open_tie: none }
+  Adjustment { seats, substitutions, lots, open_tie: none }
 }
 
 // Which of the `pending` seats is handed over next. Among equal quotients that's up to lots, unless

@@ -1,68 +1,68 @@
 import ./award { award }
 import ./fixtures { contest_of, holders }
 
-fn corrected(contest: Contest, draws: [Draw] = []) -> Correction {
-  correct(contest, award(contest, []).seats, draws)
+fn adjusted(contest: Contest, draws: [Draw] = []) -> Adjustment {
+  adjust(contest, award(contest, []).seats, draws)
 }
 
-fn drawing(correction: Correction, list: Size) -> Draw {
-  tie = correction.open_tie else panic("there's no tie")
+fn drawing(adjustment: Adjustment, list: Size) -> Draw {
+  tie = adjustment.open_tie else panic("there's no tie")
   Draw { tie, drawn: tie.quotients.filter(quotient => quotient.list == list) }
 }
 
 test "nothing changes if the minimum is already met" {
-  correction = corrected(contest_of(3, 1, [(100, "mwm"), (60, "mw")]))
-  expect holders(correction.seats) == "A1 B1 A2" and correction.substitutions.is_empty()
+  adjustment = adjusted(contest_of(3, 1, [(100, "mwm"), (60, "mw")]))
+  expect holders(adjustment.seats) == "A1 B1 A2" and adjustment.substitutions.is_empty()
 }
 
 test "the lowest seat goes to the first woman on its own list" {
-  correction = corrected(contest_of(3, 1, [(100, "mmmww"), (60, "mw")]))
-  expect holders(correction.seats) == "A1 B1 A4"
-  expect not correction.substitutions[0].is_transfer()
+  adjustment = adjusted(contest_of(3, 1, [(100, "mmmww"), (60, "mw")]))
+  expect holders(adjustment.seats) == "A1 B1 A4"
+  expect not adjustment.substitutions[0].is_transfer()
 }
 
 test "a woman on the lowest seat keeps it, and the man above her gives way" {
-  expect holders(corrected(contest_of(3, 2, [(100, "mww"), (60, "mw")])).seats) == "A1 B2 A2"
+  expect holders(adjusted(contest_of(3, 2, [(100, "mww"), (60, "mw")])).seats) == "A1 B2 A2"
 }
 
 test "a list with no woman left loses the seat to the next quotient of a list that has one" {
   // The unused quotients are A's 33⅓, B's 30, C's 45 and D's 35, but C has no woman.
-  correction = corrected(contest_of(3, 1, [(100, "mmm"), (60, "mw"), (45, "m"), (35, "mw")]))
-  expect holders(correction.seats) == "A1 B1 D2"
-  expect correction.substitutions[0].is_transfer()
+  adjustment = adjusted(contest_of(3, 1, [(100, "mmm"), (60, "mw"), (45, "m"), (35, "mw")]))
+  expect holders(adjustment.seats) == "A1 B1 D2"
+  expect adjustment.substitutions[0].is_transfer()
 }
 
 test "a list that has received a seat competes for another with its next quotient" {
   contest = contest_of(3, 3, [(900, "mmm"), (100, "www"), (40, "w")])
-  expect holders(corrected(contest).seats) == "C1 B2 B1"
+  expect holders(adjusted(contest).seats) == "C1 B2 B1"
 }
 
 test "the seat stays where it is if no list has a woman left" {
   contest = contest_of(3, 2, [(100, "mmm"), (60, "mw"), (0, "w")])
-  correction = corrected(contest)
-  expect holders(correction.seats) == "A1 B1 B2"
-  expect shortfall(contest, correction.seats) == 1
+  adjustment = adjusted(contest)
+  expect holders(adjustment.seats) == "A1 B1 B2"
+  expect shortfall(contest, adjustment.seats) == 1
 }
 
 test "someone who is neither a woman nor a man isn't of the minority gender, and gives way" {
-  expect holders(corrected(contest_of(3, 1, [(100, "mdw"), (60, "mw")])).seats) == "A1 B1 A3"
+  expect holders(adjusted(contest_of(3, 1, [(100, "mdw"), (60, "mw")])).seats) == "A1 B1 A3"
 }
 
 test "if two share the lowest quotient and one has to give way, lots decide" {
   contest = contest_of(3, 1, [(100, "mmw"), (50, "mw")])
-  waiting = corrected(contest)
+  waiting = adjusted(contest)
   expect waiting.open_tie?.question == :giving_way and waiting.substitutions.is_empty()
-  expect holders(corrected(contest, draws: [drawing(waiting, 0)]).seats) == "A1 A3 B1"
-  expect holders(corrected(contest, draws: [drawing(waiting, 1)]).seats) == "A1 A2 B2"
+  expect holders(adjusted(contest, draws: [drawing(waiting, 0)]).seats) == "A1 A3 B1"
+  expect holders(adjusted(contest, draws: [drawing(waiting, 1)]).seats) == "A1 A2 B2"
 }
 
-test "if both have to give way, there's nothing to draw" {
-  expect holders(corrected(contest_of(3, 2, [(100, "mmw"), (50, "mw")])).seats) == "A1 A3 B2"
+test "if both have to give way and neither seat moves, there's nothing to draw" {
+  expect holders(adjusted(contest_of(3, 2, [(100, "mmw"), (50, "mw")])).seats) == "A1 A3 B2"
 }
 
 test "if two lists have the same claim to a seat that moves, lots decide" {
   contest = contest_of(3, 1, [(300, "mmm"), (40, "w"), (40, "mw")])
-  waiting = corrected(contest)
+  waiting = adjusted(contest)
   expect waiting.open_tie?.question == :receiving
-  expect holders(corrected(contest, draws: [drawing(waiting, 2)]).seats) == "A1 A2 C2"
+  expect holders(adjusted(contest, draws: [drawing(waiting, 2)]).seats) == "A1 A2 C2"
 }

@@ -34,7 +34,7 @@ view Stages(proceedings: Proceedings) {
     </p>
     <Quotients proceedings={proceedings} language={:english}/>
   </Part>
-  if proceedings.correction is not none {
+  if proceedings.adjustment is not none {
     <Part title="The minimum for the minority gender" source="Mindestsitze · § 15(5) WO">
       <Substitutions proceedings={proceedings} language={:english}/>
     </Part>
