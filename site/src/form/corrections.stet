@@ -2,8 +2,7 @@
 // so a correction can't move anyone. It only changes what a row is called.
 import json { Json }
 import ../rules/candidates { Candidate, identity_of }
-import ./declines { row_of }
-import ./form { Form }
+import ./form { Form, row_of }
 import ./review { review }
 import ./soundness { is_sound }
 import ./typed { is_blank, tidy }
@@ -13,9 +12,9 @@ import ./typed { is_blank, tidy }
 pub data Correction is Json { nominee_id: Int, in_form: Text, old_name: Text, new_name: Text }
 
 // What comes of one correction. `name_taken` means that a reopened form gave it to someone else.
-pub type Fate = applies | row_removed | row_retyped | name_taken
+pub type CorrectionStatus = applies | row_removed | row_retyped | name_taken
 
-pub data Listed { correction: Correction, fate: Fate }
+pub data ListedCorrection { correction: Correction, status: CorrectionStatus }
 
 // `person` is the candidate as the record has them, and `name` is what they're called now.
 pub data Row { id: Int, person: Candidate, name: Text, identity: Text }
@@ -24,7 +23,7 @@ pub data Row { id: Int, person: Candidate, name: Text, identity: Text }
 pub type Objection = blank | unchanged | taken(by: Row)
 
 // What each candidate is called, and what came of each correction.
-pub type Names { pub readonly rows: List<Row>, pub readonly listed: List<Listed> }
+pub type Names { pub readonly rows: List<Row>, pub readonly listed: List<ListedCorrection> }
   // No two candidates have names that are taken for one, so nobody is shown in two places.
   claim every row in @rows { row.identity == identity_of(row.name) }
   claim every later in 0..@rows.size {
@@ -74,14 +73,14 @@ pub fn Names.objection(self, person: Candidate, typed: Str) -> Objection? {
 
 // A correction changes the name in its own row or nothing, and is listed with which it was.
 spec fn is_next(before: Names, correction: Correction, after: Names) -> Bool {
-  fate = after.listed.last()?.fate else return false
-  after.listed == before.listed + [Listed { correction, fate }]
+  status = after.listed.last()?.status else return false
+  after.listed == before.listed + [ListedCorrection { correction, status }]
     and after.rows.size == before.rows.size
     and match before.rows.find_where(row => row.id == correction.nominee_id) {
-      none => fate is :row_removed and after.rows == before.rows
-      some(own) => fate == fate_in(before, before.rows[own].person, correction)
+      none => status is :row_removed and after.rows == before.rows
+      some(own) => status == status_in(before, before.rows[own].person, correction)
         and every at, was in before.rows {
-          name = if at == own and fate is :applies { correction.new_name } else { was.name }
+          name = if at == own and status is :applies { correction.new_name } else { was.name }
           after.rows[at].id == was.id
             and after.rows[at].person == was.person
             and after.rows[at].name == name
@@ -89,7 +88,7 @@ spec fn is_next(before: Names, correction: Correction, after: Names) -> Bool {
     }
 }
 
-spec fn fate_in(names: Names, person: Candidate, correction: Correction) -> Fate {
+spec fn status_in(names: Names, person: Candidate, correction: Correction) -> CorrectionStatus {
   if person.name != correction.in_form { return :row_retyped }
   if names.is_taken(person, correction.new_name) { :name_taken } else { :applies }
 }
@@ -97,12 +96,12 @@ spec fn fate_in(names: Names, person: Candidate, correction: Correction) -> Fate
 fn Names.then(take self, correction: Correction) -> Names {
   claim is_next(old self, correction, result)
 
-  fate = @apply(correction)
-  @listed.push(Listed { correction, fate })
+  status = @apply(correction)
+  @listed.push(ListedCorrection { correction, status })
   self
 }
 
-fn Names.apply(edit self, correction: Correction) -> Fate {
+fn Names.apply(edit self, correction: Correction) -> CorrectionStatus {
   at = @rows.find_where(row => row.id == correction.nominee_id) else return :row_removed
   if @rows[at].person.name != correction.in_form { return :row_retyped }
   identity = identity_of(correction.new_name)

@@ -13,7 +13,9 @@ fn called(dossier: Dossier, name: Str) -> Text {
   names_in(dossier).row_for(candidate_named(dossier.form, name)).name
 }
 
-fn fates(dossier: Dossier) -> List<Fate> { names_in(dossier).listed.map(it => it.fate) }
+fn statuses(dossier: Dossier) -> List<CorrectionStatus> {
+  names_in(dossier).listed.map(it => it.status)
+}
 
 fn sign_again(edit dossier: Dossier, change: fn(edit Form)) {
   revise(edit dossier, change)
@@ -86,31 +88,32 @@ test "a correction follows its row, and applies while the form has the name that
     form.lists.swap(0, 1)
   })
 
-  expect called(dossier, "Dirk Lehmann") == "Dirk Leeman" and fates(dossier) == [:applies, :applies]
+  expect called(dossier, "Dirk Lehmann") == "Dirk Leeman"
+    and statuses(dossier) == [:applies, :applies]
 
   sign_again(edit dossier, form => form.lists[0].nominees[3].name = "Dirk Lehman")
   expect called(dossier, "Dirk Lehman") == "Dirk Lehman"
   expect correct(edit dossier, "Dirk Lehman", "Dirk Roth")
-  expect fates(dossier) == [:row_retyped, :row_retyped, :applies]
+  expect statuses(dossier) == [:row_retyped, :row_retyped, :applies]
 
   sign_again(edit dossier, form => form.lists[0].nominees[3].name = "Dirk Lehmann")
   expect called(dossier, "Dirk Lehmann") == "Dirk Leeman"
-  expect fates(dossier) == [:applies, :applies, :row_retyped]
+  expect statuses(dossier) == [:applies, :applies, :row_retyped]
 
   sign_again(edit dossier, form => form.lists[0].nominees.truncate(3))
-  expect fates(dossier) == [:row_removed, :row_removed, :row_removed]
+  expect statuses(dossier) == [:row_removed, :row_removed, :row_removed]
 }
 
 test "a correction has no effect once the form gives its new name to someone else" {
   var dossier = signed(worked_example())
   expect correct(edit dossier, "Markus Vogel", "Marcus Vogel")
   sign_again(edit dossier, form => form.lists[1].nominees[0].name = "Vogel, Marcus")
-  expect called(dossier, "Markus Vogel") == "Markus Vogel" and fates(dossier) == [:name_taken]
+  expect called(dossier, "Markus Vogel") == "Markus Vogel" and statuses(dossier) == [:name_taken]
 
   expect correct(edit dossier, "Vogel, Marcus", "Dirk Lehmann")
   expect correct(edit dossier, "Markus Vogel", "Marcus Vogel")
   expect called(dossier, "Markus Vogel") == "Marcus Vogel"
-  expect fates(dossier) == [:name_taken, :applies, :applies]
+  expect statuses(dossier) == [:name_taken, :applies, :applies]
 }
 
 test "the second code covers every correction, even one that takes another back" {
@@ -155,7 +158,7 @@ test "a correction doesn't pass to someone who's typed in again, but comes back 
   expect correct(edit dossier, "Hanna Thiele", "Hanna Thiel")
   (typed_again, put_back) = ways_back(dossier)
   sign_with_last_row(edit dossier, typed_again)
-  expect called(dossier, "Hanna Thiele") == "Hanna Thiele" and fates(dossier) == [:row_removed]
+  expect called(dossier, "Hanna Thiele") == "Hanna Thiele" and statuses(dossier) == [:row_removed]
 
   sign_with_last_row(edit dossier, put_back)
   expect called(dossier, "Hanna Thiele") == "Hanna Thiel"
@@ -169,7 +172,7 @@ test "a newcomer's correction doesn't pass to someone who's put back by Undo" {
   expect dossier.corrections[0].nominee_id == worked_example().lists[2].nominees[3].id
 
   sign_with_last_row(edit dossier, put_back)
-  expect called(dossier, "Hanna Thiele") == "Hanna Thiele" and fates(dossier) == [:row_removed]
+  expect called(dossier, "Hanna Thiele") == "Hanna Thiele" and statuses(dossier) == [:row_removed]
 }
 
 test "a file is refused if a correction remembers an id that no new row could follow" {

@@ -8,7 +8,7 @@ import ../rules/roster { Effect, Refill, Roster }
 import ../rules/selection { Draw, Tie }
 import ../rules/vacancy { follows_the_rules }
 import ./drawings { is_attested, roster_of }
-import ./form { Drawing, Form }
+import ./form { Drawing, Form, row_of }
 import ./list_positions { is_recorded_as, present_draw }
 import ./typed { is_blank }
 
@@ -38,10 +38,6 @@ pub spec fn keeps_declines(before: [Decline], after: [Decline]) -> Bool {
           and (drawing.withdrawn_because is none or kept == drawing)
       }
   }
-}
-
-pub fn row_of(form: Form, candidate: Candidate) -> Int? {
-  (try form.lists.get(candidate.list)).nominees.get(candidate.place - 1)?.id
 }
 
 fn Decline.stands_for(self, form: Form, candidate: Candidate) -> Bool {
@@ -74,9 +70,9 @@ pub fn Decline.counting_drawing(self, form: Form, effect: Effect) -> Size? {
   try @drawings.find_where(drawing => present_draw(form, drawing) == draw)
 }
 
-// The members and the reserves. However the seats change hands, and even while a tie is open,
-// they're everyone who could be elected and has no decline that stands.
-pub fn who_may_decline(form: Form, contest: Contest, declines: [Decline]) -> List<Candidate> {
+// Just these may decline, or have their names corrected. However the seats change hands, and even
+// while a tie is open, they're everyone who could be elected and has no decline that stands.
+pub fn members_and_reserves(form: Form, contest: Contest, declines: [Decline]) -> List<Candidate> {
   claim every person: Candidate {
     result.has(person)
       == (contest.contenders().has(person) and every decline in declines {

@@ -190,7 +190,7 @@ test "however people decline and withdraw, the lots lead to a council of just th
     left = names_in(council_of(dossier)).sorted()
     expect left == everyone.filter(name => not gone.has(name)).sorted()
     expect left
-      == who_may_decline(form, before.contest, dossier.declines).map(it => it.name).sorted()
+      == members_and_reserves(form, before.contest, dossier.declines).map(it => it.name).sorted()
   }
 
   expect read_archive(write_archive(dossier)) == dossier

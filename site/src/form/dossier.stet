@@ -7,9 +7,9 @@ import time
 import ../rules/candidates { Candidate }
 import ../rules/selection { Draw, is_drawing_for }
 import ./corrections { Correction, names_of }
-import ./declines { Decline, TiedDecline, aftermath_of, keeps_declines, row_of, who_may_decline }
+import ./declines { Decline, TiedDecline, aftermath_of, keeps_declines, members_and_reserves }
 import ./drawings { can_record, has_present_names, new_drawing, proceedings_of, withdraw }
-import ./form { Form, keeps_drawings }
+import ./form { Form, keeps_drawings, row_of }
 import ./review { review }
 import ./soundness { has_heading, is_sound }
 import ./typed { is_blank, tidy }
@@ -169,7 +169,7 @@ pub fn Dossier.decline(
       and @form.counted_on is some(day)
       and day <= declined_on <= today
       and proceedings_of(@form) is some(proceedings)
-      and who_may_decline(@form, proceedings.contest, old @declines).has(person))
+      and members_and_reserves(@form, proceedings.contest, old @declines).has(person))
   claim if result {
     row_of(@form, person) is some(nominee_id)
       and names_of(@form, @corrections)?.row_for(person).name is some(name)
@@ -180,7 +180,7 @@ pub fn Dossier.decline(
 
   if not @is_signed() or is_before_count(@form, declined_on) or declined_on > today { return false }
   proceedings = proceedings_of(@form) else panic("a signed form is counted")
-  if not who_may_decline(@form, proceedings.contest, @declines).has(person) { return false }
+  if not members_and_reserves(@form, proceedings.contest, @declines).has(person) { return false }
   names = names_of(@form, @corrections) else panic("a signed form is counted")
   row = names.row_for(person)
   @declines.push(Decline { nominee_id: row.id, name: row.name, declined_on })
@@ -265,7 +265,7 @@ pub fn Dossier.correct(edit self, person: Candidate, typed: Str) -> ignorable Bo
   claim result
     == ((old self).is_signed()
       and proceedings_of(@form) is some(proceedings)
-      and who_may_decline(@form, proceedings.contest, @declines).has(person)
+      and members_and_reserves(@form, proceedings.contest, @declines).has(person)
       and names_of(@form, old @corrections) is some(names)
       and names.objection(person, typed) is none)
   claim if result {
@@ -293,7 +293,7 @@ pub fn Dossier.correct(edit self, person: Candidate, typed: Str) -> ignorable Bo
 
   if not @is_signed() { return false }
   proceedings = proceedings_of(@form) else panic("a signed form is counted")
-  if not who_may_decline(@form, proceedings.contest, @declines).has(person) { return false }
+  if not members_and_reserves(@form, proceedings.contest, @declines).has(person) { return false }
   names = names_of(@form, @corrections) else panic("a signed form is counted")
   if names.objection(person, typed) is not none { return false }
   row = names.row_for(person)

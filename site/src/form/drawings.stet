@@ -76,22 +76,18 @@ fn ids_of(form: Form, tie: Tie) -> List<Int> {
   tie.quotients.filter_map(quotient => form.lists.get(quotient.list)?.id)
 }
 
-// The id of whoever this quotient elects, before any substitution.
-fn holder_of(form: Form, quotient: Quotient) -> Int? {
-  (try form.lists.get(quotient.list)).nominees.get(quotient.divisor - 1)?.id
-}
-
 fn slip_for(form: Form, tie: Tie, quotient: Quotient) -> Slip {
   list = form.lists[quotient.list]
   if not tie.question.is_about_giving_way() { return Slip { list: tidy(list.name) } }
   Slip { list: tidy(list.name), person: tidy(list.nominees[quotient.divisor - 1].name) }
 }
 
+// A quotient elects whoever is in the place of its divisor, before any substitution.
 fn is_among_holders(form: Form, drawing: Drawing) -> Bool {
   claim result == has_its_people(form, drawing)
 
   ids = drawing.nominee_ids else return true
-  ids.map(id => some(id)) == drawing.draw.tie.quotients.map(quotient => holder_of(form, quotient))
+  ids.map(id => some(id)) == drawing.draw.tie.quotients.map(it => form.row_at(it.list, it.divisor))
 }
 
 // A tie knows lists and people only by position. So once the lists have been edited, a drawing
@@ -255,7 +251,7 @@ pub fn can_record(tie: Tie, draw: Draw, drawn_by: Str, method: Str) -> Bool {
 pub fn new_drawing(form: Form, draw: Draw, drawn_by: Str, method: Str) -> Drawing {
   tie = draw.tie
   nominee_ids = if tie.question.is_about_giving_way() {
-    some(tie.quotients.map(quotient => holder_of(form, quotient) else panic("a member holds it")))
+    some(tie.quotients.map(it => form.row_at(it.list, it.divisor) else panic("a member holds it")))
   } else {
     none
   }

@@ -2,8 +2,8 @@
 // that a slip stays in sight until it's mended, and review.stet decides what can be counted.
 import json { Json }
 import time
-import ../rules/candidates { Gender }
-import ../rules/quotient { Quotient }
+import ../rules/candidates { Candidate, Gender }
+import ../rules/quotient { Divisor, Quotient }
 import ../rules/selection { Draw }
 import ./list_positions { follow_removal }
 
@@ -98,6 +98,15 @@ fn fell_alike(was: Draw, now: Draw) -> Bool {
 pub fn Form.ids(self) -> List<Int> {
   @committee.map(member => member.id)
     + @lists.flat_map(list => list.nominees.map(nominee => nominee.id) + [list.id])
+}
+
+// The id of the nominee in this place, counting from 1, on the list in this position.
+pub fn Form.row_at(self, list: Size, place: Divisor) -> Int? {
+  (try @lists.get(list)).nominees.get(place - 1)?.id
+}
+
+pub fn row_of(form: Form, candidate: Candidate) -> Int? {
+  form.row_at(candidate.list, candidate.place)
 }
 
 // Each of these changes does nothing if its row has gone, as it may have in another tab.

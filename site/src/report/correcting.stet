@@ -1,5 +1,5 @@
 // Says what a correction changed, and why it has no effect if it has none.
-import ../form/corrections { Correction, Fate }
+import ../form/corrections { Correction, CorrectionStatus }
 import ./words { Language }
 
 pub fn describe_correction(correction: Correction, language: Language) -> Text {
@@ -7,8 +7,8 @@ pub fn describe_correction(correction: Correction, language: Language) -> Text {
   language.pick("“{was}” is corrected to “{now}”.", "„{was}“ wird in „{now}“ berichtigt.")
 }
 
-pub fn why_no_effect(fate: Fate, language: Language) -> Text? {
-  match fate {
+pub fn why_no_effect(status: CorrectionStatus, language: Language) -> Text? {
+  match status {
     :applies => none
     :row_removed => language.pick(
       "It has no effect, since this person has been removed from the form.",

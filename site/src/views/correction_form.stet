@@ -67,7 +67,7 @@ pub view CorrectionList(names: Names, language: Language) {
       for at, entry in names.listed key at {
         <li>
           {describe_correction(entry.correction, language)}
-          if why_no_effect(entry.fate, language) is some(reason) { " " <b>{reason}</b> }
+          if why_no_effect(entry.status, language) is some(reason) { " " <b>{reason}</b> }
         </li>
       }
     </ol>

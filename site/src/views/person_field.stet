@@ -1,14 +1,14 @@
 // Picks a member or a reserve, by the name that they have now.
 import widgets/combobox
 import ../form/corrections { Names, Row }
-import ../form/declines { who_may_decline }
+import ../form/declines { members_and_reserves }
 import ../form/dossier { Dossier }
 import ../rules/candidates { identity_of }
 import ../rules/contest { Contest }
 import ./fields { ListMark }
 
 pub fn who_can_be_picked(dossier: Dossier, contest: Contest, names: Names) -> List<Row> {
-  who_may_decline(dossier.form, contest, dossier.declines).map(person => names.row_for(person))
+  members_and_reserves(dossier.form, contest, dossier.declines).map(person => names.row_for(person))
 }
 
 pub fn named(people: [Row], text: Str) -> Row? {
