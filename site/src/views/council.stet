@@ -2,6 +2,7 @@
 import ../form/corrections { Names }
 import ../report/declining { shortcomings }
 import ../report/words { Language, division, gender_label, list_title }
+import ../rules/award { Seat }
 import ../rules/candidates { Candidate }
 import ../rules/contest { Contest }
 import ../rules/count { Council, Proceedings }
@@ -9,41 +10,65 @@ import ../rules/roster { Roster }
 import ./fields { ListMark }
 import ./ledger { Heading, Ledger }
 
-pub view Members(proceedings: Proceedings, council: Council, language: Language) {
-  headings = [
-    Heading { label: language.pick("Seat", "Sitz") },
-    Heading { label: "Name" },
-    Heading { label: language.pick("Gender", "Geschlecht") },
-    Heading { label: language.pick("List and place", "Liste und Platz") },
-    Heading { label: language.pick("Quotient", "Höchstzahl") },
-  ]
+pub table Column | english: Str     | german: Str {
+  seat           | "Seat"           | "Sitz"
+  holder         | "Name"           | "Name"
+  gender         | "Gender"         | "Geschlecht"
+  list           | "List"           | "Liste"
+  list_and_place | "List and place" | "Liste und Platz"
+  quotient       | "Quotient"       | "Höchstzahl"
+}
 
+// `number` is the seat's position in the record, from 0.
+data MemberRow { number: Size, seat: Seat, remarks: List<Text> = [] }
+
+view MemberTable(contest: Contest, rows: [MemberRow], columns: [Column], language: Language) {
   <Ledger
     class="elected"
     label={language.pick("Members", "Mitglieder")}
-    headings={headings}
-    rows={council.seats.size}
+    headings={columns.map(it => Heading { label: language.pick(it.english, it.german) })}
+    rows={rows.size}
   >
     view cell(row, column) {
-      seat = council.seats.get(row) else return
-      holder = seat.holder
-      match column {
-        0 => "{row + 1}"
-        1 => <b>{holder.name}</b>
-        2 => "{gender_label(holder.gender, language)}"
-        3 => {
-          <ListMark position={holder.list}/>
-          " {proceedings.contest.list_names[holder.list]}, {language.pick("no.", "Platz")}\u{a0}{holder.place}"
+      member = rows.get(row) else return
+      holder = member.seat.holder
+      shown = columns.get(column) else return
+      match shown {
+        :seat => "{member.number + 1}"
+        :holder => <b>{holder.name}</b>
+        :gender => "{gender_label(holder.gender, language)}"
+        :list => {
+          <ListMark position={holder.list}/> " {contest.list_names[holder.list]}"
         }
-        else => {
-          {division(seat.quotient)}
-          for remark in remarks(proceedings, row, language) {
-            " " <span class="remark">{remark}</span>
-          }
+        :list_and_place => {
+          <ListMark position={holder.list}/>
+          " {contest.list_names[holder.list]}, {language.pick("no.", "Platz")}\u{a0}{holder.place}"
+        }
+        :quotient => {
+          {division(member.seat.quotient)}
+          for remark in member.remarks { " " <span class="remark">{remark}</span> }
         }
       }
     }
   </Ledger>
+}
+
+// The members as the count elected them.
+pub view Members(proceedings: Proceedings, council: Council, language: Language) {
+  rows = List.filled_by(council.seats.size, number => {
+    MemberRow {
+      number,
+      seat: council.seats[number],
+      remarks: remarks(proceedings, number, language),
+    }
+  })
+
+  <MemberTable
+    contest={proceedings.contest}
+    rows={rows}
+    columns={[:seat, :holder, :gender, :list_and_place, :quotient]}
+    language={language}
+  />
 }
 
 // What it took, besides its quotient, for this seat to end up where it is.
@@ -60,59 +85,17 @@ fn remarks(proceedings: Proceedings, seat: Size, language: Language) -> List<Tex
   found
 }
 
-// The members after any declines, with nothing on how they came by their seats.
-pub view PresentMembers(
-  council: Roster,
-  names: Names,
-  language: Language,
-  shows_gender: Bool = true,
-) {
-  gender = Heading { label: language.pick("Gender", "Geschlecht") }
-  headings = [
-    Heading { label: language.pick("Seat", "Sitz") },
-    Heading { label: "Name" },
-    gender,
-    Heading { label: language.pick("List", "Liste") },
-  ].filter(heading => shows_gender or heading != gender)
+// The members after any declines, under their present names.
+pub view PresentMembers(council: Roster, names: Names, columns: [Column], language: Language) {
+  rows = council.members.map(member => MemberRow {
+    number: member.number,
+    seat: Seat { ..member.seat, holder: names.corrected(member.seat.holder) },
+  })
 
-  if not council.members.is_empty() {
-    <Ledger
-      class="elected"
-      label={language.pick("Members", "Mitglieder")}
-      headings={headings}
-      rows={council.members.size}
-    >
-      view cell(row, column) {
-        member = council.members.get(row) else return
-        holder = names.corrected(member.seat.holder)
-        match column {
-          0 => "{member.number + 1}"
-          1 => <b>{holder.name}</b>
-          2 if shows_gender => "{gender_label(holder.gender, language)}"
-          else => {
-            <ListMark position={holder.list}/> " {council.contest.list_names[holder.list]}"
-          }
-        }
-      }
-    </Ledger>
+  if not rows.is_empty() {
+    <MemberTable contest={council.contest} rows={rows} columns={columns} language={language}/>
   }
   for note in shortcomings(council, language) { <p class="shortcoming">{note}</p> }
-}
-
-pub view PresentReserves(
-  council: Roster,
-  names: Names,
-  language: Language,
-  shows_gender: Bool = true,
-) {
-  reserves = council.reserves.map(reserve => names.corrected(reserve))
-
-  <Reserves
-    contest={council.contest}
-    reserves={reserves}
-    language={language}
-    shows_gender={shows_gender}
-  />
 }
 
 pub view Reserves(

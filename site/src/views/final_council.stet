@@ -7,7 +7,7 @@ import ../rules/roster { Roster }
 import ../state
 import ./chamber { Chamber }
 import ./correction_form { CorrectionForm, CorrectionList }
-import ./council { PresentMembers, PresentReserves }
+import ./council { PresentMembers, Reserves }
 import ./decline_form { DeclineForm }
 import ./decline_list { DeclineList }
 import ./fields { Part }
@@ -55,10 +55,19 @@ view Stages(standing: Standing, names: Names) {
   if standing.council is some(council) {
     <div class="step present">
       <Part title="The present council" source="Mitglieder">
-        <PresentMembers council={council} names={names} language={:english}/>
+        <PresentMembers
+          council={council}
+          names={names}
+          columns={[:seat, :holder, :gender, :list]}
+          language={:english}
+        />
       </Part>
       <Part title="Reserves" source="Ersatzmitglieder · § 25 BetrVG">
-        <PresentReserves council={council} names={names} language={:english}/>
+        <Reserves
+          contest={council.contest}
+          reserves={council.reserves.map(it => names.corrected(it))}
+          language={:english}
+        />
       </Part>
     </div>
     <Papers standing={standing} council={council} names={names}/>

@@ -8,7 +8,7 @@ import ../report/declining { who_declined }
 import ../report/words { Language, date_text, seat_count }
 import ../rules/roster { Roster }
 import ./correction_form { CorrectionList }
-import ./council { PresentMembers, PresentReserves }
+import ./council { PresentMembers, Reserves }
 import ./decline_list { DeclineNote }
 import ./drawing_list { DrawingNote }
 import ./paper { SignatureLines }
@@ -56,9 +56,19 @@ pub view Notice(dossier: Dossier, council: Roster, names: Names, language: Langu
     language={language}
   >
     <h3>{language.pick("Members", "Mitglieder")}</h3>
-    <PresentMembers council={council} names={names} language={language} shows_gender={false}/>
+    <PresentMembers
+      council={council}
+      names={names}
+      columns={[:seat, :holder, :list]}
+      language={language}
+    />
     <h3>{language.pick("Reserves", "Ersatzmitglieder")}</h3>
-    <PresentReserves council={council} names={names} language={language} shows_gender={false}/>
+    <Reserves
+      contest={council.contest}
+      reserves={council.reserves.map(it => names.corrected(it))}
+      language={language}
+      shows_gender={false}
+    />
   </Sheet>
 }
 
