@@ -3,29 +3,20 @@ import ../form/corrections { Names }
 import ../form/dossier { Dossier, check_code }
 import ../form/final { Standing }
 import ../form/listed_drawings { drawings_of_decline }
-import ../form/typed { tidy }
 import ../report/declining { who_declined }
-import ../report/words { Language, date_text, seat_count }
+import ../report/heading { PaperKind }
+import ../report/words { Language }
 import ../rules/roster { Roster }
 import ./correction_form { CorrectionList }
 import ./council { PresentMembers, Reserves }
 import ./decline_list { DeclineNote }
 import ./drawing_list { DrawingNote }
-import ./paper { SignatureLines }
+import ./paper_parts { Letterhead, SignatureLines }
 
 pub view Addendum(dossier: Dossier, standing: Standing, names: Names, language: Language) {
   (form, contest) = (dossier.form, standing.contest)
 
-  <Sheet
-    dossier={dossier}
-    kicker={language.pick(
-      "Addendum to the record · § 17 WO",
-      "Nachtrag zur Wahlniederschrift · § 17 WO",
-    )}
-    title={language.pick("Declines and successors", "Ablehnungen und Nachrücken")}
-    seats={contest.seats}
-    language={language}
-  >
+  <Sheet kind={:addendum} dossier={dossier} seats={contest.seats} language={language}>
     if standing.declines.is_empty() {
       <p>{language.pick("Nobody has declined.", "Niemand hat die Wahl abgelehnt.")}</p>
     }
@@ -48,13 +39,7 @@ pub view Addendum(dossier: Dossier, standing: Standing, names: Names, language: 
 // Everyone in the workplace reads this, so it says nothing about declines, corrections or anyone's
 // gender.
 pub view Notice(dossier: Dossier, council: Roster, names: Names, language: Language) {
-  <Sheet
-    dossier={dossier}
-    kicker={language.pick("Notice · § 18 WO", "Bekanntmachung · § 18 WO")}
-    title={language.pick("The elected works council", "Der gewählte Betriebsrat")}
-    seats={council.contest.seats}
-    language={language}
-  >
+  <Sheet kind={:notice} dossier={dossier} seats={council.contest.seats} language={language}>
     <h3>{language.pick("Members", "Mitglieder")}</h3>
     <PresentMembers
       council={council}
@@ -73,29 +58,11 @@ pub view Notice(dossier: Dossier, council: Roster, names: Names, language: Langu
 }
 
 // What both papers have. The signatures on the screen are for the record, and aren't shown here.
-view Sheet(
-  dossier: Dossier,
-  kicker: Str,
-  title: Str,
-  seats: Size,
-  language: Language,
-  children: view(),
-) {
+view Sheet(kind: PaperKind, dossier: Dossier, seats: Size, language: Language, children: view()) {
   form = dossier.form
-  day = form.counted_on.map(date => date_text(date, language)) else "…"
 
   <article class="paper light" lang={language.code}>
-    <header>
-      <p class="kicker">{kicker}</p>
-      <h2>{title}</h2>
-      <p class="workplace">{tidy(form.workplace)}</p>
-      <p class="preamble">
-        {language.pick(
-          "The election committee counted the votes on {day}, for a council with {seat_count(seats, language)}.",
-          "Der Wahlvorstand hat die Stimmen am {day} ausgezählt. Größe des Betriebsrats: {seat_count(seats, language)}.",
-        )}
-      </p>
-    </header>
+    <Letterhead kind={kind} form={form} seats={seats} language={language}/>
     children()
     <footer class="unnumbered">
       <SignatureLines committee={form.committee} given={[]} language={language}/>

@@ -1,10 +1,10 @@
 // The record as it's printed. It has each item that § 16(1) WO asks for.
-import ../form/dossier { Dossier, Signature, check_code }
-import ../form/form { Form, Member }
+import ../form/dossier { Dossier, check_code }
+import ../form/form { Form }
 import ../form/listed_drawings { drawings_of_count }
 import ../form/sums { percent }
 import ../form/typed { is_blank, tidy }
-import ../report/words { Language, date_text, percent_text, seat_count }
+import ../report/words { Language, percent_text }
 import ../rules/award { Seat }
 import ../rules/ballots { Figures }
 import ../rules/count { Council, Proceedings }
@@ -12,6 +12,7 @@ import ./council { Members, Reserves }
 import ./drawing_list { CountDrawings, DrawingNote }
 import ./fields { ListMark }
 import ./ledger { Heading, Ledger }
+import ./paper_parts { Letterhead, SignatureLines }
 import ./quotients { Quotients }
 import ./substitutions { Substitutions }
 
@@ -26,7 +27,7 @@ pub view Paper(dossier: Dossier, proceedings: Proceedings, council: Council, lan
         {language.pick("Draft", "Entwurf")}
       }
     </p>
-    <Title form={form} seats={proceedings.contest.seats} language={language}/>
+    <Letterhead kind={:record} form={form} seats={proceedings.contest.seats} language={language}/>
     <h3>{language.pick("Ballots", "Abgegebene Stimmen")}</h3>
     <Ballots figures={proceedings.contest.tally.figures} language={language}/>
     <h3>{language.pick("Votes and seats by list", "Stimmen und Sitze der Listen")}</h3>
@@ -51,24 +52,6 @@ pub view Paper(dossier: Dossier, proceedings: Proceedings, council: Council, lan
     </p>
     <Signatures dossier={dossier} language={language}/>
   </article>
-}
-
-view Title(form: Form, seats: Size, language: Language) {
-  day = form.counted_on.map(date => date_text(date, language)) else "…"
-
-  <header>
-    <p class="kicker">
-      {language.pick("Record of the election · § 16 WO", "Wahlniederschrift · § 16 WO")}
-    </p>
-    <h2>{language.pick("Election of the works council", "Wahl des Betriebsrats")}</h2>
-    <p class="workplace">{tidy(form.workplace)}</p>
-    <p class="preamble">
-      {language.pick(
-        "The election committee counted the votes on {day}, for a council with {seat_count(seats, language)}, and found this result.",
-        "Der Wahlvorstand hat die Stimmen am {day} ausgezählt und folgendes Ergebnis festgestellt. Größe des Betriebsrats: {seat_count(seats, language)}.",
-      )}
-    </p>
-  </header>
 }
 
 view Ballots(figures: Figures, language: Language) {
@@ -157,31 +140,4 @@ view Signatures(dossier: Dossier, language: Language) {
       {language.pick("Check code", "Prüfcode")} " " <code>{check_code(dossier.form)}</code>
     </p>
   </footer>
-}
-
-// Each member has a line to sign on in ink, whether or not they've signed on the screen.
-pub view SignatureLines(committee: List<Member>, given: List<Signature>, language: Language) {
-  <h3>{language.pick("The election committee", "Der Wahlvorstand")}</h3>
-  <div class="signatures">
-    for at, member in committee {
-      day = given
-        .first_where(it => it.member == member.id)
-        .map(it => date_text(it.signed_on, language))
-      <div class="signature" class.given={day is not none}>
-        <b>{tidy(member.name)}</b>
-        <span>
-          if at == 0 {
-            {language.pick("Chair", "Vorsitz")}
-          } else {
-            {language.pick("Member", "Mitglied")}
-          }
-        </span>
-        if day is some(date) {
-          <small>
-            {language.pick("Signed on screen, {date}", "Am Bildschirm gezeichnet, {date}")}
-          </small>
-        }
-      </div>
-    }
-  </div>
 }
