@@ -2,10 +2,12 @@
 import test_tabs { BrowserTab, TabStorageArea, css, open_tab }
 import ./form/archive { write_archive }
 import ./form/dossier { Dossier }
-import ./form/elections { correct, counted, decline_all, draw_successor, signed, stages_of }
+import ./form/elections {
+  add_list, correct, counted, decline_all, draw_successor, signed, stages_of,
+}
 import ./form/examples { tied_example, worked_example }
 import ./form/field { Step }
-import ./form/form { Drawing, Form, ListEntry, Nominee }
+import ./form/form { Drawing, Form }
 import ./views/helpers {
   column, go_to, open_blank, open_copy, open_example, open_signed, open_tie, paste_list, read, sign,
 }
@@ -45,29 +47,27 @@ test "a committee goes from a blank form to a signed record" {
 
 // About the size of the largest council in Germany, with 11 lists of 80 candidates.
 fn large_election() -> Form {
-  votes = [24_011, 4507, 3203, 2801, 1511, 1301, 907, 701, 503, 311, 101]
-  lists = List.filled_by(votes.size, list => ListEntry {
-    id: 10 + list,
-    name: "Unabhängige Gewerkschaftsliste {list + 1}",
-    votes: "{votes[list]}",
-    nominees: List.filled_by(80, at => Nominee {
-      id: 100 * (list + 1) + at,
-      name: "Person {list + 1}.{at + 1}",
-      gender: if at % 9 == 8 { :woman } else { :man },
-    }),
-  })
-
-  Form {
+  var form = Form {
     ..worked_example(),
     seats: "73",
     minimum: "14",
-    lists,
+    lists: [],
     eligible: "67.000",
     in_person: "30.000",
     postal: "10.000",
     cast: "40.000",
     spoiled: "143",
   }
+
+  for list, votes in [24_011, 4507, 3203, 2801, 1511, 1301, 907, 701, 503, 311, 101] {
+    people = List.filled_by(80, at => {
+      "Person {list + 1}.{at + 1}, {if at % 9 == 8 { "w" } else { "m" }}"
+    })
+
+    add_list(edit form, "Unabhängige Gewerkschaftsliste {list + 1}", votes, people.join("\n"))
+  }
+
+  form
 }
 
 test "a very large record prints every member and every list, within the sheet" {

@@ -1,6 +1,6 @@
 import ./archive { read_archive, write_archive }
-import ./dossier { Dossier, check_code }
-import ./elections { candidate_named, correct, date_of, decline_all, revise, sign_all, signed }
+import ./dossier { Dossier }
+import ./elections { candidate_named, correct, decline_all, revise, sign_all, sign_as, signed }
 import ./examples { worked_example }
 import ./rows { NewRows, Newcomer, add_rows, mentions_of }
 
@@ -26,7 +26,7 @@ test "a correction needs a signed record, and leaves it signed" {
   var dossier = Dossier(worked_example())
   for member in [1, 2] {
     expect not correct(edit dossier, "Markus Vogel", "Marcus Vogel")
-    expect dossier.sign(member, check_code(dossier.form), date_of("2026-05-01"))
+    expect sign_as(edit dossier, member)
   }
 
   expect correct(edit dossier, "Markus Vogel", "\u{a0}Marcus Vogel ")

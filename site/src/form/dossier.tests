@@ -1,10 +1,6 @@
 import ./drawings { withdraw_drawing }
-import ./elections { drawn_example }
+import ./elections { date_of, drawn_example, sign_as, signed }
 import ./examples { tied_example, worked_example }
-
-fn sign_as(edit dossier: Dossier, member: Int) -> ignorable Bool {
-  dossier.sign(member, check_code(dossier.form), time.Date.parse("2026-04-23") else panic("a date"))
-}
 
 test "it takes the chair and one other member, in either order" {
   for (members, is_signed) in [
@@ -41,22 +37,15 @@ test "one signature locks the form until it's reopened" {
 }
 
 test "signatures don't carry over to a saved form that was altered" {
-  var dossier = Dossier(worked_example())
-  for member in [1, 2] { sign_as(edit dossier, member) }
-  saved = json.encode(dossier)
+  saved = json.encode(signed(worked_example()))
   expect json.decode<Dossier>(saved).is_signed()
   expect not json.decode<Dossier>(saved.replace("Markus Vogel", "Markus Fogel")).is_signed()
 }
 
 test "no word or digit of a signed form can be changed in its file and leave it signed" {
-  var dossier = Dossier(Form {
-    ..drawn_example(),
-    women_employed: "200",
-    men_employed: "89",
-    incidents: "None",
-  })
+  dossier =
+    signed(Form { ..drawn_example(), women_employed: "200", men_employed: "89", incidents: "None" })
 
-  for member in [1, 2] { sign_as(edit dossier, member) }
   saved = json.encode(dossier)
 
   var altered = List<Text>()
@@ -88,7 +77,7 @@ test "a form's check code stays the same from one version of the page to the nex
 
 test "a form that nobody could sign doesn't count as signed, whatever its file says" {
   form = each(tied_example(), Form { ..worked_example(), counted_on: none })
-  signed_on = time.Date.parse("2026-03-19") else panic("a date")
+  signed_on = date_of("2026-03-19")
   signatures = [1, 2].map(member => Signature { member, signed_on, code: check_code(form) })
   expect not json.decode<Dossier>(json.encode(Dossier { form, signatures })).is_signed()
 }

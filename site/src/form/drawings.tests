@@ -1,23 +1,20 @@
 import random
+import ../rules/fixtures { draw_for }
 import ../rules/selection { Question }
 import ./archive { read_archive, write_archive }
 import ./dossier { Dossier, is_ready_to_sign }
-import ./elections { add_list, counted, stages_of }
+import ./elections { add_list, counted, draw_list, stages_of }
 import ./examples { tied_example, worked_example }
-
-fn draw_for(form: Form, list: Size) -> Draw {
-  tie = proceedings_of(form)?.open_tie() else panic("there's no tie")
-  Draw { tie, drawn: tie.quotients.filter(quotient => quotient.list == list) }
-}
 
 fn is_decided(form: Form) -> Bool { proceedings_of(form)?.council() is not none }
 
 test "a tie is drawn once, and only with who drew and how" {
   var form = tied_example()
-  (first, second) = (draw_for(form, 0), draw_for(form, 1))
+  tie = counted(form).open_tie()
+  (first, second) = (draw_for(tie, 0), draw_for(tie, 1))
   expect not record_drawing(edit form, first, " ", "slips")
   expect not record_drawing(edit form, first, "Ute", "")
-  expect not record_drawing(edit form, draw_for(form, 2), "Ute", "slips")
+  expect not record_drawing(edit form, draw_for(tie, 2), "Ute", "slips")
   expect not is_decided(form)
   expect record_drawing(edit form, first, "Ute", "slips") and is_decided(form)
   expect not record_drawing(edit form, second, "Ute", "slips")
@@ -26,7 +23,7 @@ test "a tie is drawn once, and only with who drew and how" {
 
 test "a drawing survives a mended name, but not a different tie" {
   var form = tied_example()
-  record_drawing(edit form, draw_for(form, 0), "Ute", "slips")
+  draw_list(edit form, 0)
   form.lists[0].name = "Pflege zuerst!"
   expect is_decided(form)
 
@@ -38,7 +35,7 @@ test "a drawing survives a mended name, but not a different tie" {
 test "a drawing doesn't pass to a new list that takes a removed one's place" {
   var form = tied_example()
   form.lists.swap(1, 2)
-  record_drawing(edit form, draw_for(form, 2), "Ute", "slips")
+  draw_list(edit form, 2)
   expect form.lists.remove(2).votes == "60"
   add_list(edit form, "Another", 60, "Ida, w\nEva, w")
   expect proceedings_of(form)?.open_tie() is not none
@@ -48,7 +45,7 @@ test "the id of a removed list isn't given to a new one while a drawing remember
   // The last list has the highest ids, so its own would be the next to be given out.
   var form = tied_example()
   (form.lists[1].votes, form.lists[2].votes) = ("64", "60")
-  record_drawing(edit form, draw_for(form, 2), "Ute", "slips")
+  draw_list(edit form, 2)
   _ = form.lists.pop()
   add_list(edit form, "Another", 60, "Ida, w\nEva, w")
   expect proceedings_of(form)?.open_tie() is not none
@@ -59,12 +56,12 @@ test "a drawing lapses if its lists have moved up without it, and is kept if a l
   add_list(edit form, "Unheard of", 0, "Ida, w")
 
   var last = copy form
-  record_drawing(edit last, draw_for(last, 0), "Ute", "slips")
+  draw_list(edit last, 0)
   _ = last.lists.pop()
   expect is_decided(last)
 
   form.lists.insert(0, form.lists.remove(3))
-  record_drawing(edit form, draw_for(form, 1), "Ute", "slips")
+  draw_list(edit form, 1)
   _ = form.lists.remove(0)
   expect proceedings_of(form)?.open_tie() is not none
 }
@@ -130,7 +127,7 @@ test "removing a list that nobody voted for leaves the members and the drawings 
 test "a drawing that was saved without its people still counts, under the same check code" {
   var form = Form { ..worked_example(), seats: "3", minimum: "1", spoiled: "15" }
   for edit list in form.lists { list.votes = "100" }
-  record_drawing(edit form, draw_for(form, 2), "Ute", "slips")
+  draw_list(edit form, 2)
   (form.drawings[0].nominee_ids, form.drawings[0].slips) = (none, none)
   expect is_decided(form) and not write_archive(Dossier(form)).contains("nominee_ids")
 }
@@ -147,7 +144,7 @@ test "whichever lists are removed, each drawing still says who was drawn" {
 
 test "a drawing is withdrawn once, only with a reason, and then never counts again" {
   var form = tied_example()
-  draw = draw_for(form, 0)
+  draw = draw_for(counted(form).open_tie(), 0)
   record_drawing(edit form, draw, "Ute", "slips")
   expect not withdraw_drawing(edit form, 0, " \u{a0}") and not withdraw_drawing(edit form, 1, "Why")
   expect is_decided(form)

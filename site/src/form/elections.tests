@@ -1,47 +1,17 @@
-// Generated forms, for the tests of counting, signing and explaining a whole election.
+// Builds elections, and takes them through their lots, signatures, declines and corrections.
 import random
 import time
-import ../rules/candidates { Candidate, Gender }
+import ../rules/candidates { Candidate }
 import ../rules/count { Proceedings }
+import ../rules/fixtures { draw_for }
 import ../rules/selection { Draw }
 import ./declines { aftermath_of }
 import ./dossier { Dossier, check_code }
 import ./drawings { proceedings_of, record_drawing }
 import ./examples { tied_example, worked_example }
-import ./form { Form, ListEntry, Minority, Nominee }
+import ./form { Form, Minority }
 import ./pasted { read_people }
 import ./rows { add_rows }
-
-// A complete form for up to 25 seats. The votes have many common factors, so ties are common.
-pub fn tie_heavy_form(seed: Int) -> Form {
-  var rng = random.new(u64(seed))
-  var lists = List<ListEntry>(), valid = 0
-  for number in 1..3 + rng.below(5) {
-    votes = if number == 1 { 120 } else { [0, 12, 20, 24, 30, 40, 60, 60, 120, 240][rng.below(10)] }
-    nominees = List.filled_by(1 + rng.below(12), at => Nominee {
-      id: 100 * number + at,
-      name: "Person {number}.{at + 1}",
-      gender: [Gender.man, :man, :man, :woman, :woman, :diverse][rng.below(6)],
-    })
-
-    lists.push(ListEntry { id: 10 + number, name: "Liste {number}", nominees, votes: "{votes}" })
-    valid += votes
-  }
-
-  seats = 1 + rng.below(25)
-  Form {
-    ..worked_example(),
-    seats: "{seats}",
-    minority: [Minority.women, :women, :women, :men, :diverse, :no_minimum][rng.below(6)],
-    minimum: "{rng.below(seats + 1)}",
-    lists,
-    eligible: "{valid + 40}",
-    in_person: "{valid}",
-    postal: "3",
-    cast: "{valid + 3}",
-    spoiled: "3",
-  }
-}
 
 // Adds a list as the page does, with its people as they'd be pasted, and returns its id.
 pub fn add_list(edit form: Form, name: Str, votes: Int, people: Str) -> ignorable Int {
@@ -52,6 +22,34 @@ pub fn add_list(edit form: Form, name: Str, votes: Int, people: Str) -> ignorabl
   form = dossier.form
   form.change_list(id, list => (list.name, list.votes) = (name, "{votes}"))
   id
+}
+
+// A complete form for up to 25 seats. The votes have many common factors, so ties are common.
+pub fn tie_heavy_form(seed: Int) -> Form {
+  var rng = random.new(u64(seed))
+  var form = Form { ..worked_example(), lists: [] }, valid = 0
+  for number in 1..3 + rng.below(5) {
+    votes = if number == 1 { 120 } else { [0, 12, 20, 24, 30, 40, 60, 60, 120, 240][rng.below(10)] }
+    people = List.filled_by(1 + rng.below(12), at => {
+      "Person {number}.{at + 1}, {["m", "m", "m", "w", "w", "d"][rng.below(6)]}"
+    })
+
+    add_list(edit form, "Liste {number}", votes, people.join("\n"))
+    valid += votes
+  }
+
+  seats = 1 + rng.below(25)
+  Form {
+    ..form,
+    seats: "{seats}",
+    minority: [Minority.women, :women, :women, :men, :diverse, :no_minimum][rng.below(6)],
+    minimum: "{rng.below(seats + 1)}",
+    eligible: "{valid + 40}",
+    in_person: "{valid}",
+    postal: "3",
+    cast: "{valid + 3}",
+    spoiled: "3",
+  }
 }
 
 // Each list is its name, its votes and its people, as they'd be pasted. The minimum is for women,
@@ -98,20 +96,27 @@ pub fn stages_of(seed: Int) -> List<Form> {
   stages
 }
 
+// Records that the list in this position was drawn for the count's open tie.
+pub fn draw_list(edit form: Form, list: Size) {
+  expect record_drawing(edit form, draw_for(counted(form).open_tie(), list), "Ute", "slips")
+}
+
 // The example of a tie, once its first list has been drawn.
 pub fn drawn_example() -> Form {
   var form = tied_example()
-  tie = counted(form).open_tie() else panic("its last seat is tied")
-  expect record_drawing(edit form, Draw { tie, drawn: tie.quotients[..1] }, "Ute", "slips")
+  draw_list(edit form, 0)
   form
 }
 
 pub fn date_of(text: Str) -> time.Date { time.Date.parse(text) else panic("it's a date") }
 
+// They sign on 23 April 2026, the day of the later example's count.
+pub fn sign_as(edit dossier: Dossier, member: Int) -> ignorable Bool {
+  dossier.sign(member, check_code(dossier.form), date_of("2026-04-23"))
+}
+
 pub fn sign_all(edit dossier: Dossier) {
-  for member in [1, 2] {
-    expect dossier.sign(member, check_code(dossier.form), date_of("2026-05-01"))
-  }
+  for member in [1, 2] { expect sign_as(edit dossier, member) }
 }
 
 pub fn signed(form: Form) -> Dossier {
@@ -142,9 +147,8 @@ pub fn decline_all(edit dossier: Dossier, names: [Str]) {
 
 // Records that the list in this position was drawn for the decline that's tied.
 pub fn draw_successor(edit dossier: Dossier, list: Size) {
-  tie = aftermath_of(dossier.form, dossier.declines)?.open_tie() else panic("there's no tie")
-  drawn = tie.quotients.filter(quotient => quotient.list == list)
-  expect dossier.draw_for_decline(Draw { tie, drawn }, "Ute", "slips")
+  tie = aftermath_of(dossier.form, dossier.declines)?.open_tie()
+  expect dossier.draw_for_decline(draw_for(tie, list), "Ute", "slips")
 }
 
 // `name` is the one that they have in the form.

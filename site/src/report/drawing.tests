@@ -1,8 +1,6 @@
 import random
-import ../form/drawings { record_drawing }
-import ../form/elections { counted, stages_of }
+import ../form/elections { draw_list, stages_of }
 import ../form/examples { worked_example }
-import ../rules/selection { Draw }
 
 fn as_printed(recorded: Str, present: Str) -> Text {
   if recorded == present.trim() { recorded } else { "{recorded}, now entered as {present}" }
@@ -44,8 +42,7 @@ test "whatever names are typed afterward, a drawing gives its own, and any that 
 test "a drawing that was saved without names gives the place, and says whose name is there now" {
   var form = Form { ..worked_example(), seats: "3", minimum: "1", spoiled: "15" }
   for edit list in form.lists { list.votes = "100" }
-  tie = counted(form).open_tie() else panic("three men tie to give way")
-  record_drawing(edit form, Draw { tie, drawn: tie.quotients[2..] }, "Ute", "slips")
+  draw_list(edit form, 2)
   form.drawings[0].slips = none
   if each(true, false) { form.drawings[0].nominee_ids = none }
   form.lists[2].nominees[0].name = "Karl Neu"

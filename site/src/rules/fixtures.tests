@@ -3,6 +3,7 @@ import ./award { Seat }
 import ./ballots { Count, Figures, reconcile }
 import ./candidates { Gender, Person, Slate }
 import ./contest { Contest, Minimum }
+import ./selection { Draw, Tie }
 
 // Each list is its votes and a letter for each candidate: w, m or d. The lists are called A, B, C
 // and so on, and the second candidate on B is called B2. The minimum is for women.
@@ -31,3 +32,9 @@ fn slate_of(name: Str, genders: Str) -> Slate {
 }
 
 pub fn holders(seats: [Seat]) -> Text { seats.map(seat => seat.holder.name).join(" ") }
+
+// The lot falls on the list in this position.
+pub fn draw_for(open_tie: Tie?, list: Size) -> Draw {
+  tie = open_tie else panic("there's no tie")
+  Draw { tie, drawn: tie.quotients.filter(quotient => quotient.list == list) }
+}

@@ -1,13 +1,8 @@
 import ./award { award }
-import ./fixtures { contest_of, holders }
+import ./fixtures { contest_of, draw_for, holders }
 
 fn adjusted(contest: Contest, draws: [Draw] = []) -> Adjustment {
   adjust(contest, award(contest, []).seats, draws)
-}
-
-fn drawing(adjustment: Adjustment, list: Size) -> Draw {
-  tie = adjustment.open_tie else panic("there's no tie")
-  Draw { tie, drawn: tie.quotients.filter(quotient => quotient.list == list) }
 }
 
 test "nothing changes if the minimum is already met" {
@@ -52,8 +47,8 @@ test "if two share the lowest quotient and one has to give way, lots decide" {
   contest = contest_of(3, 1, [(100, "mmw"), (50, "mw")])
   waiting = adjusted(contest)
   expect waiting.open_tie?.question == :giving_way and waiting.substitutions.is_empty()
-  expect holders(adjusted(contest, draws: [drawing(waiting, 0)]).seats) == "A1 A3 B1"
-  expect holders(adjusted(contest, draws: [drawing(waiting, 1)]).seats) == "A1 A2 B2"
+  expect holders(adjusted(contest, draws: [draw_for(waiting.open_tie, 0)]).seats) == "A1 A3 B1"
+  expect holders(adjusted(contest, draws: [draw_for(waiting.open_tie, 1)]).seats) == "A1 A2 B2"
 }
 
 test "if both have to give way and neither seat moves, there's nothing to draw" {
@@ -64,5 +59,5 @@ test "if two lists have the same claim to a seat that moves, lots decide" {
   contest = contest_of(3, 1, [(300, "mmm"), (40, "w"), (40, "mw")])
   waiting = adjusted(contest)
   expect waiting.open_tie?.question == :receiving
-  expect holders(adjusted(contest, draws: [drawing(waiting, 2)]).seats) == "A1 A2 C2"
+  expect holders(adjusted(contest, draws: [draw_for(waiting.open_tie, 2)]).seats) == "A1 A2 C2"
 }

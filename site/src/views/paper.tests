@@ -3,9 +3,9 @@
 import test_tabs { BrowserTab, css }
 import ../form/archive { write_archive }
 import ../form/dossier { Dossier }
+import ../form/elections { add_list }
 import ../form/examples { tied_example }
-import ../form/form { Form, ListEntry, Nominee }
-import ../rules/candidates { Gender }
+import ../form/form { Form }
 import ./helpers { draw_lots, go_to, open_copy, read, set_votes, sign, withdraw }
 
 with test_tabs
@@ -13,33 +13,25 @@ with test_tabs
 const english: Str = embed "golden/record-en.txt"
 const german: Str = embed "golden/record-de.txt"
 
-fn list_of(number: Int, name: Str, votes: Str, people: [(Str, Gender)]) -> ListEntry {
-  nominees = List.filled_by(people.size, at => {
-    Nominee { id: 10 * number + at + 1, name: people[at].0, gender: people[at].1 }
-  })
-
-  ListEntry { id: 10 * number, name, votes, nominees }
-}
-
 // There are three seats, and men have to hold two. Ada and Bo win with 120. Lists 1, 3 and 4 tie
 // for the last seat at 60, and Cara is drawn. She gives way to Carl, on her own list. Then Ada and
 // Bo tie, and Bo is drawn to give way. List 2 has no man, so lists 1 and 4 tie for its seat at 60,
 // and Dirk is drawn.
 fn open_eventful() -> BrowserTab {
-  form = Form {
+  var form = Form {
     ..tied_example(),
     seats: "3",
-    lists: [
-      list_of(1, "Nord", "100", [("Ada", :woman), ("Anke", :woman), ("Arno", :man)]),
-      list_of(2, "Ost", "100", [("Bo", :diverse)]),
-      list_of(3, "Süd", "80", [("Cara", :woman), ("Carl", :man)]),
-      list_of(4, "West", "80", [("Dirk", :man)]),
-      list_of(5, "Mitte", "0", [("Emil", :man)]),
-    ],
+    lists: [],
     eligible: "400",
     in_person: "307",
     cast: "364",
   }
+
+  add_list(edit form, "Nord", 100, "Ada, w\nAnke, w\nArno, m")
+  add_list(edit form, "Ost", 100, "Bo, d")
+  add_list(edit form, "Süd", 80, "Cara, w\nCarl, m")
+  add_list(edit form, "West", 80, "Dirk, m")
+  add_list(edit form, "Mitte", 0, "Emil, m")
 
   // The first drawing is for a miscount, and lapses.
   tab = open_copy(write_archive(Dossier(form)))
