@@ -1,6 +1,5 @@
 // Whole sessions, from the first screen to the printed record.
 import test_tabs { BrowserTab, TabStorageArea, css, open_tab }
-import ./form/archive { write_archive }
 import ./form/dossier { Dossier }
 import ./form/elections {
   add_list, correct, counted, decline_all, draw_successor, signed, stages_of,
@@ -9,7 +8,8 @@ import ./form/examples { tied_example, worked_example }
 import ./form/field { Step }
 import ./form/form { Drawing, Form }
 import ./views/helpers {
-  column, go_to, open_blank, open_copy, open_example, open_signed, open_tie, paste_list, read, sign,
+  column, go_to, open_blank, open_election, open_example, open_signed, open_tie, paste_list, read,
+  sign,
 }
 
 with test_tabs
@@ -72,8 +72,7 @@ fn large_election() -> Form {
 
 test "a very large record prints every member and every list, within the sheet" {
   set_time_limit(120s)
-  tab = open_copy(write_archive(Dossier(large_election())))
-  go_to(tab, "Record")
+  tab = open_election(Dossier(large_election()), "Record")
   tab.resize(658, 900)
   tab.set_printing(true)
   expect column(tab, ".elected", 3).size == 73
@@ -93,8 +92,7 @@ test "a very large council whose members all decline is announced in full" {
   var dossier = signed(large_election())
   elected = counted(dossier.form).council() else panic("there's no tie")
   decline_all(edit dossier, elected.seats.map(seat => seat.holder.name[..]))
-  tab = open_copy(write_archive(dossier))
-  go_to(tab, "Council")
+  tab = open_election(dossier, "Council")
   expect column(tab, ".paper .elected", 2) == column(tab, ".present", 2)
   expect column(tab, ".present", 3).size == 73
     and column(tab, ".present", 3).count(text => text == "Woman") >= 14
@@ -109,8 +107,7 @@ test "a very large council whose members are all corrected has each in the same 
   elected = counted(dossier.form).council() else panic("there's no tie")
   names = elected.seats.map(seat => seat.holder.name)
   for name in names { expect correct(edit dossier, name, "Dr. {name}") }
-  tab = open_copy(write_archive(dossier))
-  go_to(tab, "Council")
+  tab = open_election(dossier, "Council")
   expect column(tab, ".paper .elected", 2) == names.map(name => "Dr. {name}")
   expect read(tab, ".paper .reserves li") == elected.reserves.map(reserve => reserve.name)
   tab.click("Addendum")
@@ -148,8 +145,7 @@ fn declined_with(word: Str) -> Dossier {
 
 test "the council and its papers fit a phone, a tablet and the sheet, however long the words are" {
   set_time_limit(120s)
-  tab = open_copy(write_archive(declined_with("Donaudampfschifffahrtsgesellschaft".repeat(4))))
-  go_to(tab, "Council")
+  tab = open_election(declined_with("Donaudampfschifffahrtsgesellschaft".repeat(4)), "Council")
   for paper in ["Notice", "Addendum"] {
     tab.click(paper)
     for width in [360, 658, 880] {
@@ -168,8 +164,7 @@ test "the council and its papers fit a phone, a tablet and the sheet, however lo
 
 test "clicking and typing at random never breaks the council step" {
   set_time_limit(120s)
-  tab = open_copy(write_archive(declined_with("")))
-  go_to(tab, "Council")
+  tab = open_election(declined_with(""), "Council")
   tab.run_random_steps(60)
 }
 
@@ -235,8 +230,7 @@ test "whatever is typed in any field of any step is still there after a crash" {
 }
 
 fn open_printed(form: Form) -> BrowserTab {
-  tab = open_copy(write_archive(Dossier(form)))
-  go_to(tab, "Record")
+  tab = open_election(Dossier(form), "Record")
   tab.click("Deutsch")
   tab.resize(658, 900)
   tab.set_printing(true)

@@ -1,8 +1,8 @@
 import test_tabs { BrowserTab, css, open_tab }
 import ./helpers {
-  all_papers, correct_name, decline, draw_lots, go_to, holder, members, open_copy, open_example,
-  open_signed, open_tied_decline, paper, read, reopen, reserves, sign_record, type_correction,
-  withdraw_decline,
+  add_candidate, all_papers, correct_name, decline, draw_lots, go_to, holder, open_copy,
+  open_example, open_signed, open_tied_decline, paper, printed_members, printed_reserves, read,
+  reopen, sign_record, type_correction, withdraw,
 }
 
 with test_tabs
@@ -22,7 +22,8 @@ test "a correction changes the papers and the second code, but not the record, a
   go_to(tab, "Council")
   expect not tab.is_visible("Whose name")
   sign_record(tab)
-  (elected, waiting, codes) = (members(tab), reserves(tab), read(tab, ".paper code"))
+  (elected, waiting, codes) =
+    (printed_members(tab), printed_reserves(tab), read(tab, ".paper code"))
   expect in_addendum(tab, "section").is_empty()
   go_to(tab, "Record")
   record = paper(tab)
@@ -30,7 +31,8 @@ test "a correction changes the papers and the second code, but not the record, a
   go_to(tab, "Council")
   correct_name(tab, "Markus Vogel", " Marcus Vogel ")
   expect tab.value("Whose name") == "" and tab.value("The right name") == ""
-  expect members(tab) == ["Marcus Vogel"] + elected[1..] and reserves(tab) == waiting
+  expect printed_members(tab) == ["Marcus Vogel"] + elected[1..]
+    and printed_reserves(tab) == waiting
   expect read(tab, ".check-code code") == codes[..1]
     and read(tab, ".second-code code") != codes[1..]
   papers = all_papers(tab)
@@ -68,10 +70,10 @@ test "a blank, unchanged or taken name is refused, and a name can be corrected b
   }
 
   correct_name(tab, "Sabine Krüger", "Sabine Krueger")
-  expect members(tab)[2] == "Sabine Krueger"
+  expect printed_members(tab)[2] == "Sabine Krueger"
   correct_name(tab, "Sabine Krueger", "Sabine Krüger")
   tab.reload()
-  expect members(tab)[2] == "Sabine Krüger"
+  expect printed_members(tab)[2] == "Sabine Krüger"
   expect listed(tab) == [
     "“Sabine Krüger” is corrected to “Sabine Krueger”.",
     "“Sabine Krueger” is corrected to “Sabine Krüger”.",
@@ -80,15 +82,15 @@ test "a blank, unchanged or taken name is refused, and a name can be corrected b
 
 test "a reserve is passed over, takes a seat and declines under the new name" {
   tab = open_signed()
-  elected = members(tab)
+  elected = printed_members(tab)
   correct_name(tab, "Piotr Nowak", "Piotr Nowack")
-  expect members(tab) == elected and reserves(tab)[0] == "Piotr Nowack"
+  expect printed_members(tab) == elected and printed_reserves(tab)[0] == "Piotr Nowack"
   decline(tab, ["Sabine Krüger"])
   expect in_addendum(tab, ".reason").last() == "Piotr Nowack was passed over for the minimum."
   decline(tab, ["Markus Vogel"])
-  expect members(tab)[0] == "Piotr Nowack"
+  expect printed_members(tab)[0] == "Piotr Nowack"
   decline(tab, ["Piotr Nowack"])
-  expect members(tab)[0] == "Uwe Sommer" and not paper(tab).contains("Nowa")
+  expect printed_members(tab)[0] == "Uwe Sommer" and not paper(tab).contains("Nowa")
   expect in_addendum(tab, "> h3") == ["Sabine Krüger", "Markus Vogel", "Piotr Nowack"]
 }
 
@@ -101,9 +103,9 @@ test "someone who has declined can't be picked, and a withdrawn decline then giv
   expect tab.is_disabled("Correct the name")
   tab.press("escape")
 
-  withdraw_decline(tab, 1, "Misheard")
+  withdraw(tab, "decline 1", "Misheard")
   correct_name(tab, "Cem Yıldız", "Cem Yıldırım")
-  expect members(tab)[5] == "Cem Yıldırım"
+  expect printed_members(tab)[5] == "Cem Yıldırım"
   expect in_addendum(tab, "> h3") == ["Cem Yıldız, now entered as Cem Yıldırım"]
   expect read(tab, ".decline h3") == ["1. Cem Yıldız, now entered as Cem Yıldırım"]
 }
@@ -129,7 +131,7 @@ test "a correction outlasts a reopening, and has no effect once its row is retyp
   go_to(tab, "Election")
   tab.type("Seats on the council", "7")
   sign_record(tab)
-  expect members(tab)[1] == "Dirk Leemann"
+  expect printed_members(tab)[1] == "Dirk Leemann"
   expect read(tab, ".paper .reserves .tint-1 li") == ["Uwe Sommer", "Kim Neubert"]
   expect listed(tab) == [
     "“Dirk Lehmann” is corrected to “Dirk Lehman”. It has no effect, since this person’s name in the form has been changed.",
@@ -139,9 +141,7 @@ test "a correction outlasts a reopening, and has no effect once its row is retyp
   reopen(tab)
   go_to(tab, "Lists")
   tab.click("Remove no. 4 on list 2")
-  tab.click("Add a candidate to list 2")
-  tab.type("Name of no. 4 on list 2", "Emil Roth")
-  tab.type("Gender of no. 4 on list 2", "Man")
+  add_candidate(tab, 2, "Emil Roth", "Man")
   sign_record(tab)
   expect read(tab, ".paper .reserves .tint-1 li") == ["Uwe Sommer", "Emil Roth"]
   expect in_addendum(tab, ".corrections b") == [
@@ -162,7 +162,7 @@ test "a reopened form can't bring one name into two seats" {
   go_to(tab, "Lists")
   tab.type("Name of no. 1 on list 2", "Marcus Vogel")
   sign_record(tab)
-  expect members(tab)[..2] == ["Markus Vogel", "Marcus Vogel"]
+  expect printed_members(tab)[..2] == ["Markus Vogel", "Marcus Vogel"]
   expect in_addendum(tab, ".corrections b")
     == ["It has no effect, since someone else has been entered under the new name."]
 }

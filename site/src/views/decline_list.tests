@@ -2,7 +2,7 @@
 import test_tabs { css, open_tab }
 import ./helpers {
   correct_name, decline, draw_lots, go_to, holder, open_tied_decline, read, reopen, set_votes,
-  sign_record, withdraw_decline, withdraw_decline_drawing,
+  sign_record, withdraw,
 }
 
 with test_tabs
@@ -25,7 +25,7 @@ test "a decline's tie hides the council, and later declines wait, until lots are
   expect read(tab, ".drawing b") == ["Drawn for a seat: List 2 (Technik und Küche)."]
   expect tab.count(css(".chamber")) == 1 and tab.count(css(".step-number.done")) == 6
 
-  withdraw_decline_drawing(tab, 1, 1, "Misread")
+  withdraw(tab, "drawing 1 of decline 1", "Misread")
   expect tab.count(css(".present")) == 0 and tab.count(css(".lot :checked")) == 0
   expect read(tab, ".set-aside b") == ["Withdrawn. Reason: Misread"]
 }
@@ -36,7 +36,7 @@ test "a drawing that's half entered doesn't pass to a later decline with the sam
   tab.type("Who drew", "Ute Maas")
   tab.reload()
   expect tab.value("Who drew") == "Ute Maas"
-  withdraw_decline(tab, 1, "Misheard")
+  withdraw(tab, "decline 1", "Misheard")
   decline(tab, ["Samuel Adjei"])
   expect tab.value("Who drew") == "" and tab.count(css(".lot :checked")) == 0
 }
@@ -75,7 +75,7 @@ test "the codes of a decline's drawings and a correction stay the same from vers
   expect holder(tab, 2) == "Nils Baumann"
   expect read(tab, ".paper code") == [check_code, "54D2-AEF4-3896-B8DF-9FD2"]
 
-  withdraw_decline_drawing(tab, 1, 1, "Misread")
+  withdraw(tab, "drawing 1 of decline 1", "Misread")
   draw_lots(tab, [1])
   expect holder(tab, 2) == "Ole Janssen"
   expect read(tab, ".paper code") == [check_code, "E26A-E368-0542-5484-77D0"]

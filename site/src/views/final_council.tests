@@ -1,12 +1,10 @@
-import test_tabs { BrowserTab, css, open_tab }
+import test_tabs { css, open_tab }
 import ./helpers {
-  column, decline, go_to, holder, open_example, open_signed, pick, read, reopen, sign, sign_record,
-  undo_removal, withdraw_decline,
+  column, decline, go_to, holder, open_example, open_signed, pick, present_reserves, read, reopen,
+  replace_last_row, sign, sign_record, undo_removal, withdraw,
 }
 
 with test_tabs
-
-fn reserves(tab: BrowserTab) -> List<Text> { read(tab, ".present .reserves li") }
 
 test "until the record is signed, the step only asks for that" {
   tab = open_example()
@@ -99,7 +97,7 @@ test "a seat whose list has nobody left moves, and stays with its new list" {
   expect holder(tab, 4) == "Kim Neubauer"
   expect read(tab, ".reason")[2..]
     == ["The seat belongs to List 2 (Schicht und Werkstatt), whose first reserve is Kim Neubauer."]
-  expect reserves(tab) == ["Piotr Nowak Man", "Fatma Aksoy Woman"]
+  expect present_reserves(tab) == ["Piotr Nowak Man", "Fatma Aksoy Woman"]
 }
 
 test "a decline is withdrawn only with a reason, and the others are then applied afresh" {
@@ -112,9 +110,9 @@ test "a decline is withdrawn only with a reason, and the others are then applied
   tab.click("Cancel")
   expect holder(tab, 1) == "Piotr Nowak" and holder(tab, 6) == "Fatma Aksoy"
 
-  withdraw_decline(tab, 1, "Wrong person picked")
+  withdraw(tab, "decline 1", "Wrong person picked")
   expect holder(tab, 1) == "Markus Vogel" and holder(tab, 6) == "Piotr Nowak"
-  expect reserves(tab)[0] == "Fatma Aksoy Woman"
+  expect present_reserves(tab)[0] == "Fatma Aksoy Woman"
   expect not tab.is_visible("Withdraw decline 1") and tab.is_visible("Withdraw decline 2")
 }
 
@@ -132,7 +130,7 @@ test "a decline follows its row when the name is typed over, or the row is remov
   undo_removal(tab, "Hanna Thiel")
   sign_record(tab)
   expect read(tab, ".decline h3") == ["1. Hanna Thiele, now entered as Hanna Thiel"]
-  expect reserves(tab).last() == "Rafael Costa Man"
+  expect present_reserves(tab).last() == "Rafael Costa Man"
 }
 
 test "a decline applies to someone who's put back by Undo after the committee has grown" {
@@ -152,44 +150,30 @@ test "a decline applies to someone who's put back by Undo after the committee ha
   expect read(tab, ".present .reserves .tint-2 li") == ["Rafael Costa Man"]
 }
 
-// Hanna Thiele's row has the highest id, which would be the next to be given out.
-fn replace_last_row(tab: BrowserTab) {
-  go_to(tab, "Lists")
-  tab.click("Remove no. 4 on list 3")
-  if each(true, false) {
-    tab.click("Add a candidate to list 3")
-    tab.type("Name of no. 4 on list 3", "Nina Falk")
-    tab.type("Gender of no. 4 on list 3", "Woman")
-  } else {
-    tab.click("Paste names into list 3")
-    tab.type("One person to a line, in order", "Nina Falk, w")
-    tab.click(css("dialog button.primary"))
-  }
-
-  sign_record(tab)
-}
-
 const no_effect = "It has no effect, since this person is neither a member nor a reserve."
 
 test "a decline never passes to a newcomer" {
   tab = open_signed()
   decline(tab, ["Hanna Thiele"])
   reopen(tab)
-  replace_last_row(tab)
-  expect reserves(tab).last() == "Nina Falk Woman"
+  replace_last_row(tab, "Nina Falk", is_pasted: each(false, true))
+  sign_record(tab)
+  expect present_reserves(tab).last() == "Nina Falk Woman"
   expect read(tab, ".decline h3") == ["1. Hanna Thiele"] and read(tab, ".outcome") == [no_effect]
 }
 
 test "a newcomer's decline doesn't pass to someone who's put back by Undo" {
   tab = open_example()
-  replace_last_row(tab)
+  replace_last_row(tab, "Nina Falk", is_pasted: each(false, true))
+  sign_record(tab)
   decline(tab, ["Nina Falk"])
   reopen(tab)
   go_to(tab, "Lists")
   tab.click("Remove no. 4 on list 3")
   undo_removal(tab, "Hanna Thiele")
   sign_record(tab)
-  expect reserves(tab).last() == "Hanna Thiele Woman" and read(tab, ".outcome") == [no_effect]
+  expect present_reserves(tab).last() == "Hanna Thiele Woman"
+    and read(tab, ".outcome") == [no_effect]
 }
 
 test "a decline isn't entered over a change that this tab hadn't heard of" {
@@ -211,7 +195,7 @@ test "a decline isn't withdrawn if another tab has withdrawn it or reopened the 
   asked.click("Withdraw decline 1")
   asked.type("Reason", "Too late")
   other = open_tab("/?step=council")
-  if each(true, false) { withdraw_decline(other, 1, "Misheard") } else { reopen(other) }
+  if each(true, false) { withdraw(other, "decline 1", "Misheard") } else { reopen(other) }
   asked.click("Withdraw it")
   expect asked.is_visible("The election changed meanwhile, so nothing was done.")
   expect not (asked.stored(:unsent, "election") else "").contains("Too late")

@@ -1,22 +1,14 @@
 // The names that the last step and its papers use, once some have been corrected.
 import test_tabs { BrowserTab, css }
-import ../form/archive { write_archive }
-import ../form/dossier { Dossier }
 import ../form/elections { correct, decline_all, signed }
 import ../form/examples { tied_example, worked_example }
 import ../form/form { Form }
-import ./helpers { decline, draw_lots, go_to, open_copy, read }
+import ./helpers { decline, draw_lots, open_election, read }
 
 with test_tabs
 
 // Everyone becomes a doctor, and "Markus Vogel" is written "Dr. Markus_Vogel".
 fn respelt(name: Str) -> Text { "Dr. {name.replace(" ", "_")}" }
-
-fn open_council(dossier: Dossier) -> BrowserTab {
-  tab = open_copy(write_archive(dossier))
-  go_to(tab, "Council")
-  tab
-}
 
 // All that the step says about people, with both papers in both languages.
 fn all_said(tab: BrowserTab) -> List<Text> {
@@ -39,7 +31,7 @@ test "once every name is corrected, the step and its papers differ in just those
   decline_all(edit plain, leaving)
   decline_all(edit corrected, leaving)
 
-  first = open_council(plain)
+  first = open_election(plain, "Council")
   var expected = all_said(first)
   unnamed = everyone.filter(name => not expected.any(it => it.contains(name)))
   expect unnamed == ["Markus Vogel", "Sabine Krüger"]
@@ -49,7 +41,7 @@ test "once every name is corrected, the step and its papers differ in just those
 
   for button in ["Close this election", "Close and erase"] { first.click(button) }
   first.close()
-  tab = open_council(corrected)
+  tab = open_election(corrected, "Council")
   expect all_said(tab) == expected
   expect read(tab, ".paper > h3") == leaving.map(name => respelt(name))
 }
@@ -57,7 +49,7 @@ test "once every name is corrected, the step and its papers differ in just those
 test "someone is picked under their new name, which a tie and a withdrawal then give too" {
   var dossier = signed(Form { ..tied_example(), seats: "5" })
   expect correct(edit dossier, "Samuel Adjei", "Sam Mensah")
-  tab = open_council(dossier)
+  tab = open_election(dossier, "Council")
   tab.type("Who declines", "Samuel Adjei")
   expect tab.count(css("[role=option]")) == 0 and tab.is_disabled("Enter the decline")
   decline(tab, ["Sam Mensah"])

@@ -1,8 +1,8 @@
 import test_tabs { css }
 import ./helpers {
-  all_papers, column, decline, draw_lots, go_to, members, open_copy, open_signed, open_tie,
-  open_tied_decline, paper, pick, read, reopen, reserves, sign_record, withdraw_decline,
-  withdraw_decline_drawing,
+  add_candidate, all_papers, column, decline, draw_lots, go_to, open_copy, open_signed, open_tie,
+  open_tied_decline, paper, pick, present_reserves, printed_members, printed_reserves, read, reopen,
+  sign_record, withdraw,
 }
 
 with test_tabs
@@ -10,16 +10,16 @@ with test_tabs
 test "a decline changes the notice and its second code, but not the record, and a copy has it all" {
   tab = open_signed()
   go_to(tab, "Record")
-  (record, elected, waiting) = (paper(tab), members(tab), reserves(tab))
+  (record, elected, waiting) = (paper(tab), printed_members(tab), printed_reserves(tab))
   code = read(tab, ".check-code code")
   go_to(tab, "Council")
-  expect members(tab) == elected and read(tab, ".present .reserves li") == waiting
-  expect reserves(tab) == waiting.map(line => Text(line.cut_last(' ').0))
+  expect printed_members(tab) == elected and present_reserves(tab) == waiting
+  expect printed_reserves(tab) == waiting.map(line => Text(line.cut_last(' ').0))
   expect elected.size == 9 and waiting.size == 6 and paper(tab).contains("Markus Vogel")
   second_code = read(tab, ".second-code code")
 
   decline(tab, ["Markus Vogel"])
-  expect members(tab) == ["Piotr Nowak"] + elected[1..]
+  expect printed_members(tab) == ["Piotr Nowak"] + elected[1..]
   expect read(tab, ".paper .reserves .tint-0 li") == ["Fatma Aksoy"]
   expect read(tab, ".check-code code") == code and read(tab, ".second-code code") != second_code
   papers = all_papers(tab)
@@ -60,7 +60,7 @@ test "a seat follows the minimum until no woman is left, and the notice then say
   ] {
     expect tab.count(css(".shortcoming")) == 0
     decline(tab, [name])
-    expect members(tab)[2] == successor
+    expect printed_members(tab)[2] == successor
   }
 
   expect read(tab, ".paper .shortcoming")
@@ -114,7 +114,7 @@ test "the notice gives nobody's gender, but still an unmet minimum, and the code
   expect read(tab, ".paper th").join(" ") == headings
     and not genders.any(it => paper(tab).contains(it))
   expect read(tab, ".paper tbody tr:first-child td") == ["1", "Markus Vogel", "1 Gemeinsam stark"]
-  expect reserves(tab) == ["Uwe Sommer", "Kim Neubauer", "Rafael Costa"]
+  expect printed_reserves(tab) == ["Uwe Sommer", "Kim Neubauer", "Rafael Costa"]
   expect read(tab, ".paper .shortcoming")[0].ends_with(unmet)
   expect column(tab, ".present", 3).count(text => text == "Woman") == 2
 
@@ -128,12 +128,12 @@ test "no paper is printed during a tie, and the addendum alone has every drawing
   tab = open_tied_decline()
   expect tab.count(css(".paper")) == 0 and not tab.is_visible("Print or save as PDF")
   draw_lots(tab, [2])
-  expect members(tab)[1] == "Nils Baumann" and tab.is_visible("Print or save as PDF")
-  withdraw_decline_drawing(tab, 1, 1, "Misread")
+  expect printed_members(tab)[1] == "Nils Baumann" and tab.is_visible("Print or save as PDF")
+  withdraw(tab, "drawing 1 of decline 1", "Misread")
   draw_lots(tab, [1])
-  expect members(tab)[1] == "Ole Janssen"
-  withdraw_decline(tab, 1, "Misheard")
-  expect members(tab)[1] == "Samuel Adjei"
+  expect printed_members(tab)[1] == "Ole Janssen"
+  withdraw(tab, "decline 1", "Misheard")
+  expect printed_members(tab)[1] == "Samuel Adjei"
   decline(tab, ["Samuel Adjei"])
   expect tab.count(css(".paper")) == 0 and tab.count(css(".open-tie")) == 1
   draw_lots(tab, [2])
@@ -165,7 +165,7 @@ test "the addendum keeps a withdrawn decline in its place, with the reason" {
   tab.click("Addendum")
   expect read(tab, ".paper > p") == ["Nobody has declined."]
   decline(tab, ["Markus Vogel", "Cem Yıldız"])
-  withdraw_decline(tab, 1, "Wrong person picked")
+  withdraw(tab, "decline 1", "Wrong person picked")
   expect read(tab, ".paper > :is(h3, .dated, .outcome)") == [
     "Markus Vogel",
     "Declined on 1 March 2027.",
@@ -179,26 +179,26 @@ test "the addendum keeps a withdrawn decline in its place, with the reason" {
 test "a decline applies again to whatever is signed after a reopening" {
   tab = open_signed()
   decline(tab, ["Cem Yıldız"])
-  expect members(tab)[5] == "Piotr Nowak"
+  expect printed_members(tab)[5] == "Piotr Nowak"
   reopen(tab)
   expect read(tab, "main h2") == ["Sign the record first"]
 
   go_to(tab, "Election")
   tab.type("Seats on the council", "7")
   sign_record(tab)
-  announced = members(tab)
+  announced = printed_members(tab)
   expect read(tab, ".paper .reserves .tint-0 li") == ["Jens Hartmann", "Piotr Nowak"]
   go_to(tab, "Record")
-  expect members(tab) == announced and announced.size == 7 and reserves(tab).has("Cem Yıldız Man")
+  expect printed_members(tab) == announced
+    and announced.size == 7
+    and printed_reserves(tab).has("Cem Yıldız Man")
 
   reopen(tab)
   go_to(tab, "Lists")
   tab.click("Remove no. 3 on list 1")
-  tab.click("Add a candidate to list 1")
-  tab.type("Name of no. 7 on list 1", "Emil Roth")
-  tab.type("Gender of no. 7 on list 1", "Man")
+  add_candidate(tab, 1, "Emil Roth", "Man")
   sign_record(tab)
-  expect reserves(tab).has("Emil Roth")
+  expect printed_reserves(tab).has("Emil Roth")
   tab.click("Addendum")
   expect read(tab, ".paper > :is(h3, .outcome)")
     == ["Cem Yıldız", "It has no effect, since this person is neither a member nor a reserve."]
@@ -210,12 +210,13 @@ test "a seat stays empty once no reserve is left, and the notice says so" {
   sign_record(tab)
   decline(tab, ["Clara Winter", "Birgit Hoffmann", "Elif Demir", "Samuel Adjei"])
   expect column(tab, ".paper .elected", 1) == ["1", "3", "4", "5", "6", "7"]
-  expect members(tab) == [
+  expect printed_members(tab) == [
     "Ole Janssen", "Rosa Marino", "Agnieszka Wolny", "Stefan Roth", "Petra Lindqvist",
     "Nils Baumann",
   ]
   expect column(tab, ".paper .elected", 3)[..2] == ["1 Pflege zuerst", "2 Technik und Küche"]
-  expect reserves(tab).is_empty() and read(tab, ".paper .shortcoming") == ["Seat 2 is empty."]
+  expect printed_reserves(tab).is_empty()
+    and read(tab, ".paper .shortcoming") == ["Seat 2 is empty."]
 
   tab.click("Addendum")
   compared = read(tab, ".paper .reason").filter(reason => reason.starts_with("Next quotients"))

@@ -1,17 +1,16 @@
 import random
 import test_tabs { BrowserTab, css, open_tab }
-import ../form/archive { write_archive }
 import ../form/dossier { Dossier }
 import ../form/elections { form_of }
 import ./helpers {
-  column, go_to, open_blank, open_copy, open_example, open_tie, paste_list, undo_removal,
+  column, go_to, list_size, open_blank, open_election, open_example, open_tie, paste_list,
+  undo_removal,
 }
 
 with test_tabs
 
 fn names(tab: BrowserTab, list: Int) -> List<Text> {
-  size = tab.count(css("[aria-label='List {list}'] .nominee"))
-  List.filled_by(size, at => tab.value("Name of no. {at + 1} on list {list}"))
+  List.filled_by(list_size(tab, list), at => tab.value("Name of no. {at + 1} on list {list}"))
 }
 
 test "Enter goes on to a new row, but not from an empty one" {
@@ -175,8 +174,7 @@ test "a pasted list may skip numbers, or have none" {
 
 test "a sheet with a column to tick for each gender leaves the genders to be chosen" {
   form = form_of(3, 1, [("Süd", 35, "Jens Roth, m\nKarl Wolf, m"), ("Nord", 60, "")])
-  tab = open_copy(write_archive(Dossier(form)))
-  go_to(tab, "Lists")
+  tab = open_election(Dossier(form), "Lists")
   paste_list(tab, 2, "Nord", "Otto Kurz\t\tx\nUwe Lang\t\tX\nAnna Berg\tx\t")
   expect names(tab, 2) == ["Otto Kurz", "Uwe Lang", "Anna Berg"]
   for at, gender in ["Man", "Man", "Woman"] {

@@ -1,8 +1,8 @@
 import random
 import test_tabs { BrowserTab, css, open_tab }
 import ./helpers {
-  column, draw_lots, go_to, members, open_example, open_tie, read, set_votes, sign, undo_removal,
-  withdraw,
+  add_candidate, column, draw_lots, go_to, open_example, open_tie, printed_members, read,
+  replace_last_row, set_votes, sign, undo_removal, withdraw,
 }
 
 with test_tabs
@@ -30,7 +30,7 @@ test "withdrawing a drawing opens the tie again, with nothing chosen" {
   tab = open_tie()
   draw_lots(tab, [1])
   expect column(tab, ".elected", 2).last() == "Petra Lindqvist"
-  withdraw(tab, 1, "Misread")
+  withdraw(tab, "drawing 1", "Misread")
   expect tab.count(css(".elected")) == 0 and tab.count(css(".lot :checked")) == 0
   expect tab.is_visible("A tie stops the result")
 }
@@ -131,7 +131,7 @@ test "lots aren't drawn again because a list that wasn't in the tie is removed" 
   go_to(tab, "Seats")
   draw_lots(tab, [3])
   go_to(tab, "Record")
-  elected = members(tab)
+  elected = printed_members(tab)
   expect elected == ["Agnieszka Wolny", "Nils Baumann", "Samuel Adjei"]
   expect read(tab, ".check-code code") == ["7976-6803-EDAD-F365-AB33"]
 
@@ -140,7 +140,8 @@ test "lots aren't drawn again because a list that wasn't in the tie is removed" 
   tab.click("Remove")
   go_to(tab, "Record")
   expect read(tab, ".drawing b") == ["Drawn for a seat: List 2 (Offene Liste)."]
-  expect members(tab) == elected and read(tab, ".check-code code") == ["5D66-484A-7563-86E0-61F8"]
+  expect printed_members(tab) == elected
+    and read(tab, ".check-code code") == ["5D66-484A-7563-86E0-61F8"]
 }
 
 // Petra Lindqvist and Clara Winter tie to give way.
@@ -153,22 +154,13 @@ fn open_tie_with_last_row() -> BrowserTab {
   tab
 }
 
-// Clara Winter's row has the highest id, which would be the next to be given out.
-fn replace_last_row(tab: BrowserTab) {
-  go_to(tab, "Lists")
-  tab.click("Remove no. 2 on list 3")
-  tab.click("Add a candidate to list 3")
-  tab.type("Name of no. 2 on list 3", "Nina Falk")
-  tab.type("Gender of no. 2 on list 3", "Woman")
-  go_to(tab, "Seats")
-}
-
 test "a lot never passes to a newcomer" {
   tab = open_tie_with_last_row()
   expect read(tab, ".lot b")
     == ["Petra Lindqvist, List 1 (Pflege zuerst)", "Clara Winter, List 3 (Offene Liste)"]
   draw_lots(tab, [3])
-  replace_last_row(tab)
+  replace_last_row(tab, "Nina Falk")
+  go_to(tab, "Seats")
   expect tab.is_visible("A tie stops the result") and tab.count(css(".elected")) == 0
   expect read(tab, ".lot b")
     == ["Petra Lindqvist, List 1 (Pflege zuerst)", "Nina Falk, List 3 (Offene Liste)"]
@@ -187,7 +179,8 @@ test "a drawing keeps the name that was drawn when another is typed over its row
 
 test "a lot doesn't pass to someone who was off the list at the drawing, and is put back" {
   tab = open_tie_with_last_row()
-  replace_last_row(tab)
+  replace_last_row(tab, "Nina Falk")
+  go_to(tab, "Seats")
   draw_lots(tab, [3])
   go_to(tab, "Lists")
   tab.click("Remove no. 2 on list 3")
@@ -207,7 +200,7 @@ test "a drawing isn't withdrawn without a reason, or twice" {
   tab.click("Cancel")
   expect column(tab, ".elected", 2).last() == "Petra Lindqvist"
 
-  withdraw(tab, 1, "Misread")
+  withdraw(tab, "drawing 1", "Misread")
   expect tab.count(css(".set-aside")) == 1 and tab.count(css(".recorded button")) == 0
 }
 
@@ -215,7 +208,7 @@ test "a lapsed drawing that's withdrawn doesn't count when its tie returns" {
   tab = open_tie()
   draw_lots(tab, [2])
   set_votes(tab, [121, 59, 64])
-  withdraw(tab, 1, "Miscounted")
+  withdraw(tab, "drawing 1", "Miscounted")
   set_votes(tab, [120, 60, 64])
   expect tab.is_visible("A tie stops the result")
   expect read(tab, ".set-aside b") == ["Withdrawn. Reason: Miscounted"]
@@ -228,7 +221,7 @@ test "a withdrawal isn't carried out if another tab has withdrawn or signed mean
   asked.type("Reason", "Too late")
   other = open_tab("/?step=seats")
   if each(true, false) {
-    withdraw(other, 1, "Misread")
+    withdraw(other, "drawing 1", "Misread")
     draw_lots(other, [1])
   } else {
     go_to(other, "Record")
@@ -289,9 +282,7 @@ test "however people come, go and are put back, each has a drawing of their own,
       undo_removal(tab, present)
     } else {
       present = "Nina Falk {step}"
-      tab.click("Add a candidate to list 3")
-      tab.type("Name of no. 2 on list 3", present)
-      tab.type("Gender of no. 2 on list 3", "Woman")
+      add_candidate(tab, 3, present, "Woman")
     }
 
     go_to(tab, "Seats")

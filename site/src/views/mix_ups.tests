@@ -2,7 +2,7 @@
 import test_tabs { BrowserTab, css }
 import ./helpers {
   correct_name, decline, draw_lots, go_to, holder, open_signed, open_tied_decline, read, reopen,
-  sign_record, withdraw_decline,
+  replace_last_row, sign_record, withdraw,
 }
 
 with test_tabs
@@ -48,7 +48,7 @@ test "a decline doesn't pass to someone else when two names are swapped by typin
     "Withdraw the decline, and enter it again if that person does decline. Or reopen the form and mend it. Until then, no council is shown, and neither paper can be printed.",
   ]
 
-  withdraw_decline(tab, 1, "The rows were swapped")
+  withdraw(tab, "decline 1", "The rows were swapped")
   decline(tab, ["Markus Vogel"])
   expect has_council(tab) and holder(tab, 1) == "Cem Yıldız" and holder(tab, 6) == "Piotr Nowak"
 }
@@ -56,11 +56,7 @@ test "a decline doesn't pass to someone else when two names are swapped by typin
 test "someone who declined isn't a reserve again once they're removed and typed in anew" {
   tab = open_after(["Hanna Thiele"])
   reopen(tab)
-  go_to(tab, "Lists")
-  tab.click("Remove no. 4 on list 3")
-  tab.click("Add a candidate to list 3")
-  tab.type("Name of no. 4 on list 3", "Hanna Thiele")
-  tab.type("Gender of no. 4 on list 3", "Woman")
+  replace_last_row(tab, "Hanna Thiele")
   sign_record(tab)
   expect not has_council(tab)
   expect read(tab, ".stakes")[0].starts_with("Decline 1 was entered for Hanna Thiele.")
@@ -78,7 +74,7 @@ test "a name that's new to the form is a mended spelling, and stops nothing" {
 test "a mix-up holds up its own decline and the later ones, until the form is mended" {
   tab = open_after(["Rafael Costa", "Markus Vogel", "Dirk Lehmann", "Uwe Sommer"])
   swap_vogel_and_yildiz(tab)
-  withdraw_decline(tab, 4, "Misheard")
+  withdraw(tab, "decline 4", "Misheard")
   expect read(tab, ".outcome") == [
     "Rafael Costa leaves the reserves of List 3 (Frischer Wind). No seat changes.",
     waits,
@@ -143,6 +139,6 @@ test "each decline that's mixed up is named, and stops the step until it's withd
     "Decline 2 was entered for Cem Yıldız. That name now belongs to a candidate in another row: no. 1 on list 1.",
   ]
 
-  withdraw_decline(tab, 1, "The rows were swapped")
+  withdraw(tab, "decline 1", "The rows were swapped")
   expect read(tab, ".mix-ups .stakes") == mix_ups[1..] and not has_council(tab)
 }

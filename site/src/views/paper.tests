@@ -1,12 +1,11 @@
 // Reads back a whole record in which everything happens. The files in golden/ were checked by hand
 // against the working that's given here.
 import test_tabs { BrowserTab, css }
-import ../form/archive { write_archive }
 import ../form/dossier { Dossier }
 import ../form/elections { add_list }
 import ../form/examples { tied_example }
 import ../form/form { Form }
-import ./helpers { draw_lots, go_to, open_copy, read, set_votes, sign, withdraw }
+import ./helpers { draw_lots, go_to, open_election, read, set_votes, sign, withdraw }
 
 with test_tabs
 
@@ -34,8 +33,7 @@ fn open_eventful() -> BrowserTab {
   add_list(edit form, "Mitte", 0, "Emil, m")
 
   // The first drawing is for a miscount, and lapses.
-  tab = open_copy(write_archive(Dossier(form)))
-  go_to(tab, "Seats")
+  tab = open_election(Dossier(form), "Seats")
   draw_lots(tab, [4])
   set_votes(tab, [120, 120, 60, 60])
   for list in [3, 2, 4] { draw_lots(tab, [list]) }
@@ -62,7 +60,7 @@ test "every line of an eventful record is right, in both languages" {
 
 test "withdrawing one of several drawings opens just its own tie" {
   tab = open_eventful()
-  withdraw(tab, 4, "Misread")
+  withdraw(tab, "drawing 4", "Misread")
   expect read(tab, ".lot b") == ["List 1 (Nord)", "List 4 (West)"]
   expect tab.count(css(".drawing")) == 2 and tab.count(css(".lapsed")) == 1
 }

@@ -1,8 +1,9 @@
 // Whom the keys pick in "Who declines" and "Whose name".
 import test_tabs { BrowserTab, css }
-import ../form/archive { write_archive }
 import ../form/elections { form_of, signed }
-import ./helpers { go_to, holder, members, open_copy, open_example, read, reserves, sign_record }
+import ./helpers {
+  go_to, holder, open_election, open_example, printed_members, printed_reserves, read, sign_record,
+}
 
 with test_tabs
 
@@ -31,18 +32,18 @@ test "Enter corrects the person whose whole name was typed, and not one whose na
     tab.press("enter")
     tab.type("The right name", typed)
     tab.press("enter")
-    expect reserves(tab).last() == typed and holder(tab, 1) == "Johanna Thiele"
+    expect printed_reserves(tab).last() == typed and holder(tab, 1) == "Johanna Thiele"
   }
 }
 
 test "Enter declines for the person whose whole name was typed, and then for nobody" {
   tab = open_with_two_thieles()
-  elected = members(tab)
+  elected = printed_members(tab)
   for _ in 0..2 {
     tab.type("Who declines", "Hanna Thiele")
     for _ in 0..2 { tab.press("enter") }
-    expect read(tab, ".decline h3") == ["1. Hanna Thiele"] and members(tab) == elected
-    expect not reserves(tab).has("Hanna Thiele")
+    expect read(tab, ".decline h3") == ["1. Hanna Thiele"] and printed_members(tab) == elected
+    expect not printed_reserves(tab).has("Hanna Thiele")
   }
 }
 
@@ -69,9 +70,7 @@ fn spellings(name: Str) -> List<(Text, Bool)> {
 fn open_with_similar_names() -> BrowserTab {
   people = similar_names.map(name => "{name}, w")
   form = form_of(2, 0, [("Nord", 60, people[..3].join("\n")), ("Süd", 50, people[3..].join("\n"))])
-  tab = open_copy(write_archive(signed(form)))
-  go_to(tab, "Council")
-  tab
+  open_election(signed(form), "Council")
 }
 
 test "whatever is typed, Enter takes just the person whose whole name it is, and enters nothing" {

@@ -91,7 +91,7 @@ fn lines_on_lots(tab: BrowserTab) -> List<Text> {
 test "lots that are drawn again leave both drawings in the record, and under its signatures" {
   tab = open_tie()
   draw_lots(tab, [1])
-  withdraw(tab, 1, "Wrong slip read out")
+  withdraw(tab, "drawing 1", "Wrong slip read out")
   go_to(tab, "Record")
   expect tab.count(css(".paper, .signers")) == 0
   tab.click("Go to the tie")
@@ -122,7 +122,7 @@ test "lots that are drawn again leave both drawings in the record, and under its
 test "a drawing that falls as a withdrawn one did is a second drawing, and a copy opens with both" {
   tab = open_tie()
   draw_lots(tab, [1])
-  withdraw(tab, 1, "Not in public")
+  withdraw(tab, "drawing 1", "Not in public")
   draw_lots(tab, [1])
   tab.click("Save a copy")
   for shown in [tab, open_copy(tab.downloads()[0].text())] {

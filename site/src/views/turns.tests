@@ -1,12 +1,11 @@
 // The lots on the order in which members with equal quotients give way.
 import test_tabs { BrowserTab, css }
-import ../form/archive { write_archive }
 import ../form/dossier { Dossier }
 import ../form/elections { form_of }
 import ../form/form { Form }
 import ./helpers {
-  column, decline, draw_lots, go_to, holder, members, open_copy, read, reopen, sign_record,
-  withdraw,
+  column, decline, draw_lots, go_to, holder, open_copy, open_election, printed_members, read,
+  reopen, sign_record, withdraw,
 }
 
 with test_tabs
@@ -15,11 +14,7 @@ const nord: (Str, Int, Str) = ("Nord", 120, "Arne Abel, m\nAxel Adler, m\nAnton 
 const sued: (Str, Int, Str) = ("Süd", 120, "Bernd Bach, m\nBoris Beck, m\nBritta Blum, w")
 const west: (Str, Int, Str) = ("West", 70, "Carl Cohn, m\nClara Cramer, w")
 
-fn open_seats(form: Form) -> BrowserTab {
-  tab = open_copy(write_archive(Dossier(form)))
-  go_to(tab, "Seats")
-  tab
-}
+fn open_seats(form: Form) -> BrowserTab { open_election(Dossier(form), "Seats") }
 
 // The people whom the open tie is among.
 fn tied(tab: BrowserTab) -> List<Text> { read(tab, ".lot b").map(it => Text(it.cut(',').0)) }
@@ -135,7 +130,7 @@ test "the order keeps its names, follows its rows and is withdrawn like any draw
   go_to(tab, "Seats")
   drawn = "Drawn to give way first: Boris Beck, now entered as Boris Becker, List 2 (Süd)."
   expect read(tab, ".drawing b") == [drawn]
-  withdraw(tab, 1, "Misread")
+  withdraw(tab, "drawing 1", "Misread")
   expect read(tab, ".set-aside p")[1] == drawn and tied(tab) == ["Axel Adler", "Boris Becker"]
 
   draw_lots(tab, [1])
@@ -159,6 +154,7 @@ test "a copy that was signed with such a tie stops there too, and is reopened wi
   reopen(tab)
   draw_lots(tab, [2])
   sign_record(tab)
-  expect members(tab) == ["Arne Abel", "Bernd Bachmann", "Carl Cohn", "Clara Cramer", "Boris Beck"]
+  expect printed_members(tab)
+    == ["Arne Abel", "Bernd Bachmann", "Carl Cohn", "Clara Cramer", "Boris Beck"]
   expect read(tab, ".decline :is(h3, .dated)") == ["1. Britta Blum", "Declined on 4 May 2026."]
 }

@@ -5,8 +5,8 @@ import ../form/dossier { Dossier }
 import ../form/elections { correct, decline_all, signed }
 import ../form/examples { tied_example, worked_example }
 import ./helpers {
-  column, draw_lots, go_to, open_copy, open_example, open_signed, open_tie, pick, read, sign,
-  sign_record, type_correction,
+  column, draw_lots, go_to, open_copy, open_election, open_example, open_signed, open_tie, pick,
+  read, sign, sign_record, type_correction,
 }
 
 with test_tabs
@@ -62,7 +62,7 @@ test "closing asks first if an example has been reopened, and has a decline" {
   var dossier = signed(worked_example())
   decline_all(edit dossier, ["Markus Vogel"])
   dossier.reopen()
-  tab = open_copy(write_archive(dossier))
+  tab = open_election(dossier, "Election")
   tab.click("Close this election")
   expect tab.is_visible("Close and erase")
 }
@@ -71,7 +71,7 @@ test "closing asks first if an example has been reopened, and has a correction" 
   var dossier = signed(worked_example())
   expect correct(edit dossier, "Markus Vogel", "Marcus Vogel")
   dossier.reopen()
-  tab = open_copy(write_archive(dossier))
+  tab = open_election(dossier, "Election")
   tab.click("Close this election")
   expect tab.is_visible("Close and erase")
 }
