@@ -14,6 +14,7 @@ import ./views/helpers {
 
 with test_tabs
 
+// This is the example in README.md.
 test "a committee goes from a blank form to a signed record" {
   tab = open_blank()
   for (field, text) in [
@@ -37,7 +38,16 @@ test "a committee goes from a blank form to a signed record" {
     tab.type(field, text)
   }
 
-  // The quotients are 44, 29, 22, 14 2/3 and 14 1/2, and the last two give way.
+  go_to(tab, "Seats")
+  expect read(tab, ".swap .person b") == ["Fay", "Gus", "Cara", "Dan"]
+  expect column(tab, ".elected", 5) == [
+    "44 ÷ 1 = 44",
+    "29 ÷ 1 = 29",
+    "44 ÷ 2 = 22",
+    "44 ÷ 3 = 14 2/3 minimum",
+    "29 ÷ 2 = 14 1/2 minimum",
+  ]
+
   go_to(tab, "Record")
   for name in ["Ina Wolf", "Ida Stern"] { sign(tab, name) }
   expect column(tab, ".elected", 2) == ["Ada", "Eva", "Bea", "Dan", "Gus"]
