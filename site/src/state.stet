@@ -11,7 +11,7 @@ import ./form/declines { aftermath_of }
 import ./form/dossier { Dossier, is_before_count }
 import ./form/drawings { proceedings_of }
 import ./form/field { Field, Step }
-import ./form/final { standing_of }
+import ./form/final { situation_of }
 import ./form/form { Form }
 import ./form/review { Problem, review }
 import ./form/rows { NewRows, add_rows }
@@ -97,8 +97,8 @@ live corrections = @dossier.corrections
 pub live names = if @is_signed { names_of(@form, @corrections) } else { none }
 
 // The last step and its papers are drawn from this.
-pub live standing = if @aftermath is some(aftermath) and @names is some(names) {
-  standing_of(@form, @dossier.declines, aftermath, names)
+pub live situation = if @aftermath is some(aftermath) and @names is some(names) {
+  situation_of(@form, @dossier.declines, aftermath, names)
 } else {
   none
 }
@@ -130,7 +130,7 @@ pub fn is_done(step: Step) -> Bool {
   match step {
     :seats => @proceedings?.council() is not none
     :record => @is_signed
-    :council => @standing?.council is not none
+    :council => @situation?.council is not none
     else => not @problems.any(problem => problem.field.step() == step)
   }
 }

@@ -23,7 +23,7 @@ pub data ListedDecline { key at: Size, decline: Decline, status: DeclineStatus }
 
 // `to_draw` is the tie that lots are asked for. There's no `council` while any decline is tied or
 // mixed up.
-pub data Standing {
+pub data Situation {
   contest: Contest,
   declines: List<ListedDecline>,
   mix_ups: List<MixUp>,
@@ -69,12 +69,12 @@ fn status_of(decline: Decline, effect: read Effect?, is_held: Bool) -> DeclineSt
   :applied(effect else return :waits_for_lots)
 }
 
-pub fn standing_of(
+pub fn situation_of(
   form: Form,
   declines: [Decline],
   aftermath: Aftermath,
   names: Names,
-) -> Standing {
+) -> Situation {
   // No member or reserve has a name that a standing decline kept.
   claim if aftermath_of(form, declines) == aftermath and result.council is some(council) {
     every decline in declines {
@@ -99,7 +99,7 @@ pub fn standing_of(
   contest = aftermath.contest()
   mix_ups = find_mix_ups(form, contest, declines, names)
   held_from = mix_ups.first()?.decline else declines.size
-  Standing {
+  Situation {
     contest,
     declines: List.filled_by(declines.size, at => {
       status = status_of(declines[at], aftermath.effects.get(at), at >= held_from)

@@ -118,6 +118,7 @@ pub fn Form.change_list(edit self, id: Int, change: fn(edit ListEntry)) {
   if edit @lists.first_where(list => list.id == id) is some(list) { change(edit list) }
 }
 
+// The drawings keep up with it as list_positions.stet explains.
 pub fn Form.remove_list(edit self, id: Int) {
   claim keeps_drawings(old self, self)
 

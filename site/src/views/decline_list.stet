@@ -1,6 +1,6 @@
 // Draws each decline with what came of it, for the page and for the addendum.
 import ../form/corrections { Names }
-import ../form/final { ListedDecline, Standing }
+import ../form/final { ListedDecline, Situation }
 import ../form/listed_drawings { drawings_of_decline }
 import ../report/declining { outcome, reasons, who_declined }
 import ../report/words { Language, date_text }
@@ -9,15 +9,15 @@ import ../state
 import ./drawing_list { RecordedDrawing }
 import ./withdrawal { WithdrawButton }
 
-pub view DeclineList(standing: Standing, names: Names) {
-  for listed in standing.declines {
+pub view DeclineList(situation: Situation, names: Names) {
+  for listed in situation.declines {
     (at, decline) = (listed.at, listed.decline)
     <section class="decline" class.withdrawn={decline.withdrawn_because is not none}>
       <div class="recorded">
         <h3>"{at + 1}. {who_declined(names, decline, :english)}"</h3>
         if decline.withdrawn_because is none { <WithdrawButton subject={:decline(at)}/> }
       </div>
-      <DeclineNote contest={standing.contest} names={names} listed={listed} language={:english}/>
+      <DeclineNote contest={situation.contest} names={names} listed={listed} language={:english}/>
       for drawing in drawings_of_decline(state.form, listed) { <RecordedDrawing listed={drawing}/> }
     </section>
   }

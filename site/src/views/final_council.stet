@@ -1,7 +1,7 @@
 // The last step: who declines, whose name is corrected, the council that's left, and its papers.
 import icons { Icon }
 import ../form/corrections { Names }
-import ../form/final { Standing }
+import ../form/final { Situation }
 import ../rules/award { Seat }
 import ../rules/roster { Roster }
 import ../state
@@ -23,8 +23,8 @@ table Printout | label: Str {
 var printout = Printout.notice
 
 pub view CouncilStep() {
-  if state.standing is some(standing) and state.names is some(names) {
-    <Stages standing={standing} names={names}/>
+  if state.situation is some(situation) and state.names is some(names) {
+    <Stages situation={situation} names={names}/>
   } else {
     <Part title="Sign the record first" source="Wahlniederschrift · § 16 WO">
       <p>"This step opens once the chair and at least one other member have signed the record."</p>
@@ -33,26 +33,26 @@ pub view CouncilStep() {
   }
 }
 
-view Stages(standing: Standing, names: Names) {
-  if not standing.mix_ups.is_empty() { <MixUps standing={standing}/> }
-  if standing.to_draw is some(tied) and state.proceedings is some(proceedings) {
+view Stages(situation: Situation, names: Names) {
+  if not situation.mix_ups.is_empty() { <MixUps situation={situation}/> }
+  if situation.to_draw is some(tied) and state.proceedings is some(proceedings) {
     <OpenTie key={tied.at} proceedings={proceedings} tie={tied.tie} occasion={:decline(tied.at)}/>
   }
   <Part title="Declines" source="Ablehnung der Wahl · § 17 WO">
     <p class="lead">
       "Any member or reserve may decline. Declines apply in the order entered, and can be withdrawn but not edited or erased. Deadlines aren’t checked."
     </p>
-    <DeclineForm contest={standing.contest} names={names}/>
-    <DeclineList standing={standing} names={names}/>
+    <DeclineForm contest={situation.contest} names={names}/>
+    <DeclineList situation={situation} names={names}/>
   </Part>
   <Part title="Corrected names" source="Berichtigung von Namen">
     <p class="lead">
       "A correction moves nobody, and the record keeps its spelling. It’s listed in the addendum and can’t be erased, but the name can be corrected again."
     </p>
-    <CorrectionForm contest={standing.contest} names={names}/>
+    <CorrectionForm contest={situation.contest} names={names}/>
     <CorrectionList names={names} language={:english}/>
   </Part>
-  if standing.council is some(council) {
+  if situation.council is some(council) {
     <div class="step present">
       <Part title="The present council" source="Mitglieder">
         <PresentMembers
@@ -70,17 +70,17 @@ view Stages(standing: Standing, names: Names) {
         />
       </Part>
     </div>
-    <Papers standing={standing} council={council} names={names}/>
+    <Papers situation={situation} council={council} names={names}/>
   }
 }
 
-view MixUps(standing: Standing) {
+view MixUps(situation: Situation) {
   <section class="part mix-ups" aria-label="A mix-up of names">
     <header>
       <h2><Icon name={icons.triangle_alert}/>"A mix-up of names stops the result"</h2>
     </header>
-    for found in standing.mix_ups key found.decline {
-      decline = standing.declines[found.decline].decline
+    for found in situation.mix_ups key found.decline {
+      decline = situation.declines.get(found.decline)?.decline else continue
       person = found.row.person
       <p class="stakes">
         "Decline {found.decline + 1} was entered for {decline.name}. That name now belongs to a candidate in another row: no. {person.place} on list {person.list + 1}."
@@ -93,7 +93,7 @@ view MixUps(standing: Standing) {
 }
 
 // Only one is drawn at a time, so that the declines are never printed with the notice.
-view Papers(standing: Standing, council: Roster, names: Names) {
+view Papers(situation: Situation, council: Roster, names: Names) {
   language = record.language.value
 
   <Toolbar label="Language of the papers">
@@ -109,7 +109,7 @@ view Papers(standing: Standing, council: Roster, names: Names) {
     :notice => <Notice dossier={state.dossier} council={council} names={names} language={language}/>
     :addendum => <Addendum
       dossier={state.dossier}
-      standing={standing}
+      situation={situation}
       names={names}
       language={language}
     />
@@ -118,7 +118,7 @@ view Papers(standing: Standing, council: Roster, names: Names) {
 
 // It takes the place of the panel that shows the record's council.
 pub view PresentSummary() {
-  council = state.standing?.council else return
+  council = state.situation?.council else return
   names = state.names else return
   seats = council.seats().map(seat => Seat { ..seat, holder: names.corrected(seat.holder) })
 

@@ -1,7 +1,7 @@
 // The two papers that follow the record: the addendum, to keep with it, and the notice, to post.
 import ../form/corrections { Names }
 import ../form/dossier { Dossier, check_code }
-import ../form/final { Standing }
+import ../form/final { Situation }
 import ../form/listed_drawings { drawings_of_decline }
 import ../report/declining { who_declined }
 import ../report/heading { PaperKind }
@@ -13,14 +13,14 @@ import ./decline_list { DeclineNote }
 import ./drawing_list { DrawingNote }
 import ./paper_parts { Letterhead, SignatureLines }
 
-pub view Addendum(dossier: Dossier, standing: Standing, names: Names, language: Language) {
-  (form, contest) = (dossier.form, standing.contest)
+pub view Addendum(dossier: Dossier, situation: Situation, names: Names, language: Language) {
+  (form, contest) = (dossier.form, situation.contest)
 
   <Sheet kind={:addendum} dossier={dossier} seats={contest.seats} language={language}>
-    if standing.declines.is_empty() {
+    if situation.declines.is_empty() {
       <p>{language.pick("Nobody has declined.", "Niemand hat die Wahl abgelehnt.")}</p>
     }
-    for listed in standing.declines {
+    for listed in situation.declines {
       <h3>{who_declined(names, listed.decline, language)}</h3>
       <DeclineNote contest={contest} names={names} listed={listed} language={language}/>
       for drawing in drawings_of_decline(form, listed) {
